@@ -1,0 +1,14 @@
+# Notes
+
+## Open questions
+1. **How long are a month and a year?** SPEC.md says that they're fixed, but not at what. Here a year is 365 days and a month is 30, so 12 months is 5 days short of a year, and a total of 18 months reads "1 year, 5 months, 25 days". Both numbers are at the top of src/term.stet.
+2. **What about counts that no link joins?** Each is a chain of its own, so in effect they run at the same time, since the longest chain controls. Some courts presume the opposite. The summary says which was assumed.
+3. **Is a link that can't stand ever kept?** SPEC.md says both "flags" and "refused". Here it's flagged while the clerk picks it and refused at Enter, so it never gets into the judgment. For the same reason, a linked count can't be changed to not imposed until its links are removed.
+
+## Rules that must always hold
+1. No count runs consecutive to itself, directly or through other counts, concurrent ones included.
+2. No link touches a count that has no imposed sentence.
+3. A link that can stand is never refused, and a refusal changes nothing.
+4. The controlling term is the longest chain of consecutive terms, where a group of concurrent counts contributes its longest term.
+5. Terms are added in days, at the month and year lengths that the summary states, and never overflow.
+6. Removing a count removes every link that touches it, and no other.
