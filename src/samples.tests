@@ -1,0 +1,26 @@
+// Builds counts and judgments for the tests.
+import ./judgment { Count, CountId, Judgment }
+import ./term { Amount, Term }
+
+pub fn years(name: Str, amount: Amount) -> Count {
+  Count { name, sentence: :imposed(Term { years: amount }) }
+}
+
+pub fn not_imposed(name: Str) -> Count { Count { name, sentence: :not_imposed } }
+
+pub fn judgment_of(counts: [Count]) -> Judgment {
+  var built = Judgment.new()
+  for count in counts {
+    _ = built.add(count) catch _ { panic("{count.name} was refused") }
+  }
+
+  built
+}
+
+pub fn id_of(within: Judgment, name: Str) -> CountId {
+  within.order.first_where(id => within.count(id).name == name) else panic("there's no {name}")
+}
+
+pub fn names_of(within: Judgment, ids: [CountId]) -> List<Text> {
+  ids.map(id => within.count(id).name)
+}
