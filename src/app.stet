@@ -1,3 +1,29 @@
 // The state of the interface, and what the clerk can do to it. It knows nothing about the screen.
+import ./count_form { CountForm }
+import ./judgment { CountId, Judgment }
 
-pub data App {}
+pub type Dialog = count_form(CountForm) | remove_count(CountId)
+
+pub data App { judgment: Judgment = Judgment.new(), count_row: Size = 0, dialog: Dialog? = none }
+
+pub fn App.selected_count(self) -> CountId? { @judgment.order.get(@count_row) }
+
+pub fn App.start_adding(edit self) { @dialog = :count_form(CountForm {}) }
+
+pub fn App.start_amending(edit self, id: CountId) {
+  @dialog = :count_form(CountForm.to_amend(id, @judgment.count(id)))
+}
+
+// Does what the open dialog is for. The dialog stays open if that's refused.
+pub fn App.confirm(edit self) {
+  edit dialog = @dialog else return
+  match edit dialog {
+    :count_form(form) => {
+      id = form.submit(edit @judgment) else return
+      @count_row = @judgment.order.find(id) else panic("the count was just saved")
+    }
+    :remove_count(id) => @judgment.remove(id)
+  }
+
+  @dialog = none
+}

@@ -1,12 +1,34 @@
-// What the screen shows, and what each key does.
+// The main screen, and what each key does there.
 import extra/term_ui as ui
 import ./app { App }
+import ./dialogs
 import ./term
 
 // This runs again after every key, so the state may only change inside a handler.
-pub fn show(edit _app: App) {
-  ui.panel("Counts", height: :fill, () => ui.text("No counts yet."))
+pub fn show(edit app: App) {
+  count_panel(edit app)
   ui.label(term.describe_lengths(), style: ui.theme().muted)
+  if ui.is_pressed(:char('a'), help: "add") { app.start_adding() }
   if ui.is_pressed(:char('q'), help: "quit") { ui.quit() }
-  ui.key_help()
+  if app.dialog is none { ui.key_help() } else { ui.label("") }
+  dialogs.show(edit app)
+}
+
+fn count_panel(edit app: App) {
+  ui.panel("Counts", width: :fill, height: :fill, () => {
+    order = app.judgment.order
+    if order.is_empty() { return ui.text("No counts yet. Press a to add one.") }
+
+    app.count_row = ui.list("counts", order.size, app.count_row, row => {
+      count = app.judgment.count(order[row])
+      ui.row(gap: 1, () => {
+        ui.label(count.name, width: :fill)
+        ui.label(count.sentence.describe())
+      })
+    })
+
+    id = app.selected_count() else return
+    if ui.is_pressed(:char('e'), help: "edit") { app.start_amending(id) }
+    if ui.is_pressed(:char('r'), help: "remove") { app.dialog = :remove_count(id) }
+  })
 }
