@@ -84,5 +84,6 @@ fn explain_count(refusal: CountRefusal) -> Text {
     :blank_name => "Enter the count's name."
     :unprintable_name => "The name has a character that can't be printed."
     :name_taken => "Another count has that name. Add the count's number to tell them apart."
+    :still_linked => "A count that isn't imposed can't be linked. Remove its links first."
   }
 }

@@ -1,8 +1,10 @@
-// A judgment's counts. Only this module can change them, so its claims hold for every judgment.
+// A judgment's counts and the links between them. Only this module can change them, so its claims
+// hold for every judgment.
 must only panic explicitly
 
 import idmap { Id, IdMap }
 import unicode
+import ./links { Link, Links }
 import ./term { Term }
 
 pub type Sentence = imposed(Term) | not_imposed
@@ -10,14 +12,29 @@ pub data Count { name: Text, sentence: Sentence }
 pub type CountId = Id<Count>
 
 // Why a count can't be entered.
-pub type CountRefusal = blank_name | unprintable_name | name_taken
+pub type CountRefusal = blank_name | unprintable_name | name_taken | still_linked
+
+// Why a link can't stand.
+pub type LinkRefusal = same_count | not_imposed(CountId) | already_linked
 
 pub type Judgment {
   pub readonly counts: IdMap<Count> = IdMap.new(),
   // The counts in the order they were entered, which an IdMap loses at a removal.
   pub readonly order: List<CountId> = [],
+  pub readonly links: Links = Links.new(),
 }
   claim every id: CountId { @counts.has(id) == @order.has(id) }
+
+  // Both ends of a link are counts that exist and have an imposed sentence.
+  claim every link: Link {
+    if @links.has(link) {
+      is_imposed(@counts, link.count) and is_imposed(@counts, link.other)
+    }
+  }
+
+pub spec fn is_imposed(counts: IdMap<Count>, id: CountId) -> Bool {
+  counts.get(id) is some(count) and count.sentence is :imposed(_)
+}
 
 pub fn Judgment.new() -> Judgment { Judgment {} }
 
@@ -47,18 +64,60 @@ pub fn Judgment.add(edit self, count: Count) -> CountId {
 pub fn Judgment.amend(edit self, id: CountId, count: Count) {
   claim if fails { identical(self, old self) }
   claim if succeeds { @counts.get(id) == count }
+  claim identical(@links, old @links)
 
   @check_name(count.name, owner: id)
+  if count.sentence is :not_imposed and not @links.neighbors(id).is_empty() {
+    fail CountRefusal.still_linked
+  }
+
   edit stored = @counts.get(id) else panic("only a count that exists is amended")
   stored = count
 }
 
 pub fn Judgment.remove(edit self, id: CountId) {
   claim @order == (old @order).filter(other => other != id)
+  claim every link: Link {
+    @links.has(link) == ((old @links).has(link) and not link.touches(id))
+  }
 
+  @links.remove_touching(id)
   _ = @counts.remove(id)
   @order.retain(other => other != id)
 }
+
+// Returns why this link can't be made, or none if it can.
+pub fn Judgment.refusal(self, link: Link) -> LinkRefusal? {
+  if link.count == link.other { return :same_count }
+  if @count(link.count).sentence is :not_imposed { return :not_imposed(link.count) }
+  if @count(link.other).sentence is :not_imposed { return :not_imposed(link.other) }
+  if @links.has(link) { return :already_linked }
+  none
+}
+
+pub fn Judgment.link(edit self, link: Link) {
+  claim fails == ((old self).refusal(link) is not none)
+  claim if fails { identical(self, old self) }
+  claim if succeeds {
+    every each: Link {
+      @links.has(each) == ((old @links).has(each) or link.means(each))
+    }
+  }
+
+  if @refusal(link) is some(reason) { fail reason }
+  @links.add(link)
+}
+
+pub fn Judgment.unlink(edit self, link: Link) {
+  claim every each: Link {
+    @links.has(each) == ((old @links).has(each) and not link.means(each))
+  }
+
+  @links.remove(link)
+}
+
+// Returns each link once, as it was entered, in the order of the counts.
+pub fn Judgment.link_list(self) -> List<Link> { @order.flat_map(id => @links.entered_for(id)) }
 
 // Counts are picked and printed by name, so a reader has to be able to tell any two names apart.
 fn Judgment.check_name(self, name: Str, owner: CountId?) {

@@ -1,4 +1,4 @@
-import ./samples { id_of, judgment_of, names_of, not_imposed, years }
+import ./samples { id_of, judgment_of, link_of, linked, names_of, not_imposed, years }
 
 test "counts stay in the order they were entered, even after a removal" {
   var case = judgment_of([years("A", 1), not_imposed("B"), years("C", 3), years("D", 4)])
@@ -21,4 +21,36 @@ test "an amended count may keep its own name, but not take another's" {
   case.amend(theft, not_imposed("theft"))
   expect case.count(theft) == not_imposed("theft")
   expect case.amend(theft, years("Arson", 1)) fails :name_taken
+}
+
+fn four_counts() -> List<Count> { [years("A", 1), years("B", 2), years("C", 3), years("D", 4)] }
+
+test "a link is refused if either of its counts isn't imposed" {
+  var case = judgment_of([years("A", 1), not_imposed("B")])
+  link = link_of(case, each("A after B", "B after A", "A with B", "B with A"))
+  expect case.refusal(link) == :not_imposed(id_of(case, "B"))
+  expect case.link(link) fails :not_imposed(_)
+  expect case.link_list().is_empty()
+}
+
+test "a count isn't linked to itself, and a link isn't made twice" {
+  var case = linked(four_counts(), ["A with B", "C after B"])
+  expect case.link(link_of(case, each("A after A", "A with A"))) fails :same_count
+  expect case.link(link_of(case, each("A with B", "B with A", "C after B"))) fails :already_linked
+}
+
+test "a count can't be changed to not imposed until its links are removed" {
+  words = each("A after B", "B after A", "A with B", "B with A")
+  var case = linked(four_counts(), [words])
+  expect case.amend(id_of(case, "A"), not_imposed("A")) fails :still_linked
+  case.unlink(link_of(case, words))
+  case.amend(id_of(case, "A"), not_imposed("A"))
+  expect case.count(id_of(case, "A")).sentence is :not_imposed
+}
+
+test "removing a count removes its links, and a new count doesn't inherit them" {
+  var case = linked(four_counts(), ["B after A", "C after B", "D with C"])
+  case.remove(id_of(case, "B"))
+  _ = case.add(years("B", 2))
+  expect case.link_list() == [link_of(case, "D with C")]
 }

@@ -1,5 +1,6 @@
 // Builds counts and judgments for the tests.
 import ./judgment { Count, CountId, Judgment }
+import ./links { Link }
 import ./term { Amount, Term }
 
 pub fn years(name: Str, amount: Amount) -> Count {
@@ -23,4 +24,23 @@ pub fn id_of(within: Judgment, name: Str) -> CountId {
 
 pub fn names_of(within: Judgment, ids: [CountId]) -> List<Text> {
   ids.map(id => within.count(id).name)
+}
+
+// Reads "A after B" as a consecutive link, and "A with B" as a concurrent one.
+pub fn link_of(within: Judgment, words: Str) -> Link {
+  [count, word, other] = words.words().list() else panic("{words} isn't a link")
+  Link {
+    count: id_of(within, count),
+    relation: if word == "with" { :concurrent } else { :consecutive },
+    other: id_of(within, other),
+  }
+}
+
+pub fn linked(counts: [Count], links: [Str]) -> Judgment {
+  var built = judgment_of(counts)
+  for words in links {
+    built.link(link_of(built, words)) catch _ { panic("{words} was refused") }
+  }
+
+  built
 }

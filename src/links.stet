@@ -1,0 +1,97 @@
+// The links between counts, which can be followed from either end. A Judgment decides which links
+// may be made.
+must only panic explicitly
+
+import idmap { ManyToMany }
+import ./judgment { Count, CountId }
+
+pub table Relation | phrase: Str {
+  concurrent       | "concurrent with"
+  consecutive      | "consecutive to"
+}
+
+// Reads as a sentence: `count` is concurrent with `other`, or is consecutive to it and so is served
+// after it.
+pub data Link { count: CountId, relation: Relation, other: CountId }
+
+pub type Links {
+  concurrent: ManyToMany<Count, Count, ()> = ManyToMany.new(),
+  consecutive: ManyToMany<Count, Count, ()> = ManyToMany.new(),
+}
+
+pub fn Links.new() -> Links { Links {} }
+
+pub fn Link.touches(self, id: CountId) -> Bool { @count == id or @other == id }
+
+// A concurrent link holds both ways round, however it was entered.
+pub fn Link.means(self, link: Link) -> Bool {
+  self == link
+    or (@relation is :concurrent and link == Link { ..self, count: @other, other: @count })
+}
+
+pub fn Links.has(self, link: Link) -> Bool {
+  match link.relation {
+    :concurrent =>
+      @concurrent.has(link.count, link.other) or @concurrent.has(link.other, link.count)
+    :consecutive => @consecutive.has(link.count, link.other)
+  }
+}
+
+// Returns the links that were entered with this count first.
+pub fn Links.entered_for(self, count: CountId) -> List<Link> {
+  @concurrent.rights_of(count).map(other => Link { count, relation: :concurrent, other })
+    + @consecutive.rights_of(count).map(other => Link { count, relation: :consecutive, other })
+}
+
+pub fn Links.concurrent_with(self, id: CountId) -> List<CountId> {
+  claim every other: CountId {
+    result.has(other) == @has(Link { count: id, relation: :concurrent, other })
+  }
+
+  @concurrent.rights_of(id) + @concurrent.lefts_of(id)
+}
+
+// Returns the counts that this one is directly consecutive to.
+pub fn Links.served_before(self, id: CountId) -> List<CountId> { @consecutive.rights_of(id) }
+
+// Returns the counts that are directly consecutive to this one.
+pub fn Links.served_after(self, id: CountId) -> List<CountId> { @consecutive.lefts_of(id) }
+
+// Returns the count at the far end of each link that touches this one.
+pub fn Links.neighbors(self, id: CountId) -> List<CountId> {
+  @concurrent_with(id) + @served_before(id) + @served_after(id)
+}
+
+pub fn Links.add(edit self, link: Link) {
+  claim every each: Link { @has(each) == ((old self).has(each) or link.means(each)) }
+
+  _ = match link.relation {
+    :concurrent => @concurrent.add(link.count, link.other, ())
+    :consecutive => @consecutive.add(link.count, link.other, ())
+  }
+}
+
+pub fn Links.remove(edit self, link: Link) {
+  claim every each: Link {
+    @has(each) == ((old self).has(each) and not link.means(each))
+  }
+
+  match link.relation {
+    :concurrent => {
+      _ = @concurrent.remove(link.count, link.other)
+      _ = @concurrent.remove(link.other, link.count)
+    }
+    :consecutive => _ = @consecutive.remove(link.count, link.other)
+  }
+}
+
+pub fn Links.remove_touching(edit self, id: CountId) {
+  claim every each: Link {
+    @has(each) == ((old self).has(each) and not each.touches(id))
+  }
+
+  @concurrent.remove_left(id)
+  @concurrent.remove_right(id)
+  @consecutive.remove_left(id)
+  @consecutive.remove_right(id)
+}
