@@ -5,6 +5,7 @@ must only panic explicitly
 import idmap { Id, IdMap }
 import unicode
 import ./links { Link, Links }
+import ./loops
 import ./term { Term }
 
 pub type Sentence = imposed(Term) | not_imposed
@@ -15,7 +16,7 @@ pub type CountId = Id<Count>
 pub type CountRefusal = blank_name | unprintable_name | name_taken | still_linked
 
 // Why a link can't stand.
-pub type LinkRefusal = same_count | not_imposed(CountId) | already_linked
+pub type LinkRefusal = same_count | not_imposed(CountId) | already_linked | loops_back(List<Link>)
 
 pub type Judgment {
   pub readonly counts: IdMap<Count> = IdMap.new(),
@@ -31,6 +32,9 @@ pub type Judgment {
       is_imposed(@counts, link.count) and is_imposed(@counts, link.other)
     }
   }
+
+  // No count runs consecutive to itself, directly or through others.
+  claim loops.has_no_loop(@links)
 
 pub spec fn is_imposed(counts: IdMap<Count>, id: CountId) -> Bool {
   counts.get(id) is some(count) and count.sentence is :imposed(_)
@@ -82,21 +86,36 @@ pub fn Judgment.remove(edit self, id: CountId) {
   }
 
   @links.remove_touching(id)
+  proof loops.fewer_links_have_no_loop(old @links, @links)
   _ = @counts.remove(id)
   @order.retain(other => other != id)
 }
 
 // Returns why this link can't be made, or none if it can.
 pub fn Judgment.refusal(self, link: Link) -> LinkRefusal? {
+  claim (result is none) == @can_stand(link)
+  claim if result is some(:loops_back(steps)) { loops.is_loop(@links.plus(link), steps) }
+
   if link.count == link.other { return :same_count }
   if @count(link.count).sentence is :not_imposed { return :not_imposed(link.count) }
   if @count(link.other).sentence is :not_imposed { return :not_imposed(link.other) }
   if @links.has(link) { return :already_linked }
+  proposed = @links.plus(link)
+  if loops.loop_through(proposed, link.count) is some(steps) { return :loops_back(steps) }
+  proof loops.only_the_new_link_matters(@links, link, proposed)
   none
 }
 
+pub spec fn Judgment.can_stand(self, link: Link) -> Bool {
+  link.count != link.other
+    and is_imposed(@counts, link.count)
+    and is_imposed(@counts, link.other)
+    and not @links.has(link)
+    and loops.has_no_loop(@links.plus(link))
+}
+
 pub fn Judgment.link(edit self, link: Link) {
-  claim fails == ((old self).refusal(link) is not none)
+  claim succeeds == (old self).can_stand(link)
   claim if fails { identical(self, old self) }
   claim if succeeds {
     every each: Link {
@@ -106,6 +125,7 @@ pub fn Judgment.link(edit self, link: Link) {
 
   if @refusal(link) is some(reason) { fail reason }
   @links.add(link)
+  proof loops.fewer_links_have_no_loop((old @links).plus(link), @links)
 }
 
 pub fn Judgment.unlink(edit self, link: Link) {
@@ -114,6 +134,7 @@ pub fn Judgment.unlink(edit self, link: Link) {
   }
 
   @links.remove(link)
+  proof loops.fewer_links_have_no_loop(old @links, @links)
 }
 
 // Returns each link once, as it was entered, in the order of the counts.

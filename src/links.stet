@@ -57,6 +57,14 @@ pub fn Links.served_before(self, id: CountId) -> List<CountId> { @consecutive.ri
 // Returns the counts that are directly consecutive to this one.
 pub fn Links.served_after(self, id: CountId) -> List<CountId> { @consecutive.lefts_of(id) }
 
+// Returns the links that have this count as their `other`, with concurrent ones turned to suit.
+pub fn Links.leading_to(self, other: CountId) -> List<Link> {
+  claim every link: Link { result.has(link) == (@has(link) and link.other == other) }
+
+  @concurrent_with(other).map(count => Link { count, relation: :concurrent, other })
+    + @served_after(other).map(count => Link { count, relation: :consecutive, other })
+}
+
 // Returns the count at the far end of each link that touches this one.
 pub fn Links.neighbors(self, id: CountId) -> List<CountId> {
   @concurrent_with(id) + @served_before(id) + @served_after(id)
@@ -69,6 +77,14 @@ pub fn Links.add(edit self, link: Link) {
     :concurrent => @concurrent.add(link.count, link.other, ())
     :consecutive => @consecutive.add(link.count, link.other, ())
   }
+}
+
+pub fn Links.plus(self, link: Link) -> Links {
+  claim every each: Link { result.has(each) == (@has(each) or link.means(each)) }
+
+  var more = self
+  more.add(link)
+  more
 }
 
 pub fn Links.remove(edit self, link: Link) {
