@@ -53,6 +53,11 @@ pub fn Judgment.count(self, id: CountId) -> read Count {
   @counts.get(id) else panic("an id is dropped when its count is removed")
 }
 
+pub fn Judgment.imposed_days(self, id: CountId) -> Int {
+  :imposed(length) = @count(id).sentence else panic("only an imposed count's term is asked for")
+  length.in_days()
+}
+
 pub fn Judgment.add(edit self, count: Count) -> CountId {
   claim if fails { identical(self, old self) }
   claim if succeeds {

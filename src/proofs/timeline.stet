@@ -1,0 +1,169 @@
+// Why the stage that ends last gives the length of the longest chain.
+part of timeline
+
+// No count's term is longer than this, which is why no sum overflows.
+const most_days = 1 << 41
+
+spec fn has_partners(case: Judgment, group: [CountId], count: CountId) -> Bool {
+  every other: CountId {
+    if case.links.has(Link { count, relation: :concurrent, other }) { group.has(other) }
+  }
+}
+
+spec fn is_whole(case: Judgment, group: [CountId]) -> Bool {
+  every id in group { has_partners(case, group, id) }
+}
+
+spec fn are_served_before(case: Judgment, group: [CountId], earlier: [CountId]) -> Bool {
+  (every other in earlier {
+    any count in group {
+      case.links.has(Link { count, relation: :consecutive, other })
+    }
+  })
+    and every count in group {
+      every other: CountId {
+        if case.links.has(Link { count, relation: :consecutive, other }) { earlier.has(other) }
+      }
+    }
+}
+
+// The stage is a group, and begins as soon as the stage before it ends.
+spec fn stage_is_sound(case: Judgment, stages: [Stage], index: Int) -> Bool {
+  if not 0 <= index < stages.size { return false }
+  stage = stages[index]
+  is_group(case, stage.members)
+    and stage.days == longest_term(case, stage.members)
+    and stage.end <= (index + 1) * most_days
+    and if stage.previous is some(previous) {
+      previous < index
+        and follows(case, stage.members, stages[previous].members)
+        and stage.end == stages[previous].end + stage.days
+    } else {
+      stage.end == stage.days
+    }
+}
+
+// The count is in its stage, which doesn't begin until all that the count waits for has ended.
+spec fn count_is_placed(case: Judgment, timeline: Timeline, count: CountId) -> Bool {
+  index = timeline.stage_of.get(count) else return false
+  stage = timeline.stages.get(index) else return false
+  stage.members.has(count) and every other: CountId {
+    if case.links.has(Link { count, relation: :consecutive, other }) {
+      timeline.stage_of.get(other) is some(earlier)
+        and earlier < index
+        and timeline.stages[earlier].end + stage.days <= stage.end
+    }
+  }
+}
+
+spec fn is_sound(case: Judgment, timeline: Timeline) -> Bool {
+  (every index in 0..timeline.stages.size { stage_is_sound(case, timeline.stages, index) })
+    and (every id: CountId {
+      if timeline.stage_of.has(id) { count_is_placed(case, timeline, id) }
+    })
+    and every count: CountId {
+      every other: CountId {
+        if case.links.has(Link { count, relation: :concurrent, other }) {
+          timeline.stage_of.get(count) == timeline.stage_of.get(other)
+        }
+      }
+    }
+}
+
+proof fn group_shares_a_stage(case: Judgment, timeline: Timeline, group: [CountId]) {
+  require is_sound(case, timeline) and is_group(case, group)
+  claim every id in group { timeline.stage_of.get(id) == timeline.stage_of.get(group[0]) }
+
+  if group.size > 1 {
+    group_shares_a_stage(case, timeline, group[..group.size - 1])
+  }
+}
+
+spec fn leads_up_to(case: Judgment, chain: [Group], stages: [Stage], index: Int) -> Bool {
+  0 <= index < stages.size
+    and 0 < chain.size <= index + 1
+    and is_chain(case, chain)
+    and chain[chain.size - 1] == stages[index].members
+    and chain_days(case, chain) == stages[index].end
+}
+
+proof fn chain_is_real(case: Judgment, timeline: Timeline, index: Size) {
+  require is_sound(case, timeline) and index < timeline.stages.size
+  claim any chain: List<Group> { leads_up_to(case, chain, timeline.stages, index) }
+  decreases index
+
+  spec stage = timeline.stages[index]
+  prove stage_is_sound(case, timeline.stages, index)
+  if stage.previous is some(previous) {
+    chain_is_real(case, timeline, previous)
+    prove every chain: List<Group> {
+      if leads_up_to(case, chain, timeline.stages, previous) {
+        any longer: List<Group> { leads_up_to(case, longer, timeline.stages, index) }
+      }
+    } by {
+      prove leads_up_to(case, chain + [stage.members], timeline.stages, index)
+    }
+  } else {
+    prove leads_up_to(case, [stage.members], timeline.stages, index)
+  }
+}
+
+spec fn is_complete(case: Judgment, timeline: Timeline) -> Bool {
+  every id: CountId {
+    if judgment.is_imposed(case.counts, id) { timeline.stage_of.has(id) }
+  }
+}
+
+proof fn chain_fits(case: Judgment, timeline: Timeline, chain: [Group]) {
+  require is_sound(case, timeline) and is_complete(case, timeline)
+  require is_chain(case, chain) and chain.size > 0
+  claim every id in chain[chain.size - 1] {
+    chain_days(case, chain) <= timeline.stages[timeline.stage_of[id]].end
+  }
+
+  spec last = chain[chain.size - 1]
+  spec before = chain[..chain.size - 1]
+  prove is_group(case, last)
+  group_shares_a_stage(case, timeline, last)
+  prove count_is_placed(case, timeline, last[0])
+  spec index = timeline.stage_of[last[0]]
+  spec stage = timeline.stages[index]
+  prove stage_is_sound(case, timeline.stages, index)
+  prove every id in last { stage.members.has(id) }
+  prove longest_term(case, last) <= stage.days
+  prove chain_days(case, chain) == chain_days(case, before) + longest_term(case, last)
+  if chain.size > 1 {
+    chain_fits(case, timeline, before)
+    prove follows(case, last, chain[chain.size - 2])
+    prove chain_days(case, before) + stage.days <= stage.end
+  }
+}
+
+proof fn no_chain_is_longer(case: Judgment, timeline: Timeline, limit: Days) {
+  require is_sound(case, timeline) and is_complete(case, timeline)
+  require every stage in timeline.stages { stage.end <= limit }
+  claim every chain: List<Group> {
+    if is_chain(case, chain) { chain_days(case, chain) <= limit }
+  }
+
+  claim every id: CountId {
+    if judgment.is_imposed(case.counts, id) { term_days(case, id) <= limit }
+  }
+
+  prove every chain: List<Group> {
+    if is_chain(case, chain) { chain_days(case, chain) <= limit }
+  } by {
+    if chain.size > 0 {
+      chain_fits(case, timeline, chain)
+      prove is_group(case, chain[chain.size - 1])
+      prove count_is_placed(case, timeline, chain[chain.size - 1][0])
+    }
+  }
+
+  prove every id: CountId {
+    if judgment.is_imposed(case.counts, id) { term_days(case, id) <= limit }
+  } by {
+    prove count_is_placed(case, timeline, id)
+    prove stage_is_sound(case, timeline.stages, timeline.stage_of[id])
+  }
+}

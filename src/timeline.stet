@@ -1,0 +1,258 @@
+// Works out when each group of concurrent counts ends, and so the controlling term.
+must only panic explicitly
+
+import ./judgment { CountId, Judgment }
+import ./links { Link }
+import ./term { Days }
+
+part proofs/timeline
+
+// Counts that concurrent links join, directly or through others. A count alone is a group too.
+pub type Group = List<CountId>
+
+// A group's place in time.
+pub data Stage {
+  members: Group,
+  // The longest term in the group.
+  days: Days,
+  // Of the stages that this one is consecutive to, the one that ends last.
+  previous: Size?,
+  // The length of the longest chain that ends with this stage.
+  end: Days,
+}
+
+pub data Timeline {
+  // Each stage comes after those that it's consecutive to.
+  stages: List<Stage> = [],
+  stage_of: Map<CountId, Size> = Map(),
+  // This is none if no sentence is imposed.
+  controlling: Controlling? = none,
+}
+
+// The last stage of the longest chain, and that chain's length.
+pub data Controlling { stage: Size, days: Days }
+
+// True if these are imposed counts, and each after the first is concurrent with an earlier one.
+pub spec fn is_group(case: Judgment, group: [CountId]) -> Bool {
+  group.size > 0
+    and (every id in group { judgment.is_imposed(case.counts, id) })
+    and every i in 1..group.size {
+      any j in 0..i {
+        case.links.has(Link { count: group[j], relation: :concurrent, other: group[i] })
+      }
+    }
+}
+
+pub spec fn follows(case: Judgment, later: [CountId], earlier: [CountId]) -> Bool {
+  any count in later {
+    any other in earlier {
+      case.links.has(Link { count, relation: :consecutive, other })
+    }
+  }
+}
+
+pub spec fn is_chain(case: Judgment, chain: [Group]) -> Bool {
+  (every group in chain { is_group(case, group) })
+    and every i in 1..chain.size { follows(case, chain[i], chain[i - 1]) }
+}
+
+pub spec fn term_days(case: Judgment, id: CountId) -> Int {
+  if case.counts.get(id) is some(count) and count.sentence is :imposed(length) {
+    365 * length.years + 30 * length.months + length.days
+  } else {
+    0
+  }
+}
+
+pub spec fn longest_term(case: Judgment, group: [CountId]) -> Int {
+  claim every id in group { term_days(case, id) <= result }
+  claim if group.is_empty() {
+    result == 0
+  } else {
+    any id in group { term_days(case, id) == result }
+  }
+
+  last = group.last() else return 0
+  max(longest_term(case, group[..group.size - 1]), term_days(case, last))
+}
+
+pub spec fn chain_days(case: Judgment, chain: [Group]) -> Int {
+  chain.sum(group => longest_term(case, group))
+}
+
+pub fn Timeline.of(case: Judgment) -> Timeline {
+  // The controlling term is the length of a chain, and no chain is longer.
+  claim if result.controlling is some(found) {
+    any chain: List<Group> {
+      is_chain(case, chain) and chain_days(case, chain) == found.days
+    }
+  }
+
+  claim if result.controlling is some(found) {
+    every chain: List<Group> {
+      if is_chain(case, chain) { chain_days(case, chain) <= found.days }
+    }
+  }
+
+  // Nobody is let off a sentence, or given a term when none was imposed.
+  claim every id: CountId {
+    if judgment.is_imposed(case.counts, id) {
+      result.controlling is some(found) and term_days(case, id) <= found.days
+    }
+  }
+
+  claim if result.controlling is not none {
+    any id: CountId { judgment.is_imposed(case.counts, id) }
+  }
+
+  var timeline = place_all(case)
+  stage = timeline.stages.find_max_by(each => each.end) else return timeline
+  days = timeline.stages[stage].end
+  proof no_chain_is_longer(case, timeline, days)
+  timeline.controlling = Controlling { stage, days }
+  proof chain_is_real(case, timeline, stage)
+  timeline
+}
+
+fn place_all(case: Judgment) -> Timeline {
+  claim is_sound(case, result) and is_complete(case, result) and result.controlling is none
+
+  var timeline = Timeline {}
+  for index, id in case.order {
+    invariant is_sound(case, timeline)
+    invariant every done in case.order[..index] {
+      if judgment.is_imposed(case.counts, done) { timeline.stage_of.has(done) }
+    }
+
+    if case.count(id).sentence is :imposed(_) { timeline.place_with_earlier(case, id) }
+  }
+
+  timeline
+}
+
+// Places a count's group, after placing every group that it waits for. It keeps a stack of its own
+// so that a chain can be any length, and it ends because a judgment has no loops.
+fn Timeline.place_with_earlier(edit self, case: Judgment, first: CountId) {
+  proved require is_sound(case, self) and judgment.is_imposed(case.counts, first)
+  claim is_sound(case, self) and @stage_of.has(first)
+  claim every id: CountId {
+    if (old @stage_of).has(id) { @stage_of.has(id) }
+  }
+
+  var pending: List<CountId> = [first]
+  while pending.last() is some(id) {
+    invariant is_sound(case, self)
+    invariant every each in pending { judgment.is_imposed(case.counts, each) }
+    invariant if pending.is_empty() { @stage_of.has(first) } else { pending[0] == first }
+    invariant every each: CountId {
+      if (old @stage_of).has(each) { @stage_of.has(each) }
+    }
+
+    if @stage_of.has(id) {
+      _ = pending.pop()
+      continue
+    }
+
+    members = group_of(case, id)
+    earlier = served_before(case, members)
+    waiting = earlier.filter(other => not @stage_of.has(other))
+    if waiting.is_empty() {
+      proof group_shares_a_stage(case, self, members)
+      @place(case, members, earlier)
+    } else {
+      pending.extend(waiting)
+    }
+  }
+}
+
+fn Timeline.place(edit self, case: Judgment, members: Group, earlier: [CountId]) {
+  proved require is_sound(case, self) and is_group(case, members) and is_whole(case, members)
+  proved require every id in members { not @stage_of.has(id) }
+  proved require are_served_before(case, members, earlier)
+  proved require every id in earlier { @stage_of.has(id) }
+  claim is_sound(case, self)
+  claim every id: CountId {
+    @stage_of.has(id) == ((old @stage_of).has(id) or members.has(id))
+  }
+
+  days = longest_days(case, members)
+  previous = @last_to_end(case, earlier)
+  start = if previous is some(stage) { @stages[stage].end } else { 0 }
+  stage = Stage { members, days, previous, end: start + days }
+  @record(stage)
+  prove every index in 0..@stages.size - 1 { stage_is_sound(case, @stages, index) } by {
+    prove stage_is_sound(case, old @stages, index)
+  }
+
+  prove stage_is_sound(case, @stages, @stages.size - 1)
+  prove every id: CountId {
+    if @stage_of.has(id) { count_is_placed(case, self, id) }
+  } by {
+    cases members.has(id)
+  }
+}
+
+fn Timeline.record(edit self, stage: Stage) {
+  claim @stages == old @stages + [stage]
+  claim every id: CountId {
+    @stage_of.get(id)
+      == if stage.members.has(id) { some(old @stages.size) } else { (old @stage_of).get(id) }
+  }
+
+  for id in stage.members { @stage_of[id] = @stages.size }
+  @stages.push(stage)
+}
+
+// Of the stages that these counts are in, returns the one that ends last.
+fn Timeline.last_to_end(self, case: Judgment, ids: [CountId]) -> Size? {
+  proved require is_sound(case, self) and every id in ids { @stage_of.has(id) }
+  claim (result is none) == ids.is_empty()
+  claim if result is some(stage) {
+    stage < @stages.size
+      and (any id in ids { @stage_of[id] == stage })
+      and every id in ids { @stages[@stage_of[id]].end <= @stages[stage].end }
+  }
+
+  @stage_of[try ids.max_by(id => @stages[@stage_of[id]].end)]
+}
+
+fn group_of(case: Judgment, first: CountId) -> Group {
+  proved require judgment.is_imposed(case.counts, first)
+  claim is_group(case, result) and is_whole(case, result) and result[0] == first
+
+  var members: Group = [first], seen = Set.of([first]), done = 0
+  while done < members.size {
+    invariant 0 <= done <= members.size and is_group(case, members) and members[0] == first
+    invariant every id: CountId { seen.has(id) == members.has(id) }
+    invariant every i in 0..done { has_partners(case, members, members[i]) }
+
+    partners = case.links.concurrent_with(members[done])
+    spec current = members[done]
+    for index, id in partners {
+      invariant done < members.size and members[done] == current and members[0] == first
+      invariant is_group(case, members)
+      invariant every each: CountId { seen.has(each) == members.has(each) }
+      invariant every i in 0..done { has_partners(case, members, members[i]) }
+      invariant every i in 0..index { members.has(partners[i]) }
+
+      if seen.add(id) { members.push(id) }
+    }
+
+    done += 1
+  }
+
+  members
+}
+
+fn served_before(case: Judgment, members: Group) -> List<CountId> {
+  claim are_served_before(case, members, result)
+
+  members.flat_map(id => case.links.served_before(id))
+}
+
+fn longest_days(case: Judgment, members: Group) -> Days {
+  proved require is_group(case, members)
+  claim result == longest_term(case, members) and result <= most_days
+
+  members.map(id => case.imposed_days(id)).max() else panic("a group has a member")
+}

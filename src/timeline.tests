@@ -1,0 +1,42 @@
+import ./judgment { Count }
+import ./samples { judgment_of, linked, not_imposed, years }
+import ./term { Amount, Term }
+
+fn controlling(case: Judgment) -> Controlling? { Timeline.of(case).controlling }
+
+fn controlling_years(links: [Str]) -> Days? {
+  case = linked([years("A", 1), years("B", 2), years("C", 4), years("D", 8)], links)
+  (try controlling(case)).days / 365
+}
+
+test "there's no controlling term until a sentence is imposed" {
+  expect controlling(judgment_of([])) is none
+  expect controlling(judgment_of([not_imposed("A")])) is none
+}
+
+test "of counts that aren't linked, the longest controls" { expect controlling_years([]) == 8 }
+
+test "consecutive terms are added, whichever was entered first" {
+  expect controlling_years(["B after A", "C after B", "D after C"]) == 15
+  expect controlling_years(["A after B", "B after C", "C after D"]) == 15
+}
+
+test "a count that follows one member of a group waits for the group's longest term" {
+  expect controlling_years(["A with C", "C with D", "B after A"]) == 10
+}
+
+test "a whole group waits for what one of its members follows" {
+  expect controlling_years(["A with D", "A after C"]) == 12
+}
+
+test "where chains part or meet, only the longest is counted" {
+  expect controlling_years(["B after A", "C after A", "D after B", "D after C"]) == 13
+  expect controlling_years(["B after A", "C after B"]) == 8
+}
+
+test "the longest possible terms add up without overflow" {
+  most = Amount.max_value()
+  sentence = judgment.Sentence.imposed(Term { years: most, months: most, days: most })
+  case = linked([Count { name: "A", sentence }, Count { name: "B", sentence }], ["B after A"])
+  expect controlling(case)?.days == 3_401_614_097_640
+}
