@@ -12,3 +12,12 @@
 4. The controlling term is the longest chain of consecutive terms, where a group of concurrent counts contributes its longest term.
 5. Terms are added in days, at the month and year lengths that the summary states, and never overflow.
 6. Removing a count removes every link that touches it, and no other.
+
+## Other rules
+- Two counts can't have the same name, ignoring case. A name can't be blank or hold a control character.
+- A part of a term that's left blank is 0, but a term that's all blank is refused. A term of 0 days can be typed, and counts as imposed.
+- Each of a term's years, months and days is a whole number up to 4,294,967,295. A larger one is refused.
+- A concurrent link holds both ways. A count can't be concurrent with itself, and the same link can't be made twice.
+- Two counts in one concurrent group can't also be consecutive. To change a link's kind, remove it first.
+- Removing a count from the middle of a chain doesn't join up its neighbors.
+- Finding a count ignores case and accents. If a number is typed, names that have that whole number come first.

@@ -1,10 +1,17 @@
 // The state of the interface, and what the clerk can do to it. It knows nothing about the screen.
 import ./count_form { CountForm }
 import ./judgment { CountId, Judgment }
+import ./links { Link, Relation }
+import ./picker { Picker }
 
-pub type Dialog = count_form(CountForm) | remove_count(CountId)
+pub type Dialog = count_form(CountForm) | picker(Picker) | remove_count(CountId) | remove_link(Link)
 
-pub data App { judgment: Judgment = Judgment.new(), count_row: Size = 0, dialog: Dialog? = none }
+pub data App {
+  judgment: Judgment = Judgment.new(),
+  count_row: Size = 0,
+  link_row: Size = 0,
+  dialog: Dialog? = none,
+}
 
 pub fn App.selected_count(self) -> CountId? { @judgment.order.get(@count_row) }
 
@@ -14,7 +21,9 @@ pub fn App.start_amending(edit self, id: CountId) {
   @dialog = :count_form(CountForm.to_amend(id, @judgment.count(id)))
 }
 
-// Does what the open dialog is for. The dialog stays open if that's refused.
+pub fn App.start_linking(edit self, relation: Relation) { @dialog = :picker(Picker { relation }) }
+
+// Does what the open dialog is for. The dialog stays open if that's refused, or has more to ask.
 pub fn App.confirm(edit self) {
   edit dialog = @dialog else return
   match edit dialog {
@@ -22,7 +31,12 @@ pub fn App.confirm(edit self) {
       id = form.submit(edit @judgment) else return
       @count_row = @judgment.order.find(id) else panic("the count was just saved")
     }
+    :picker(picker) => {
+      link = picker.pick(edit @judgment) else return
+      @link_row = @judgment.link_list().find(link) else panic("the link was just made")
+    }
     :remove_count(id) => @judgment.remove(id)
+    :remove_link(link) => @judgment.unlink(link)
   }
 
   @dialog = none

@@ -2,8 +2,12 @@
 import extra/term_ui as ui
 import ./app { App }
 import ./count_form { CountForm }
+import ./judgment { CountId, Judgment }
+import ./picker { Picker }
+import ./wording
 
 const dialog_width: ui.Length = :fixed(72)
+const match_rows = 8
 
 type Answer = undecided | confirmed | canceled
 
@@ -11,7 +15,11 @@ pub fn show(edit app: App) {
   edit dialog = app.dialog else return
   answer = match edit dialog {
     :count_form(form) => count_dialog(edit form)
-    :remove_count(id) => ask("removes it", "Remove \"{app.judgment.count(id).name}\"?")
+    :picker(picker) => picker_dialog(edit picker, app.judgment)
+    :remove_count(id) => ask("removes it", removal_question(app.judgment, id))
+    :remove_link(link) => {
+      ask("removes it", "Remove this link? {wording.link_sentence(app.judgment, link)}.")
+    }
   }
 
   match answer {
@@ -42,6 +50,12 @@ fn ask(action: Str, question: Str) -> Answer {
   })
 }
 
+fn removal_question(case: Judgment, id: CountId) -> Text {
+  name = case.count(id).name
+  links = case.links.neighbors(id).size
+  if links == 0 { "Remove {name}?" } else { "Remove {name} and its {links.with_noun("link")}?" }
+}
+
 fn count_dialog(edit form: CountForm) -> Answer {
   title = if form.amending is none { "Add a count" } else { "Edit the count" }
   dialog_box(title, "Tab goes to the next field   Enter saves", () => {
@@ -56,6 +70,50 @@ fn count_dialog(edit form: CountForm) -> Answer {
     if form.problem is some(problem) { ui.text(problem, style: ui.theme().error) }
     ui.is_pressed(:enter) or is_submitted
   })
+}
+
+fn picker_dialog(edit picker: Picker, case: Judgment) -> Answer {
+  dialog_box("Make a {picker.relation.name} link", "Up and Down select   Enter picks", () => {
+    ui.text(
+      if picker.first is some(id) {
+        "{case.count(id).name} is {picker.relation.phrase} which count?"
+      } else {
+        "Which count is {picker.relation.phrase} another?"
+      }
+    )
+
+    var typed = copy picker.typed
+    is_picked = field("Find", edit typed, placeholder: "type parts of its name")
+    picker.search(typed)
+    match_list(edit picker, case)
+    if picker.refused is some(refusal) {
+      ui.text("Refused. {wording.full_reason(case, refusal)}", style: ui.theme().error)
+    }
+
+    is_picked
+  })
+}
+
+fn match_list(edit picker: Picker, case: Judgment) {
+  matches = picker.matches(case)
+  height = ui.Length.fixed(match_rows)
+  if matches.is_empty() {
+    return ui.column(height: height, () => ui.label("No count matches."))
+  }
+
+  row = ui.list("matches", matches.size, picker.row, takes_focus: false, height: height, index => {
+    count = case.count(matches[index])
+    ui.row(gap: 1, () => {
+      ui.label(count.name, width: :fill)
+      if picker.flag(case, matches[index]) is some(refusal) {
+        ui.label("✗ {wording.short_reason(refusal)}", style: ui.theme().error)
+      } else {
+        ui.label(count.sentence.describe())
+      }
+    })
+  })
+
+  picker.select(row)
 }
 
 // Returns true at Enter.

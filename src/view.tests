@@ -1,6 +1,7 @@
 // A Session runs the view with no terminal.
 
 const up = "\x1b[A"
+const down = "\x1b[B"
 const escape = "\x1b"
 const clear_field = "\x15"
 
@@ -50,4 +51,63 @@ test "r removes the selected count, but only after y" {
   expect not shows(screen_after([three_counts, "ry"]), "Firearm")
   expect shows(screen_after([three_counts, "r", escape, "y"]), "Firearm")
   expect shows(screen_after([three_counts, "ryryry"]), "No counts yet")
+}
+
+test "counts are linked by parts of their names, in either case" {
+  screen = screen_after([three_counts, "sfrm\rROB\r", "cault\rrby\r"])
+  expect shows(screen, "Firearm is consecutive to Robbery")
+  expect shows(screen, "Assault is concurrent with Robbery")
+}
+
+test "the arrows choose among the matches, and typing goes back to the best" {
+  keys = three_counts + "s" + down + down
+  expect shows(screen_after([keys, "\r"]), "Firearm is consecutive to which")
+  expect shows(screen_after([keys, "a\r"]), "Assault is consecutive to which")
+}
+
+test "a whole name picks that count, and not a longer one that begins the same" {
+  screen = screen_after(["aCount 10\t1\raCount 1\t1\raCount 11\t1\r", "scount 1\r"])
+  expect shows(screen, "Count 1 is consecutive to which")
+}
+
+test "a number picks the count that has it, ahead of one whose number only contains it" {
+  counts = "aCount 10 Theft\t1\raCount 1: Armed robbery\t1\raCount 21 Arson\t1\r"
+  screen = screen_after([counts, each("s1\r", "scount 1\r", "sc1\r")])
+  expect shows(screen, "Count 1: Armed robbery is consecutive to which")
+}
+
+test "Enter picks nothing when no count matches" {
+  screen = screen_after([each("", three_counts), "szzz\r"])
+  expect shows(screen, "No count matches.") and shows(screen, "Which count is consecutive")
+}
+
+test "a link that would make a cycle is flagged, and then refused with the reason" {
+  keys = three_counts + "sfire\rass\rcass\rrob\rsrob\r"
+  flagged = screen_after([keys])
+  expect shows(flagged, "Firearm ✗ makes a cycle") and shows(flagged, "Robbery ✗ the same count")
+
+  refused = screen_after([keys, "fire\r"])
+  expect shows(refused, "Refused. Robbery would run consecutive to itself.")
+  expect shows(refused, "consecutive to Firearm, which is consecutive to Assault, which is")
+  expect not shows(screen_after([keys, "fire\r", escape]), "Robbery is consecutive")
+}
+
+test "a count that isn't imposed is flagged and refused, at either end of a link" {
+  keys = three_counts + "aTrespass\t\t\t\t \r" + each("s", "c", "srob\r", "crob\r")
+  expect shows(screen_after([keys]), "Trespass ✗ not imposed")
+  expect shows(screen_after([keys, "tres\r"]), "Refused. Trespass has no imposed sentence.")
+  expect not shows(screen_after([keys, "tres\r", clear_field]), "Refused")
+}
+
+test "a linked count can't be marked as not imposed" {
+  screen = screen_after([three_counts, "sfire\rrob\r", "e\t\t\t\t \r"])
+  expect shows(screen, "Remove its links first")
+}
+
+test "a link is removed by itself, or along with its count" {
+  keys = three_counts + "sfire\rrob\r"
+  unlinked = screen_after([keys, "\try"])
+  expect shows(unlinked, "No links yet") and shows(unlinked, "Firearm 3 years")
+  expect shows(screen_after([keys, "r"]), "Remove Firearm and its 1 link?")
+  expect shows(screen_after([keys, "ry"]), "No links yet")
 }

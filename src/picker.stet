@@ -1,0 +1,70 @@
+// Picks the two counts of a link, one after the other, by parts of their names.
+import unicode
+import extra/fuzzy
+import ./judgment { CountId, Judgment, LinkRefusal }
+import ./links { Link, Relation }
+
+const non_digits = ascii_set_where(byte => not byte.is_digit())
+
+pub data Picker {
+  relation: Relation,
+  // The link's first count, once it's been picked.
+  first: CountId? = none,
+  typed: Text = "",
+  row: Size = 0,
+  refused: LinkRefusal? = none,
+}
+
+// Returns the counts that match what's been typed, with the best first. Those that can't be linked
+// are included, or else typing such a count's name would quietly pick another that's like it.
+pub fn Picker.matches(self, case: Judgment) -> List<CountId> {
+  names = case.order.map(id => case.count(id).name)
+
+  // A capital in the query would make the match heed case.
+  query = fuzzy.query(unicode.lower(@typed))
+  var ranked = query.best_match_indexes(names, names.size)
+
+  // By its letters alone, "1" matches "Count 10" as well as it does "Count 1".
+  numbers = numbers_in(@typed)
+  ranked.sort_by_int(index => Int(not numbers_in(names[index]).has_all(numbers)))
+  ranked.map(index => case.order[index])
+}
+
+fn numbers_in(text: Str) -> Set<Text> {
+  Set.of(text.split_in(non_digits).filter(part => not part.is_empty()).map(part => "{part}"))
+}
+
+// Returns why this count can't be picked next, if it can't.
+pub fn Picker.flag(self, case: Judgment, id: CountId) -> LinkRefusal? {
+  if @first is some(count) {
+    return case.refusal(Link { count, relation: @relation, other: id })
+  }
+
+  if case.count(id).sentence is :not_imposed { :not_imposed(id) } else { none }
+}
+
+pub fn Picker.search(edit self, typed: Str) {
+  if typed != @typed { (@typed, @row, @refused) = (typed, 0, none) }
+}
+
+pub fn Picker.select(edit self, row: Size) {
+  if row != @row { (@row, @refused) = (row, none) }
+}
+
+// Picks the selected count. If that completes a link that can stand, it's made and returned.
+pub fn Picker.pick(edit self, edit case: Judgment) -> Link? {
+  id = try @matches(case).get(@row)
+  count = @first else {
+    @refused = @flag(case, id)
+    if @refused is none { self = Picker { relation: @relation, first: id } }
+    return none
+  }
+
+  link = Link { count, relation: @relation, other: id }
+  case.link(link) catch refusal {
+    @refused = refusal
+    return none
+  }
+
+  link
+}

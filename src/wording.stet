@@ -1,0 +1,27 @@
+// Puts links, and the reasons for refusing them, into words.
+import ./judgment { Judgment, LinkRefusal }
+import ./links { Link }
+
+pub fn link_sentence(case: Judgment, link: Link) -> Text {
+  "{case.count(link.count).name} is {link.relation.phrase} {case.count(link.other).name}"
+}
+
+pub table short_reason(refusal: LinkRefusal) -> Str {
+  :same_count     => "the same count"
+  :not_imposed(_) => "not imposed"
+  :already_linked => "already linked"
+  :loops_back(_)  => "makes a cycle"
+}
+
+pub fn full_reason(case: Judgment, refusal: LinkRefusal) -> Text {
+  match refusal {
+    :same_count => "A count can't be linked to itself."
+    :not_imposed(id) => "{case.count(id).name} has no imposed sentence."
+    :already_linked => "That link has already been made."
+    :loops_back(steps) => {
+      name = case.count(steps[0].count).name
+      route = steps.map(step => "{step.relation.phrase} {case.count(step.other).name}")
+      "{name} would run consecutive to itself. It would be {route.join(", which is ")}."
+    }
+  }
+}
