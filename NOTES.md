@@ -21,3 +21,5 @@
 - Two counts in one concurrent group can't also be consecutive. To change a link's kind, remove it first.
 - Removing a count from the middle of a chain doesn't join up its neighbors.
 - Finding a count ignores case and accents. If a number is typed, names that have that whole number come first.
+- Each count is drawn once. A group that follows several others is drawn after the one that ends last. If chains tie for longest, only one is marked as controlling.
+- With no imposed sentence there's no controlling term, which isn't the same as one of 0 days.

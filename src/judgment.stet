@@ -49,6 +49,10 @@ pub fn Sentence.describe(self) -> Text {
   }
 }
 
+pub fn Sentence.abbreviate(self) -> Text {
+  if self is :imposed(length) { length.abbreviate() } else { @describe() }
+}
+
 pub fn Judgment.count(self, id: CountId) -> read Count {
   @counts.get(id) else panic("an id is dropped when its count is removed")
 }

@@ -1,5 +1,6 @@
 // Compares the judgment and its controlling term with a slow model that's written from SPEC.md. The
 // model calls none of the program's code.
+import ./diagram
 import ./judgment { Count, CountId, Judgment }
 import ./links { Link }
 import ./term { Term }
@@ -129,6 +130,25 @@ fn Both.apply(edit self, step: Step) {
   }
 }
 
+// Each count is drawn once, and the lines of the chain that's said to control add up to the term.
+fn check_chains(both: Both, lines: [diagram.Line]) {
+  for slot, _ in both.model.terms {
+    expect lines.count(line => line.text.ends_with("Count {slot}") and not line.text.contains("○"))
+      == 1
+  }
+
+  var added = 0, is_controlling = false
+  for line in lines {
+    if line.kind is :controlling_heading | :heading {
+      is_controlling = line.kind is :controlling_heading
+    }
+
+    if is_controlling and line.added is some(days) { added += Int(days) }
+  }
+
+  expect added == both.model.controlling()
+}
+
 test "any entries, links and removals agree with the model" (
   first: [Length; slots],
   steps: List<Step>,
@@ -142,11 +162,14 @@ test "any entries, links and removals agree with the model" (
     expect listed.size == both.model.ties.size
     expect both.model.ties.all(tie => both.link_for(tie) is some(link) and listed.has(link))
 
-    found = Timeline.of(both.case).controlling
+    times = Timeline.of(both.case)
+    found = times.controlling
     if both.model.terms.any((_, days) => days is not none) {
-      expect found is some(term) and Int(term.days) == both.model.controlling()
+      expect found is some(days) and Int(days) == both.model.controlling()
     } else {
       expect found is none
     }
+
+    check_chains(both, diagram.lines(both.case, times))
   }
 }

@@ -21,10 +21,19 @@ pub fn Term.in_days(self) -> Int {
 
 pub fn Term.describe(self) -> Text { in_words(@years, @months, @days) }
 
+pub fn Term.abbreviate(self) -> Text {
+  parts = [(@years, "y"), (@months, "m"), (@days, "d")].filter(((amount, _)) => amount > 0)
+  if parts.is_empty() { "0d" } else { parts.map(((amount, unit)) => "{amount}{unit}").join(" ") }
+}
+
+pub fn total_in_words(total: Days) -> Text {
+  (years, months, days) = split(total)
+  in_words(years, months, days)
+}
+
 // Words a total, as in "2 years, 1 month (760 days)".
 pub fn describe_total(total: Days) -> Text {
-  (years, months, days) = split(total)
-  words = in_words(years, months, days)
+  words = total_in_words(total)
   if total < days_in_month { words } else { "{words} ({with_unit(total, "day")})" }
 }
 

@@ -11,6 +11,11 @@ test "a term keeps the judgment's wording" {
   expect Term {}.describe() == "0 days"
 }
 
+test "a term's short form leaves out the parts that are 0" {
+  expect Term { years: 1, months: 2, days: 3 }.abbreviate() == "1y 2m 3d"
+  expect Term { months: 18 }.abbreviate() == "18m" and Term {}.abbreviate() == "0d"
+}
+
 test "a total is given in years, months and days, and in days alone" {
   expect describe_total(0) == "0 days"
   expect describe_total(29) == "29 days"

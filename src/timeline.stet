@@ -25,12 +25,9 @@ pub data Timeline {
   // Each stage comes after those that it's consecutive to.
   stages: List<Stage> = [],
   stage_of: Map<CountId, Size> = Map(),
-  // This is none if no sentence is imposed.
-  controlling: Controlling? = none,
+  // The length of the longest chain, or none if no sentence is imposed.
+  controlling: Days? = none,
 }
-
-// The last stage of the longest chain, and that chain's length.
-pub data Controlling { stage: Size, days: Days }
 
 // True if these are imposed counts, and each after the first is concurrent with an earlier one.
 pub spec fn is_group(case: Judgment, group: [CountId]) -> Bool {
@@ -82,22 +79,20 @@ pub spec fn chain_days(case: Judgment, chain: [Group]) -> Int {
 
 pub fn Timeline.of(case: Judgment) -> Timeline {
   // The controlling term is the length of a chain, and no chain is longer.
-  claim if result.controlling is some(found) {
-    any chain: List<Group> {
-      is_chain(case, chain) and chain_days(case, chain) == found.days
-    }
+  claim if result.controlling is some(total) {
+    any chain: List<Group> { is_chain(case, chain) and chain_days(case, chain) == total }
   }
 
-  claim if result.controlling is some(found) {
+  claim if result.controlling is some(total) {
     every chain: List<Group> {
-      if is_chain(case, chain) { chain_days(case, chain) <= found.days }
+      if is_chain(case, chain) { chain_days(case, chain) <= total }
     }
   }
 
   // Nobody is let off a sentence, or given a term when none was imposed.
   claim every id: CountId {
     if judgment.is_imposed(case.counts, id) {
-      result.controlling is some(found) and term_days(case, id) <= found.days
+      result.controlling is some(total) and term_days(case, id) <= total
     }
   }
 
@@ -109,7 +104,7 @@ pub fn Timeline.of(case: Judgment) -> Timeline {
   stage = timeline.stages.find_max_by(each => each.end) else return timeline
   days = timeline.stages[stage].end
   proof no_chain_is_longer(case, timeline, days)
-  timeline.controlling = Controlling { stage, days }
+  timeline.controlling = days
   proof chain_is_real(case, timeline, stage)
   timeline
 }

@@ -1,14 +1,23 @@
 // The main screen, and what each key does there.
 import extra/term_ui as ui
+import extra/tui { Style }
 import ./app { App }
+import ./diagram { Line, LineKind }
 import ./dialogs
 import ./term
+import ./timeline { Timeline }
 import ./wording
 
 // This runs again after every key, so the state may only change inside a handler.
 pub fn show(edit app: App) {
-  count_panel(edit app)
-  link_panel(edit app)
+  times = Timeline.of(app.judgment)
+  ui.row(height: :fill, () => {
+    count_panel(edit app)
+    link_panel(edit app)
+  })
+
+  chain_panel(diagram.lines(app.judgment, times))
+  ui.text(diagram.headline(times), style: line_style(:controlling_heading))
   ui.label(term.describe_lengths(), style: ui.theme().muted)
   if ui.is_pressed(:char('a'), help: "add") { app.start_adding() }
   if ui.is_pressed(:char('c'), help: "concurrent") { app.start_linking(:concurrent) }
@@ -19,15 +28,16 @@ pub fn show(edit app: App) {
 }
 
 fn count_panel(edit app: App) {
-  ui.panel("Counts", width: :fill, height: :fill, () => {
+  ui.panel("Counts", width: :fill, () => {
     order = app.judgment.order
-    if order.is_empty() { return ui.text("No counts yet. Press a to add one.") }
+    if order.is_empty() { ui.text("No counts yet. Press a to add one.") }
 
+    // The list is drawn even when it's empty, so that it starts with the focus and keeps it.
     app.count_row = ui.list("counts", order.size, app.count_row, row => {
       count = app.judgment.count(order[row])
       ui.row(gap: 1, () => {
-        ui.label(count.name, width: :fill)
-        ui.label(count.sentence.describe())
+        ui.text(count.name, width: :fill)
+        ui.label(count.sentence.abbreviate())
       })
     })
 
@@ -38,14 +48,34 @@ fn count_panel(edit app: App) {
 }
 
 fn link_panel(edit app: App) {
-  ui.panel("Links", height: :percent(30), () => {
+  ui.panel("Links", width: :fill, () => {
     links = app.judgment.link_list()
-    if links.is_empty() { return ui.text("No links yet. Press c or s to make one.") }
+    if links.is_empty() { return ui.text("No links yet. Press c or s.") }
 
     app.link_row = ui.list("links", links.size, app.link_row, row => {
-      ui.text(wording.link_sentence(app.judgment, links[row]))
+      ui.row(gap: 1, () => {
+        ui.label("•")
+        ui.text(wording.link_sentence(app.judgment, links[row]), width: :fill)
+      })
     })
 
     if ui.is_pressed(:char('r'), help: "remove") { app.dialog = :remove_link(links[app.link_row]) }
   })
+}
+
+fn chain_panel(lines: [Line]) {
+  ui.panel("Chains", height: :fill, () => ui.scroll_list("chains", lines.size, index => {
+    line = lines[index]
+    ui.row(gap: 1, () => {
+      ui.text(line.text, style: line_style(line.kind), width: :fill)
+      ui.label(line.term, style: line_style(line.kind))
+    })
+  }))
+}
+
+table line_style(kind: LineKind) -> Style {
+  :controlling_heading => Style { color: :green, bold: true }
+  :heading             => Style { bold: true }
+  :counted             => Style {}
+  :uncounted           => Style { dim: true }
 }

@@ -107,7 +107,17 @@ test "a linked count can't be marked as not imposed" {
 test "a link is removed by itself, or along with its count" {
   keys = three_counts + "sfire\rrob\r"
   unlinked = screen_after([keys, "\try"])
-  expect shows(unlinked, "No links yet") and shows(unlinked, "Firearm 3 years")
+  expect shows(unlinked, "No links yet") and shows(unlinked, "Firearm 3y")
   expect shows(screen_after([keys, "r"]), "Remove Firearm and its 1 link?")
   expect shows(screen_after([keys, "ry"]), "No links yet")
+}
+
+test "the chains and the controlling term follow each change" {
+  keys = three_counts + "sfire\rass\r"
+  expect shows(screen_after([three_counts]), "Controlling term: 5 years (1,825 days)")
+  expect shows(screen_after([keys]), "Controlling term: 5 years, 6 months (2,005 days)")
+  expect shows(screen_after([keys]), "● then Firearm 3 years")
+  expect shows(screen_after([keys, "cass\rrob\r"]), "Controlling term: 8 years (2,920 days)")
+  expect shows(screen_after([keys, "e\t0\r"]), "Controlling term: 32 years, 6 months (11,860 days)")
+  expect shows(screen_after([keys, "ry"]), "Controlling term: 5 years (1,825 days)")
 }

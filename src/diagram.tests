@@ -1,0 +1,57 @@
+import ./samples { judgment_of, linked, not_imposed, years }
+
+fn drawn(case: Judgment) -> List<Text> {
+  lines(case, Timeline.of(case)).map(line => "{line.text} {line.term}".trim())
+}
+
+test "with no imposed sentence there are no chains, and the term isn't given as 0" {
+  case = judgment_of([not_imposed("A")])
+  expect drawn(case) == ["Not imposed", "- A"]
+  expect headline(Timeline.of(case)) == "No controlling term: no sentence is imposed."
+}
+
+test "the controlling chain is first, and a group's longest term leads it" {
+  counts = [years("A", 6), years("B", 2), years("C", 5), years("D", 3)]
+  expect drawn(linked(counts, ["B with C", "D after B"])) == [
+    "Chain 1 controls: 8 years (2,920 days)",
+    "● C 5 years",
+    "│   with B (2 years)",
+    "● then D 3 years",
+    "Chain 2: 6 years (2,190 days)",
+    "● A 6 years",
+  ]
+}
+
+test "a chain that branches from another says where" {
+  counts = [years("A", 1), years("B", 2), years("C", 3), years("D", 4)]
+  expect drawn(linked(counts, ["B after A", "C after B", "D after B"])) == [
+    "Chain 1 controls: 7 years (2,555 days)",
+    "● A 1 year",
+    "● then B 2 years",
+    "● then D 4 years",
+    "Chain 2: 6 years (2,190 days)",
+    "○ chain 1 through B 3 years",
+    "● then C 3 years",
+  ]
+}
+
+test "a count that follows two others is drawn after the one that ends last" {
+  expect drawn(linked([years("A", 1), years("B", 2), years("C", 3)], ["C after A", "C after B"]))
+    == [
+      "Chain 1 controls: 5 years (1,825 days)",
+      "● B 2 years",
+      "● then C 3 years",
+      "Chain 2: 1 year (365 days)",
+      "● A 1 year",
+    ]
+}
+
+test "a tie leaves the counts in order, and a term of 0 days stays in its chain" {
+  expect drawn(linked([years("A", 1), years("B", 0), years("C", 1)], ["B after A"])) == [
+    "Chain 1 controls: 1 year (365 days)",
+    "● A 1 year",
+    "● then B 0 days",
+    "Chain 2: 1 year (365 days)",
+    "● C 1 year",
+  ]
+}
