@@ -23,3 +23,4 @@
 - Finding a count ignores case and accents. If a number is typed, names that have that whole number come first.
 - Each count is drawn once. A group that follows several others is drawn after the one that ends last. If chains tie for longest, only one is marked as controlling.
 - With no imposed sentence there's no controlling term, which isn't the same as one of 0 days.
+- Printing the summary ends the program. Quitting with q asks first if there are counts, and exits with 0. Ctrl-C doesn't ask, and exits with 130.

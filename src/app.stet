@@ -4,13 +4,23 @@ import ./judgment { CountId, Judgment }
 import ./links { Link, Relation }
 import ./picker { Picker }
 
-pub type Dialog = count_form(CountForm) | picker(Picker) | remove_count(CountId) | remove_link(Link)
+pub type Dialog =
+  | count_form(CountForm)
+  | picker(Picker)
+  | remove_count(CountId)
+  | remove_link(Link)
+  | print
+  | discard
+
+// How the clerk chose to finish.
+pub type Outcome = print | discard
 
 pub data App {
   judgment: Judgment = Judgment.new(),
   count_row: Size = 0,
   link_row: Size = 0,
   dialog: Dialog? = none,
+  outcome: Outcome? = none,
 }
 
 pub fn App.selected_count(self) -> CountId? { @judgment.order.get(@count_row) }
@@ -22,6 +32,11 @@ pub fn App.start_amending(edit self, id: CountId) {
 }
 
 pub fn App.start_linking(edit self, relation: Relation) { @dialog = :picker(Picker { relation }) }
+
+// Nothing is saved, so this asks first if there's anything to lose.
+pub fn App.quit(edit self) {
+  if @judgment.order.is_empty() { @outcome = :discard } else { @dialog = :discard }
+}
 
 // Does what the open dialog is for. The dialog stays open if that's refused, or has more to ask.
 pub fn App.confirm(edit self) {
@@ -37,6 +52,8 @@ pub fn App.confirm(edit self) {
     }
     :remove_count(id) => @judgment.remove(id)
     :remove_link(link) => @judgment.unlink(link)
+    :print => @outcome = :print
+    :discard => @outcome = :discard
   }
 
   @dialog = none

@@ -8,6 +8,8 @@ pub data Line { text: Text, term: Text = "", added: Days? = none, kind: LineKind
 
 pub type LineKind = controlling_heading | heading | counted | uncounted
 
+pub fn Line.is_heading(self) -> Bool { @kind is :controlling_heading | :heading }
+
 pub fn headline(times: Timeline) -> Text {
   days = times.controlling else return "No controlling term: no sentence is imposed."
   "Controlling term: {term.describe_total(days)}"

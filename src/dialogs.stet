@@ -4,9 +4,9 @@ import ./app { App }
 import ./count_form { CountForm }
 import ./judgment { CountId, Judgment }
 import ./picker { Picker }
+import ./summary
 import ./wording
 
-const dialog_width: ui.Length = :fixed(72)
 const match_rows = 8
 
 type Answer = undecided | confirmed | canceled
@@ -20,6 +20,9 @@ pub fn show(edit app: App) {
     :remove_link(link) => {
       ask("removes it", "Remove this link? {wording.link_sentence(app.judgment, link)}.")
     }
+    :print => print_dialog(app.judgment)
+    :discard =>
+      ask("quits", "Quit without printing the summary? The counts and links will be lost.")
   }
 
   match answer {
@@ -31,9 +34,15 @@ pub fn show(edit app: App) {
 
 // Draws a dialog that Esc cancels. `content` returns true when the clerk confirms it.
 // The keys are spelled out in `hint`, since `key_help` leaves out those that an input takes.
-fn dialog_box(title: Str, hint: Str, content: fn() -> Bool) -> Answer {
+fn dialog_box(
+  title: Str,
+  hint: Str,
+  width: ui.Length = :fixed(72),
+  height: ui.Length = :fit,
+  content: fn() -> Bool,
+) -> Answer {
   var answer = Answer.undecided
-  ui.dialog(title, title, width: dialog_width, () => {
+  ui.dialog(title, title, width: width, height: height, () => {
     if content() { answer = :confirmed }
     if ui.is_pressed(:escape) { answer = :canceled }
     ui.separator()
@@ -114,6 +123,15 @@ fn match_list(edit picker: Picker, case: Judgment) {
   })
 
   picker.select(row)
+}
+
+fn print_dialog(case: Judgment) -> Answer {
+  hint = "Up and Down scroll   y prints and quits"
+  dialog_box("Print this summary?", hint, width: :percent(100), height: :percent(100), () => {
+    lines = summary.of(case).lines().map(line => "{line}")
+    ui.scroll_list("summary", lines.size, index => ui.text(lines[index]))
+    ui.is_pressed(:char('y'))
+  })
 }
 
 // Returns true at Enter.

@@ -7,19 +7,24 @@ import screen_io { ScreenIo }
 import terminal
 import extra/term_ui as ui
 import ./app { App }
+import ./summary
 import ./view
 
-// Works out the controlling term of a judgment from its counts and the links between them.
+// Works out the controlling term of a judgment from its counts and the links between them. The
+// summary is printed to standard output.
 data Options is cli.Cli {}
 
 // How long the program has to finish after a signal such as SIGTERM.
 const time_to_stop = 5s
 
-// Takes over the terminal, runs the view until it ends, and then puts the terminal back.
+// Takes over the terminal, runs the view until it ends, and then puts the terminal back. The screen
+// stays out of standard output, so that a file or a printer gets only the summary.
 fn run_on_screen(edit app: App) -> ui.Ending {
-  (ending, received) = terminal.full_screen(time_to_stop, screen => with ScreenIo = screen.io() {
-    ui.run(edit app, (edit draft, edit provider) => with ui.View = edit provider {
-      view.show(edit draft)
+  (ending, received) = terminal.take_over_output(() => {
+    terminal.full_screen(time_to_stop, screen => with ScreenIo = screen.io() {
+      ui.run(edit app, (edit draft, edit provider) => with ui.View = edit provider {
+        view.show(edit draft)
+      })
     })
   })
 
@@ -35,8 +40,12 @@ fn main() -> u8 {
     return io.report(1, "controlling-term: can't use the terminal: {e}")
   }
 
-  match ending {
-    :quit => 0
-    :interrupted => 130  // as a shell reports Ctrl-C
+  if ending is :interrupted { return 130 }  // as a shell reports Ctrl-C
+  if app.outcome is some(:print) {
+    io.write_stdout(summary.of(app.judgment)) catch e {
+      return io.report(1, "controlling-term: can't print the summary: {e}")
+    }
   }
+
+  0
 }

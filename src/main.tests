@@ -18,6 +18,21 @@ test "q quits, and the terminal is put back" {
   expect Stdout.out.contains("Counts")
 }
 
+test "the summary is printed once it's confirmed" {
+  run_as_written()
+  Stdin.after(1s, "aRobbery\t5\raFirearm\t3\rsfire\rrob\rpy")
+  expect main() == 0 and Terminal.mode is :normal
+  expect Stdout.out.contains("SENTENCE SUMMARY\n\nControlling term: 8 years (2,920 days)\n")
+}
+
+test "nothing is printed if the clerk only looks at the summary" {
+  run_as_written()
+  Stdin.after(1s, "aRobbery\t5\rp")
+  Stdin.after(2s, "\x1b")
+  Stdin.after(3s, "qy")
+  expect main() == 0 and not Stdout.out.contains("SENTENCE SUMMARY\n")
+}
+
 test "Ctrl-C isn't a success" {
   run_as_written()
   Stdin.after(1s, "\x03")

@@ -34,8 +34,10 @@ pub fn total_in_words(total: Days) -> Text {
 // Words a total, as in "2 years, 1 month (760 days)".
 pub fn describe_total(total: Days) -> Text {
   words = total_in_words(total)
-  if total < days_in_month { words } else { "{words} ({with_unit(total, "day")})" }
+  if total < days_in_month { words } else { "{words} ({describe_days(total)})" }
 }
+
+pub fn describe_days(total: Days) -> Text { with_unit(total, "day") }
 
 pub fn describe_lengths() -> Text {
   "A year is {days_in_year} days and a month is {days_in_month} days."

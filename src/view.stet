@@ -22,9 +22,11 @@ pub fn show(edit app: App) {
   if ui.is_pressed(:char('a'), help: "add") { app.start_adding() }
   if ui.is_pressed(:char('c'), help: "concurrent") { app.start_linking(:concurrent) }
   if ui.is_pressed(:char('s'), help: "consecutive") { app.start_linking(:consecutive) }
-  if ui.is_pressed(:char('q'), help: "quit") { ui.quit() }
+  if ui.is_pressed(:char('p'), help: "print") { app.dialog = :print }
+  if ui.is_pressed(:char('q'), help: "quit") { app.quit() }
   if app.dialog is none { ui.key_help() } else { ui.label("") }
   dialogs.show(edit app)
+  if app.outcome is not none { ui.quit() }
 }
 
 fn count_panel(edit app: App) {

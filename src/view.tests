@@ -121,3 +121,12 @@ test "the chains and the controlling term follow each change" {
   expect shows(screen_after([keys, "e\t0\r"]), "Controlling term: 32 years, 6 months (11,860 days)")
   expect shows(screen_after([keys, "ry"]), "Controlling term: 5 years (1,825 days)")
 }
+
+test "p shows the summary before it's printed" {
+  expect shows(screen_after([three_counts, "p"]), "● Robbery 5 years 1,825 days")
+}
+
+test "q asks before the counts are lost" {
+  expect shows(screen_after([three_counts, "q"]), "Quit without printing the summary?")
+  expect shows(screen_after([three_counts, "q", escape, "e"]), "Edit the count")
+}
