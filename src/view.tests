@@ -130,3 +130,41 @@ test "q asks before the counts are lost" {
   expect shows(screen_after([three_counts, "q"]), "Quit without printing the summary?")
   expect shows(screen_after([three_counts, "q", escape, "e"]), "Edit the count")
 }
+
+// Whole actions are mixed with single keys, since random keys alone would rarely make a link.
+const moves: List<Text> = [
+  "aA\t1\r",
+  "aB\t\t2\r",
+  "aÇ 界\t\t\t3\r",
+  "aD\t\t\t\t \r",
+  "sa\rb\r",
+  "sb\rc\r",
+  "ca\rc\r",
+  "ry",
+  "a",
+  "c",
+  "s",
+  "e",
+  "r",
+  "p",
+  "q",
+  "y",
+  "1",
+  " ",
+  "\t",
+  "\r",
+  up,
+  down,
+  escape,
+  clear_field,
+]
+
+test "no keys cause a panic, on a screen of any size" (choices: List<u8>, columns: u8, rows: u8) {
+  var app = App {}, session = ui.Session.new((columns % 100 + 1, rows % 30 + 1))
+  session.send_keys(three_counts)
+  for choice in choices.first_items(40) {
+    session.send_keys(moves[choice % moves.size])
+    _ = session.render((edit provider) => with ui.View = edit provider { show(edit app) })
+    if session.has_quit() { return }
+  }
+}

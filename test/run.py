@@ -1,0 +1,87 @@
+#!/usr/bin/env python3
+"""Types into the built program on a pseudo-terminal, with its standard output sent to a file."""
+import fcntl
+import os
+import pty
+import select
+import struct
+import subprocess
+import termios
+import time
+
+
+def run(keys, output_path):
+    """Returns the exit code and what was written to the terminal."""
+    ours, theirs = pty.openpty()
+    fcntl.ioctl(theirs, termios.TIOCSWINSZ, struct.pack("HHHH", 24, 80, 0, 0))
+    with open(output_path, "wb") as output:
+        program = subprocess.Popen(
+            [os.environ["PROGRAM"]],
+            stdin=theirs,
+            stdout=output,
+            stderr=theirs,
+            start_new_session=True,
+            preexec_fn=lambda: fcntl.ioctl(0, termios.TIOCSCTTY, 0),
+        )
+    os.set_blocking(ours, False)
+
+    unsent, drawn, deadline = keys.encode(), bytearray(), time.monotonic() + 300
+    try:
+        while True:
+            assert time.monotonic() < deadline, "the program didn't finish"
+            has_ended = program.poll() is not None
+            # Keys that came before the first screen would be read in line mode.
+            may_type = unsent and b"Counts" in drawn and not has_ended
+            readable, writable, _ = select.select([ours], [ours] if may_type else [], [], 0.1)
+            if readable:
+                drawn += os.read(ours, 1 << 16)
+            elif has_ended:
+                return program.returncode, drawn.decode()
+            if writable:
+                unsent = unsent[os.write(ours, unsent[:256]) :]
+    finally:
+        program.kill()
+        os.close(ours)
+        os.close(theirs)
+
+
+def summary_after(keys):
+    code, _ = run(keys, "summary.txt")
+    assert code == 0, code
+    with open("summary.txt", encoding="utf-8") as summary:
+        return summary.read()
+
+
+def test_the_readme_example():
+    summary = summary_after(
+        "aRobbery\t5\r" "aAssault\t2\t6\r" "aFirearm\t3\r" "cass\rrob\r" "sfire\rass\r" "py"
+    )
+    assert summary.startswith("SENTENCE SUMMARY\n\nControlling term: 8 years (2,920 days)\n"), summary
+    assert "\x1b" not in summary, summary
+
+
+def test_quitting_prints_nothing():
+    assert summary_after("aRobbery\t5\r" "qy") == ""
+
+
+def test_a_summary_that_is_lost_is_reported():
+    if os.path.exists("/dev/full"):
+        code, drawn = run("aRobbery\t5\r" "py", "/dev/full")
+        assert code == 1 and "can't print the summary" in drawn, (code, drawn[-200:])
+
+
+def test_a_long_chain_of_the_longest_terms():
+    counts, most = int(os.environ.get("COUNTS", 300)), 2**32 - 1
+    keys = "".join(f"aCount {n}\t{most}\t{most}\t{most}\r" for n in range(1, counts + 1))
+    keys += "".join(f"s{n}\r{n - 1}\r" for n in range(2, counts + 1))
+    # This link would close the chain into a ring. Esc is sent in a form that can't be taken for Alt.
+    keys += f"s1\r{counts}\r" "\x1b[27u"
+    summary = summary_after(keys + "py")
+    assert f"({counts * most * (365 + 30 + 1):,} days)" in summary.splitlines()[2], summary[:200]
+    assert summary.count(" is consecutive to ") == counts - 1
+
+
+test_the_readme_example()
+test_quitting_prints_nothing()
+test_a_summary_that_is_lost_is_reported()
+test_a_long_chain_of_the_longest_terms()
