@@ -77,6 +77,10 @@ pub fn Judgment.add(edit self, count: Count) -> CountId {
 pub fn Judgment.amend(edit self, id: CountId, count: Count) {
   claim if fails { identical(self, old self) }
   claim if succeeds { @counts.get(id) == count }
+  claim every other: CountId {
+    other == id or @counts.get(other) == (old @counts).get(other)
+  }
+
   claim identical(@links, old @links)
 
   @check_name(count.name, owner: id)
@@ -90,6 +94,10 @@ pub fn Judgment.amend(edit self, id: CountId, count: Count) {
 
 pub fn Judgment.remove(edit self, id: CountId) {
   claim @order == (old @order).filter(other => other != id)
+  claim every other: CountId {
+    other == id or @counts.get(other) == (old @counts).get(other)
+  }
+
   claim every link: Link {
     @links.has(link) == ((old @links).has(link) and not link.touches(id))
   }
@@ -125,6 +133,7 @@ pub spec fn Judgment.can_stand(self, link: Link) -> Bool {
 
 pub fn Judgment.link(edit self, link: Link) {
   claim succeeds == (old self).can_stand(link)
+  claim identical(@counts, old @counts)
   claim if fails { identical(self, old self) }
   claim if succeeds {
     every each: Link {
