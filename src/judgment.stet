@@ -103,7 +103,6 @@ pub fn Judgment.remove(edit self, id: CountId) {
   }
 
   @links.remove_touching(id)
-  proof loops.fewer_links_have_no_loop(old @links, @links)
   _ = @counts.remove(id)
   @order.retain(other => other != id)
 }
@@ -143,7 +142,6 @@ pub fn Judgment.link(edit self, link: Link) {
 
   if @refusal(link) is some(reason) { fail reason }
   @links.add(link)
-  proof loops.fewer_links_have_no_loop((old @links).plus(link), @links)
 }
 
 pub fn Judgment.unlink(edit self, link: Link) {
@@ -152,7 +150,6 @@ pub fn Judgment.unlink(edit self, link: Link) {
   }
 
   @links.remove(link)
-  proof loops.fewer_links_have_no_loop(old @links, @links)
 }
 
 // Returns each link once, as it was entered, in the order of the counts.

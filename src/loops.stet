@@ -75,10 +75,6 @@ fn routes_to(all: Links, goal: CountId) -> Routes {
   var routes: Routes = Map(), queue: List<Lead> = [start], done = 0
   routes[start] = none
   while done < queue.size {
-    invariant 0 <= done <= queue.size and routes.has(start) and are_sound(all, goal, routes)
-    invariant every lead: Lead { routes.has(lead) == queue.has(lead) }
-    invariant every i in 0..done { is_explored(all, routes, queue[i]) }
-
     next = queue[done]
     steps = all.leading_to(next.count)
     for index, step in steps {

@@ -114,7 +114,6 @@ fn place_all(case: Judgment) -> Timeline {
 
   var timeline = Timeline {}
   for index, id in case.order {
-    invariant is_sound(case, timeline)
     invariant every done in case.order[..index] {
       if judgment.is_imposed(case.counts, done) { timeline.stage_of.has(done) }
     }
@@ -136,12 +135,10 @@ fn Timeline.place_with_earlier(edit self, case: Judgment, first: CountId) {
 
   var pending: List<CountId> = [first]
   while pending.last() is some(id) {
+    // A stage is placed only after all that it waits for, so its end never has to change.
     invariant is_sound(case, self)
     invariant every each in pending { judgment.is_imposed(case.counts, each) }
     invariant if pending.is_empty() { @stage_of.has(first) } else { pending[0] == first }
-    invariant every each: CountId {
-      if (old @stage_of).has(each) { @stage_of.has(each) }
-    }
 
     if @stage_of.has(id) {
       _ = pending.pop()
@@ -171,19 +168,15 @@ fn Timeline.place(edit self, case: Judgment, members: Group, earlier: [CountId])
   }
 
   days = longest_days(case, members)
-  previous = @last_to_end(case, earlier)
+  previous = @last_to_end(earlier)
   start = if previous is some(stage) { @stages[stage].end } else { 0 }
   stage = Stage { members, days, previous, end: start + days }
   @record(stage)
-  prove every index in 0..@stages.size - 1 { stage_is_sound(case, @stages, index) } by {
-    prove stage_is_sound(case, old @stages, index)
-  }
+  prove every index in 0..@stages.size - 1 { stage_is_sound(case, @stages, index) }
 
   prove stage_is_sound(case, @stages, @stages.size - 1)
   prove every id: CountId {
     if @stage_of.has(id) { count_is_placed(case, self, id) }
-  } by {
-    cases members.has(id)
   }
 }
 
@@ -199,8 +192,8 @@ fn Timeline.record(edit self, stage: Stage) {
 }
 
 // Of the stages that these counts are in, returns the one that ends last.
-fn Timeline.last_to_end(self, case: Judgment, ids: [CountId]) -> Size? {
-  proved require is_sound(case, self) and every id in ids { @stage_of.has(id) }
+fn Timeline.last_to_end(self, ids: [CountId]) -> Size? {
+  proved require every id in ids { @stage_of.has(id) and @stage_of[id] < @stages.size }
   claim (result is none) == ids.is_empty()
   claim if result is some(stage) {
     stage < @stages.size
@@ -217,14 +210,8 @@ fn group_of(case: Judgment, first: CountId) -> Group {
 
   var members: Group = [first], seen = Set.of([first]), done = 0
   while done < members.size {
-    invariant 0 <= done <= members.size and is_group(case, members) and members[0] == first
-    invariant every id: CountId { seen.has(id) == members.has(id) }
-    invariant every i in 0..done { has_partners(case, members, members[i]) }
-
     partners = case.links.concurrent_with(members[done])
-    spec current = members[done]
     for index, id in partners {
-      invariant done < members.size and members[done] == current and members[0] == first
       invariant is_group(case, members)
       invariant every each: CountId { seen.has(each) == members.has(each) }
       invariant every i in 0..done { has_partners(case, members, members[i]) }

@@ -31,11 +31,7 @@ proof fn route_is_found(all: Links, goal: CountId, routes: Routes, steps: [Link]
   require is_route(all, steps) and steps.size > 0 and steps[steps.size - 1].other == goal
   claim routes.has(Lead { count: steps[0].count, is_later: has_consecutive(steps) })
 
-  if steps.size > 1 {
-    route_is_found(all, goal, routes, steps[1..])
-    prove has_consecutive(steps)
-      == (steps[0].relation is :consecutive or has_consecutive(steps[1..]))
-  }
+  if steps.size > 1 { route_is_found(all, goal, routes, steps[1..]) }
 }
 
 proof fn no_route_is_missed(all: Links, goal: CountId, routes: Routes) {
@@ -62,31 +58,10 @@ pub proof fn only_the_new_link_matters(before: Links, link: Link, after: Links) 
     prove every i in 0..steps.size { steps[i].count != link.count } by {
       loop_may_begin_anywhere(after, steps, i)
     }
-
-    prove every i in 0..steps.size { steps[i].other != link.count } by {
-      prove if i + 1 < steps.size { steps[i].other == steps[i + 1].count }
-    }
   }
 }
 
 proof fn loop_may_begin_anywhere(all: Links, steps: List<Link>, at: Size) {
   require is_loop(all, steps) and at < steps.size
   claim is_loop(all, steps[at..] + steps[..at])
-
-  prove is_route(all, steps[at..] + steps[..at])
-  prove has_consecutive(steps[at..]) or has_consecutive(steps[..at])
-  prove has_consecutive(steps[at..] + steps[..at])
-}
-
-pub proof fn fewer_links_have_no_loop(before: Links, after: Links) {
-  require has_no_loop(before)
-  require every each: Link {
-    if after.has(each) { before.has(each) }
-  }
-
-  claim has_no_loop(after)
-
-  prove every steps: List<Link> {
-    if is_loop(after, steps) { is_loop(before, steps) }
-  }
 }

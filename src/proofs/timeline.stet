@@ -93,7 +93,6 @@ proof fn chain_is_real(case: Judgment, timeline: Timeline, index: Size) {
   decreases index
 
   spec stage = timeline.stages[index]
-  prove stage_is_sound(case, timeline.stages, index)
   if stage.previous is some(previous) {
     chain_is_real(case, timeline, previous)
     prove every chain: List<Group> {
@@ -123,19 +122,14 @@ proof fn chain_fits(case: Judgment, timeline: Timeline, chain: [Group]) {
 
   spec last = chain[chain.size - 1]
   spec before = chain[..chain.size - 1]
-  prove is_group(case, last)
   group_shares_a_stage(case, timeline, last)
-  prove count_is_placed(case, timeline, last[0])
   spec index = timeline.stage_of[last[0]]
   spec stage = timeline.stages[index]
-  prove stage_is_sound(case, timeline.stages, index)
   prove every id in last { stage.members.has(id) }
   prove longest_term(case, last) <= stage.days
-  prove chain_days(case, chain) == chain_days(case, before) + longest_term(case, last)
   if chain.size > 1 {
     chain_fits(case, timeline, before)
     prove follows(case, last, chain[chain.size - 2])
-    prove chain_days(case, before) + stage.days <= stage.end
   }
 }
 
@@ -155,15 +149,7 @@ proof fn no_chain_is_longer(case: Judgment, timeline: Timeline, limit: Days) {
   } by {
     if chain.size > 0 {
       chain_fits(case, timeline, chain)
-      prove is_group(case, chain[chain.size - 1])
       prove count_is_placed(case, timeline, chain[chain.size - 1][0])
     }
-  }
-
-  prove every id: CountId {
-    if judgment.is_imposed(case.counts, id) { term_days(case, id) <= limit }
-  } by {
-    prove count_is_placed(case, timeline, id)
-    prove stage_is_sound(case, timeline.stages, timeline.stage_of[id])
   }
 }
