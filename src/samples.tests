@@ -3,9 +3,13 @@ import ./judgment { Count, CountId, Judgment }
 import ./links { Link }
 import ./term { Amount, Term }
 
-pub fn years(name: Str, amount: Amount) -> Count {
-  Count { name, sentence: :imposed(Term { years: amount }) }
-}
+pub fn imposed(name: Str, length: Term) -> Count { Count { name, sentence: :imposed(length) } }
+
+pub fn years(name: Str, amount: Amount) -> Count { imposed(name, Term { years: amount }) }
+
+pub fn months(name: Str, amount: Amount) -> Count { imposed(name, Term { months: amount }) }
+
+pub fn days(name: Str, amount: Amount) -> Count { imposed(name, Term { days: amount }) }
 
 pub fn not_imposed(name: Str) -> Count { Count { name, sentence: :not_imposed } }
 

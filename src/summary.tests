@@ -1,4 +1,11 @@
-import ./samples { judgment_of, linked, not_imposed, years }
+import ./judgment { Count }
+import ./samples { days, imposed, judgment_of, linked, months, not_imposed, years }
+import ./term { Term }
+
+// Returns the summary's lines, without the spaces that line them up.
+fn printed(counts: [Count], links: [Str] = []) -> List<Text> {
+  of(linked(counts, links)).lines().map(line => line.words().list().join(" "))
+}
 
 test "the summary gives the term, the chains, the links and how they were added" {
   counts = [
@@ -37,4 +44,41 @@ test "the summary gives the term, the chains, the links and how they were added"
 test "a summary with no counts has no empty sections" {
   expect of(judgment_of([]))
     .starts_with("SENTENCE SUMMARY\n\nNo controlling term: no sentence is imposed.\n\nA year is")
+}
+
+test "months add up to years, and each count keeps its wording" {
+  lines = printed([months("A", 120), months("B", 60)], ["B after A"])
+  expect lines[2] == "Controlling term: 15 years (5,475 days)"
+  expect lines[5..7] == ["● A 120 months", "● then B 60 months"]
+}
+
+test "twelve months are a year, even if they come from two counts" {
+  length = Term { years: 2, months: 6 }
+  expect printed([imposed("A", length), imposed("B", length)], ["B after A"])[2]
+    == "Controlling term: 5 years (1,825 days)"
+}
+
+test "concurrent terms are compared with a month as a twelfth of a year" {
+  lines = printed([years("A", 10), months("B", 121)], ["A with B"])
+  expect lines[2] == "Controlling term: 10 years, 1 month (3,680 days)"
+  expect lines[5..7] == ["● B 121 months", "│ with A (10 years)"]
+  expect printed([days("A", 364), months("B", 12)], ["A with B"])[2]
+    == "Controlling term: 1 year (365 days)"
+}
+
+test "part of a day decides which term leads" {
+  lines = printed([days("A", 30), months("B", 1)], ["A with B"])
+  expect lines[2] == "Controlling term: 1 month (30 days)"
+  expect lines[5..7] == ["● B 1 month", "│ with A (30 days)"]
+}
+
+test "a lone count's total has its days in parentheses only if it has years or months" {
+  expect printed([months("A", 18)])[2] == "Controlling term: 1 year, 6 months (547 days)"
+  expect printed([days("A", 364)])[2] == "Controlling term: 364 days"
+  expect printed([days("A", 0)])[2] == "Controlling term: 0 days"
+}
+
+test "days never become months or years" {
+  expect printed([years("A", 10), days("B", 200), days("C", 200)], ["B after A", "C after B"])[2]
+    == "Controlling term: 10 years, 400 days (4,050 days)"
 }
