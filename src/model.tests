@@ -1,5 +1,5 @@
-// Compares the judgment and its controlling term with a slow model that's written from SPEC.md. The
-// model calls none of the program's code.
+// Compares the judgment and its controlling term with a slow model that's written from SPEC.md and
+// NOTES.md. The model calls none of the program's code.
 import ./diagram
 import ./judgment { Count, CountId, Judgment }
 import ./links { Link }
@@ -14,7 +14,42 @@ data Length { years: u8, months: u8, days: u8 }
 data Tie { count: Slot, is_consecutive: Bool, other: Slot }
 type Step = enter(Slot, Length?) | remove(Slot) | link(List<Tie>) | unlink(Tie)
 
-// `terms` has each count's days, or none if it isn't imposed.
+// A term or a total, as a reader of the summary would add it up.
+data Tally { years: Int = 0, months: Int = 0, days: Int = 0 }
+
+// A year is 365 days and a month is a twelfth of that, so twelfths of a day are exact.
+fn Tally.twelfths(self) -> Int { 12 * 365 * @years + 365 * @months + 12 * @days }
+
+// Adds words such as "2 years, 1 month".
+fn Tally.add(edit self, words: Str) {
+  for piece in words.split_text(", ") {
+    [digits, unit] = piece.words().list() else panic("{words} isn't a term")
+    number = digits.replace(",", "").to_int() else panic("{words} isn't a term")
+    match unit.trim_suffix("s") {
+      "year" => @years += number
+      "month" => @months += number
+      "day" => @days += number
+      else => panic("{words} isn't a term")
+    }
+  }
+
+  while @months >= 12 { (@years, @months) = (@years + 1, @months - 12) }
+}
+
+fn counted(number: Int, unit: Str) -> Text {
+  if number == 1 { "1 {unit}" } else { "{number.with_commas()} {unit}s" }
+}
+
+fn Tally.words(self) -> Text {
+  parts = [(@years, "year"), (@months, "month"), (@days, "day")].filter(part => part.0 > 0)
+  if parts.is_empty() { "0 days" } else { parts.map(part => counted(part.0, part.1)).join(", ") }
+}
+
+fn Tally.words_and_days(self) -> Text {
+  if @years + @months == 0 { @words() } else { "{@words()} ({counted(@twelfths() / 12, "day")})" }
+}
+
+// `terms` has each count's length in twelfths of a day, or none if it isn't imposed.
 data Model { terms: Map<Slot, Int?> = Map(), ties: List<Tie> = [] }
 
 fn is_same(a: Tie, b: Tie) -> Bool {
@@ -34,12 +69,12 @@ fn Model.labels(self) -> List<Int> {
   labels
 }
 
-// Tries every chain that goes on from `chain`, and returns the most days, or none for a cycle.
+// Tries every chain that goes on from `chain`, and returns the longest, or none for a cycle.
 fn Model.longest(self, labels: [Int], chain: List<Int>) -> Int? {
   group = chain[chain.size - 1]
   var own = 0, rest = 0
-  for slot, days in @terms {
-    if labels[slot] == group { own = max(own, days else 0) }
+  for slot, length in @terms {
+    if labels[slot] == group { own = max(own, length else 0) }
   }
 
   for tie in @ties.filter(each => each.is_consecutive and labels[each.other] == group) {
@@ -101,7 +136,8 @@ fn Both.enter(edit self, slot: Slot, length: Length?) {
     @ids[slot] = @case.add(count)
   }
 
-  @model.terms[slot] = length.map(it => 365 * Int(it.years) + 30 * Int(it.months) + it.days)
+  @model.terms[slot] =
+    length.map(it => Tally { years: it.years, months: it.months, days: it.days }.twelfths())
 }
 
 fn Both.link(edit self, tie: Tie) {
@@ -130,23 +166,49 @@ fn Both.apply(edit self, step: Step) {
   }
 }
 
-// Each count is drawn once, and the lines of the chain that's said to control add up to the term.
-fn check_chains(both: Both, lines: [diagram.Line]) {
+// Adds up each chain from the terms that are drawn in it, and returns its heading and its total.
+// A line where a chain branches off has to give what was added up as far as that count.
+fn add_up_chains(lines: [diagram.Line]) -> List<(Text, Tally)> {
+  var chains = List<(Text, Tally)>(), forks = Map<Text, Text>()
+  for line in lines {
+    if line.text.starts_with("Chain") { chains.push((line.text, Tally {})) }
+    if line.kind is not :counted { continue }
+
+    number = chains.size
+    edit chain = chains[number - 1]
+    chain.1.add(line.term)
+    if line.text.strip_prefix("  ● ") is some(name) {
+      forks["  ○ chain {number} through {name.trim_prefix("then ")}"] = chain.1.words()
+    } else {
+      expect line.term == forks[line.text]
+    }
+  }
+
+  chains
+}
+
+// Each count is drawn once, each total is the sum of its lines, and the first is the longest.
+fn check_chains(both: Both) {
+  times = Timeline.of(both.case)
+  lines = diagram.lines(both.case, times)
   for slot, _ in both.model.terms {
     expect lines.count(line => line.text.ends_with("Count {slot}") and not line.text.contains("○"))
       == 1
   }
 
-  var added = 0, is_controlling = false
-  for line in lines {
-    if line.kind is :controlling_heading | :heading {
-      is_controlling = line.kind is :controlling_heading
-    }
-
-    if is_controlling and line.added is some(days) { added += Int(days) }
+  chains = add_up_chains(lines)
+  for index, (heading, total) in chains {
+    title = if index == 0 { "Chain 1 controls" } else { "Chain {index + 1}" }
+    expect heading == "{title}: {total.words_and_days()}"
   }
 
-  expect added == both.model.controlling()
+  if both.model.terms.any((_, length) => length is not none) {
+    expect lines[0].kind is :controlling_heading
+    expect chains[0].1.twelfths() == both.model.controlling()
+    expect diagram.headline(times) == "Controlling term: {chains[0].1.words_and_days()}"
+  } else {
+    expect times.controlling is none and chains.is_empty()
+  }
 }
 
 test "any entries, links and removals agree with the model" (
@@ -161,15 +223,27 @@ test "any entries, links and removals agree with the model" (
     listed = both.case.link_list()
     expect listed.size == both.model.ties.size
     expect both.model.ties.all(tie => both.link_for(tie) is some(link) and listed.has(link))
+    check_chains(both)
+  }
+}
 
-    times = Timeline.of(both.case)
-    found = times.controlling
-    if both.model.terms.any((_, days) => days is not none) {
-      expect found is some(days) and Int(days) == both.model.controlling()
-    } else {
-      expect found is none
-    }
+// Random lengths seldom tie. These do, in different words, or else differ by part of a day.
+const close_lengths: List<Length> = [
+  Length { years: 0, months: 0, days: 0 },
+  Length { years: 0, months: 0, days: 30 },
+  Length { years: 0, months: 1, days: 0 },
+  Length { years: 0, months: 6, days: 0 },
+  Length { years: 0, months: 0, days: 110 },
+  Length { years: 0, months: 0, days: 255 },
+  Length { years: 0, months: 12, days: 0 },
+  Length { years: 1, months: 0, days: 0 },
+]
 
-    check_chains(both, diagram.lines(both.case, times))
+test "chains that tie, or nearly do, agree with the model" (choices: [u8; slots], ties: List<Tie>) {
+  var both = Both {}
+  for slot, choice in choices { both.enter(slot, close_lengths[choice % close_lengths.size]) }
+  for tie in ties {
+    both.link(tie)
+    check_chains(both)
   }
 }

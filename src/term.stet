@@ -14,7 +14,8 @@ pub type Days = i128 where it >= 0
 pub data Term { years: Amount = 0, months: Amount = 0, days: Amount = 0 }
 
 pub fn Term.in_days(self) -> Int {
-  claim result == 365 * @years + 30 * @months + @days
+  // A year is 365 days, and a month is exactly one twelfth of a year.
+  claim 12 * result == 365 * (12 * @years + @months) + 12 * @days
 
   Int(@years) * days_in_year + Int(@months) * days_in_month + @days
 }
