@@ -1,17 +1,17 @@
 # Notes
 
 ## Open questions
-1. **How long are a month and a year?** SPEC.md says that they're fixed, but not at what. Here a year is 365 days and a month is 30, so 12 months is 5 days short of a year, and a total of 18 months reads "1 year, 5 months, 25 days". Both numbers are at the top of src/term.stet.
-2. **What about counts that no link joins?** Each is a chain of its own, so in effect they run at the same time, since the longest chain controls. Some courts presume the opposite. The summary says which was assumed.
-3. **Is a link that can't stand ever kept?** SPEC.md says both "flags" and "refused". Here it's flagged while the clerk picks it and refused at Enter, so it never gets into the judgment. For the same reason, a linked count can't be changed to not imposed until its links are removed.
+1. **What about counts that no link joins?** Each is a chain of its own, so in effect they run at the same time, since the longest chain controls. Some courts presume the opposite. The summary says which was assumed.
+2. **Is a link that can't stand ever kept?** SPEC.md says both "flags" and "refused". Here it's flagged while the clerk picks it and refused at Enter, so it never gets into the judgment. For the same reason, a linked count can't be changed to not imposed until its links are removed.
 
 ## Rules that must always hold
 1. No count runs consecutive to itself, directly or through other counts, concurrent ones included.
 2. No link touches a count that has no imposed sentence.
 3. A link that can stand is never refused, and a refusal changes nothing.
 4. The controlling term is the longest chain of consecutive terms, where a group of concurrent counts contributes its longest term.
-5. Terms are added in days, at the month and year lengths that the summary states, and never overflow.
-6. Removing a count removes every link that touches it, and no other.
+5. A year is 365 days, and a month is exactly one twelfth of a year. Twelve months are one year, however they're spread over the counts of a chain.
+6. Terms are added and compared exactly, parts of a day included. The controlling term's words, at the stated lengths, come to exactly the length of the longest chain, and never overflow.
+7. Removing a count removes every link that touches it, and no other.
 
 ## Other rules
 - Two counts can't have the same name, ignoring case. A name can't be blank or hold a control character.
@@ -21,6 +21,7 @@
 - Two counts in one concurrent group can't also be consecutive. To change a link's kind, remove it first.
 - Removing a count from the middle of a chain doesn't join up its neighbors.
 - Finding a count ignores case and accents. If a number is typed, names that have that whole number come first.
-- Each count is drawn once. A group that follows several others is drawn after the one that ends last. If chains tie for longest, only one is marked as controlling.
+- Each count is drawn once. A group that follows several others is drawn after the one that ends last. If chains tie for longest, only one is marked as controlling, and the controlling term has its words.
+- Of equal terms in a group, such as 1 year and 365 days, the one entered first is counted, so its words go into the total.
 - With no imposed sentence there's no controlling term, which isn't the same as one of 0 days.
 - Printing the summary ends the program. Quitting with q asks first if there are counts, and exits with 0. Ctrl-C doesn't ask, and exits with 130.

@@ -35,22 +35,27 @@ SENTENCE SUMMARY
 Controlling term: 8 years (2,920 days)
 
 Chain 1 controls: 8 years (2,920 days)
-  ● Robbery                     5 years  1,825 days
+  ● Robbery                     5 years
   │   with Assault  (2 years, 6 months)
-  ● then Firearm                3 years  1,095 days
+  ● then Firearm                3 years
 ```
 
-Firearm waits for the longest term in Assault's group, which is Robbery's. A year is 365 days and a month is 30. NOTES.md has the choices that a court should confirm.
+Firearm waits for the longest term in Assault's group, which is Robbery's. NOTES.md has the other rules.
+
+## How terms are added
+A year is 365 days, and a month is exactly one twelfth of a year. Terms are added and compared exactly, so 1 month is longer than 30 days.
+
+Each count keeps the wording that it was entered with. A total adds up the years, the months and the days of the terms that its chain counts, as drawn. Every 12 months become a year, and days stay days, as in "10 years, 400 days (4,050 days)". The days in parentheses are the total's exact length, with any part of a day dropped. A total that's only days has none.
 
 ## What's proved
 - No count runs consecutive to itself, directly or through other counts, concurrent ones included.
 - Every link joins two counts that exist and have an imposed sentence.
 - A link is refused only if it would break one of those rules, joins a count to itself or is already there. A refusal leaves the judgment as it was.
 - Removing a count removes every link that touches it, and leaves the other links and counts alone.
-- The controlling term, in days, is the length of a chain of consecutive groups that each contribute their longest term, and no chain is longer. So it's never shorter than any one count's term. There is one whenever a sentence is imposed, and only then.
-- Adding the terms never overflows, and splitting a total into years, months and days loses no day.
+- The controlling term's years, months and days, at 365 days to the year and a twelfth of a year to the month, come to exactly the length of a chain of consecutive groups that each contribute their longest term, and no chain is longer. So it's never shorter than any one count's term. There is one whenever a sentence is imposed, and only then.
+- Adding a term to a total turns every 12 months into a year, keeps days as days, and loses nothing. The totals never overflow.
 
 ## What's only tested
 - Reading what the clerk types, finding counts by name, and all of the screen.
-- Drawing the chains, marking the one that controls, and the wording of the summary. Random judgments are compared with a slow model, in src/model.tests.
+- Drawing the chains, marking the one that controls, and writing the numbers out on the screen and the summary, with the days in parentheses. That each total is the sum of the very terms that are drawn in its chain. Random judgments are compared with a slow model, in src/model.tests.
 - That the searches through the links finish. The proofs are about the answers that they give. test/run.py types a chain of 300 counts into the built program.

@@ -1,4 +1,4 @@
-import ./samples { judgment_of, linked, not_imposed, years }
+import ./samples { days, judgment_of, linked, months, not_imposed, years }
 
 fn drawn(case: Judgment) -> List<Text> {
   lines(case, Timeline.of(case)).map(line => "{line.text} {line.term}".trim())
@@ -54,4 +54,26 @@ test "a tie leaves the counts in order, and a term of 0 days stays in its chain"
     "Chain 2: 1 year (365 days)",
     "● C 1 year",
   ]
+}
+
+test "the line where a chain branches off is worded as a total" {
+  counts = [months("A", 9), months("B", 9), days("C", 400), days("D", 40)]
+  expect drawn(linked(counts, ["B after A", "C after B", "D after B"]))[4..] == [
+    "Chain 2: 1 year, 6 months, 40 days (587 days)",
+    "○ chain 1 through B 1 year, 6 months",
+    "● then D 40 days",
+  ]
+}
+
+test "of equal terms in a group, the first entered leads and words the total" {
+  // The group is reached through C, which A follows.
+  counts = [days("A", 1), days("B", 365), years("C", 1)]
+  expect drawn(linked(counts, ["C with B", "A after C"]))
+    == ["Chain 1 controls: 366 days", "● B 365 days", "│   with C (1 year)", "● then A 1 day"]
+}
+
+test "if chains tie in different words, the controlling term has those of the one that's marked" {
+  case = linked([years("A", 1), days("B", 365), days("C", 0)], ["C after A"])
+  expect drawn(case)[0] == "Chain 1 controls: 365 days"
+  expect headline(Timeline.of(case)) == "Controlling term: 365 days"
 }

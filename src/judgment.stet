@@ -57,9 +57,9 @@ pub fn Judgment.count(self, id: CountId) -> read Count {
   @counts.get(id) else panic("an id is dropped when its count is removed")
 }
 
-pub fn Judgment.imposed_days(self, id: CountId) -> Int {
+pub fn Judgment.imposed_term(self, id: CountId) -> Term {
   :imposed(length) = @count(id).sentence else panic("only an imposed count's term is asked for")
-  length.in_days()
+  length
 }
 
 pub fn Judgment.add(edit self, count: Count) -> CountId {

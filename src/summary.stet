@@ -7,9 +7,12 @@ import ./timeline { Timeline }
 import ./wording
 
 const method = """
-  Terms are added in days. Concurrent counts add only their longest term, and
-  the others are shown in parentheses. Chains run at the same time as each
-  other, so the longest one controls.
+  Terms are added and compared exactly, parts of a day included. In a total,
+  every 12 months become a year, and days stay days. The days in parentheses
+  after a total are its exact length, with any part of a day dropped.
+  Concurrent counts add only their longest term, and the others are shown in
+  parentheses. Chains run at the same time as each other, so the longest one
+  controls.
   """
 
 pub fn of(case: Judgment) -> Text {
@@ -26,7 +29,7 @@ pub fn of(case: Judgment) -> Text {
 
 // The counts line up in columns, which the headings stay out of so as not to widen them.
 fn chain_section(lines: [Line]) -> Text {
-  columns = unicode.format_table(lines.map(cells), [:left, :right, :right])
+  columns = unicode.format_table(lines.map(cells), [:left, :right])
   var rows = List<Text>()
   for index, row in columns.lines() {
     rows.push(if lines[index].is_heading() { lines[index].text } else { row })
@@ -36,8 +39,7 @@ fn chain_section(lines: [Line]) -> Text {
 }
 
 fn cells(line: Line) -> List<Text> {
-  if line.is_heading() { return [""] }
-  [line.text, line.term, if line.added is some(days) { term.describe_days(days) } else { "" }]
+  if line.is_heading() { [""] } else { [line.text, line.term] }
 }
 
 fn link_section(case: Judgment) -> Text {

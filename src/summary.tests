@@ -21,11 +21,11 @@ test "the summary gives the term, the chains, the links and how they were added"
     Controlling term: 8 years (2,920 days)
 
     Chain 1 controls: 8 years (2,920 days)
-      ● Robbery           5 years  1,825 days
+      ● Robbery           5 years
       │   with Assault  (2 years)
-      ● then Firearm      3 years  1,095 days
+      ● then Firearm      3 years
     Chain 2: 1 year (365 days)
-      ● Théft              1 year    365 days
+      ● Théft              1 year
     Not imposed
       - Trespass
 
@@ -33,10 +33,13 @@ test "the summary gives the term, the chains, the links and how they were added"
       Assault is concurrent with Robbery.
       Firearm is consecutive to Assault.
 
-    A year is 365 days and a month is 30 days.
-    Terms are added in days. Concurrent counts add only their longest term, and
-    the others are shown in parentheses. Chains run at the same time as each
-    other, so the longest one controls.
+    A year is 365 days and a month is exactly one twelfth of a year.
+    Terms are added and compared exactly, parts of a day included. In a total,
+    every 12 months become a year, and days stay days. The days in parentheses
+    after a total are its exact length, with any part of a day dropped.
+    Concurrent counts add only their longest term, and the others are shown in
+    parentheses. Chains run at the same time as each other, so the longest one
+    controls.
 
     """
 }

@@ -1,23 +1,46 @@
-// Terms in years, months and days, and the arithmetic on them, which is all done in days.
+// Terms in years, months and days, and the exact arithmetic on them.
 must only panic explicitly
 
-pub const days_in_year = 365
-pub const days_in_month = 30
+const days_in_year = 365
+const months_in_year = 12
 
 // The number of years, months or days in one count's term.
 pub type Amount = u32
 
-// A sum of terms. It's wide enough for the longest term on every count that memory could hold.
-pub type Days = i128 where it >= 0
+// A sum of amounts. It's wide enough for the longest term on every count that memory could hold.
+type Sum = i128 where 0 <= it <= 1 << 110
 
 // A term as the judgment words it, so 18 months isn't turned into a year and some months.
 pub data Term { years: Amount = 0, months: Amount = 0, days: Amount = 0 }
 
-pub fn Term.in_days(self) -> Int {
-  // A year is 365 days, and a month is exactly one twelfth of a year.
-  claim 12 * result == 365 * (12 * @years + @months) + 12 * @days
+// A sum of terms, as it's worded. Every 12 months have become a year, and days have stayed days.
+pub data Total { years: Sum = 0, months: Sum = 0, days: Sum = 0 } where months < months_in_year
 
-  Int(@years) * days_in_year + Int(@months) * days_in_month + @days
+// Returns the exact length in twelfths of a day, since a month isn't a whole number of days.
+pub fn Term.twelfths(self) -> Int {
+  claim result == 365 * (12 * @years + @months) + 12 * @days
+
+  Int(Total {}.plus(self).twelfths())
+}
+
+pub fn Total.twelfths(self) -> i128 {
+  // A year is 365 days, and a month is exactly one twelfth of a year.
+  claim result == 365 * (12 * @years + @months) + 12 * @days
+
+  (@years * months_in_year + @months) * days_in_year + @days * months_in_year
+}
+
+pub fn Total.plus(self, length: Term) -> Total {
+  require @twelfths() <= 1 << 109
+  claim 12 * result.years + result.months == 12 * (@years + length.years) + @months + length.months
+  claim result.months < 12 and result.days == @days + length.days
+
+  months = @months + length.months
+  Total {
+    years: @years + length.years + months / months_in_year,
+    months: months % months_in_year,
+    days: @days + length.days,
+  }
 }
 
 pub fn Term.describe(self) -> Text { in_words(@years, @months, @days) }
@@ -27,33 +50,19 @@ pub fn Term.abbreviate(self) -> Text {
   if parts.is_empty() { "0d" } else { parts.map(((amount, unit)) => "{amount}{unit}").join(" ") }
 }
 
-pub fn total_in_words(total: Days) -> Text {
-  (years, months, days) = split(total)
-  in_words(years, months, days)
-}
+pub fn Total.describe(self) -> Text { in_words(@years, @months, @days) }
 
-// Words a total, as in "2 years, 1 month (760 days)".
-pub fn describe_total(total: Days) -> Text {
-  words = total_in_words(total)
-  if total < days_in_month { words } else { "{words} ({describe_days(total)})" }
+// Adds the length in whole days, as in "2 years, 1 month (760 days)".
+pub fn Total.describe_with_days(self) -> Text {
+  if @years == 0 and @months == 0 { return @describe() }
+  "{@describe()} ({with_unit(@twelfths() / 12, "day")})"
 }
-
-pub fn describe_days(total: Days) -> Text { with_unit(total, "day") }
 
 pub fn describe_lengths() -> Text {
-  "A year is {days_in_year} days and a month is {days_in_month} days."
+  "A year is {days_in_year} days and a month is exactly one twelfth of a year."
 }
 
-// Returns as many whole years as fit, then as many whole months, and the days that are left.
-fn split(total: Days) -> (Days, Days, Days) {
-  claim 365 * result.0 + 30 * result.1 + result.2 == total
-  claim 30 * result.1 + result.2 < 365 and result.2 < 30
-
-  rest = total % days_in_year
-  (total / days_in_year, rest / days_in_month, rest % days_in_month)
-}
-
-fn in_words(years: Days, months: Days, days: Days) -> Text {
+fn in_words(years: Sum, months: Sum, days: Sum) -> Text {
   var parts = List<Text>()
   if years > 0 { parts.push(with_unit(years, "year")) }
   if months > 0 { parts.push(with_unit(months, "month")) }
@@ -61,6 +70,6 @@ fn in_words(years: Days, months: Days, days: Days) -> Text {
   parts.join(", ")
 }
 
-fn with_unit(number: Days, unit: Str) -> Text {
+fn with_unit(number: i128, unit: Str) -> Text {
   if number == 1 { "1 {unit}" } else { "{number.text().with_commas()} {unit}s" }
 }

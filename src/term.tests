@@ -1,7 +1,7 @@
-test "a term is counted at 365 days to the year and 30 to the month" {
-  expect Term { years: 2, months: 3, days: 4 }.in_days() == 824
-  expect Term { months: 12 }.in_days() == 360
-  expect describe_lengths() == "A year is 365 days and a month is 30 days."
+test "a term is counted at 365 days to the year, and a twelfth of that to the month" {
+  expect Term { years: 2, months: 3, days: 4 }.twelfths() == 825 * 12 + 3
+  expect Term { months: 12 }.twelfths() == Term { days: 365 }.twelfths()
+  expect describe_lengths() == "A year is 365 days and a month is exactly one twelfth of a year."
 }
 
 test "a term keeps the judgment's wording" {
@@ -16,16 +16,21 @@ test "a term's short form leaves out the parts that are 0" {
   expect Term { months: 18 }.abbreviate() == "18m" and Term {}.abbreviate() == "0d"
 }
 
+fn total_of(length: Term) -> Text { Total {}.plus(length).describe_with_days() }
+
 test "a total is given in years, months and days, and in days alone" {
-  expect describe_total(0) == "0 days"
-  expect describe_total(29) == "29 days"
-  expect describe_total(30) == "1 month (30 days)"
-  expect describe_total(364) == "12 months, 4 days (364 days)"
-  expect describe_total(365) == "1 year (365 days)"
-  expect describe_total(540) == "1 year, 5 months, 25 days (540 days)"
+  expect total_of(Term {}) == "0 days"
+  expect total_of(Term { days: 29 }) == "29 days"
+  expect total_of(Term { days: 30 }) == "30 days"
+  expect total_of(Term { days: 364 }) == "364 days"
+  expect total_of(Term { days: 365 }) == "365 days"
+  expect total_of(Term { months: 1 }) == "1 month (30 days)"
+  expect total_of(Term { months: 11, days: 31 }) == "11 months, 31 days (365 days)"
+  expect total_of(Term { months: 12 }) == "1 year (365 days)"
+  expect total_of(Term { months: 18, days: 1 }) == "1 year, 6 months, 1 day (548 days)"
 }
 
 test "a total may be too large for 64 bits" {
-  expect describe_total(i128(365) * 1_000_000_000_000_000_000)
+  expect Total { years: 1_000_000_000_000_000_000 }.describe_with_days()
     == "1,000,000,000,000,000,000 years (365,000,000,000,000,000,000 days)"
 }

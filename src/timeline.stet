@@ -3,7 +3,7 @@ must only panic explicitly
 
 import ./judgment { CountId, Judgment }
 import ./links { Link }
-import ./term { Days }
+import ./term { Total }
 
 part proofs/timeline
 
@@ -13,21 +13,27 @@ pub type Group = List<CountId>
 // A group's place in time.
 pub data Stage {
   members: Group,
-  // The longest term in the group.
-  days: Days,
+  // The member whose term is counted. It's the longest, and of those that tie, the first entered.
+  lead: CountId,
   // Of the stages that this one is consecutive to, the one that ends last.
   previous: Size?,
-  // The length of the longest chain that ends with this stage.
-  end: Days,
+  // The total of the longest chain that ends with this stage.
+  end: Total,
 }
 
 pub data Timeline {
   // Each stage comes after those that it's consecutive to.
   stages: List<Stage> = [],
   stage_of: Map<CountId, Size> = Map(),
-  // The length of the longest chain, or none if no sentence is imposed.
-  controlling: Days? = none,
+  // The stages that no chain goes on from, with the latest to end first.
+  chain_ends: List<Size> = [],
+  // The total of the first of those chains, or none if no sentence is imposed. Chains that tie may
+  // be worded differently, so it matters which.
+  controlling: Total? = none,
 }
+
+// Each count's position in the order they were entered.
+type Positions = Map<CountId, Size>
 
 // True if these are imposed counts, and each after the first is concurrent with an earlier one.
 pub spec fn is_group(case: Judgment, group: [CountId]) -> Bool {
@@ -53,46 +59,55 @@ pub spec fn is_chain(case: Judgment, chain: [Group]) -> Bool {
     and every i in 1..chain.size { follows(case, chain[i], chain[i - 1]) }
 }
 
-pub spec fn term_days(case: Judgment, id: CountId) -> Int {
+// Lengths are in twelfths of a day, at 365 days to the year and a twelfth of a year to the month.
+pub spec fn length_of(years: Int, months: Int, days: Int) -> Int {
+  12 * 365 * years + 365 * months + 12 * days
+}
+
+pub spec fn total_length(total: Total) -> Int { length_of(total.years, total.months, total.days) }
+
+pub spec fn term_length(case: Judgment, id: CountId) -> Int {
   if case.counts.get(id) is some(count) and count.sentence is :imposed(length) {
-    365 * length.years + 30 * length.months + length.days
+    length_of(length.years, length.months, length.days)
   } else {
     0
   }
 }
 
 pub spec fn longest_term(case: Judgment, group: [CountId]) -> Int {
-  claim every id in group { term_days(case, id) <= result }
+  claim every id in group { term_length(case, id) <= result }
   claim if group.is_empty() {
     result == 0
   } else {
-    any id in group { term_days(case, id) == result }
+    any id in group { term_length(case, id) == result }
   }
 
   last = group.last() else return 0
-  max(longest_term(case, group[..group.size - 1]), term_days(case, last))
+  max(longest_term(case, group[..group.size - 1]), term_length(case, last))
 }
 
-pub spec fn chain_days(case: Judgment, chain: [Group]) -> Int {
+pub spec fn chain_length(case: Judgment, chain: [Group]) -> Int {
   chain.sum(group => longest_term(case, group))
 }
 
 pub fn Timeline.of(case: Judgment) -> Timeline {
-  // The controlling term is the length of a chain, and no chain is longer.
+  // The controlling term's years, months and days come to a chain's length, and no chain is longer.
   claim if result.controlling is some(total) {
-    any chain: List<Group> { is_chain(case, chain) and chain_days(case, chain) == total }
+    any chain: List<Group> {
+      is_chain(case, chain) and chain_length(case, chain) == total_length(total)
+    }
   }
 
   claim if result.controlling is some(total) {
     every chain: List<Group> {
-      if is_chain(case, chain) { chain_days(case, chain) <= total }
+      if is_chain(case, chain) { chain_length(case, chain) <= total_length(total) }
     }
   }
 
   // Nobody is let off a sentence, or given a term when none was imposed.
   claim every id: CountId {
     if judgment.is_imposed(case.counts, id) {
-      result.controlling is some(total) and term_days(case, id) <= total
+      result.controlling is some(total) and term_length(case, id) <= total_length(total)
     }
   }
 
@@ -101,16 +116,40 @@ pub fn Timeline.of(case: Judgment) -> Timeline {
   }
 
   var timeline = place_all(case)
-  stage = timeline.stages.find_max_by(each => each.end) else return timeline
-  days = timeline.stages[stage].end
-  proof no_chain_is_longer(case, timeline, days)
-  timeline.controlling = days
+  timeline.chain_ends = chain_ends(timeline.stages)
+  proof every_stage_leads_to_an_end(case, timeline)
+  stage = timeline.chain_ends.first() else return timeline
+  end = timeline.stages[stage].end
+  proof no_chain_is_longer(case, timeline, total_length(end))
+  timeline.controlling = end
   proof chain_is_real(case, timeline, stage)
   timeline
 }
 
+fn chain_ends(stages: [Stage]) -> List<Size> {
+  claim every index in result { index < stages.size }
+  claim every index in 0..stages.size {
+    is_continued(stages, index)
+      or result.size > 0 and total_length(stages[index].end) <= total_length(stages[result[0]].end)
+  }
+
+  continued = Set.of(stages.filter_map(stage => stage.previous))
+  var ends = List<Size>()
+  for index in 0..stages.size {
+    invariant every end in ends { end < stages.size }
+    invariant every done in 0..index { is_continued(stages, done) or ends.has(done) }
+
+    if not continued.has(index) { ends.push(index) }
+  }
+
+  ends.sorted_by(index => -stages[index].end.twelfths())
+}
+
 fn place_all(case: Judgment) -> Timeline {
   claim is_sound(case, result) and is_complete(case, result) and result.controlling is none
+
+  var positions: Positions = Map()
+  for index, id in case.order { positions[id] = index }
 
   var timeline = Timeline {}
   for index, id in case.order {
@@ -118,7 +157,7 @@ fn place_all(case: Judgment) -> Timeline {
       if judgment.is_imposed(case.counts, done) { timeline.stage_of.has(done) }
     }
 
-    if case.count(id).sentence is :imposed(_) { timeline.place_with_earlier(case, id) }
+    if case.count(id).sentence is :imposed(_) { timeline.place_with_earlier(case, positions, id) }
   }
 
   timeline
@@ -126,7 +165,7 @@ fn place_all(case: Judgment) -> Timeline {
 
 // Places a count's group, after placing every group that it waits for. It keeps a stack of its own
 // so that a chain can be any length, and it ends because a judgment has no loops.
-fn Timeline.place_with_earlier(edit self, case: Judgment, first: CountId) {
+fn Timeline.place_with_earlier(edit self, case: Judgment, positions: Positions, first: CountId) {
   proved require is_sound(case, self) and judgment.is_imposed(case.counts, first)
   claim is_sound(case, self) and @stage_of.has(first)
   claim every id: CountId {
@@ -150,15 +189,16 @@ fn Timeline.place_with_earlier(edit self, case: Judgment, first: CountId) {
     waiting = earlier.filter(other => not @stage_of.has(other))
     if waiting.is_empty() {
       proof group_shares_a_stage(case, self, members)
-      @place(case, members, earlier)
+      @place(case, members, lead_of(case, positions, members), earlier)
     } else {
       pending.extend(waiting)
     }
   }
 }
 
-fn Timeline.place(edit self, case: Judgment, members: Group, earlier: [CountId]) {
+fn Timeline.place(edit self, case: Judgment, members: Group, lead: CountId, earlier: [CountId]) {
   proved require is_sound(case, self) and is_group(case, members) and is_whole(case, members)
+  proved require leads(case, lead, members)
   proved require every id in members { not @stage_of.has(id) }
   proved require are_served_before(case, members, earlier)
   proved require every id in earlier { @stage_of.has(id) }
@@ -167,10 +207,9 @@ fn Timeline.place(edit self, case: Judgment, members: Group, earlier: [CountId])
     @stage_of.has(id) == ((old @stage_of).has(id) or members.has(id))
   }
 
-  days = longest_days(case, members)
   previous = @last_to_end(earlier)
-  start = if previous is some(stage) { @stages[stage].end } else { 0 }
-  stage = Stage { members, days, previous, end: start + days }
+  start = if previous is some(stage) { @stages[stage].end } else { Total {} }
+  stage = Stage { members, lead, previous, end: start.plus(case.imposed_term(lead)) }
   @record(stage)
   prove every index in 0..@stages.size - 1 { stage_is_sound(case, @stages, index) }
 
@@ -196,12 +235,12 @@ fn Timeline.last_to_end(self, ids: [CountId]) -> Size? {
   proved require every id in ids { @stage_of.has(id) and @stage_of[id] < @stages.size }
   claim (result is none) == ids.is_empty()
   claim if result is some(stage) {
-    stage < @stages.size
-      and (any id in ids { @stage_of[id] == stage })
-      and every id in ids { @stages[@stage_of[id]].end <= @stages[stage].end }
+    stage < @stages.size and (any id in ids { @stage_of[id] == stage }) and every id in ids {
+      total_length(@stages[@stage_of[id]].end) <= total_length(@stages[stage].end)
+    }
   }
 
-  @stage_of[try ids.max_by(id => @stages[@stage_of[id]].end)]
+  @stage_of[try ids.max_by(id => @stages[@stage_of[id]].end.twelfths())]
 }
 
 fn group_of(case: Judgment, first: CountId) -> Group {
@@ -232,9 +271,12 @@ fn served_before(case: Judgment, members: Group) -> List<CountId> {
   members.flat_map(id => case.links.served_before(id))
 }
 
-fn longest_days(case: Judgment, members: Group) -> Days {
+fn lead_of(case: Judgment, positions: Positions, members: Group) -> CountId {
   proved require is_group(case, members)
-  claim result == longest_term(case, members) and result <= most_days
+  claim leads(case, result, members)
 
-  members.map(id => case.imposed_days(id)).max() else panic("a group has a member")
+  members.min_by(id => {
+    position = positions.get(id) else panic("every count has a position")
+    (-case.imposed_term(id).twelfths(), position)
+  }) else panic("a group has a member")
 }

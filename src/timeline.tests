@@ -2,11 +2,11 @@ import ./judgment { Count }
 import ./samples { judgment_of, linked, not_imposed, years }
 import ./term { Amount, Term }
 
-fn controlling(case: Judgment) -> Days? { Timeline.of(case).controlling }
+fn controlling(case: Judgment) -> Total? { Timeline.of(case).controlling }
 
-fn controlling_years(links: [Str]) -> Days? {
+fn controlling_years(links: [Str]) -> i128? {
   case = linked([years("A", 1), years("B", 2), years("C", 4), years("D", 8)], links)
-  (try controlling(case)) / 365
+  controlling(case)?.years
 }
 
 test "there's no controlling term until a sentence is imposed" {
@@ -38,5 +38,5 @@ test "the longest possible terms add up without overflow" {
   most = Amount.max_value()
   sentence = judgment.Sentence.imposed(Term { years: most, months: most, days: most })
   case = linked([Count { name: "A", sentence }, Count { name: "B", sentence }], ["B after A"])
-  expect controlling(case) == 3_401_614_097_640
+  expect controlling(case) == Total { years: 9_305_762_472, months: 6, days: 8_589_934_590 }
 }

@@ -25,7 +25,10 @@ fn shows(screen: Str, words: Str) -> Bool {
 }
 
 test "the screen states the lengths of a year and a month" {
-  expect shows(screen_after([""]), "A year is 365 days and a month is 30 days.")
+  expect shows(
+    screen_after([""]),
+    "A year is 365 days and a month is exactly one twelfth of a year.",
+  )
 }
 
 test "counts are entered with a term, or as not imposed" {
@@ -115,15 +118,16 @@ test "a link is removed by itself, or along with its count" {
 test "the chains and the controlling term follow each change" {
   keys = three_counts + "sfire\rass\r"
   expect shows(screen_after([three_counts]), "Controlling term: 5 years (1,825 days)")
-  expect shows(screen_after([keys]), "Controlling term: 5 years, 6 months (2,005 days)")
+  expect shows(screen_after([keys]), "Controlling term: 5 years, 6 months (2,007 days)")
   expect shows(screen_after([keys]), "● then Firearm 3 years")
   expect shows(screen_after([keys, "cass\rrob\r"]), "Controlling term: 8 years (2,920 days)")
-  expect shows(screen_after([keys, "e\t0\r"]), "Controlling term: 32 years, 6 months (11,860 days)")
+  expect shows(screen_after([keys, "e\t0\r"]), "Controlling term: 32 years, 6 months (11,862 days)")
   expect shows(screen_after([keys, "ry"]), "Controlling term: 5 years (1,825 days)")
 }
 
 test "p shows the summary before it's printed" {
-  expect shows(screen_after([three_counts, "p"]), "● Robbery 5 years 1,825 days")
+  screen = screen_after([three_counts, "p"])
+  expect shows(screen, "SENTENCE SUMMARY") and shows(screen, "● Robbery 5 years │")
 }
 
 test "q asks before the counts are lost" {

@@ -77,7 +77,11 @@ def test_a_long_chain_of_the_longest_terms():
     # This link would close the chain into a ring. Esc is sent in a form that can't be taken for Alt.
     keys += f"s1\r{counts}\r" "\x1b[27u"
     summary = summary_after(keys + "py")
-    assert f"({counts * most * (365 + 30 + 1):,} days)" in summary.splitlines()[2], summary[:200]
+    each = counts * most
+    parts = [(each + each // 12, "years"), (each % 12, "months"), (each, "days")]
+    words = ", ".join(f"{number:,} {unit}" for number, unit in parts if number)
+    days = each * 365 + each * 365 // 12 + each
+    assert summary.splitlines()[2] == f"Controlling term: {words} ({days:,} days)", summary[:200]
     assert summary.count(" is consecutive to ") == counts - 1
 
 

@@ -2,7 +2,7 @@
 part of timeline
 
 // No count's term is longer than this, which is why no sum overflows.
-const most_days = 1 << 41
+const greatest_length = 1 << 45
 
 spec fn has_partners(case: Judgment, group: [CountId], count: CountId) -> Bool {
   every other: CountId {
@@ -27,19 +27,24 @@ spec fn are_served_before(case: Judgment, group: [CountId], earlier: [CountId]) 
     }
 }
 
+spec fn leads(case: Judgment, lead: CountId, group: [CountId]) -> Bool {
+  group.has(lead) and term_length(case, lead) == longest_term(case, group)
+}
+
 // The stage is a group, and begins as soon as the stage before it ends.
 spec fn stage_is_sound(case: Judgment, stages: [Stage], index: Int) -> Bool {
   if not 0 <= index < stages.size { return false }
   stage = stages[index]
   is_group(case, stage.members)
-    and stage.days == longest_term(case, stage.members)
-    and stage.end <= (index + 1) * most_days
+    and leads(case, stage.lead, stage.members)
+    and total_length(stage.end) <= (index + 1) * greatest_length
     and if stage.previous is some(previous) {
       previous < index
         and follows(case, stage.members, stages[previous].members)
-        and stage.end == stages[previous].end + stage.days
+        and total_length(stage.end)
+          == total_length(stages[previous].end) + term_length(case, stage.lead)
     } else {
-      stage.end == stage.days
+      total_length(stage.end) == term_length(case, stage.lead)
     }
 }
 
@@ -51,7 +56,8 @@ spec fn count_is_placed(case: Judgment, timeline: Timeline, count: CountId) -> B
     if case.links.has(Link { count, relation: :consecutive, other }) {
       timeline.stage_of.get(other) is some(earlier)
         and earlier < index
-        and timeline.stages[earlier].end + stage.days <= stage.end
+        and total_length(timeline.stages[earlier].end) + term_length(case, stage.lead)
+          <= total_length(stage.end)
     }
   }
 }
@@ -84,7 +90,7 @@ spec fn leads_up_to(case: Judgment, chain: [Group], stages: [Stage], index: Int)
     and 0 < chain.size <= index + 1
     and is_chain(case, chain)
     and chain[chain.size - 1] == stages[index].members
-    and chain_days(case, chain) == stages[index].end
+    and chain_length(case, chain) == total_length(stages[index].end)
 }
 
 proof fn chain_is_real(case: Judgment, timeline: Timeline, index: Size) {
@@ -117,7 +123,7 @@ proof fn chain_fits(case: Judgment, timeline: Timeline, chain: [Group]) {
   require is_sound(case, timeline) and is_complete(case, timeline)
   require is_chain(case, chain) and chain.size > 0
   claim every id in chain[chain.size - 1] {
-    chain_days(case, chain) <= timeline.stages[timeline.stage_of[id]].end
+    chain_length(case, chain) <= total_length(timeline.stages[timeline.stage_of[id]].end)
   }
 
   spec last = chain[chain.size - 1]
@@ -126,30 +132,71 @@ proof fn chain_fits(case: Judgment, timeline: Timeline, chain: [Group]) {
   spec index = timeline.stage_of[last[0]]
   spec stage = timeline.stages[index]
   prove every id in last { stage.members.has(id) }
-  prove longest_term(case, last) <= stage.days
+  prove longest_term(case, last) <= term_length(case, stage.lead)
   if chain.size > 1 {
     chain_fits(case, timeline, before)
     prove follows(case, last, chain[chain.size - 2])
   }
 }
 
-proof fn no_chain_is_longer(case: Judgment, timeline: Timeline, limit: Days) {
+proof fn no_chain_is_longer(case: Judgment, timeline: Timeline, limit: Int) {
   require is_sound(case, timeline) and is_complete(case, timeline)
-  require every stage in timeline.stages { stage.end <= limit }
+  require limit >= 0 and every stage in timeline.stages { total_length(stage.end) <= limit }
   claim every chain: List<Group> {
-    if is_chain(case, chain) { chain_days(case, chain) <= limit }
+    if is_chain(case, chain) { chain_length(case, chain) <= limit }
   }
 
   claim every id: CountId {
-    if judgment.is_imposed(case.counts, id) { term_days(case, id) <= limit }
+    if judgment.is_imposed(case.counts, id) { term_length(case, id) <= limit }
   }
 
   prove every chain: List<Group> {
-    if is_chain(case, chain) { chain_days(case, chain) <= limit }
+    if is_chain(case, chain) { chain_length(case, chain) <= limit }
   } by {
     if chain.size > 0 {
       chain_fits(case, timeline, chain)
       prove count_is_placed(case, timeline, chain[chain.size - 1][0])
     }
+  }
+}
+
+spec fn is_continued(stages: [Stage], index: Int) -> Bool {
+  any later in 0..stages.size {
+    stages[later].previous is some(previous) and previous == index
+  }
+}
+
+spec fn is_outlasted(stages: [Stage], index: Int, last: Int) -> Bool {
+  0 <= index <= last < stages.size
+    and not is_continued(stages, last)
+    and total_length(stages[index].end) <= total_length(stages[last].end)
+}
+
+proof fn leads_to_an_end(case: Judgment, timeline: Timeline, index: Int) {
+  require is_sound(case, timeline) and 0 <= index < timeline.stages.size
+  claim any last in 0..timeline.stages.size { is_outlasted(timeline.stages, index, last) }
+  decreases timeline.stages.size - index
+
+  spec stages = timeline.stages
+  prove every later in 0..stages.size {
+    if stages[later].previous is some(previous) and previous == index {
+      any last in 0..stages.size { is_outlasted(stages, index, last) }
+    }
+  } by {
+    if stages[later].previous is some(previous) and previous == index {
+      prove stage_is_sound(case, stages, later)
+      leads_to_an_end(case, timeline, later)
+    }
+  }
+
+  prove is_continued(stages, index) or is_outlasted(stages, index, index)
+}
+
+proof fn every_stage_leads_to_an_end(case: Judgment, timeline: Timeline) {
+  require is_sound(case, timeline)
+  claim every index in 0..timeline.stages.size {
+    any last in 0..timeline.stages.size { is_outlasted(timeline.stages, index, last) }
+  } by {
+    leads_to_an_end(case, timeline, index)
   }
 }
