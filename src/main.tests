@@ -25,6 +25,16 @@ test "the summary is printed once it's confirmed" {
   expect Stdout.out.contains("SENTENCE SUMMARY\n\nControlling term: 8 years (2,920 days)\n")
 }
 
+test "counts that are linked by their numbers give the right summary" {
+  run_as_written()
+  counts = "aCount 1 Robbery 2nd degree\t10\raCount 2 Assault 1st degree\t3\raCount 3 Firearm\t5\r"
+  Stdin.after(1s, counts + "scount 3\rcount 2\rpy")
+  expect main() == 0
+  expect Stdout.out.contains("  Count 3 Firearm is consecutive to Count 2 Assault 1st degree.\n")
+  expect Stdout.out.contains("\nControlling term: 10 years (3,650 days)\n")
+  expect Stdout.out.contains("\nChain 2: 8 years (2,920 days)\n")
+}
+
 test "nothing is printed if the clerk only looks at the summary" {
   run_as_written()
   Stdin.after(1s, "aRobbery\t5\rp")

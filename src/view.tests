@@ -79,6 +79,13 @@ test "a number picks the count that has it, ahead of one whose number only conta
   expect shows(screen, "Count 1: Armed robbery is consecutive to which")
 }
 
+test "a count that's found by its number but can't be linked is refused, and no other is picked" {
+  counts = "aCount 1 Robbery 2nd degree\t10\raCount 2 Assault 1st degree\t\t\t\t \raCount 3\t5\r"
+  keys = counts + each("s", "scount 3\r") + "count 2"
+  expect shows(screen_after([keys]), "Count 2 Assault 1st degree ✗ not imposed")
+  expect shows(screen_after([keys, "\r"]), "Refused. Count 2 Assault 1st degree has no imposed")
+}
+
 test "Enter picks nothing when no count matches" {
   screen = screen_after([each("", three_counts), "szzz\r"])
   expect shows(screen, "No count matches.") and shows(screen, "Which count is consecutive")
