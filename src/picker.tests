@@ -24,3 +24,65 @@ test "a Roman numeral finds its own count, ahead of one whose numeral only conta
   (typed, index) = each(("count i", 0), ("II", 1), ("v", 4), ("count v", 4))
   expect offered(names, typed)[0] == names[index]
 }
+
+// Names are built from these pieces, so the test knows each one's number without reading it.
+const numbers: List<Text> = ["1", "2", "12", "I", "II", "IV", "V", "vi", "XL"]
+const beginnings: List<Text> = ["Count ", "COUNT  ", "count\u{a0}", "", "Recount ", "Counts "]
+const endings: List<Text> = [" ", ": ", ".", "(a) ", "—", "nd ", "é "]
+const offenses: List<Text> = ["Theft", "PC 487(d)(#)", "#nd degree", "as in count #", "#", "x/#"]
+
+data Drawn { beginning: u8, number: u8, rest: (u8, u8, u8)? }
+data Named { name: Text, number: Text? }
+
+fn one_of(choices: [Text], choice: u8) -> Text { choices[choice % choices.size] }
+
+fn Drawn.named(self) -> Named {
+  beginning = one_of(beginnings, @beginning)
+  number = one_of(numbers, @number)
+  var name = beginning + number
+  var is_own = if beginning.is_empty() {
+    number[0].is_digit()
+  } else {
+    beginnings[..3].has(beginning)
+  }
+
+  if @rest is some((ending, offense, other)) {
+    name += one_of(endings, ending) + one_of(offenses, offense).replace("#", one_of(numbers, other))
+    if one_of(endings, ending) is "nd " | "é " { is_own = false }
+  }
+
+  Named { name, number: if is_own { number } else { none } }
+}
+
+test "a number offers its own counts first, whatever else the names hold" (drawn: List<Drawn>) {
+  var counts = List<Named>()
+  for count in drawn.map(it => it.named()) {
+    if not counts.any(other => unicode.equals_no_case(other.name, count.name)) {
+      counts.push(count)
+    }
+  }
+
+  names = counts.map(count => count.name)
+  for number in counts.filter_map(count => count.number) {
+    owners = counts.filter(count => count.number == number).map(count => count.name)
+    for typed in [number.lower_ascii(), "count {number}", " COUNT  {number.upper_ascii()} "] {
+      whole = names.filter(name => unicode.equals_no_case(name, typed.trim()))
+      first = whole + owners.filter(name => not whole.has(name))
+      found = offered(names, typed)
+      expect found.first_items(first.size) == first
+
+      // No other match is lost, and no count is offered twice.
+      query = fuzzy.query(typed.lower_ascii())
+      expect found.sorted()
+        == names.filter(name => first.has(name) or query.score(name) is not none).sorted()
+    }
+  }
+}
+
+test "other searches go by the letters and numbers anywhere in the names" {
+  names: List<Text> = ["Count 10 Theft 2nd degree", "Count II Arson", "Count Civil", "Civil suit"]
+  expect offered(names, "") == names and offered(names, "count").size == 3
+  expect offered(names, "2") == [names[0]] and offered(names, "x") == []
+  expect offered(names, "civil") == [names[3], names[2]]
+  expect offered(names, "ii ars") == [names[1]] and offered(names, "count 10 arson") == []
+}
