@@ -21,6 +21,19 @@ Nothing is saved but the summary that you print.
 
 While you pick a count, those that can't be linked are flagged with ✗. Picking one anyway gives the full reason.
 
+## Finding a count by its number
+A count's own number is the digits or Roman numeral right after the word "Count" that begins its name, or else the digits that begin its name. It's a whole word, ended by a space, punctuation or the end of the name.
+
+| Name | Its number |
+|-|-|
+| Count 1 Robbery 2nd degree | 1 |
+| COUNT IV: Fraud | IV |
+| Count 02(a) Assault | 2, as leading zeros are ignored |
+| 3. Firearm | 3 |
+| Count 2a, Count #2, Count IIII, 2nd degree robbery, IV Fraud | none |
+
+Type just that number, with or without "count" before it, in any case, and that count is offered first, even if it can't be linked. Counts that share the number come in the order they were entered. Only a count whose whole name is what you typed comes ahead of them. Roman numerals and digits aren't converted into each other, so "4" doesn't find Count IV.
+
 ## An example
 1. Type `a`, `Robbery`, Tab, `5`, Enter.
 2. Type `a`, `Assault`, Tab, `2`, Tab, `6`, Enter.
@@ -56,6 +69,6 @@ Each count keeps the wording that it was entered with. A total adds up the years
 - Adding a term to a total turns every 12 months into a year, keeps days as days, and loses nothing. The totals never overflow.
 
 ## What's only tested
-- Reading what the clerk types, finding counts by name, and all of the screen.
+- Reading what the clerk types, finding counts by name or number, and all of the screen.
 - Drawing the chains, marking the one that controls, and writing the numbers out on the screen and the summary, with the days in parentheses. That each total is the sum of the very terms that are drawn in its chain. Random judgments are compared with a slow model, in src/model.tests.
 - That the searches through the links finish. The proofs are about the answers that they give. test/run.py types a chain of 300 counts into the built program.

@@ -1,6 +1,7 @@
 // Picks the two counts of a link, one after the other, by parts of their names.
 import unicode
 import extra/fuzzy
+import ./count_number
 import ./judgment { CountId, Judgment, LinkRefusal }
 import ./links { Link, Relation }
 
@@ -19,15 +20,39 @@ pub data Picker {
 // are included, or else typing such a count's name would quietly pick another that's like it.
 pub fn Picker.matches(self, case: Judgment) -> List<CountId> {
   names = case.order.map(id => case.count(id).name)
+  first = by_own_number(names, @typed)
+  rest = by_parts(names, @typed).filter(index => not first.has(index))
+  (first.keys() + rest).map(index => case.order[index])
+}
 
+// If what's typed is some count's own number, returns the count with that whole name, if any, and
+// then those that have the number, as they were entered. They needn't match by their letters, since
+// "count 2" has to find "2 Assault".
+fn by_own_number(names: [Text], typed: Str) -> Set<Size> {
+  number = count_number.of_search(typed) else return Set()
+  var owners = List<Size>()
+  for index, name in names {
+    if count_number.of_name(name) == number { owners.push(index) }
+  }
+
+  if owners.is_empty() { return Set() }
+  key = unicode.name_key(typed)
+  if names.find_where(name => unicode.name_key(name) == key) is some(whole) {
+    owners.insert(0, whole)
+  }
+
+  Set.of(owners)
+}
+
+fn by_parts(names: [Text], typed: Str) -> List<Size> {
   // A capital in the query would make the match heed case.
-  query = fuzzy.query(unicode.lower(@typed))
+  query = fuzzy.query(unicode.lower(typed))
   var ranked = query.best_match_indexes(names, names.size)
 
   // By its letters alone, "1" matches "Count 10" as well as it does "Count 1".
-  numbers = numbers_in(@typed)
+  numbers = numbers_in(typed)
   ranked.sort_by_int(index => Int(not numbers_in(names[index]).has_all(numbers)))
-  ranked.map(index => case.order[index])
+  ranked
 }
 
 fn numbers_in(text: Str) -> Set<Text> {

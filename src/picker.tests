@@ -86,3 +86,11 @@ test "other searches go by the letters and numbers anywhere in the names" {
   expect offered(names, "civil") == [names[3], names[2]]
   expect offered(names, "ii ars") == [names[1]] and offered(names, "count 10 arson") == []
 }
+
+test "only a whole name comes ahead of the counts that have the number" {
+  names: List<Text> = [
+    "Count 1 Theft 2", "2 Arson", "Count 02 Fraud", "Count 2", "Count V Riot", "V",
+  ]
+  expect offered(names, "count 2") == ["Count 2", "2 Arson", "Count 02 Fraud", "Count 1 Theft 2"]
+  expect offered(names, "v") == ["V", "Count V Riot"]
+}

@@ -1,0 +1,48 @@
+test of_name {
+  "Count 2 Assault 1st degree" => "2"
+  "COUNT  XIV: Arson"          => "xiv"
+  "count 3"                    => "3"
+  "Count 2(a)"                 => "2"
+  "Count 2–Assault"            => "2"
+  "Count 007 Espionage"        => "7"
+  "Count 00"                   => "0"
+  "Count 99999999999999999999" => "99999999999999999999"
+  "4. Theft"                   => "4"
+  "IV Theft"                   => none
+  "2nd degree robbery"         => none
+  "Count 2a"                   => none
+  "Count2"                     => none
+  "Count #2"                   => none
+  "Count Vandalism"            => none
+  "Count Civil"                => none
+  "Count IIII"                 => none
+  "Count"                      => none
+  "County 2"                   => none
+  "Theft, Count 2"             => none
+}
+
+test of_search {
+  "2"           => "2"
+  " Count  02 " => "2"
+  "count2"      => "2"
+  "IV"          => "iv"
+  "count v"     => "v"
+  ""            => none
+  "count"       => none
+  "count 2 ass" => none
+  "2nd"         => none
+}
+
+test "every Roman numeral is read" {
+  values = [1000, 900, 500, 400, 100, 90, 50, 40, 10, 9, 5, 4, 1]
+  letters = "m cm d cd c xc l xl x ix v iv i".words().list()
+  for number in 1..4000 {
+    var numeral = "", left = number
+    for index, value in values {
+      numeral.add(letters[index].repeat(left / value))
+      left %= value
+    }
+
+    expect of_name("Count {numeral.upper_ascii()} Theft") == numeral
+  }
+}
