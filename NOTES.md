@@ -1,9 +1,7 @@
 # Notes
 
 ## Open questions
-1. **What about counts that no link joins?** Each is a chain of its own, so in effect they run at the same time, since the longest chain controls. Some courts presume the opposite. The summary says which was assumed.
-2. **Is a link that can't stand ever kept?** SPEC.md says both "flags" and "refused". Here it's flagged while the clerk picks it and refused at Enter, so it never gets into the judgment. For the same reason, a linked count can't be changed to not imposed until its links are removed.
-3. **Should "Count #2", "Count No. 2" or "Ct. 2" have 2 as its own number?** Here they don't, since the number has to come right after the word "Count". They're found like any other name, so a 2 elsewhere in another name may come first.
+1. **Should "Count #2", "Count No. 2" or "Ct. 2" have 2 as its own number?** Here they don't, since the number has to come right after the word "Count". They're found like any other name, so a 2 elsewhere in another name may come first.
 
 ## Rules that must always hold
 1. No count runs consecutive to itself, directly or through other counts, concurrent ones included.
@@ -14,6 +12,8 @@
 6. Terms are added and compared exactly, parts of a day included. The controlling term's words, at the stated lengths, come to exactly the length of the longest chain, and never overflow.
 7. Removing a count removes every link that touches it, and no other.
 8. Typing a count's own number never offers another count ahead of it because of a number elsewhere in that one's name.
+9. Counts that no link joins run at the same time. Each is a chain of its own, and the summary says that chains run together.
+10. A link that can't stand is flagged while the clerk picks it and refused at Enter, never kept.
 
 ## Other rules
 - Two counts can't have the same name, ignoring case. A name can't be blank or hold a control character.
@@ -21,6 +21,7 @@
 - Each of a term's years, months and days is a whole number up to 4,294,967,295. A larger one is refused.
 - A concurrent link holds both ways. A count can't be concurrent with itself, and the same link can't be made twice.
 - Two counts in one concurrent group can't also be consecutive. To change a link's kind, remove it first.
+- A linked count can't be changed to not imposed until its links are removed.
 - Removing a count from the middle of a chain doesn't join up its neighbors.
 - Finding a count ignores case and accents. After the counts whose own number was typed, names that have a typed number anywhere, as a whole number, come ahead of the other matches.
 - Each count is drawn once. A group that follows several others is drawn after the one that ends last. If chains tie for longest, only one is marked as controlling, and the controlling term has its words.
