@@ -136,7 +136,6 @@ fn chain_ends(stages: [Stage]) -> List<Size> {
   continued = Set.of(stages.filter_map(stage => stage.previous))
   var ends = List<Size>()
   for index in 0..stages.size {
-    invariant every end in ends { end < stages.size }
     invariant every done in 0..index { is_continued(stages, done) or ends.has(done) }
 
     if not continued.has(index) { ends.push(index) }

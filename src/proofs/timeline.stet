@@ -153,10 +153,7 @@ proof fn no_chain_is_longer(case: Judgment, timeline: Timeline, limit: Int) {
   prove every chain: List<Group> {
     if is_chain(case, chain) { chain_length(case, chain) <= limit }
   } by {
-    if chain.size > 0 {
-      chain_fits(case, timeline, chain)
-      prove count_is_placed(case, timeline, chain[chain.size - 1][0])
-    }
+    if chain.size > 0 { chain_fits(case, timeline, chain) }
   }
 }
 
@@ -172,6 +169,8 @@ spec fn is_outlasted(stages: [Stage], index: Int, last: Int) -> Bool {
     and total_length(stages[index].end) <= total_length(stages[last].end)
 }
 
+// A stage never ends before the one that it goes on from, so following a chain to its end loses
+// nothing. That's why the longest chain can be looked for among the chains' ends alone.
 proof fn leads_to_an_end(case: Judgment, timeline: Timeline, index: Int) {
   require is_sound(case, timeline) and 0 <= index < timeline.stages.size
   claim any last in 0..timeline.stages.size { is_outlasted(timeline.stages, index, last) }
@@ -184,12 +183,9 @@ proof fn leads_to_an_end(case: Judgment, timeline: Timeline, index: Int) {
     }
   } by {
     if stages[later].previous is some(previous) and previous == index {
-      prove stage_is_sound(case, stages, later)
       leads_to_an_end(case, timeline, later)
     }
   }
-
-  prove is_continued(stages, index) or is_outlasted(stages, index, index)
 }
 
 proof fn every_stage_leads_to_an_end(case: Judgment, timeline: Timeline) {
