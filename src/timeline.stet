@@ -133,6 +133,13 @@ fn chain_ends(stages: [Stage]) -> List<Size> {
       or result.size > 0 and total_length(stages[index].end) <= total_length(stages[result[0]].end)
   }
 
+  not_continued(stages).sorted_by(index => -stages[index].end.twelfths())
+}
+
+fn not_continued(stages: [Stage]) -> List<Size> {
+  claim every index in result { index < stages.size }
+  claim every index in 0..stages.size { is_continued(stages, index) or result.has(index) }
+
   continued = Set.of(stages.filter_map(stage => stage.previous))
   var ends = List<Size>()
   for index in 0..stages.size {
@@ -141,7 +148,7 @@ fn chain_ends(stages: [Stage]) -> List<Size> {
     if not continued.has(index) { ends.push(index) }
   }
 
-  ends.sorted_by(index => -stages[index].end.twelfths())
+  ends
 }
 
 fn place_all(case: Judgment) -> Timeline {
