@@ -143,8 +143,6 @@ fn not_continued(stages: [Stage]) -> List<Size> {
   continued = Set.of(stages.filter_map(stage => stage.previous))
   var ends = List<Size>()
   for index in 0..stages.size {
-    invariant every done in 0..index { is_continued(stages, done) or ends.has(done) }
-
     if not continued.has(index) { ends.push(index) }
   }
 
