@@ -35,6 +35,16 @@ test "counts that are linked by their numbers give the right summary" {
   expect Stdout.out.contains("\nChain 2: 8 years (2,920 days)\n")
 }
 
+test "a count that's linked by its whole name gives the right summary" {
+  run_as_written()
+  counts = "aCount 1 Robbery 2nd degree\t10\raCount 2 Robbery 2nd degree\t3\raCount 3 Firearm\t5\r"
+  Stdin.after(1s, counts + "s3\rCount 2 Robbery 2nd degree\rpy")
+  expect main() == 0
+  expect Stdout.out.contains("  Count 3 Firearm is consecutive to Count 2 Robbery 2nd degree.\n")
+  expect Stdout.out.contains("\nControlling term: 10 years (3,650 days)\n")
+  expect Stdout.out.contains("\nChain 2: 8 years (2,920 days)\n")
+}
+
 test "nothing is printed if the clerk only looks at the summary" {
   run_as_written()
   Stdin.after(1s, "aRobbery\t5\rp")

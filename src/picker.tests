@@ -25,6 +25,23 @@ test "a Roman numeral finds its own count, ahead of one whose numeral only conta
   expect offered(names, typed)[0] == names[index]
 }
 
+test "a whole name finds its count, ahead of one that has the same words" {
+  names: List<Text> = each(
+    ["Theft of Smith from Jones", "Theft of Jones from Smith"],
+    ["Count I Possession, Schedule II", "Count II Possession, Schedule II"],
+  )
+  for name in names {
+    expect offered(names, name)[0] == name and offered(names, name.lower_ascii())[0] == name
+  }
+}
+
+test "a whole name is compared as it is when a name is refused for being taken" {
+  names: List<Text> = ["Theft at café", "Theft at cafe", "Arson on Hauptstraße"]
+  expect offered(names, " THEFT AT CAFE\u{301} ")[0] == names[0]
+  expect offered(names, " THEFT AT CAFE ")[0] == names[1]
+  expect offered(names, "ARSON ON HAUPTSTRASSE") == [names[2]]
+}
+
 // Names are built from these pieces, so the test knows each one's number without reading it.
 const numbers: List<Text> = ["1", "2", "12", "I", "II", "IV", "V", "vi", "XL"]
 const beginnings: List<Text> = ["Count ", "COUNT  ", "count\u{a0}", "", "Recount ", "Counts "]
