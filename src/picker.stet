@@ -19,10 +19,19 @@ pub data Picker {
 // Returns the counts that match what's been typed, with the best first. Those that can't be linked
 // are included, or else typing such a count's name would quietly pick another that's like it.
 pub fn Picker.matches(self, case: Judgment) -> List<CountId> {
+  // Typing a count's whole name offers a count of that name first.
+  claim if case.order.any(id => is_named(case, id, @typed)) {
+    result.first() is some(top) and is_named(case, top, @typed)
+  }
+
   names = case.order.map(id => case.count(id).name)
   first = by_own_number(names, @typed)
   rest = by_parts(names, @typed).filter(index => not first.has(index))
   (first.keys() + rest).map(index => case.order[index])
+}
+
+spec fn is_named(case: Judgment, id: CountId, name: Str) -> Bool {
+  case.counts.get(id) is some(count) and unicode.name_key(count.name) == unicode.name_key(name)
 }
 
 // If what's typed is some count's own number, returns the count with that whole name, if any, and

@@ -111,3 +111,31 @@ test "only a whole name comes ahead of the counts that have the number" {
   expect offered(names, "count 2") == ["Count 2", "2 Arson", "Count 02 Fraud", "Count 1 Theft 2"]
   expect offered(names, "v") == ["V", "Count V Riot"]
 }
+
+// With so few words, drawn names often have the same ones, in another order or spelling.
+const vocabulary: List<Text> = [
+  "Count", "1", "2", "2nd", "II", "Rob", "Robbery", "café", "cafe", "Straße", "(a)",
+]
+
+fn phrase_of(choices: [u8]) -> Text {
+  choices.first_items(4).map(choice => one_of(vocabulary, choice)).join(" ")
+}
+
+// Returns the names that a judgment accepts, if they're entered in this order.
+fn accepted(names: [Text]) -> List<Text> {
+  var case = Judgment.new()
+  for name in names {
+    _ = case.add(years(name, 1)) catch _ { continue }
+  }
+
+  names_of(case, case.order)
+}
+
+test "a whole name offers its count first, whatever the other names are" (drawn: List<List<u8>>) {
+  names = accepted(drawn.flat_map(words => [phrase_of(words), phrase_of(words.reversed())]))
+  for name in names {
+    for typed in [name, unicode.upper(name), " {unicode.nfd(unicode.lower(name))} "] {
+      expect offered(names, typed).first() == name
+    }
+  }
+}
