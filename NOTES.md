@@ -14,6 +14,7 @@
 8. Typing a count's own number never offers another count ahead of it because of a number elsewhere in that one's name.
 9. Counts that no link joins run at the same time. Each is a chain of its own, and the summary says that chains run together.
 10. A link that can't stand is flagged while the clerk picks it and refused at Enter, never kept.
+11. Typing a count's whole name always offers that count first.
 
 ## Other rules
 - Two counts can't have the same name, ignoring case. A name can't be blank or hold a control character.

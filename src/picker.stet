@@ -25,32 +25,31 @@ pub fn Picker.matches(self, case: Judgment) -> List<CountId> {
   }
 
   names = case.order.map(id => case.count(id).name)
-  first = by_own_number(names, @typed)
-  rest = by_parts(names, @typed).filter(index => not first.has(index))
-  (first.keys() + rest).map(index => case.order[index])
+
+  // A Set keeps each count where it first comes.
+  places = by_whole_name(names, @typed) + by_own_number(names, @typed) + by_parts(names, @typed)
+  Set.of(places).map(index => case.order[index])
 }
 
 spec fn is_named(case: Judgment, id: CountId, name: Str) -> Bool {
   case.counts.get(id) is some(count) and unicode.name_key(count.name) == unicode.name_key(name)
 }
 
-// If what's typed is some count's own number, returns the count with that whole name, if any, and
-// then those that have the number, as they were entered. They needn't match by their letters, since
-// "count 2" has to find "2 Assault".
-fn by_own_number(names: [Text], typed: Str) -> Set<Size> {
-  number = count_number.of_search(typed) else return Set()
+fn by_whole_name(names: [Text], typed: Str) -> List<Size> {
+  key = unicode.name_key(typed)
+  if names.find_where(name => unicode.name_key(name) == key) is some(index) { [index] } else { [] }
+}
+
+// If what's typed is a number, returns the counts that have it as their own, as they were entered.
+// They needn't match by their letters, since "count 2" has to find "2 Assault".
+fn by_own_number(names: [Text], typed: Str) -> List<Size> {
+  number = count_number.of_search(typed) else return []
   var owners = List<Size>()
   for index, name in names {
     if count_number.of_name(name) == number { owners.push(index) }
   }
 
-  if owners.is_empty() { return Set() }
-  key = unicode.name_key(typed)
-  if names.find_where(name => unicode.name_key(name) == key) is some(whole) {
-    owners.insert(0, whole)
-  }
-
-  Set.of(owners)
+  owners
 }
 
 fn by_parts(names: [Text], typed: Str) -> List<Size> {
