@@ -42,6 +42,45 @@ test "a whole name is compared as it is when a name is refused for being taken" 
   expect offered(names, "ARSON ON HAUPTSTRASSE") == [names[2]]
 }
 
+test "typing more of a name after its number keeps that count on top" {
+  names: List<Text> = [
+    "Count 1 Robbery 2nd degree",
+    "Count 2 Robbery 2nd degree",
+    "Count 3 Firearm",
+  ]
+  typed = each("count 2 robbery", "2 rob", "count 2 r")
+  expect offered(names, typed) == [names[1], names[0]]
+  expect offered(names, "2nd degree") == [names[0], names[1]]
+}
+
+test "a Roman numeral and a word find that count" {
+  names: List<Text> = ["Count I Possession, Schedule II", "Count II Possession, Schedule II"]
+  expect offered(names, "ii pos")[0] == names[1]
+}
+
+test "a number doesn't find its count if the words after it don't match" {
+  names: List<Text> = ["Count 1 Fraud 18 USC 1343", "Count 18 Arson"]
+  expect offered(names, "18") == [names[1], names[0]]
+  expect offered(names, "18 usc") == [names[0]]
+}
+
+test "of the counts that share a number, the best match for the words after it comes first" {
+  names: List<Text> = ["Count 1 Robbery 2nd", "Count 2 Reckless boating", "02. Robbery"]
+  expect offered(names, "count 2") == [names[1], names[2], names[0]]
+  expect offered(names, each("count 2 rob", "2 rob")) == [names[2], names[1], names[0]]
+  expect offered(names, "2: rob") == [names[2], names[1]]
+}
+
+test "what follows a shared number tells its counts apart, punctuation included" {
+  names: List<Text> = [
+    "Count 1.2 Theft 1st",
+    "Count 1.1 Theft 1st",
+    "Count 2(b) Assault",
+    "Count 2(a) Assault",
+  ]
+  expect offered(names, "1.1")[0] == names[1] and offered(names, "count 2(a")[0] == names[3]
+}
+
 // Names are built from these pieces, so the test knows each one's number without reading it.
 const numbers: List<Text> = ["1", "2", "12", "I", "II", "IV", "V", "vi", "XL"]
 const beginnings: List<Text> = ["Count ", "COUNT  ", "count\u{a0}", "", "Recount ", "Counts "]

@@ -86,6 +86,14 @@ test "a count that's found by its number but can't be linked is refused, and no 
   expect shows(screen_after([keys, "\r"]), "Refused. Count 2 Assault 1st degree has no imposed")
 }
 
+test "a count that's found by its number and a word but can't be linked is refused" {
+  counts = "aCount 1 Robbery 2nd degree\t10\raCount 2 Robbery 2nd degree\t\t\t\t \r"
+  keys = counts + "aCount 3 Firearm\t5\r" + "s3\r2 rob"
+  expect shows(screen_after([keys]), "Count 2 Robbery 2nd degree ✗ not imposed")
+  expect shows(screen_after([keys, "\r"]), "Refused. Count 2 Robbery 2nd degree has no imposed")
+  expect shows(screen_after([keys, "\r", escape]), "No links yet")
+}
+
 test "Enter picks nothing when no count matches" {
   screen = screen_after([each("", three_counts), "szzz\r"])
   expect shows(screen, "No count matches.") and shows(screen, "Which count is consecutive")
