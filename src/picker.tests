@@ -110,7 +110,7 @@ fn Drawn.named(self) -> Named {
   Named { name, number: if is_own { number } else { none } }
 }
 
-test "a number offers its own counts first, whatever else the names hold" (drawn: List<Drawn>) {
+fn counts_of(drawn: [Drawn]) -> List<Named> {
   var counts = List<Named>()
   for count in drawn.map(it => it.named()) {
     if not counts.any(other => unicode.equals_no_case(other.name, count.name)) {
@@ -118,6 +118,11 @@ test "a number offers its own counts first, whatever else the names hold" (drawn
     }
   }
 
+  counts
+}
+
+test "a number offers its own counts first, whatever else the names hold" (drawn: List<Drawn>) {
+  counts = counts_of(drawn)
   names = counts.map(count => count.name)
   for number in counts.filter_map(count => count.number) {
     owners = counts.filter(count => count.number == number).map(count => count.name)
@@ -131,6 +136,25 @@ test "a number offers its own counts first, whatever else the names hold" (drawn
       query = fuzzy.query(typed.lower_ascii())
       expect found.sorted()
         == names.filter(name => first.has(name) or query.score(name) is not none).sorted()
+    }
+  }
+}
+
+test "a number and words of its count's name offer no other number ahead" (drawn: List<Drawn>) {
+  counts = counts_of(drawn.first_items(8))
+  names = counts.map(count => count.name)
+  for count in counts {
+    number = count.number else continue
+    words = unicode.words(count.name)
+    for more in words.map(word => "{word}") + [words.reversed().join(" ")] {
+      for typed in ["{number} {more}", "count {number} {more}"] {
+        found = offered(names, typed)
+        expect found.has(count.name)
+        for name in found {
+          if name == count.name { break }
+          expect counts.has(Named { name, number }) or unicode.equals_no_case(name, typed)
+        }
+      }
     }
   }
 }
