@@ -15,6 +15,7 @@
 9. Counts that no link joins run at the same time. Each is a chain of its own, and the summary says that chains run together.
 10. A link that can't stand is flagged while the clerk picks it and refused at Enter, never kept.
 11. Typing a count's whole name always offers that count first.
+12. Typing a count's own number, alone or followed by words of its name, offers no count with another number ahead of it, unless that one's whole name was typed.
 
 ## Other rules
 - Two counts can't have the same name, ignoring case. A name can't be blank or hold a control character.
@@ -25,6 +26,7 @@
 - A linked count can't be changed to not imposed until its links are removed.
 - Removing a count from the middle of a chain doesn't join up its neighbors.
 - Finding a count ignores case and accents. After the counts whose own number was typed, names that have a typed number anywhere, as a whole number, come ahead of the other matches.
+- After a typed number, every word has to match the count's name, but the punctuation before the first needn't. So "2: rob" finds "Count 2 Robbery". Of the counts that share the number, those that have the punctuation too come first, so "2(a" offers Count 2(a) ahead of Count 2(b).
 - Each count is drawn once. A group that follows several others is drawn after the one that ends last. If chains tie for longest, only one is marked as controlling, and the controlling term has its words.
 - Of equal terms in a group, such as 1 year and 365 days, the one entered first is counted, so its words go into the total.
 - With no imposed sentence there's no controlling term, which isn't the same as one of 0 days.

@@ -1,6 +1,10 @@
 // Reads a count's own number, from its name or from what the clerk types to find it. A number is
 // returned as text, in lower case and without leading zeros, so digits never equal a Roman numeral.
 import unicode
+import ./words
+
+// A search that begins with a number, and all that was typed after it.
+pub data Search { number: Text, rest: Text }
 
 // The ways to write each decimal place of a Roman numeral. None is the start of a later one.
 const roman_places: List<Text> = [
@@ -14,21 +18,20 @@ const roman_places: List<Text> = [
 // digits that begin it.
 pub fn of_name(name: Str) -> Text? {
   key = unicode.name_key(name)
-  (first, rest) = split_word(key)
-  if first == "count" { parse(split_word(unicode.trim(rest)).0) } else { parse_digits(first) }
+  (first, rest) = words.split_first(key)
+  if first == "count" {
+    parse(words.split_first(unicode.trim(rest)).0)
+  } else {
+    parse_digits(first)
+  }
 }
 
-// Returns the number if that's all that was typed, with or without "count" before it.
-pub fn of_search(typed: Str) -> Text? {
-  key = unicode.name_key(typed)
-  parse(unicode.trim(key.trim_prefix("count")))
-}
-
-fn split_word(text: Str) -> (Str, Str) {
-  unicode.split_prefix_where(
-    text,
-    char => not (char.is_space() or unicode.is_punctuation_or_symbol(char)),
-  )
+// Returns the number that begins the search, with or without "count" before it.
+pub fn of_search(typed: Str) -> Search? {
+  // A name's key would turn ß into ss, and the rest would no longer match a name that has it.
+  text = unicode.lower(unicode.trim(typed))
+  (word, rest) = words.split_first(unicode.trim(text.trim_prefix("count")))
+  Search { number: try parse(word), rest }
 }
 
 fn parse(word: Str) -> Text? { parse_digits(word) else parse_roman(word) }

@@ -22,15 +22,17 @@ test of_name {
 }
 
 test of_search {
-  "2"           => "2"
-  " Count  02 " => "2"
-  "count2"      => "2"
-  "IV"          => "iv"
-  "count v"     => "v"
+  "2"           => Search { number: "2", rest: "" }
+  " Count  02 " => Search { number: "2", rest: "" }
+  "count2"      => Search { number: "2", rest: "" }
+  "IV"          => Search { number: "iv", rest: "" }
+  "count v"     => Search { number: "v", rest: "" }
+  "count 2 ass" => Search { number: "2", rest: " ass" }
+  "2(a) Straße" => Search { number: "2", rest: "(a) straße" }
   ""            => none
   "count"       => none
-  "count 2 ass" => none
   "2nd"         => none
+  "ass 2"       => none
 }
 
 test "every Roman numeral is read" {

@@ -4,6 +4,7 @@ import extra/fuzzy
 import ./count_number
 import ./judgment { CountId, Judgment, LinkRefusal }
 import ./links { Link, Relation }
+import ./words
 
 const non_digits = ascii_set_where(byte => not byte.is_digit())
 
@@ -40,16 +41,20 @@ fn by_whole_name(names: [Text], typed: Str) -> List<Size> {
   if names.find_where(name => unicode.name_key(name) == key) is some(index) { [index] } else { [] }
 }
 
-// If what's typed is a number, returns the counts that have it as their own, as they were entered.
-// They needn't match by their letters, since "count 2" has to find "2 Assault".
+// If the search begins with a number, returns the counts that have it as their own and match what
+// follows it. The label needn't match, since "count 2" has to find "2 Assault".
 fn by_own_number(names: [Text], typed: Str) -> List<Size> {
-  number = count_number.of_search(typed) else return []
+  search = count_number.of_search(typed) else return []
   var owners = List<Size>()
   for index, name in names {
-    if count_number.of_name(name) == number { owners.push(index) }
+    if count_number.of_name(name) == search.number { owners.push(index) }
   }
 
-  owners
+  // Punctuation after the number tells "2(a)" from "2(b)", but a name doesn't need to have it.
+  owner_names = owners.map(index => names[index])
+  with_punctuation = by_parts(owner_names, search.rest)
+  without = by_parts(owner_names, words.skip_separators(search.rest))
+  Set.of(with_punctuation + without).map(index => owners[index])
 }
 
 fn by_parts(names: [Text], typed: Str) -> List<Size> {

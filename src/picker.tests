@@ -65,7 +65,7 @@ test "a number doesn't find its count if the words after it don't match" {
 }
 
 test "of the counts that share a number, the best match for the words after it comes first" {
-  names: List<Text> = ["Count 1 Robbery 2nd", "Count 2 Reckless boating", "02. Robbery"]
+  names: List<Text> = ["Count 1 Robbery 2nd", "Count 2 Reckless motorboating", "02. Robbery"]
   expect offered(names, "count 2") == [names[1], names[2], names[0]]
   expect offered(names, each("count 2 rob", "2 rob")) == [names[2], names[1], names[0]]
   expect offered(names, "2: rob") == [names[2], names[1]]

@@ -1,0 +1,12 @@
+// What counts as a word, in a count's name and in a search for it.
+import unicode
+
+// Returns the word that begins the text, which may be empty, and then the rest.
+pub fn split_first(text: Str) -> (Str, Str) {
+  unicode.split_prefix_where(text, char => not is_separator(char))
+}
+
+// Returns the text without the spaces and punctuation that begin it.
+pub fn skip_separators(text: Str) -> Str { unicode.split_prefix_where(text, is_separator).1 }
+
+fn is_separator(char: Char) -> Bool { char.is_space() or unicode.is_punctuation_or_symbol(char) }
