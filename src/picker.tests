@@ -81,6 +81,14 @@ test "what follows a shared number tells its counts apart, punctuation included"
   expect offered(names, "1.1")[0] == names[1] and offered(names, "count 2(a")[0] == names[3]
 }
 
+test "any label finds a count by its number, whichever label its name has" {
+  label = each("Ct. ", "Count #", "Count No. ", "#")
+  names: List<Text> = ["{label}1 Robbery 2nd degree", "{label}2 Assault 1st degree"]
+  for typed in ["2", "ct 2", "Ct. 2", "count 2", "#2", "count no. 2 ass"] {
+    expect offered(names, typed).first() == names[1]
+  }
+}
+
 // Names are built from these pieces, so the test knows each one's number without reading it.
 const numbers: List<Text> = ["1", "2", "12", "I", "II", "IV", "V", "vi", "XL"]
 const beginnings: List<Text> = ["Count ", "COUNT  ", "count\u{a0}", "", "Recount ", "Counts "]
