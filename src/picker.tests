@@ -91,25 +91,51 @@ test "any label finds a count by its number, whichever label its name has" {
 
 // Names are built from these pieces, so the test knows each one's number without reading it.
 const numbers: List<Text> = ["1", "2", "12", "I", "II", "IV", "V", "vi", "XL"]
-const beginnings: List<Text> = ["Count ", "COUNT  ", "count\u{a0}", "", "Recount ", "Counts "]
+
+const labels: List<Text> = [
+  "Count ",
+  "COUNT  ",
+  "count\u{a0}",
+  "Count No ",
+  "Count No. ",
+  "Count no.",
+  "Count #",
+  "Count# ",
+  "Ct ",
+  "Ct. ",
+  "CT.",
+  "Ct No ",
+  "Ct. No. ",
+  "Ct.No.",
+  "Ct #",
+  "Ct. #",
+  "#",
+  "# ",
+]
+
+const not_labels: List<Text> = [
+  "Recount ", "Counts ", "Count. ", "Cts. ", "Act ", "No. ", "Count Nos. ", "Ct. No. #", "##",
+]
+
 const endings: List<Text> = [" ", ": ", ".", "(a) ", "—", "nd ", "é "]
 const offenses: List<Text> = ["Theft", "PC 487(d)(#)", "#nd degree", "as in count #", "#", "x/#"]
 
-data Drawn { beginning: u8, number: u8, rest: (u8, u8, u8)? }
+type Beginning = label(u8) | not_label(u8) | bare
+
+data Drawn { beginning: Beginning, number: u8, rest: (u8, u8, u8)? }
 data Named { name: Text, number: Text? }
 
 fn one_of(choices: [Text], choice: u8) -> Text { choices[choice % choices.size] }
 
 fn Drawn.named(self) -> Named {
-  beginning = one_of(beginnings, @beginning)
   number = one_of(numbers, @number)
-  var name = beginning + number
-  var is_own = if beginning.is_empty() {
-    number[0].is_digit()
-  } else {
-    beginnings[..3].has(beginning)
+  var name = match @beginning {
+    :label(choice) => one_of(labels, choice) + number
+    :not_label(choice) => one_of(not_labels, choice) + number
+    :bare => number
   }
 
+  var is_own = @beginning is :label(_) or name[0].is_digit()
   if @rest is some((ending, offense, other)) {
     name += one_of(endings, ending) + one_of(offenses, offense).replace("#", one_of(numbers, other))
     if one_of(endings, ending) is "nd " | "é " { is_own = false }
@@ -134,7 +160,12 @@ test "a number offers its own counts first, whatever else the names hold" (drawn
   names = counts.map(count => count.name)
   for number in counts.filter_map(count => count.number) {
     owners = counts.filter(count => count.number == number).map(count => count.name)
-    for typed in [number.lower_ascii(), "count {number}", " COUNT  {number.upper_ascii()} "] {
+    spellings: List<Text> = [
+      number.lower_ascii(),
+      "count {number}",
+      " COUNT  {number.upper_ascii()} ",
+    ]
+    for typed in spellings + labels.map(label => label + number) {
       whole = names.filter(name => unicode.equals_no_case(name, typed.trim()))
       first = whole + owners.filter(name => not whole.has(name))
       found = offered(names, typed)
@@ -148,14 +179,14 @@ test "a number offers its own counts first, whatever else the names hold" (drawn
   }
 }
 
-test "a number and words of its count's name offer no other number ahead" (drawn: List<Drawn>) {
+test "a number and words of its name offer no other number ahead" (drawn: List<Drawn>, label: u8) {
   counts = counts_of(drawn.first_items(8))
   names = counts.map(count => count.name)
   for count in counts {
     number = count.number else continue
     words = unicode.words(count.name)
     for more in words.map(word => "{word}") + [words.reversed().join(" ")] {
-      for typed in ["{number} {more}", "count {number} {more}"] {
+      for typed in ["", "count ", one_of(labels, label)].map(start => "{start}{number} {more}") {
         found = offered(names, typed)
         expect found.has(count.name)
         for name in found {
