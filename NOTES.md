@@ -1,7 +1,7 @@
 # Notes
 
 ## Open questions
-1. **Should "Count #2", "Count No. 2" or "Ct. 2" have 2 as its own number?** Here they don't, since the number has to come right after the word "Count". They're found like any other name, so a 2 elsewhere in another name may come first.
+None.
 
 ## Rules that must always hold
 1. No count runs consecutive to itself, directly or through other counts, concurrent ones included.
@@ -26,6 +26,7 @@
 - A linked count can't be changed to not imposed until its links are removed.
 - Removing a count from the middle of a chain doesn't join up its neighbors.
 - Finding a count ignores case and accents. After the counts whose own number was typed, names that have a typed number anywhere, as a whole number, come ahead of the other matches.
+- Spaces in a label can be left out beside a full stop or "#", as in "Ct.No.2" and "Count#2". A search can also leave out the one after "count", as in "count2".
 - After a typed number, every word has to match the count's name, but the punctuation before the first needn't. So "2: rob" finds "Count 2 Robbery". Of the counts that share the number, those that have the punctuation too come first, so "2(a" offers Count 2(a) ahead of Count 2(b).
 - Each count is drawn once. A group that follows several others is drawn after the one that ends last. If chains tie for longest, only one is marked as controlling, and the controlling term has its words.
 - Of equal terms in a group, such as 1 year and 365 days, the one entered first is counted, so its words go into the total.

@@ -14,25 +14,38 @@ const roman_places: List<Text> = [
   "ix iv viii vii vi v iii ii i",
 ]
 
-// Returns the digits or Roman numeral after the word "Count" that begins the name, or else the
-// digits that begin it.
+// Returns the digits or Roman numeral after a label that begins the name, or else the digits that
+// begin it.
 pub fn of_name(name: Str) -> Text? {
   key = unicode.name_key(name)
-  (first, rest) = words.split_first(key)
-  if first == "count" {
-    parse(words.split_first(unicode.trim(rest)).0)
-  } else {
-    parse_digits(first)
-  }
+  rest = after_label(key) else return parse_digits(words.split_first(key).0)
+  parse(words.split_first(rest).0)
 }
 
-// Returns the number that begins the search, with or without "count" before it.
+// Returns the number that begins the search, with or without a label, or run on as in "count2".
 pub fn of_search(typed: Str) -> Search? {
   // A name's key would turn ß into ss, and the rest would no longer match a name that has it.
   text = unicode.lower(unicode.trim(typed))
-  (word, rest) = words.split_first(unicode.trim(text.trim_prefix("count")))
+  (word, rest) = words.split_first(after_label(text) else text.trim_prefix("count"))
   Search { number: try parse(word), rest }
 }
+
+// A label is "count" or "ct", which "no" or "#" may follow, or else "#" alone.
+fn after_label(text: Str) -> Str? {
+  rest = after_word(text, "count") else after_abbreviation(text, "ct") else return after_hash(text)
+  after_abbreviation(rest, "no") else after_hash(rest) else rest
+}
+
+fn after_word(text: Str, word: Str) -> Str? {
+  (first, rest) = words.split_first(text)
+  if first == word { unicode.trim(rest) } else { none }
+}
+
+fn after_abbreviation(text: Str, word: Str) -> Str? {
+  unicode.trim(text.strip_prefix("{word}.") else try after_word(text, word))
+}
+
+fn after_hash(text: Str) -> Str? { unicode.trim(try text.strip_prefix("#")) }
 
 fn parse(word: Str) -> Text? { parse_digits(word) else parse_roman(word) }
 

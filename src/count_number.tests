@@ -7,12 +7,20 @@ test of_name {
   "Count 007 Espionage"        => "7"
   "Count 00"                   => "0"
   "Count 99999999999999999999" => "99999999999999999999"
+  "Count #2"                   => "2"
+  "Count No. 02 Theft"         => "2"
+  "Ct.IV Fraud"                => "iv"
+  "# V"                        => "v"
   "4. Theft"                   => "4"
   "IV Theft"                   => none
   "2nd degree robbery"         => none
   "Count 2a"                   => none
   "Count2"                     => none
-  "Count #2"                   => none
+  "Count No Contest"           => none
+  "Count No2"                  => none
+  "Ct2"                        => none
+  "CT scan fraud"              => none
+  "No. 2"                      => none
   "Count Vandalism"            => none
   "Count Civil"                => none
   "Count IIII"                 => none
@@ -22,17 +30,21 @@ test of_name {
 }
 
 test of_search {
-  "2"           => Search { number: "2", rest: "" }
-  " Count  02 " => Search { number: "2", rest: "" }
-  "count2"      => Search { number: "2", rest: "" }
-  "IV"          => Search { number: "iv", rest: "" }
-  "count v"     => Search { number: "v", rest: "" }
-  "count 2 ass" => Search { number: "2", rest: " ass" }
-  "2(a) Straße" => Search { number: "2", rest: "(a) straße" }
-  ""            => none
-  "count"       => none
-  "2nd"         => none
-  "ass 2"       => none
+  "2"             => Search { number: "2", rest: "" }
+  " Count  02 "   => Search { number: "2", rest: "" }
+  "count2"        => Search { number: "2", rest: "" }
+  "IV"            => Search { number: "iv", rest: "" }
+  "count v"       => Search { number: "v", rest: "" }
+  "count 2 ass"   => Search { number: "2", rest: " ass" }
+  "2(a) Straße"   => Search { number: "2", rest: "(a) straße" }
+  "Ct. No. 2 ass" => Search { number: "2", rest: " ass" }
+  "#2"            => Search { number: "2", rest: "" }
+  ""              => none
+  "ct. no."       => none
+  "ctv"           => none
+  "count"         => none
+  "2nd"           => none
+  "ass 2"         => none
 }
 
 test "every Roman numeral is read" {
