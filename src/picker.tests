@@ -89,6 +89,16 @@ test "any label finds a count by its number, whichever label its name has" {
   }
 }
 
+test "a name that holds what's typed comes first, though the number isn't its own" {
+  names: List<Text> = ["Robbery 2nd degree (Count 1)", "Robbery 2nd degree (Count 2)"]
+  expect offered(names, each("count 2", "2")) == [names[1], names[0]]
+}
+
+test "whole words in a row are found whatever their case, accents and punctuation" {
+  names: List<Text> = ["Arson: cafe", "Cafe arsonist", "Attempt on CAFÉ, arson"]
+  expect offered(names, each("cafe arson", "Café  ARSON"))[0] == names[2]
+}
+
 // Names are built from these pieces, so the test knows each one's number without reading it.
 const numbers: List<Text> = ["1", "2", "12", "I", "II", "IV", "V", "vi", "XL"]
 
