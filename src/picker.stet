@@ -26,9 +26,13 @@ pub fn Picker.matches(self, case: Judgment) -> List<CountId> {
   }
 
   names = case.order.map(id => case.count(id).name)
+  found = by_parts(names, @typed)
 
-  // A Set keeps each count where it first comes.
-  places = by_whole_name(names, @typed) + by_own_number(names, @typed) + by_parts(names, @typed)
+  // These are the four places that README.md gives. A Set keeps each count where it first comes.
+  places = by_whole_name(names, @typed)
+    + by_own_number(names, @typed)
+    + by_whole_words(names, @typed, among: found)
+    + found
   Set.of(places).map(index => case.order[index])
 }
 
@@ -55,6 +59,13 @@ fn by_own_number(names: [Text], typed: Str) -> List<Size> {
   with_punctuation = by_parts(owner_names, search.rest)
   without = by_parts(owner_names, words.skip_separators(search.rest))
   Set.of(with_punctuation + without).map(index => owners[index])
+}
+
+// Returns those of the matches that hold what's typed as whole words in a row.
+fn by_whole_words(names: [Text], typed: Str, among: [Size]) -> List<Size> {
+  phrase = words.plain(typed)
+  if phrase.is_blank() { return [] }
+  among.filter(index => words.plain(names[index]).contains(phrase))
 }
 
 fn by_parts(names: [Text], typed: Str) -> List<Size> {

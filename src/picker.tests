@@ -71,6 +71,12 @@ test "of the counts that share a number, the best match for the words after it c
   expect offered(names, "2: rob") == [names[2], names[1]]
 }
 
+test "words after a number are ranked as they are without it" {
+  names: List<Text> = ["1 cafe", "1 CAFÉ ("]
+  words = each("CAFÉ", "cafe")
+  expect offered(names, "count 1 {words}") == offered(names, words)
+}
+
 test "what follows a shared number tells its counts apart, punctuation included" {
   names: List<Text> = [
     "Count 1.2 Theft 1st",

@@ -1,4 +1,5 @@
 // What counts as a word, in a count's name and in a search for it.
+import text_search
 import unicode
 
 // Returns the word that begins the text, which may be empty, and then the rest.
@@ -8,5 +9,16 @@ pub fn split_first(text: Str) -> (Str, Str) {
 
 // Returns the text without the spaces and punctuation that begin it.
 pub fn skip_separators(text: Str) -> Str { unicode.split_prefix_where(text, is_separator).1 }
+
+// Returns the words without case or accents, and with one space before and after each. So one
+// result contains another just when it has all of that one's words in a row.
+pub fn plain(text: Str) -> Text {
+  var spaced = " "
+  for word in unicode.split_where(text_search.fold(text), is_separator) {
+    if not word.is_empty() { spaced.add("{word} ") }
+  }
+
+  spaced
+}
 
 fn is_separator(char: Char) -> Bool { char.is_space() or unicode.is_punctuation_or_symbol(char) }
