@@ -21,18 +21,29 @@ Nothing is saved but the summary that you print.
 
 While you pick a count, those that can't be linked are flagged with ✗. Picking one anyway gives the full reason.
 
-## Finding a count by its number
-A count's own number is the digits or Roman numeral right after the word "Count" that begins its name, or else the digits that begin its name. It's a whole word, ended by a space, punctuation or the end of the name.
+## Finding a count
+A name matches if it has the letters of each typed word, in order. Each count is offered once, in the first of these places that fits it, whether or not it can be linked.
+
+1. The count whose whole name is what you typed. As when a name is refused for being taken, case and spaces at either end are ignored, but accents aren't.
+2. If you begin with a number, as a whole word, with or without a label: the counts that have it as their own number, and whose names match any words that you typed after it. With only the number typed, they come in the order they were entered. Otherwise the best match comes first.
+3. The matches whose names hold what you typed as whole words in a row, ignoring case and accents.
+4. The other matches.
+
+That is the whole rule. Beyond it the order is a best guess, so **read the selected name before you press Enter.**
+
+### A count's own number
+A label is "Count" or "Ct", which "No" or "#" may follow, or else "#" alone. "Ct" and "No" may have a full stop. A count's own number is the digits or Roman numeral right after a label that begins its name, or else the digits that begin its name. It's a whole word, ended by a space, punctuation or the end of the name.
 
 | Name | Its number |
 |-|-|
 | Count 1 Robbery 2nd degree | 1 |
 | COUNT IV: Fraud | IV |
+| Ct. 2 Arson, Count No. 2 Arson, Count #2 Arson, #2 Arson | 2 |
 | Count 02(a) Assault | 2, as leading zeros are ignored |
 | 3. Firearm | 3 |
-| Count 2a, Count #2, Count IIII, 2nd degree robbery, IV Fraud | none |
+| Count 2a, Count IIII, 2nd degree robbery, IV Fraud, Robbery (Count 2) | none |
 
-Type just that number, with or without "count" before it, in any case, and that count is offered first, even if it can't be linked. Counts that share the number come in the order they were entered. Only a count whose whole name is what you typed comes ahead of them. Roman numerals and digits aren't converted into each other, so "4" doesn't find Count IV.
+Type any label or none, in any case, whichever the name has. So "2", "ct 2" and "count no. 2 ars" all find "#2 Arson". Roman numerals and digits aren't converted into each other, so "4" doesn't find Count IV.
 
 ## An example
 1. Type `a`, `Robbery`, Tab, `5`, Enter.
@@ -67,8 +78,10 @@ Each count keeps the wording that it was entered with. A total adds up the years
 - Removing a count removes every link that touches it, and leaves the other links and counts alone.
 - The controlling term's years, months and days, at 365 days to the year and a twelfth of a year to the month, come to exactly the length of a chain of consecutive groups that each contribute their longest term, and no chain is longer. So it's never shorter than any one count's term. There is one whenever a sentence is imposed, and only then.
 - Adding a term to a total turns every 12 months into a year, keeps days as days, and loses nothing. The totals never overflow.
+- If what's typed in a search is a count's whole name, the first count offered has that name. That no two counts have the same name is only tested.
 
 ## What's only tested
-- Reading what the clerk types, finding counts by name or number, and all of the screen.
+- Reading what the clerk types, and all of the screen.
+- Reading a count's own number, and the rest of the order in which counts are offered. Random names and searches are compared with a slow model, in src/picker_model.tests.
 - Drawing the chains, marking the one that controls, and writing the numbers out on the screen and the summary, with the days in parentheses. That each total is the sum of the very terms that are drawn in its chain. Random judgments are compared with a slow model, in src/model.tests.
 - That the searches through the links finish. The proofs are about the answers that they give. test/run.py types a chain of 300 counts into the built program.
