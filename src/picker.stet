@@ -33,7 +33,9 @@ pub fn Picker.matches(self, case: Judgment) -> List<CountId> {
     + by_own_number(names, @typed)
     + by_whole_words(names, @typed, among: found)
     + found
-  Set.of(places).map(index => case.order[index])
+  offered = Set.of(places).into_list()
+  prove offered.first() == places.first()
+  offered.map(index => case.order[index])
 }
 
 spec fn is_named(case: Judgment, id: CountId, name: Str) -> Bool {
