@@ -25,6 +25,7 @@ pub type Judgment {
   pub readonly links: Links = Links.new(),
 }
   claim every id: CountId { @counts.has(id) == @order.has(id) }
+  claim @order.all_distinct(id => id)
 
   // Both ends of a link are counts that exist and have an imposed sentence.
   claim every link: Link {
@@ -38,6 +39,13 @@ pub type Judgment {
 
 pub spec fn is_imposed(counts: IdMap<Count>, id: CountId) -> Bool {
   counts.get(id) is some(count) and count.sentence is :imposed(_)
+}
+
+// True if no count but this one has been added, changed or removed since `before`.
+pub spec fn Judgment.keeps_other_counts(self, before: Judgment, id: CountId) -> Bool {
+  every other: CountId {
+    other == id or @counts.get(other) == before.counts.get(other)
+  }
 }
 
 pub fn Judgment.new() -> Judgment { Judgment {} }
@@ -65,8 +73,13 @@ pub fn Judgment.imposed_term(self, id: CountId) -> Term {
 pub fn Judgment.add(edit self, count: Count) -> CountId {
   claim if fails { identical(self, old self) }
   claim if succeeds {
-    @order == old @order + [result] and @counts.get(result) == count
+    not (old @counts).has(result)
+      and @order == old @order + [result]
+      and @counts.get(result) == count
+      and @keeps_other_counts(old self, result)
   }
+
+  claim identical(@links, old @links)
 
   @check_name(count.name, owner: none)
   id = @counts.add(count)
@@ -77,11 +90,8 @@ pub fn Judgment.add(edit self, count: Count) -> CountId {
 pub fn Judgment.amend(edit self, id: CountId, count: Count) {
   claim if fails { identical(self, old self) }
   claim if succeeds { @counts.get(id) == count }
-  claim every other: CountId {
-    other == id or @counts.get(other) == (old @counts).get(other)
-  }
-
-  claim identical(@links, old @links)
+  claim @keeps_other_counts(old self, id)
+  claim @order == old @order and identical(@links, old @links)
 
   @check_name(count.name, owner: id)
   if count.sentence is :not_imposed and not @links.neighbors(id).is_empty() {
@@ -94,10 +104,7 @@ pub fn Judgment.amend(edit self, id: CountId, count: Count) {
 
 pub fn Judgment.remove(edit self, id: CountId) {
   claim @order == (old @order).filter(other => other != id)
-  claim every other: CountId {
-    other == id or @counts.get(other) == (old @counts).get(other)
-  }
-
+  claim not @counts.has(id) and @keeps_other_counts(old self, id)
   claim every link: Link {
     @links.has(link) == ((old @links).has(link) and not link.touches(id))
   }
@@ -132,7 +139,7 @@ pub spec fn Judgment.can_stand(self, link: Link) -> Bool {
 
 pub fn Judgment.link(edit self, link: Link) {
   claim succeeds == (old self).can_stand(link)
-  claim identical(@counts, old @counts)
+  claim identical(@counts, old @counts) and @order == old @order
   claim if fails { identical(self, old self) }
   claim if succeeds {
     every each: Link {
@@ -145,6 +152,7 @@ pub fn Judgment.link(edit self, link: Link) {
 }
 
 pub fn Judgment.unlink(edit self, link: Link) {
+  claim identical(@counts, old @counts) and @order == old @order
   claim every each: Link {
     @links.has(each) == ((old @links).has(each) and not link.means(each))
   }
