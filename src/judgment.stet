@@ -27,6 +27,9 @@ pub type Judgment {
   claim every id: CountId { @counts.has(id) == @order.has(id) }
   claim @order.all_distinct(id => id)
 
+  // No two counts have the same name.
+  claim every id in @order { not is_taken(@counts, @counts.at(id).name, owner: id) }
+
   // Both ends of a link are counts that exist and have an imposed sentence.
   claim every link: Link {
     if @links.has(link) {
@@ -39,6 +42,22 @@ pub type Judgment {
 
 pub spec fn is_imposed(counts: IdMap<Count>, id: CountId) -> Bool {
   counts.get(id) is some(count) and count.sentence is :imposed(_)
+}
+
+// Names are compared without their case, or the spaces at either end.
+pub spec fn is_named(counts: IdMap<Count>, id: CountId, name: Str) -> Bool {
+  counts.get(id) is some(count) and unicode.name_key(count.name) == unicode.name_key(name)
+}
+
+pub spec fn is_taken(counts: IdMap<Count>, name: Str, owner: CountId?) -> Bool {
+  any id: CountId { id != owner and is_named(counts, id, name) }
+}
+
+// True if this name can be given to the count `owner`, or to a new one if that's none.
+pub spec fn Judgment.allows_name(self, name: Str, owner: CountId?) -> Bool {
+  unicode.name_key(name).size > 0
+    and (every char in name.chars { not char.is_unsafe_to_print() })
+    and not is_taken(@counts, name, owner)
 }
 
 // True if no count but this one has been added, changed or removed since `before`.
@@ -71,6 +90,7 @@ pub fn Judgment.imposed_term(self, id: CountId) -> Term {
 }
 
 pub fn Judgment.add(edit self, count: Count) -> CountId {
+  claim succeeds == (old self).allows_name(count.name, owner: none)
   claim if fails { identical(self, old self) }
   claim if succeeds {
     not (old @counts).has(result)
@@ -88,6 +108,10 @@ pub fn Judgment.add(edit self, count: Count) -> CountId {
 }
 
 pub fn Judgment.amend(edit self, id: CountId, count: Count) {
+  claim succeeds
+    == ((old self).allows_name(count.name, owner: id)
+      and (count.sentence is :imposed(_) or not (old @links).touch(id)))
+
   claim if fails { identical(self, old self) }
   claim if succeeds { @counts.get(id) == count }
   claim @keeps_other_counts(old self, id)
@@ -165,6 +189,8 @@ pub fn Judgment.link_list(self) -> List<Link> { @order.flat_map(id => @links.ent
 
 // Counts are picked and printed by name, so a reader has to be able to tell any two names apart.
 fn Judgment.check_name(self, name: Str, owner: CountId?) {
+  claim succeeds == @allows_name(name, owner)
+
   key = unicode.name_key(name)
   if key.is_empty() { fail CountRefusal.blank_name }
   if name.chars.any(char => char.is_unsafe_to_print()) { fail CountRefusal.unprintable_name }

@@ -37,6 +37,10 @@ pub fn Links.has(self, link: Link) -> Bool {
   }
 }
 
+pub spec fn Links.touch(self, id: CountId) -> Bool {
+  any link: Link { @has(link) and link.touches(id) }
+}
+
 // Returns the links that were entered with this count first.
 pub fn Links.entered_for(self, count: CountId) -> List<Link> {
   @concurrent.rights_of(count).map(other => Link { count, relation: :concurrent, other })
@@ -67,6 +71,13 @@ pub fn Links.leading_to(self, other: CountId) -> List<Link> {
 
 // Returns the count at the far end of each link that touches this one.
 pub fn Links.neighbors(self, id: CountId) -> List<CountId> {
+  claim result.is_empty() == not @touch(id)
+
+  prove every other in @served_before(id) {
+    @has(Link { count: id, relation: :consecutive, other })
+  }
+
+  prove every count in @served_after(id) { @has(Link { count, relation: :consecutive, other: id }) }
   @concurrent_with(id) + @served_before(id) + @served_after(id)
 }
 

@@ -20,10 +20,12 @@ pub data Picker {
 // Returns the counts that match what's been typed, with the best first. Those that can't be linked
 // are included, or else typing such a count's name would quietly pick another that's like it.
 pub fn Picker.matches(self, case: Judgment) -> List<CountId> {
-  // Typing a count's whole name offers a count of that name first.
-  claim if case.order.any(id => is_named(case, id, @typed)) {
-    result.first() is some(top) and is_named(case, top, @typed)
+  // Typing a count's whole name offers that very count first.
+  claim every id: CountId {
+    if judgment.is_named(case.counts, id, @typed) { result.first() == id }
   }
+
+  claim every id in result { case.counts.has(id) }
 
   names = case.order.map(id => case.count(id).name)
   found = by_parts(names, @typed)
@@ -36,10 +38,6 @@ pub fn Picker.matches(self, case: Judgment) -> List<CountId> {
   offered = Set.of(places).into_list()
   prove offered.first() == places.first()
   offered.map(index => case.order[index])
-}
-
-spec fn is_named(case: Judgment, id: CountId, name: Str) -> Bool {
-  case.counts.get(id) is some(count) and unicode.name_key(count.name) == unicode.name_key(name)
 }
 
 fn by_whole_name(names: [Text], typed: Str) -> List<Size> {
