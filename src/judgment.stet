@@ -8,6 +8,8 @@ import ./links { Link, Links }
 import ./loops
 import ./term { Term }
 
+part proofs/judgment
+
 pub type Sentence = imposed(Term) | not_imposed
 pub data Count { name: Text, sentence: Sentence }
 pub type CountId = Id<Count>
@@ -165,6 +167,7 @@ pub fn Judgment.link(edit self, link: Link) {
   claim succeeds == (old self).can_stand(link)
   claim identical(@counts, old @counts) and @order == old @order
   claim if fails { identical(self, old self) }
+  claim if succeeds { @links.was_entered(link) }
   claim if succeeds {
     every each: Link {
       @links.has(each) == ((old @links).has(each) or link.means(each))
@@ -185,7 +188,18 @@ pub fn Judgment.unlink(edit self, link: Link) {
 }
 
 // Returns each link once, as it was entered, in the order of the counts.
-pub fn Judgment.link_list(self) -> List<Link> { @order.flat_map(id => @links.entered_for(id)) }
+pub fn Judgment.link_list(self) -> List<Link> {
+  claim every link: Link {
+    result.count(listed => listed.means(link)) == Int(@links.has(link))
+  }
+
+  claim every link: Link { result.has(link) == @links.was_entered(link) }
+
+  listed = @order.flat_map(id => @links.entered_for(id))
+  proof no_link_repeats(@links, @order, id => @links.entered_for(id))
+  proof lists_each_once(@links, listed)
+  listed
+}
 
 // Counts are picked and printed by name, so a reader has to be able to tell any two names apart.
 fn Judgment.check_name(self, name: Str, owner: CountId?) {

@@ -18,6 +18,12 @@ pub type Links {
   concurrent: ManyToMany<Count, Count, ()> = ManyToMany.new(),
   consecutive: ManyToMany<Count, Count, ()> = ManyToMany.new(),
 }
+  // A concurrent link is stored only the way round that it was entered.
+  claim every count: CountId {
+    every other: CountId {
+      count == other or not (@concurrent.has(count, other) and @concurrent.has(other, count))
+    }
+  }
 
 pub fn Links.new() -> Links { Links {} }
 
@@ -37,12 +43,28 @@ pub fn Links.has(self, link: Link) -> Bool {
   }
 }
 
+// True if the link was made this way round.
+pub spec fn Links.was_entered(self, link: Link) -> Bool {
+  match link.relation {
+    :concurrent => @concurrent.has(link.count, link.other)
+    :consecutive => @consecutive.has(link.count, link.other)
+  }
+}
+
+pub spec fn Links.are_entered_for(self, count: CountId, listed: [Link]) -> Bool {
+  listed.all_distinct(link => link) and every link: Link {
+    listed.has(link) == (@was_entered(link) and link.count == count)
+  }
+}
+
 pub spec fn Links.touch(self, id: CountId) -> Bool {
   any link: Link { @has(link) and link.touches(id) }
 }
 
 // Returns the links that were entered with this count first.
 pub fn Links.entered_for(self, count: CountId) -> List<Link> {
+  claim @are_entered_for(count, result)
+
   @concurrent.rights_of(count).map(other => Link { count, relation: :concurrent, other })
     + @consecutive.rights_of(count).map(other => Link { count, relation: :consecutive, other })
 }
@@ -84,6 +106,9 @@ pub fn Links.neighbors(self, id: CountId) -> List<CountId> {
 pub fn Links.add(edit self, link: Link) {
   claim every each: Link { @has(each) == ((old self).has(each) or link.means(each)) }
 
+  claim (old self).has(link) or @was_entered(link)
+
+  if @has(link) { return }
   _ = match link.relation {
     :concurrent => @concurrent.add(link.count, link.other, ())
     :consecutive => @consecutive.add(link.count, link.other, ())
