@@ -165,17 +165,20 @@ pub spec fn Judgment.can_stand(self, link: Link) -> Bool {
 
 pub fn Judgment.link(edit self, link: Link) {
   claim succeeds == (old self).can_stand(link)
-  claim identical(@counts, old @counts) and @order == old @order
-  claim if fails { identical(self, old self) }
-  claim if succeeds { @links.was_entered(link) }
-  claim if succeeds {
-    every each: Link {
-      @links.has(each) == ((old @links).has(each) or link.means(each))
-    }
-  }
+  claim if succeeds { @has_linked(old self, link) } else { identical(self, old self) }
 
   if @refusal(link) is some(reason) { fail reason }
   @links.add(link)
+}
+
+// True if this link has been made since `before`, this way round, and nothing else has changed.
+pub spec fn Judgment.has_linked(self, before: Judgment, link: Link) -> Bool {
+  identical(@counts, before.counts)
+    and @order == before.order
+    and @links.was_entered(link)
+    and every each: Link {
+      @links.has(each) == (before.links.has(each) or link.means(each))
+    }
 }
 
 pub fn Judgment.unlink(edit self, link: Link) {

@@ -83,8 +83,20 @@ fn numbers_in(text: Str) -> Set<Text> {
   Set.of(text.split_in(non_digits).filter(part => not part.is_empty()).map(part => "{part}"))
 }
 
+pub fn Picker.selected(self, case: Judgment) -> CountId? { @matches(case).get(@row) }
+
+pub spec fn Picker.can_pick(self, case: Judgment, id: CountId) -> Bool {
+  if @first is some(count) {
+    case.can_stand(Link { count, relation: @relation, other: id })
+  } else {
+    judgment.is_imposed(case.counts, id)
+  }
+}
+
 // Returns why this count can't be picked next, if it can't.
 pub fn Picker.flag(self, case: Judgment, id: CountId) -> LinkRefusal? {
+  claim (result is none) == @can_pick(case, id)
+
   if @first is some(count) {
     return case.refusal(Link { count, relation: @relation, other: id })
   }
@@ -102,7 +114,19 @@ pub fn Picker.select(edit self, row: Size) {
 
 // Picks the selected count. If that completes a link that can stand, it's made and returned.
 pub fn Picker.pick(edit self, edit case: Judgment) -> Link? {
-  id = try @matches(case).get(@row)
+  spec selected = (old self).selected(old case)
+  claim @is_after_pick(old self, old case, selected)
+  claim result == (old self).link_made_by(old case, selected)
+  claim if result is some(link) {
+    case.has_linked(old case, link)
+  } else {
+    identical(case, old case)
+  }
+
+  // Enter refuses a count just when it's flagged, and for the same reason.
+  claim if selected is some(id) and result is none { @refused == (old self).flag(old case, id) }
+
+  id = try @selected(case)
   count = @first else {
     @refused = @flag(case, id)
     if @refused is none { self = Picker { relation: @relation, first: id } }
@@ -116,4 +140,21 @@ pub fn Picker.pick(edit self, edit case: Judgment) -> Link? {
   }
 
   link
+}
+
+// A link reads from the count that was picked first to the one that was picked second.
+pub spec fn Picker.link_made_by(self, case: Judgment, picked: CountId?) -> Link? {
+  other = try picked
+  if not @can_pick(case, other) { return none }
+  Link { count: try @first, relation: @relation, other }
+}
+
+// The first count that can be picked is kept, and the search for the second starts afresh. Any
+// other pick changes nothing but the reason that's shown.
+pub spec fn Picker.is_after_pick(self, before: Picker, case: Judgment, picked: CountId?) -> Bool {
+  if before.first is none and picked is some(id) and before.can_pick(case, id) {
+    self == Picker { relation: before.relation, first: id }
+  } else {
+    self == Picker { ..before, refused: @refused }
+  }
 }
