@@ -95,18 +95,21 @@ pub fn Judgment.add(edit self, count: Count) -> CountId {
   claim succeeds == (old self).allows_name(count.name, owner: none)
   claim if fails { identical(self, old self) }
   claim if succeeds {
-    not (old @counts).has(result)
-      and @order == old @order + [result]
-      and @counts.get(result) == count
-      and @keeps_other_counts(old self, result)
+    @has_added(old self, result) and @counts.get(result) == count
   }
-
-  claim identical(@links, old @links)
 
   @check_name(count.name, owner: none)
   id = @counts.add(count)
   @order.push(id)
   id
+}
+
+// True if this count has been put at the end since `before`, and nothing else has changed.
+pub spec fn Judgment.has_added(self, before: Judgment, id: CountId) -> Bool {
+  not before.counts.has(id)
+    and @order == before.order + [id]
+    and @keeps_other_counts(before, id)
+    and identical(@links, before.links)
 }
 
 pub fn Judgment.amend(edit self, id: CountId, count: Count) {
@@ -116,8 +119,7 @@ pub fn Judgment.amend(edit self, id: CountId, count: Count) {
 
   claim if fails { identical(self, old self) }
   claim if succeeds { @counts.get(id) == count }
-  claim @keeps_other_counts(old self, id)
-  claim @order == old @order and identical(@links, old @links)
+  claim @has_amended(old self, id)
 
   @check_name(count.name, owner: id)
   if count.sentence is :not_imposed and not @links.neighbors(id).is_empty() {
@@ -126,6 +128,11 @@ pub fn Judgment.amend(edit self, id: CountId, count: Count) {
 
   edit stored = @counts.get(id) else panic("only a count that exists is amended")
   stored = count
+}
+
+// True if nothing has changed since `before` but this count's name and sentence.
+pub spec fn Judgment.has_amended(self, before: Judgment, id: CountId) -> Bool {
+  @order == before.order and @keeps_other_counts(before, id) and identical(@links, before.links)
 }
 
 pub fn Judgment.remove(edit self, id: CountId) {
