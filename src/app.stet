@@ -25,6 +25,8 @@ pub data App {
 
 pub fn App.selected_count(self) -> CountId? { @judgment.order.get(@count_row) }
 
+pub fn App.selected_link(self) -> Link? { @judgment.link_list().get(@link_row) }
+
 pub fn App.start_adding(edit self) { @dialog = :count_form(CountForm {}) }
 
 pub fn App.start_amending(edit self, id: CountId) {
@@ -33,6 +35,26 @@ pub fn App.start_amending(edit self, id: CountId) {
 
 pub fn App.start_linking(edit self, relation: Relation) { @dialog = :picker(Picker { relation }) }
 
+pub fn App.start_removing_count(edit self) {
+  claim if (old self).selected_count() is some(id) {
+    identical(self, App { ..old self, dialog: :remove_count(id) })
+  } else {
+    identical(self, old self)
+  }
+
+  @dialog = :remove_count(@selected_count() else return)
+}
+
+pub fn App.start_removing_link(edit self) {
+  claim if (old self).selected_link() is some(link) {
+    identical(self, App { ..old self, dialog: :remove_link(link) })
+  } else {
+    identical(self, old self)
+  }
+
+  @dialog = :remove_link(@selected_link() else return)
+}
+
 // Nothing is saved, so this asks first if there's anything to lose.
 pub fn App.quit(edit self) {
   if @judgment.order.is_empty() { @outcome = :discard } else { @dialog = :discard }
@@ -40,6 +62,50 @@ pub fn App.quit(edit self) {
 
 // Does what the open dialog is for. The dialog stays open if that's refused, or has more to ask.
 pub fn App.confirm(edit self) {
+  spec before = old @judgment
+
+  // A count that's saved, or a link that's made, becomes the selected one.
+  claim if old @dialog is some(:count_form(form)) {
+    if form.can_save(before) {
+      @dialog is none and @selected_count() is some(id) and form.was_saved(before, @judgment, id)
+    } else {
+      identical(@judgment, before)
+        and @dialog is some(:count_form(kept))
+        and kept.problem is not none
+        and kept == CountForm { ..form, problem: kept.problem }
+    }
+  }
+
+  claim if old @dialog is some(:picker(picker)) {
+    picked = picker.selected(before)
+    if picker.link_made_by(before, picked) is some(link) {
+      @dialog is none and @selected_link() == link and @judgment.has_linked(before, link)
+    } else {
+      identical(@judgment, before)
+        and @dialog is some(:picker(next))
+        and next.is_after_pick(picker, before, picked)
+        and if picked is some(id) { next.refused == picker.flag(before, id) }
+    }
+  }
+
+  claim if old @dialog is some(:remove_count(id)) {
+    @dialog is none and @judgment.has_removed(before, id)
+  }
+
+  claim if old @dialog is some(:remove_link(link)) {
+    @dialog is none and @judgment.has_unlinked(before, link)
+  }
+
+  claim if old @dialog is none | some(:print | :discard) {
+    @dialog is none and identical(@judgment, before)
+  }
+
+  claim @outcome == match old @dialog {
+    some(:print) => some(Outcome.print)
+    some(:discard) => some(Outcome.discard)
+    else => old @outcome
+  }
+
   edit dialog = @dialog else return
   match edit dialog {
     :count_form(form) => {

@@ -136,15 +136,21 @@ pub spec fn Judgment.has_amended(self, before: Judgment, id: CountId) -> Bool {
 }
 
 pub fn Judgment.remove(edit self, id: CountId) {
-  claim @order == (old @order).filter(other => other != id)
-  claim not @counts.has(id) and @keeps_other_counts(old self, id)
-  claim every link: Link {
-    @links.has(link) == ((old @links).has(link) and not link.touches(id))
-  }
+  claim @has_removed(old self, id)
 
   @links.remove_touching(id)
   _ = @counts.remove(id)
   @order.retain(other => other != id)
+}
+
+// True if this count and its links have gone since `before`, and nothing else has changed.
+pub spec fn Judgment.has_removed(self, before: Judgment, id: CountId) -> Bool {
+  not @counts.has(id)
+    and @order == before.order.filter(other => other != id)
+    and @keeps_other_counts(before, id)
+    and every link: Link {
+      @links.has(link) == (before.links.has(link) and not link.touches(id))
+    }
 }
 
 // Returns why this link can't be made, or none if it can.
@@ -189,12 +195,16 @@ pub spec fn Judgment.has_linked(self, before: Judgment, link: Link) -> Bool {
 }
 
 pub fn Judgment.unlink(edit self, link: Link) {
-  claim identical(@counts, old @counts) and @order == old @order
-  claim every each: Link {
-    @links.has(each) == ((old @links).has(each) and not link.means(each))
-  }
+  claim @has_unlinked(old self, link)
 
   @links.remove(link)
+}
+
+// True if this link has gone since `before`, and nothing else has changed.
+pub spec fn Judgment.has_unlinked(self, before: Judgment, link: Link) -> Bool {
+  identical(@counts, before.counts) and @order == before.order and every each: Link {
+    @links.has(each) == (before.links.has(each) and not link.means(each))
+  }
 }
 
 // Returns each link once, as it was entered, in the order of the counts.

@@ -45,7 +45,7 @@ fn count_panel(edit app: App) {
 
     id = app.selected_count() else return
     if ui.is_pressed(:char('e'), help: "edit") { app.start_amending(id) }
-    if ui.is_pressed(:char('r'), help: "remove") { app.dialog = :remove_count(id) }
+    if ui.is_pressed(:char('r'), help: "remove") { app.start_removing_count() }
   })
 }
 
@@ -61,7 +61,7 @@ fn link_panel(edit app: App) {
       })
     })
 
-    if ui.is_pressed(:char('r'), help: "remove") { app.dialog = :remove_link(links[app.link_row]) }
+    if ui.is_pressed(:char('r'), help: "remove") { app.start_removing_link() }
   })
 }
 
