@@ -1,5 +1,7 @@
+import ./docket { Docket, Entry }
 import ./judgment { Count }
 import ./samples { days, imposed, judgment_of, linked, months, not_imposed, years }
+import ./slow_model { Length, Tie, close_lengths, slots }
 import ./term { Term }
 
 // Returns the summary's lines, without the spaces that line them up.
@@ -84,4 +86,41 @@ test "a lone count's total has its days in parentheses only if it has years or m
 test "days never become months or years" {
   expect printed([years("A", 10), days("B", 200), days("C", 200)], ["B after A", "C after B"])[2]
     == "Controlling term: 10 years, 400 days (4,050 days)"
+}
+
+// Names of different widths, and some that a row of the summary could begin with.
+const names: List<Text> = ["A", "Théft", "界界", "Links", "with", "Chain"]
+
+type Drawn = close(u8) | other(Length) | not_imposed
+
+test "a reader finds each count and link once, in real chains" (
+  drawn: [Drawn; slots],
+  ties: List<Tie>,
+) {
+  var entered = Docket {}, counts = List<Count>(), links = List<Text>()
+  for slot, choice in drawn {
+    length: Length? = match choice {
+      :close(index) => close_lengths[index % close_lengths.size]
+      :other(given) => given
+      :not_imposed => none
+    }
+
+    entered.entries.push(Entry { slot, name: names[slot], length })
+    counts.push(
+      if length is some(it) {
+        imposed(names[slot], Term { years: it.years, months: it.months, days: it.days })
+      } else {
+        not_imposed(names[slot])
+      }
+    )
+  }
+
+  for tie in ties.first_items(20) {
+    if not entered.model().allows(tie) { continue }
+    entered.ties.push(tie)
+    links.push(
+      "{names[tie.count]} {if tie.is_consecutive { "after" } else { "with" }} {names[tie.other]}"
+    )
+    entered.check_summary(of(linked(counts, links.map(link => link[..]))))
+  }
 }

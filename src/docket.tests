@@ -1,0 +1,150 @@
+// What a clerk has entered, and a reader who checks a printed summary against it line by line.
+// Like the slow model, it calls none of the program's code.
+import ./slow_model { Length, Model, Slot, Tally, Tie }
+
+pub data Entry { slot: Slot, name: Text, length: Length? }
+
+// The entries are in the order they were made.
+pub data Docket { entries: List<Entry> = [], ties: List<Tie> = [] }
+
+fn Entry.tally(self) -> Tally {
+  length = @length else return Tally {}
+  Tally { years: length.years, months: length.months, days: length.days }
+}
+
+pub fn Docket.model(self) -> Model {
+  terms = Map.of(@entries, entry => (entry.slot, entry.length.map(_ => entry.tally().twelfths())))
+  Model { terms, ties: @ties }
+}
+
+fn Docket.entry(self, slot: Slot) -> Entry {
+  @entries.first_where(entry => entry.slot == slot) else panic("a tie joins two entries")
+}
+
+pub fn Docket.sentence(self, tie: Tie) -> Text {
+  phrase = if tie.is_consecutive { "consecutive to" } else { "concurrent with" }
+  "{@entry(tie.count).name} is {phrase} {@entry(tie.other).name}"
+}
+
+// Returns the entry's concurrent group, with the longest term first, and ties as they were entered.
+fn Docket.group(self, entry: Entry) -> List<Entry> {
+  labels = @model().labels()
+  @entries
+    .filter(other => labels[other.slot] == labels[entry.slot])
+    .sorted_by(other => -other.tally().twelfths())
+}
+
+// Returns the counts that a member of the entry's group is consecutive to.
+fn Docket.waits_for(self, entry: Entry) -> List<Entry> {
+  members = @group(entry).map(member => member.slot)
+  @ties.filter(tie => tie.is_consecutive and members.has(tie.count)).map(tie => @entry(tie.other))
+}
+
+// Returns when the entry's group ends, in twelfths of a day.
+fn Docket.end(self, entry: Entry) -> Int {
+  start = @waits_for(entry).map(earlier => @end(earlier)).max() else 0
+  start + @group(entry)[0].tally().twelfths()
+}
+
+// The last group that a chain has reached, and the sum of the terms that it has counted.
+data Progress { lead: Entry? = none, total: Tally = Tally {} }
+
+data Reader {
+  // The rows that are still to be read, without the spaces that line them up.
+  rows: Deque<Text>,
+  drawn: List<Entry> = [],
+  // The row by which a later chain would branch off at each group that's been read.
+  forks: Map<Text, Progress> = Map(),
+}
+
+pub fn squeezed(row: Str) -> Text { row.words().list().join(" ") }
+
+fn Reader.expect_row(edit self, row: Str) { expect @rows.pop_front() == squeezed(row) }
+
+// Reads the next group of a chain, or returns false if there isn't one.
+fn Reader.read_group(edit self, docket: Docket, number: Int, edit chain: Progress) -> Bool {
+  if not @rows[0].starts_with("●") { return false }
+
+  mark = if chain.lead is none { "●" } else { "● then" }
+  row = @rows[0]
+  named = docket.entries.filter(entry => row == "{mark} {entry.name} {entry.tally().words()}")
+  expect named.size == 1
+  _ = @rows.pop_front()
+  lead = named[0]
+  group = docket.group(lead)
+  expect group[0] == lead
+  for member in group[1..] {
+    @expect_row("│ with {member.name} ({member.tally().words()})")
+  }
+
+  @drawn += group
+
+  // It's drawn after a group that it follows, if there are any, and none of them ends later.
+  earlier = docket.waits_for(lead).map(entry => docket.group(entry)[0])
+  expect if chain.lead is some(previous) { earlier.has(previous) } else { earlier.is_empty() }
+  chain.lead = lead
+  chain.total.add(lead.tally().words())
+  expect chain.total.twelfths() == docket.end(lead)
+
+  @forks["○ chain {number} through {lead.name} {chain.total.words()}"] = chain
+  true
+}
+
+// Reads a chain, and returns the sum of its terms.
+fn Reader.read_chain(edit self, docket: Docket, number: Int) -> Tally {
+  heading = @rows.pop_front()
+  var chain = Progress {}
+  if @forks.get(@rows[0]) is some(fork) {
+    chain = copy fork
+    _ = @rows.pop_front()
+  }
+
+  expect @read_group(docket, number, edit chain)
+  while @read_group(docket, number, edit chain) {}
+
+  title = if number == 1 { "Chain 1 controls" } else { "Chain {number}" }
+  expect heading == "{title}: {chain.total.words_and_days()}"
+  chain.total
+}
+
+// Reads the chains and the counts that aren't imposed, and returns the first chain's total.
+fn Reader.read_counts(edit self, docket: Docket) -> Tally? {
+  var totals = List<Tally>()
+  while @rows[0].starts_with("Chain") { totals.push(@read_chain(docket, totals.size + 1)) }
+  expect totals.map(total => -total.twelfths()).is_sorted()
+  expect @drawn.sorted_by(entry => entry.slot)
+    == docket.entries.filter(entry => entry.length is not none).sorted_by(entry => entry.slot)
+
+  not_imposed = docket.entries.filter(entry => entry.length is none)
+  if not not_imposed.is_empty() { @expect_row("Not imposed") }
+  for entry in not_imposed { @expect_row("- {entry.name}") }
+  if not docket.entries.is_empty() { @expect_row("") }
+  totals.first()
+}
+
+fn Reader.read_links(edit self, docket: Docket) {
+  if docket.ties.is_empty() { return }
+  @expect_row("Links")
+  listed = docket.ties.filter_map(_ => @rows.pop_front())
+  expect listed.sorted() == docket.ties.map(tie => "{docket.sentence(tie)}.").sorted()
+  @expect_row("")
+}
+
+// Expects the summary to give all that's on the docket, and nothing else.
+pub fn Docket.check_summary(self, summary: Str) {
+  var reader = Reader { rows: Deque() }
+  for row in summary.lines() { reader.rows.push_back(squeezed(row)) }
+  reader.expect_row("SENTENCE SUMMARY")
+  reader.expect_row("")
+  headline = reader.rows.pop_front()
+  reader.expect_row("")
+  if reader.read_counts(self) is some(total) {
+    expect total.twelfths() == @model().controlling()
+    expect headline == "Controlling term: {total.words_and_days()}"
+  } else {
+    expect headline == "No controlling term: no sentence is imposed."
+  }
+
+  reader.read_links(self)
+  reader.expect_row("A year is 365 days and a month is exactly one twelfth of a year.")
+}
