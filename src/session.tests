@@ -1,0 +1,230 @@
+// Draws whole sessions of keys, with edits, removals, refusals and second thoughts, and compares
+// the summary with what was typed.
+import sockets { FakeSignals }
+import system { FakeEnv, FakeLog, FakeStdin, FakeStdout }
+import unicode
+import unix { FakeTerminal }
+import extra/term_ui as ui
+import ./app { App }
+import ./docket { Docket, Entry, squeezed }
+import ./main as program
+import ./slow_model { Length, Slot, Tie, close_lengths, slots }
+import ./summary
+import ./view
+
+with Env = FakeEnv.new(),
+  Log = FakeLog.new(),
+  Signals = FakeSignals.new(),
+  Stdin = FakeStdin { input: [], stays_open: true },
+  Stdout, Console = FakeStdout.new(),
+  Terminal = FakeTerminal.new()
+
+const down = "\x1b[B"
+const home = "\x1b[H"
+const clear_field = "\x15"
+const escape = "\x1b[27u"  // This form can't be taken for Alt with the next key.
+
+// A search could mix these up. The last is blank, and the one before it is another's in capitals.
+const names: List<Text> = [
+  "Count 1 Robbery 2nd degree",
+  "Count 2 Robbery 2nd degree",
+  "Count 12 Robbery",
+  "Robbery",
+  "Théft 界",
+  "2",
+  "Arson",
+  "ROBBERY",
+  " ",
+]
+
+type Sentence = close(u8) | other(Length) | not_imposed
+data Form { name: u8, sentence: Sentence }
+
+// A count is found by typing its whole name, or by going down the list of all the counts.
+data Pick { row: u8, is_by_name: Bool }
+data Picks { first: Pick, is_consecutive: Bool, second: Pick }
+
+type Action =
+  | add(Form)
+  | amend(row: u8, Form)
+  | link(Picks)
+  | remove_count(row: u8)
+  | remove_link(row: u8)
+  | look_at_summary
+  | nearly_quit
+
+// What the clerk does at the end of a dialog.
+type Ending = confirm | cancel
+
+// Types into the view, and keeps a docket of what that should have entered.
+type Clerk {
+  app: App = App {},
+  session: ui.Session = ui.Session.new((140, 30)),
+  keys: Text = "",
+  screen: Text = "",
+  selection: Text = "",
+  docket: Docket = Docket {},
+}
+
+fn Clerk.press(edit self, keys: Str) {
+  @keys += keys
+  @session.send_keys(keys)
+  frame = @session.render((edit provider) => with ui.View = edit provider { view.show(edit @app) })
+  (@screen, @selection) = (frame.text(), squeezed(ui.highlighted_text(frame)))
+}
+
+fn Clerk.has_dialog(self) -> Bool { @screen.contains("Esc cancels") }
+
+// Presses the key that confirms a dialog, or else Esc, and returns whether that made the change.
+fn Clerk.finish(edit self, ending: Ending, key: Str, is_allowed: Bool = true) -> Bool {
+  if ending is :confirm {
+    @press(key)
+    expect @has_dialog() == not is_allowed
+    if is_allowed { return true }
+  }
+
+  @press(escape)
+  false
+}
+
+fn Clerk.select(edit self, list: Str, row: Int) {
+  for _ in 0..2 {
+    if @session.focused_name() != list { @press("\t") }
+  }
+
+  @press(home + down.repeat(row))
+}
+
+// Fills in the open form, which has the fields of a term if `has_term`.
+fn Clerk.fill_in(edit self, slot: Slot, form: Form, has_term: Bool) -> Entry {
+  name = names[form.name % names.size]
+  length: Length? = match form.sentence {
+    :close(choice) => close_lengths[choice % close_lengths.size]
+    :other(given) => given
+    :not_imposed => none
+  }
+
+  var keys = if has_term { "" } else { "\t \t" }
+  keys += "{clear_field}{name} "
+  if length is some(Length { years, months, days }) {
+    for amount in [years, months, days] { keys += "\t{clear_field}{amount}" }
+  } else {
+    keys += "\t\t\t\t "
+  }
+
+  @press(keys)
+  Entry { slot, name, length }
+}
+
+fn Clerk.may_save(self, entry: Entry) -> Bool {
+  others = @docket.entries.filter(other => other.slot != entry.slot)
+  not entry.name.is_blank()
+    and not others.any(other => unicode.equals_no_case(other.name, entry.name))
+    and (entry.length is not none or not @docket.ties.any(tie => touches(tie, entry.slot)))
+}
+
+fn touches(tie: Tie, slot: Slot) -> Bool { tie.count == slot or tie.other == slot }
+
+fn Clerk.add(edit self, form: Form, ending: Ending) {
+  all_slots = List.filled_by(slots, slot => Slot(slot))
+  slot = all_slots.first_where(free => not @docket.entries.any(it => it.slot == free)) else return
+  @press("a")
+  entry = @fill_in(slot, form, has_term: true)
+  if @finish(ending, "\r", @may_save(entry)) { @docket.entries.push(entry) }
+}
+
+fn Clerk.amend(edit self, row: Int, form: Form, ending: Ending) {
+  before = @docket.entries[row]
+  @select("counts", row)
+  @press("e")
+  entry = @fill_in(before.slot, form, has_term: before.length is not none)
+  if @finish(ending, "\r", @may_save(entry)) { @docket.entries[row] = entry }
+}
+
+// Selects a count in the picker, and expects a flag on it just if it can't be picked.
+fn Clerk.find(edit self, pick: Pick, is_allowed: Bool) {
+  row = pick.row % @docket.entries.size
+  name = @docket.entries[row].name
+  @press(if pick.is_by_name { unicode.lower(name) } else { down.repeat(row) })
+  expect @selection.starts_with("{name} ")
+  expect @selection.contains("✗") == not is_allowed
+}
+
+fn Clerk.link(edit self, picks: Picks, ending: Ending) {
+  first = @docket.entries[picks.first.row % @docket.entries.size]
+  second = @docket.entries[picks.second.row % @docket.entries.size]
+  @press(if picks.is_consecutive { "s" } else { "c" })
+  @find(picks.first, is_allowed: first.length is not none)
+  @press("\r")
+  expect @screen.contains("Refused.") == (first.length is none)
+  if first.length is none { return @press(escape) }
+
+  tie = Tie { count: first.slot, is_consecutive: picks.is_consecutive, other: second.slot }
+  is_allowed = @docket.model().allows(tie)
+  @find(picks.second, is_allowed)
+  if @finish(ending, "\r", is_allowed) { @docket.ties.push(tie) }
+}
+
+fn Clerk.remove_count(edit self, row: Int, ending: Ending) {
+  entry = @docket.entries[row]
+  links = @docket.ties.count(tie => touches(tie, entry.slot))
+  @select("counts", row)
+  expect @selection.starts_with("{entry.name} ")
+  @press("r")
+  expect @screen.contains(
+    if links == 0 { "Remove {entry.name}?" } else { "Remove {entry.name} and its {links} link" }
+  )
+  if @finish(ending, "y") {
+    _ = @docket.entries.remove(row)
+    @docket.ties.retain(tie => not touches(tie, entry.slot))
+  }
+}
+
+// No rule gives the order of the links, so the clerk reads which one is selected.
+fn Clerk.remove_link(edit self, row: Int, ending: Ending) {
+  @select("links", row)
+  selected = @docket.ties.filter(tie => @selection == "• {@docket.sentence(tie)}")
+  expect selected.size == 1
+  @press("r")
+  if @finish(ending, "y") { @docket.ties.retain(tie => tie != selected[0]) }
+}
+
+fn Clerk.act(edit self, action: Action, ending: Ending) {
+  (counts, links) = (@docket.entries.size, @docket.ties.size)
+  match action {
+    :add(form) => @add(form, ending)
+    :amend(row, form) => if counts > 0 { @amend(row % counts, form, ending) }
+    :link(picks) => if counts > 0 { @link(picks, ending) }
+    :remove_count(row) => if counts > 0 { @remove_count(row % counts, ending) }
+    :remove_link(row) => if links > 0 { @remove_link(row % links, ending) }
+    :look_at_summary => @press("p" + escape)
+    :nearly_quit => if counts > 0 { @press("q" + escape) }
+  }
+
+  printed = summary.of(@app.judgment)
+  @docket.check_summary(printed)
+  expect not @has_dialog() and not @session.has_quit()
+  expect @screen.lines().any(line => line.trim() == printed.lines()[2])
+}
+
+type Steps = List<(Action, u8)> where it.size <= 16
+
+// The session begins with some counts and links, so that the steps have something to change.
+test "the summary that's printed has just what was typed" (
+  sentences: [Sentence; 5],
+  links: [Picks; 6],
+  steps: Steps,
+) {
+  run_as_written()  // If a key were lost, the summary would rightly differ.
+  var clerk = Clerk {}
+  for name, sentence in sentences { clerk.act(:add(Form { name: u8(name), sentence }), :confirm) }
+  for picks in links { clerk.act(:link(picks), :confirm) }
+  for (action, luck) in steps {
+    clerk.act(action, if luck % 5 == 4 { :cancel } else { :confirm })
+  }
+
+  // The real program gets the same keys, all at once.
+  Stdin.after(1s, clerk.keys + "py")
+  expect program.main() == 0
+  expect Stdout.out.ends_with(summary.of(clerk.app.judgment))
+}
