@@ -1,5 +1,6 @@
-// Lays the counts out as chains, with the controlling one first.
-import ./judgment { CountId, Judgment }
+// Draws the chains as lines of text, for the screen and the summary.
+import ./chains { Block, Chain, Fork }
+import ./judgment { Judgment }
 import ./term { Total }
 import ./timeline { Timeline }
 
@@ -17,38 +18,17 @@ pub fn headline(times: Timeline) -> Text {
 
 // Each count has one line. A chain that branches from an earlier one begins by saying where.
 pub fn lines(case: Judgment, times: Timeline) -> List<Line> {
-  groups = members_longest_first(case, times)
-  var all = List<Line>(), chain_of = Map<Size, Size>()
-  for index, last in times.chain_ends {
-    number = index + 1
-    all.push(heading(number, times.stages[last].end))
-
-    var stages = List<Size>(), next: Size? = last
-    while next is some(stage) and not chain_of.has(stage) {
-      stages.push(stage)
-      chain_of[stage] = number
-      next = times.stages[stage].previous
-    }
-
-    if next is some(fork) {
-      all.push(fork_line(case, times.stages[fork], chain_of[fork]))
-    }
-
-    for stage in reverse stages { all += group_lines(case, times.stages[stage], groups[stage]) }
-  }
-
-  all + not_imposed_lines(case)
+  chains.of(case, times).flat_map(chain => chain_lines(case, chain)) + not_imposed_lines(case)
 }
 
-// Returns each stage's members. Those with equal terms are in the order they were entered.
-fn members_longest_first(case: Judgment, times: Timeline) -> List<List<CountId>> {
-  var groups = List.filled(times.stages.size, List<CountId>())
-  for id in case.order {
-    if times.stage_of.get(id) is some(stage) { groups[stage].push(id) }
+fn chain_lines(case: Judgment, chain: Chain) -> List<Line> {
+  var all: List<Line> = [heading(chain.number, chain.total)]
+  if chain.fork is some(fork) { all.push(fork_line(case, fork)) }
+  for index, block in chain.blocks {
+    all += block_lines(case, block, is_first: index == 0 and chain.fork is none)
   }
 
-  for edit group in groups { group.sort_by_int(id => -case.imposed_term(id).twelfths()) }
-  groups
+  all
 }
 
 fn heading(number: Size, total: Total) -> Line {
@@ -60,33 +40,25 @@ fn heading(number: Size, total: Total) -> Line {
   Line { text: "Chain {number}: {length}", kind: :heading }
 }
 
-fn fork_line(case: Judgment, stage: timeline.Stage, chain: Size) -> Line {
+fn fork_line(case: Judgment, fork: Fork) -> Line {
   Line {
-    text: "  ○ chain {chain} through {case.count(stage.lead).name}",
-    term: stage.end.describe(),
+    text: "  ○ chain {fork.chain} through {case.count(fork.lead).name}",
+    term: fork.total.describe(),
     kind: :counted,
   }
 }
 
-fn group_lines(case: Judgment, stage: timeline.Stage, members: [CountId]) -> List<Line> {
-  longest = case.count(stage.lead)
-  var group: List<Line> = [
-    Line {
-      text: if stage.previous is none { "  ● {longest.name}" } else { "  ● then {longest.name}" },
-      term: longest.sentence.describe(),
-      kind: :counted,
-    },
-  ]
-  for id in members.filter(member => member != stage.lead) {
+fn block_lines(case: Judgment, block: Block, is_first: Bool) -> List<Line> {
+  lead = case.count(block.lead)
+  text = if is_first { "  ● {lead.name}" } else { "  ● then {lead.name}" }
+  [Line { text, term: lead.sentence.describe(), kind: :counted }] + block.others.map(id => {
     count = case.count(id)
-    group.push(Line {
+    Line {
       text: "  │   with {count.name}",
       term: "({count.sentence.describe()})",
       kind: :uncounted,
-    })
-  }
-
-  group
+    }
+  })
 }
 
 fn not_imposed_lines(case: Judgment) -> List<Line> {
