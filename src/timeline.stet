@@ -90,6 +90,35 @@ pub spec fn chain_length(case: Judgment, chain: [Group]) -> Int {
   chain.sum(group => longest_term(case, group))
 }
 
+// True if each imposed count is in just one stage, and the stages are whole groups in real chains.
+pub spec fn Timeline.has_stages_of(self, case: Judgment) -> Bool {
+  (every id: CountId {
+    if @stage_of.get(id) is some(index) {
+      index < @stages.size
+    } else {
+      not judgment.is_imposed(case.counts, id)
+    }
+  })
+    and every index in 0..@stages.size {
+      stage_is_sound(case, @stages, index)
+        and is_whole(case, @stages[index].members)
+        and every id: CountId {
+          @stages[index].members.has(id) == (@stage_of.get(id) is some(at) and at == index)
+        }
+    }
+}
+
+// True if no chain's end is left out, and the first gives the controlling term.
+pub spec fn Timeline.has_every_end(self) -> Bool {
+  (every last in @chain_ends { last < @stages.size })
+    and (every index in 0..@stages.size { is_continued(@stages, index) or @chain_ends.has(index) })
+    and if @chain_ends.first() is some(last) {
+      @controlling == @stages[last].end
+    } else {
+      @controlling is none
+    }
+}
+
 pub fn Timeline.of(case: Judgment) -> Timeline {
   // The controlling term's years, months and days come to a chain's length, and no chain is longer.
   claim if result.controlling is some(total) {
@@ -115,6 +144,9 @@ pub fn Timeline.of(case: Judgment) -> Timeline {
     any id: CountId { judgment.is_imposed(case.counts, id) }
   }
 
+  claim result.has_stages_of(case)
+  claim result.has_every_end()
+
   var timeline = place_all(case)
   timeline.chain_ends = chain_ends(timeline.stages)
   proof every_stage_leads_to_an_end(case, timeline)
@@ -132,6 +164,8 @@ fn chain_ends(stages: [Stage]) -> List<Size> {
     is_continued(stages, index)
       or result.size > 0 and total_length(stages[index].end) <= total_length(stages[result[0]].end)
   }
+
+  claim every index in 0..stages.size { is_continued(stages, index) or result.has(index) }
 
   not_continued(stages).sorted_by(index => -stages[index].end.twelfths())
 }

@@ -10,7 +10,7 @@ spec fn has_partners(case: Judgment, group: [CountId], count: CountId) -> Bool {
   }
 }
 
-spec fn is_whole(case: Judgment, group: [CountId]) -> Bool {
+pub spec fn is_whole(case: Judgment, group: [CountId]) -> Bool {
   every id in group { has_partners(case, group, id) }
 }
 
@@ -27,7 +27,7 @@ spec fn are_served_before(case: Judgment, group: [CountId], earlier: [CountId]) 
     }
 }
 
-spec fn leads(case: Judgment, lead: CountId, group: [CountId]) -> Bool {
+pub spec fn leads(case: Judgment, lead: CountId, group: [CountId]) -> Bool {
   group.has(lead) and term_length(case, lead) == longest_term(case, group)
 }
 
@@ -64,6 +64,11 @@ spec fn count_is_placed(case: Judgment, timeline: Timeline, count: CountId) -> B
 
 spec fn is_sound(case: Judgment, timeline: Timeline) -> Bool {
   (every index in 0..timeline.stages.size { stage_is_sound(case, timeline.stages, index) })
+    and (every index in 0..timeline.stages.size {
+      every id in timeline.stages[index].members {
+        timeline.stage_of.get(id) is some(at) and at == index
+      }
+    })
     and (every id: CountId {
       if timeline.stage_of.has(id) { count_is_placed(case, timeline, id) }
     })
@@ -157,7 +162,7 @@ proof fn no_chain_is_longer(case: Judgment, timeline: Timeline, limit: Int) {
   }
 }
 
-spec fn is_continued(stages: [Stage], index: Int) -> Bool {
+pub spec fn is_continued(stages: [Stage], index: Int) -> Bool {
   any later in 0..stages.size {
     stages[later].previous is some(previous) and previous == index
   }
