@@ -18,6 +18,8 @@ pub fn headline(times: Timeline) -> Text {
 
 // Each count has one line. A chain that branches from an earlier one begins by saying where.
 pub fn lines(case: Judgment, times: Timeline) -> List<Line> {
+  proved require times.has_stages_of(case) and times.has_every_end()
+
   chains.of(case, times).flat_map(chain => chain_lines(case, chain)) + not_imposed_lines(case)
 }
 
