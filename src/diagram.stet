@@ -12,6 +12,12 @@ pub type LineKind = controlling_heading | heading | counted | uncounted
 pub fn Line.is_heading(self) -> Bool { @kind is :controlling_heading | :heading }
 
 pub fn headline(times: Timeline) -> Text {
+  claim if times.controlling is some(total) {
+    result == "Controlling term: " + total.words_and_days()
+  } else {
+    result == "No controlling term: no sentence is imposed."
+  }
+
   total = times.controlling else return "No controlling term: no sentence is imposed."
   "Controlling term: {total.describe_with_days()}"
 }

@@ -1,8 +1,8 @@
 // The sentence summary that's printed.
 import unicode
 import ./diagram { Line }
-import ./judgment { Judgment }
-import ./term
+import ./judgment { CountId, Judgment }
+import ./term { Total }
 import ./timeline { Timeline }
 import ./wording
 
@@ -16,15 +16,27 @@ const method = """
   """
 
 pub fn of(case: Judgment) -> Text {
+  // The headline gives the length of the longest chain.
+  claim if any id: CountId { judgment.is_imposed(case.counts, id) } {
+    any total: Total {
+      timeline.is_longest(case, total)
+        and result.starts_with(
+          "SENTENCE SUMMARY\n\nControlling term: " + total.words_and_days() + "\n"
+        )
+    }
+  } else {
+    result.starts_with("SENTENCE SUMMARY\n\nNo controlling term: no sentence is imposed.\n")
+  }
+
   times = Timeline.of(case)
+  opening = "SENTENCE SUMMARY\n\n{diagram.headline(times)}\n"
   sections = [
-    "SENTENCE SUMMARY",
-    diagram.headline(times),
     chain_section(diagram.lines(case, times)),
     link_section(case),
     "{term.describe_lengths()}\n{method}",
   ]
-  sections.filter(section => not section.is_empty()).join("\n\n") + "\n"
+  opening
+    + sections.filter(section => not section.is_empty()).map(section => "\n{section}\n").join("")
 }
 
 // The counts line up in columns, which the headings stay out of so as not to widen them.

@@ -43,7 +43,11 @@ pub fn Total.plus(self, length: Term) -> Total {
   }
 }
 
-pub fn Term.describe(self) -> Text { in_words(@years, @months, @days) }
+pub fn Term.describe(self) -> Text {
+  claim result == words_for(@years, @months, @days)
+
+  in_words(@years, @months, @days)
+}
 
 pub fn Term.abbreviate(self) -> Text {
   parts = [(@years, "y"), (@months, "m"), (@days, "d")].filter(((amount, _)) => amount > 0)
@@ -54,6 +58,8 @@ pub fn Total.describe(self) -> Text { in_words(@years, @months, @days) }
 
 // Adds the length in whole days, as in "2 years, 1 month (760 days)".
 pub fn Total.describe_with_days(self) -> Text {
+  claim result == @words_and_days()
+
   if @years == 0 and @months == 0 { return @describe() }
   "{@describe()} ({with_unit(@twelfths() / 12, "day")})"
 }
@@ -62,7 +68,28 @@ pub fn describe_lengths() -> Text {
   "A year is {days_in_year} days and a month is exactly one twelfth of a year."
 }
 
+// Each amount that isn't 0 is written out with its own unit.
+pub spec fn words_for(years: Int, months: Int, days: Int) -> [u8] {
+  if years == 0 and months == 0 { return number_of(days, "day") }
+  last = if days == 0 { "".bytes } else { ", " + number_of(days, "day") }
+  if months == 0 { return number_of(years, "year") + last }
+  if years == 0 { return number_of(months, "month") + last }
+  number_of(years, "year") + ", " + number_of(months, "month") + last
+}
+
+pub spec fn Total.words_and_days(self) -> [u8] {
+  words = words_for(@years, @months, @days)
+  if @years == 0 and @months == 0 { return words }
+  words + " (" + number_of(365 * @years + 365 * @months / 12 + @days, "day") + ")"
+}
+
+spec fn number_of(number: Int, unit: [u8]) -> [u8] {
+  decimal_with_commas(number) + " " + unit + if number == 1 { "" } else { "s" }
+}
+
 fn in_words(years: Sum, months: Sum, days: Sum) -> Text {
+  claim result == words_for(years, months, days)
+
   var parts = List<Text>()
   if years > 0 { parts.push(with_unit(years, "year")) }
   if months > 0 { parts.push(with_unit(months, "month")) }
@@ -71,5 +98,8 @@ fn in_words(years: Sum, months: Sum, days: Sum) -> Text {
 }
 
 fn with_unit(number: i128, unit: Str) -> Text {
+  proved require number >= 0
+  claim result == number_of(number, unit)
+
   if number == 1 { "1 {unit}" } else { "{number.text().with_commas()} {unit}s" }
 }

@@ -90,6 +90,16 @@ pub spec fn chain_length(case: Judgment, chain: [Group]) -> Int {
   chain.sum(group => longest_term(case, group))
 }
 
+// True if the total is the length of a chain, and no chain is longer.
+pub spec fn is_longest(case: Judgment, total: Total) -> Bool {
+  (any chain: List<Group> {
+    is_chain(case, chain) and chain_length(case, chain) == total_length(total)
+  })
+    and every chain: List<Group> {
+      if is_chain(case, chain) { chain_length(case, chain) <= total_length(total) }
+    }
+}
+
 // True if each imposed count is in just one stage, and the stages are whole groups in real chains.
 pub spec fn Timeline.has_stages_of(self, case: Judgment) -> Bool {
   (every id: CountId {
@@ -121,17 +131,7 @@ pub spec fn Timeline.has_every_end(self) -> Bool {
 
 pub fn Timeline.of(case: Judgment) -> Timeline {
   // The controlling term's years, months and days come to a chain's length, and no chain is longer.
-  claim if result.controlling is some(total) {
-    any chain: List<Group> {
-      is_chain(case, chain) and chain_length(case, chain) == total_length(total)
-    }
-  }
-
-  claim if result.controlling is some(total) {
-    every chain: List<Group> {
-      if is_chain(case, chain) { chain_length(case, chain) <= total_length(total) }
-    }
-  }
+  claim if result.controlling is some(total) { is_longest(case, total) }
 
   // Nobody is let off a sentence, or given a term when none was imposed.
   claim every id: CountId {
