@@ -1,11 +1,14 @@
 // Draws the chains as lines of text, for the screen and the summary.
 import ./chains { Block, Chain, Fork }
-import ./judgment { Judgment }
+import ./judgment { CountId, Judgment }
 import ./term { Total }
 import ./timeline { Timeline }
 
-// The terms on a chain's `counted` lines add up to its total.
-pub data Line { text: Text, term: Text = "", kind: LineKind }
+part proofs/diagram
+
+// The terms on a chain's `counted` lines add up to its total. Headings, and the line where a chain
+// branches off, draw no count.
+pub data Line { text: Text, term: Text = "", kind: LineKind, count: CountId? = none }
 
 pub type LineKind = controlling_heading | heading | counted | uncounted
 
@@ -22,18 +25,104 @@ pub fn headline(times: Timeline) -> Text {
   "Controlling term: {total.describe_with_days()}"
 }
 
+// True if the line has its count's own name and term. One that isn't counted is in parentheses.
+pub spec fn Line.shows_its_count(self, case: Judgment) -> Bool {
+  id = @count else return true
+  count = case.counts.get(id) else return false
+  :imposed(length) = count.sentence else return @text == "  - " + count.name and @term == ""
+  words = term.words_for(length.years, length.months, length.days)
+  if @kind is :counted {
+    (@text == "  ● " + count.name or @text == "  ● then " + count.name) and @term == words
+  } else {
+    @text == "  │   with " + count.name and @term == "(" + words + ")"
+  }
+}
+
+pub spec fn has_each_count_once(case: Judgment, all: [Line]) -> Bool {
+  (every line in all { line.shows_its_count(case) }) and every id: CountId {
+    all.count(line => line.count == id) == Int(case.counts.has(id))
+  }
+}
+
+// The counts that these lines draw, each with whether its term is counted.
+pub spec fn marks(all: [Line]) -> [(CountId?, LineKind)] {
+  all.map(line => (line.count, line.kind))
+}
+
+pub spec fn marks_for(block: Block) -> [(CountId?, LineKind)] {
+  [(some(block.lead), LineKind.counted)] + block.others.map(id => (some(id), LineKind.uncounted))
+}
+
+// True if the lines begin by saying that a chain with this total controls, and as far as the next
+// heading are a real chain of that length.
+pub spec fn begins_with_chain_of(case: Judgment, all: [Line], total: Total) -> Bool {
+  any chain: Chain {
+    chain.is_real(case)
+      and chain.fork is none
+      and chain.total == total
+      and any end in 1..=all.size {
+        all[0].text == "Chain 1 controls: " + total.words_and_days()
+          and marks(all[1..end]) == chain.blocks.flat_map(block => marks_for(block))
+          and (end == all.size or all[end].is_heading())
+      }
+  }
+}
+
 // Each count has one line. A chain that branches from an earlier one begins by saying where.
 pub fn lines(case: Judgment, times: Timeline) -> List<Line> {
   proved require times.has_stages_of(case) and times.has_every_end()
+  claim has_each_count_once(case, result)
+  claim if times.controlling is some(total) { begins_with_chain_of(case, result, total) }
+  claim every index, line in result {
+    (line.kind is :controlling_heading) == (index == 0 and times.controlling is not none)
+  }
 
-  chains.of(case, times).flat_map(chain => chain_lines(case, chain)) + not_imposed_lines(case)
+  drawn = chains.of(case, times)
+  all = all_chain_lines(case, drawn)
+  rest = not_imposed_lines(case)
+  proof counts_are_drawn_once(case, drawn, all, rest)
+  if drawn.size > 0 {
+    proof first_chain_stays(case, all, rest, drawn[0])
+  }
+
+  all + rest
+}
+
+fn all_chain_lines(case: Judgment, drawn: [Chain]) -> List<Line> {
+  proved require every index, chain in drawn { chain.number == index + 1 }
+  proved require drawn.size == 0 or drawn[0].fork is none
+  claim draws_chains(case, result, drawn)
+
+  var all = List<Line>()
+  for index, chain in drawn {
+    invariant draws_chains(case, all, drawn[..index])
+
+    more = chain_lines(case, chain)
+    proof one_more_chain(case, all, drawn[..index], more, chain)
+    all += more
+  }
+
+  all
 }
 
 fn chain_lines(case: Judgment, chain: Chain) -> List<Line> {
+  claim draws_chain(case, result, chain)
+
   var all: List<Line> = [heading(chain.number, chain.total)]
   if chain.fork is some(fork) { all.push(fork_line(case, fork)) }
-  for index, block in chain.blocks {
-    all += block_lines(case, block, is_first: index == 0 and chain.fork is none)
+  all + body_lines(case, chain.blocks, is_branch: chain.fork is not none)
+}
+
+fn body_lines(case: Judgment, blocks: [Block], is_branch: Bool) -> List<Line> {
+  claim draws_blocks(case, result, blocks)
+
+  var all = List<Line>()
+  for index, block in blocks {
+    invariant draws_blocks(case, all, blocks[..index])
+
+    more = block_lines(case, block, is_first: index == 0 and not is_branch)
+    proof one_more_block(case, all, blocks[..index], more, block)
+    all += more
   }
 
   all
@@ -57,21 +146,46 @@ fn fork_line(case: Judgment, fork: Fork) -> Line {
 }
 
 fn block_lines(case: Judgment, block: Block, is_first: Bool) -> List<Line> {
-  lead = case.count(block.lead)
-  text = if is_first { "  ● {lead.name}" } else { "  ● then {lead.name}" }
-  [Line { text, term: lead.sentence.describe(), kind: :counted }] + block.others.map(id => {
-    count = case.count(id)
-    Line {
-      text: "  │   with {count.name}",
-      term: "({count.sentence.describe()})",
-      kind: :uncounted,
-    }
-  })
+  claim draws_block(case, result, block)
+
+  [lead_line(case, block.lead, is_first)] + block.others.map(id => other_line(case, id))
+}
+
+fn lead_line(case: Judgment, id: CountId, is_first: Bool) -> Line {
+  claim result.count == id and result.kind is :counted and result.shows_its_count(case)
+
+  name = case.count(id).name
+  text = if is_first { "  ● {name}" } else { "  ● then {name}" }
+  Line { text, term: case.imposed_term(id).describe(), kind: :counted, count: id }
+}
+
+fn other_line(case: Judgment, id: CountId) -> Line {
+  claim result.count == id and result.kind is :uncounted and result.shows_its_count(case)
+
+  text = "  │   with {case.count(id).name}"
+  Line { text, term: "({case.imposed_term(id).describe()})", kind: :uncounted, count: id }
 }
 
 fn not_imposed_lines(case: Judgment) -> List<Line> {
-  ids = case.order.filter(id => case.count(id).sentence is :not_imposed)
-  if ids.is_empty() { return [] }
-  [Line { text: "Not imposed", kind: :heading }]
-    + ids.map(id => Line { text: "  - {case.count(id).name}", kind: :uncounted })
+  claim draws_not_imposed(case, result)
+
+  var all = List<Line>()
+  for index, id in case.order {
+    invariant all.size == 0 or all[0].is_heading()
+    invariant every line in all {
+      line.shows_its_count(case) and line.kind is not :controlling_heading
+    }
+
+    invariant every each: CountId {
+      all.count(line => line.count == each)
+        == Int(case.order[..index].has(each) and not judgment.is_imposed(case.counts, each))
+    }
+
+    count = case.count(id)
+    if count.sentence is :imposed(_) { continue }
+    if all.is_empty() { all.push(Line { text: "Not imposed", kind: :heading }) }
+    all.push(Line { text: "  - {count.name}", kind: :uncounted, count: id })
+  }
+
+  all
 }

@@ -1,0 +1,113 @@
+// Why the lines draw just the counts of the chains, each in its place.
+part of diagram
+
+spec fn are_count_lines(case: Judgment, all: [Line]) -> Bool {
+  every line in all { line.shows_its_count(case) and not line.is_heading() }
+}
+
+spec fn draws_block(case: Judgment, all: [Line], block: Block) -> Bool {
+  are_count_lines(case, all)
+    and marks(all) == marks_for(block)
+    and every id: CountId { all.count(line => line.count == id) == block.times_drawn(id) }
+}
+
+spec fn draws_blocks(case: Judgment, all: [Line], blocks: [Block]) -> Bool {
+  are_count_lines(case, all)
+    and marks(all) == blocks.flat_map(block => marks_for(block))
+    and every id: CountId {
+      all.count(line => line.count == id) == blocks.sum(block => block.times_drawn(id))
+    }
+}
+
+proof fn one_more_block(case: Judgment, all: [Line], blocks: [Block], more: [Line], block: Block) {
+  require draws_blocks(case, all, blocks) and draws_block(case, more, block)
+  claim draws_blocks(case, all + more, blocks + [block])
+}
+
+// The lines before `end` are this chain's, under the heading that says that it controls.
+spec fn begins_with(all: [Line], chain: Chain, end: Int) -> Bool {
+  1 <= end <= all.size
+    and all[0].text == "Chain 1 controls: " + chain.total.words_and_days()
+    and marks(all[1..end]) == chain.blocks.flat_map(block => marks_for(block))
+    and (end == all.size or all[end].is_heading())
+}
+
+spec fn draws_chain(case: Judgment, all: [Line], chain: Chain) -> Bool {
+  all.size > 0
+    and all[0].is_heading()
+    and (every index, line in all {
+      line.shows_its_count(case)
+        and (line.kind is :controlling_heading) == (index == 0 and chain.number == 1)
+    })
+    and (every id: CountId { all.count(line => line.count == id) == chain.times_drawn(id) })
+    and if chain.number == 1 and chain.fork is none { begins_with(all, chain, all.size) }
+}
+
+spec fn draws_chains(case: Judgment, all: [Line], drawn: [Chain]) -> Bool {
+  (every index, line in all {
+    line.shows_its_count(case) and (line.kind is :controlling_heading) == (index == 0)
+  })
+    and (every id: CountId {
+      all.count(line => line.count == id) == drawn.sum(chain => chain.times_drawn(id))
+    })
+    and if drawn.size == 0 {
+      all.size == 0
+    } else {
+      any end in 1..=all.size { begins_with(all, drawn[0], end) }
+    }
+}
+
+proof fn beginning_stays(all: [Line], more: [Line], chain: Chain, end: Int) {
+  require begins_with(all, chain, end) and (more.size == 0 or more[0].is_heading())
+  claim begins_with(all + more, chain, end)
+
+  prove (all + more)[1..end] == all[1..end]
+}
+
+proof fn one_more_chain(case: Judgment, all: [Line], drawn: [Chain], more: [Line], chain: Chain) {
+  require draws_chains(case, all, drawn) and draws_chain(case, more, chain)
+  require chain.number == drawn.size + 1 and (drawn.size > 0 or chain.fork is none)
+  claim draws_chains(case, all + more, drawn + [chain])
+
+  if drawn.size == 0 {
+    prove begins_with(all + more, chain, more.size)
+  } else {
+    prove every end in 1..=all.size {
+      if begins_with(all, drawn[0], end) { begins_with(all + more, drawn[0], end) }
+    } by {
+      beginning_stays(all, more, drawn[0], end)
+    }
+  }
+}
+
+spec fn draws_not_imposed(case: Judgment, all: [Line]) -> Bool {
+  (all.size == 0 or all[0].is_heading())
+    and (every line in all {
+      line.shows_its_count(case) and line.kind is not :controlling_heading
+    })
+    and every id: CountId {
+      all.count(line => line.count == id)
+        == Int(case.counts.has(id) and not judgment.is_imposed(case.counts, id))
+    }
+}
+
+proof fn counts_are_drawn_once(case: Judgment, drawn: [Chain], all: [Line], rest: [Line]) {
+  require draws_chains(case, all, drawn) and draws_not_imposed(case, rest)
+  require every id: CountId {
+    drawn.sum(chain => chain.times_drawn(id)) == Int(judgment.is_imposed(case.counts, id))
+  }
+
+  claim has_each_count_once(case, all + rest)
+}
+
+proof fn first_chain_stays(case: Judgment, all: [Line], rest: [Line], chain: Chain) {
+  require chain.is_real(case) and chain.fork is none and (rest.size == 0 or rest[0].is_heading())
+  require any end in 1..=all.size { begins_with(all, chain, end) }
+  claim begins_with_chain_of(case, all + rest, chain.total)
+
+  prove every end in 1..=all.size {
+    if begins_with(all, chain, end) { begins_with(all + rest, chain, end) }
+  } by {
+    beginning_stays(all, rest, chain, end)
+  }
+}
