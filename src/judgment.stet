@@ -29,8 +29,9 @@ pub type Judgment {
   claim every id: CountId { @counts.has(id) == @order.has(id) }
   claim @order.all_distinct(id => id)
 
-  // No two counts have the same name.
+  // No two counts have the same name, and none has one that could break a row of the summary.
   claim every id in @order { not is_taken(@counts, @counts.at(id).name, owner: id) }
+  claim every id in @order { is_readable(@counts.at(id).name) }
 
   // Both ends of a link are counts that exist and have an imposed sentence.
   claim every link: Link {
@@ -55,11 +56,13 @@ pub spec fn is_taken(counts: IdMap<Count>, name: Str, owner: CountId?) -> Bool {
   any id: CountId { id != owner and is_named(counts, id, name) }
 }
 
+pub spec fn is_readable(name: Str) -> Bool {
+  unicode.name_key(name).size > 0 and every char in name.chars { not char.is_unsafe_to_print() }
+}
+
 // True if this name can be given to the count `owner`, or to a new one if that's none.
 pub spec fn Judgment.allows_name(self, name: Str, owner: CountId?) -> Bool {
-  unicode.name_key(name).size > 0
-    and (every char in name.chars { not char.is_unsafe_to_print() })
-    and not is_taken(@counts, name, owner)
+  is_readable(name) and not is_taken(@counts, name, owner)
 }
 
 // True if no count but this one has been added, changed or removed since `before`.

@@ -28,33 +28,68 @@ pub fn of(case: Judgment) -> Text {
     result.starts_with("SENTENCE SUMMARY\n\nNo controlling term: no sentence is imposed.\n")
   }
 
+  // Below it are the very lines and links that the screen has, and then only the fixed words.
+  spec shown = Timeline.of(case)
+  claim result
+    == "SENTENCE SUMMARY\n\n"
+      + diagram.headline(shown)
+      + "\n"
+      + chain_section(diagram.lines(case, shown))
+      + link_section(case)
+      + closing()
+
   times = Timeline.of(case)
   opening = "SENTENCE SUMMARY\n\n{diagram.headline(times)}\n"
-  sections = [
-    chain_section(diagram.lines(case, times)),
-    link_section(case),
-    "{term.describe_lengths()}\n{method}",
-  ]
-  opening
-    + sections.filter(section => not section.is_empty()).map(section => "\n{section}\n").join("")
+  opening + chain_section(diagram.lines(case, times)) + link_section(case) + closing()
 }
 
 // The counts line up in columns, which the headings stay out of so as not to widen them.
 fn chain_section(lines: [Line]) -> Text {
-  columns = unicode.format_table(lines.map(cells), [:left, :right])
-  var rows = List<Text>()
-  for index, row in columns.lines() {
-    rows.push(if lines[index].is_heading() { lines[index].text } else { row })
+  claim if lines.size == 0 {
+    result == ""
+  } else {
+    any rows: List<Text> {
+      rows.size == lines.size
+        and (every index, line in lines { is_row_for(rows[index], line) })
+        and result == "\n" + rows.join("\n") + "\n"
+    }
   }
 
-  rows.join("\n")
+  counts = lines.filter(line => not line.is_heading())
+  text_width = counts.map(line => unicode.display_width(line.text)).max() else 0
+  term_width = counts.map(line => unicode.display_width(line.term)).max() else 0
+  rows = lines.map(line => row_for(line, text_width + term_width))
+  if rows.is_empty() { "" } else { "\n{rows.join("\n")}\n" }
 }
 
-fn cells(line: Line) -> List<Text> {
-  if line.is_heading() { [""] } else { [line.text, line.term] }
+// A row is the line's text and its term, with only spaces between them.
+spec fn is_row_for(row: [u8], line: Line) -> Bool {
+  if line.term.size == 0 { return row == line.text }
+  gap = row.size - line.text.size - line.term.size
+  gap >= 2 and row == line.text + repeated_byte(' ', gap) + line.term
+}
+
+fn row_for(line: Line, width: Int) -> Text {
+  claim is_row_for(result, line)
+
+  if line.term.is_empty() { return line.text }
+  padding = width - unicode.display_width(line.text) - unicode.display_width(line.term)
+  "{line.text}  {" ".repeat(padding)}{line.term}"
 }
 
 fn link_section(case: Judgment) -> Text {
-  sentences = case.link_list().map(link => "  {wording.link_sentence(case, link)}.")
-  if sentences.is_empty() { "" } else { "Links\n{sentences.join("\n")}" }
+  spec listed = case.link_list()
+  claim if listed.size == 0 {
+    result == ""
+  } else {
+    result == "\nLinks\n" + listed.flat_map(link => "  " + wording.words_for(case, link) + ".\n")
+  }
+
+  links = case.link_list()
+  if links.is_empty() { return "" }
+  var section = "\nLinks\n"
+  for link in links { section += "  {wording.link_sentence(case, link)}.\n" }
+  section
 }
+
+fn closing() -> Text { "\n{term.describe_lengths()}\n{method}\n" }

@@ -124,3 +124,15 @@ test "a reader finds each count and link once, in real chains" (
     entered.check_summary(of(linked(counts, links.map(link => link[..]))))
   }
 }
+
+test "the counts line up as a table's rows would, whatever their names" (entered: List<Count>) {
+  var case = linked([years("界 👩‍⚖️", 1), days("e\u{301}", 1000)], [])
+  for count in entered {
+    _ = case.add(count) catch _ { continue }
+  }
+
+  lines = diagram.lines(case, Timeline.of(case)).filter(line => not line.is_heading())
+  columns = unicode.format_table(lines.map(line => [line.text, line.term]), [:left, :right])
+  summary = of(case)
+  for row in columns.lines() { expect summary.contains("\n{row}\n") }
+}

@@ -2,7 +2,19 @@
 import ./judgment { Judgment, LinkRefusal }
 import ./links { Link }
 
+// The count that's served later is named first.
+pub spec fn words_for(case: Judgment, link: Link) -> [u8] {
+  count = case.counts.get(link.count) else return []
+  other = case.counts.get(link.other) else return []
+  match link.relation {
+    :concurrent => count.name + " is concurrent with " + other.name
+    :consecutive => count.name + " is consecutive to " + other.name
+  }
+}
+
 pub fn link_sentence(case: Judgment, link: Link) -> Text {
+  claim result == words_for(case, link)
+
   "{case.count(link.count).name} is {link.relation.phrase} {case.count(link.other).name}"
 }
 
