@@ -40,6 +40,15 @@ fn main() -> u8 {
     return io.report(1, "controlling-term: can't use the terminal: {e}")
   }
 
+  finish(app, ending)
+}
+
+// Prints the summary if the clerk asked for it, and returns the exit code.
+fn finish(app: App, ending: ui.Ending) -> u8 {
+  spec is_wanted = app.outcome is some(:print) and ending is not :interrupted
+  claim io.write_stdout.calls.size == Int(is_wanted)
+  claim if is_wanted and result == 0 { io.printed() == summary.of(app.judgment) }
+
   if ending is :interrupted { return 130 }  // as a shell reports Ctrl-C
   if app.outcome is some(:print) {
     io.write_stdout(summary.of(app.judgment)) catch e {
