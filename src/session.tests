@@ -59,7 +59,8 @@ type Ending = confirm | cancel
 // Types into the view, and keeps a docket of what that should have entered.
 type Clerk {
   app: App = App {},
-  session: ui.Session = ui.Session.new((140, 30)),
+  // The screen is large enough that nothing wraps or scrolls.
+  session: ui.Session = ui.Session.new((160, 44)),
   keys: Text = "",
   screen: Text = "",
   selection: Text = "",
@@ -204,7 +205,21 @@ fn Clerk.act(edit self, action: Action, ending: Ending) {
   printed = summary.of(@app.judgment)
   @docket.check_summary(printed)
   expect not @has_dialog() and not @session.has_quit()
-  expect @screen.lines().any(line => line.trim() == printed.lines()[2])
+  @check_screen(printed)
+}
+
+// Expects the screen to have the summary's headline, its chains in order, and each link once.
+fn Clerk.check_screen(self, printed: Str) {
+  rows = @screen.lines().map(row => squeezed(row))
+  sections = printed.split_text("\n\n").list()
+  expect rows.has(squeezed(sections[1]))
+  if not @docket.entries.is_empty() {
+    chains = sections[2].lines().map(row => "│{squeezed(row)}│".replace(" ", ""))
+    expect @screen.replace(" ", "").contains(chains.join("\n"))
+  }
+
+  expect @screen.count("•") == @docket.ties.size
+  for tie in @docket.ties { expect @screen.contains("• {@docket.sentence(tie)} ") }
 }
 
 type Steps = List<(Action, u8)> where it.size <= 16
