@@ -35,6 +35,30 @@ test "a chain that branches from another says where" {
   ]
 }
 
+// Random judgments seldom have a branch off any chain but the first.
+test "a branch names the chain that its count is drawn in, which needn't be the first" {
+  counts = [
+    years("A", 1),
+    years("B", 5),
+    years("C", 2),
+    years("D", 2),
+    years("E", 1),
+    years("F", 9),
+  ]
+  expect drawn(linked(counts, ["B after A", "C after A", "D after C", "E after C"]))[2..] == [
+    "Chain 2: 6 years (2,190 days)",
+    "● A 1 year",
+    "● then B 5 years",
+    "Chain 3: 5 years (1,825 days)",
+    "○ chain 2 through A 1 year",
+    "● then C 2 years",
+    "● then D 2 years",
+    "Chain 4: 4 years (1,460 days)",
+    "○ chain 3 through C 3 years",
+    "● then E 1 year",
+  ]
+}
+
 test "a count that follows two others is drawn after the one that ends last" {
   expect drawn(linked([years("A", 1), years("B", 2), years("C", 3)], ["C after A", "C after B"]))
     == [
