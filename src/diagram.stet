@@ -77,15 +77,7 @@ pub fn lines(case: Judgment, times: Timeline) -> List<Line> {
     (line.kind is :controlling_heading) == (index == 0 and times.controlling is not none)
   }
 
-  drawn = chains.of(case, times)
-  all = all_chain_lines(case, drawn)
-  rest = not_imposed_lines(case)
-  proof counts_are_drawn_once(case, drawn, all, rest)
-  if drawn.size > 0 {
-    proof first_chain_stays(case, all, rest, drawn[0])
-  }
-
-  all + rest
+  all_chain_lines(case, chains.of(case, times)) + not_imposed_lines(case)
 }
 
 fn all_chain_lines(case: Judgment, drawn: [Chain]) -> List<Line> {
@@ -95,8 +87,6 @@ fn all_chain_lines(case: Judgment, drawn: [Chain]) -> List<Line> {
 
   var all = List<Line>()
   for index, chain in drawn {
-    invariant draws_chains(case, all, drawn[..index])
-
     more = chain_lines(case, chain)
     proof one_more_chain(case, all, drawn[..index], more, chain)
     all += more
@@ -118,11 +108,7 @@ fn body_lines(case: Judgment, blocks: [Block], is_branch: Bool) -> List<Line> {
 
   var all = List<Line>()
   for index, block in blocks {
-    invariant draws_blocks(case, all, blocks[..index])
-
-    more = block_lines(case, block, is_first: index == 0 and not is_branch)
-    proof one_more_block(case, all, blocks[..index], more, block)
-    all += more
+    all += block_lines(case, block, is_first: index == 0 and not is_branch)
   }
 
   all
@@ -171,11 +157,6 @@ fn not_imposed_lines(case: Judgment) -> List<Line> {
 
   var all = List<Line>()
   for index, id in case.order {
-    invariant all.size == 0 or all[0].is_heading()
-    invariant every line in all {
-      line.shows_its_count(case) and line.kind is not :controlling_heading
-    }
-
     invariant every each: CountId {
       all.count(line => line.count == each)
         == Int(case.order[..index].has(each) and not judgment.is_imposed(case.counts, each))

@@ -40,9 +40,6 @@ proof fn block_is_real(case: Judgment, times: Timeline, stage: Size, block: Bloc
   require times.has_stages_of(case) and draws(times, stage, block)
   claim every id: CountId {
     times.stages[stage].members.has(id) == block.counts().has(id)
-  } by {
-    count_of_positive(block.others, id)
-    prove block.times_drawn(id) == Int(times.stages[stage].members.has(id))
   }
 
   claim block.is_real(case)

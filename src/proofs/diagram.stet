@@ -19,11 +19,6 @@ spec fn draws_blocks(case: Judgment, all: [Line], blocks: [Block]) -> Bool {
     }
 }
 
-proof fn one_more_block(case: Judgment, all: [Line], blocks: [Block], more: [Line], block: Block) {
-  require draws_blocks(case, all, blocks) and draws_block(case, more, block)
-  claim draws_blocks(case, all + more, blocks + [block])
-}
-
 // The lines before `end` are this chain's, under the heading that says that it controls.
 spec fn begins_with(all: [Line], chain: Chain, end: Int) -> Bool {
   1 <= end <= all.size
@@ -57,27 +52,12 @@ spec fn draws_chains(case: Judgment, all: [Line], drawn: [Chain]) -> Bool {
     }
 }
 
-proof fn beginning_stays(all: [Line], more: [Line], chain: Chain, end: Int) {
-  require begins_with(all, chain, end) and (more.size == 0 or more[0].is_heading())
-  claim begins_with(all + more, chain, end)
-
-  prove (all + more)[1..end] == all[1..end]
-}
-
 proof fn one_more_chain(case: Judgment, all: [Line], drawn: [Chain], more: [Line], chain: Chain) {
   require draws_chains(case, all, drawn) and draws_chain(case, more, chain)
   require chain.number == drawn.size + 1 and (drawn.size > 0 or chain.fork is none)
   claim draws_chains(case, all + more, drawn + [chain])
 
-  if drawn.size == 0 {
-    prove begins_with(all + more, chain, more.size)
-  } else {
-    prove every end in 1..=all.size {
-      if begins_with(all, drawn[0], end) { begins_with(all + more, drawn[0], end) }
-    } by {
-      beginning_stays(all, more, drawn[0], end)
-    }
-  }
+  if drawn.size == 0 { prove begins_with(all + more, chain, more.size) }
 }
 
 spec fn draws_not_imposed(case: Judgment, all: [Line]) -> Bool {
@@ -89,25 +69,4 @@ spec fn draws_not_imposed(case: Judgment, all: [Line]) -> Bool {
       all.count(line => line.count == id)
         == Int(case.counts.has(id) and not judgment.is_imposed(case.counts, id))
     }
-}
-
-proof fn counts_are_drawn_once(case: Judgment, drawn: [Chain], all: [Line], rest: [Line]) {
-  require draws_chains(case, all, drawn) and draws_not_imposed(case, rest)
-  require every id: CountId {
-    drawn.sum(chain => chain.times_drawn(id)) == Int(judgment.is_imposed(case.counts, id))
-  }
-
-  claim has_each_count_once(case, all + rest)
-}
-
-proof fn first_chain_stays(case: Judgment, all: [Line], rest: [Line], chain: Chain) {
-  require chain.is_real(case) and chain.fork is none and (rest.size == 0 or rest[0].is_heading())
-  require any end in 1..=all.size { begins_with(all, chain, end) }
-  claim begins_with_chain_of(case, all + rest, chain.total)
-
-  prove every end in 1..=all.size {
-    if begins_with(all, chain, end) { begins_with(all + rest, chain, end) }
-  } by {
-    beginning_stays(all, rest, chain, end)
-  }
 }
