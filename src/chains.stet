@@ -1,4 +1,6 @@
 // Sorts the imposed counts into the chains that are drawn, with the controlling one first.
+must only panic explicitly
+
 import ./judgment { CountId, Judgment }
 import ./term { Total }
 import ./timeline { Group, Stage, Timeline, term_length, total_length }
@@ -117,12 +119,18 @@ fn mark(edit drawn: Drawn, path: [Size], number: Size) {
 // Goes back from `last` as far as a stage that's been drawn. Returns that one, if there is one, and
 // the stages after it.
 fn path_to(stages: [Stage], last: Size, drawn: Drawn) -> (Size?, List<Size>) {
+  proved require last < stages.size
+  proved require every index, stage in stages {
+    if stage.previous is some(previous) { previous < index }
+  }
+
   claim is_path(stages, result.0, result.1) and end_of(result.0, result.1) == last
-  claim if result.0 is some(start) { drawn.has(start) }
+  claim if result.0 is some(start) { start < stages.size and drawn.has(start) }
   claim every stage in result.1 { not drawn.has(stage) }
 
   var path = List<Size>(), next: Size? = last
   while next is some(stage) and not drawn.has(stage) {
+    invariant if next is some(at) { at < stages.size }
     invariant every at in path { at < stages.size and not drawn.has(at) }
     invariant every i in 1..path.size { stages[path[i - 1]].previous == path[i] }
     invariant if path.is_empty() {

@@ -1,4 +1,6 @@
 // Draws the chains as lines of text, for the screen and the summary.
+must only panic explicitly
+
 import ./chains { Block, Chain, Fork }
 import ./judgment { CountId, Judgment }
 import ./term { Total }

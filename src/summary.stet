@@ -1,4 +1,6 @@
 // The sentence summary that's printed.
+must only panic explicitly
+
 import unicode
 import ./diagram { Line }
 import ./judgment { CountId, Judgment }
@@ -69,7 +71,7 @@ spec fn is_row_for(row: [u8], line: Line) -> Bool {
   gap >= 2 and row == line.text + repeated_byte(' ', gap) + line.term
 }
 
-fn row_for(line: Line, width: Int) -> Text {
+fn row_for(line: Line, width: Size) -> Text {
   claim is_row_for(result, line)
 
   if line.term.is_empty() { return line.text }
