@@ -16,9 +16,12 @@
 10. A link that can't stand is flagged while the clerk picks it and refused at Enter, never kept.
 11. Typing a count's whole name always offers that count first.
 12. Typing a count's own number, alone or followed by words of its name, offers no count with another number ahead of it, unless that one's whole name was typed.
+13. No two counts have the same name, ignoring case.
+14. The summary's headline is the controlling term, and the chain that's marked as controlling is a real chain of that length. Each count is drawn once, and each link is listed once.
+15. An action changes only the count or link that the clerk typed, picked or selected, apart from the links that go with a removed count.
 
 ## Other rules
-- Two counts can't have the same name, ignoring case. A name can't be blank or hold a control character.
+- A name can't be blank or hold a control character.
 - A part of a term that's left blank is 0, but a term that's all blank is refused. A term of 0 days can be typed, and counts as imposed.
 - Each of a term's years, months and days is a whole number up to 4,294,967,295. A larger one is refused.
 - A concurrent link holds both ways. A count can't be concurrent with itself, and the same link can't be made twice.
@@ -29,7 +32,7 @@
 - Words are "in a row" if only spaces and punctuation come between them, so "possession schedule" is in "Possession, Schedule II".
 - Spaces in a label can be left out beside a full stop or "#", as in "Ct.No.2" and "Count#2". A search can also leave out the one after "count", as in "count2".
 - After a typed number, every word has to match the count's name, but the punctuation before the first needn't. So "2: rob" finds "Count 2 Robbery". Of the counts that share the number, those that have the punctuation too come first, so "2(a" offers Count 2(a) ahead of Count 2(b).
-- Each count is drawn once. A group that follows several others is drawn after the one that ends last. If chains tie for longest, only one is marked as controlling, and the controlling term has its words.
+- A group that follows several others is drawn after the one that ends last. If chains tie for longest, only one is marked as controlling, and the controlling term has its words.
 - Of equal terms in a group, such as 1 year and 365 days, the one entered first is counted, so its words go into the total.
 - With no imposed sentence there's no controlling term, which isn't the same as one of 0 days.
 - Printing the summary ends the program. Quitting with q asks first if there are counts, and exits with 0. Ctrl-C doesn't ask, and exits with 130.

@@ -72,16 +72,36 @@ A year is 365 days, and a month is exactly one twelfth of a year. Terms are adde
 Each count keeps the wording that it was entered with. A total adds up the years, the months and the days of the terms that its chain counts, as drawn. Every 12 months become a year, and days stay days, as in "10 years, 400 days (4,050 days)". The days in parentheses are the total's exact length, with any part of a day dropped. A total that's only days has none.
 
 ## What's proved
+The proofs are about calls that return, and take the claims of Stet's own libraries as given.
+
+**The counts and links**
 - No count runs consecutive to itself, directly or through other counts, concurrent ones included.
 - Every link joins two counts that exist and have an imposed sentence.
 - A link is refused only if it would break one of those rules, joins a count to itself or is already there. A refusal leaves the judgment as it was.
-- Removing a count removes every link that touches it, and leaves the other links and counts alone.
-- The controlling term's years, months and days, at 365 days to the year and a twelfth of a year to the month, come to exactly the length of a chain of consecutive groups that each contribute their longest term, and no chain is longer. So it's never shorter than any one count's term. There is one whenever a sentence is imposed, and only then.
+- No two counts have the same name, ignoring case. No name is blank or holds a control character.
+- Removing a count removes every link that touches it, and leaves the other links and counts alone. Adding or editing a count, and making or removing a link, change nothing else. The counts stay in the order they were entered.
+- The list of links, which the screen and the summary use, has each link once and no others.
+
+**The controlling term**
+- Its years, months and days, at 365 days to the year and a twelfth of a year to the month, come to exactly the length of a chain of consecutive groups that each contribute their longest term, and no chain is longer. So it's never shorter than any one count's term. There is one whenever a sentence is imposed, and only then.
 - Adding a term to a total turns every 12 months into a year, keeps days as days, and loses nothing. The totals never overflow.
-- If what's typed in a search is a count's whole name, the first count offered has that name. That no two counts have the same name is only tested.
+
+**The summary, as far as the text that's printed**
+- The headline is the controlling term, with its numbers written out right, the days in parentheses included. If no sentence is imposed, it says so.
+- Under it, just one chain is marked as controlling, with the same total. It's a real chain: each group has all of its concurrent counts, is led by its longest term and is consecutive to the one above it, and the leading terms add up to that length.
+- Each count has one row, with its own name and term. A row that says where a chain branches off is extra.
+- Each link has one sentence, and a consecutive one names the later count first.
+- Once the screen has closed, the summary is printed only if printing was confirmed. Then the program exits with 0 only if all of it was written.
+
+**The dialogs, from the point where a key has been read**
+- Saving the form gives the new or edited count the name, years, months and days that are in its fields. It's refused just when the name or the term isn't allowed, or a linked count would become not imposed, and then the judgment doesn't change.
+- If what's typed in a search is a count's whole name, that count is offered first.
+- Enter refuses the selected count just when it's flagged, and for the same reason. Otherwise the link that's made goes from the first count picked to the second, and is of the kind that was asked for.
+- Asking to remove a count or a link asks about the selected one, and confirming removes that one.
 
 ## What's only tested
-- Reading what the clerk types, and all of the screen.
+- The keys and all of the screen: which key does what, that what's typed reaches its field, that the highlighted row is the selected one, that each flag is drawn beside its count, and that Esc changes nothing. src/session.tests draws whole sessions of keys, with edits, removals and refusals, and compares the screen and the printed summary with what was typed.
 - Reading a count's own number, and the rest of the order in which counts are offered. Random names and searches are compared with a slow model, in src/picker_model.tests.
-- Drawing the chains, marking the one that controls, and writing the numbers out on the screen and the summary, with the days in parentheses. That each total is the sum of the very terms that are drawn in its chain. Random judgments are compared with a slow model, in src/model.tests.
-- That the searches through the links finish. The proofs are about the answers that they give. test/run.py types a chain of 300 counts into the built program.
+- The rest of the drawing: the headings and order of the other chains, the rows where they branch off, the word "then", the order within a group, how ties are settled and how the columns line up. That a total's years, months and days are each the sum of those drawn in its chain, where the proof is about its length. src/docket.tests reads the summaries of random judgments row by row, and it and src/model.tests compare them with the slow model in src/slow_model.tests.
+- That the form for editing a count opens with that count's name and term, and the wording of each refusal.
+- That the searches through the links finish, and that no key causes a panic. Random keys are tried on screens of many sizes, and test/run.py types a chain of 300 counts into the built program.
