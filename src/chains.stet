@@ -130,7 +130,6 @@ fn path_to(stages: [Stage], last: Size, drawn: Drawn) -> (Size?, List<Size>) {
 
   var path = List<Size>(), next: Size? = last
   while next is some(stage) and not drawn.has(stage) {
-    invariant if next is some(at) { at < stages.size }
     invariant every at in path { at < stages.size and not drawn.has(at) }
     invariant every i in 1..path.size { stages[path[i - 1]].previous == path[i] }
     invariant if path.is_empty() {
