@@ -98,6 +98,7 @@ The proofs are about calls that return, and take the claims of Stet's own librar
 - If what's typed in a search is a count's whole name, that count is offered first.
 - Enter refuses the selected count just when it's flagged, and for the same reason. Otherwise the link that's made goes from the first count picked to the second, and is of the kind that was asked for.
 - Asking to remove a count or a link asks about the selected one, and confirming removes that one.
+- Quitting asks first if there are counts, and never asks for the summary to be printed.
 
 ## What's only tested
 - The keys and all of the screen: which key does what, that what's typed reaches its field, that the highlighted row is the selected one, that each flag is drawn beside its count, and that Esc changes nothing. src/session.tests draws whole sessions of keys, with edits, removals and refusals, and compares the screen and the printed summary with what was typed.

@@ -57,6 +57,12 @@ pub fn App.start_removing_link(edit self) {
 
 // Nothing is saved, so this asks first if there's anything to lose.
 pub fn App.quit(edit self) {
+  claim if any id: CountId { (old @judgment).counts.has(id) } {
+    identical(self, App { ..old self, dialog: :discard })
+  } else {
+    identical(self, App { ..old self, outcome: :discard })
+  }
+
   if @judgment.order.is_empty() { @outcome = :discard } else { @dialog = :discard }
 }
 
