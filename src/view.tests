@@ -94,6 +94,14 @@ test "a count that's found by its number and a word but can't be linked is refus
   expect shows(screen_after([keys, "\r", escape]), "No links yet")
 }
 
+test "counts whose names differ only at the end can be told apart in the picker" {
+  offense = "Aggravated assault with a deadly weapon on a peace officer"
+  screen = screen_after(["a{offense} (Smith)\t10\ra{offense} (Jones)\t3\r", "sagg"])
+  dialog = screen.cut_text("Find").1 else ""
+  matches = dialog.cut_text("Enter picks").0
+  expect matches.contains("(Smith)") and matches.contains("(Jones)")
+}
+
 test "Enter picks nothing when no count matches" {
   screen = screen_after([each("", three_counts), "szzz\r"])
   expect shows(screen, "No count matches.") and shows(screen, "Which count is consecutive")
