@@ -158,6 +158,38 @@ test "q asks before the counts are lost" {
   expect shows(screen_after([three_counts, "q", escape, "e"]), "Edit the count")
 }
 
+const long_words: List<Text> = ["of", "with", "deadly", "officer", "§1343(a)", "界界界"]
+
+type LongName = [u8; 11]
+
+// Returns a name of up to 100 columns, which ends in a word that no other name has.
+fn long_name(words: LongName, last: Str) -> Text {
+  words[..].map(choice => long_words[choice % long_words.size]).join(" ") + " {last}"
+}
+
+fn without_spaces(text: Str) -> Text { text.words().list().join("") }
+
+test "a name is shown whole wherever it's selected" (first: LongName, second: LongName, extra: u8) {
+  (smith, jones) = (long_name(first, "Smith"), long_name(second, "Jones"))
+  var app = App {}, session = ui.Session.new((80 + extra % 60, 30))
+
+  // Each step has its keys, the words that are then selected, and what's drawn beside those.
+  steps: List<(Text, Text, Text)> = [
+    ("a{smith}\t100\t11\t364\r", smith, "100y 11m 364d"),
+    ("a{jones}\t1\r", jones, "1y"),
+    ("s", smith, "100 years, 11 months, 364 days"),
+    (down, jones, "1 year"),
+    ("\rjones", jones, "✗ the same count"),
+    ("{clear_field}smith", smith, "100 years, 11 months, 364 days"),
+    ("\r\t", "{jones} is consecutive to {smith}", "•"),
+  ]
+  for (keys, words, beside) in steps {
+    session.send_keys(keys)
+    frame = session.render((edit provider) => with ui.View = edit provider { show(edit app) })
+    expect without_spaces(ui.highlighted_text(frame).replace(beside, "")) == without_spaces(words)
+  }
+}
+
 // Whole actions are mixed with single keys, since random keys alone would rarely make a link.
 const moves: List<Text> = [
   "aA\t1\r",
