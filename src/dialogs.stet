@@ -113,7 +113,7 @@ fn match_list(edit picker: Picker, case: Judgment) {
   row = ui.list("matches", matches.size, picker.row, takes_focus: false, height: height, index => {
     count = case.count(matches[index])
     ui.row(gap: 1, () => {
-      ui.label(count.name, width: :fill)
+      ui.text(count.name, width: :fill)
       if picker.flag(case, matches[index]) is some(refusal) {
         ui.label("✗ {wording.short_reason(refusal)}", style: ui.theme().error)
       } else {
