@@ -105,6 +105,17 @@ test "whole words in a row are found whatever their case, accents and punctuatio
   expect offered(names, each("cafe arson", "Café  ARSON"))[0] == names[2]
 }
 
+test "a number after a section sign or a dash is a whole number" {
+  mark = each("§", "§\u{a0}", "–")
+  names: List<Text> = ["Robbery PC 2110", "Robbery PC {mark}211"]
+  expect offered(names, "rob 211") == [names[1], names[0]]
+}
+
+test "an accent in a search doesn't favor a poor match that has it" {
+  names: List<Text> = ["Assault of a man, unknown, in Cañon plaza", "Assault on Munoz"]
+  expect offered(names, each("muno", "muño")) == [names[1], names[0]]
+}
+
 // Names are built from these pieces, so the test knows each one's number without reading it.
 const numbers: List<Text> = ["1", "2", "12", "I", "II", "IV", "V", "vi", "XL"]
 
