@@ -5,25 +5,26 @@ import extra/fuzzy
 import ./picker { Picker }
 import ./samples { judgment_of, names_of, years }
 
-// With so few words, drawn names often share some. `exact` is the part of a word that the best
-// guess looks for as it was typed: its digits, or a letter outside ASCII (see NOTES.md).
-table Word | written: Str | plain: Str | exact: Str | is_number: Bool {
-  count    | "Count"      | "count"    | ""         | false
-  one      | "1"          | "1"        | "1"        | true
-  two      | "2"          | "2"        | "2"        | true
-  twelve   | "12"         | "12"       | "12"       | true
-  second   | "2nd"        | "2nd"      | "2"        | false
-  numeral  | "II"         | "ii"       | ""         | true
-  rob      | "rob"        | "rob"      | ""         | false
-  robbery  | "Robbery"    | "robbery"  | ""         | false
-  cafe     | "cafe"       | "cafe"     | ""         | false
-  accented | "CAFÉ"       | "cafe"     | "É"        | false
+// With so few words, drawn names often share some.
+table Word | written: Str | plain: Str | digits: Str | is_number: Bool {
+  count    | "Count"      | "count"    | ""          | false
+  one      | "1"          | "1"        | "1"         | true
+  two      | "2"          | "2"        | "2"         | true
+  twelve   | "12"         | "12"       | "12"        | true
+  second   | "2nd"        | "2nd"      | "2"         | false
+  numeral  | "II"         | "ii"       | ""          | true
+  rob      | "rob"        | "rob"      | ""          | false
+  robbery  | "Robbery"    | "robbery"  | ""          | false
+  cafe     | "cafe"       | "cafe"     | ""          | false
+  accented | "CAFÉ"       | "cafe"     | ""          | false
 }
 
 table Gap | written: Str {
   space   | " "
   comma   | ", "
   bracket | " ("
+  section | " §"
+  dash    | "–"
 }
 
 type Name = List<(Word, Gap)> where 1 <= it.size <= 5
@@ -50,7 +51,7 @@ fn best_guess(names: [Name], typed: [Word]) -> List<Name> {
   query = fuzzy.query(unicode.lower(spelled(typed)))
   found = query.best_match_indexes(names.map(text_of), names.size).map(index => names[index])
   found.sorted_by(name => typed.any(word => {
-    word.exact != "" and not words_of(name).any(other => other.exact == word.exact)
+    word.digits != "" and not words_of(name).any(other => other.digits == word.digits)
   }))
 }
 
