@@ -1,7 +1,7 @@
 # Notes
 
 ## Open questions
-1. **Should the best guess treat characters outside ASCII like any others?** It takes them for parts of a number. So "café" puts names with that very "é" ahead of "Cafe" and "CAFÉ", and the 2 of "§2nd" isn't seen as a whole number. All of those names are still found, each in its right place of the four in README.md. It's left so because the order within places 3 and 4 was to stay as it is.
+None.
 
 ## Rules that must always hold
 1. No count runs consecutive to itself, directly or through other counts, concurrent ones included.
@@ -28,7 +28,7 @@
 - Two counts in one concurrent group can't also be consecutive. To change a link's kind, remove it first.
 - A linked count can't be changed to not imposed until its links are removed.
 - Removing a count from the middle of a chain doesn't join up its neighbors.
-- A name matches a search whatever its case and accents. Where README.md leaves the order to a best guess, names that have a typed number anywhere, as a whole number, come ahead of the other matches.
+- A name matches a search whatever its case and accents. Where README.md leaves the order to a best guess, names that have a typed number anywhere, as a whole number, come ahead of the other matches. Anything but a digit ends such a number, so "§211(a)" has 211.
 - Words are "in a row" if only spaces and punctuation come between them, so "possession schedule" is in "Possession, Schedule II".
 - Spaces in a label can be left out beside a full stop or "#", as in "Ct.No.2" and "Count#2". A search can also leave out the one after "count", as in "count2".
 - After a typed number, every word has to match the count's name, but the punctuation before the first needn't. So "2: rob" finds "Count 2 Robbery". Of the counts that share the number, those that have the punctuation too come first, so "2(a" offers Count 2(a) ahead of Count 2(b).

@@ -6,8 +6,6 @@ import ./judgment { CountId, Judgment, LinkRefusal }
 import ./links { Link, Relation }
 import ./words
 
-const non_digits = ascii_set_where(byte => not byte.is_digit())
-
 pub data Picker {
   relation: Relation,
   // The link's first count, once it's been picked.
@@ -80,7 +78,8 @@ fn by_parts(names: [Text], typed: Str) -> List<Size> {
 }
 
 fn numbers_in(text: Str) -> Set<Text> {
-  Set.of(text.split_in(non_digits).filter(part => not part.is_empty()).map(part => "{part}"))
+  parts = unicode.split_where(text, char => not char.is_digit())
+  Set.of(parts.filter(part => not part.is_empty()).map(part => "{part}"))
 }
 
 pub fn Picker.selected(self, case: Judgment) -> CountId? { @matches(case).get(@row) }
