@@ -15,6 +15,17 @@ test "a name has to be readable, and differ from the others by more than case" {
   expect case.order.size == 1
 }
 
+test "a name that looks blank is refused" {
+  var case = Judgment.new()
+  expect case.add(years(each("\u{200b}", "\u{ad}", "\u{feff} \u{2060}"), 1)) fails :blank_name
+}
+
+test "a name that looks like another is refused" {
+  var case = judgment_of([years("Count 1 Theft", 1)])
+  name = each("Count\u{a0}1 Theft", "Count 1 Theft\u{200b}", "Count 1  Theft")
+  expect case.add(years(name, 2)) fails :name_taken
+}
+
 test "an amended count may keep its own name, but not take another's" {
   var case = judgment_of([years("Theft", 1), years("Arson", 2)])
   theft = id_of(case, "Theft")
