@@ -57,7 +57,9 @@ pub spec fn is_taken(counts: IdMap<Count>, name: Str, owner: CountId?) -> Bool {
 }
 
 pub spec fn is_readable(name: Str) -> Bool {
-  unicode.name_key(name).size > 0 and every char in name.chars { not char.is_unsafe_to_print() }
+  (any char in name.chars {
+    not char.is_space() and not unicode.is_default_ignorable(char)
+  }) and every char in name.chars { not char.is_unsafe_to_print() }
 }
 
 // True if this name can be given to the count `owner`, or to a new one if that's none.

@@ -1,4 +1,4 @@
-import ./samples { id_of, judgment_of, link_of, linked, names_of, not_imposed, years }
+import ./samples { id_of, judgment_of, link_of, linked, names_of, not_imposed, pasted, years }
 
 test "counts stay in the order they were entered, even after a removal" {
   var case = judgment_of([years("A", 1), not_imposed("B"), years("C", 3), years("D", 4)])
@@ -24,6 +24,22 @@ test "a name that looks like another is refused" {
   var case = judgment_of([years("Count 1 Theft", 1)])
   name = each("Count\u{a0}1 Theft", "Count 1 Theft\u{200b}", "Count 1  Theft")
   expect case.add(years(name, 2)) fails :name_taken
+}
+
+const distinct_names: List<Text> = ["Count 1 2 cafe", "Count 12 cafe", "Count 12 café"]
+
+test "a name is taken just if another reads the same" (first: [u8; 14], second: [u8; 14]) {
+  for taken in distinct_names {
+    for wanted in distinct_names {
+      var case = judgment_of([years(pasted(taken, first), 1)])
+      count = years(pasted(wanted, second), 2)
+      if wanted == taken {
+        expect case.add(count) fails :name_taken
+      } else {
+        expect case.count(case.add(count)) == count
+      }
+    }
+  }
 }
 
 test "an amended count may keep its own name, but not take another's" {

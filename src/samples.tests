@@ -13,6 +13,21 @@ pub fn days(name: Str, amount: Amount) -> Count { imposed(name, Term { days: amo
 
 pub fn not_imposed(name: Str) -> Count { Count { name, sentence: :not_imposed } }
 
+const spaces: List<Text> = [" ", "\u{a0}", "  ", "\u{202f}", " \u{200b}\u{2003}"]
+const invisibles: List<Text> = ["", "", "", "\u{ad}", "\u{200b}", "\u{2060}", "\u{feff}"]
+
+// Returns text that reads the same, as it might come when it's pasted from a document.
+pub fn pasted(text: Str, choices: [u8]) -> Text {
+  var result = ""
+  for index, char in text.char_list() {
+    choice = choices.get(index) else 0
+    result.add(invisibles[choice % invisibles.size])
+    if char == ' ' { result.add(spaces[choice % spaces.size]) } else { result.push_char(char) }
+  }
+
+  result
+}
+
 pub fn judgment_of(counts: [Count]) -> Judgment {
   var built = Judgment.new()
   for count in counts {
