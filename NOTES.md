@@ -16,12 +16,12 @@ None.
 10. A link that can't stand is flagged while the clerk picks it and refused at Enter, never kept.
 11. Typing a count's whole name always offers that count first.
 12. Typing a count's own number, alone or followed by words of its name, offers no count with another number ahead of it, unless that one's whole name was typed.
-13. No two counts have the same name, ignoring case.
+13. No two counts have the same name, ignoring case, invisible characters and how the words are spaced.
 14. The summary's headline is the controlling term, and the chain that's marked as controlling is a real chain of that length. Each count is drawn once, and each link is listed once.
 15. An action changes only the count or link that the clerk typed, picked or selected, apart from the links that go with a removed count.
 
 ## Other rules
-- A name can't be blank or hold a control character.
+- A name can't be blank, be made only of invisible characters, or hold a control character. It's kept as it was typed, apart from spaces at either end.
 - A part of a term that's left blank is 0, but a term that's all blank is refused. A term of 0 days can be typed, and counts as imposed.
 - Each of a term's years, months and days is a whole number up to 4,294,967,295. A larger one is refused.
 - A concurrent link holds both ways. A count can't be concurrent with itself, and the same link can't be made twice.

@@ -24,7 +24,7 @@ While you pick a count, those that can't be linked are flagged with ✗. Picking
 ## Finding a count
 A name matches if it has the letters of each typed word, in order. Each count is offered once, in the first of these places that fits it, whether or not it can be linked.
 
-1. The count whose whole name is what you typed. As when a name is refused for being taken, case and spaces at either end are ignored, but accents aren't.
+1. The count whose whole name is what you typed. As when a name is refused for being taken, case, invisible characters and extra spaces are ignored, but accents aren't.
 2. If you begin with a number, as a whole word, with or without a label: the counts that have it as their own number, and whose names match any words that you typed after it. With only the number typed, they come in the order they were entered. Otherwise the best match comes first.
 3. The matches whose names hold what you typed as whole words in a row, ignoring case and accents.
 4. The other matches.
@@ -78,7 +78,7 @@ The proofs are about calls that return, and take the claims of Stet's own librar
 - No count runs consecutive to itself, directly or through other counts, concurrent ones included.
 - Every link joins two counts that exist and have an imposed sentence.
 - A link is refused only if it would break one of those rules, joins a count to itself or is already there. A refusal leaves the judgment as it was.
-- No two counts have the same name, ignoring case. No name is blank or holds a control character.
+- No two counts have the same name. Every name has a character that isn't a space or invisible, and none holds a control character.
 - Removing a count removes every link that touches it, and leaves the other links and counts alone. Adding or editing a count, and making or removing a link, change nothing else. The counts stay in the order they were entered.
 - The list of links, which the screen and the summary use, has each link once and no others.
 
@@ -102,6 +102,7 @@ The proofs are about calls that return, and take the claims of Stet's own librar
 
 ## What's only tested
 - The keys and all of the screen: which key does what, that what's typed reaches its field, that the highlighted row is the selected one, that each flag is drawn beside its count, and that Esc changes nothing. src/session.tests draws whole sessions of keys, with edits, removals and refusals, and compares the screen and the printed summary with what was typed.
+- Which names are the same: that case, invisible characters and extra spaces are ignored, and nothing else is.
 - Reading a count's own number, and the rest of the order in which counts are offered. Random names and searches are compared with a slow model, in src/picker_model.tests.
 - The rest of the drawing: the headings and order of the other chains, the rows where they branch off, the word "then", the order within a group, how ties are settled and how the columns line up. That a total's years, months and days are each the sum of those drawn in its chain, where the proof is about its length. src/docket.tests reads the summaries of random judgments row by row, and it and src/model.tests compare them with the slow model in src/slow_model.tests.
 - That the form for editing a count opens with that count's name and term, and the wording of each refusal.

@@ -7,6 +7,7 @@ import unicode
 import ./links { Link, Links }
 import ./loops
 import ./term { Term }
+import ./words
 
 part proofs/judgment
 
@@ -47,9 +48,9 @@ pub spec fn is_imposed(counts: IdMap<Count>, id: CountId) -> Bool {
   counts.get(id) is some(count) and count.sentence is :imposed(_)
 }
 
-// Names are compared without their case, or the spaces at either end.
+// Names are compared without their case, their spacing or their invisible characters.
 pub spec fn is_named(counts: IdMap<Count>, id: CountId, name: Str) -> Bool {
-  counts.get(id) is some(count) and unicode.name_key(count.name) == unicode.name_key(name)
+  counts.get(id) is some(count) and words.name_key(count.name) == words.name_key(name)
 }
 
 pub spec fn is_taken(counts: IdMap<Count>, name: Str, owner: CountId?) -> Bool {
@@ -230,10 +231,11 @@ pub fn Judgment.link_list(self) -> List<Link> {
 fn Judgment.check_name(self, name: Str, owner: CountId?) {
   claim succeeds == @allows_name(name, owner)
 
-  key = unicode.name_key(name)
-  if key.is_empty() { fail CountRefusal.blank_name }
+  is_blank = name.chars.all(char => char.is_space() or unicode.is_default_ignorable(char))
+  if is_blank { fail CountRefusal.blank_name }
   if name.chars.any(char => char.is_unsafe_to_print()) { fail CountRefusal.unprintable_name }
-  if @order.any(id => id != owner and unicode.name_key(@count(id).name) == key) {
+  key = words.name_key(name)
+  if @order.any(id => id != owner and words.name_key(@count(id).name) == key) {
     fail CountRefusal.name_taken
   }
 }

@@ -39,8 +39,8 @@ pub fn Picker.matches(self, case: Judgment) -> List<CountId> {
 }
 
 fn by_whole_name(names: [Text], typed: Str) -> List<Size> {
-  key = unicode.name_key(typed)
-  if names.find_where(name => unicode.name_key(name) == key) is some(index) { [index] } else { [] }
+  key = words.name_key(typed)
+  if names.find_where(name => words.name_key(name) == key) is some(index) { [index] } else { [] }
 }
 
 // If the search begins with a number, returns the counts that have it as their own and match what

@@ -171,12 +171,14 @@ fn Drawn.named(self) -> Named {
   Named { name, number: if is_own { number } else { none } }
 }
 
+fn is_same_name(name: Str, other: Str) -> Bool {
+  unicode.equals_no_case(unicode.words(name).join(" "), unicode.words(other).join(" "))
+}
+
 fn counts_of(drawn: [Drawn]) -> List<Named> {
   var counts = List<Named>()
   for count in drawn.map(it => it.named()) {
-    if not counts.any(other => unicode.equals_no_case(other.name, count.name)) {
-      counts.push(count)
-    }
+    if not counts.any(other => is_same_name(other.name, count.name)) { counts.push(count) }
   }
 
   counts
@@ -193,7 +195,7 @@ test "a number offers its own counts first, whatever else the names hold" (drawn
       " COUNT  {number.upper_ascii()} ",
     ]
     for typed in spellings + labels.map(label => label + number) {
-      whole = names.filter(name => unicode.equals_no_case(name, typed.trim()))
+      whole = names.filter(name => is_same_name(name, typed))
       first = whole + owners.filter(name => not whole.has(name))
       found = offered(names, typed)
       expect found.first_items(first.size) == first
@@ -218,7 +220,7 @@ test "a number and words of its name offer no other number ahead" (drawn: List<D
         expect found.has(count.name)
         for name in found {
           if name == count.name { break }
-          expect counts.has(Named { name, number }) or unicode.equals_no_case(name, typed)
+          expect counts.has(Named { name, number }) or is_same_name(name, typed)
         }
       }
     }

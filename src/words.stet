@@ -2,6 +2,14 @@
 import text_search
 import unicode
 
+// Two names have the same key if they read the same, whatever their case.
+pub fn name_key(name: Str) -> Text { unicode.name_key(as_read(name)) }
+
+// Returns the text without its invisible characters, and with one plain space between words.
+fn as_read(text: Str) -> Text {
+  unicode.words(unicode.split_where(text, unicode.is_default_ignorable).join("")).join(" ")
+}
+
 // Returns the word that begins the text, which may be empty, and then the rest.
 pub fn split_first(text: Str) -> (Str, Str) {
   unicode.split_prefix_where(text, char => not is_separator(char))
