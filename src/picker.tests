@@ -116,6 +116,21 @@ test "an accent in a search doesn't favor a poor match that has it" {
   expect offered(names, each("muno", "muño")) == [names[1], names[0]]
 }
 
+test "a name that was pasted with a ligature is found by its letters" {
+  names: List<Text> = ["Filing a false report", "Possession of a ﬁrearm"]
+  expect offered(names, "fire") == [names[1], names[0]]
+}
+
+test "a name matches whatever its case, where the capital is two letters" {
+  names: List<Text> = [each("Arson on Hauptstraße", "ARSON ON HAUPTSTRASSE")]
+  expect offered(names, each("straße", "STRASSE")) == names
+}
+
+test "an invisible character doesn't hide a count's own number" {
+  names: List<Text> = ["Count 1 Robbery 2nd degree", "\u{200b}Count 2 Robbery 2nd degree"]
+  expect offered(names, each("count 2", "2 rob")) == [names[1], names[0]]
+}
+
 // Names are built from these pieces, so the test knows each one's number without reading it.
 const numbers: List<Text> = ["1", "2", "12", "I", "II", "IV", "V", "vi", "XL"]
 
