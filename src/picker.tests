@@ -1,4 +1,4 @@
-import ./samples { judgment_of, names_of, years }
+import ./samples { judgment_of, names_of, pasted, years }
 
 // Returns the names that are offered for what's typed, with the best first.
 fn offered(names: [Text], typed: Str) -> List<Text> {
@@ -260,7 +260,7 @@ test "only a whole name comes ahead of the counts that have the number" {
 
 // With so few words, drawn names often have the same ones, in another order or spelling.
 const vocabulary: List<Text> = [
-  "Count", "1", "2", "2nd", "II", "Rob", "Robbery", "café", "cafe", "Straße", "(a)",
+  "Count", "1", "2", "2nd", "II", "Rob", "Robbery", "café", "cafe", "Straße", "(a)", "firearm",
 ]
 
 fn phrase_of(choices: [u8]) -> Text {
@@ -282,6 +282,29 @@ test "a whole name offers its count first, whatever the other names are" (drawn:
   for name in names {
     for typed in [name, unicode.upper(name), " {unicode.nfd(unicode.lower(name))} "] {
       expect offered(names, typed).first() == name
+    }
+  }
+}
+
+// Returns text that reads the same, with other spaces, invisible characters and ligatures.
+fn respelled(text: Str, choices: [u8]) -> Text {
+  if choices.sum(choice => Int(choice)) % 2 == 0 { return pasted(text.replace("ß", "ss"), choices) }
+  pasted(text.replace("fi", "ﬁ"), choices)
+}
+
+test "a search offers the same counts, however it and the names are spelled" (
+  drawn: [[u8; 3]; 6],
+  in_names: [u8; 24],
+  in_search: [u8; 24],
+) {
+  names = accepted(drawn[..].map(words => phrase_of(words)))
+  other_names = names.map(name => respelled(name, in_names))
+  for name in names {
+    for size in 1..=name.size {
+      for typed in [name.first_bytes(size), name.last_bytes(size)] {
+        expect offered(other_names, respelled(typed, in_search))
+          == offered(names, typed).map(found => respelled(found, in_names))
+      }
     }
   }
 }
