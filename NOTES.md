@@ -28,7 +28,7 @@ None.
 - Two counts in one concurrent group can't also be consecutive. To change a link's kind, remove it first.
 - A linked count can't be changed to not imposed until its links are removed.
 - Removing a count from the middle of a chain doesn't join up its neighbors.
-- A name matches a search whatever its case and accents. Where README.md leaves the order to a best guess, names that have a typed number anywhere, as a whole number, come ahead of the other matches. Anything but a digit ends such a number, so "§211(a)" has 211.
+- A name matches a search whatever its case, accents, invisible characters and kinds of space. A ligature such as "ﬁ" is its letters, and "ß" is "ss". Where README.md leaves the order to a best guess, names that have a typed number anywhere, as a whole number, come ahead of the other matches. Anything but a digit ends such a number, so "§211(a)" has 211.
 - Words are "in a row" if only spaces and punctuation come between them, so "possession schedule" is in "Possession, Schedule II".
 - Spaces in a label can be left out beside a full stop or "#", as in "Ct.No.2" and "Count#2". A search can also leave out the one after "count", as in "count2".
 - After a typed number, every word has to match the count's name, but the punctuation before the first needn't. So "2: rob" finds "Count 2 Robbery". Of the counts that share the number, those that have the punctuation too come first, so "2(a" offers Count 2(a) ahead of Count 2(b).

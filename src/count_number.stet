@@ -24,7 +24,6 @@ pub fn of_name(name: Str) -> Text? {
 
 // Returns the number that begins the search, with or without a label, or run on as in "count2".
 pub fn of_search(typed: Str) -> Search? {
-  // A name's key would turn ß into ss, and the rest would no longer match a name that has it.
   text = unicode.trim(typed).lower_ascii()
   (word, rest) = words.split_first(after_label(text) else text.trim_prefix("count"))
   Search { number: try parse(word), rest }

@@ -26,12 +26,14 @@ pub fn Picker.matches(self, case: Judgment) -> List<CountId> {
   claim every id in result { case.counts.has(id) }
 
   names = case.order.map(id => case.count(id).name)
-  found = by_parts(names, @typed)
+  spellings = names.map(name => words.searchable(name))
+  search = words.searchable(@typed)
+  found = by_parts(spellings, search)
 
   // These are the four places that README.md gives. A Set keeps each count where it first comes.
   places = by_whole_name(names, @typed)
-    + by_own_number(names, @typed)
-    + by_whole_words(names, @typed, among: found)
+    + by_own_number(spellings, search)
+    + by_whole_words(spellings, search, among: found)
     + found
   offered = Set.of(places).into_list()
   prove offered.first() == places.first()

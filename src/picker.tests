@@ -1,10 +1,13 @@
 import ./samples { judgment_of, names_of, pasted, years }
 
 // Returns the names that are offered for what's typed, with the best first.
-fn offered(names: [Text], typed: Str) -> List<Text> {
-  case = judgment_of(names.map(name => years(name, 1)))
+fn offered(names: [Text], typed: Str) -> List<Text> { offered_in(entered(names), typed) }
+
+fn offered_in(case: Judgment, typed: Str) -> List<Text> {
   names_of(case, Picker { relation: :consecutive, typed }.matches(case))
 }
+
+fn entered(names: [Text]) -> Judgment { judgment_of(names.map(name => years(name, 1))) }
 
 test "a count's own number finds it, ahead of a statute that has that number" {
   names: List<Text> = ["Count 1 Theft (PC 487(d)(2))", "Count 2 Assault (PC 245(a)(1))"]
@@ -202,6 +205,7 @@ fn counts_of(drawn: [Drawn]) -> List<Named> {
 test "a number offers its own counts first, whatever else the names hold" (drawn: List<Drawn>) {
   counts = counts_of(drawn)
   names = counts.map(count => count.name)
+  case = entered(names)
   for number in counts.filter_map(count => count.number) {
     owners = counts.filter(count => count.number == number).map(count => count.name)
     spellings: List<Text> = [
@@ -212,11 +216,11 @@ test "a number offers its own counts first, whatever else the names hold" (drawn
     for typed in spellings + labels.map(label => label + number) {
       whole = names.filter(name => is_same_name(name, typed))
       first = whole + owners.filter(name => not whole.has(name))
-      found = offered(names, typed)
+      found = offered_in(case, typed)
       expect found.first_items(first.size) == first
 
       // No other match is lost, and no count is offered twice.
-      query = fuzzy.query(typed.lower_ascii())
+      query = fuzzy.query(unicode.words(typed).join(" ").lower_ascii())
       expect found.sorted()
         == names.filter(name => first.has(name) or query.score(name) is not none).sorted()
     }
@@ -225,13 +229,13 @@ test "a number offers its own counts first, whatever else the names hold" (drawn
 
 test "a number and words of its name offer no other number ahead" (drawn: List<Drawn>, label: u8) {
   counts = counts_of(drawn.first_items(8))
-  names = counts.map(count => count.name)
+  case = entered(counts.map(count => count.name))
   for count in counts {
     number = count.number else continue
     words = unicode.words(count.name)
     for more in words.map(word => "{word}") + [words.reversed().join(" ")] {
       for typed in ["", "count ", one_of(labels, label)].map(start => "{start}{number} {more}") {
-        found = offered(names, typed)
+        found = offered_in(case, typed)
         expect found.has(count.name)
         for name in found {
           if name == count.name { break }
@@ -279,9 +283,10 @@ fn accepted(names: [Text]) -> List<Text> {
 
 test "a whole name offers its count first, whatever the other names are" (drawn: List<List<u8>>) {
   names = accepted(drawn.flat_map(words => [phrase_of(words), phrase_of(words.reversed())]))
+  case = entered(names)
   for name in names {
     for typed in [name, unicode.upper(name), " {unicode.nfd(unicode.lower(name))} "] {
-      expect offered(names, typed).first() == name
+      expect offered_in(case, typed).first() == name
     }
   }
 }
@@ -298,12 +303,12 @@ test "a search offers the same counts, however it and the names are spelled" (
   in_search: [u8; 24],
 ) {
   names = accepted(drawn[..].map(words => phrase_of(words)))
-  other_names = names.map(name => respelled(name, in_names))
+  (case, other_case) = (entered(names), entered(names.map(name => respelled(name, in_names))))
   for name in names {
     for size in 1..=name.size {
       for typed in [name.first_bytes(size), name.last_bytes(size)] {
-        expect offered(other_names, respelled(typed, in_search))
-          == offered(names, typed).map(found => respelled(found, in_names))
+        expect offered_in(other_case, respelled(typed, in_search))
+          == offered_in(case, typed).map(found => respelled(found, in_names))
       }
     }
   }

@@ -5,6 +5,17 @@ import unicode
 // Two names have the same key if they read the same, whatever their case.
 pub fn name_key(name: Str) -> Text { unicode.name_key(as_read(name)) }
 
+// Returns the spelling that a search goes by, in which "ﬁ" is "fi" and "ß" is "ss". Capitals in
+// ASCII are kept, since a match scores higher where one begins a word, as in "McNeil".
+pub fn searchable(text: Str) -> Text {
+  var spelled = ""
+  for char in as_read(text).chars {
+    if Int(char) < 128 { spelled.push_char(char) } else { spelled.add(unicode.fold_full("{char}")) }
+  }
+
+  spelled
+}
+
 // Returns the text without its invisible characters, and with one plain space between words.
 fn as_read(text: Str) -> Text {
   unicode.words(unicode.split_where(text, unicode.is_default_ignorable).join("")).join(" ")
