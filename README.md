@@ -17,7 +17,7 @@ Nothing is saved but the summary that you print.
 | r | Removes the selected count with its links, or the selected link |
 | Tab, Up, Down | Move between the panels or fields, and within a list |
 | p | Shows the summary. Then y prints it and quits |
-| q | Quits without printing |
+| q | Quits without printing. So does Ctrl-C, which doesn't ask first |
 
 While you pick a count, those that can't be linked are flagged with ✗. Picking one anyway gives the full reason.
 
@@ -88,7 +88,7 @@ The proofs are about calls that return, and take the claims of Stet's own librar
 
 **The summary, as far as the text that's printed**
 - The headline is the controlling term, with its numbers written out right, the days in parentheses included. If no sentence is imposed, it says so.
-- Under it, just one chain is marked as controlling, with the same total. It's a real chain: each group has all of its concurrent counts, is led by its longest term and is consecutive to the one above it, and the leading terms add up to that length.
+- The first chain under it is marked as controlling, with the same total. It's a real chain: each group has all of its concurrent counts, is led by its longest term and is consecutive to the one above it, and the leading terms add up to that length.
 - Each count has one row, with its own name and term. A row that says where a chain branches off is extra.
 - Each link has one sentence, and a consecutive one names the later count first.
 - Once the screen has closed, the summary is printed only if printing was confirmed. Then the program exits with 0 only if all of it was written.
@@ -98,12 +98,13 @@ The proofs are about calls that return, and take the claims of Stet's own librar
 - If what's typed in a search is a count's whole name, that count is offered first.
 - Enter refuses the selected count just when it's flagged, and for the same reason. Otherwise the link that's made goes from the first count picked to the second, and is of the kind that was asked for.
 - Asking to remove a count or a link asks about the selected one, and confirming removes that one.
-- Quitting asks first if there are counts, and never asks for the summary to be printed.
+- Quitting with q asks first if there are counts, and never asks for the summary to be printed.
 
 ## What's only tested
-- The keys and all of the screen: which key does what, that what's typed reaches its field, that the highlighted row is the selected one, that each flag is drawn beside its count, and that Esc changes nothing. src/session.tests draws whole sessions of keys, with edits, removals and refusals, and compares the screen and the printed summary with what was typed.
+- The keys and all of the screen: which key does what, that what's typed reaches its field, that the highlighted row is the selected one, that a long name is shown whole, that each flag is drawn beside its count, and that Esc changes nothing. src/session.tests draws whole sessions of keys, with edits, removals and refusals, and compares the screen and the printed summary with what was typed.
 - Which names are the same: that case, invisible characters and extra spaces are ignored, and nothing else is.
 - Reading a count's own number, and the rest of the order in which counts are offered. Random names and searches are compared with a slow model, in src/picker_model.tests.
-- The rest of the drawing: the headings and order of the other chains, the rows where they branch off, the word "then", the order within a group, how ties are settled and how the columns line up. That a total's years, months and days are each the sum of those drawn in its chain, where the proof is about its length. src/docket.tests reads the summaries of random judgments row by row, and it and src/model.tests compare them with the slow model in src/slow_model.tests.
+- The summary's closing words, which state the lengths of a year and a month.
+- The rest of the drawing: the headings of the other chains, including that none says it controls, their order, the rows where they branch off, the word "then", the order within a group, how ties are settled and how the columns line up. That a total's years, months and days are each the sum of those drawn in its chain, where the proof is about its length. src/docket.tests reads the summaries of random judgments row by row, and it and src/model.tests compare them with the slow model in src/slow_model.tests.
 - That the form for editing a count opens with that count's name and term, and the wording of each refusal.
 - That the searches through the links finish, and that no key causes a panic. Random keys are tried on screens of many sizes, and test/run.py types a chain of 300 counts into the built program.
