@@ -4,8 +4,12 @@ const up = "\x1b[A"
 const down = "\x1b[B"
 const escape = "\x1b"
 const clear_field = "\x15"
+const backspace = "\x7f"
 
 const three_counts = "aRobbery\t5\raAssault\t2\t6\raFirearm\t3\r"
+const numbered_counts = "aCount 1 Robbery\t5\raCount 2 Assault\t2\raCount 3 Firearm\t10\r"
+
+const prompt = "Type part of a name, or press Down."
 
 // Returns the text on the screen after each group of keys has been typed in turn.
 fn screen_after(groups: [Str]) -> Text {
@@ -66,6 +70,33 @@ test "the arrows choose among the matches, and typing goes back to the best" {
   keys = three_counts + "s" + down + down
   expect shows(screen_after([keys, "\r"]), "Firearm is consecutive to which")
   expect shows(screen_after([keys, "a\r"]), "Assault is consecutive to which")
+}
+
+test "a doubled Enter doesn't pick the second count" {
+  keys = numbered_counts + "s3\r\r" + each("", " \r")
+  screen = screen_after([keys])
+  expect shows(screen, "Count 3 Firearm is consecutive to which count?") and shows(screen, prompt)
+
+  preview = screen_after([keys, escape, "p"])
+  expect shows(preview, "Controlling term: 10 years (3,650 days)") and not shows(preview, "Links")
+}
+
+test "Enter doesn't pick the first count until Down has selected it" {
+  keys = numbered_counts + "c\r"
+  expect shows(screen_after([keys]), "Which count is concurrent with another?")
+
+  preview = screen_after([keys, "{down}\r{down}{down}\r", "p"])
+  expect shows(preview, "Count 1 Robbery is concurrent with Count 2 Assault.")
+  expect preview.count(" is concurrent with ") == 1
+}
+
+test "deleting the whole search leaves no count selected" {
+  keys = numbered_counts + "s3\r2{backspace}\r"
+  expect shows(screen_after([keys, escape]), "No links yet")
+
+  preview = screen_after([keys, "1\r", "p"])
+  expect shows(preview, "Count 3 Firearm is consecutive to Count 1 Robbery.")
+  expect shows(preview, "Controlling term: 15 years (5,475 days)")
 }
 
 test "a whole name picks that count, and not a longer one that begins the same" {
