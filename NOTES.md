@@ -3,9 +3,8 @@
 ## Open questions
 1. **Is a concurrent group meant to wait as a whole?** Take A (5 years), B (2 years) consecutive to A, and C (10 years) concurrent with B. C starts when B does, so the term is 15 years, and making C concurrent with A as well is refused as a cycle. That follows SPEC.md, but a judgment that says "C is concurrent with all other counts" may mean 10 years. Today that takes leaving C unlinked, since C concurrent with A alone gives 12.
 2. **Should work survive Ctrl-C, or a summary that can't be written?** Ctrl-C ends the program without asking. A full disk or a closed pipe is reported only after the screen has closed. Either way, every count has to be typed again. It could ask at Ctrl-C as it does at q, and show the summary on the terminal when it can't be written.
-3. **Should Enter pick a count when nothing has been typed or selected?** It picks the first count that was entered. So pressing Enter twice after the first pick makes a link to that count, which shows only in the panels. It could wait for a letter or an arrow.
-4. **Is "1.1" a count's own number?** Only the 1 is, so "1.1" offers "Count 1.10 Theft" ahead of "Count 1.1 Aggravated robbery", by the best guess within place 2 of README.md.
-5. **Should different characters that look alike be the same?** They aren't, so "o'brien" doesn't find "O’Brien", though "obrien" does, and both spellings can be entered as two counts.
+3. **Is "1.1" a count's own number?** Only the 1 is, so "1.1" offers "Count 1.10 Theft" ahead of "Count 1.1 Aggravated robbery", by the best guess within place 2 of README.md.
+4. **Should different characters that look alike be the same?** They aren't, so "o'brien" doesn't find "O’Brien", though "obrien" does, and both spellings can be entered as two counts.
 
 ## Rules that must always hold
 1. No count runs consecutive to itself, directly or through other counts, concurrent ones included.
@@ -23,6 +22,7 @@
 13. No two counts have the same name, ignoring case, invisible characters and how the words are spaced.
 14. The summary's headline is the controlling term, and the chain that's marked as controlling is a real chain of that length. Each count is drawn once, and each link is listed once.
 15. An action changes only the count or link that the clerk typed, picked or selected, apart from the links that go with a removed count.
+16. A link is made only between two counts that the clerk searched for or selected.
 
 ## Other rules
 - A name can't be blank, be made only of invisible characters, or hold a control character. It's kept as it was typed, apart from spaces at either end.
@@ -33,6 +33,8 @@
 - A linked count can't be changed to not imposed until its links are removed.
 - Removing a count from the middle of a chain doesn't join up its neighbors.
 - A name matches a search whatever its case, accents, invisible characters and kinds of space. A ligature such as "ﬁ" is its letters, and "ß" is "ss". Where README.md leaves the order to a best guess, names that have a typed number anywhere, as a whole number, come ahead of the other matches. Anything but a digit ends such a number, so "§211(a)" has 211.
+- A search of only spaces or invisible characters is no search. Any change to the search drops a row that was selected with the arrows or the mouse.
+- While no count is selected, the picker says "Type part of a name, or press Down." Up does nothing then, and Page Up, Page Down and the wheel only scroll. A search that finds nothing says "No count matches." instead.
 - A long name wraps. The picker has eight rows, so it shows about the first 400 characters of one.
 - Words are "in a row" if only spaces and punctuation come between them, so "possession schedule" is in "Possession, Schedule II".
 - Spaces in a label can be left out beside a full stop or "#", as in "Ct.No.2" and "Count#2". A search can also leave out the one after "count", as in "count2".

@@ -19,6 +19,8 @@ Nothing is saved but the summary that you print.
 | p | Shows the summary. Then y prints it and quits |
 | q | Quits without printing. So does Ctrl-C, which doesn't ask first |
 
+At each pick, no count is selected until you type a search, press Down or click a row, and until then Enter picks nothing. Typing selects the first match, and deleting the whole search leaves none selected again.
+
 While you pick a count, those that can't be linked are flagged with ✗. Picking one anyway gives the full reason.
 
 ## Finding a count
@@ -96,12 +98,13 @@ The proofs are about calls that return, and take the claims of Stet's own librar
 **The dialogs, from the point where a key has been read**
 - Saving the form gives the new or edited count the name, years, months and days that are in its fields. It's refused just when the name or the term isn't allowed, or a linked count would become not imposed, and then the judgment doesn't change.
 - If what's typed in a search is a count's whole name, that count is offered first.
+- Each pick begins with no search and no row selected, and Enter does nothing until there's a row or a search with a character that can be seen.
 - Enter refuses the selected count just when it's flagged, and for the same reason. Otherwise the link that's made goes from the first count picked to the second, and is of the kind that was asked for.
 - Asking to remove a count or a link asks about the selected one, and confirming removes that one.
 - Quitting with q asks first if there are counts, and never asks for the summary to be printed.
 
 ## What's only tested
-- The keys and all of the screen: which key does what, that what's typed reaches its field, that the highlighted row is the selected one, that a long name is shown whole, that each flag is drawn beside its count, and that Esc changes nothing. src/session.tests draws whole sessions of keys, with edits, removals and refusals, and compares the screen and the printed summary with what was typed.
+- The keys and all of the screen: which key does what, that what's typed reaches its field, that the highlighted row is the selected one, that a long name is shown whole, that each flag is drawn beside its count, that only the clerk's keys and clicks select a row, and that Esc changes nothing. src/session.tests draws whole sessions of keys, with edits, removals and refusals, and compares the screen and the printed summary with what was typed.
 - Which names are the same: that case, invisible characters and extra spaces are ignored, and nothing else is.
 - Reading a count's own number, and the rest of the order in which counts are offered. Random names and searches are compared with a slow model, in src/picker_model.tests.
 - The summary's closing words, which state the lengths of a year and a month.

@@ -33,7 +33,14 @@ pub fn App.start_amending(edit self, id: CountId) {
   @dialog = :count_form(CountForm.to_amend(id, @judgment.count(id)))
 }
 
-pub fn App.start_linking(edit self, relation: Relation) { @dialog = :picker(Picker { relation }) }
+pub fn App.start_linking(edit self, relation: Relation) {
+  claim @dialog is some(:picker(picker))
+    and picker.relation == relation
+    and picker.first is none
+    and not picker.has_chosen()
+
+  @dialog = :picker(Picker { relation })
+}
 
 pub fn App.start_removing_count(edit self) {
   claim if (old self).selected_count() is some(id) {

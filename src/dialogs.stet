@@ -97,6 +97,11 @@ fn picker_dialog(edit picker: Picker, case: Judgment) -> Answer {
     match_list(edit picker, case)
     if picker.refused is some(refusal) {
       ui.text("Refused. {wording.full_reason(case, refusal)}", style: ui.theme().error)
+    } else {
+      // The row is kept when it's empty, so that the list doesn't move under the mouse.
+      ui.label(
+        if picker.selected_row() is none { "Type part of a name, or press Down." } else { "" }
+      )
     }
 
     is_picked
@@ -110,19 +115,35 @@ fn match_list(edit picker: Picker, case: Judgment) {
     return ui.column(height: height, () => ui.label("No count matches."))
   }
 
-  row = ui.list("matches", matches.size, picker.row, takes_focus: false, height: height, index => {
-    count = case.count(matches[index])
-    ui.row(gap: 1, () => {
-      ui.text(count.name, width: :fill)
-      if picker.flag(case, matches[index]) is some(refusal) {
-        ui.label("✗ {wording.short_reason(refusal)}", style: ui.theme().error)
-      } else {
-        ui.label(count.sentence.describe())
-      }
+  // A list keeps its scroll position under its name, so each pick and search starts at the top.
+  name = "{if picker.first is none { "first" } else { "second" }} matches for {picker.typed}"
+  if picker.selected_row() is some(selected) {
+    row = ui.list(name, matches.size, selected, takes_focus: false, height: height, index => {
+      match_row(picker, case, matches[index])
     })
+
+    return picker.select(row)
+  }
+
+  // A `list` always highlights a row, so until one is selected the counts go in one that doesn't.
+  ui.scroll_list(name, matches.size, takes_focus: false, height: height, index => {
+    match_row(picker, case, matches[index])
+    if ui.is_clicked() { picker.select(index) }
   })
 
-  picker.select(row)
+  if ui.is_pressed(:down) { picker.select(0) }
+}
+
+fn match_row(picker: Picker, case: Judgment, id: CountId) {
+  count = case.count(id)
+  ui.row(gap: 1, () => {
+    ui.text(count.name, width: :fill)
+    if picker.flag(case, id) is some(refusal) {
+      ui.label("✗ {wording.short_reason(refusal)}", style: ui.theme().error)
+    } else {
+      ui.label(count.sentence.describe())
+    }
+  })
 }
 
 fn print_dialog(case: Judgment) -> Answer {

@@ -231,8 +231,7 @@ pub fn Judgment.link_list(self) -> List<Link> {
 fn Judgment.check_name(self, name: Str, owner: CountId?) {
   claim succeeds == @allows_name(name, owner)
 
-  is_blank = name.chars.all(char => char.is_space() or unicode.is_default_ignorable(char))
-  if is_blank { fail CountRefusal.blank_name }
+  if words.is_blank(name) { fail CountRefusal.blank_name }
   if name.chars.any(char => char.is_unsafe_to_print()) { fail CountRefusal.unprintable_name }
   key = words.name_key(name)
   if @order.any(id => id != owner and words.name_key(@count(id).name) == key) {

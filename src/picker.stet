@@ -11,7 +11,8 @@ pub data Picker {
   // The link's first count, once it's been picked.
   first: CountId? = none,
   typed: Text = "",
-  row: Size = 0,
+  // The row that the clerk has moved to since the search last changed.
+  row: Size? = none,
   refused: LinkRefusal? = none,
 }
 
@@ -84,7 +85,20 @@ fn numbers_in(text: Str) -> Set<Text> {
   Set.of(parts.filter(part => not part.is_empty()).map(part => "{part}"))
 }
 
-pub fn Picker.selected(self, case: Judgment) -> CountId? { @matches(case).get(@row) }
+// A search selects its best match. Without one, nothing is selected until the clerk moves to a row,
+// so that an Enter that goes in twice can't pick a count.
+pub fn Picker.selected_row(self) -> Size? {
+  @row else if words.is_blank(@typed) { none } else { 0 }
+}
+
+pub fn Picker.selected(self, case: Judgment) -> CountId? { @matches(case).get(try @selected_row()) }
+
+// True if the clerk has moved to a row, or typed something that can be seen.
+pub spec fn Picker.has_chosen(self) -> Bool {
+  @row is not none or any char in @typed.chars {
+    not char.is_space() and not unicode.is_default_ignorable(char)
+  }
+}
 
 pub spec fn Picker.can_pick(self, case: Judgment, id: CountId) -> Bool {
   if @first is some(count) {
@@ -106,11 +120,11 @@ pub fn Picker.flag(self, case: Judgment, id: CountId) -> LinkRefusal? {
 }
 
 pub fn Picker.search(edit self, typed: Str) {
-  if typed != @typed { (@typed, @row, @refused) = (typed, 0, none) }
+  if typed != @typed { (@typed, @row, @refused) = (typed, none, none) }
 }
 
 pub fn Picker.select(edit self, row: Size) {
-  if row != @row { (@row, @refused) = (row, none) }
+  if row != @selected_row() { (@row, @refused) = (row, none) }
 }
 
 // Picks the selected count. If that completes a link that can stand, it's made and returned.
@@ -126,6 +140,10 @@ pub fn Picker.pick(edit self, edit case: Judgment) -> Link? {
 
   // Enter refuses a count just when it's flagged, and for the same reason.
   claim if selected is some(id) and result is none { @refused == (old self).flag(old case, id) }
+
+  // Enter does nothing until the clerk has chosen a count, and the second needs a new choice.
+  claim if not (old self).has_chosen() { result is none and self == old self }
+  claim if @first != old @first { not @has_chosen() }
 
   id = try @selected(case)
   count = @first else {

@@ -146,7 +146,7 @@ fn Clerk.amend(edit self, row: Int, form: Form, ending: Ending) {
 fn Clerk.find(edit self, pick: Pick, is_allowed: Bool) {
   row = pick.row % @docket.entries.size
   name = @docket.entries[row].name
-  @press(if pick.is_by_name { unicode.lower(name) } else { down.repeat(row) })
+  @press(if pick.is_by_name { unicode.lower(name) } else { down.repeat(row + 1) })
   expect @selection.starts_with("{name} ")
   expect @selection.contains("✗") == not is_allowed
 }

@@ -67,7 +67,7 @@ test "counts are linked by parts of their names, in either case" {
 }
 
 test "the arrows choose among the matches, and typing goes back to the best" {
-  keys = three_counts + "s" + down + down
+  keys = three_counts + "s" + down.repeat(3)
   expect shows(screen_after([keys, "\r"]), "Firearm is consecutive to which")
   expect shows(screen_after([keys, "a\r"]), "Assault is consecutive to which")
 }
@@ -97,6 +97,18 @@ test "deleting the whole search leaves no count selected" {
   preview = screen_after([keys, "1\r", "p"])
   expect shows(preview, "Count 3 Firearm is consecutive to Count 1 Robbery.")
   expect shows(preview, "Controlling term: 15 years (5,475 days)")
+}
+
+test "the counts are listed from the top while none is selected" {
+  counts = List.filled_by(20, n => "aTheft {n}\t1\r").join("")
+  screen = screen_after([counts, "s" + down.repeat(20), each("\r", "t" + backspace)])
+  expect shows(screen, prompt) and shows(screen.cut_text("Find").1 else "", "│ Theft 0 1 year")
+}
+
+test "a click selects a count, even the first" {
+  (row, name) = each((8, "Count 1 Robbery"), (9, "Count 2 Assault"))
+  screen = screen_after([numbered_counts, "s", "\x1b[<0;10;{row}M\x1b[<0;10;{row}m", "\r"])
+  expect shows(screen, "{name} is consecutive to which count?")
 }
 
 test "a whole name picks that count, and not a longer one that begins the same" {
@@ -208,7 +220,7 @@ test "a name is shown whole wherever it's selected" (first: LongName, second: Lo
   steps: List<(Text, Text, Text)> = [
     ("a{smith}\t100\t11\t364\r", smith, "100y 11m 364d"),
     ("a{jones}\t1\r", jones, "1y"),
-    ("s", smith, "100 years, 11 months, 364 days"),
+    ("s{down}", smith, "100 years, 11 months, 364 days"),
     (down, jones, "1 year"),
     ("\rjones", jones, "✗ the same count"),
     ("{clear_field}smith", smith, "100 years, 11 months, 364 days"),

@@ -2,6 +2,11 @@
 import text_search
 import unicode
 
+// True if the text has only spaces and invisible characters.
+pub fn is_blank(text: Str) -> Bool {
+  text.chars.all(char => char.is_space() or unicode.is_default_ignorable(char))
+}
+
 // Two names have the same key if they read the same, whatever their case.
 pub fn name_key(name: Str) -> Text { unicode.name_key(as_read(name)) }
 
