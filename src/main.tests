@@ -10,6 +10,9 @@ with Env = FakeEnv.new(),
   Stdout, Console = FakeStdout.new(),
   Terminal = FakeTerminal.new()
 
+const three_counts = "aCount 1 Robbery\t5\raCount 2 Assault\t2\raCount 3 Firearm\t10\r"
+const ctrl_c = "\x03"
+
 test "q quits, and the terminal is put back" {
   // If the q were lost, the program would rightly keep running.
   run_as_written()
@@ -55,8 +58,29 @@ test "nothing is printed if the clerk only looks at the summary" {
 
 test "Ctrl-C isn't a success" {
   run_as_written()
-  Stdin.after(1s, "\x03")
+  Stdin.after(1s, each("", "aRobbery\t5", "s", "p") + ctrl_c)
   expect main() == 130
+}
+
+test "Ctrl-C closes the form and asks, and Esc goes back to the counts" {
+  run_as_written()
+  Stdin.after(1s, three_counts + "aCount 4 Theft" + ctrl_c)
+  Stdin.after(2s, "\x1b")
+  Stdin.after(3s, "py")
+  expect main() == 0 and Stdout.out.contains("Quit without printing the summary?")
+
+  printed = Stdout.out.utf8_lossy().cut_text("SENTENCE SUMMARY\n").1 else ""
+  expect ["Count 1 Robbery", "Count 2 Assault", "Count 3 Firearm"].all(it => printed.contains(it))
+  expect printed.count("●") == 3
+}
+
+test "at the question, y quits with 0 and Ctrl-C with 130, and neither prints" {
+  run_as_written()
+  (answer, code) = each(("y", 0), (ctrl_c, 130))
+  Stdin.after(1s, three_counts + each("q", ctrl_c, "p" + ctrl_c))
+  Stdin.after(2s, answer)
+  expect main() == code and Terminal.mode is :normal
+  expect Stdin.scheduled.is_empty() and not Stdout.out.contains("SENTENCE SUMMARY\n")
 }
 
 test "the terminal is put back after SIGTERM" {
