@@ -1,6 +1,8 @@
 // Tries keys that a clerk could press by mistake, and expects none of them to do harm.
 import extra/term_ui as ui
+import extra/tui { Key, Mods }
 import ./app { App }
+import ./summary
 import ./view
 import ./wording
 
@@ -84,4 +86,58 @@ test "a link joins only counts that were searched for or selected" (presses: Lis
       if picked is [first] { "{first} is {phrase} which count?" } else { "Which count is {phrase}" }
     )
   }
+}
+
+const named_keys: List<Key> = [
+  :enter,
+  :tab,
+  :backspace,
+  :escape,
+  :up,
+  :down,
+  :left,
+  :right,
+  :home,
+  :end,
+  :page_up,
+  :page_down,
+  :insert,
+  :delete,
+  :function(1),
+  :function(4),
+]
+
+// These reach the main screen with each panel focused, and each stage of the dialogs for counts and
+// links, refusals included.
+const openings: List<Text> = [
+  "", "\t", "\t\t", "aTheft", "a\r", "e\t\t\t\t", "c", "s1", "s1\r", "s1\r2\r", "r", "\tr",
+]
+
+fn desk_after(opening: Str) -> Desk {
+  var desk = Desk {}
+  desk.press(three_counts + "s2\r1\r" + opening)
+  desk
+}
+
+test "once there's a count, no single key ends the program" {
+  set_time_limit(120s)
+  before = desk_after(each(openings))
+  for key in named_keys + List.filled_by(95, n => Key.char(Char(u8(' ' + n)))) {
+    for mods in Mods.all {
+      var desk = copy before
+      desk.session.send_event(:key(key, mods))
+      desk.press("")
+      expect not desk.session.has_quit()
+    }
+  }
+}
+
+test "Ctrl-C changes nothing but the open dialog, and a second one always gets out" {
+  var desk = desk_after(each(openings + ["p"]))
+  before = summary.of(desk.app.judgment)
+  desk.press("\x03")
+  expect not desk.session.has_quit() and summary.of(desk.app.judgment) == before
+  expect desk.screen.contains("Quit without printing") and desk.screen.count("Esc cancels") == 1
+  desk.press("\x03")
+  expect desk.session.has_quit() and desk.app.outcome is none
 }
