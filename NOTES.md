@@ -2,7 +2,7 @@
 
 ## Open questions
 1. **Is a concurrent group meant to wait as a whole?** Take A (5 years), B (2 years) consecutive to A, and C (10 years) concurrent with B. C starts when B does, so the term is 15 years, and making C concurrent with A as well is refused as a cycle. That follows SPEC.md, but a judgment that says "C is concurrent with all other counts" may mean 10 years. Today that takes leaving C unlinked, since C concurrent with A alone gives 12.
-2. **Should work survive Ctrl-C, or a summary that can't be written?** Ctrl-C ends the program without asking. A full disk or a closed pipe is reported only after the screen has closed. Either way, every count has to be typed again. It could ask at Ctrl-C as it does at q, and show the summary on the terminal when it can't be written.
+2. **Should work survive a summary that can't be written?** A full disk or a closed pipe is reported only after the screen has closed, and every count has to be typed again. It could show the summary on the terminal when it can't be written.
 3. **Is "1.1" a count's own number?** Only the 1 is, so "1.1" offers "Count 1.10 Theft" ahead of "Count 1.1 Aggravated robbery", by the best guess within place 2 of README.md.
 4. **Should different characters that look alike be the same?** They aren't, so "o'brien" doesn't find "O’Brien", though "obrien" does, and both spellings can be entered as two counts.
 
@@ -23,6 +23,7 @@
 14. The summary's headline is the controlling term, and the chain that's marked as controlling is a real chain of that length. Each count is drawn once, and each link is listed once.
 15. An action changes only the count or link that the clerk typed, picked or selected, apart from the links that go with a removed count.
 16. A link is made only between two counts that the clerk searched for or selected.
+17. Once there's a count, no single key on the main screen or in the dialogs for counts and links ends the program.
 
 ## Other rules
 - A name can't be blank, be made only of invisible characters, or hold a control character. It's kept as it was typed, apart from spaces at either end.
@@ -42,4 +43,4 @@
 - A group that follows several others is drawn after the one that ends last. If chains tie for longest, only one is marked as controlling, and the controlling term has its words.
 - Of equal terms in a group, such as 1 year and 365 days, the one entered first is counted, so its words go into the total.
 - With no imposed sentence there's no controlling term, which isn't the same as one of 0 days.
-- Printing the summary ends the program. Quitting with q asks first if there are counts, and exits with 0. Ctrl-C doesn't ask, and exits with 130.
+- Printing the summary ends the program. Quitting with q asks first if there are counts, and exits with 0. Ctrl-C exits with 130 at that question, or if there are no counts, even while the first is being typed. A signal doesn't ask.

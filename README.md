@@ -17,7 +17,8 @@ Nothing is saved but the summary that you print.
 | r | Removes the selected count with its links, or the selected link |
 | Tab, Up, Down | Move between the panels or fields, and within a list |
 | p | Shows the summary. Then y prints it and quits |
-| q | Quits without printing. So does Ctrl-C, which doesn't ask first |
+| q | Quits without printing. If there are counts it asks first: y quits, and Esc goes back |
+| Ctrl-C | Closes any dialog as Esc would, and asks what q asks. At that question, or with no counts, it quits at once |
 
 At each pick, no count is selected until you type a search, press Down or click a row, and until then Enter picks nothing. Typing selects the first match, and deleting the whole search leaves none selected again.
 
@@ -102,9 +103,11 @@ The proofs are about calls that return, and take the claims of Stet's own librar
 - Enter refuses the selected count just when it's flagged, and for the same reason. Otherwise the link that's made goes from the first count picked to the second, and is of the kind that was asked for.
 - Asking to remove a count or a link asks about the selected one, and confirming removes that one.
 - Quitting with q asks first if there are counts, and never asks for the summary to be printed.
+- If there are counts, Ctrl-C opens that question in place of any other dialog, and changes nothing else. It's left to end the program only if there are none, or the question is already open.
 
 ## What's only tested
 - The keys and all of the screen: which key does what, that what's typed reaches its field, that the highlighted row is the selected one, that a long name is shown whole, that each flag is drawn beside its count, that only the clerk's keys and clicks select a row, and that Esc changes nothing. src/session.tests draws whole sessions of keys, with edits, removals and refusals, and compares the screen and the printed summary with what was typed.
+- That no single key ends the program once there's a count, and the exit codes after q and Ctrl-C. src/slips.tests presses each key on the main screen and in the dialogs for counts and links.
 - Which names are the same: that case, invisible characters and extra spaces are ignored, and nothing else is.
 - Reading a count's own number, and the rest of the order in which counts are offered. Random names and searches are compared with a slow model, in src/picker_model.tests.
 - The summary's closing words, which state the lengths of a year and a month.

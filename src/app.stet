@@ -73,6 +73,18 @@ pub fn App.quit(edit self) {
   if @judgment.order.is_empty() { @outcome = :discard } else { @dialog = :discard }
 }
 
+// Answers Ctrl-C by asking what `quit` asks, in place of any open dialog. Returns false if the
+// program should end instead, because there's nothing to lose or that question is already open.
+pub fn App.catch_interrupt(edit self) -> Bool {
+  spec has_counts = any id: CountId { (old @judgment).counts.has(id) }
+  claim result == (has_counts and old @dialog is not some(:discard))
+  claim identical(self, if result { App { ..old self, dialog: :discard } } else { old self })
+
+  if @judgment.order.is_empty() or @dialog is some(:discard) { return false }
+  @dialog = :discard
+  true
+}
+
 // Does what the open dialog is for. The dialog stays open if that's refused, or has more to ask.
 pub fn App.confirm(edit self) {
   spec before = old @judgment

@@ -10,6 +10,8 @@ import ./wording
 
 // This runs again after every key, so the state may only change inside a handler.
 pub fn show(edit app: App) {
+  // Ctrl-C has to work inside a dialog too. If it's passed on, `ui.run` ends as interrupted.
+  ui.intercept_keys(event => event is :key(:char('c'), :ctrl) and app.catch_interrupt())
   times = Timeline.of(app.judgment)
   ui.row(height: :fill, () => {
     count_panel(edit app)

@@ -61,7 +61,16 @@ def test_the_readme_example():
 
 
 def test_quitting_prints_nothing():
-    assert summary_after("aRobbery\t5\r" "qy") == ""
+    for keys, expected in [("qy", 0), ("\x03y", 0), ("\x03\x03", 130), ("q\x03", 130)]:
+        code, _ = run("aRobbery\t5\r" + keys, "summary.txt")
+        assert code == expected and os.path.getsize("summary.txt") == 0, (keys, code)
+
+
+def test_no_control_key_ends_the_program():
+    # A terminal could turn these into signals, or the end of the input. Esc follows each. Ctrl-Z
+    # is left out, as it suspends the program until a shell resumes it.
+    keys = "".join(chr(code) + "\x1b[27u" for code in range(32) if chr(code) not in "\x1a\x1b")
+    assert "Controlling term: 5 years" in summary_after("aRobbery\t5\r" + keys + "py")
 
 
 def test_a_summary_that_is_lost_is_reported():
@@ -87,5 +96,6 @@ def test_a_long_chain_of_the_longest_terms():
 
 test_the_readme_example()
 test_quitting_prints_nothing()
+test_no_control_key_ends_the_program()
 test_a_summary_that_is_lost_is_reported()
 test_a_long_chain_of_the_longest_terms()
