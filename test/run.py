@@ -10,16 +10,19 @@ import termios
 import time
 
 
-def run(keys, output_path):
-    """Returns the exit code and what was written to the terminal."""
+def run(keys, destination, errors=None):
+    """Returns the exit code and what was written to the terminal.
+
+    Standard output goes to a path or a descriptor, and standard error to a file or the terminal.
+    """
     ours, theirs = pty.openpty()
     fcntl.ioctl(theirs, termios.TIOCSWINSZ, struct.pack("HHHH", 24, 80, 0, 0))
-    with open(output_path, "wb") as output:
+    with open(destination, "wb") as output:
         program = subprocess.Popen(
             [os.environ["PROGRAM"]],
             stdin=theirs,
             stdout=output,
-            stderr=theirs,
+            stderr=errors or theirs,
             start_new_session=True,
             preexec_fn=lambda: fcntl.ioctl(0, termios.TIOCSCTTY, 0),
         )
@@ -73,10 +76,32 @@ def test_no_control_key_ends_the_program():
     assert "Controlling term: 5 years" in summary_after("aRobbery\t5\r" + keys + "py")
 
 
-def test_a_summary_that_is_lost_is_reported():
-    if os.path.exists("/dev/full"):
-        code, drawn = run("aRobbery\t5\r" "py", "/dev/full")
-        assert code == 1 and "can't print the summary" in drawn, (code, drawn[-200:])
+def closed_pipe():
+    reader, writer = os.pipe()
+    os.close(reader)
+    return writer
+
+
+def code_and_errors(keys, destination):
+    with open("errors.txt", "w+", encoding="utf-8", newline="") as errors:
+        code, _ = run(keys, destination, errors)
+        errors.seek(0)
+        return code, errors.read()
+
+
+def test_a_summary_that_cannot_be_written_goes_to_standard_error():
+    keys = "aCount 1 Robbery\t5\r" "aCount 2 Assault\t2\r" "aCount 3 Firearm\t10\r" "py"
+    summary = summary_after(keys)
+    assert code_and_errors(keys, "summary.txt") == (0, "")
+    for destination in [closed_pipe()] + ["/dev/full"] * os.path.exists("/dev/full"):
+        code, errors = code_and_errors(keys, destination)
+        message, _, rest = errors.partition("\n")
+        assert code == 1 and "can't print the summary" in message and rest == summary, (code, errors)
+
+    # Standard error is usually the terminal, where the summary has to outlast the screen.
+    code, drawn = run(keys, closed_pipe())
+    assert code == 1 and "can't print the summary" in drawn, (code, drawn[-200:])
+    assert drawn.replace("\r\n", "\n").endswith("\n" + summary), drawn[-200:]
 
 
 def test_a_long_chain_of_the_longest_terms():
@@ -97,5 +122,5 @@ def test_a_long_chain_of_the_longest_terms():
 test_the_readme_example()
 test_quitting_prints_nothing()
 test_no_control_key_ends_the_program()
-test_a_summary_that_is_lost_is_reported()
+test_a_summary_that_cannot_be_written_goes_to_standard_error()
 test_a_long_chain_of_the_longest_terms()
