@@ -5,6 +5,7 @@ import cli
 import io
 import screen_io { ScreenIo }
 import terminal
+import unix { Stderr }
 import extra/term_ui as ui
 import ./app { App }
 import ./summary
@@ -47,7 +48,19 @@ fn main() -> u8 {
 fn finish(app: App, ending: ui.Ending) -> u8 {
   spec is_wanted = app.outcome is some(:print) and ending is not :interrupted
   claim io.write_stdout.calls.size == Int(is_wanted)
-  claim if is_wanted and result == 0 { io.printed() == summary.of(app.judgment) }
+
+  // A summary that's wanted is never lost. All of it goes to one stream or the other.
+  claim if is_wanted {
+    if result == 0 {
+      io.printed() == summary.of(app.judgment)
+    } else {
+      result == 1 and Stderr.write.calls[0].args.bytes == summary.of(app.judgment)
+    }
+  }
+
+  // Standard error gets it only if printing has failed, and after the message that says so.
+  claim Stderr.write.calls.size == Int(is_wanted and io.printed() is none)
+  claim before Stderr.write(_) { io.report called }
 
   if ending is :interrupted { return 130 }  // as a shell reports Ctrl-C
   if app.outcome is some(:print) {
