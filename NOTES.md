@@ -2,9 +2,8 @@
 
 ## Open questions
 1. **Is a concurrent group meant to wait as a whole?** Take A (5 years), B (2 years) consecutive to A, and C (10 years) concurrent with B. C starts when B does, so the term is 15 years, and making C concurrent with A as well is refused as a cycle. That follows SPEC.md, but a judgment that says "C is concurrent with all other counts" may mean 10 years. Today that takes leaving C unlinked, since C concurrent with A alone gives 12.
-2. **Should work survive a summary that can't be written?** A full disk or a closed pipe is reported only after the screen has closed, and every count has to be typed again. It could show the summary on the terminal when it can't be written.
-3. **Is "1.1" a count's own number?** Only the 1 is, so "1.1" offers "Count 1.10 Theft" ahead of "Count 1.1 Aggravated robbery", by the best guess within place 2 of README.md.
-4. **Should different characters that look alike be the same?** They aren't, so "o'brien" doesn't find "O’Brien", though "obrien" does, and both spellings can be entered as two counts.
+2. **Is "1.1" a count's own number?** Only the 1 is, so "1.1" offers "Count 1.10 Theft" ahead of "Count 1.1 Aggravated robbery", by the best guess within place 2 of README.md.
+3. **Should different characters that look alike be the same?** They aren't, so "o'brien" doesn't find "O’Brien", though "obrien" does, and both spellings can be entered as two counts.
 
 ## Rules that must always hold
 1. No count runs consecutive to itself, directly or through other counts, concurrent ones included.
@@ -24,6 +23,7 @@
 15. An action changes only the count or link that the clerk typed, picked or selected, apart from the links that go with a removed count.
 16. A link is made only between two counts that the clerk searched for or selected.
 17. Once there's a count, no single key on the main screen or in the dialogs for counts and links ends the program.
+18. After printing is confirmed, the whole summary is written to standard output, or else it goes to standard error and the exit code is 1.
 
 ## Other rules
 - A name can't be blank, be made only of invisible characters, or hold a control character. It's kept as it was typed, apart from spaces at either end.

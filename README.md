@@ -6,7 +6,7 @@ A full-screen tool for court clerks. Enter a judgment's counts, link them as con
     tmp/main                    # prints the summary on the terminal when you finish
     tmp/main > summary.txt      # or puts it in a file
 
-Nothing is saved but the summary that you print.
+Nothing is saved but the summary that you print. If it can't be written, as on a full disk or a closed pipe, the program says "can't print the summary", writes the whole summary to standard error, which is usually the terminal, and exits with 1.
 
 | Key | What it does |
 |-|-|
@@ -94,7 +94,7 @@ The proofs are about calls that return, and take the claims of Stet's own librar
 - The first chain under it is marked as controlling, with the same total. It's a real chain: each group has all of its concurrent counts, is led by its longest term and is consecutive to the one above it, and the leading terms add up to that length.
 - Each count has one row, with its own name and term. A row that says where a chain branches off is extra.
 - Each link has one sentence, and a consecutive one names the later count first.
-- Once the screen has closed, the summary is printed only if printing was confirmed. Then the program exits with 0 only if all of it was written.
+- Once the screen has closed, the summary is printed only if printing was confirmed. Then, unless the screen was interrupted, either all of it is written to standard output and the exit code is 0, or that write fails, all of it is handed to standard error after a message, and the code is 1. Standard error gets a summary at no other time.
 
 **The dialogs, from the point where a key has been read**
 - Saving the form gives the new or edited count the name, years, months and days that are in its fields. It's refused just when the name or the term isn't allowed, or a linked count would become not imposed, and then the judgment doesn't change.

@@ -64,8 +64,11 @@ fn finish(app: App, ending: ui.Ending) -> u8 {
 
   if ending is :interrupted { return 130 }  // as a shell reports Ctrl-C
   if app.outcome is some(:print) {
-    io.write_stdout(summary.of(app.judgment)) catch e {
-      return io.report(1, "controlling-term: can't print the summary: {e}")
+    text = summary.of(app.judgment)
+    io.write_stdout(text) catch e {
+      code = io.report(1, "controlling-term: can't print the summary: {e}")
+      _ = Stderr.write(text)  // If this fails too, there's nowhere left to say so.
+      return code
     }
   }
 

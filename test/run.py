@@ -4,6 +4,7 @@ import fcntl
 import os
 import pty
 import select
+import socket
 import struct
 import subprocess
 import termios
@@ -89,19 +90,34 @@ def code_and_errors(keys, destination):
         return code, errors.read()
 
 
+def check_summary_is_rescued(keys, destination):
+    code, errors = code_and_errors(keys, destination)
+    after_message = errors.partition("can't print the summary")[2].partition("\n")[2]
+    assert code == 1 and after_message == summary_after(keys), (code, errors[:200])
+
+
 def test_a_summary_that_cannot_be_written_goes_to_standard_error():
     keys = "aCount 1 Robbery\t5\r" "aCount 2 Assault\t2\r" "aCount 3 Firearm\t10\r" "py"
-    summary = summary_after(keys)
-    assert code_and_errors(keys, "summary.txt") == (0, "")
-    for destination in [closed_pipe()] + ["/dev/full"] * os.path.exists("/dev/full"):
-        code, errors = code_and_errors(keys, destination)
-        message, _, rest = errors.partition("\n")
-        assert code == 1 and "can't print the summary" in message and rest == summary, (code, errors)
+    code, errors = code_and_errors(keys, "summary.txt")
+    assert code == 0 and "SENTENCE SUMMARY" not in errors, (code, errors)
+    check_summary_is_rescued(keys, closed_pipe())
+    if os.path.exists("/dev/full"):
+        check_summary_is_rescued(keys, "/dev/full")
 
     # Standard error is usually the terminal, where the summary has to outlast the screen.
     code, drawn = run(keys, closed_pipe())
     assert code == 1 and "can't print the summary" in drawn, (code, drawn[-200:])
-    assert drawn.replace("\r\n", "\n").endswith("\n" + summary), drawn[-200:]
+    assert drawn.replace("\r\n", "\n").endswith("\n" + summary_after(keys)), drawn[-200:]
+
+
+def test_a_summary_that_is_cut_short_goes_whole_to_standard_error():
+    # A pipe would grow to hold the summary. This socket can't, and its reader leaves partway.
+    reader, writer = socket.socketpair()
+    writer.setsockopt(socket.SOL_SOCKET, socket.SO_SNDBUF, 1024)
+    with subprocess.Popen(["head", "-n", "1"], stdin=reader, stdout=subprocess.DEVNULL):
+        reader.close()
+        pasted_name = "\x1b[200~" + "Théft " * 5_000 + "\x1b[201~"
+        check_summary_is_rescued(f"a{pasted_name}\t5\r" "py", writer.detach())
 
 
 def test_a_long_chain_of_the_longest_terms():
@@ -123,4 +139,5 @@ test_the_readme_example()
 test_quitting_prints_nothing()
 test_no_control_key_ends_the_program()
 test_a_summary_that_cannot_be_written_goes_to_standard_error()
+test_a_summary_that_is_cut_short_goes_whole_to_standard_error()
 test_a_long_chain_of_the_longest_terms()
