@@ -1,9 +1,8 @@
 # Notes
 
 ## Open questions
-1. **Is a concurrent group meant to wait as a whole?** Take A (5 years), B (2 years) consecutive to A, and C (10 years) concurrent with B. C starts when B does, so the term is 15 years, and making C concurrent with A as well is refused as a cycle. That follows SPEC.md, but a judgment that says "C is concurrent with all other counts" may mean 10 years. Today that takes leaving C unlinked, since C concurrent with A alone gives 12.
-2. **Is "1.1" a count's own number?** Only the 1 is, so "1.1" offers "Count 1.10 Theft" ahead of "Count 1.1 Aggravated robbery", by the best guess within place 2 of README.md.
-3. **Should different characters that look alike be the same?** They aren't, so "o'brien" doesn't find "O’Brien", though "obrien" does, and both spellings can be entered as two counts.
+1. **Is "1.1" a count's own number?** Only the 1 is, so "1.1" offers "Count 1.10 Theft" ahead of "Count 1.1 Aggravated robbery", by the best guess within place 2 of README.md.
+2. **Should different characters that look alike be the same?** They aren't, so "o'brien" doesn't find "O’Brien", though "obrien" does, and both spellings can be entered as two counts.
 
 ## Rules that must always hold
 1. No count runs consecutive to itself, directly or through other counts, concurrent ones included.
@@ -31,6 +30,7 @@
 - Each of a term's years, months and days is a whole number up to 4,294,967,295. A larger one is refused.
 - A concurrent link holds both ways. A count can't be concurrent with itself, and the same link can't be made twice.
 - Two counts in one concurrent group can't also be consecutive. To change a link's kind, remove it first.
+- The reason for refusing a cycle names each count in it. One that's too long for the screen scrolls with the mouse wheel.
 - A linked count can't be changed to not imposed until its links are removed.
 - Removing a count from the middle of a chain doesn't join up its neighbors.
 - A name matches a search whatever its case, accents, invisible characters and kinds of space. A ligature such as "ﬁ" is its letters, and "ß" is "ss". Where README.md leaves the order to a best guess, names that have a typed number anywhere, as a whole number, come ahead of the other matches. Anything but a digit ends such a number, so "§211(a)" has 211.

@@ -69,6 +69,13 @@ Chain 1 controls: 8 years (2,920 days)
 
 Firearm waits for the longest term in Assault's group, which is Robbery's. NOTES.md has the other rules.
 
+## A count that runs alongside a whole chain
+A concurrent group waits as a whole: its counts start together, after everything that any of them is consecutive to.
+
+Take Count 1 Robbery (5 years), Count 2 Assault (2 years) and Count 3 Firearm (10 years), and a judgment that says "Count 2 consecutive to Count 1, Count 3 concurrent with both". Making Count 3 concurrent with Count 2 has it wait for Count 1 too, which gives 15 years. Making it concurrent with Count 1 as well is then refused as a cycle, and the reason ends with "If a count runs alongside a whole chain, leave it with no links."
+
+So link only Count 2 to Count 1, and remove any link that Count 3 has. It's then a chain of its own, which runs at the same time as the 7 years of the other two. The controlling term is 10 years, as the judge meant.
+
 ## How terms are added
 A year is 365 days, and a month is exactly one twelfth of a year. Terms are added and compared exactly, so 1 month is longer than 30 days.
 

@@ -96,7 +96,8 @@ fn picker_dialog(edit picker: Picker, case: Judgment) -> Answer {
     picker.search(typed)
     match_list(edit picker, case)
     if picker.refused is some(refusal) {
-      ui.text("Refused. {wording.full_reason(case, refusal)}", style: ui.theme().error)
+      reason = wording.full_reason(case, picker.relation, refusal)
+      ui.text("Refused. {reason}", style: ui.theme().error)
     } else {
       // The row is kept when it's empty, so that the list doesn't move under the mouse.
       ui.label(
@@ -110,7 +111,9 @@ fn picker_dialog(edit picker: Picker, case: Judgment) -> Answer {
 
 fn match_list(edit picker: Picker, case: Judgment) {
   matches = picker.matches(case)
-  height = ui.Length.fixed(match_rows)
+
+  // A refusal can be long, so it gets the rows that the matches don't need.
+  height: ui.Length = if picker.refused is none { :fixed(match_rows) } else { :at_most(match_rows) }
   if matches.is_empty() {
     return ui.column(height: height, () => ui.label("No count matches."))
   }

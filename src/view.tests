@@ -161,6 +161,44 @@ test "a link that would make a cycle is flagged, and then refused with the reaso
   expect not shows(screen_after([keys, "fire\r", escape]), "Robbery is consecutive")
 }
 
+// Returns the reason that the picker shows, on one line. The dialog's text is in columns 6 to 73.
+fn refusal_on(screen: Str) -> Text {
+  rows =
+    screen.lines().map(row => row.pad_end(80).char_list()[6..74].map(char => "{char}").join(""))
+  dialog = rows.map(row => row.trim()).join(" ")
+  (dialog.cut_text("Refused. ").1 else "").cut_text(" ──").0
+}
+
+test "a concurrent link that would make a cycle is refused with advice" {
+  keys = numbered_counts + "s2\r1\rc3\r2\r"
+  expect shows(screen_after([keys]), "Controlling term: 15 years (5,475 days)")
+  expect refusal_on(screen_after([keys, "c3\r1\r"]))
+    == "Count 3 Firearm would run consecutive to itself. It would be concurrent with "
+      + "Count 2 Assault, which is consecutive to Count 1 Robbery, which is concurrent with "
+      + "Count 3 Firearm. If a count runs alongside a whole chain, leave it with no links."
+
+  unlinked = screen_after([keys, "c3\r1\r", escape, "\try"])
+  expect shows(unlinked, "Controlling term: 10 years (3,650 days)")
+}
+
+test "the advice is in view after a long chain" {
+  counts = List.filled_by(9, n => "aCount {n + 1} Aggravated assault with a deadly weapon\t1\r")
+  links = List.filled_by(8, n => "s{n + 2}\r{n + 1}\r")
+  screen = screen_after([counts.join(""), links.join(""), "c9\r1\r"])
+  expect refusal_on(screen).ends_with("leave it with no links.")
+}
+
+test "no other refusal has that advice" {
+  keys = numbered_counts + "s2\r1\rc3\r2\r"
+  expect refusal_on(screen_after([numbered_counts, "s2\r1\rs1\r2\r"]))
+    == "Count 1 Robbery would run consecutive to itself. It would be consecutive to "
+      + "Count 2 Assault, which is consecutive to Count 1 Robbery."
+
+  expect refusal_on(screen_after([keys, "s3\r2\r"])).ends_with("concurrent with Count 3 Firearm.")
+  expect refusal_on(screen_after([keys, "c3\r2\r"])) == "That link has already been made."
+  expect refusal_on(screen_after([keys, "c3\r3\r"])) == "A count can't be linked to itself."
+}
+
 test "a count that isn't imposed is flagged and refused, at either end of a link" {
   keys = three_counts + "aTrespass\t\t\t\t \r" + each("s", "c", "srob\r", "crob\r")
   expect shows(screen_after([keys]), "Trespass ✗ not imposed")

@@ -1,6 +1,6 @@
 // Puts links, and the reasons for refusing them, into words.
 import ./judgment { Judgment, LinkRefusal }
-import ./links { Link }
+import ./links { Link, Relation }
 
 // The count that's served later is named first.
 pub spec fn words_for(case: Judgment, link: Link) -> [u8] {
@@ -25,7 +25,8 @@ pub table short_reason(refusal: LinkRefusal) -> Str {
   :loops_back(_)  => "makes a cycle"
 }
 
-pub fn full_reason(case: Judgment, refusal: LinkRefusal) -> Text {
+// `relation` is the kind of link that was refused.
+pub fn full_reason(case: Judgment, relation: Relation, refusal: LinkRefusal) -> Text {
   match refusal {
     :same_count => "A count can't be linked to itself."
     :not_imposed(id) => "{case.count(id).name} has no imposed sentence."
@@ -33,7 +34,11 @@ pub fn full_reason(case: Judgment, refusal: LinkRefusal) -> Text {
     :loops_back(steps) => {
       name = case.count(steps[0].count).name
       route = steps.map(step => "{step.relation.phrase} {case.count(step.other).name}")
-      "{name} would run consecutive to itself. It would be {route.join(", which is ")}."
+      reason = "{name} would run consecutive to itself. It would be {route.join(", which is ")}."
+      match relation {
+        :concurrent => "{reason} If a count runs alongside a whole chain, leave it with no links."
+        :consecutive => reason
+      }
     }
   }
 }
