@@ -1,9 +1,5 @@
 # Notes
 
-## Open questions
-1. **Is "1.1" a count's own number?** Only the 1 is, so "1.1" offers "Count 1.10 Theft" ahead of "Count 1.1 Aggravated robbery", by the best guess within place 2 of README.md.
-2. **Should different characters that look alike be the same?** They aren't, so "o'brien" doesn't find "O’Brien", though "obrien" does, and both spellings can be entered as two counts.
-
 ## Rules that must always hold
 1. No count runs consecutive to itself, directly or through other counts, concurrent ones included.
 2. No link touches a count that has no imposed sentence.

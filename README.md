@@ -48,6 +48,10 @@ A label is "Count" or "Ct", which "No" or "#" may follow, or else "#" alone. "Ct
 
 Type any label or none, in any case, whichever the name has. So "2", "ct 2" and "count no. 2 ars" all find "#2 Arson". Roman numerals and digits aren't converted into each other, so "4" doesn't find Count IV.
 
+### Two limits
+- A count's own number ends at a full stop. Count 1.1 and Count 1.10 both have the number 1, so "1.1" may offer Count 1.10 first.
+- Characters that only look alike are different, so a straight apostrophe doesn't find a curly one. "o'brien" doesn't find "O’Brien", though "obrien" does, and the two spellings can be entered as two counts.
+
 ## An example
 1. Type `a`, `Robbery`, Tab, `5`, Enter.
 2. Type `a`, `Assault`, Tab, `2`, Tab, `6`, Enter.

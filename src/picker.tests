@@ -90,6 +90,16 @@ test "what follows a shared number tells its counts apart, punctuation included"
   expect offered(names, "1.1")[0] == names[1] and offered(names, "count 2(a")[0] == names[3]
 }
 
+test "a count's own number ends at a full stop" {
+  names: List<Text> = ["Count 1.10 Theft", "Count 1.1 Aggravated robbery"]
+  expect offered(names, "1.1") == names
+}
+
+test "a straight apostrophe doesn't find a curly one" {
+  names: List<Text> = ["Assault on O’Brien", "Assault on O'Brien"]
+  expect offered(names, "o'brien") == [names[1]] and offered(names, "obrien").size == 2
+}
+
 test "any label finds a count by its number, whichever label its name has" {
   label = each("Ct. ", "Count #", "Count No. ", "#")
   names: List<Text> = ["{label}1 Robbery 2nd degree", "{label}2 Assault 1st degree"]
