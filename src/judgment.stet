@@ -34,6 +34,10 @@ pub type Judgment {
   claim every id in @order { not is_taken(@counts, @counts.at(id).name, owner: id) }
   claim every id in @order { is_readable(@counts.at(id).name) }
 
+  // Each name's key was worked out when the name was accepted. Without this, the claim that names
+  // differ would only hold if `name_key` returns, and every proof about a judgment would assume so.
+  claim every id in @order { words.name_key(@counts.at(id).name) returns _ }
+
   // Both ends of a link are counts that exist and have an imposed sentence.
   claim every link: Link {
     if @links.has(link) {
