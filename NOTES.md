@@ -39,4 +39,4 @@
 - A group that follows several others is drawn after the one that ends last. If chains tie for longest, only one is marked as controlling, and the controlling term has its words.
 - Of equal terms in a group, such as 1 year and 365 days, the one entered first is counted, so its words go into the total.
 - With no imposed sentence there's no controlling term, which isn't the same as one of 0 days.
-- Printing the summary ends the program. Quitting with q asks first if there are counts, and exits with 0. Ctrl-C exits with 130 at that question, or if there are no counts, even while the first is being typed. A signal doesn't ask.
+- Printing the summary ends the program. Quitting with q asks first if there are counts, and exits with 0. Ctrl-C exits with 130 at that question, or if there are no counts, even while the first is being typed. A signal doesn't ask. Ctrl-Z only suspends the program.

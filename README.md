@@ -105,7 +105,7 @@ The proofs are about calls that return, and take the claims of Stet's own librar
 - The first chain under it is marked as controlling, with the same total. It's a real chain: each group has all of its concurrent counts, is led by its longest term and is consecutive to the one above it, and the leading terms add up to that length.
 - Each count has one row, with its own name and term. A row that says where a chain branches off is extra.
 - Each link has one sentence, and a consecutive one names the later count first.
-- Once the screen has closed, the summary is printed only if printing was confirmed. Then, unless the screen was interrupted, either all of it is written to standard output and the exit code is 0, or that write fails, all of it is handed to standard error after a message, and the code is 1. Standard error gets a summary at no other time.
+- Once the screen has closed, the summary is printed only if printing was confirmed. Then, unless the screen was interrupted, either all of it is written to standard output and the exit code is 0, or that write fails, all of it is handed to standard error after a message, and the code is 1.
 
 **The dialogs, from the point where a key has been read**
 - Saving the form gives the new or edited count the name, years, months and days that are in its fields. It's refused just when the name or the term isn't allowed, or a linked count would become not imposed, and then the judgment doesn't change.
@@ -119,6 +119,7 @@ The proofs are about calls that return, and take the claims of Stet's own librar
 ## What's only tested
 - The keys and all of the screen: which key does what, that what's typed reaches its field, that the highlighted row is the selected one, that a long name is shown whole, that each flag is drawn beside its count, that only the clerk's keys and clicks select a row, and that Esc changes nothing. src/session.tests draws whole sessions of keys, with edits, removals and refusals, and compares the screen and the printed summary with what was typed.
 - That no single key ends the program once there's a count, and the exit codes after q and Ctrl-C. src/slips.tests presses each key on the main screen and in the dialogs for counts and links.
+- That the summary arrives on standard error, and only when printing fails. test/run.py tries a full disk, a closed pipe and a reader that leaves partway.
 - Which names are the same: that case, invisible characters and extra spaces are ignored, and nothing else is.
 - Reading a count's own number, and the rest of the order in which counts are offered. Random names and searches are compared with a slow model, in src/picker_model.tests.
 - The summary's closing words, which state the lengths of a year and a month.

@@ -141,3 +141,12 @@ test "Ctrl-C changes nothing but the open dialog, and a second one always gets o
   desk.press("\x03")
   expect desk.session.has_quit() and desk.app.outcome is none
 }
+
+test "Ctrl-C and then Esc leave the screen and the focus as Esc alone would" {
+  var desk = desk_after(each(openings + ["p", "\ta", "\ts1\r"])), other = copy desk
+  desk.press("\x03")
+  desk.press("\x1b")
+  other.press("\x1b")
+  expect desk.screen == other.screen and desk.selection == other.selection
+  expect desk.session.focused_name() == other.session.focused_name()
+}

@@ -297,6 +297,7 @@ const moves: List<Text> = [
   down,
   escape,
   clear_field,
+  "\x03",
 ]
 
 test "no keys cause a panic, on a screen of any size" (choices: List<u8>, columns: u8, rows: u8) {
