@@ -114,7 +114,7 @@ The proofs are about calls that return, and take the claims of Stet's own librar
 - Enter refuses the selected count just when it's flagged, and for the same reason. Otherwise the link that's made goes from the first count picked to the second, and is of the kind that was asked for.
 - Asking to remove a count or a link asks about the selected one, and confirming removes that one.
 - Quitting with q asks first if there are counts, and never asks for the summary to be printed.
-- If there are counts, Ctrl-C opens that question in place of any other dialog, and changes nothing else. It's left to end the program only if there are none, or the question is already open.
+- If there are counts, Ctrl-C opens that question in place of any other dialog, and changes nothing else. If there are none, or the question is already open, it quits, and never asks for the summary to be printed.
 
 ## What's only tested
 - The keys and all of the screen: which key does what, that what's typed reaches its field, that the highlighted row is the selected one, that a long name is shown whole, that each flag is drawn beside its count, that only the clerk's keys and clicks select a row, and that Esc changes nothing. src/session.tests draws whole sessions of keys, with edits, removals and refusals, and compares the screen and the printed summary with what was typed.

@@ -13,7 +13,7 @@ pub type Dialog =
   | discard
 
 // How the clerk chose to finish.
-pub type Outcome = print | discard
+pub type Outcome = print | discard | interrupt
 
 pub data App {
   judgment: Judgment = Judgment.new(),
@@ -73,16 +73,21 @@ pub fn App.quit(edit self) {
   if @judgment.order.is_empty() { @outcome = :discard } else { @dialog = :discard }
 }
 
-// Answers Ctrl-C by asking what `quit` asks, in place of any open dialog. Returns false if the
-// program should end instead, because there's nothing to lose or that question is already open.
-pub fn App.catch_interrupt(edit self) -> Bool {
+// Answers Ctrl-C by asking what `quit` asks, in place of any open dialog. It ends the program only
+// if there's nothing to lose, or that question is already open.
+pub fn App.interrupt(edit self) {
   spec has_counts = any id: CountId { (old @judgment).counts.has(id) }
-  claim result == (has_counts and old @dialog is not some(:discard))
-  claim identical(self, if result { App { ..old self, dialog: :discard } } else { old self })
+  claim if has_counts and old @dialog is not some(:discard) {
+    identical(self, App { ..old self, dialog: :discard })
+  } else {
+    identical(self, App { ..old self, outcome: :interrupt })
+  }
 
-  if @judgment.order.is_empty() or @dialog is some(:discard) { return false }
-  @dialog = :discard
-  true
+  if @judgment.order.is_empty() or @dialog is some(:discard) {
+    @outcome = :interrupt
+  } else {
+    @dialog = :discard
+  }
 }
 
 // Does what the open dialog is for. The dialog stays open if that's refused, or has more to ask.

@@ -9,7 +9,7 @@ import ./wording
 
 const match_rows = 8
 
-type Answer = undecided | confirmed | canceled
+type Answer = undecided | confirmed | canceled | interrupted
 
 pub fn show(edit app: App) {
   edit dialog = app.dialog else return
@@ -29,6 +29,7 @@ pub fn show(edit app: App) {
     :undecided => {}
     :confirmed => app.confirm()
     :canceled => app.dialog = none
+    :interrupted => app.interrupt()
   }
 }
 
@@ -45,6 +46,9 @@ fn dialog_box(
   ui.dialog(title, title, width: width, height: height, () => {
     if content() { answer = :confirmed }
     if ui.is_pressed(:escape) { answer = :canceled }
+
+    // An open dialog hides the main screen's Ctrl-C, and one that isn't handled ends the program.
+    if ui.is_pressed(:char('c'), mods: :ctrl) { answer = :interrupted }
     ui.separator()
     ui.label("{hint}   Esc cancels", style: ui.theme().muted)
   })

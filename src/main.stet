@@ -62,7 +62,8 @@ fn finish(app: App, ending: ui.Ending) -> u8 {
   claim Stderr.write.calls.size == Int(is_wanted and io.printed() is none)
   claim before Stderr.write(_) { io.report called }
 
-  if ending is :interrupted { return 130 }  // as a shell reports Ctrl-C
+  // 130 is how a shell reports Ctrl-C.
+  if ending is :interrupted or app.outcome is some(:interrupt) { return 130 }
   if app.outcome is some(:print) {
     text = summary.of(app.judgment)
     io.write_stdout(text) catch e {

@@ -139,7 +139,7 @@ test "Ctrl-C changes nothing but the open dialog, and a second one always gets o
   expect not desk.session.has_quit() and summary.of(desk.app.judgment) == before
   expect desk.screen.contains("Quit without printing") and desk.screen.count("Esc cancels") == 1
   desk.press("\x03")
-  expect desk.session.has_quit() and desk.app.outcome is none
+  expect desk.session.has_quit() and desk.app.outcome is some(:interrupt)
 }
 
 test "Ctrl-C and then Esc leave the screen and the focus as Esc alone would" {

@@ -10,8 +10,6 @@ import ./wording
 
 // This runs again after every key, so the state may only change inside a handler.
 pub fn show(edit app: App) {
-  // Ctrl-C has to work inside a dialog too. If it's passed on, `ui.run` ends as interrupted.
-  ui.intercept_keys(event => event is :key(:char('c'), :ctrl) and app.catch_interrupt())
   times = Timeline.of(app.judgment)
   ui.row(height: :fill, () => {
     count_panel(edit app)
@@ -26,6 +24,7 @@ pub fn show(edit app: App) {
   if ui.is_pressed(:char('s'), help: "consecutive") { app.start_linking(:consecutive) }
   if ui.is_pressed(:char('p'), help: "print") { app.dialog = :print }
   if ui.is_pressed(:char('q'), help: "quit") { app.quit() }
+  if ui.is_pressed(:char('c'), mods: :ctrl) { app.interrupt() }
   if app.dialog is none { ui.key_help() } else { ui.label("") }
   dialogs.show(edit app)
   if app.outcome is not none { ui.quit() }
