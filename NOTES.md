@@ -1,10 +1,13 @@
 # Notes
 
+## Open questions
+- Should Tab still go from "Not imposed" straight back to Name? A judgment that uses no part to serve is meant to take the same keys as before, but the three fields for it come after that box, and the ticket's first case reaches them by Tab. So going round the end of the form, by Tab from the unmarked box or Shift-Tab from Name, now passes through them. A clerk meets this when giving a term to a count that wasn't imposed: after Space unmarks the box, Years is five Tabs away and not two. Every other key is as it was.
+
 ## Rules that must always hold
 1. No count runs consecutive to itself, directly or through other counts, concurrent ones included.
 2. No link touches a count that has no imposed sentence.
 3. A link that can stand is never refused, and a refusal changes nothing.
-4. The controlling term is the longest chain of consecutive terms, where a group of concurrent counts contributes its longest term.
+4. The controlling term is the longest chain of consecutive terms, by time to serve, where a group of concurrent counts contributes its longest. It's never longer than the term with nothing suspended.
 5. A year is 365 days, and a month is exactly one twelfth of a year. Twelve months are one year, however they're spread over the counts of a chain.
 6. Terms are added and compared exactly, parts of a day included. The controlling term's words, at the stated lengths, come to exactly the length of the longest chain, and never overflow.
 7. Removing a count removes every link that touches it, and no other.
@@ -17,13 +20,21 @@
 14. The summary's headline is the controlling term, and the chain that's marked as controlling is a real chain of that length. Each count is drawn once, and each link is listed once.
 15. An action changes only the count or link that the clerk typed, picked or selected, apart from the links that go with a removed count.
 16. A link is made only between two counts that the clerk searched for or selected.
-17. Once there's a count, no single key on the main screen or in the dialogs for counts and links ends the program.
+17. Once there's a count, no single key on the main screen or in the dialogs for counts, links and credit ends the program.
 18. After printing is confirmed, the whole summary is written to standard output, or else it goes to standard error and the exit code is 1.
+19. A part to serve is less than its count's term, compared exactly, and is never life.
+20. Life is longer than any number of years. Chains are compared by how many life terms they count, and then by the rest. Concurrent life terms count as one.
+21. Credit comes off once, however many counts and chains there are, and never leaves less than 0 days. It changes no chain and no other total.
+22. A judgment with no part to serve, life term or credit has nothing about them in its summary, and needs no key for them.
 
 ## Other rules
 - A name can't be blank, be made only of invisible characters, or hold a control character. It's kept as it was typed, apart from spaces at either end.
 - A part of a term that's left blank is 0, but a term that's all blank is refused. A term of 0 days can be typed, and counts as imposed.
-- Each of a term's years, months and days is a whole number up to 4,294,967,295. A larger one is refused.
+- Each of the years, months and days of a term or a part to serve is a whole number up to 4,294,967,295, and so is the credit. A larger one is refused.
+- With "life" in Years, even a 0 in Months or Days is refused.
+- The picker shows a count's whole term, whatever part of it is served.
+- The summary explains life terms if any count has one, even if only a part of it is served.
+- The credit can be entered before any count, and stays when counts are removed. With no counts, q and Ctrl-C don't ask before it's lost.
 - A concurrent link holds both ways. A count can't be concurrent with itself, and the same link can't be made twice.
 - Two counts in one concurrent group can't also be consecutive. To change a link's kind, remove it first.
 - The reason for refusing a cycle names each count in it. One that's too long for the screen scrolls with the mouse wheel.
