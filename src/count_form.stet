@@ -1,7 +1,7 @@
 // The form in which the clerk enters a count or amends one.
 import unicode
 import ./judgment { Count, CountId, CountRefusal, Judgment, Sentence }
-import ./term { Amount, Term }
+import ./term { Amount, Period }
 
 pub data CountForm {
   amending: CountId? = none,
@@ -19,7 +19,7 @@ pub fn CountForm.to_amend(id: CountId, count: Count) -> CountForm {
   form = CountForm { amending: id, name: count.name }
   match count.sentence {
     :not_imposed => CountForm { ..form, is_not_imposed: true }
-    :imposed(Term { years, months, days }) => CountForm {
+    :imposed(Period { years, months, days }) => CountForm {
       ..form,
       years: blank_if_zero(years),
       months: blank_if_zero(months),
@@ -111,7 +111,7 @@ fn CountForm.sentence(self) -> Sentence {
 
   // A term that was forgotten mustn't pass for a term of 0 days.
   if @years.is_blank() and @months.is_blank() and @days.is_blank() { fail TermProblem.missing }
-  :imposed(Term {
+  :imposed(Period {
     years: parse_amount(@years, "Years"),
     months: parse_amount(@months, "Months"),
     days: parse_amount(@days, "Days"),

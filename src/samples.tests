@@ -1,15 +1,15 @@
 // Builds counts and judgments for the tests.
 import ./judgment { Count, CountId, Judgment }
 import ./links { Link }
-import ./term { Amount, Term }
+import ./term { Amount, Period }
 
-pub fn imposed(name: Str, length: Term) -> Count { Count { name, sentence: :imposed(length) } }
+pub fn imposed(name: Str, length: Period) -> Count { Count { name, sentence: :imposed(length) } }
 
-pub fn years(name: Str, amount: Amount) -> Count { imposed(name, Term { years: amount }) }
+pub fn years(name: Str, amount: Amount) -> Count { imposed(name, Period { years: amount }) }
 
-pub fn months(name: Str, amount: Amount) -> Count { imposed(name, Term { months: amount }) }
+pub fn months(name: Str, amount: Amount) -> Count { imposed(name, Period { months: amount }) }
 
-pub fn days(name: Str, amount: Amount) -> Count { imposed(name, Term { days: amount }) }
+pub fn days(name: Str, amount: Amount) -> Count { imposed(name, Period { days: amount }) }
 
 pub fn not_imposed(name: Str) -> Count { Count { name, sentence: :not_imposed } }
 

@@ -2,7 +2,7 @@ import ./docket { Docket, Entry }
 import ./judgment { Count }
 import ./samples { days, imposed, judgment_of, linked, months, not_imposed, years }
 import ./slow_model { Length, Tie, close_lengths, slots }
-import ./term { Term }
+import ./term { Period }
 
 // Returns the summary's lines, without the spaces that line them up.
 fn printed(counts: [Count], links: [Str] = []) -> List<Text> {
@@ -58,7 +58,7 @@ test "months add up to years, and each count keeps its wording" {
 }
 
 test "twelve months are a year, even if they come from two counts" {
-  length = Term { years: 2, months: 6 }
+  length = Period { years: 2, months: 6 }
   expect printed([imposed("A", length), imposed("B", length)], ["B after A"])[2]
     == "Controlling term: 5 years (1,825 days)"
 }
@@ -108,7 +108,7 @@ test "a reader finds each count and link once, in real chains" (
     entered.entries.push(Entry { slot, name: names[slot], length })
     counts.push(
       if length is some(it) {
-        imposed(names[slot], Term { years: it.years, months: it.months, days: it.days })
+        imposed(names[slot], Period { years: it.years, months: it.months, days: it.days })
       } else {
         not_imposed(names[slot])
       }

@@ -11,13 +11,13 @@ pub type Amount = u32
 type Sum = i128 where 0 <= it <= 1 << 110
 
 // A term as the judgment words it, so 18 months isn't turned into a year and some months.
-pub data Term { years: Amount = 0, months: Amount = 0, days: Amount = 0 }
+pub data Period { years: Amount = 0, months: Amount = 0, days: Amount = 0 }
 
 // A sum of terms, as it's worded. Every 12 months have become a year, and days have stayed days.
 pub data Total { years: Sum = 0, months: Sum = 0, days: Sum = 0 } where months < months_in_year
 
 // Returns the exact length in twelfths of a day, since a month isn't a whole number of days.
-pub fn Term.twelfths(self) -> Int {
+pub fn Period.twelfths(self) -> Int {
   claim result == 365 * (12 * @years + @months) + 12 * @days
 
   Int(Total {}.plus(self).twelfths())
@@ -30,7 +30,7 @@ pub fn Total.twelfths(self) -> i128 {
   (@years * months_in_year + @months) * days_in_year + @days * months_in_year
 }
 
-pub fn Total.plus(self, length: Term) -> Total {
+pub fn Total.plus(self, length: Period) -> Total {
   require @twelfths() <= 1 << 109
   claim 12 * result.years + result.months == 12 * (@years + length.years) + @months + length.months
   claim result.months < 12 and result.days == @days + length.days
@@ -43,13 +43,13 @@ pub fn Total.plus(self, length: Term) -> Total {
   }
 }
 
-pub fn Term.describe(self) -> Text {
+pub fn Period.describe(self) -> Text {
   claim result == words_for(@years, @months, @days)
 
   in_words(@years, @months, @days)
 }
 
-pub fn Term.abbreviate(self) -> Text {
+pub fn Period.abbreviate(self) -> Text {
   parts = [(@years, "y"), (@months, "m"), (@days, "d")].filter(((amount, _)) => amount > 0)
   if parts.is_empty() { "0d" } else { parts.map(((amount, unit)) => "{amount}{unit}").join(" ") }
 }

@@ -1,33 +1,33 @@
 test "a term is counted at 365 days to the year, and a twelfth of that to the month" {
-  expect Term { years: 2, months: 3, days: 4 }.twelfths() == 825 * 12 + 3
-  expect Term { months: 12 }.twelfths() == Term { days: 365 }.twelfths()
+  expect Period { years: 2, months: 3, days: 4 }.twelfths() == 825 * 12 + 3
+  expect Period { months: 12 }.twelfths() == Period { days: 365 }.twelfths()
   expect describe_lengths() == "A year is 365 days and a month is exactly one twelfth of a year."
 }
 
 test "a term keeps the judgment's wording" {
-  expect Term { months: 18 }.describe() == "18 months"
-  expect Term { years: 1, months: 1, days: 1 }.describe() == "1 year, 1 month, 1 day"
-  expect Term { years: 1200, days: 400 }.describe() == "1,200 years, 400 days"
-  expect Term {}.describe() == "0 days"
+  expect Period { months: 18 }.describe() == "18 months"
+  expect Period { years: 1, months: 1, days: 1 }.describe() == "1 year, 1 month, 1 day"
+  expect Period { years: 1200, days: 400 }.describe() == "1,200 years, 400 days"
+  expect Period {}.describe() == "0 days"
 }
 
 test "a term's short form leaves out the parts that are 0" {
-  expect Term { years: 1, months: 2, days: 3 }.abbreviate() == "1y 2m 3d"
-  expect Term { months: 18 }.abbreviate() == "18m" and Term {}.abbreviate() == "0d"
+  expect Period { years: 1, months: 2, days: 3 }.abbreviate() == "1y 2m 3d"
+  expect Period { months: 18 }.abbreviate() == "18m" and Period {}.abbreviate() == "0d"
 }
 
-fn total_of(length: Term) -> Text { Total {}.plus(length).describe_with_days() }
+fn total_of(length: Period) -> Text { Total {}.plus(length).describe_with_days() }
 
 test "a total is given in years, months and days, and in days alone" {
-  expect total_of(Term {}) == "0 days"
-  expect total_of(Term { days: 29 }) == "29 days"
-  expect total_of(Term { days: 30 }) == "30 days"
-  expect total_of(Term { days: 364 }) == "364 days"
-  expect total_of(Term { days: 365 }) == "365 days"
-  expect total_of(Term { months: 1 }) == "1 month (30 days)"
-  expect total_of(Term { months: 11, days: 31 }) == "11 months, 31 days (365 days)"
-  expect total_of(Term { months: 12 }) == "1 year (365 days)"
-  expect total_of(Term { months: 18, days: 1 }) == "1 year, 6 months, 1 day (548 days)"
+  expect total_of(Period {}) == "0 days"
+  expect total_of(Period { days: 29 }) == "29 days"
+  expect total_of(Period { days: 30 }) == "30 days"
+  expect total_of(Period { days: 364 }) == "364 days"
+  expect total_of(Period { days: 365 }) == "365 days"
+  expect total_of(Period { months: 1 }) == "1 month (30 days)"
+  expect total_of(Period { months: 11, days: 31 }) == "11 months, 31 days (365 days)"
+  expect total_of(Period { months: 12 }) == "1 year (365 days)"
+  expect total_of(Period { months: 18, days: 1 }) == "1 year, 6 months, 1 day (548 days)"
 }
 
 test "a total may be too large for 64 bits" {

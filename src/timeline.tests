@@ -1,6 +1,6 @@
 import ./judgment { Count }
 import ./samples { judgment_of, linked, not_imposed, years }
-import ./term { Amount, Term }
+import ./term { Amount, Period }
 
 fn controlling(case: Judgment) -> Total? { Timeline.of(case).controlling }
 
@@ -36,7 +36,7 @@ test "where chains part or meet, only the longest is counted" {
 
 test "the longest possible terms add up without overflow" {
   most = Amount.max_value()
-  sentence = judgment.Sentence.imposed(Term { years: most, months: most, days: most })
+  sentence = judgment.Sentence.imposed(Period { years: most, months: most, days: most })
   case = linked([Count { name: "A", sentence }, Count { name: "B", sentence }], ["B after A"])
   expect controlling(case) == Total { years: 9_305_762_472, months: 6, days: 8_589_934_590 }
 }
