@@ -1,30 +1,21 @@
 // The form in which the clerk enters a count or amends one.
 import unicode
 import ./judgment { Count, CountId, CountRefusal, Judgment, Sentence }
-import ./term { Amount, Period }
+import ./term_fields { AmountProblem, TermFields, TermProblem }
 
 pub data CountForm {
   amending: CountId? = none,
   name: Text = "",
-  years: Text = "",
-  months: Text = "",
-  days: Text = "",
+  term: TermFields = TermFields {},
   is_not_imposed: Bool = false,
   problem: Text? = none,
 }
-
-type TermProblem = missing | not_a_number(unit: Text) | too_large(unit: Text)
 
 pub fn CountForm.to_amend(id: CountId, count: Count) -> CountForm {
   form = CountForm { amending: id, name: count.name }
   match count.sentence {
     :not_imposed => CountForm { ..form, is_not_imposed: true }
-    :imposed(Period { years, months, days }) => CountForm {
-      ..form,
-      years: blank_if_zero(years),
-      months: blank_if_zero(months),
-      days: if years == 0 and months == 0 { "{days}" } else { blank_if_zero(days) },
-    }
+    :imposed(length) => CountForm { ..form, term: TermFields.of(length) }
   }
 }
 
@@ -41,7 +32,8 @@ pub fn CountForm.submit(edit self, edit case: Judgment) -> CountId? {
 
   @save(edit case) catch e {
     @problem = match e {
-      TermProblem(problem) => explain_term(problem)
+      AmountProblem(problem) => problem.explain()
+      TermProblem(problem) => problem.explain()
       CountRefusal(refusal) => explain_count(refusal)
     }
 
@@ -55,25 +47,8 @@ pub spec fn CountForm.can_save(self, case: Judgment) -> Bool {
     and if @is_not_imposed {
       not (@amending is some(id) and case.links.touch(id))
     } else {
-      @has_term()
+      @term.has_term()
     }
-}
-
-spec fn CountForm.has_term(self) -> Bool {
-  not (@years.is_blank() and @months.is_blank() and @days.is_blank())
-    and is_amount(@years)
-    and is_amount(@months)
-    and is_amount(@days)
-}
-
-spec fn is_amount(typed: Str) -> Bool {
-  (every byte in typed.trim() { '0' <= byte <= '9' })
-    and amount_in(typed) is some(amount)
-    and amount <= 4_294_967_295
-}
-
-spec fn amount_in(typed: Str) -> Int? {
-  if typed.trim().size == 0 { 0 } else { parsed_int(typed.trim()) }
 }
 
 // True if the count `id` now has what's in the form, and nothing else has changed.
@@ -90,10 +65,7 @@ pub spec fn CountForm.was_saved(self, before: Judgment, after: Judgment, id: Cou
 
 spec fn CountForm.gives(self, sentence: Sentence) -> Bool {
   :imposed(length) = sentence else return @is_not_imposed
-  not @is_not_imposed
-    and amount_in(@years) == Int(length.years)
-    and amount_in(@months) == Int(length.months)
-    and amount_in(@days) == Int(length.days)
+  not @is_not_imposed and @term.gives(length)
 }
 
 fn CountForm.save(self, edit case: Judgment) -> CountId {
@@ -104,41 +76,10 @@ fn CountForm.save(self, edit case: Judgment) -> CountId {
 }
 
 fn CountForm.sentence(self) -> Sentence {
-  claim succeeds == (@is_not_imposed or @has_term())
+  claim succeeds == (@is_not_imposed or @term.has_term())
   claim if succeeds { @gives(result) }
 
-  if @is_not_imposed { return :not_imposed }
-
-  // A term that was forgotten mustn't pass for a term of 0 days.
-  if @years.is_blank() and @months.is_blank() and @days.is_blank() { fail TermProblem.missing }
-  :imposed(Period {
-    years: parse_amount(@years, "Years"),
-    months: parse_amount(@months, "Months"),
-    days: parse_amount(@days, "Days"),
-  })
-}
-
-fn parse_amount(typed: Str, unit: Str) -> Amount {
-  claim succeeds == is_amount(typed)
-  claim if succeeds { amount_in(typed) == Int(result) }
-
-  digits = typed.trim()
-  if digits.is_empty() { return 0 }
-  if not digits.bytes.all(byte => byte.is_digit()) { fail TermProblem.not_a_number(unit) }
-  number = digits.to_int() else fail TermProblem.too_large(unit)
-  Amount.of(number) else fail TermProblem.too_large(unit)
-}
-
-fn blank_if_zero(amount: Amount) -> Text {
-  if amount == 0 { "" } else { "{amount}" }
-}
-
-fn explain_term(problem: TermProblem) -> Text {
-  match problem {
-    :missing => "Enter the term, or mark the count as not imposed."
-    :not_a_number(unit) => "{unit} must be a whole number, in digits alone."
-    :too_large(unit) => "{unit} can't be more than {Int(Amount.max_value()).with_commas()}."
-  }
+  if @is_not_imposed { :not_imposed } else { :imposed(@term.term()) }
 }
 
 fn explain_count(refusal: CountRefusal) -> Text {

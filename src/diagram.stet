@@ -32,7 +32,7 @@ pub spec fn Line.shows_its_count(self, case: Judgment) -> Bool {
   id = @count else return true
   count = case.counts.get(id) else return false
   :imposed(length) = count.sentence else return @text == "  - " + count.name and @term == ""
-  words = term.words_for(length.years, length.months, length.days)
+  words = length.words()
   if @kind is :counted {
     (@text == "  ● " + count.name or @text == "  ● then " + count.name) and @term == words
   } else {

@@ -74,9 +74,12 @@ fn count_dialog(edit form: CountForm) -> Answer {
   dialog_box(title, "Tab goes to the next field   Enter saves", () => {
     var is_submitted = field("Name", edit form.name, placeholder: "such as Count 1 Robbery")
     if not form.is_not_imposed {
-      if field("Years", edit form.years) { is_submitted = true }
-      if field("Months", edit form.months) { is_submitted = true }
-      if field("Days", edit form.days) { is_submitted = true }
+      if field("Years", edit form.term.years, placeholder: "a number, or life") {
+        is_submitted = true
+      }
+
+      if field("Months", edit form.term.months) { is_submitted = true }
+      if field("Days", edit form.term.days) { is_submitted = true }
     }
 
     ui.checkbox("not imposed", "Not imposed (Space marks it)", edit form.is_not_imposed)

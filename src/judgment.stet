@@ -6,12 +6,12 @@ import idmap { Id, IdMap }
 import unicode
 import ./links { Link, Links }
 import ./loops
-import ./term { Period }
+import ./term { Term }
 import ./words
 
 part proofs/judgment
 
-pub type Sentence = imposed(Period) | not_imposed
+pub type Sentence = imposed(Term) | not_imposed
 pub data Count { name: Text, sentence: Sentence }
 pub type CountId = Id<Count>
 
@@ -96,9 +96,13 @@ pub fn Judgment.count(self, id: CountId) -> read Count {
   @counts.get(id) else panic("an id is dropped when its count is removed")
 }
 
-pub fn Judgment.imposed_term(self, id: CountId) -> Period {
+pub fn Judgment.imposed_term(self, id: CountId) -> Term {
   :imposed(length) = @count(id).sentence else panic("only an imposed count's term is asked for")
   length
+}
+
+pub fn Judgment.has_life_term(self) -> Bool {
+  @order.any(id => @count(id).sentence is :imposed(:life))
 }
 
 pub fn Judgment.add(edit self, count: Count) -> CountId {

@@ -27,7 +27,7 @@ fn Both.enter(edit self, slot: Slot, length: Length?) {
   count = Count {
     name: "Count {slot}",
     sentence: if length is some(Length { years, months, days }) {
-      :imposed(Period { years, months, days })
+      :imposed(:fixed(Period { years, months, days }))
     } else {
       :not_imposed
     },

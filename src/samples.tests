@@ -3,7 +3,11 @@ import ./judgment { Count, CountId, Judgment }
 import ./links { Link }
 import ./term { Amount, Period }
 
-pub fn imposed(name: Str, length: Period) -> Count { Count { name, sentence: :imposed(length) } }
+pub fn imposed(name: Str, length: Period) -> Count {
+  Count { name, sentence: :imposed(:fixed(length)) }
+}
+
+pub fn life(name: Str) -> Count { Count { name, sentence: :imposed(:life) } }
 
 pub fn years(name: Str, amount: Amount) -> Count { imposed(name, Period { years: amount }) }
 

@@ -17,6 +17,11 @@ const method = """
   controls.
   """
 
+const life_method = """
+  Life is longer than any number of years. Chains are compared by how many life
+  terms they count, and then by the rest. Concurrent life terms count as one.
+  """
+
 pub fn of(case: Judgment) -> Text {
   // The headline gives the length of the longest chain.
   claim if any id: CountId { judgment.is_imposed(case.counts, id) } {
@@ -30,7 +35,7 @@ pub fn of(case: Judgment) -> Text {
     result.starts_with("SENTENCE SUMMARY\n\nNo controlling term: no sentence is imposed.\n")
   }
 
-  // Below it are the very lines and links that the screen has, and then only the fixed words.
+  // Below it are the very lines and links that the screen has, and then only the closing words.
   spec shown = Timeline.of(case)
   claim result
     == "SENTENCE SUMMARY\n\n"
@@ -38,11 +43,11 @@ pub fn of(case: Judgment) -> Text {
       + "\n"
       + chain_section(diagram.lines(case, shown))
       + link_section(case)
-      + closing()
+      + closing(case)
 
   times = Timeline.of(case)
   opening = "SENTENCE SUMMARY\n\n{diagram.headline(times)}\n"
-  opening + chain_section(diagram.lines(case, times)) + link_section(case) + closing()
+  opening + chain_section(diagram.lines(case, times)) + link_section(case) + closing(case)
 }
 
 // The counts line up in columns, which the headings stay out of so as not to widen them.
@@ -94,4 +99,8 @@ fn link_section(case: Judgment) -> Text {
   section
 }
 
-fn closing() -> Text { "\n{term.describe_lengths()}\n{method}\n" }
+fn closing(case: Judgment) -> Text {
+  var words = "\n{term.describe_lengths()}\n{method}\n"
+  if case.has_life_term() { words += "\n{life_method}\n" }
+  words
+}

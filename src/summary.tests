@@ -1,6 +1,6 @@
 import ./docket { Docket, Entry }
 import ./judgment { Count }
-import ./samples { days, imposed, judgment_of, linked, months, not_imposed, years }
+import ./samples { days, imposed, judgment_of, life, linked, months, not_imposed, years }
 import ./slow_model { Length, Tie, close_lengths, slots }
 import ./term { Period }
 
@@ -86,6 +86,28 @@ test "a lone count's total has its days in parentheses only if it has years or m
 test "days never become months or years" {
   expect printed([years("A", 10), days("B", 200), days("C", 200)], ["B after A", "C after B"])[2]
     == "Controlling term: 10 years, 400 days (4,050 days)"
+}
+
+test "life terms are drawn and added, and explained at the end" {
+  counts = [life("A"), life("B"), months("C", 18), years("D", 1)]
+  lines = printed(counts, ["B with A", "C after B", "D after A"])
+  expect lines[2..11] == [
+    "Controlling term: life plus 1 year, 6 months",
+    "",
+    "Chain 1 controls: life plus 1 year, 6 months",
+    "● A life",
+    "│ with B (life)",
+    "● then C 18 months",
+    "Chain 2: life plus 1 year",
+    "○ chain 1 through A life",
+    "● then D 1 year",
+  ]
+  expect lines.last_items(4) == [
+    "controls.",
+    "",
+    "Life is longer than any number of years. Chains are compared by how many life",
+    "terms they count, and then by the rest. Concurrent life terms count as one.",
+  ]
 }
 
 // Names of different widths, and some that a row of the summary could begin with.

@@ -1,4 +1,4 @@
-// Terms in years, months and days, and the exact arithmetic on them.
+// Terms, for life or in years, months and days, and the exact arithmetic on them.
 must only panic explicitly
 
 const days_in_year = 365
@@ -10,19 +10,24 @@ pub type Amount = u32
 // A sum of amounts. It's wide enough for the longest term on every count that memory could hold.
 type Sum = i128 where 0 <= it <= 1 << 110
 
-// A term as the judgment words it, so 18 months isn't turned into a year and some months.
+// A time as the judgment words it, so 18 months isn't turned into a year and some months.
 pub data Period { years: Amount = 0, months: Amount = 0, days: Amount = 0 }
 
-// A sum of terms, as it's worded. Every 12 months have become a year, and days have stayed days.
-pub data Total { years: Sum = 0, months: Sum = 0, days: Sum = 0 } where months < months_in_year
+pub type Term = fixed(Period) | life
+
+// A sum of terms, as it's worded: some life terms, and the rest. Every 12 months have become a
+// year, and days have stayed days.
+pub data Total { lives: Sum = 0, years: Sum = 0, months: Sum = 0, days: Sum = 0 }
+  where months < months_in_year
 
 // Returns the exact length in twelfths of a day, since a month isn't a whole number of days.
 pub fn Period.twelfths(self) -> Int {
   claim result == 365 * (12 * @years + @months) + 12 * @days
 
-  Int(Total {}.plus(self).twelfths())
+  Int(Total {}.plus(:fixed(self)).twelfths())
 }
 
+// This leaves out the life terms, so compare totals by `rank`.
 pub fn Total.twelfths(self) -> i128 {
   // A year is 365 days, and a month is exactly one twelfth of a year.
   claim result == 365 * (12 * @years + @months) + 12 * @days
@@ -30,13 +35,28 @@ pub fn Total.twelfths(self) -> i128 {
   (@years * months_in_year + @months) * days_in_year + @days * months_in_year
 }
 
-pub fn Total.plus(self, length: Period) -> Total {
-  require @twelfths() <= 1 << 109
-  claim 12 * result.years + result.months == 12 * (@years + length.years) + @months + length.months
-  claim result.months < 12 and result.days == @days + length.days
+// The longer of two totals ranks first. That's the one with more life terms, or else the longer
+// rest.
+pub fn Total.rank(self) -> (i128, i128) { (-@lives, -@twelfths()) }
 
+pub fn Term.rank(self) -> (i128, i128) { Total {}.plus(self).rank() }
+
+pub fn Total.plus(self, added: Term) -> Total {
+  require @twelfths() <= 1 << 109 and @lives <= 1 << 109
+  claim match added {
+    :life => result == Total { ..self, lives: result.lives } and result.lives == @lives + 1
+    :fixed(length) => 12 * result.years + result.months
+        == 12 * (@years + length.years) + @months + length.months
+      and result.days == @days + length.days
+      and result.lives == @lives
+  }
+
+  claim result.months < 12
+
+  :fixed(length) = added else return Total { ..self, lives: @lives + 1 }
   months = @months + length.months
   Total {
+    lives: @lives,
     years: @years + length.years + months / months_in_year,
     months: months % months_in_year,
     days: @days + length.days,
@@ -54,13 +74,30 @@ pub fn Period.abbreviate(self) -> Text {
   if parts.is_empty() { "0d" } else { parts.map(((amount, unit)) => "{amount}{unit}").join(" ") }
 }
 
-pub fn Total.describe(self) -> Text { in_words(@years, @months, @days) }
+pub fn Term.describe(self) -> Text {
+  claim result == @words()
 
-// Adds the length in whole days, as in "2 years, 1 month (760 days)".
+  if self is :fixed(length) { length.describe() } else { "life" }
+}
+
+pub fn Term.abbreviate(self) -> Text {
+  if self is :fixed(length) { length.abbreviate() } else { @describe() }
+}
+
+pub fn Total.describe(self) -> Text {
+  claim result == @words()
+
+  rest = in_words(@years, @months, @days)
+  if @lives == 0 { return rest }
+  lives = if @lives == 1 { "life" } else { with_unit(@lives, "life term") }
+  if @twelfths() == 0 { lives } else { "{lives} plus {rest}" }
+}
+
+// Adds the length in whole days, as in "2 years, 1 month (760 days)". Life has no such length.
 pub fn Total.describe_with_days(self) -> Text {
   claim result == @words_and_days()
 
-  if @years == 0 and @months == 0 { return @describe() }
+  if @lives > 0 or @years == 0 and @months == 0 { return @describe() }
   "{@describe()} ({with_unit(@twelfths() / 12, "day")})"
 }
 
@@ -77,10 +114,21 @@ pub spec fn words_for(years: Int, months: Int, days: Int) -> [u8] {
   number_of(years, "year") + ", " + number_of(months, "month") + last
 }
 
+pub spec fn Term.words(self) -> [u8] {
+  :fixed(length) = self else return "life"
+  words_for(length.years, length.months, length.days)
+}
+
+pub spec fn Total.words(self) -> [u8] {
+  if @lives == 0 { return words_for(@years, @months, @days) }
+  lives = if @lives == 1 { "life".bytes } else { decimal_with_commas(@lives) + " life terms" }
+  if @years == 0 and @months == 0 and @days == 0 { return lives }
+  lives + " plus " + words_for(@years, @months, @days)
+}
+
 pub spec fn Total.words_and_days(self) -> [u8] {
-  words = words_for(@years, @months, @days)
-  if @years == 0 and @months == 0 { return words }
-  words + " (" + number_of(365 * @years + 365 * @months / 12 + @days, "day") + ")"
+  if @lives > 0 or @years == 0 and @months == 0 { return @words() }
+  @words() + " (" + number_of(365 * @years + 365 * @months / 12 + @days, "day") + ")"
 }
 
 spec fn number_of(number: Int, unit: [u8]) -> [u8] {

@@ -16,7 +16,7 @@ test "a term's short form leaves out the parts that are 0" {
   expect Period { months: 18 }.abbreviate() == "18m" and Period {}.abbreviate() == "0d"
 }
 
-fn total_of(length: Period) -> Text { Total {}.plus(length).describe_with_days() }
+fn total_of(length: Period) -> Text { Total {}.plus(:fixed(length)).describe_with_days() }
 
 test "a total is given in years, months and days, and in days alone" {
   expect total_of(Period {}) == "0 days"
@@ -33,4 +33,14 @@ test "a total is given in years, months and days, and in days alone" {
 test "a total may be too large for 64 bits" {
   expect Total { years: 1_000_000_000_000_000_000 }.describe_with_days()
     == "1,000,000,000,000,000,000 years (365,000,000,000,000,000,000 days)"
+}
+
+test "a total with life has no days in parentheses, and leaves out a rest of 0" {
+  expect Term.life.describe() == "life" and Term.life.abbreviate() == "life"
+  expect Total { lives: 1 }.describe_with_days() == "life"
+  expect Total { lives: 1, years: 10 }.describe_with_days() == "life plus 10 years"
+  expect Total { lives: 1, days: 1 }.describe_with_days() == "life plus 1 day"
+  expect Total { lives: 2 }.describe_with_days() == "2 life terms"
+  expect Total { lives: 2 }.plus(:fixed(Period { months: 18 })).describe_with_days()
+    == "2 life terms plus 1 year, 6 months"
 }

@@ -3,7 +3,7 @@ must only panic explicitly
 
 import ./judgment { CountId, Judgment }
 import ./links { Link }
-import ./term { Total }
+import ./term { Term, Total }
 
 part proofs/timeline
 
@@ -64,11 +64,22 @@ pub spec fn length_of(years: Int, months: Int, days: Int) -> Int {
   12 * 365 * years + 365 * months + 12 * days
 }
 
-pub spec fn total_length(total: Total) -> Int { length_of(total.years, total.months, total.days) }
+// Life counts as more than the years, months and days of any total can come to. So of two lengths,
+// the greater has more life terms, or else as many and a longer rest. The code never uses this.
+pub spec fn life_length() -> Int { 1 << 128 }
+
+pub spec fn rest_length(total: Total) -> Int { length_of(total.years, total.months, total.days) }
+
+pub spec fn total_length(total: Total) -> Int { total.lives * life_length() + rest_length(total) }
+
+pub spec fn length_of_term(given: Term) -> Int {
+  :fixed(length) = given else return life_length()
+  length_of(length.years, length.months, length.days)
+}
 
 pub spec fn term_length(case: Judgment, id: CountId) -> Int {
   if case.counts.get(id) is some(count) and count.sentence is :imposed(length) {
-    length_of(length.years, length.months, length.days)
+    length_of_term(length)
   } else {
     0
   }
@@ -167,7 +178,7 @@ fn chain_ends(stages: [Stage]) -> List<Size> {
 
   claim every index in 0..stages.size { is_continued(stages, index) or result.has(index) }
 
-  not_continued(stages).sorted_by(index => -stages[index].end.twelfths())
+  not_continued(stages).sorted_by(index => stages[index].end.rank())
 }
 
 fn not_continued(stages: [Stage]) -> List<Size> {
@@ -278,7 +289,7 @@ fn Timeline.last_to_end(self, ids: [CountId]) -> Size? {
     }
   }
 
-  @stage_of[try ids.max_by(id => @stages[@stage_of[id]].end.twelfths())]
+  @stage_of[try ids.min_by(id => @stages[@stage_of[id]].end.rank())]
 }
 
 fn group_of(case: Judgment, first: CountId) -> Group {
@@ -315,6 +326,6 @@ fn lead_of(case: Judgment, positions: Positions, members: Group) -> CountId {
 
   members.min_by(id => {
     position = positions.get(id) else panic("every count has a position")
-    (-case.imposed_term(id).twelfths(), position)
+    (case.imposed_term(id).rank(), position)
   }) else panic("a group has a member")
 }

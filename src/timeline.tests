@@ -1,5 +1,5 @@
 import ./judgment { Count }
-import ./samples { judgment_of, linked, not_imposed, years }
+import ./samples { judgment_of, life, linked, not_imposed, years }
 import ./term { Amount, Period }
 
 fn controlling(case: Judgment) -> Total? { Timeline.of(case).controlling }
@@ -36,7 +36,20 @@ test "where chains part or meet, only the longest is counted" {
 
 test "the longest possible terms add up without overflow" {
   most = Amount.max_value()
-  sentence = judgment.Sentence.imposed(Period { years: most, months: most, days: most })
+  sentence = judgment.Sentence.imposed(:fixed(Period { years: most, months: most, days: most }))
   case = linked([Count { name: "A", sentence }, Count { name: "B", sentence }], ["B after A"])
   expect controlling(case) == Total { years: 9_305_762_472, months: 6, days: 8_589_934_590 }
+}
+
+test "life is longer than any chain of years" {
+  most = Amount.max_value()
+  expect controlling(linked([years("A", most), years("B", most), life("C")], ["B after A"]))
+    == Total { lives: 1 }
+}
+
+test "chains are compared by their life terms, and then by the rest" {
+  counts = [life("A"), years("B", 99), life("C"), life("D"), years("E", 1)]
+  expect controlling(linked(counts, ["B after A", "D after C"])) == Total { lives: 2 }
+  expect controlling(linked(counts, ["E after A", "B after C"])) == Total { lives: 1, years: 99 }
+  expect controlling(linked(counts, ["C with A", "E after C"])) == Total { lives: 1, years: 1 }
 }

@@ -1,7 +1,7 @@
 // Why the stage that ends last gives the length of the longest chain.
 part of timeline
 
-// No count's term is longer than this, which is why no sum overflows.
+// No count's term but life is longer than this, which is why no sum overflows.
 const greatest_length = 1 << 45
 
 spec fn has_partners(case: Judgment, group: [CountId], count: CountId) -> Bool {
@@ -37,7 +37,8 @@ spec fn stage_is_sound(case: Judgment, stages: [Stage], index: Int) -> Bool {
   stage = stages[index]
   is_group(case, stage.members)
     and leads(case, stage.lead, stage.members)
-    and total_length(stage.end) <= (index + 1) * greatest_length
+    and rest_length(stage.end) <= (index + 1) * greatest_length
+    and stage.end.lives <= index + 1
     and if stage.previous is some(previous) {
       previous < index
         and follows(case, stage.members, stages[previous].members)
