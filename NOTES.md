@@ -1,7 +1,7 @@
 # Notes
 
 ## Open questions
-- Should Tab still go from "Not imposed" straight back to Name? A judgment that uses no part to serve is meant to take the same keys as before, but the three fields for it come after that box, and the ticket's first case reaches them by Tab. So going round the end of the form, by Tab from the unmarked box or Shift-Tab from Name, now passes through them. A clerk meets this when giving a term to a count that wasn't imposed: after Space unmarks the box, Years is five Tabs away and not two. Every other key is as it was.
+- Is it all right that going round the end of the form passes through the part to serve? A judgment that uses none is meant to take the same keys as before, but its three fields come after "Not imposed", and Tab has to reach them. So once a term is typed, Tab from that box and Shift-Tab from Name land in those fields, where each used to reach the other. While the term is blank they still do.
 
 ## Rules that must always hold
 1. No count runs consecutive to itself, directly or through other counts, concurrent ones included.
@@ -31,6 +31,7 @@
 - A name can't be blank, be made only of invisible characters, or hold a control character. It's kept as it was typed, apart from spaces at either end.
 - A part of a term that's left blank is 0, but a term that's all blank is refused. A term of 0 days can be typed, and counts as imposed.
 - Each of the years, months and days of a term or a part to serve is a whole number up to 4,294,967,295, and so is the credit. A larger one is refused.
+- The part to serve is dimmed, and can't be typed in, while both it and the term are blank.
 - With "life" in Years, even a 0 in Months or Days is refused.
 - The picker shows a count's whole term, whatever part of it is served.
 - The summary explains life terms if any count has one, even if only a part of it is served.

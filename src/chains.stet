@@ -171,5 +171,5 @@ fn longest_first(case: Judgment, block: Block) -> Block {
   claim result.lead == block.lead
   claim every id: CountId { result.others.count_of(id) == block.others.count_of(id) }
 
-  Block { ..block, others: block.others.sorted_by(id => case.imposed_term(id).rank()) }
+  Block { ..block, others: block.others.sorted_by(id => case.served_term(id).rank()) }
 }

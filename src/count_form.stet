@@ -8,6 +8,7 @@ pub data CountForm {
   name: Text = "",
   term: TermFields = TermFields {},
   is_not_imposed: Bool = false,
+  to_serve: TermFields = TermFields {},
   problem: Text? = none,
 }
 
@@ -15,7 +16,12 @@ pub fn CountForm.to_amend(id: CountId, count: Count) -> CountForm {
   form = CountForm { amending: id, name: count.name }
   match count.sentence {
     :not_imposed => CountForm { ..form, is_not_imposed: true }
-    :imposed(length) => CountForm { ..form, term: TermFields.of(length) }
+    :imposed(penalty) => CountForm {
+      ..form,
+      term: TermFields.of(penalty.term),
+      to_serve: penalty.part_to_serve.map(served => TermFields.of(:fixed(served)))
+        else TermFields {},
+    }
   }
 }
 
@@ -41,13 +47,14 @@ pub fn CountForm.submit(edit self, edit case: Judgment) -> CountId? {
   }
 }
 
-// A form is refused only for its name, its term, or taking the sentence from a linked count.
+// A form is refused only for its name, its term, its part to serve, or taking the sentence from a
+// linked count.
 pub spec fn CountForm.can_save(self, case: Judgment) -> Bool {
   case.allows_name(unicode.trim(@name), owner: @amending)
     and if @is_not_imposed {
       not (@amending is some(id) and case.links.touch(id))
     } else {
-      @term.has_term()
+      @term.has_term() and @to_serve.fits_in(@term)
     }
 }
 
@@ -64,8 +71,8 @@ pub spec fn CountForm.was_saved(self, before: Judgment, after: Judgment, id: Cou
 }
 
 spec fn CountForm.gives(self, sentence: Sentence) -> Bool {
-  :imposed(length) = sentence else return @is_not_imposed
-  not @is_not_imposed and @term.gives(length)
+  :imposed(penalty) = sentence else return @is_not_imposed
+  not @is_not_imposed and @term.gives(penalty.term) and @to_serve.gives_part(penalty.part_to_serve)
 }
 
 fn CountForm.save(self, edit case: Judgment) -> CountId {
@@ -76,10 +83,10 @@ fn CountForm.save(self, edit case: Judgment) -> CountId {
 }
 
 fn CountForm.sentence(self) -> Sentence {
-  claim succeeds == (@is_not_imposed or @term.has_term())
+  claim succeeds == (@is_not_imposed or @term.has_term() and @to_serve.fits_in(@term))
   claim if succeeds { @gives(result) }
 
-  if @is_not_imposed { :not_imposed } else { :imposed(@term.term()) }
+  if @is_not_imposed { :not_imposed } else { :imposed(term_fields.penalty(@term, @to_serve)) }
 }
 
 fn explain_count(refusal: CountRefusal) -> Text {

@@ -42,6 +42,49 @@ test "life is typed in Years, in any case, and alone" {
     == "Months must be a whole number, in digits alone."
 }
 
+// Returns the sentence as the list of counts has it, or the reason that it's refused.
+fn listed(whole: TermFields, to_serve: TermFields) -> Text {
+  var case = Judgment.new(), form = CountForm { name: "A", term: whole, to_serve }
+  id = form.submit(edit case) else return form.problem else panic("a refusal has a reason")
+  case.count(id).sentence.abbreviate()
+}
+
+const too_long = "The part to serve must be less than the term, or left blank."
+
+test "a part to serve has to be less than the term, compared exactly" {
+  (year, month) = (TermFields { years: "1" }, TermFields { months: "1" })
+  expect listed(year, TermFields { months: "12" }) == too_long
+  expect listed(year, TermFields { days: "365" }) == too_long
+  expect listed(year, TermFields { years: "2" }) == too_long
+  expect listed(year, TermFields { days: "364" }) == "364d of 1y"
+  expect listed(month, TermFields { days: "31" }) == too_long
+  expect listed(month, TermFields { days: "30" }) == "30d of 1m"
+  expect listed(TermFields { days: "0" }, TermFields { days: "0" }) == too_long
+}
+
+test "a part to serve of 0 isn't the same as a blank one" {
+  expect listed(TermFields { years: "2" }, TermFields { days: "0" }) == "0d of 2y"
+  expect listed(TermFields { years: "2" }, TermFields { days: " " }) == "2y"
+}
+
+test "a part to serve is read as a term is, but can't be life" {
+  life = TermFields { years: "life" }
+  expect listed(life, TermFields { years: "4294967295" }) == "4294967295y of life"
+  expect listed(each(life, TermFields { years: "9" }), TermFields { years: "Life" })
+    == "The part to serve can't be life. Leave it blank to serve it all."
+  expect listed(life, TermFields { months: "-1" })
+    == "Months to serve must be a whole number, in digits alone."
+  expect listed(life, TermFields { days: "4294967296" })
+    == "Days to serve can't be more than 4,294,967,295."
+  expect listed(TermFields {}, TermFields { years: "1" })
+    == "Enter the term, or mark the count as not imposed."
+}
+
+test "a count that isn't imposed ignores its part to serve" {
+  expect outcome(CountForm { name: "A", is_not_imposed: true, to_serve: TermFields { years: "x" } })
+    == "not imposed"
+}
+
 test "a count that's opened and saved again is the same" (sentence: Sentence) {
   count = Count { name: "A", sentence }
   var case = Judgment.new()

@@ -27,12 +27,18 @@ pub fn headline(times: Timeline) -> Text {
   "Controlling term: {total.describe_with_days()}"
 }
 
-// True if the line has its count's own name and term. One that isn't counted is in parentheses.
+// True if the line has its count's own name and time to serve. One that isn't counted is in
+// parentheses.
 pub spec fn Line.shows_its_count(self, case: Judgment) -> Bool {
   id = @count else return true
   count = case.counts.get(id) else return false
-  :imposed(length) = count.sentence else return @text == "  - " + count.name and @term == ""
-  words = length.words()
+  :imposed(penalty) = count.sentence else return @text == "  - " + count.name and @term == ""
+  words = if penalty.part_to_serve is some(served) {
+    term.words_for(served.years, served.months, served.days)
+  } else {
+    penalty.term.words()
+  }
+
   if @kind is :counted {
     (@text == "  ● " + count.name or @text == "  ● then " + count.name) and @term == words
   } else {
@@ -144,14 +150,14 @@ fn lead_line(case: Judgment, id: CountId, is_first: Bool) -> Line {
 
   name = case.count(id).name
   text = if is_first { "  ● {name}" } else { "  ● then {name}" }
-  Line { text, term: case.imposed_term(id).describe(), kind: :counted, count: id }
+  Line { text, term: case.served_term(id).describe(), kind: :counted, count: id }
 }
 
 fn other_line(case: Judgment, id: CountId) -> Line {
   claim result.count == id and result.kind is :uncounted and result.shows_its_count(case)
 
   text = "  │   with {case.count(id).name}"
-  Line { text, term: "({case.imposed_term(id).describe()})", kind: :uncounted, count: id }
+  Line { text, term: "({case.served_term(id).describe()})", kind: :uncounted, count: id }
 }
 
 fn not_imposed_lines(case: Judgment) -> List<Line> {

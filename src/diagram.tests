@@ -1,4 +1,4 @@
-import ./samples { days, judgment_of, linked, months, not_imposed, years }
+import ./samples { days, judgment_of, life, linked, months, not_imposed, serving, years }
 
 fn drawn(case: Judgment) -> List<Text> {
   lines(case, Timeline.of(case)).map(line => "{line.text} {line.term}".trim())
@@ -100,4 +100,21 @@ test "if chains tie in different words, the controlling term has those of the on
   case = linked([years("A", 1), days("B", 365), days("C", 0)], ["C after A"])
   expect drawn(case)[0] == "Chain 1 controls: 365 days"
   expect headline(Timeline.of(case)) == "Controlling term: 365 days"
+}
+
+test "the rows, the lead of a group and the chain that controls go by time to serve" {
+  counts = [
+    serving(years("A", 10), 3),
+    years("B", 5),
+    serving(life("C"), 4),
+    serving(years("D", 9), 0),
+  ]
+  expect drawn(linked(counts, ["B with A", "D after A"])) == [
+    "Chain 1 controls: 5 years (1,825 days)",
+    "● B 5 years",
+    "│   with A (3 years)",
+    "● then D 0 days",
+    "Chain 2: 4 years (1,460 days)",
+    "● C 4 years",
+  ]
 }

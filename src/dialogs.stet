@@ -5,6 +5,7 @@ import ./count_form { CountForm }
 import ./judgment { CountId, Judgment }
 import ./picker { Picker }
 import ./summary
+import ./term_fields { TermFields }
 import ./wording
 
 const match_rows = 8
@@ -73,19 +74,39 @@ fn count_dialog(edit form: CountForm) -> Answer {
   title = if form.amending is none { "Add a count" } else { "Edit the count" }
   dialog_box(title, "Tab goes to the next field   Enter saves", () => {
     var is_submitted = field("Name", edit form.name, placeholder: "such as Count 1 Robbery")
-    if not form.is_not_imposed {
-      if field("Years", edit form.term.years, placeholder: "a number, or life") {
-        is_submitted = true
-      }
-
-      if field("Months", edit form.term.months) { is_submitted = true }
-      if field("Days", edit form.term.days) { is_submitted = true }
+    if not form.is_not_imposed and term_inputs("term", edit form.term, "a number, or life") {
+      is_submitted = true
     }
 
     ui.checkbox("not imposed", "Not imposed (Space marks it)", edit form.is_not_imposed)
+    if not form.is_not_imposed and part_to_serve_inputs(edit form) { is_submitted = true }
     if form.problem is some(problem) { ui.text(problem, style: ui.theme().error) }
     ui.is_pressed(:enter) or is_submitted
   })
+}
+
+// Returns true at Enter. Until there's a term the fields are only drawn, so that Tab and Shift-Tab
+// go straight between "Not imposed" and the name for a clerk who's marking or unmarking it.
+fn part_to_serve_inputs(edit form: CountForm) -> Bool {
+  ui.label("Part to serve, if the rest is suspended")
+  if form.term.is_blank() and form.to_serve.is_blank() {
+    ui.text("Years\nMonths\nDays", style: ui.theme().muted)
+    return false
+  }
+
+  term_inputs("to serve", edit form.to_serve)
+}
+
+// Returns true at Enter.
+fn term_inputs(name: Str, edit typed: TermFields, years_hint: Str = "") -> Bool {
+  var is_submitted = false
+  ui.component(name, () => {
+    if field("Years", edit typed.years, placeholder: years_hint) { is_submitted = true }
+    if field("Months", edit typed.months) { is_submitted = true }
+    if field("Days", edit typed.days) { is_submitted = true }
+  })
+
+  is_submitted
 }
 
 fn picker_dialog(edit picker: Picker, case: Judgment) -> Answer {

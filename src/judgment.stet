@@ -6,12 +6,12 @@ import idmap { Id, IdMap }
 import unicode
 import ./links { Link, Links }
 import ./loops
-import ./term { Term }
+import ./term { Penalty, Term }
 import ./words
 
 part proofs/judgment
 
-pub type Sentence = imposed(Term) | not_imposed
+pub type Sentence = imposed(Penalty) | not_imposed
 pub data Count { name: Text, sentence: Sentence }
 pub type CountId = Id<Count>
 
@@ -83,26 +83,26 @@ pub fn Judgment.new() -> Judgment { Judgment {} }
 
 pub fn Sentence.describe(self) -> Text {
   match self {
-    :imposed(length) => length.describe()
+    :imposed(penalty) => penalty.term.describe()
     :not_imposed => "not imposed"
   }
 }
 
 pub fn Sentence.abbreviate(self) -> Text {
-  if self is :imposed(length) { length.abbreviate() } else { @describe() }
+  if self is :imposed(penalty) { penalty.abbreviate() } else { @describe() }
 }
 
 pub fn Judgment.count(self, id: CountId) -> read Count {
   @counts.get(id) else panic("an id is dropped when its count is removed")
 }
 
-pub fn Judgment.imposed_term(self, id: CountId) -> Term {
-  :imposed(length) = @count(id).sentence else panic("only an imposed count's term is asked for")
-  length
+pub fn Judgment.served_term(self, id: CountId) -> Term {
+  :imposed(penalty) = @count(id).sentence else panic("only an imposed count's term is asked for")
+  penalty.served()
 }
 
 pub fn Judgment.has_life_term(self) -> Bool {
-  @order.any(id => @count(id).sentence is :imposed(:life))
+  @order.any(id => @count(id).sentence is :imposed(penalty) and penalty.term is :life)
 }
 
 pub fn Judgment.add(edit self, count: Count) -> CountId {

@@ -3,7 +3,7 @@ import ./diagram
 import ./judgment { Count, CountId, Judgment }
 import ./links { Link }
 import ./slow_model { Length, Model, Slot, Tally, Tie, close_lengths, is_same, slots }
-import ./term { Period }
+import ./term { Penalty, Period }
 import ./timeline { Timeline }
 
 type Step = enter(Slot, Length?) | remove(Slot) | link(List<Tie>) | unlink(Tie)
@@ -27,7 +27,7 @@ fn Both.enter(edit self, slot: Slot, length: Length?) {
   count = Count {
     name: "Count {slot}",
     sentence: if length is some(Length { years, months, days }) {
-      :imposed(:fixed(Period { years, months, days }))
+      :imposed(Penalty { term: :fixed(Period { years, months, days }) })
     } else {
       :not_imposed
     },

@@ -1,13 +1,22 @@
 // Builds counts and judgments for the tests.
 import ./judgment { Count, CountId, Judgment }
 import ./links { Link }
-import ./term { Amount, Period }
+import ./term { Amount, Penalty, Period }
 
 pub fn imposed(name: Str, length: Period) -> Count {
-  Count { name, sentence: :imposed(:fixed(length)) }
+  Count { name, sentence: :imposed(Penalty { term: :fixed(length) }) }
 }
 
-pub fn life(name: Str) -> Count { Count { name, sentence: :imposed(:life) } }
+pub fn life(name: Str) -> Count { Count { name, sentence: :imposed(Penalty { term: :life }) } }
+
+// Suspends all of the count's term but these years.
+pub fn serving(count: Count, amount: Amount) -> Count {
+  :imposed(penalty) = count.sentence else panic("{count.name} isn't imposed")
+  Count {
+    ..count,
+    sentence: :imposed(Penalty { ..penalty, part_to_serve: Period { years: amount } }),
+  }
+}
 
 pub fn years(name: Str, amount: Amount) -> Count { imposed(name, Period { years: amount }) }
 

@@ -110,7 +110,8 @@ const named_keys: List<Key> = [
 // These reach the main screen with each panel focused, and each stage of the dialogs for counts and
 // links, refusals included.
 const openings: List<Text> = [
-  "", "\t", "\t\t", "aTheft", "a\r", "e\t\t\t\t", "c", "s1", "s1\r", "s1\r2\r", "r", "\tr",
+  "", "\t", "\t\t", "aTheft", "a\r", "e\t\t\t\t", "e\t\t\t\t\t99\r", "c", "s1", "s1\r", "s1\r2\r",
+  "r", "\tr",
 ]
 
 fn desk_after(opening: Str) -> Desk {

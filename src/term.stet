@@ -15,6 +15,10 @@ pub data Period { years: Amount = 0, months: Amount = 0, days: Amount = 0 }
 
 pub type Term = fixed(Period) | life
 
+// A term that's imposed. If it has a part to serve, the rest of it is suspended.
+pub data Penalty { term: Term, part_to_serve: Period? = none }
+  where if part_to_serve is some(served) { served.is_shorter_than(term) } else { true }
+
 // A sum of terms, as it's worded: some life terms, and the rest. Every 12 months have become a
 // year, and days have stayed days.
 pub data Total { lives: Sum = 0, years: Sum = 0, months: Sum = 0, days: Sum = 0 }
@@ -40,6 +44,15 @@ pub fn Total.twelfths(self) -> i128 {
 pub fn Total.rank(self) -> (i128, i128) { (-@lives, -@twelfths()) }
 
 pub fn Term.rank(self) -> (i128, i128) { Total {}.plus(self).rank() }
+
+pub fn Period.is_shorter_than(self, other: Term) -> Bool {
+  :fixed(length) = other else return true
+  @twelfths() < length.twelfths()
+}
+
+pub fn Penalty.served(self) -> Term {
+  if @part_to_serve is some(served) { :fixed(served) } else { @term }
+}
 
 pub fn Total.plus(self, added: Term) -> Total {
   require @twelfths() <= 1 << 109 and @lives <= 1 << 109
@@ -82,6 +95,11 @@ pub fn Term.describe(self) -> Text {
 
 pub fn Term.abbreviate(self) -> Text {
   if self is :fixed(length) { length.abbreviate() } else { @describe() }
+}
+
+pub fn Penalty.abbreviate(self) -> Text {
+  served = @part_to_serve else return @term.abbreviate()
+  "{served.abbreviate()} of {@term.abbreviate()}"
 }
 
 pub fn Total.describe(self) -> Text {

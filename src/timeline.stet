@@ -1,4 +1,5 @@
-// Works out when each group of concurrent counts ends, and so the controlling term.
+// Works out when each group of concurrent counts ends, and so the controlling term. A count's term
+// here is the time that's served on it, without any that's suspended.
 must only panic explicitly
 
 import ./judgment { CountId, Judgment }
@@ -78,8 +79,10 @@ pub spec fn length_of_term(given: Term) -> Int {
 }
 
 pub spec fn term_length(case: Judgment, id: CountId) -> Int {
-  if case.counts.get(id) is some(count) and count.sentence is :imposed(length) {
-    length_of_term(length)
+  if case.counts.get(id) is some(count) and count.sentence is :imposed(penalty) {
+    length_of_term(
+      if penalty.part_to_serve is some(served) { :fixed(served) } else { penalty.term }
+    )
   } else {
     0
   }
@@ -258,7 +261,7 @@ fn Timeline.place(edit self, case: Judgment, members: Group, lead: CountId, earl
 
   previous = @last_to_end(earlier)
   start = if previous is some(stage) { @stages[stage].end } else { Total {} }
-  stage = Stage { members, lead, previous, end: start.plus(case.imposed_term(lead)) }
+  stage = Stage { members, lead, previous, end: start.plus(case.served_term(lead)) }
   @record(stage)
   prove every index in 0..@stages.size - 1 { stage_is_sound(case, @stages, index) }
 
@@ -326,6 +329,6 @@ fn lead_of(case: Judgment, positions: Positions, members: Group) -> CountId {
 
   members.min_by(id => {
     position = positions.get(id) else panic("every count has a position")
-    (case.imposed_term(id).rank(), position)
+    (case.served_term(id).rank(), position)
   }) else panic("a group has a member")
 }

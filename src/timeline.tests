@@ -1,5 +1,4 @@
-import ./judgment { Count }
-import ./samples { judgment_of, life, linked, not_imposed, years }
+import ./samples { imposed, judgment_of, life, linked, not_imposed, years }
 import ./term { Amount, Period }
 
 fn controlling(case: Judgment) -> Total? { Timeline.of(case).controlling }
@@ -36,8 +35,8 @@ test "where chains part or meet, only the longest is counted" {
 
 test "the longest possible terms add up without overflow" {
   most = Amount.max_value()
-  sentence = judgment.Sentence.imposed(:fixed(Period { years: most, months: most, days: most }))
-  case = linked([Count { name: "A", sentence }, Count { name: "B", sentence }], ["B after A"])
+  length = Period { years: most, months: most, days: most }
+  case = linked([imposed("A", length), imposed("B", length)], ["B after A"])
   expect controlling(case) == Total { years: 9_305_762_472, months: 6, days: 8_589_934_590 }
 }
 

@@ -8,6 +8,10 @@ import ./term
 import ./timeline { Timeline }
 import ./wording
 
+// The columns that the longest term takes in the list. With a part to serve it can take more, and
+// then wraps so as not to push its name out of sight.
+const widest_term = 35
+
 // This runs again after every key, so the state may only change inside a handler.
 pub fn show(edit app: App) {
   times = Timeline.of(app.judgment)
@@ -40,7 +44,7 @@ fn count_panel(edit app: App) {
       count = app.judgment.count(order[row])
       ui.row(gap: 1, () => {
         ui.text(count.name, width: :fill)
-        ui.label(count.sentence.abbreviate())
+        ui.text(count.sentence.abbreviate(), align: :right, width: :at_most(widest_term))
       })
     })
 

@@ -54,6 +54,30 @@ test "e edits the selected count, and Esc leaves it as it was" {
   expect shows(screen_after([three_counts, "e II", escape]), "Firearm 3 years")
 }
 
+test "the part to serve comes after Not imposed, which hides it" {
+  keys = "aBurglary\t10\t\t\t\t3"
+  expect shows(screen_after([keys]), "Part to serve")
+  expect shows(screen_after([keys, "\r"]), "Burglary 3y of 10y")
+  expect shows(screen_after([keys, "\t2\t1\r"]), "Burglary 3y 2m 1d of 10y")
+
+  hidden = screen_after([keys, "\x1b[Z "])
+  expect not shows(hidden, "Part to serve") and not shows(hidden, "Years")
+  expect shows(screen_after([keys, "0\x1b[Z \r"]), "Burglary not imposed")
+}
+
+test "Tab passes over the part to serve until there's a term" {
+  marked = "aTrespass\x1b[Z \r"
+  expect shows(screen_after([marked]), "Trespass not imposed")
+  expect shows(screen_after([marked, "e\t \t\t5\r"]), "Trespass 5y")
+  expect shows(screen_after([marked, "e\t \t\t5\t\t\t\t2\r"]), "Trespass 2y of 5y")
+}
+
+test "a name stays in the list beside the longest term and part to serve" {
+  most = "4294967295"
+  screen = screen_after(["aZ\t{most}\t{most}\t{most}\t\t{most}\t{most}\t4294967294\r"])
+  expect shows(screen, "│ Z {most}y {most}m 4294967294d") and shows(screen, "of {most}y {most}m")
+}
+
 test "r removes the selected count, but only after y" {
   expect not shows(screen_after([three_counts, "ry"]), "Firearm")
   expect shows(screen_after([three_counts, "r", escape, "y"]), "Firearm")
