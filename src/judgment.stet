@@ -52,6 +52,12 @@ pub spec fn is_imposed(counts: IdMap<Count>, id: CountId) -> Bool {
   counts.get(id) is some(count) and count.sentence is :imposed(_)
 }
 
+pub spec fn is_suspended(counts: IdMap<Count>, id: CountId) -> Bool {
+  counts.get(id) is some(count)
+    and count.sentence is :imposed(penalty)
+    and penalty.part_to_serve is not none
+}
+
 // Names are compared without their case, their spacing or their invisible characters.
 pub spec fn is_named(counts: IdMap<Count>, id: CountId, name: Str) -> Bool {
   counts.get(id) is some(count) and words.name_key(count.name) == words.name_key(name)
@@ -92,6 +98,10 @@ pub fn Sentence.abbreviate(self) -> Text {
   if self is :imposed(penalty) { penalty.abbreviate() } else { @describe() }
 }
 
+fn Sentence.in_full(self) -> Sentence {
+  if self is :imposed(penalty) { :imposed(Penalty { term: penalty.term }) } else { self }
+}
+
 pub fn Judgment.count(self, id: CountId) -> read Count {
   @counts.get(id) else panic("an id is dropped when its count is removed")
 }
@@ -103,6 +113,39 @@ pub fn Judgment.served_term(self, id: CountId) -> Term {
 
 pub fn Judgment.has_life_term(self) -> Bool {
   @order.any(id => @count(id).sentence is :imposed(penalty) and penalty.term is :life)
+}
+
+// Returns the counts that have a part to serve, in the order they were entered.
+pub fn Judgment.suspended(self) -> List<CountId> {
+  claim every id: CountId { result.has(id) == is_suspended(@counts, id) }
+
+  @order.filter(
+    id => @count(id).sentence is :imposed(penalty) and penalty.part_to_serve is not none
+  )
+}
+
+// Returns the judgment as it would be if every term were served in full.
+pub fn Judgment.in_full(self) -> Judgment {
+  claim result.is_in_full(self)
+
+  var counts = copy @counts
+  for id in @order {
+    edit count = counts.at(id)
+    count.sentence = count.sentence.in_full()
+  }
+
+  Judgment { ..self, counts }
+}
+
+// True if this is `given` with no part to serve on any count, and nothing else changed.
+pub spec fn Judgment.is_in_full(self, given: Judgment) -> Bool {
+  @order == given.order and identical(@links, given.links) and every id: CountId {
+    if given.counts.get(id) is some(count) and count.sentence is :imposed(penalty) {
+      @counts.get(id) == Count { ..count, sentence: :imposed(Penalty { term: penalty.term }) }
+    } else {
+      @counts.get(id) == given.counts.get(id)
+    }
+  }
 }
 
 pub fn Judgment.add(edit self, count: Count) -> CountId {

@@ -2,6 +2,7 @@
 must only panic explicitly
 
 import unicode
+import ./adjustments
 import ./diagram { Line }
 import ./judgment { CountId, Judgment }
 import ./term { Total }
@@ -15,6 +16,12 @@ const method = """
   Concurrent counts add only their longest term, and the others are shown in
   parentheses. Chains run at the same time as each other, so the longest one
   controls.
+  """
+
+const suspension_method = """
+  Where a term is suspended, in whole or in part, the chains count only its part
+  to serve. The term with nothing suspended is the one that would control if
+  every term were served in full, and it may come from another chain.
   """
 
 const life_method = """
@@ -35,19 +42,35 @@ pub fn of(case: Judgment) -> Text {
     result.starts_with("SENTENCE SUMMARY\n\nNo controlling term: no sentence is imposed.\n")
   }
 
-  // Below it are the very lines and links that the screen has, and then only the closing words.
+  // Below it are only the very lines and links that the screen has, the suspended counts and the
+  // closing words.
   spec shown = Timeline.of(case)
   claim result
     == "SENTENCE SUMMARY\n\n"
       + diagram.headline(shown)
       + "\n"
+      + as_rows(adjustments.lines(case))
       + chain_section(diagram.lines(case, shown))
+      + suspended_section(case)
       + link_section(case)
       + closing(case)
 
   times = Timeline.of(case)
   opening = "SENTENCE SUMMARY\n\n{diagram.headline(times)}\n"
-  opening + chain_section(diagram.lines(case, times)) + link_section(case) + closing(case)
+  opening
+    + as_rows(adjustments.lines(case))
+    + chain_section(diagram.lines(case, times))
+    + suspended_section(case)
+    + link_section(case)
+    + closing(case)
+}
+
+fn as_rows(lines: [Text]) -> Text {
+  claim result == lines.flat_map(line => line + "\n")
+
+  var rows = ""
+  for line in lines { rows += "{line}\n" }
+  rows
 }
 
 // The counts line up in columns, which the headings stay out of so as not to widen them.
@@ -84,6 +107,22 @@ fn row_for(line: Line, width: Size) -> Text {
   "{line.text}  {" ".repeat(padding)}{line.term}"
 }
 
+fn suspended_section(case: Judgment) -> Text {
+  spec listed = case.suspended()
+  claim if listed.size == 0 {
+    result == ""
+  } else {
+    result
+      == "\nSuspended\n" + listed.flat_map(id => "  " + wording.suspension_of(case, id) + ".\n")
+  }
+
+  ids = case.suspended()
+  if ids.is_empty() { return "" }
+  var section = "\nSuspended\n"
+  for id in ids { section += "  {wording.suspension_sentence(case, id)}.\n" }
+  section
+}
+
 fn link_section(case: Judgment) -> Text {
   spec listed = case.link_list()
   claim if listed.size == 0 {
@@ -101,6 +140,7 @@ fn link_section(case: Judgment) -> Text {
 
 fn closing(case: Judgment) -> Text {
   var words = "\n{term.describe_lengths()}\n{method}\n"
+  if not case.suspended().is_empty() { words += "\n{suspension_method}\n" }
   if case.has_life_term() { words += "\n{life_method}\n" }
   words
 }

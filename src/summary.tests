@@ -1,6 +1,6 @@
 import ./docket { Docket, Entry }
 import ./judgment { Count }
-import ./samples { days, imposed, judgment_of, life, linked, months, not_imposed, years }
+import ./samples { days, imposed, judgment_of, life, linked, months, not_imposed, serving, years }
 import ./slow_model { Length, Tie, close_lengths, slots }
 import ./term { Period }
 
@@ -108,6 +108,39 @@ test "life terms are drawn and added, and explained at the end" {
     "Life is longer than any number of years. Chains are compared by how many life",
     "terms they count, and then by the rest. Concurrent life terms count as one.",
   ]
+}
+
+test "the term with nothing suspended may come from another chain" {
+  lines = printed([serving(years("A", 10), 1), years("B", 2), months("C", 18)], ["C after B"])
+  expect lines[2..5] == [
+    "Controlling term: 3 years, 6 months (1,277 days)",
+    "With nothing suspended: 10 years (3,650 days)",
+    "",
+  ]
+}
+
+test "the term with nothing suspended is given even if it's the same" {
+  expect printed([serving(years("A", 2), 1), years("B", 5)])[3]
+    == "With nothing suspended: 5 years (1,825 days)"
+}
+
+test "suspended counts are listed as they were entered, and explained at the end" {
+  counts = [serving(years("B", 2), 0), not_imposed("C"), serving(years("A", 9), 1)]
+  lines = printed(counts, ["B after A"])
+  expect lines[8..16] == [
+    "Not imposed",
+    "- C",
+    "",
+    "Suspended",
+    "B: 2 years imposed; 0 days to serve.",
+    "A: 9 years imposed; 1 year to serve.",
+    "",
+    "Links",
+  ]
+  expect lines.last_items(3).join(" ")
+    == "Where a term is suspended, in whole or in part, the chains count only its part to serve. "
+      + "The term with nothing suspended is the one that would control if every term were served "
+      + "in full, and it may come from another chain."
 }
 
 // Names of different widths, and some that a row of the summary could begin with.

@@ -1,6 +1,7 @@
 // The main screen, and what each key does there.
 import extra/term_ui as ui
 import extra/tui { Style }
+import ./adjustments
 import ./app { App }
 import ./diagram { Line, LineKind }
 import ./dialogs
@@ -22,6 +23,7 @@ pub fn show(edit app: App) {
 
   chain_panel(diagram.lines(app.judgment, times))
   ui.text(diagram.headline(times), style: line_style(:controlling_heading))
+  for line in adjustments.lines(app.judgment) { ui.text(line) }
   ui.label(term.describe_lengths(), style: ui.theme().muted)
   if ui.is_pressed(:char('a'), help: "add") { app.start_adding() }
   if ui.is_pressed(:char('c'), help: "concurrent") { app.start_linking(:concurrent) }

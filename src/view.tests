@@ -58,6 +58,7 @@ test "the part to serve comes after Not imposed, which hides it" {
   keys = "aBurglary\t10\t\t\t\t3"
   expect shows(screen_after([keys]), "Part to serve")
   expect shows(screen_after([keys, "\r"]), "Burglary 3y of 10y")
+  expect shows(screen_after([keys, "\r"]), "With nothing suspended: 10 years (3,650 days)")
   expect shows(screen_after([keys, "\t2\t1\r"]), "Burglary 3y 2m 1d of 10y")
 
   hidden = screen_after([keys, "\x1b[Z "])

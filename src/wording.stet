@@ -1,6 +1,19 @@
-// Puts links, and the reasons for refusing them, into words.
-import ./judgment { Judgment, LinkRefusal }
+// Puts suspended terms, links and the reasons for refusing a link into words.
+import ./judgment { CountId, Judgment, LinkRefusal }
 import ./links { Link, Relation }
+
+pub spec fn suspension_of(case: Judgment, id: CountId) -> [u8] {
+  count = case.counts.get(id) else return []
+  :imposed(penalty) = count.sentence else return []
+  count.name + ": " + penalty.term.words() + " imposed; " + penalty.served().words() + " to serve"
+}
+
+pub fn suspension_sentence(case: Judgment, id: CountId) -> Text {
+  claim result == suspension_of(case, id)
+
+  count = case.count(id)
+  "{count.name}: {count.sentence.describe()} imposed; {case.served_term(id).describe()} to serve"
+}
 
 // The count that's served later is named first.
 pub spec fn words_for(case: Judgment, link: Link) -> [u8] {
