@@ -2,12 +2,23 @@
 must only panic explicitly
 
 import ./judgment { Judgment }
-import ./term { Total }
+import ./term { Amount, Total, with_unit }
 import ./timeline { Timeline }
 
-pub fn lines(case: Judgment) -> List<Text> {
+pub fn lines(case: Judgment, times: Timeline) -> List<Text> {
+  suspension_lines(case) + credit_lines(case.credit, times.controlling)
+}
+
+fn suspension_lines(case: Judgment) -> List<Text> {
   total = with_nothing_suspended(case) else return []
   ["With nothing suspended: {total.describe_with_days()}"]
+}
+
+fn credit_lines(credit: Amount, controlling: Total?) -> List<Text> {
+  if credit == 0 { return [] }
+  given = "Credit for time served: {with_unit(credit, "day")}"
+  days = controlling?.whole_days() else return [given]
+  [given, "Left to serve: {with_unit(max(days - credit, 0), "day")}"]
 }
 
 // Returns none if nothing is suspended as it is.

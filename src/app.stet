@@ -1,11 +1,14 @@
 // The state of the interface, and what the clerk can do to it. It knows nothing about the screen.
 import ./count_form { CountForm }
+import ./credit_form { CreditForm }
 import ./judgment { CountId, Judgment }
 import ./links { Link, Relation }
 import ./picker { Picker }
+import ./term_fields
 
 pub type Dialog =
   | count_form(CountForm)
+  | credit_form(CreditForm)
   | picker(Picker)
   | remove_count(CountId)
   | remove_link(Link)
@@ -32,6 +35,8 @@ pub fn App.start_adding(edit self) { @dialog = :count_form(CountForm {}) }
 pub fn App.start_amending(edit self, id: CountId) {
   @dialog = :count_form(CountForm.to_amend(id, @judgment.count(id)))
 }
+
+pub fn App.start_crediting(edit self) { @dialog = :credit_form(CreditForm.of(@judgment)) }
 
 pub fn App.start_linking(edit self, relation: Relation) {
   claim @dialog is some(:picker(picker))
@@ -106,6 +111,17 @@ pub fn App.confirm(edit self) {
     }
   }
 
+  claim if old @dialog is some(:credit_form(form)) {
+    if term_fields.is_amount(form.days) {
+      @dialog is none and form.was_saved(before, @judgment)
+    } else {
+      identical(@judgment, before)
+        and @dialog is some(:credit_form(kept))
+        and kept.problem is not none
+        and kept.days == form.days
+    }
+  }
+
   claim if old @dialog is some(:picker(picker)) {
     picked = picker.selected(before)
     if picker.link_made_by(before, picked) is some(link) {
@@ -142,6 +158,7 @@ pub fn App.confirm(edit self) {
       id = form.submit(edit @judgment) else return
       @count_row = @judgment.order.find(id) else panic("the count was just saved")
     }
+    :credit_form(form) => if not form.submit(edit @judgment) { return }
     :picker(picker) => {
       link = picker.pick(edit @judgment) else return
       @link_row = @judgment.link_list().find(link) else panic("the link was just made")

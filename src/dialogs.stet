@@ -2,6 +2,7 @@
 import extra/term_ui as ui
 import ./app { App }
 import ./count_form { CountForm }
+import ./credit_form { CreditForm }
 import ./judgment { CountId, Judgment }
 import ./picker { Picker }
 import ./summary
@@ -16,6 +17,7 @@ pub fn show(edit app: App) {
   edit dialog = app.dialog else return
   answer = match edit dialog {
     :count_form(form) => count_dialog(edit form)
+    :credit_form(form) => credit_dialog(edit form)
     :picker(picker) => picker_dialog(edit picker, app.judgment)
     :remove_count(id) => ask("removes it", removal_question(app.judgment, id))
     :remove_link(link) => {
@@ -107,6 +109,15 @@ fn term_inputs(name: Str, edit typed: TermFields, years_hint: Str = "") -> Bool 
   })
 
   is_submitted
+}
+
+fn credit_dialog(edit form: CreditForm) -> Answer {
+  dialog_box("Credit for time served", "Enter saves", () => {
+    ui.text("This is for the whole judgment. Blank or 0 means none.")
+    is_submitted = field("Days", edit form.days)
+    if form.problem is some(problem) { ui.text(problem, style: ui.theme().error) }
+    is_submitted
+  })
 }
 
 fn picker_dialog(edit picker: Picker, case: Judgment) -> Answer {

@@ -1,12 +1,12 @@
-// A judgment's counts and the links between them. Only this module can change them, so its claims
-// hold for every judgment.
+// A judgment's counts, the links between them and its credit. Only this module can change them, so
+// its claims hold for every judgment.
 must only panic explicitly
 
 import idmap { Id, IdMap }
 import unicode
 import ./links { Link, Links }
 import ./loops
-import ./term { Penalty, Term }
+import ./term { Amount, Penalty, Term }
 import ./words
 
 part proofs/judgment
@@ -26,6 +26,8 @@ pub type Judgment {
   // The counts in the order they were entered, which an IdMap loses at a removal.
   pub readonly order: List<CountId> = [],
   pub readonly links: Links = Links.new(),
+  // The days that have been served already, for the whole judgment.
+  pub readonly credit: Amount = 0,
 }
   claim every id: CountId { @counts.has(id) == @order.has(id) }
   claim @order.all_distinct(id => id)
@@ -167,6 +169,7 @@ pub spec fn Judgment.has_added(self, before: Judgment, id: CountId) -> Bool {
     and @order == before.order + [id]
     and @keeps_other_counts(before, id)
     and identical(@links, before.links)
+    and @credit == before.credit
 }
 
 pub fn Judgment.amend(edit self, id: CountId, count: Count) {
@@ -189,7 +192,10 @@ pub fn Judgment.amend(edit self, id: CountId, count: Count) {
 
 // True if nothing has changed since `before` but this count's name and sentence.
 pub spec fn Judgment.has_amended(self, before: Judgment, id: CountId) -> Bool {
-  @order == before.order and @keeps_other_counts(before, id) and identical(@links, before.links)
+  @order == before.order
+    and @keeps_other_counts(before, id)
+    and identical(@links, before.links)
+    and @credit == before.credit
 }
 
 pub fn Judgment.remove(edit self, id: CountId) {
@@ -205,6 +211,7 @@ pub spec fn Judgment.has_removed(self, before: Judgment, id: CountId) -> Bool {
   not @counts.has(id)
     and @order == before.order.filter(other => other != id)
     and @keeps_other_counts(before, id)
+    and @credit == before.credit
     and every link: Link {
       @links.has(link) == (before.links.has(link) and not link.touches(id))
     }
@@ -245,6 +252,7 @@ pub fn Judgment.link(edit self, link: Link) {
 pub spec fn Judgment.has_linked(self, before: Judgment, link: Link) -> Bool {
   identical(@counts, before.counts)
     and @order == before.order
+    and @credit == before.credit
     and @links.was_entered(link)
     and every each: Link {
       @links.has(each) == (before.links.has(each) or link.means(each))
@@ -259,9 +267,23 @@ pub fn Judgment.unlink(edit self, link: Link) {
 
 // True if this link has gone since `before`, and nothing else has changed.
 pub spec fn Judgment.has_unlinked(self, before: Judgment, link: Link) -> Bool {
-  identical(@counts, before.counts) and @order == before.order and every each: Link {
-    @links.has(each) == (before.links.has(each) and not link.means(each))
-  }
+  identical(@counts, before.counts)
+    and @order == before.order
+    and @credit == before.credit
+    and every each: Link {
+      @links.has(each) == (before.links.has(each) and not link.means(each))
+    }
+}
+
+pub fn Judgment.set_credit(edit self, days: Amount) {
+  claim @credit == days and @has_credited(old self)
+
+  @credit = days
+}
+
+// True if nothing has changed since `before` but the credit.
+pub spec fn Judgment.has_credited(self, before: Judgment) -> Bool {
+  identical(@counts, before.counts) and @order == before.order and identical(@links, before.links)
 }
 
 // Returns each link once, as it was entered, in the order of the counts.

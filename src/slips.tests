@@ -107,11 +107,11 @@ const named_keys: List<Key> = [
   :function(4),
 ]
 
-// These reach the main screen with each panel focused, and each stage of the dialogs for counts and
-// links, refusals included.
+// These reach the main screen with each panel focused, and each stage of the dialogs for counts,
+// links and credit, refusals included.
 const openings: List<Text> = [
   "", "\t", "\t\t", "aTheft", "a\r", "e\t\t\t\t", "e\t\t\t\t\t99\r", "c", "s1", "s1\r", "s1\r2\r",
-  "r", "\tr",
+  "r", "\tr", "t", "tx\r",
 ]
 
 fn desk_after(opening: Str) -> Desk {

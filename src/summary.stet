@@ -29,6 +29,15 @@ const life_method = """
   terms they count, and then by the rest. Concurrent life terms count as one.
   """
 
+const credit_method = """
+  Credit is for the whole judgment, and changes no chain and no other total. It
+  comes off the controlling term's whole days once, and never leaves less than
+  0 days.
+  """
+
+const credit_with_life =
+  "The days that remain aren't given if the controlling term has a life term."
+
 pub fn of(case: Judgment) -> Text {
   // The headline gives the length of the longest chain.
   claim if any id: CountId { judgment.is_imposed(case.counts, id) } {
@@ -49,7 +58,7 @@ pub fn of(case: Judgment) -> Text {
     == "SENTENCE SUMMARY\n\n"
       + diagram.headline(shown)
       + "\n"
-      + as_rows(adjustments.lines(case))
+      + as_rows(adjustments.lines(case, shown))
       + chain_section(diagram.lines(case, shown))
       + suspended_section(case)
       + link_section(case)
@@ -58,7 +67,7 @@ pub fn of(case: Judgment) -> Text {
   times = Timeline.of(case)
   opening = "SENTENCE SUMMARY\n\n{diagram.headline(times)}\n"
   opening
-    + as_rows(adjustments.lines(case))
+    + as_rows(adjustments.lines(case, times))
     + chain_section(diagram.lines(case, times))
     + suspended_section(case)
     + link_section(case)
@@ -142,5 +151,7 @@ fn closing(case: Judgment) -> Text {
   var words = "\n{term.describe_lengths()}\n{method}\n"
   if not case.suspended().is_empty() { words += "\n{suspension_method}\n" }
   if case.has_life_term() { words += "\n{life_method}\n" }
+  if case.credit > 0 { words += "\n{credit_method}\n" }
+  if case.credit > 0 and case.has_life_term() { words += "{credit_with_life}\n" }
   words
 }

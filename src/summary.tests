@@ -143,6 +143,16 @@ test "suspended counts are listed as they were entered, and explained at the end
       + "in full, and it may come from another chain."
 }
 
+test "credit is explained at the end, and with life, why no days are given" {
+  var case = judgment_of([years("A", 1)])
+  case.set_credit(5)
+  expect of(case).ends_with("whole days once, and never leaves less than\n0 days.\n")
+  _ = case.add(life("B"))
+  expect of(case).ends_with(
+    "0 days.\nThe days that remain aren't given if the controlling term has a life term.\n"
+  )
+}
+
 // Names of different widths, and some that a row of the summary could begin with.
 const names: List<Text> = ["A", "Théft", "界界", "Links", "with", "Chain"]
 

@@ -39,6 +39,11 @@ pub fn Total.twelfths(self) -> i128 {
   (@years * months_in_year + @months) * days_in_year + @days * months_in_year
 }
 
+// Any part of a day is dropped. Life has no length in days.
+pub fn Total.whole_days(self) -> i128? {
+  if @lives > 0 { none } else { @twelfths() / 12 }
+}
+
 // The longer of two totals ranks first. That's the one with more life terms, or else the longer
 // rest.
 pub fn Total.rank(self) -> (i128, i128) { (-@lives, -@twelfths()) }
@@ -149,7 +154,7 @@ pub spec fn Total.words_and_days(self) -> [u8] {
   @words() + " (" + number_of(365 * @years + 365 * @months / 12 + @days, "day") + ")"
 }
 
-spec fn number_of(number: Int, unit: [u8]) -> [u8] {
+pub spec fn number_of(number: Int, unit: [u8]) -> [u8] {
   decimal_with_commas(number) + " " + unit + if number == 1 { "" } else { "s" }
 }
 
@@ -163,7 +168,7 @@ fn in_words(years: Sum, months: Sum, days: Sum) -> Text {
   parts.join(", ")
 }
 
-fn with_unit(number: i128, unit: Str) -> Text {
+pub fn with_unit(number: i128, unit: Str) -> Text {
   proved require number >= 0
   claim result == number_of(number, unit)
 

@@ -100,17 +100,17 @@ spec fn TermFields.gives_period(self, length: Period) -> Bool {
     and amount_in(@days) == Int(length.days)
 }
 
-spec fn is_amount(typed: Str) -> Bool {
+pub spec fn is_amount(typed: Str) -> Bool {
   (every byte in typed.trim() { '0' <= byte <= '9' })
     and amount_in(typed) is some(amount)
     and amount <= 4_294_967_295
 }
 
-spec fn amount_in(typed: Str) -> Int? {
+pub spec fn amount_in(typed: Str) -> Int? {
   if typed.trim().size == 0 { 0 } else { parsed_int(typed.trim()) }
 }
 
-fn parse_amount(typed: Str, title: Str) -> Amount {
+pub fn parse_amount(typed: Str, title: Str) -> Amount {
   claim succeeds == is_amount(typed)
   claim if succeeds { amount_in(typed) == Int(result) }
 
@@ -121,7 +121,7 @@ fn parse_amount(typed: Str, title: Str) -> Amount {
   Amount.of(number) else fail AmountProblem.too_large(title)
 }
 
-fn blank_if_zero(amount: Amount) -> Text {
+pub fn blank_if_zero(amount: Amount) -> Text {
   if amount == 0 { "" } else { "{amount}" }
 }
 

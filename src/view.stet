@@ -23,11 +23,12 @@ pub fn show(edit app: App) {
 
   chain_panel(diagram.lines(app.judgment, times))
   ui.text(diagram.headline(times), style: line_style(:controlling_heading))
-  for line in adjustments.lines(app.judgment) { ui.text(line) }
+  for line in adjustments.lines(app.judgment, times) { ui.text(line) }
   ui.label(term.describe_lengths(), style: ui.theme().muted)
   if ui.is_pressed(:char('a'), help: "add") { app.start_adding() }
   if ui.is_pressed(:char('c'), help: "concurrent") { app.start_linking(:concurrent) }
   if ui.is_pressed(:char('s'), help: "consecutive") { app.start_linking(:consecutive) }
+  if ui.is_pressed(:char('t'), help: "credit") { app.start_crediting() }
   if ui.is_pressed(:char('p'), help: "print") { app.dialog = :print }
   if ui.is_pressed(:char('q'), help: "quit") { app.quit() }
   if ui.is_pressed(:char('c'), mods: :ctrl) { app.interrupt() }

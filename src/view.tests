@@ -254,6 +254,16 @@ test "the chains and the controlling term follow each change" {
   expect shows(screen_after([keys, "ry"]), "Controlling term: 5 years (1,825 days)")
 }
 
+test "t is offered with all the other keys, and saves a credit" {
+  expect shows(
+    screen_after([three_counts]),
+    "e edit r remove a add c concurrent s consecutive t credit p print q quit",
+  )
+  screen = screen_after([three_counts, "t 025 \r"])
+  expect shows(screen, "Credit for time served: 25 days")
+    and shows(screen, "Left to serve: 1,800 days")
+}
+
 test "p shows the summary before it's printed" {
   screen = screen_after([three_counts, "p"])
   expect shows(screen, "SENTENCE SUMMARY") and shows(screen, "● Robbery 5 years │")
@@ -305,7 +315,11 @@ const moves: List<Text> = [
   "sa\rb\r",
   "sb\rc\r",
   "ca\rc\r",
+  "aE\tlife\r",
+  "aF\t9\t\t\t\t2\r",
+  "t400\r",
   "ry",
+  "t",
   "a",
   "c",
   "s",
