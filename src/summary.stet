@@ -19,20 +19,21 @@ const method = """
   """
 
 const suspension_method = """
-  Where a term is suspended, in whole or in part, the chains count only its part
-  to serve. The term with nothing suspended is the one that would control if
-  every term were served in full, and it may come from another chain.
+  Where a term is suspended, in whole or in part, the chains count only its
+  part to serve. The term with nothing suspended is the one that would
+  control if every term were served in full. It may come from another chain.
   """
 
 const life_method = """
-  Life is longer than any number of years. Chains are compared by how many life
-  terms they count, and then by the rest. Concurrent life terms count as one.
+  Life is longer than any number of years. Chains are compared by how many
+  life terms they count, and then by the rest. Concurrent life terms count
+  as one.
   """
 
 const credit_method = """
-  Credit is for the whole judgment, and changes no chain and no other total. It
-  comes off the controlling term's whole days once, and never leaves less than
-  0 days.
+  Credit is for the whole judgment, and changes no chain and no other total.
+  It comes off the controlling term's whole days once, and never leaves less
+  than 0 days.
   """
 
 const credit_with_life =

@@ -102,11 +102,12 @@ test "life terms are drawn and added, and explained at the end" {
     "○ chain 1 through A life",
     "● then D 1 year",
   ]
-  expect lines.last_items(4) == [
+  expect lines.last_items(5) == [
     "controls.",
     "",
-    "Life is longer than any number of years. Chains are compared by how many life",
-    "terms they count, and then by the rest. Concurrent life terms count as one.",
+    "Life is longer than any number of years. Chains are compared by how many",
+    "life terms they count, and then by the rest. Concurrent life terms count",
+    "as one.",
   ]
 }
 
@@ -140,13 +141,13 @@ test "suspended counts are listed as they were entered, and explained at the end
   expect lines.last_items(3).join(" ")
     == "Where a term is suspended, in whole or in part, the chains count only its part to serve. "
       + "The term with nothing suspended is the one that would control if every term were served "
-      + "in full, and it may come from another chain."
+      + "in full. It may come from another chain."
 }
 
 test "credit is explained at the end, and with life, why no days are given" {
   var case = judgment_of([years("A", 1)])
   case.set_credit(5)
-  expect of(case).ends_with("whole days once, and never leaves less than\n0 days.\n")
+  expect of(case).ends_with("whole days once, and never leaves less\nthan 0 days.\n")
   _ = case.add(life("B"))
   expect of(case).ends_with(
     "0 days.\nThe days that remain aren't given if the controlling term has a life term.\n"
