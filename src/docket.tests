@@ -1,20 +1,30 @@
 // What a clerk has entered, and a reader who checks a printed summary against it line by line.
 // Like the slow model, it calls none of the program's code.
-import ./slow_model { Length, Model, Slot, Tally, Tie }
+import ./slow_model { Imposed, Model, Slot, Span, Tally, Tie, counted, longer, sum }
 
-pub data Entry { slot: Slot, name: Text, length: Length? }
+pub data Entry { slot: Slot, name: Text, sentence: Imposed? }
 
 // The entries are in the order they were made.
-pub data Docket { entries: List<Entry> = [], ties: List<Tie> = [] }
+pub data Docket { entries: List<Entry> = [], ties: List<Tie> = [], credit: Int = 0 }
 
-fn Entry.tally(self) -> Tally {
-  length = @length else return Tally {}
-  Tally { years: length.years, months: length.months, days: length.days }
-}
+fn Entry.tally(self) -> Tally { @sentence?.served() else Tally {} }
 
 pub fn Docket.model(self) -> Model {
-  terms = Map.of(@entries, entry => (entry.slot, entry.length.map(_ => entry.tally().twelfths())))
-  Model { terms, ties: @ties }
+  Model {
+    terms: Map.of(@entries, entry => (entry.slot, entry.sentence.map(it => it.served().span()))),
+    ties: @ties,
+  }
+}
+
+fn Docket.model_in_full(self) -> Model {
+  Model {
+    terms: Map.of(@entries, entry => (entry.slot, entry.sentence.map(it => it.whole().span()))),
+    ties: @ties,
+  }
+}
+
+fn Docket.suspended(self) -> List<Entry> {
+  @entries.filter(entry => entry.sentence is some(given) and given.to_serve is not none)
 }
 
 fn Docket.entry(self, slot: Slot) -> Entry {
@@ -26,12 +36,14 @@ pub fn Docket.sentence(self, tie: Tie) -> Text {
   "{@entry(tie.count).name} is {phrase} {@entry(tie.other).name}"
 }
 
+fn longest_first(length: Tally) -> (Int, Int) { (-length.lives, -length.twelfths()) }
+
 // Returns the entry's concurrent group, with the longest term first, and ties as they were entered.
 fn Docket.group(self, entry: Entry) -> List<Entry> {
   labels = @model().labels()
   @entries
     .filter(other => labels[other.slot] == labels[entry.slot])
-    .sorted_by(other => -other.tally().twelfths())
+    .sorted_by(other => longest_first(other.tally()))
 }
 
 // Returns the counts that a member of the entry's group is consecutive to.
@@ -40,10 +52,11 @@ fn Docket.waits_for(self, entry: Entry) -> List<Entry> {
   @ties.filter(tie => tie.is_consecutive and members.has(tie.count)).map(tie => @entry(tie.other))
 }
 
-// Returns when the entry's group ends, in twelfths of a day.
-fn Docket.end(self, entry: Entry) -> Int {
-  start = @waits_for(entry).map(earlier => @end(earlier)).max() else 0
-  start + @group(entry)[0].tally().twelfths()
+// Returns when the entry's group ends.
+fn Docket.end(self, entry: Entry) -> Span {
+  var start: Span = (0, 0)
+  for earlier in @waits_for(entry) { start = longer(start, @end(earlier)) }
+  sum(start, @group(entry)[0].tally().span())
 }
 
 // The last group that a chain has reached, and the sum of the terms that it has counted.
@@ -84,7 +97,7 @@ fn Reader.read_group(edit self, docket: Docket, number: Int, edit chain: Progres
   expect if chain.lead is some(previous) { earlier.has(previous) } else { earlier.is_empty() }
   chain.lead = lead
   chain.total.add(lead.tally().words())
-  expect chain.total.twelfths() == docket.end(lead)
+  expect chain.total.span() == docket.end(lead)
 
   @forks["○ chain {number} through {lead.name} {chain.total.words()}"] = chain
   true
@@ -111,15 +124,57 @@ fn Reader.read_chain(edit self, docket: Docket, number: Int) -> Tally {
 fn Reader.read_counts(edit self, docket: Docket) -> Tally? {
   var totals = List<Tally>()
   while @rows[0].starts_with("Chain") { totals.push(@read_chain(docket, totals.size + 1)) }
-  expect totals.map(total => -total.twelfths()).is_sorted()
+  expect totals.map(total => longest_first(total)).is_sorted()
   expect @drawn.sorted_by(entry => entry.slot)
-    == docket.entries.filter(entry => entry.length is not none).sorted_by(entry => entry.slot)
+    == docket.entries.filter(entry => entry.sentence is not none).sorted_by(entry => entry.slot)
 
-  not_imposed = docket.entries.filter(entry => entry.length is none)
+  not_imposed = docket.entries.filter(entry => entry.sentence is none)
   if not not_imposed.is_empty() { @expect_row("Not imposed") }
   for entry in not_imposed { @expect_row("- {entry.name}") }
   if not docket.entries.is_empty() { @expect_row("") }
   totals.first()
+}
+
+// Reads the lines under the headline, and the blank one after them.
+fn Reader.read_adjustments(edit self, docket: Docket) {
+  (lives, twelfths) = docket.model().controlling() else panic("a docket has no cycle")
+  if not docket.suspended().is_empty() {
+    var total = Tally {}
+    total.add(@rows[0].trim_prefix("With nothing suspended: ").cut_text(" (").0)
+    @expect_row("With nothing suspended: {total.words_and_days()}")
+    expect total.span() == docket.model_in_full().controlling()
+    expect (lives, twelfths) <= total.span()
+  }
+
+  if docket.credit > 0 {
+    @expect_row("Credit for time served: {counted(docket.credit, "day")}")
+    if lives == 0 and docket.entries.any(entry => entry.sentence is not none) {
+      @expect_row("Left to serve: {counted(max(twelfths / 12 - docket.credit, 0), "day")}")
+    }
+  }
+
+  @expect_row("")
+}
+
+fn Reader.read_suspended(edit self, docket: Docket) {
+  if docket.suspended().is_empty() { return }
+  @expect_row("Suspended")
+  for entry in docket.suspended() {
+    given = entry.sentence else panic("a suspended count is imposed")
+    @expect_row("{entry.name}: {given.whole().words()} imposed; {given.served().words()} to serve.")
+  }
+
+  @expect_row("")
+}
+
+// Expects suspended time, life and credit each to be explained just if it's used.
+fn Reader.read_closing(edit self, docket: Docket) {
+  @expect_row("A year is 365 days and a month is exactly one twelfth of a year.")
+  words = @rows.map(row => row.lower_ascii()).join(" ")
+  expect words.contains("suspended") == not docket.suspended().is_empty()
+  expect words.contains("life")
+    == docket.entries.any(entry => entry.sentence is some(given) and given.length is none)
+  expect words.contains("credit") == (docket.credit > 0)
 }
 
 fn Reader.read_links(edit self, docket: Docket) {
@@ -137,14 +192,15 @@ pub fn Docket.check_summary(self, summary: Str) {
   reader.expect_row("SENTENCE SUMMARY")
   reader.expect_row("")
   headline = reader.rows.pop_front()
-  reader.expect_row("")
+  reader.read_adjustments(self)
   if reader.read_counts(self) is some(total) {
-    expect total.twelfths() == @model().controlling()
+    expect total.span() == @model().controlling()
     expect headline == "Controlling term: {total.words_and_days()}"
   } else {
     expect headline == "No controlling term: no sentence is imposed."
   }
 
+  reader.read_suspended(self)
   reader.read_links(self)
-  reader.expect_row("A year is 365 days and a month is exactly one twelfth of a year.")
+  reader.read_closing(self)
 }

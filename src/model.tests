@@ -1,12 +1,12 @@
 // Compares the judgment and its controlling term with the slow model.
 import ./diagram
-import ./judgment { Count, CountId, Judgment }
+import ./judgment { CountId, Judgment }
 import ./links { Link }
-import ./slow_model { Length, Model, Slot, Tally, Tie, close_lengths, is_same, slots }
-import ./term { Penalty, Period }
+import ./samples
+import ./slow_model { Drawn, Imposed, Length, Model, Slot, Tally, Tie, is_same, slots }
 import ./timeline { Timeline }
 
-type Step = enter(Slot, Length?) | remove(Slot) | link(List<Tie>) | unlink(Tie)
+type Step = enter(Slot, Drawn) | remove(Slot) | link(List<Tie>) | unlink(Tie)
 
 // The model and the real judgment, which take each step together.
 data Both {
@@ -23,18 +23,10 @@ fn Both.link_for(self, tie: Tie) -> Link? {
   }
 }
 
-fn Both.enter(edit self, slot: Slot, length: Length?) {
-  count = Count {
-    name: "Count {slot}",
-    sentence: if length is some(Length { years, months, days }) {
-      :imposed(Penalty { term: :fixed(Period { years, months, days }) })
-    } else {
-      :not_imposed
-    },
-  }
-
+fn Both.enter(edit self, slot: Slot, sentence: Imposed?) {
+  count = samples.from_model("Count {slot}", sentence)
   if @ids.get(slot) is some(id) {
-    if length is none and @model.ties.any(tie => tie.count == slot or tie.other == slot) {
+    if sentence is none and @model.ties.any(tie => tie.count == slot or tie.other == slot) {
       expect @case.amend(id, count) fails :still_linked
       return
     }
@@ -44,8 +36,7 @@ fn Both.enter(edit self, slot: Slot, length: Length?) {
     @ids[slot] = @case.add(count)
   }
 
-  @model.terms[slot] =
-    length.map(it => Tally { years: it.years, months: it.months, days: it.days }.twelfths())
+  @model.terms[slot] = sentence.map(it => it.served().span())
 }
 
 fn Both.link(edit self, tie: Tie) {
@@ -60,7 +51,7 @@ fn Both.link(edit self, tie: Tie) {
 
 fn Both.apply(edit self, step: Step) {
   match step {
-    :enter(slot, length) => @enter(slot, length)
+    :enter(slot, drawn) => @enter(slot, drawn.as_allowed())
     :remove(slot) => {
       @case.remove(@ids.swap_remove(slot) else return)
       _ = @model.terms.swap_remove(slot)
@@ -112,7 +103,7 @@ fn check_chains(both: Both) {
 
   if both.model.terms.any((_, length) => length is not none) {
     expect lines[0].kind is :controlling_heading
-    expect chains[0].1.twelfths() == both.model.controlling()
+    expect chains[0].1.span() == both.model.controlling()
     expect diagram.headline(times) == "Controlling term: {chains[0].1.words_and_days()}"
   } else {
     expect times.controlling is none and chains.is_empty()
@@ -124,7 +115,7 @@ test "any entries, links and removals agree with the model" (
   steps: List<Step>,
 ) {
   var both = Both {}
-  for slot, length in first { both.enter(slot, length) }
+  for slot, length in first { both.enter(slot, Imposed { length }) }
   for step in steps {
     both.apply(step)
 
@@ -137,7 +128,7 @@ test "any entries, links and removals agree with the model" (
 
 test "chains that tie, or nearly do, agree with the model" (choices: [u8; slots], ties: List<Tie>) {
   var both = Both {}
-  for slot, choice in choices { both.enter(slot, close_lengths[choice % close_lengths.size]) }
+  for slot, choice in choices { both.enter(slot, Drawn.close(choice).as_allowed()) }
   for tie in ties {
     both.link(tie)
     check_chains(both)

@@ -1,6 +1,7 @@
 // Builds counts and judgments for the tests.
 import ./judgment { Count, CountId, Judgment }
 import ./links { Link }
+import ./slow_model { Imposed, Length }
 import ./term { Amount, Penalty, Period }
 
 pub fn imposed(name: Str, length: Period) -> Count {
@@ -25,6 +26,20 @@ pub fn months(name: Str, amount: Amount) -> Count { imposed(name, Period { month
 pub fn days(name: Str, amount: Amount) -> Count { imposed(name, Period { days: amount }) }
 
 pub fn not_imposed(name: Str) -> Count { Count { name, sentence: :not_imposed } }
+
+fn period_of(length: Length) -> Period {
+  Period { years: length.years, months: length.months, days: length.days }
+}
+
+pub fn from_model(name: Str, sentence: Imposed?) -> Count {
+  given = sentence else return not_imposed(name)
+  penalty = Penalty {
+    term: if given.length is some(length) { :fixed(period_of(length)) } else { :life },
+    part_to_serve: given.to_serve.map(length => period_of(length)),
+  }
+
+  Count { name, sentence: :imposed(penalty) }
+}
 
 const spaces: List<Text> = [" ", "\u{a0}", "  ", "\u{202f}", " \u{200b}\u{2003}"]
 const invisibles: List<Text> = ["", "", "", "\u{ad}", "\u{200b}", "\u{2060}", "\u{feff}"]

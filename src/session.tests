@@ -8,7 +8,7 @@ import extra/term_ui as ui
 import ./app { App }
 import ./docket { Docket, Entry, squeezed }
 import ./main as program
-import ./slow_model { Length, Slot, Tie, close_lengths, slots }
+import ./slow_model { Drawn, Length, Slot, Tie, slots }
 import ./summary
 import ./view
 
@@ -37,8 +37,7 @@ const names: List<Text> = [
   " ",
 ]
 
-type Sentence = close(u8) | other(Length) | not_imposed
-data Form { name: u8, sentence: Sentence }
+data Form { name: u8, sentence: Drawn }
 
 // A count is found by typing its whole name, or by going down the list of all the counts.
 data Pick { row: u8, is_by_name: Bool }
@@ -50,6 +49,7 @@ type Action =
   | link(Picks)
   | remove_count(row: u8)
   | remove_link(row: u8)
+  | credit(days: u16?)
   | look_at_summary
   | nearly_quit
 
@@ -96,32 +96,41 @@ fn Clerk.select(edit self, list: Str, row: Int) {
   @press(home + down.repeat(row))
 }
 
-// Fills in the open form, which has the fields of a term if `has_term`.
-fn Clerk.fill_in(edit self, slot: Slot, form: Form, has_term: Bool) -> Entry {
-  name = names[form.name % names.size]
-  length: Length? = match form.sentence {
-    :close(choice) => close_lengths[choice % close_lengths.size]
-    :other(given) => given
-    :not_imposed => none
-  }
+// Goes through the next three fields, and leaves them blank if there's no length.
+fn keys_for(length: Length?) -> Text {
+  Length { years, months, days } = length else return "\t{clear_field}".repeat(3)
+  [years, months, days].map(amount => "\t{clear_field}{amount}").join("")
+}
 
+// Fills in the open form, which has the fields of a term if `has_term`. The part to serve is
+// visited only if there is one, or it `has_part` already.
+fn Clerk.fill_in(edit self, slot: Slot, form: Form, has_term: Bool, has_part: Bool) -> Entry {
+  name = names[form.name % names.size]
+  sentence = form.sentence.as_typed()
   var keys = if has_term { "" } else { "\t \t" }
   keys += "{clear_field}{name} "
-  if length is some(Length { years, months, days }) {
-    for amount in [years, months, days] { keys += "\t{clear_field}{amount}" }
+  if sentence is some(given) {
+    keys += if given.length is none {
+      "\t{clear_field}life\t{clear_field}\t{clear_field}"
+    } else {
+      keys_for(given.length)
+    }
+
+    if has_part or given.to_serve is not none { keys += "\t" + keys_for(given.to_serve) }
   } else {
     keys += "\t\t\t\t "
   }
 
   @press(keys)
-  Entry { slot, name, length }
+  Entry { slot, name, sentence }
 }
 
 fn Clerk.may_save(self, entry: Entry) -> Bool {
   others = @docket.entries.filter(other => other.slot != entry.slot)
   not entry.name.is_blank()
     and not others.any(other => unicode.equals_no_case(other.name, entry.name))
-    and (entry.length is not none or not @docket.ties.any(tie => touches(tie, entry.slot)))
+    and (entry.sentence?.is_allowed() else true)
+    and (entry.sentence is not none or not @docket.ties.any(tie => touches(tie, entry.slot)))
 }
 
 fn touches(tie: Tie, slot: Slot) -> Bool { tie.count == slot or tie.other == slot }
@@ -130,7 +139,7 @@ fn Clerk.add(edit self, form: Form, ending: Ending) {
   all_slots = List.filled_by(slots, slot => Slot(slot))
   slot = all_slots.first_where(free => not @docket.entries.any(it => it.slot == free)) else return
   @press("a")
-  entry = @fill_in(slot, form, has_term: true)
+  entry = @fill_in(slot, form, has_term: true, has_part: false)
   if @finish(ending, "\r", @may_save(entry)) { @docket.entries.push(entry) }
 }
 
@@ -138,7 +147,8 @@ fn Clerk.amend(edit self, row: Int, form: Form, ending: Ending) {
   before = @docket.entries[row]
   @select("counts", row)
   @press("e")
-  entry = @fill_in(before.slot, form, has_term: before.length is not none)
+  has_part = before.sentence is some(given) and given.to_serve is not none
+  entry = @fill_in(before.slot, form, has_term: before.sentence is not none, has_part: has_part)
   if @finish(ending, "\r", @may_save(entry)) { @docket.entries[row] = entry }
 }
 
@@ -155,10 +165,10 @@ fn Clerk.link(edit self, picks: Picks, ending: Ending) {
   first = @docket.entries[picks.first.row % @docket.entries.size]
   second = @docket.entries[picks.second.row % @docket.entries.size]
   @press(if picks.is_consecutive { "s" } else { "c" })
-  @find(picks.first, is_allowed: first.length is not none)
+  @find(picks.first, is_allowed: first.sentence is not none)
   @press("\r")
-  expect @screen.contains("Refused.") == (first.length is none)
-  if first.length is none { return @press(escape) }
+  expect @screen.contains("Refused.") == (first.sentence is none)
+  if first.sentence is none { return @press(escape) }
 
   tie = Tie { count: first.slot, is_consecutive: picks.is_consecutive, other: second.slot }
   is_allowed = @docket.model().allows(tie)
@@ -190,6 +200,11 @@ fn Clerk.remove_link(edit self, row: Int, ending: Ending) {
   if @finish(ending, "y") { @docket.ties.retain(tie => tie != selected[0]) }
 }
 
+fn Clerk.credit(edit self, days: u16?, ending: Ending) {
+  @press("t{clear_field}{days.map(it => "{it}") else ""}")
+  if @finish(ending, "\r") { @docket.credit = days else 0 }
+}
+
 fn Clerk.act(edit self, action: Action, ending: Ending) {
   (counts, links) = (@docket.entries.size, @docket.ties.size)
   match action {
@@ -198,6 +213,7 @@ fn Clerk.act(edit self, action: Action, ending: Ending) {
     :link(picks) => if counts > 0 { @link(picks, ending) }
     :remove_count(row) => if counts > 0 { @remove_count(row % counts, ending) }
     :remove_link(row) => if links > 0 { @remove_link(row % links, ending) }
+    :credit(days) => @credit(days, ending)
     :look_at_summary => @press("p" + escape)
     :nearly_quit => if counts > 0 { @press("q" + escape) }
   }
@@ -208,11 +224,11 @@ fn Clerk.act(edit self, action: Action, ending: Ending) {
   @check_screen(printed)
 }
 
-// Expects the screen to have the summary's headline, its chains in order, and each link once.
+// Expects the screen to have the summary's headlines, its chains in order, and each link once.
 fn Clerk.check_screen(self, printed: Str) {
   rows = @screen.lines().map(row => squeezed(row))
   sections = printed.split_text("\n\n").list()
-  expect rows.has(squeezed(sections[1]))
+  expect rows.join("\n").contains("\n{sections[1]}\nA year is")
   if not @docket.entries.is_empty() {
     chains = sections[2].lines().map(row => "│{squeezed(row)}│".replace(" ", ""))
     expect @screen.replace(" ", "").contains(chains.join("\n"))
@@ -226,7 +242,7 @@ type Steps = List<(Action, u8)> where it.size <= 16
 
 // The session begins with some counts and links, so that the steps have something to change.
 test "the summary that's printed has just what was typed" (
-  sentences: [Sentence; 5],
+  sentences: [Drawn; 5],
   links: [Picks; 6],
   steps: Steps,
 ) {

@@ -1,7 +1,10 @@
 import ./docket { Docket, Entry }
 import ./judgment { Count }
-import ./samples { days, imposed, judgment_of, life, linked, months, not_imposed, serving, years }
-import ./slow_model { Length, Tie, close_lengths, slots }
+import ./samples {
+  days, from_model, imposed, judgment_of, life, link_of, linked, months, not_imposed, serving,
+  years,
+}
+import ./slow_model { Drawn, Imposed, Tie, slots }
 import ./term { Period }
 
 // Returns the summary's lines, without the spaces that line them up.
@@ -157,38 +160,50 @@ test "credit is explained at the end, and with life, why no days are given" {
 // Names of different widths, and some that a row of the summary could begin with.
 const names: List<Text> = ["A", "Théft", "界界", "Links", "with", "Chain"]
 
-type Drawn = close(u8) | other(Length) | not_imposed
+fn words_for(tie: Tie) -> Text {
+  "{names[tie.count]} {if tie.is_consecutive { "after" } else { "with" }} {names[tie.other]}"
+}
 
 test "a reader finds each count and link once, in real chains" (
   drawn: [Drawn; slots],
   ties: List<Tie>,
+  credit: u16?,
 ) {
-  var entered = Docket {}, counts = List<Count>(), links = List<Text>()
+  var entered = Docket { credit: credit else 0 }, counts = List<Count>(), links = List<Text>()
   for slot, choice in drawn {
-    length: Length? = match choice {
-      :close(index) => close_lengths[index % close_lengths.size]
-      :other(given) => given
-      :not_imposed => none
-    }
-
-    entered.entries.push(Entry { slot, name: names[slot], length })
-    counts.push(
-      if length is some(it) {
-        imposed(names[slot], Period { years: it.years, months: it.months, days: it.days })
-      } else {
-        not_imposed(names[slot])
-      }
-    )
+    entered.entries.push(Entry { slot, name: names[slot], sentence: choice.as_allowed() })
+    counts.push(from_model(names[slot], choice.as_allowed()))
   }
 
   for tie in ties.first_items(20) {
     if not entered.model().allows(tie) { continue }
     entered.ties.push(tie)
-    links.push(
-      "{names[tie.count]} {if tie.is_consecutive { "after" } else { "with" }} {names[tie.other]}"
-    )
-    entered.check_summary(of(linked(counts, links.map(link => link[..]))))
+    links.push(words_for(tie))
+    var case = linked(counts, links.map(link => link[..]))
+    case.set_credit(credit else 0)
+    entered.check_summary(of(case))
   }
+}
+
+// Chains that tie may be worded differently, so the length alone isn't enough.
+test "the term with nothing suspended is worded as the headline would be" (
+  drawn: [Drawn; slots],
+  ties: List<Tie>,
+) {
+  var case = judgment_of([serving(months("Z", 12), 0)]), in_full = judgment_of([months("Z", 12)])
+  for slot, choice in drawn {
+    sentence = choice.as_allowed()
+    _ = case.add(from_model(names[slot], sentence))
+    _ = in_full.add(from_model(names[slot], sentence.map(it => Imposed { length: it.length })))
+  }
+
+  for tie in ties.first_items(20) {
+    case.link(link_of(case, words_for(tie))) catch _ { continue }
+    in_full.link(link_of(in_full, words_for(tie)))
+  }
+
+  expect of(case).lines()[3]
+    == of(in_full).lines()[2].replace("Controlling term", "With nothing suspended")
 }
 
 test "the counts line up as a table's rows would, whatever their names" (entered: List<Count>) {
