@@ -120,6 +120,7 @@ pub fn Judgment.has_life_term(self) -> Bool {
 // Returns the counts that have a part to serve, in the order they were entered.
 pub fn Judgment.suspended(self) -> List<CountId> {
   claim every id: CountId { result.has(id) == is_suspended(@counts, id) }
+  claim result == @order.filter(id => is_suspended(@counts, id))
 
   @order.filter(
     id => @count(id).sentence is :imposed(penalty) and penalty.part_to_serve is not none

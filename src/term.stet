@@ -65,11 +65,10 @@ pub fn Total.plus(self, added: Term) -> Total {
     :life => result == Total { ..self, lives: result.lives } and result.lives == @lives + 1
     :fixed(length) => 12 * result.years + result.months
         == 12 * (@years + length.years) + @months + length.months
+      and result.months < 12
       and result.days == @days + length.days
       and result.lives == @lives
   }
-
-  claim result.months < 12
 
   :fixed(length) = added else return Total { ..self, lives: @lives + 1 }
   months = @months + length.months

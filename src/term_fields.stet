@@ -21,7 +21,11 @@ pub fn TermFields.is_blank(self) -> Bool {
   @years.is_blank() and @months.is_blank() and @days.is_blank()
 }
 
-fn TermFields.says_life(self) -> Bool { @years.trim().equals_no_case_ascii("life") }
+fn TermFields.says_life(self) -> Bool {
+  claim result == (@years.trim().lower_ascii() == "life")
+
+  @years.trim().equals_no_case_ascii("life")
+}
 
 fn TermFields.term(self) -> Term {
   claim succeeds == @has_term()

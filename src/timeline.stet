@@ -73,6 +73,11 @@ pub spec fn rest_length(total: Total) -> Int { length_of(total.years, total.mont
 
 pub spec fn total_length(total: Total) -> Int { total.lives * life_length() + rest_length(total) }
 
+pub proof fn life_outlasts_any_years(a: Total, b: Total) {
+  claim (total_length(a) < total_length(b))
+    == (a.lives < b.lives or a.lives == b.lives and rest_length(a) < rest_length(b))
+}
+
 pub spec fn length_of_term(given: Term) -> Int {
   :fixed(length) = given else return life_length()
   length_of(length.years, length.months, length.days)

@@ -1,11 +1,13 @@
 // Puts suspended terms, links and the reasons for refusing a link into words.
 import ./judgment { CountId, Judgment, LinkRefusal }
 import ./links { Link, Relation }
+import ./term { Term }
 
 pub spec fn suspension_of(case: Judgment, id: CountId) -> [u8] {
   count = case.counts.get(id) else return []
   :imposed(penalty) = count.sentence else return []
-  count.name + ": " + penalty.term.words() + " imposed; " + penalty.served().words() + " to serve"
+  served = if penalty.part_to_serve is some(length) { Term.fixed(length) } else { penalty.term }
+  count.name + ": " + penalty.term.words() + " imposed; " + served.words() + " to serve"
 }
 
 pub fn suspension_sentence(case: Judgment, id: CountId) -> Text {
