@@ -105,6 +105,14 @@ pub fn of(case: Judgment, times: Timeline) -> List<Chain> {
     no_stage_is_missed(case, times, drawn, stage)
   }
 
+  // The proof is unsteady without this.
+  prove every id: CountId {
+    (times.stage_of.get(id) is some(stage) and drawn.has(stage))
+      == judgment.is_imposed(case.counts, id)
+  } by {
+    is_staged_if_imposed(case, times, id)
+  }
+
   all
 }
 

@@ -186,7 +186,16 @@ fn chain_ends(stages: [Stage]) -> List<Size> {
 
   claim every index in 0..stages.size { is_continued(stages, index) or result.has(index) }
 
-  not_continued(stages).sorted_by(index => stages[index].end.rank())
+  ends = not_continued(stages).sorted_by(index => stages[index].end.rank())
+
+  // The proof is slow without this.
+  prove every i in 0..ends.size {
+    total_length(stages[ends[i]].end) <= total_length(stages[ends[0]].end)
+  } by {
+    longer_ranks_first(stages[ends[0]].end, stages[ends[i]].end)
+  }
+
+  ends
 }
 
 fn not_continued(stages: [Stage]) -> List<Size> {

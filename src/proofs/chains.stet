@@ -61,7 +61,28 @@ proof fn block_follows(
 
   block_is_real(case, times, stage, block)
   block_is_real(case, times, previous, earlier)
-  prove timeline.follows(case, times.stages[stage].members, times.stages[previous].members)
+
+  // The proof is unsteady without this.
+  follows_by_the_same_counts(
+    case,
+    times.stages[stage].members,
+    block.counts(),
+    times.stages[previous].members,
+    earlier.counts(),
+  )
+}
+
+proof fn follows_by_the_same_counts(
+  case: Judgment,
+  later: [CountId],
+  same_later: [CountId],
+  earlier: [CountId],
+  same_earlier: [CountId],
+) {
+  require timeline.follows(case, later, earlier)
+  require every id in later { same_later.has(id) }
+  require every id in earlier { same_earlier.has(id) }
+  claim timeline.follows(case, same_later, same_earlier)
 }
 
 proof fn path_is_a_chain(
@@ -119,5 +140,20 @@ proof fn no_stage_is_missed(case: Judgment, times: Timeline, drawn: Drawn, stage
     if times.stages[later].previous == stage { drawn.has(later) }
   } by {
     if times.stages[later].previous == stage { no_stage_is_missed(case, times, drawn, later) }
+  }
+}
+
+proof fn is_staged_if_imposed(case: Judgment, times: Timeline, id: CountId) {
+  require times.has_stages_of(case)
+  claim if times.stage_of.get(id) is some(stage) {
+    stage < times.stages.size and judgment.is_imposed(case.counts, id)
+  } else {
+    not judgment.is_imposed(case.counts, id)
+  }
+
+  // The proof is unsteady without this.
+  if times.stage_of.get(id) is some(stage) {
+    prove times.stages[stage].members.has(id)
+    prove timeline.is_group(case, times.stages[stage].members)
   }
 }
