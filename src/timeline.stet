@@ -186,16 +186,17 @@ fn chain_ends(stages: [Stage]) -> List<Size> {
 
   claim every index in 0..stages.size { is_continued(stages, index) or result.has(index) }
 
-  ends = not_continued(stages).sorted_by(index => stages[index].end.rank())
+  latest_first(stages, not_continued(stages))
+}
 
-  // The proof is slow without this.
-  prove every i in 0..ends.size {
-    total_length(stages[ends[i]].end) <= total_length(stages[ends[0]].end)
-  } by {
-    longer_ranks_first(stages[ends[0]].end, stages[ends[i]].end)
+fn latest_first(stages: [Stage], take indexes: List<Size>) -> List<Size> {
+  proved require every index in indexes { index < stages.size }
+  claim every index: Size { result.has(index) == (old indexes).has(index) }
+  claim every index in result {
+    total_length(stages[index].end) <= total_length(stages[result[0]].end)
   }
 
-  ends
+  indexes.sorted_by(index => stages[index].end.rank())
 }
 
 fn not_continued(stages: [Stage]) -> List<Size> {

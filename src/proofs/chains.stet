@@ -59,9 +59,6 @@ proof fn block_follows(
   require times.stages[stage].previous == previous
   claim timeline.follows(case, block.counts(), earlier.counts())
 
-  block_is_real(case, times, stage, block)
-  block_is_real(case, times, previous, earlier)
-
   // The proof is unsteady without this.
   follows_by_the_same_counts(
     case,

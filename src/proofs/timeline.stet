@@ -4,10 +4,6 @@ part of timeline
 // No count's term but life is longer than this, which is why no sum overflows.
 const greatest_length = 1 << 45
 
-proof fn longer_ranks_first(a: Total, b: Total) {
-  claim (a.rank() <= b.rank()) == (total_length(a) >= total_length(b))
-}
-
 spec fn has_partners(case: Judgment, group: [CountId], count: CountId) -> Bool {
   every other: CountId {
     if case.links.has(Link { count, relation: :concurrent, other }) { group.has(other) }
