@@ -135,9 +135,25 @@ def test_a_long_chain_of_the_longest_terms():
     assert summary.count(" is consecutive to ") == counts - 1
 
 
+def test_a_long_chain_of_life_terms_with_the_longest_parts_to_serve():
+    counts, most = int(os.environ.get("COUNTS", 300)), 2**32 - 1
+    keys = "".join(f"aCount {n}\tlife\t\t\t\t{most}\r" for n in range(1, counts + 1))
+    keys += "".join(f"s{n}\r{n - 1}\r" for n in range(2, counts + 1))
+    summary = summary_after(keys + f"t{most}\r" "py")
+    years = counts * most
+    assert summary.splitlines()[2:6] == [
+        f"Controlling term: {years:,} years ({years * 365:,} days)",
+        f"With nothing suspended: {counts:,} life terms",
+        f"Credit for time served: {most:,} days",
+        f"Left to serve: {years * 365 - most:,} days",
+    ], summary[:300]
+    assert summary.count(f": life imposed; {most:,} years to serve.") == counts
+
+
 test_the_readme_example()
 test_quitting_prints_nothing()
 test_no_control_key_ends_the_program()
 test_a_summary_that_cannot_be_written_goes_to_standard_error()
 test_a_summary_that_is_cut_short_goes_whole_to_standard_error()
 test_a_long_chain_of_the_longest_terms()
+test_a_long_chain_of_life_terms_with_the_longest_parts_to_serve()
