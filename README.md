@@ -1,6 +1,6 @@
 # Controlling Term Builder
 
-A full-screen tool for court clerks. Enter a judgment's counts, link them as concurrent or consecutive by typing parts of their names, and it draws the chains, shows which term controls, and prints a sentence summary.
+A full-screen tool for court clerks. Enter a judgment's counts, link them as concurrent or consecutive by typing parts of their names, and it draws the chains, shows which term controls and what's left to serve, and prints a sentence summary.
 
     stet build                  # writes the program to tmp/main
     tmp/main                    # prints the summary on the terminal when you finish
@@ -10,10 +10,11 @@ Nothing is saved but the summary that you print. If it can't be written, as on a
 
 | Key | What it does |
 |-|-|
-| a | Adds a count, with its term or marked as not imposed |
+| a | Adds a count, with its term and any part to serve, or marked as not imposed |
 | e | Edits the selected count |
 | c | Makes one count concurrent with another |
 | s | Makes one count consecutive to another. Pick the one that's served later first |
+| t | Enters the credit for time served, in days |
 | r | Removes the selected count with its links, or the selected link |
 | Tab, Up, Down | Move between the panels or fields, and within a list |
 | p | Shows the summary. Then y prints it and quits |
@@ -85,6 +86,32 @@ A year is 365 days, and a month is exactly one twelfth of a year. Terms are adde
 
 Each count keeps the wording that it was entered with. A total adds up the years, the months and the days of the terms that its chain counts, as drawn. Every 12 months become a year, and days stay days, as in "10 years, 400 days (4,050 days)". The days in parentheses are the total's exact length, with any part of a day dropped. A total that's only days has none.
 
+## Suspended time
+For "10 years, all but 3 suspended", enter a term of 10 years, and then 3 years under "Part to serve", which comes after "Not imposed". It has to be less than the term. Leave it blank if the whole term is served, and type 0 if it's wholly suspended. Such a count is still imposed, and can be linked.
+
+The list of counts shows both, as in "3y of 10y". The chains, their totals and the controlling term go by what's served. A line under the controlling term gives what it would be with nothing suspended, which may come from another chain, and the summary lists the suspended counts.
+
+## Life
+Type "life" in a term's Years, and leave its Months and Days blank. It can have a part to serve, which can't itself be life.
+
+Life is longer than any number of years. Chains are compared by how many life terms they count, and then by the rest, and concurrent life terms count as one. A total reads "life plus 10 years" or "2 life terms", with no days in parentheses.
+
+## Credit for time served
+Press t, and type the days of credit for the whole judgment. Blank or 0 means none. The credit comes off the controlling term's whole days once, and changes no chain and no other total.
+
+```
+Controlling term: 7 years (2,555 days)
+With nothing suspended: 12 years (4,380 days)
+Credit for time served: 143 days
+Left to serve: 2,412 days
+```
+
+What's left is never less than 0 days. That line is left out if the controlling term has a life term, or there's no controlling term.
+
+## What isn't worked out
+- A range, such as "25 to life", is refused.
+- Good time and parole aren't worked out, so "Left to serve" doesn't give a release date.
+
 ## What's proved
 The proofs are about calls that return, and take the claims of Stet's own libraries as given.
 
@@ -93,22 +120,26 @@ The proofs are about calls that return, and take the claims of Stet's own librar
 - Every link joins two counts that exist and have an imposed sentence.
 - A link is refused only if it would break one of those rules, joins a count to itself or is already there. A refusal leaves the judgment as it was.
 - No two counts have the same name. Every name has a character that isn't a space or invisible, and none holds a control character.
-- Removing a count removes every link that touches it, and leaves the other links and counts alone. Adding or editing a count, and making or removing a link, change nothing else. The counts stay in the order they were entered.
+- Removing a count removes every link that touches it, and leaves the other links and counts alone. Adding or editing a count, making or removing a link, and saving the credit change nothing else. The counts stay in the order they were entered.
 - The list of links, which the screen and the summary use, has each link once and no others.
 
 **The controlling term**
-- Its years, months and days, at 365 days to the year and a twelfth of a year to the month, come to exactly the length of a chain of consecutive groups that each contribute their longest term, and no chain is longer. So it's never shorter than any one count's term. There is one whenever a sentence is imposed, and only then.
-- Adding a term to a total turns every 12 months into a year, keeps days as days, and loses nothing. The totals never overflow.
+- Its life terms, years, months and days, at 365 days to the year and a twelfth of a year to the month, come to exactly the length of a chain of consecutive groups that each contribute their longest time to serve, and no chain is longer. Of two totals, the one with more life terms is the longer, whatever the rest. So it's never shorter than what's served on any one count. There is one whenever a sentence is imposed, and only then.
+- The term with nothing suspended is the length of the longest chain when every term is served in full, and is never shorter than the controlling term.
+- Adding a term to a total turns every 12 months into a year, keeps days as days, counts life terms apart, and loses nothing. The totals never overflow.
 
 **The summary, as far as the text that's printed**
 - The headline is the controlling term, with its numbers written out right, the days in parentheses included. If no sentence is imposed, it says so.
-- The first chain under it is marked as controlling, with the same total. It's a real chain: each group has all of its concurrent counts, is led by its longest term and is consecutive to the one above it, and the leading terms add up to that length.
-- Each count has one row, with its own name and term. A row that says where a chain branches off is extra.
+- Under it is the term with nothing suspended, just if a count has a part to serve. Then comes the credit, just if there is any, and with it the days left to serve, unless the controlling term has a life term or there's none. Those are its whole days less the credit, once, and never less than 0.
+- The first chain under it is marked as controlling, with the same total. It's a real chain: each group has all of its concurrent counts, is led by its longest time to serve and is consecutive to the one above it, and the leading times add up to that length.
+- Each count has one row, with its own name and time to serve. A row that says where a chain branches off is extra.
+- "Suspended" lists just the counts that have a part to serve, in the order entered, each with its own term and part.
 - Each link has one sentence, and a consecutive one names the later count first.
 - Once the screen has closed, the summary is printed only if printing was confirmed. Then, unless the screen was interrupted, either all of it is written to standard output and the exit code is 0, or that write fails, all of it is handed to standard error after a message, and the code is 1.
 
 **The dialogs, from the point where a key has been read**
-- Saving the form gives the new or edited count the name, years, months and days that are in its fields. It's refused just when the name or the term isn't allowed, or a linked count would become not imposed, and then the judgment doesn't change.
+- Saving the form gives the new or edited count the name, term and part to serve that are in its fields. It's refused just when the name or the term isn't allowed, the part to serve isn't blank or a time that's less than the term, or a linked count would become not imposed, and then the judgment doesn't change.
+- Saving the credit gives the judgment the number that's typed, or none if that's blank. It's refused just when it isn't a whole number up to 4,294,967,295, and then the judgment doesn't change.
 - If what's typed in a search is a count's whole name, that count is offered first.
 - Each pick begins with no search and no row selected, and Enter does nothing until there's a row or a search with a character that can be seen.
 - Enter refuses the selected count just when it's flagged, and for the same reason. Otherwise the link that's made goes from the first count picked to the second, and is of the kind that was asked for.
@@ -118,11 +149,12 @@ The proofs are about calls that return, and take the claims of Stet's own librar
 
 ## What's only tested
 - The keys and all of the screen: which key does what, that what's typed reaches its field, that the highlighted row is the selected one, that a long name is shown whole, that each flag is drawn beside its count, that only the clerk's keys and clicks select a row, and that Esc changes nothing. src/session.tests draws whole sessions of keys, with edits, removals and refusals, and compares the screen and the printed summary with what was typed.
-- That no single key ends the program once there's a count, and the exit codes after q and Ctrl-C. src/slips.tests presses each key on the main screen and in the dialogs for counts and links.
+- That no single key ends the program once there's a count, and the exit codes after q and Ctrl-C. src/slips.tests presses each key on the main screen and in the dialogs for counts, links and credit.
 - That the summary arrives on standard error, and only when printing fails. test/run.py tries a full disk, a closed pipe and a reader that leaves partway.
 - Which names are the same: that case, invisible characters and extra spaces are ignored, and nothing else is.
 - Reading a count's own number, and the rest of the order in which counts are offered. Random names and searches are compared with a slow model, in src/picker_model.tests.
-- The summary's closing words, which state the lengths of a year and a month.
-- The rest of the drawing: the headings of the other chains, including that none says it controls, their order, the rows where they branch off, the word "then", the order within a group, how ties are settled and how the columns line up. That a total's years, months and days are each the sum of those drawn in its chain, where the proof is about its length. src/docket.tests reads the summaries of random judgments row by row, and it and src/model.tests compare them with the slow model in src/slow_model.tests.
-- That the form for editing a count opens with that count's name and term, and the wording of each refusal.
-- That the searches through the links finish, and that no key causes a panic. Random keys are tried on screens of many sizes, and test/run.py types a chain of 300 counts into the built program.
+- The summary's closing words, which state the lengths of a year and a month, and explain suspended time, life and credit where they're used.
+- That a judgment with none of those three takes the keys and prints the summary that it did before they were added. NOTES.md has an open question about Tab.
+- The rest of the drawing: the headings of the other chains, including that none says it controls, their order, the rows where they branch off, the word "then", the order within a group, how ties are settled, also with nothing suspended, and how the columns line up. That a total's years, months and days are each the sum of those drawn in its chain, where the proof is about its length. src/docket.tests reads the summaries of random judgments row by row, and it and src/model.tests compare them with the slow model in src/slow_model.tests.
+- That the form for editing a count opens with that count's name, term and part to serve, that the credit's opens with the credit, and the wording of each refusal.
+- That the searches through the links finish, and that no key causes a panic. Random keys are tried on screens of many sizes, and test/run.py types chains of 300 counts into the built program.
