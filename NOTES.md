@@ -18,7 +18,7 @@
 12. Typing a count's own number, alone or followed by words of its name, offers no count with another number ahead of it, unless that one's whole name was typed.
 13. No two counts have the same name, ignoring case, invisible characters and how the words are spaced.
 14. The summary's headline is the controlling term, and the chain that's marked as controlling is a real chain of that length. Each count is drawn once, and each link is listed once.
-15. An action changes only the count or link that the clerk typed, picked or selected, apart from the links that go with a removed count.
+15. An action changes only the count, link or credit that the clerk typed, picked or selected, apart from the links that go with a removed count.
 16. A link is made only between two counts that the clerk searched for or selected.
 17. Once there's a count, no single key on the main screen or in the dialogs for counts, links and credit ends the program.
 18. After printing is confirmed, the whole summary is written to standard output, or else it goes to standard error and the exit code is 1.
