@@ -1,7 +1,8 @@
 # Notes
 
 ## Open questions
-- Is it all right that going round the end of the form passes through the part to serve? A judgment that uses none is meant to take the same keys as before, but its three fields come after "Not imposed", and Tab has to reach them. So once a term is typed, Tab from that box and Shift-Tab from Name land in those fields, where each used to reach the other. While the term is blank they still do.
+- What should g do with a count that can't be concurrent with the selected one? The ticket says "the other counts", but rules 1 and 2 outrank it. So g leaves out a count that isn't imposed, or whose link would make a cycle, names it in the question, and links the rest.
+- Should g link any count of a chain that the selected count isn't in? Only one of them can be linked, and by rule 3 one is: the first entered. That can lengthen the controlling term, as the same link does by c. With Count 1 (10 years), and Count 3 (2 years) consecutive to Count 2 (3 years), g on Count 1 links Count 2, so Count 3 waits for Count 1, and 10 years become 12. Linking neither would keep the 10.
 
 ## Rules that must always hold
 1. No count runs consecutive to itself, directly or through other counts, concurrent ones included.
@@ -13,25 +14,27 @@
 7. Removing a count removes every link that touches it, and no other.
 8. Typing a count's own number never offers another count ahead of it because of a number elsewhere in that one's name.
 9. Counts that no link joins run at the same time. Each is a chain of its own, and the summary says that chains run together.
-10. A link that can't stand is flagged while the clerk picks it and refused at Enter, never kept.
+10. A link that can't stand is flagged while the clerk picks it and refused at Enter, or named as left out by g. It's never kept.
 11. Typing a count's whole name always offers that count first.
 12. Typing a count's own number, alone or followed by words of its name, offers no count with another number ahead of it, unless that one's whole name was typed.
 13. No two counts have the same name, ignoring case, invisible characters and how the words are spaced.
 14. The summary's headline is the controlling term, and the chain that's marked as controlling is a real chain of that length. Each count is drawn once, and each link is listed once.
-15. An action changes only the count, link or credit that the clerk typed, picked or selected, apart from the links that go with a removed count.
-16. A link is made only between two counts that the clerk searched for or selected.
+15. An action changes only the count, link or credit that the clerk typed, picked or selected, apart from the links that go with a removed count, and those that g makes to the selected one.
+16. A link is made only between two counts that the clerk searched for or selected, or by g, from another count to the selected one.
 17. Once there's a count, no single key on the main screen or in the dialogs for counts, links and credit ends the program.
 18. After printing is confirmed, the whole summary is written to standard output, or else it goes to standard error and the exit code is 1.
 19. A part to serve is less than its count's term, compared exactly, and is never life.
 20. Life is longer than any number of years. Chains are compared by how many life terms they count, and then by the rest. Concurrent life terms count as one.
 21. Credit comes off once, however many counts and chains there are, and never leaves less than 0 days. It changes no chain and no other total.
 22. A judgment with no part to serve, life term or credit has nothing about them in its summary, and needs no key for them.
+23. After g, nothing changes until y is pressed, and then just as many links are made as the question said.
+24. g removes no link, turns none round, and changes no count and no credit.
 
 ## Other rules
 - A name can't be blank, be made only of invisible characters, or hold a control character. It's kept as it was typed, apart from spaces at either end.
 - A part of a term that's left blank is 0, but a term that's all blank is refused. A term of 0 days can be typed, and counts as imposed.
 - Each of the years, months and days of a term or a part to serve is a whole number up to 4,294,967,295, and so is the credit. A larger one is refused.
-- The part to serve is dimmed, and can't be typed in, while both it and the term are blank.
+- The part to serve is dimmed, and can't be typed in, while both it and the term are blank. Otherwise Tab and Shift-Tab pass through it when they go round the end of the form.
 - With "life" in Years, even a 0 in Months or Days is refused.
 - The picker shows a count's whole term, whatever part of it is served.
 - The summary explains life terms if any count has one, even if only a part of it is served.
@@ -39,6 +42,9 @@
 - A concurrent link holds both ways. A count can't be concurrent with itself, and the same link can't be made twice.
 - Two counts in one concurrent group can't also be consecutive. To change a link's kind, remove it first.
 - The reason for refusing a cycle names each count in it. One that's too long for the screen scrolls with the mouse wheel.
+- g tries the other counts in the order they were entered, and links each just if c could by then. So a count that's only concurrent with the selected one through others gets a link of its own.
+- If the selected count isn't imposed, g has no link to make, and says why.
+- At 24 rows and 80 columns the main screen offers every key, on two lines if need be, and no key is parted from its word.
 - A linked count can't be changed to not imposed until its links are removed.
 - Removing a count from the middle of a chain doesn't join up its neighbors.
 - A name matches a search whatever its case, accents, invisible characters and kinds of space. A ligature such as "ﬁ" is its letters, and "ß" is "ss". Where README.md leaves the order to a best guess, names that have a typed number anywhere, as a whole number, come ahead of the other matches. Anything but a digit ends such a number, so "§211(a)" has 211.
