@@ -1,18 +1,20 @@
 // Compares the judgment and its controlling term with the slow model.
 import ./diagram
+import ./grouping
 import ./judgment { CountId, Judgment }
 import ./links { Link }
 import ./samples
 import ./slow_model { Drawn, Imposed, Length, Model, Slot, Tally, Tie, is_same, slots }
 import ./timeline { Timeline }
 
-type Step = enter(Slot, Drawn) | remove(Slot) | link(List<Tie>) | unlink(Tie)
+type Step = enter(Slot, Drawn) | remove(Slot) | link(List<Tie>) | unlink(Tie) | group(Slot)
 
 // The model and the real judgment, which take each step together.
 data Both {
   model: Model = Model {},
   case: Judgment = Judgment.new(),
   ids: Map<Slot, CountId> = Map(),
+  order: List<Slot> = [],
 }
 
 fn Both.link_for(self, tie: Tie) -> Link? {
@@ -34,6 +36,7 @@ fn Both.enter(edit self, slot: Slot, sentence: Imposed?) {
     @case.amend(id, count)
   } else {
     @ids[slot] = @case.add(count)
+    @order.push(slot)
   }
 
   @model.terms[slot] = sentence.map(it => it.served().span())
@@ -55,12 +58,19 @@ fn Both.apply(edit self, step: Step) {
     :remove(slot) => {
       @case.remove(@ids.swap_remove(slot) else return)
       _ = @model.terms.swap_remove(slot)
+      @order.retain(other => other != slot)
       @model.ties.retain(tie => tie.count != slot and tie.other != slot)
     }
     :link(ties) => for tie in ties.first_items(6) { @link(tie) }
     :unlink(tie) => {
       @case.unlink(@link_for(tie) else return)
       @model.ties.retain(each => not is_same(each, tie))
+    }
+    :group(slot) => {
+      done = grouping.group(edit @case, @ids.get(slot) else return)
+      ties = @model.group_ties(slot, @order)
+      expect done.made == ties.filter_map(tie => @link_for(tie))
+      @model.ties += ties
     }
   }
 }

@@ -129,6 +129,17 @@ pub fn Model.allows(self, tie: Tie) -> Bool {
     and Model { ..self, ties: @ties + [tie] }.controlling() is not none
 }
 
+// Returns the ties that make the other counts concurrent with `target`, trying them in this order.
+pub fn Model.group_ties(self, target: Slot, order: [Slot]) -> List<Tie> {
+  var made = List<Tie>()
+  for count in order {
+    tie = Tie { count, is_consecutive: false, other: target }
+    if Model { ..self, ties: @ties + made }.allows(tie) { made.push(tie) }
+  }
+
+  made
+}
+
 // Random lengths seldom tie. These do, in different words, or else differ by part of a day.
 pub const close_lengths: List<Length> = [
   Length { years: 0, months: 0, days: 0 },
