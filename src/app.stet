@@ -1,6 +1,7 @@
 // The state of the interface, and what the clerk can do to it. It knows nothing about the screen.
 import ./count_form { CountForm }
 import ./credit_form { CreditForm }
+import ./grouping { Grouping }
 import ./judgment { CountId, Judgment }
 import ./links { Link, Relation }
 import ./picker { Picker }
@@ -10,6 +11,7 @@ pub type Dialog =
   | count_form(CountForm)
   | credit_form(CreditForm)
   | picker(Picker)
+  | group(Grouping)
   | remove_count(CountId)
   | remove_link(Link)
   | print
@@ -45,6 +47,10 @@ pub fn App.start_linking(edit self, relation: Relation) {
     and not picker.has_chosen()
 
   @dialog = :picker(Picker { relation })
+}
+
+pub fn App.start_grouping(edit self) {
+  @dialog = :group(grouping.preview(@judgment, @selected_count() else return))
 }
 
 pub fn App.start_removing_count(edit self) {
@@ -163,6 +169,7 @@ pub fn App.confirm(edit self) {
       link = picker.pick(edit @judgment) else return
       @link_row = @judgment.link_list().find(link) else panic("the link was just made")
     }
+    :group(asked) => _ = grouping.group(edit @judgment, asked.target)
     :remove_count(id) => @judgment.remove(id)
     :remove_link(link) => @judgment.unlink(link)
     :print => @outcome = :print

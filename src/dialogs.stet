@@ -3,6 +3,7 @@ import extra/term_ui as ui
 import ./app { App }
 import ./count_form { CountForm }
 import ./credit_form { CreditForm }
+import ./grouping { Grouping }
 import ./judgment { CountId, Judgment }
 import ./picker { Picker }
 import ./summary
@@ -10,6 +11,7 @@ import ./term_fields { TermFields }
 import ./wording
 
 const match_rows = 8
+const left_out_rows = 8
 
 type Answer = undecided | confirmed | canceled | interrupted
 
@@ -19,6 +21,7 @@ pub fn show(edit app: App) {
     :count_form(form) => count_dialog(edit form)
     :credit_form(form) => credit_dialog(edit form)
     :picker(picker) => picker_dialog(edit picker, app.judgment)
+    :group(asked) => group_dialog(asked, app.judgment)
     :remove_count(id) => ask("removes it", removal_question(app.judgment, id))
     :remove_link(link) => {
       ask("removes it", "Remove this link? {wording.link_sentence(app.judgment, link)}.")
@@ -53,7 +56,7 @@ fn dialog_box(
     // An open dialog hides the main screen's Ctrl-C, and one that isn't handled ends the program.
     if ui.is_pressed(:char('c'), mods: :ctrl) { answer = :interrupted }
     ui.separator()
-    ui.label("{hint}   Esc cancels", style: ui.theme().muted)
+    ui.label("{hint}   Esc cancels".trim_start(), style: ui.theme().muted)
   })
 
   answer
@@ -185,6 +188,40 @@ fn match_row(picker: Picker, case: Judgment, id: CountId) {
     } else {
       ui.label(count.sentence.describe())
     }
+  })
+}
+
+fn group_dialog(asked: Grouping, case: Judgment) -> Answer {
+  name = case.count(asked.target).name
+  if asked.made.is_empty() {
+    return dialog_box("Nothing to group", "", () => {
+      ui.text("There's no link to make to {name}.")
+      left_out_list(asked, case)
+      false
+    })
+  }
+
+  dialog_box("Are you sure?", "y links them", () => {
+    ui.text("Make the other counts concurrent with {name}?")
+    ui.text("This makes {asked.made.size.with_noun("link")}.")
+    left_out_list(asked, case)
+    ui.is_pressed(:char('y'))
+  })
+}
+
+fn left_out_list(asked: Grouping, case: Judgment) {
+  if case.count(asked.target).sentence is :not_imposed {
+    return ui.text("It has no imposed sentence.", style: ui.theme().error)
+  }
+
+  if asked.left_out.is_empty() { return }
+  ui.text("{asked.left_out.size.with_noun("count")} can't be linked:", style: ui.theme().error)
+  ui.scroll_list("left out", asked.left_out.size, height: :at_most(left_out_rows), index => {
+    (id, refusal) = asked.left_out[index]
+    ui.row(gap: 1, () => {
+      ui.text(case.count(id).name, width: :fill)
+      ui.label("✗ {wording.short_reason(refusal)}", style: ui.theme().error)
+    })
   })
 }
 

@@ -53,7 +53,7 @@ test "a count with less to serve gives up the lead of its group" {
   desk.press("aCount 1 Burglary\t10{to_serve}3\raCount 2 Theft\t5\raCount 3 Firearm\t2\r")
   desk.press("c2\r1\rs3\r1\rt143\r")
   expect desk.headlines().size == 4
-  expect desk.screen.contains("3y of 10y") and desk.screen.contains("t credit  p print  q quit")
+  expect desk.screen.contains("3y of 10y") and desk.screen.contains("t credit  p print\nq quit")
   expect desk.printed().starts_with("""
     SENTENCE SUMMARY
 

@@ -54,6 +54,7 @@ fn count_panel(edit app: App) {
     id = app.selected_count() else return
     if ui.is_pressed(:char('e'), help: "edit") { app.start_amending(id) }
     if ui.is_pressed(:char('r'), help: "remove") { app.start_removing_count() }
+    if ui.is_pressed(:char('g'), help: "group") { app.start_grouping() }
   })
 }
 

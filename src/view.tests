@@ -255,10 +255,10 @@ test "the chains and the controlling term follow each change" {
 }
 
 test "t is offered with all the other keys, and saves a credit" {
-  expect shows(
-    screen_after([three_counts]),
-    "e edit r remove a add c concurrent s consecutive t credit p print q quit",
-  )
+  expect screen_after([three_counts]).lines().last_items(2) == [
+    "e edit  r remove  g group  a add  c concurrent  s consecutive  t credit  p print",
+    "q quit",
+  ]
   screen = screen_after([three_counts, "t 025 \r"])
   expect shows(screen, "Credit for time served: 25 days")
     and shows(screen, "Left to serve: 1,800 days")

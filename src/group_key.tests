@@ -1,0 +1,220 @@
+// Types g into judgments, on a screen of 24 rows and 80 columns.
+import extra/term_ui as ui
+import ./app { App }
+import ./docket { squeezed }
+import ./summary
+import ./view
+
+const home = "\x1b[H"
+const end = "\x1b[F"
+const escape = "\x1b"
+const ctrl_c = "\x03"
+const to_serve = "\t\t\t\t"  // This goes from the term's years to the years to serve.
+
+const three_counts = "aCount 1 Fraud\t5\raCount 2 Theft\t3\raCount 3 Forgery\t\t18\r"
+const no_link = "There's no link to make"
+
+type Desk {
+  app: App = App {},
+  session: ui.Session = ui.Session.new((80, 24)),
+  screen: Text = "",
+  selection: Text = "",
+}
+
+fn Desk.press(edit self, keys: Str) {
+  @session.send_keys(keys)
+  frame = @session.render((edit provider) => with ui.View = edit provider { view.show(edit @app) })
+  (@screen, @selection) = (frame.text(), squeezed(ui.highlighted_text(frame)))
+}
+
+fn desk_after(keys: Str) -> Desk {
+  var desk = Desk {}
+  desk.press(keys)
+  desk
+}
+
+fn Desk.printed(self) -> Text { summary.of(@app.judgment) }
+
+fn Desk.has_dialog(self) -> Bool { @screen.contains("Esc cancels") }
+
+fn Desk.shows(self, words: Str) -> Bool { squeezed(@screen).contains(words) }
+
+// Returns the summary's sentences under "Links".
+fn Desk.links(self) -> List<Text> {
+  printed = @printed()
+  section = printed.cut_text("\nLinks\n").1 else return []
+  section.cut_text("\n\n").0.lines().map(line => "{line.trim()}")
+}
+
+// Presses g, and expects this question and no change until y. The same count stays selected.
+fn Desk.group(edit self, name: Str, links: Str) {
+  before = @printed()
+  @press("g")
+  expect @shows("concurrent with {name}?") and @shows("This makes {links}.")
+  expect @printed() == before
+  @press("y")
+  expect not @has_dialog() and @selection.starts_with("{name} ")
+}
+
+// Presses g, and expects it to say why there's no link to make. Only Esc closes that.
+fn Desk.expect_no_link(edit self, reason: Str = no_link) {
+  before = @printed()
+  @press("gy\r")
+  expect @shows(no_link) and @shows(reason)
+  @press(escape)
+  expect not @has_dialog() and @printed() == before
+}
+
+const one_group = """
+  SENTENCE SUMMARY
+
+  Controlling term: 5 years (1,825 days)
+
+  Chain 1 controls: 5 years (1,825 days)
+    ● Count 1 Fraud               5 years
+    │   with Count 2 Theft      (3 years)
+    │   with Count 3 Forgery  (18 months)
+
+  Links
+
+  """
+
+test "g and y make the other counts concurrent with the selected one" {
+  var desk = desk_after(three_counts + home)
+  desk.group("Count 1 Fraud", "2 links")
+  expect desk.printed().starts_with(one_group)
+  expect desk.links() == [
+    "Count 2 Theft is concurrent with Count 1 Fraud.",
+    "Count 3 Forgery is concurrent with Count 1 Fraud.",
+  ]
+}
+
+test "Esc and Ctrl-C make no link, and nor does g outside the Counts panel" {
+  var desk = desk_after(three_counts + "g")
+  desk.press(escape)
+  desk.press("g" + ctrl_c)
+  expect desk.shows("Quit without printing")
+  desk.press(escape)
+  desk.press("\tgy")
+  expect not desk.has_dialog()
+  expect desk.printed().count("\nChain ") == 3 and not desk.printed().contains("Links")
+
+  desk.press("c1\r2\r")
+  while desk.session.focused_name() != "links" { desk.press("\t") }
+  desk.press("gy")
+  expect not desk.has_dialog() and not desk.shows("g group") and desk.links().size == 1
+}
+
+test "the selected count comes second in each link, and the longest still leads" {
+  var desk = desk_after(three_counts)
+  desk.group("Count 3 Forgery", "2 links")
+  expect desk.printed().starts_with(one_group)
+  expect desk.links() == [
+    "Count 1 Fraud is concurrent with Count 3 Forgery.",
+    "Count 2 Theft is concurrent with Count 3 Forgery.",
+  ]
+}
+
+test "a count that has the link keeps it as it was" {
+  var desk = desk_after(three_counts + "c1\r2\r" + home)
+  desk.group("Count 1 Fraud", "1 link")
+  expect desk.links() == [
+    "Count 1 Fraud is concurrent with Count 2 Theft.",
+    "Count 3 Forgery is concurrent with Count 1 Fraud.",
+  ]
+  desk.expect_no_link()
+}
+
+test "a later count isn't linked, and the links go with their count" {
+  var desk = desk_after(three_counts + home + "gyaCount 4 Firearm\t2\r")
+  expect desk.printed().contains("\nChain 2: 2 years (730 days)\n  ● Count 4 Firearm ")
+  desk.press("s4\r3\r")
+  expect desk.shows("Controlling term: 7 years (2,555 days)")
+  desk.press(home + "ry")
+  expect desk.links() == ["Count 4 Firearm is consecutive to Count 3 Forgery."]
+  expect desk.shows("Controlling term: 3 years, 6 months (1,277 days)")
+  expect desk.printed().contains("\nChain 2: 3 years (1,095 days)\n  ● Count 2 Theft ")
+}
+
+test "life, suspended time and credit are kept" {
+  var desk = desk_after("aCount 1 Murder\tlife{to_serve}30\raCount 2 Robbery\t40\r")
+  desk.press("aCount 3 Assault\t2{to_serve}\t\t0\rt400\r" + home)
+  desk.group("Count 1 Murder", "2 links")
+  expect desk.links().size == 2 and desk.printed().count("\nChain ") == 1
+  expect desk.printed().contains("""
+    Controlling term: 40 years (14,600 days)
+    With nothing suspended: life
+    Credit for time served: 400 days
+    Left to serve: 14,200 days
+
+    Chain 1 controls: 40 years (14,600 days)
+      ● Count 2 Robbery
+    """)
+}
+
+const offers: List<Text> = [
+  "e edit", "r remove", "g group", "a add", "c concurrent", "s consecutive", "t credit", "p print",
+  "q quit",
+]
+
+test "g does nothing with no counts, and with one it's offered but has no link to make" {
+  var desk = desk_after("g")
+  expect desk.screen == desk_after("").screen
+
+  // Suspended time and credit put the most lines above the keys.
+  desk.press(each("aFraud\t5\r", "aFraud\t5{to_serve}1\rt9\r"))
+  rows = desk.screen.lines().last_items(2).join("\n")
+  for offer in offers { expect rows.contains(offer) }
+  desk.expect_no_link()
+}
+
+test "g on 20 counts prints what 19 links by c do" {
+  counts = List.filled_by(20, n => "aCount {n + 1} Fraud\t\t{n + 21}\r").join("")
+  by_hand = desk_after(counts + List.filled_by(19, n => "c{n + 2}\r1\r").join(""))
+  var desk = desk_after(counts + home)
+  desk.group("Count 1 Fraud", "19 links")
+  expect desk.shows("Controlling term: 3 years, 4 months (1,216 days)")
+  expect desk.printed() == by_hand.printed()
+}
+
+test "the selected count stays in view when the keys take a second line" {
+  counts = List.filled_by(20, n => "aCount {n + 1} Fraud\t1\r").join("")
+  var desk = desk_after(counts + each("", "t9\r", "e\t{to_serve}0\r"))
+  desk.group("Count 20 Fraud", "19 links")
+  desk.press("\t")
+  desk.press("\x1b[Z")
+  expect desk.selection.starts_with("Count 20 Fraud ")
+}
+
+test "the question names the counts that can't be linked, and doesn't count their links" {
+  var desk = desk_after(three_counts + "aCount 4 Arson\t\t\t\t \rs3\r1\r" + home + "g")
+  expect desk.shows("2 counts can't be linked")
+  expect desk.shows("Count 3 Forgery ✗ makes a cycle") and desk.shows("Count 4 Arson ✗ not imposed")
+  desk.press(escape)
+  desk.group("Count 1 Fraud", "1 link")
+  expect desk.links() == [
+    "Count 2 Theft is concurrent with Count 1 Fraud.",
+    "Count 3 Forgery is consecutive to Count 1 Fraud.",
+  ]
+  desk.expect_no_link("Count 3 Forgery ✗ makes a cycle")
+  desk.press(end)
+  desk.expect_no_link("It has no imposed sentence.")
+}
+
+test "two links that would make a cycle together count as one" {
+  var desk = desk_after(three_counts + "s3\r2\r" + home)
+  desk.group("Count 1 Fraud", "1 link")
+  expect desk.links() == [
+    "Count 2 Theft is concurrent with Count 1 Fraud.",
+    "Count 3 Forgery is consecutive to Count 2 Theft.",
+  ]
+  expect desk.shows("Controlling term: 6 years, 6 months (2,372 days)")
+}
+
+test "the question and its keys stay in view while the counts that can't be linked scroll" {
+  var desk = desk_after(List.filled_by(30, n => "aX {n}\t\t\t\t \r").join("") + three_counts + "g")
+  for (keys, row) in [("", "X 0 ✗"), (end, "X 29 ✗")] {
+    desk.press(keys)
+    expect desk.shows(row) and desk.shows("This makes 2 links.") and desk.has_dialog()
+  }
+}
