@@ -8,7 +8,7 @@ import extra/term_ui as ui
 import ./app { App }
 import ./docket { Docket, Entry, squeezed }
 import ./main as program
-import ./slow_model { Drawn, Length, Slot, Tie, slots }
+import ./slow_model { Drawn, Length, Slot, Tie, counted, slots }
 import ./summary
 import ./view
 
@@ -47,6 +47,7 @@ type Action =
   | add(Form)
   | amend(row: u8, Form)
   | link(Picks)
+  | group(row: u8)
   | remove_count(row: u8)
   | remove_link(row: u8)
   | credit(days: u16?)
@@ -176,6 +177,29 @@ fn Clerk.link(edit self, picks: Picks, ending: Ending) {
   if @finish(ending, "\r", is_allowed) { @docket.ties.push(tie) }
 }
 
+fn Clerk.group(edit self, row: Int, ending: Ending) {
+  target = @docket.entries[row]
+  ties = @docket.model().group_ties(target.slot, @docket.entries.map(entry => entry.slot))
+  @select("counts", row)
+  @press("g")
+  expect @screen.contains(
+    if ties.is_empty() {
+      "There's no link to make to {target.name}."
+    } else {
+      "This makes {counted(ties.size, "link")}."
+    }
+  )
+
+  // Each other count is either linked by then, or flagged.
+  linked = (@docket.ties + ties).count(tie => not tie.is_consecutive and touches(tie, target.slot))
+  if target.sentence is not none {
+    expect @screen.count("✗") == @docket.entries.size - 1 - linked
+  }
+
+  if @finish(ending, "y", is_allowed: not ties.is_empty()) { @docket.ties += ties }
+  expect @selection.starts_with("{target.name} ")
+}
+
 fn Clerk.remove_count(edit self, row: Int, ending: Ending) {
   entry = @docket.entries[row]
   links = @docket.ties.count(tie => touches(tie, entry.slot))
@@ -211,6 +235,7 @@ fn Clerk.act(edit self, action: Action, ending: Ending) {
     :add(form) => @add(form, ending)
     :amend(row, form) => if counts > 0 { @amend(row % counts, form, ending) }
     :link(picks) => if counts > 0 { @link(picks, ending) }
+    :group(row) => if counts > 0 { @group(row % counts, ending) }
     :remove_count(row) => if counts > 0 { @remove_count(row % counts, ending) }
     :remove_link(row) => if links > 0 { @remove_link(row % links, ending) }
     :credit(days) => @credit(days, ending)

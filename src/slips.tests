@@ -111,7 +111,7 @@ const named_keys: List<Key> = [
 // links and credit, refusals included.
 const openings: List<Text> = [
   "", "\t", "\t\t", "aTheft", "a\r", "e\t\t\t\t", "e\t\t\t\t\t99\r", "c", "s1", "s1\r", "s1\r2\r",
-  "r", "\tr", "t", "tx\r",
+  "g", "gyg", "r", "\tr", "t", "tx\r",
 ]
 
 fn desk_after(opening: Str) -> Desk {

@@ -319,6 +319,8 @@ const moves: List<Text> = [
   "aF\t9\t\t\t\t2\r",
   "t400\r",
   "ry",
+  "gy",
+  "g",
   "t",
   "a",
   "c",

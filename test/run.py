@@ -150,6 +150,22 @@ def test_a_long_chain_of_life_terms_with_the_longest_parts_to_serve():
     assert summary.count(f": life imposed; {most:,} years to serve.") == counts
 
 
+def test_grouping_many_counts():
+    counts = int(os.environ.get("COUNTS", 300))
+    keys = "".join(f"aCount {n}\t{n}\r" for n in range(1, counts + 1))
+    # The first third are a chain, of which only Count 1 can join the last count's group.
+    chained = counts // 3
+    keys += "".join(f"s{n}\r{n - 1}\r" for n in range(2, chained + 1))
+    summary = summary_after(keys + "gy" "py")
+    linked = [line for line in summary.splitlines() if " is concurrent with " in line]
+    assert linked == [
+        f"  Count {n} is concurrent with Count {counts}." for n in [1, *range(chained + 1, counts)]
+    ], linked[:3]
+    assert summary.count(" is consecutive to ") == chained - 1
+    years = counts + sum(range(2, chained + 1))
+    assert summary.splitlines()[2] == f"Controlling term: {years:,} years ({years * 365:,} days)"
+
+
 test_the_readme_example()
 test_quitting_prints_nothing()
 test_no_control_key_ends_the_program()
@@ -157,3 +173,4 @@ test_a_summary_that_cannot_be_written_goes_to_standard_error()
 test_a_summary_that_is_cut_short_goes_whole_to_standard_error()
 test_a_long_chain_of_the_longest_terms()
 test_a_long_chain_of_life_terms_with_the_longest_parts_to_serve()
+test_grouping_many_counts()
