@@ -50,6 +50,12 @@ pub fn App.start_linking(edit self, relation: Relation) {
 }
 
 pub fn App.start_grouping(edit self) {
+  claim if (old self).selected_count() is some(id) {
+    identical(self, App { ..old self, dialog: :group(grouping.preview(old @judgment, id)) })
+  } else {
+    identical(self, old self)
+  }
+
   @dialog = :group(grouping.preview(@judgment, @selected_count() else return))
 }
 
@@ -138,6 +144,14 @@ pub fn App.confirm(edit self) {
         and next.is_after_pick(picker, before, picked)
         and if picked is some(id) { next.refused == picker.flag(before, id) }
     }
+  }
+
+  // The links that are made are the ones that `start_grouping` asked about.
+  claim if old @dialog is some(:group(asked)) {
+    @dialog is none
+      and @count_row == old @count_row
+      and grouping.preview(before, asked.target).was_made(before, @judgment)
+      and grouping.is_complete(@judgment, asked.target)
   }
 
   claim if old @dialog is some(:remove_count(id)) {

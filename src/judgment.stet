@@ -221,6 +221,7 @@ pub spec fn Judgment.has_removed(self, before: Judgment, id: CountId) -> Bool {
 // Returns why this link can't be made, or none if it can.
 pub fn Judgment.refusal(self, link: Link) -> LinkRefusal? {
   claim (result is none) == @can_stand(link)
+  claim result is none or @rules_out(link)
   claim if result is some(:loops_back(steps)) { loops.is_loop(@links.plus(link), steps) }
 
   if link.count == link.other { return :same_count }
@@ -241,8 +242,19 @@ pub spec fn Judgment.can_stand(self, link: Link) -> Bool {
     and loops.has_no_loop(@links.plus(link))
 }
 
+// The opposite of `can_stand`, for proofs about links that no code is trying. They can't assume
+// that `plus` returns.
+pub spec fn Judgment.rules_out(self, link: Link) -> Bool {
+  link.count == link.other
+    or not is_imposed(@counts, link.count)
+    or not is_imposed(@counts, link.other)
+    or @links.has(link)
+    or any steps: List<Link> { loops.would_be_loop(@links, link, steps) }
+}
+
 pub fn Judgment.link(edit self, link: Link) {
   claim succeeds == (old self).can_stand(link)
+  claim succeeds or @rules_out(link)
   claim if succeeds { @has_linked(old self, link) } else { identical(self, old self) }
 
   if @refusal(link) is some(reason) { fail reason }
@@ -255,6 +267,9 @@ pub spec fn Judgment.has_linked(self, before: Judgment, link: Link) -> Bool {
     and @order == before.order
     and @credit == before.credit
     and @links.was_entered(link)
+    and (every each: Link {
+      each == link or @links.was_entered(each) == before.links.was_entered(each)
+    })
     and every each: Link {
       @links.has(each) == (before.links.has(each) or link.means(each))
     }

@@ -106,7 +106,10 @@ pub fn Links.neighbors(self, id: CountId) -> List<CountId> {
 pub fn Links.add(edit self, link: Link) {
   claim every each: Link { @has(each) == ((old self).has(each) or link.means(each)) }
 
-  claim (old self).has(link) or @was_entered(link)
+  claim every each: Link {
+    @was_entered(each)
+      == ((old self).was_entered(each) or (each == link and not (old self).has(link)))
+  }
 
   if @has(link) { return }
   _ = match link.relation {

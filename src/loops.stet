@@ -22,6 +22,14 @@ pub spec fn is_loop(all: Links, steps: [Link]) -> Bool {
   is_route(all, steps) and has_consecutive(steps) and steps[0].count == steps[steps.size - 1].other
 }
 
+// True if these would be a loop once `link` was made.
+pub spec fn would_be_loop(all: Links, link: Link, steps: [Link]) -> Bool {
+  (every step in steps { all.has(step) or link.means(step) })
+    and (every i in 1..steps.size { steps[i - 1].other == steps[i].count })
+    and has_consecutive(steps)
+    and steps[0].count == steps[steps.size - 1].other
+}
+
 pub spec fn has_no_loop(all: Links) -> Bool {
   every steps: List<Link> { not is_loop(all, steps) }
 }
