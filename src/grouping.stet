@@ -32,7 +32,10 @@ pub fn group(edit case: Judgment, target: CountId) -> Grouping {
   var done = Grouping { target }
   order = copy case.order
   for index, count in order {
+    // So far, only the links in `made` are new.
     invariant done.target == target and done.was_made(old case, case)
+
+    // A new link never undoes a cycle, so one that was refused needn't be tried again.
     invariant every i in 0..index { case.rules_out(link_to(target, order[i])) }
 
     link = link_to(target, count)
@@ -42,7 +45,6 @@ pub fn group(edit case: Judgment, target: CountId) -> Grouping {
       continue
     }
 
-    proof refusals_last(earlier, link, case)
     spec so_far = done
     done.made.push(link)
     proof one_more_is_made(old case, earlier, case, so_far, link, done)

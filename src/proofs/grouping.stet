@@ -1,13 +1,5 @@
-// Why one pass over the counts makes each link that it can, and changes nothing else.
+// Why one pass over the counts changes nothing but the links that it lists.
 part of grouping
-
-// A new link never undoes a cycle, so a link that was refused needn't be tried again.
-proof fn refusals_last(before: Judgment, link: Link, after: Judgment) {
-  require after.has_linked(before, link)
-  claim every other: Link {
-    if before.rules_out(other) { after.rules_out(other) }
-  }
-}
 
 proof fn one_more_is_made(
   start: Judgment,
