@@ -13,6 +13,7 @@ Nothing is saved but the summary that you print. If it can't be written, as on a
 | a | Adds a count, with its term and any part to serve, or marked as not imposed |
 | e | Edits the selected count |
 | c | Makes one count concurrent with another |
+| g | In the Counts panel, makes the other counts concurrent with the selected one. It asks first |
 | s | Makes one count consecutive to another. Pick the one that's served later first |
 | t | Enters the credit for time served, in days |
 | r | Removes the selected count with its links, or the selected link |
@@ -74,6 +75,13 @@ Chain 1 controls: 8 years (2,920 days)
 
 Firearm waits for the longest term in Assault's group, which is Robbery's. NOTES.md has the other rules.
 
+## All other counts concurrent
+For "all other counts to run concurrently with Count 1", select Count 1 and press g. The question names the count and says how many links it will make, and y makes them. If there's none to make, g says so, and Esc closes that.
+
+They're ordinary links, such as "Count 2 Theft is concurrent with Count 1 Fraud." A count that already has that link, either way round, keeps it as it was. A count that's added later isn't linked until you press g again.
+
+A count that isn't imposed, or whose link would make a cycle, is left out, and the question lists it with ✗. So make the consecutive links first. Of a chain that the selected count isn't in, only the count that was entered first is linked, with any that are concurrent with it. The rest of that chain is then served before or after the whole group, which **can lengthen the controlling term.** If the judge meant the count to run alongside that whole chain, see the next section.
+
 ## A count that runs alongside a whole chain
 A concurrent group waits as a whole: its counts start together, after everything that any of them is consecutive to.
 
@@ -121,6 +129,7 @@ The proofs are about calls that return, and take the claims of Stet's own librar
 - A link is refused only if it would break one of those rules, joins a count to itself or is already there. A refusal leaves the judgment as it was.
 - No two counts have the same name. Every name has a character that isn't a space or invisible, and none holds a control character.
 - Removing a count removes every link that touches it, and leaves the other links and counts alone. Adding or editing a count, making or removing a link, and saving the credit change nothing else. The counts stay in the order they were entered.
+- Making the other counts concurrent with one adds only concurrent links that have that count second and weren't there either way round. It removes no link, turns none round, and changes no count and no credit. Afterwards no count is left that could be given such a link. So if that count is imposed and nothing is consecutive, every other imposed count has one.
 - The list of links, which the screen and the summary use, has each link once and no others.
 
 **The controlling term**
@@ -143,18 +152,20 @@ The proofs are about calls that return, and take the claims of Stet's own librar
 - If what's typed in a search is a count's whole name, that count is offered first.
 - Each pick begins with no search and no row selected, and Enter does nothing until there's a row or a search with a character that can be seen.
 - Enter refuses the selected count just when it's flagged, and for the same reason. Otherwise the link that's made goes from the first count picked to the second, and is of the kind that was asked for.
+- Asking to group the counts changes only the dialog, which holds the list of new links for the selected count. Confirming on the same judgment makes just those, and the same count stays selected.
 - Asking to remove a count or a link asks about the selected one, and confirming removes that one.
 - Quitting with q asks first if there are counts, and never asks for the summary to be printed.
 - If there are counts, Ctrl-C opens that question in place of any other dialog, and changes nothing else. If there are none, or the question is already open, it quits, and never asks for the summary to be printed.
 
 ## What's only tested
 - The keys and all of the screen: which key does what, that what's typed reaches its field, that the highlighted row is the selected one, that a long name is shown whole, that each flag is drawn beside its count, that only the clerk's keys and clicks select a row, and that Esc changes nothing. src/session.tests draws whole sessions of keys, with edits, removals and refusals, and compares the screen and the printed summary with what was typed.
+- That g's question gives the length of that list and names the counts that are left out, that y does nothing when the list is empty, and which link is made when two can't both stand. That every key is offered with its word at 24 rows and 80 columns. src/group_key.tests has the cases, and the random sessions compare g with the slow model.
 - That no single key ends the program once there's a count, and the exit codes after q and Ctrl-C. src/slips.tests presses each key on the main screen and in the dialogs for counts, links and credit.
 - That the summary arrives on standard error, and only when printing fails. test/run.py tries a full disk, a closed pipe and a reader that leaves partway.
 - Which names are the same: that case, invisible characters and extra spaces are ignored, and nothing else is.
 - Reading a count's own number, and the rest of the order in which counts are offered. Random names and searches are compared with a slow model, in src/picker_model.tests.
 - The summary's closing words, which state the lengths of a year and a month, and explain suspended time, life and credit where they're used.
-- That a judgment with none of those three takes the keys and prints the summary that it did before they were added. NOTES.md has an open question about Tab.
+- That a judgment with none of those three takes the keys and prints the summary that it did before they were added, except that Tab and Shift-Tab pass through the part to serve when they go round the end of the form.
 - The rest of the drawing: the headings of the other chains, including that none says it controls, their order, the rows where they branch off, the word "then", the order within a group, how ties are settled, also with nothing suspended, and how the columns line up. That a total's years, months and days are each the sum of those drawn in its chain, where the proof is about its length. src/docket.tests reads the summaries of random judgments row by row, and it and src/model.tests compare them with the slow model in src/slow_model.tests.
 - That the form for editing a count opens with that count's name, term and part to serve, that the credit's opens with the credit, and the wording of each refusal.
-- That the searches through the links finish, and that no key causes a panic. Random keys are tried on screens of many sizes, and test/run.py types chains of 300 counts into the built program.
+- That the searches through the links finish, and that no key causes a panic. Random keys are tried on screens of many sizes, and test/run.py types chains and a group of 300 counts into the built program.
