@@ -121,7 +121,7 @@ What's left is never less than 0 days. That line is left out if the controlling 
 - Good time and parole aren't worked out, so "Left to serve" doesn't give a release date.
 
 ## What's proved
-The proofs are about calls that return, and take the claims of Stet's own libraries as given.
+The proofs are about the counts and links as they were entered, and can't tell whether those are what the judge meant. They trust Stet's own libraries. They show that an answer is right when there is one: that the program never hangs or crashes is only tested.
 
 **The counts and links**
 - No count runs consecutive to itself, directly or through other counts, concurrent ones included.
@@ -129,37 +129,40 @@ The proofs are about calls that return, and take the claims of Stet's own librar
 - A link is refused only if it would break one of those rules, joins a count to itself or is already there. A refusal leaves the judgment as it was.
 - No two counts have the same name. Every name has a character that isn't a space or invisible, and none holds a control character.
 - Removing a count removes every link that touches it, and leaves the other links and counts alone. Adding or editing a count, making or removing a link, and saving the credit change nothing else. The counts stay in the order they were entered.
-- Making the other counts concurrent with one adds only concurrent links that have that count second and weren't there either way round. It removes no link, turns none round, and changes no count and no credit. Afterwards no count is left that could be given such a link. So if that count is imposed and nothing is consecutive, every other imposed count has one.
+- Grouping, by g, adds only new concurrent links, each with the selected count second. It removes no link, turns none round, and changes no count and no credit, though its links can lengthen the controlling term.
+- After grouping, every count that could still be made concurrent with the selected one has been. If the selected count is imposed and there are no consecutive links, that's every other imposed count.
 - The list of links, which the screen and the summary use, has each link once and no others.
 
 **The controlling term**
-- Its life terms, years, months and days, at 365 days to the year and a twelfth of a year to the month, come to exactly the length of a chain of consecutive groups that each contribute their longest time to serve, and no chain is longer. Of two totals, the one with more life terms is the longer, whatever the rest. So it's never shorter than what's served on any one count. There is one whenever a sentence is imposed, and only then.
+- It's exactly as long as the longest chain, in which each concurrent group adds its longest time to serve. A year is 365 days, a month is a twelfth of a year, and a chain with more life terms is longer, whatever the rest.
+- It's never shorter than what's served on any one count. There is one whenever a sentence is imposed, and only then.
 - The term with nothing suspended is the length of the longest chain when every term is served in full, and is never shorter than the controlling term.
 - Adding a term to a total turns every 12 months into a year, keeps days as days, counts life terms apart, and loses nothing. The totals never overflow.
 
 **The summary, as far as the text that's printed**
 - The headline is the controlling term, with its numbers written out right, the days in parentheses included. If no sentence is imposed, it says so.
-- Under it is the term with nothing suspended, just if a count has a part to serve. Then comes the credit, just if there is any, and with it the days left to serve, unless the controlling term has a life term or there's none. Those are its whole days less the credit, once, and never less than 0.
-- The first chain under it is marked as controlling, with the same total. It's a real chain: each group has all of its concurrent counts, is led by its longest time to serve and is consecutive to the one above it, and the leading times add up to that length.
-- Each count has one row, with its own name and time to serve. A row that says where a chain branches off is extra.
+- Under it is the term with nothing suspended, if any count has a part to serve, and then the credit, if there is any. Otherwise those lines are left out.
+- The credit is followed by the days left to serve: the controlling term's whole days less the credit, and never less than 0. That line is left out if the controlling term has a life term, or there's no controlling term.
+- The first chain is marked as controlling, and has the headline's total. It's a real chain: each group has all of its concurrent counts, is led by its longest time to serve and is consecutive to the one above it, and the leading times add up to that length.
+- Each count has one row, with its own name and, if it's imposed, its time to serve. Outside the controlling chain, that the row is under the right heading is only tested.
 - "Suspended" lists just the counts that have a part to serve, in the order entered, each with its own term and part.
 - Each link has one sentence, and a consecutive one names the later count first.
-- Once the screen has closed, the summary is printed only if printing was confirmed. Then, unless the screen was interrupted, either all of it is written to standard output and the exit code is 0, or that write fails, all of it is handed to standard error after a message, and the code is 1.
+- The summary is printed only if the clerk confirmed it. Once the screen has then closed normally, all of it goes to standard output, and the exit code is 0. If that fails, all of it is sent to standard error after a message, and the code is 1.
 
 **The dialogs, from the point where a key has been read**
-- Saving the form gives the new or edited count the name, term and part to serve that are in its fields. It's refused just when the name or the term isn't allowed, the part to serve isn't blank or a time that's less than the term, or a linked count would become not imposed, and then the judgment doesn't change.
+- Saving the form gives the new or edited count the name, term and part to serve that are in its fields. It's refused just when the name or the term isn't allowed, the part to serve is filled in but isn't a time shorter than the term, or a linked count would become not imposed. A refusal leaves the judgment as it was.
 - Saving the credit gives the judgment the number that's typed, or none if that's blank. It's refused just when it isn't a whole number up to 4,294,967,295, and then the judgment doesn't change.
-- If what's typed in a search is a count's whole name, that count is offered first.
+- If what's typed in a search is a count's whole name, that count is offered first. Which count any other search offers first, even a search by number, is only tested.
 - Each pick begins with no search and no row selected, and Enter does nothing until there's a row or a search with a character that can be seen.
 - Enter refuses the selected count just when it's flagged, and for the same reason. Otherwise the link that's made goes from the first count picked to the second, and is of the kind that was asked for.
-- Asking to group the counts changes only the dialog, which holds the list of new links for the selected count. Confirming on the same judgment makes just those, and the same count stays selected.
+- Asking to group the counts works out the new links for the selected count, and makes none. Confirming makes just those, and the same count stays selected.
 - Asking to remove a count or a link asks about the selected one, and confirming removes that one.
-- Quitting with q asks first if there are counts, and never asks for the summary to be printed.
-- If there are counts, Ctrl-C opens that question in place of any other dialog, and changes nothing else. If there are none, or the question is already open, it quits, and never asks for the summary to be printed.
+- Quitting with q asks first if there are counts, and never prints the summary.
+- If there are counts, Ctrl-C opens that question in place of any other dialog, and changes nothing else. If there are none, or the question is already open, it quits without printing.
 
 ## What's only tested
-- The keys and all of the screen: which key does what, that what's typed reaches its field, that the highlighted row is the selected one, that a long name is shown whole, that each flag is drawn beside its count, that only the clerk's keys and clicks select a row, and that Esc changes nothing. src/session.tests draws whole sessions of keys, with edits, removals and refusals, and compares the screen and the printed summary with what was typed.
-- That g's question gives the length of that list and names the counts that are left out, that y does nothing when the list is empty, and which link is made when two can't both stand. That every key is offered with its word at 24 rows and 80 columns. src/group_key.tests has the cases, and the random sessions compare g with the slow model.
+- The keys and all of the screen: which key does what, that what's typed reaches its field, that the highlighted row is the selected one, that a long name is shown whole, that each flag is drawn beside its count, that only the clerk's keys and clicks select a row, and that opening a form or a search, or pressing Esc, leaves the judgment as it was. src/session.tests draws whole sessions of keys, with edits, removals and refusals, and compares the screen and the printed summary with what was typed.
+- That g's question gives the right number of links and names the counts that are left out, that y does nothing when there's no link to make, and which link is made when two can't both stand. That every key is offered with its word at 24 rows and 80 columns. src/group_key.tests has the cases, and the random sessions compare g with the slow model.
 - That no single key ends the program once there's a count, and the exit codes after q and Ctrl-C. src/slips.tests presses each key on the main screen and in the dialogs for counts, links and credit.
 - That the summary arrives on standard error, and only when printing fails. test/run.py tries a full disk, a closed pipe and a reader that leaves partway.
 - Which names are the same: that case, invisible characters and extra spaces are ignored, and nothing else is.
@@ -167,5 +170,5 @@ The proofs are about calls that return, and take the claims of Stet's own librar
 - The summary's closing words, which state the lengths of a year and a month, and explain suspended time, life and credit where they're used.
 - That a judgment with none of those three takes the keys and prints the summary that it did before they were added, except that Tab and Shift-Tab pass through the part to serve when they go round the end of the form.
 - The rest of the drawing: the headings of the other chains, including that none says it controls, their order, the rows where they branch off, the word "then", the order within a group, how ties are settled, also with nothing suspended, and how the columns line up. That a total's years, months and days are each the sum of those drawn in its chain, where the proof is about its length. src/docket.tests reads the summaries of random judgments row by row, and it and src/model.tests compare them with the slow model in src/slow_model.tests.
-- That the form for editing a count opens with that count's name, term and part to serve, that the credit's opens with the credit, and the wording of each refusal.
+- That e edits the selected count, that its form opens with that count's name, term and part to serve, that the credit's opens with the credit, and the wording of each refusal.
 - That the searches through the links finish, and that no key causes a panic. Random keys are tried on screens of many sizes, and test/run.py types chains and a group of 300 counts into the built program.
