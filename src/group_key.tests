@@ -218,3 +218,47 @@ test "the question and its keys stay in view while the counts that can't be link
     expect desk.shows(row) and desk.shows("This makes 2 links.") and desk.has_dialog()
   }
 }
+
+const robbery = "aCount 2 Robbery\t10\r"
+const firearm = "aCount 3 Firearm\t5\r"
+
+test "g leaves out the counts that would lengthen the term, but c still links them" {
+  chain = each(robbery + firearm, firearm + robbery)
+  var desk = desk_after("aCount 1 Murder\t25\r{chain}aCount 4 Theft\t2\rs3\r2\r{home}g")
+  expect desk.shows("Count 2 Robbery ✗ lengthens the term")
+  expect desk.shows("Count 3 Firearm ✗ lengthens the term")
+  desk.press(escape)
+  desk.group("Count 1 Murder", "1 link")
+  expect desk.shows("Controlling term: 25 years (9,125 days)")
+  expect desk.links() == [
+    "Count 3 Firearm is consecutive to Count 2 Robbery.",
+    "Count 4 Theft is concurrent with Count 1 Murder.",
+  ]
+  desk.expect_no_link()
+  desk.press("c2\r1\r")
+  expect desk.shows("Controlling term: 30 years (10,950 days)")
+}
+
+const down = "\x1b[B"
+const seven_years = "aCount 1 Robbery\t5\raCount 2 Assault\t2\rs2\r1\r"
+
+test "a count joins the selected one's chain only where it adds no time" {
+  var desk = desk_after(seven_years + "aCount 3 Firearm\t10\r")
+  for row in 0..3 {
+    desk.press(home + down.repeat(row))
+    desk.expect_no_link("✗ lengthens the term")
+  }
+
+  desk.press("e\t\x155\r" + home + down)
+  desk.expect_no_link("Count 3 Firearm ✗ lengthens the term")
+  desk.press(home)
+  desk.group("Count 1 Robbery", "1 link")
+  expect desk.shows("Controlling term: 7 years (2,555 days)")
+}
+
+test "g doesn't lengthen the term with nothing suspended" {
+  var desk = desk_after(seven_years + "aCount 3 Firearm\t10{to_serve}1\r" + home)
+  desk.expect_no_link("Count 3 Firearm ✗ lengthens the term")
+  expect desk.shows("Controlling term: 7 years (2,555 days)")
+  expect desk.shows("With nothing suspended: 10 years (3,650 days)")
+}
