@@ -16,7 +16,7 @@ pub fn Docket.model(self) -> Model {
   }
 }
 
-fn Docket.model_in_full(self) -> Model {
+pub fn Docket.model_in_full(self) -> Model {
   Model {
     terms: Map.of(@entries, entry => (entry.slot, entry.sentence.map(it => it.whole().span()))),
     ties: @ties,

@@ -3,6 +3,7 @@ must only panic explicitly
 
 import ./judgment { CountId, Judgment, LinkRefusal, is_imposed }
 import ./links { Link }
+import ./timeline { Group, chain_length, is_chain }
 
 part proofs/grouping
 
@@ -19,6 +20,9 @@ pub data Grouping {
 pub fn group(edit case: Judgment, target: CountId) -> Grouping {
   claim result.target == target and result.was_made(old case, case)
   claim is_complete(case, target)
+
+  // A judge who makes the other counts concurrent adds no time.
+  claim not adds_time(old case, case)
 
   // Where nothing is consecutive, no imposed count is missed.
   claim if every link: Link { link.relation is :concurrent or not case.links.has(link) } {
@@ -78,6 +82,22 @@ pub spec fn Grouping.was_made(self, before: Judgment, after: Judgment) -> Bool {
     and every link: Link {
       after.links.was_entered(link) == (before.links.was_entered(link) or @made.has(link))
     }
+}
+
+// True if the links of `after` lengthen the controlling term of `before`, or its term with nothing
+// suspended.
+pub spec fn adds_time(before: Judgment, after: Judgment) -> Bool {
+  has_longer_chain(after, before)
+    or any full: Judgment { full.is_in_full(before) and has_longer_chain(after, full) }
+}
+
+// True if the links of `linked` make a chain of `case`'s terms that's longer than any it has.
+spec fn has_longer_chain(linked: Judgment, case: Judgment) -> Bool {
+  any chain: List<Group> {
+    is_chain(linked, chain) and every other: List<Group> {
+      if is_chain(case, other) { chain_length(case, other) < chain_length(case, chain) }
+    }
+  }
 }
 
 // True if no count is left that could be made concurrent with the target.

@@ -4,7 +4,7 @@ import ./grouping
 import ./judgment { CountId, Judgment }
 import ./links { Link }
 import ./samples
-import ./slow_model { Drawn, Imposed, Length, Model, Slot, Tally, Tie, is_same, slots }
+import ./slow_model { Drawn, Imposed, Length, Model, Slot, Tally, Terms, Tie, is_same, slots }
 import ./timeline { Timeline }
 
 type Step = enter(Slot, Drawn) | remove(Slot) | link(List<Tie>) | unlink(Tie) | group(Slot)
@@ -12,6 +12,7 @@ type Step = enter(Slot, Drawn) | remove(Slot) | link(List<Tie>) | unlink(Tie) | 
 // The model and the real judgment, which take each step together.
 data Both {
   model: Model = Model {},
+  in_full: Terms = Map(),
   case: Judgment = Judgment.new(),
   ids: Map<Slot, CountId> = Map(),
   order: List<Slot> = [],
@@ -40,6 +41,7 @@ fn Both.enter(edit self, slot: Slot, sentence: Imposed?) {
   }
 
   @model.terms[slot] = sentence.map(it => it.served().span())
+  @in_full[slot] = sentence.map(it => it.whole().span())
 }
 
 fn Both.link(edit self, tie: Tie) {
@@ -58,6 +60,7 @@ fn Both.apply(edit self, step: Step) {
     :remove(slot) => {
       @case.remove(@ids.swap_remove(slot) else return)
       _ = @model.terms.swap_remove(slot)
+      _ = @in_full.swap_remove(slot)
       @order.retain(other => other != slot)
       @model.ties.retain(tie => tie.count != slot and tie.other != slot)
     }
@@ -68,7 +71,7 @@ fn Both.apply(edit self, step: Step) {
     }
     :group(slot) => {
       done = grouping.group(edit @case, @ids.get(slot) else return)
-      ties = @model.group_ties(slot, @order)
+      ties = @model.group_ties(slot, @order, @in_full)
       expect done.made == ties.filter_map(tie => @link_for(tie))
       @model.ties += ties
     }
@@ -144,3 +147,20 @@ test "chains that tie, or nearly do, agree with the model" (choices: [u8; slots]
     check_chains(both)
   }
 }
+
+test "grouping with any count agrees with the model, and changes neither total's length" (
+  drawn: [Drawn; slots],
+  ties: [Tie; 4],
+) {
+  var before = Both {}
+  for slot, choice in drawn { before.enter(slot, choice.as_allowed()) }
+  for tie in ties { before.link(tie) }
+  for slot in 0..slots {
+    var after = copy before
+    after.apply(:group(slot))
+    expect length_of(after.case) == length_of(before.case)
+    expect length_of(after.case.in_full()) == length_of(before.case.in_full())
+  }
+}
+
+fn length_of(case: Judgment) -> (i128, i128)? { Timeline.of(case).controlling?.rank() }

@@ -179,7 +179,8 @@ fn Clerk.link(edit self, picks: Picks, ending: Ending) {
 
 fn Clerk.group(edit self, row: Int, ending: Ending) {
   target = @docket.entries[row]
-  ties = @docket.model().group_ties(target.slot, @docket.entries.map(entry => entry.slot))
+  order = @docket.entries.map(entry => entry.slot)
+  ties = @docket.model().group_ties(target.slot, order, @docket.model_in_full().terms)
   @select("counts", row)
   @press("g")
   expect @screen.contains(

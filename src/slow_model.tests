@@ -78,8 +78,11 @@ pub fn Imposed.served(self) -> Tally { @to_serve?.tally() else @whole() }
 
 pub fn Imposed.is_allowed(self) -> Bool { @to_serve is none or @served().span() < @whole().span() }
 
-// `terms` has each count's time to serve, or none if it isn't imposed.
-pub data Model { terms: Map<Slot, Span?> = Map(), ties: List<Tie> = [] }
+// A count that isn't imposed has none.
+pub type Terms = Map<Slot, Span?>
+
+// `terms` has each count's time to serve.
+pub data Model { terms: Terms = Map(), ties: List<Tie> = [] }
 
 pub fn is_same(a: Tie, b: Tie) -> Bool {
   a == b or not a.is_consecutive and b == Tie { ..a, count: a.other, other: a.count }
@@ -130,11 +133,18 @@ pub fn Model.allows(self, tie: Tie) -> Bool {
 }
 
 // Returns the ties that make the other counts concurrent with `target`, trying them in this order.
-pub fn Model.group_ties(self, target: Slot, order: [Slot]) -> List<Tie> {
+// `in_full` has each count's term with nothing suspended.
+pub fn Model.group_ties(self, target: Slot, order: [Slot], in_full: Terms) -> List<Tie> {
   var made = List<Tie>()
   for count in order {
     tie = Tie { count, is_consecutive: false, other: target }
-    if Model { ..self, ties: @ties + made }.allows(tie) { made.push(tie) }
+    if not Model { ..self, ties: @ties + made }.allows(tie) { continue }
+    adds_time = [@terms, in_full].any(terms => {
+      Model { terms, ties: @ties + made + [tie] }.controlling()
+        != Model { terms, ties: @ties }.controlling()
+    })
+
+    if not adds_time { made.push(tie) }
   }
 
   made
