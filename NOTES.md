@@ -1,13 +1,12 @@
 # Notes
 
 ## Open questions
-- What should g do with a count that can't be concurrent with the selected one? The ticket says "the other counts", but rules 1 and 2 outrank it. So g leaves out a count that isn't imposed, or whose link would make a cycle, names it in the question, and links the rest.
-- Should g link any count of a chain that the selected count isn't in? Only one of them can be linked, and by rule 3 one is: the first entered. That can lengthen the controlling term, as the same link does by c. With Count 1 (10 years), and Count 3 (2 years) consecutive to Count 2 (3 years), g on Count 1 links Count 2, so Count 3 waits for Count 1, and 10 years become 12. Linking neither would keep the 10.
+None.
 
 ## Rules that must always hold
 1. No count runs consecutive to itself, directly or through other counts, concurrent ones included.
 2. No link touches a count that has no imposed sentence.
-3. A link that can stand is never refused, and a refusal changes nothing.
+3. A link that can stand is never refused at c or s, and a refusal changes nothing.
 4. The controlling term is the longest chain of consecutive terms, by time to serve, where a group of concurrent counts contributes its longest. It's never longer than the term with nothing suspended.
 5. A year is 365 days, and a month is exactly one twelfth of a year. Twelve months are one year, however they're spread over the counts of a chain.
 6. Terms are added and compared exactly, parts of a day included. The controlling term's words, at the stated lengths, come to exactly the length of the longest chain, and never overflow.
@@ -29,6 +28,7 @@
 22. A judgment with no part to serve, life term or credit has nothing about them in its summary, and needs no key for them.
 23. After g, nothing changes until y is pressed, and then just as many links are made as the question said.
 24. g removes no link, turns none round, and changes no count and no credit.
+25. g never lengthens the controlling term, or the term with nothing suspended.
 
 ## Other rules
 - A name can't be blank, be made only of invisible characters, or hold a control character. It's kept as it was typed, apart from spaces at either end.
@@ -42,7 +42,8 @@
 - A concurrent link holds both ways. A count can't be concurrent with itself, and the same link can't be made twice.
 - Two counts in one concurrent group can't also be consecutive. To change a link's kind, remove it first.
 - The reason for refusing a cycle names each count in it. One that's too long for the screen scrolls with the mouse wheel.
-- g tries the other counts in the order they were entered, and links each just if c could by then. So a count that's only concurrent with the selected one through others gets a link of its own.
+- g tries the other counts in the order they were entered, and links each just if c could by then and the link adds no time. So a count that's only concurrent with the selected one through others gets a link of its own. A count that's left out has the reason that held at its turn, and a cycle is named ahead of added time.
+- A link of g's may lengthen a chain that doesn't control, as far as the controlling term. It may also change which of two equal totals gives the words, such as 1 year or 365 days.
 - If the selected count isn't imposed, g has no link to make, and says why.
 - At 24 rows and 80 columns the main screen offers every key, on two lines if need be, and no key is parted from its word.
 - A linked count can't be changed to not imposed until its links are removed.

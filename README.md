@@ -80,7 +80,9 @@ For "all other counts to run concurrently with Count 1", select Count 1 and pres
 
 They're ordinary links, such as "Count 2 Theft is concurrent with Count 1 Fraud." A count that already has that link, either way round, keeps it as it was. A count that's added later isn't linked until you press g again.
 
-A count that isn't imposed, or whose link would make a cycle, is left out, and the question lists it with ✗. So make the consecutive links first. Of a chain that the selected count isn't in, only the count that was entered first is linked, with any that are concurrent with it. The rest of that chain is then served before or after the whole group, which **can lengthen the controlling term.** If the judge meant the count to run alongside that whole chain, see the next section.
+g adds no time. A count is left out if it isn't imposed, if its link would make a cycle, or if its link would lengthen the controlling term or the term with nothing suspended. The question lists it with ✗ and the reason, such as "lengthens the term". So make the consecutive links first. The counts are tried in the order they were entered, and every other link is made.
+
+A chain that's left out still runs at the same time as the others, as the next section explains. If the judge did mean a link that lengthens the term, make it with c.
 
 ## A count that runs alongside a whole chain
 A concurrent group waits as a whole: its counts start together, after everything that any of them is consecutive to.
@@ -129,8 +131,9 @@ The proofs are about the counts and links as they were entered, and can't tell w
 - A link is refused only if it would break one of those rules, joins a count to itself or is already there. A refusal leaves the judgment as it was.
 - No two counts have the same name. Every name has a character that isn't a space or invisible, and none holds a control character.
 - Removing a count removes every link that touches it, and leaves the other links and counts alone. Adding or editing a count, making or removing a link, and saving the credit change nothing else. The counts stay in the order they were entered.
-- Grouping, by g, adds only new concurrent links, each with the selected count second. It removes no link, turns none round, and changes no count and no credit, though its links can lengthen the controlling term.
-- After grouping, every count that could still be made concurrent with the selected one has been. If the selected count is imposed and there are no consecutive links, that's every other imposed count.
+- Grouping, by g, adds only new concurrent links, each with the selected count second. It removes no link, turns none round, and changes no count and no credit.
+- Grouping never lengthens the controlling term, or the term with nothing suspended.
+- After grouping, every count that could still be made concurrent with the selected one, without lengthening either of those, has been. If the selected count is imposed and there are no consecutive links, that's every other imposed count.
 - The list of links, which the screen and the summary use, has each link once and no others.
 
 **The controlling term**

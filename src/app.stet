@@ -151,7 +151,7 @@ pub fn App.confirm(edit self) {
     @dialog is none
       and @count_row == old @count_row
       and grouping.preview(before, asked.target).was_made(before, @judgment)
-      and grouping.is_complete(@judgment, asked.target)
+      and grouping.is_complete(before, @judgment, asked.target)
   }
 
   claim if old @dialog is some(:remove_count(id)) {

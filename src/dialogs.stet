@@ -217,10 +217,10 @@ fn left_out_list(asked: Grouping, case: Judgment) {
   if asked.left_out.is_empty() { return }
   ui.text("{asked.left_out.size.with_noun("count")} can't be linked:", style: ui.theme().error)
   ui.scroll_list("left out", asked.left_out.size, height: :at_most(left_out_rows), index => {
-    (id, refusal) = asked.left_out[index]
+    (id, obstacle) = asked.left_out[index]
     ui.row(gap: 1, () => {
       ui.text(case.count(id).name, width: :fill)
-      ui.label("✗ {wording.short_reason(refusal)}", style: ui.theme().error)
+      ui.label("✗ {wording.left_out_reason(obstacle)}", style: ui.theme().error)
     })
   })
 }

@@ -5,9 +5,11 @@ import ./docket { squeezed }
 import ./summary
 import ./view
 
+const down = "\x1b[B"
 const home = "\x1b[H"
 const end = "\x1b[F"
 const escape = "\x1b"
+const clear_field = "\x15"
 const ctrl_c = "\x03"
 const to_serve = "\t\t\t\t"  // This goes from the term's years to the years to serve.
 
@@ -202,13 +204,16 @@ test "the question names the counts that can't be linked, and doesn't count thei
 }
 
 test "two links that would make a cycle together count as one" {
-  var desk = desk_after(three_counts + "s3\r2\r" + home)
+  // Count 1 is cut to 1 year, so that neither link would add time.
+  var desk = desk_after(three_counts + "s3\r2\r{home}e\t{clear_field}1\rg")
+  expect desk.shows("Count 3 Forgery ✗ makes a cycle")
+  desk.press(escape)
   desk.group("Count 1 Fraud", "1 link")
   expect desk.links() == [
     "Count 2 Theft is concurrent with Count 1 Fraud.",
     "Count 3 Forgery is consecutive to Count 2 Theft.",
   ]
-  expect desk.shows("Controlling term: 6 years, 6 months (2,372 days)")
+  expect desk.shows("Controlling term: 4 years, 6 months (1,642 days)")
 }
 
 test "the question and its keys stay in view while the counts that can't be linked scroll" {
@@ -239,7 +244,6 @@ test "g leaves out the counts that would lengthen the term, but c still links th
   expect desk.shows("Controlling term: 30 years (10,950 days)")
 }
 
-const down = "\x1b[B"
 const seven_years = "aCount 1 Robbery\t5\raCount 2 Assault\t2\rs2\r1\r"
 
 test "a count joins the selected one's chain only where it adds no time" {
@@ -249,7 +253,7 @@ test "a count joins the selected one's chain only where it adds no time" {
     desk.expect_no_link("✗ lengthens the term")
   }
 
-  desk.press("e\t\x155\r" + home + down)
+  desk.press("e\t{clear_field}5\r" + home + down)
   desk.expect_no_link("Count 3 Firearm ✗ lengthens the term")
   desk.press(home)
   desk.group("Count 1 Robbery", "1 link")

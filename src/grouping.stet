@@ -1,25 +1,29 @@
-// Makes the other counts concurrent with one, as far as the rules for links allow.
+// Makes the other counts concurrent with one, as far as the links can stand and add no time.
 must only panic explicitly
 
 import ./judgment { CountId, Judgment, LinkRefusal, is_imposed }
 import ./links { Link }
-import ./timeline { Group, chain_length, is_chain }
+import ./term { Total }
+import ./timeline { Group, Timeline, chain_length, is_chain }
 
 part proofs/grouping
+
+// Why a count gets no link.
+pub type Obstacle = refused(LinkRefusal) | adds_time
 
 pub data Grouping {
   // The count that the others are made concurrent with.
   target: CountId,
   made: List<Link> = [],
   // The other counts that still have no such link, and why.
-  left_out: List<(CountId, LinkRefusal)> = [],
+  left_out: List<(CountId, Obstacle)> = [],
 }
 
-// Two links that could each stand alone may make a cycle together. So they're made one at a time,
-// in the order that the counts were entered.
+// Two links that could each be made alone may make a cycle or add time together. So they're made
+// one at a time, in the order that the counts were entered.
 pub fn group(edit case: Judgment, target: CountId) -> Grouping {
   claim result.target == target and result.was_made(old case, case)
-  claim is_complete(case, target)
+  claim is_complete(old case, case, target)
 
   // A judge who makes the other counts concurrent adds no time.
   claim not adds_time(old case, case)
@@ -34,28 +38,43 @@ pub fn group(edit case: Judgment, target: CountId) -> Grouping {
   }
 
   var done = Grouping { target }
+  (served, in_full) = (controlling(case), controlling(case.in_full()))
   order = copy case.order
   for index, count in order {
     // So far, only the links in `made` are new.
     invariant done.target == target and done.was_made(old case, case)
 
-    // A new link never undoes a cycle, so one that was refused needn't be tried again.
-    invariant every i in 0..index { case.rules_out(link_to(target, order[i])) }
+    // A new link never undoes a cycle or shortens a chain, so no count needs a second try.
+    invariant every i in 0..index { is_settled(old case, case, link_to(target, order[i])) }
 
     link = link_to(target, count)
-    spec earlier = case
-    case.link(link) catch refusal {
-      if refusal is :not_imposed(_) | :loops_back(_) { done.left_out.push((count, refusal)) }
+    var trial = copy case
+    trial.link(link) catch refusal {
+      if refusal is :not_imposed(_) | :loops_back(_) {
+        done.left_out.push((count, :refused(refusal)))
+      }
+
+      continue
+    }
+
+    if outlasts(trial, served) or outlasts(trial.in_full(), in_full) {
+      done.left_out.push((count, :adds_time))
       continue
     }
 
     spec so_far = done
     done.made.push(link)
-    proof one_more_is_made(old case, earlier, case, so_far, link, done)
+    proof one_more_is_made(old case, case, trial, so_far, link, done)
+    case = trial
   }
 
   done
 }
+
+// With no imposed sentence, there's no time to serve.
+fn controlling(case: Judgment) -> Total { Timeline.of(case).controlling else Total {} }
+
+fn outlasts(case: Judgment, limit: Total) -> Bool { controlling(case).rank() < limit.rank() }
 
 fn link_to(target: CountId, count: CountId) -> Link {
   Link { count, relation: :concurrent, other: target }
@@ -100,9 +119,24 @@ spec fn has_longer_chain(linked: Judgment, case: Judgment) -> Bool {
   }
 }
 
-// True if no count is left that could be made concurrent with the target.
-pub spec fn is_complete(case: Judgment, target: CountId) -> Bool {
+// True if no count is left that could be made concurrent with the target, and add no time to what
+// there was `before`.
+pub spec fn is_complete(before: Judgment, after: Judgment, target: CountId) -> Bool {
   every count: CountId {
-    case.rules_out(Link { count, relation: :concurrent, other: target })
+    is_settled(before, after, Link { count, relation: :concurrent, other: target })
+  }
+}
+
+// True if the link is in `after` already, can't stand there, or would add time.
+spec fn is_settled(before: Judgment, after: Judgment, link: Link) -> Bool {
+  after.rules_out(link) or every linked: Judgment {
+    if has_all_and(linked, after, link) { adds_time(before, linked) }
+  }
+}
+
+// True if `linked` has the counts and links of `case`, and this link too.
+spec fn has_all_and(linked: Judgment, case: Judgment, link: Link) -> Bool {
+  identical(linked.counts, case.counts) and every each: Link {
+    if case.links.has(each) or link.means(each) { linked.links.has(each) }
   }
 }

@@ -1,4 +1,4 @@
-import ./samples { id_of, link_of, linked, names_of, not_imposed, years }
+import ./samples { days, id_of, link_of, linked, months, names_of, not_imposed, years }
 
 fn four_counts() -> List<judgment.Count> {
   [years("A", 1), years("B", 2), years("C", 3), years("D", 4)]
@@ -36,11 +36,24 @@ test "nothing is linked to a target that isn't imposed" {
 }
 
 test "a count that's served before or after the target is left out, with its group" {
-  case = linked(four_counts(), [each("B after A", "A after B"), "C with B"])
+  counts = [years("A", 4), years("B", 3), years("C", 2), years("D", 1)]
+  case = linked(counts, [each("B after A", "A after B"), "C with B"])
   check_grouping(case, ["D with A"], ["B", "C"])
 }
 
-test "of another chain, only the count that was entered first is linked" {
-  case = linked(four_counts(), [each("C after B", "B after C")])
-  check_grouping(case, ["B with A", "D with A"], ["C"])
+test "of another chain, only the first count that adds no time is linked" {
+  (after, rest) = (each("C after B", "B after C"), [years("B", 2), years("C", 3)])
+  check_grouping(linked([years("A", 2)] + rest, [after]), ["B with A"], ["C"])
+  check_grouping(linked([years("A", 3)] + rest, [after]), ["C with A"], ["B"])
+  check_grouping(linked([years("A", 4)] + rest, [after]), [], ["B", "C"])
+}
+
+test "two links that would add time together count as one" {
+  case = linked(four_counts(), ["C after B"])
+  check_grouping(case, ["B with A"], ["C", "D"])  // D would be linked if B weren't.
+}
+
+test "a chain may grow as far as the controlling term, but not by part of a day more" {
+  counts = [days("A", 0), days("B", 30), months("C", 1), days("D", 30), days("E", 60)]
+  check_grouping(linked(counts, ["B after A"]), ["D with A"], ["B", "C", "E"])
 }

@@ -1,4 +1,5 @@
 // Puts suspended terms, links and the reasons for refusing a link into words.
+import ./grouping { Obstacle }
 import ./judgment { CountId, Judgment, LinkRefusal }
 import ./links { Link, Relation }
 import ./term { Term }
@@ -38,6 +39,13 @@ pub table short_reason(refusal: LinkRefusal) -> Str {
   :not_imposed(_) => "not imposed"
   :already_linked => "already linked"
   :loops_back(_)  => "makes a cycle"
+}
+
+pub fn left_out_reason(obstacle: Obstacle) -> Str {
+  match obstacle {
+    :refused(refusal) => short_reason(refusal)
+    :adds_time => "lengthens the term"
+  }
 }
 
 // `relation` is the kind of link that was refused.

@@ -11,10 +11,11 @@ import termios
 import time
 
 
-def run(keys, destination, errors=None):
+def run(keys, destination, errors=None, awaited=()):
     """Returns the exit code and what was written to the terminal.
 
     Standard output goes to a path or a descriptor, and standard error to a file or the terminal.
+    Each of `awaited` is some words, the seconds in which they're due, and the keys that follow them.
     """
     ours, theirs = pty.openpty()
     fcntl.ioctl(theirs, termios.TIOCSWINSZ, struct.pack("HHHH", 24, 80, 0, 0))
@@ -30,9 +31,15 @@ def run(keys, destination, errors=None):
     os.set_blocking(ours, False)
 
     unsent, drawn, deadline = keys.encode(), bytearray(), time.monotonic() + 300
+    awaited, since = list(awaited), time.monotonic()
     try:
         while True:
             assert time.monotonic() < deadline, "the program didn't finish"
+            if awaited:
+                words, seconds, reply = awaited[0]
+                assert time.monotonic() < since + seconds, f"{words} took over {seconds} s"
+                if words.encode() in drawn:
+                    unsent, awaited, since = unsent + reply.encode(), awaited[1:], time.monotonic()
             has_ended = program.poll() is not None
             # Keys that came before the first screen would be read in line mode.
             may_type = unsent and b"Counts" in drawn and not has_ended
@@ -49,8 +56,8 @@ def run(keys, destination, errors=None):
         os.close(theirs)
 
 
-def summary_after(keys):
-    code, _ = run(keys, "summary.txt")
+def summary_after(keys, awaited=()):
+    code, _ = run(keys, "summary.txt", awaited=awaited)
     assert code == 0, code
     with open("summary.txt", encoding="utf-8") as summary:
         return summary.read()
@@ -153,17 +160,34 @@ def test_a_long_chain_of_life_terms_with_the_longest_parts_to_serve():
 def test_grouping_many_counts():
     counts = int(os.environ.get("COUNTS", 300))
     keys = "".join(f"aCount {n}\t{n}\r" for n in range(1, counts + 1))
-    # The first third are a chain, of which only Count 1 can join the last count's group.
+    # The first third are a chain, which the last count's group would lengthen.
     chained = counts // 3
     keys += "".join(f"s{n}\r{n - 1}\r" for n in range(2, chained + 1))
     summary = summary_after(keys + "gy" "py")
     linked = [line for line in summary.splitlines() if " is concurrent with " in line]
     assert linked == [
-        f"  Count {n} is concurrent with Count {counts}." for n in [1, *range(chained + 1, counts)]
+        f"  Count {n} is concurrent with Count {counts}." for n in range(chained + 1, counts)
     ], linked[:3]
     assert summary.count(" is consecutive to ") == chained - 1
-    years = counts + sum(range(2, chained + 1))
+    years = sum(range(1, chained + 1))
     assert summary.splitlines()[2] == f"Controlling term: {years:,} years ({years * 365:,} days)"
+
+
+def test_the_question_about_300_counts_comes_within_2_seconds():
+    keys = "".join(f"aCount {n} Fraud\t\t{n}\r" for n in range(1, 301)) + "s3\r2\r"
+    summary = summary_after(
+        keys,
+        awaited=[
+            ("Count 3 Fraud is consecutive to", 200, "g"),
+            ("This makes 297 links.", 2, ""),
+            ("2 counts can't be linked", 2, "y" "py"),
+        ],
+    )
+    assert summary.splitlines()[2] == "Controlling term: 25 years (9,125 days)", summary[:200]
+    linked = [line for line in summary.splitlines() if " is concurrent with " in line]
+    assert linked == [
+        f"  Count {n} Fraud is concurrent with Count 300 Fraud." for n in [1, *range(4, 300)]
+    ], linked[:3]
 
 
 test_the_readme_example()
@@ -174,3 +198,4 @@ test_a_summary_that_is_cut_short_goes_whole_to_standard_error()
 test_a_long_chain_of_the_longest_terms()
 test_a_long_chain_of_life_terms_with_the_longest_parts_to_serve()
 test_grouping_many_counts()
+test_the_question_about_300_counts_comes_within_2_seconds()
