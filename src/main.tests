@@ -48,6 +48,14 @@ test "a count that's linked by its whole name gives the right summary" {
   expect Stdout.out.contains("\nChain 2: 8 years (2,920 days)\n")
 }
 
+test "a count that's linked by its number and letter gives the right summary" {
+  run_as_written()
+  counts = "aCount 2(a) Robbery, § 211(a)\t10\raCount 2(b) Theft, § 484(a)\t1\r"
+  Stdin.after(1s, "aCount 1 Firearm\t5\r{counts}s1\r{each("2(a)", "2(a", "Count 2(a)")}\rpy")
+  expect main() == 0
+  expect Stdout.out.contains("SENTENCE SUMMARY\n\nControlling term: 15 years (5,475 days)\n")
+}
+
 test "nothing is printed if the clerk only looks at the summary" {
   run_as_written()
   Stdin.after(1s, "aRobbery\t5\rp")

@@ -323,3 +323,25 @@ test "a search offers the same counts, however it and the names are spelled" (
     }
   }
 }
+
+test "a letter after the number finds its count, though another has it in a statute" {
+  names: List<Text> = [
+    "Count 1 Firearm",
+    "Count 2(a) Robbery, § 211(a)",
+    "Count 2(b) Theft, § 484(a)",
+  ]
+  expect offered(names, each("2(a", "2(a)", "Count 2(a)")) == [names[1], names[2]]
+}
+
+test "two counts whose statutes have each other's letters are told apart" {
+  names: List<Text> = [
+    "Count 2(a) Possession, 21 USC 841(b)",
+    "Count 2(b) Possession with intent, 21 USC 841(a)",
+  ]
+  expect offered(names, each("2(b)", "Count 2(b) Possession")) == [names[1], names[0]]
+}
+
+test "a search that begins with a docket number finds the name that begins the same" {
+  names: List<Text> = ["2:26-cr-456 Count 1 Fraud", "2:26-cr-456 Count 2 Theft"]
+  expect offered(names, "2:26-cr-456 Count 2")[0] == names[1]
+}
