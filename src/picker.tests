@@ -345,3 +345,42 @@ test "a search that begins with a docket number finds the name that begins the s
   names: List<Text> = ["2:26-cr-456 Count 1 Fraud", "2:26-cr-456 Count 2 Theft"]
   expect offered(names, "2:26-cr-456 Count 2")[0] == names[1]
 }
+
+// What may follow a count's number, as a name has it, as a clerk might type it, and as it's
+// compared.
+table Piece | written: Str | typed: Str | bare: Str {
+  a         | "(a)"        | " (A)"     | "(a)"
+  b         | " (B)"       | "(b)"      | "(b)"
+  open      | "(a"         | "( a"      | "(a"
+  point     | ".1"         | ". 1"      | ".1"
+  dash      | "-b"         | " - b"     | "-b"
+  statute   | ", § 211"    | ",§211"    | ",§211"
+  cafe      | " CAFÉ"      | " cafe"    | "cafe"
+  accented  | " cafe"      | " Café"    | "cafe"
+  street    | " Straße"    | " STRASSE" | "strasse"
+}
+
+type Pieces = List<Piece> where it.size <= 4
+
+fn bare_of(pieces: [Piece]) -> Text { pieces.map(piece => piece.bare).join("") }
+
+test "the counts that go on from a number as the search does come first" (
+  drawn: [Pieces; 4],
+  label: u8,
+) {
+  // Each is also entered backward, so that another name has all of its letters.
+  var rests = Map<Text, Text>()
+  for pieces in drawn[..].flat_map(it => [copy it[..], it.reversed()]) {
+    rests["Count 2" + pieces.map(piece => piece.written).join("")] = bare_of(pieces)
+  }
+
+  names = accepted(rests.keys())
+  case = entered(names)
+  for pieces in drawn {
+    for end in 0..=pieces.size {
+      typed = one_of(labels, label) + "2" + pieces[..end].map(piece => piece.typed).join("")
+      first = names.filter(name => rests[name].starts_with(bare_of(pieces[..end])))
+      expect offered_in(case, typed).first_items(first.size).sorted() == first.sorted()
+    }
+  }
+}

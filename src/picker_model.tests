@@ -64,11 +64,19 @@ fn holds_in_a_row(name: Name, typed: [Word]) -> Bool {
   false
 }
 
+// True if the name goes on from its own number with these words, whatever the spaces.
+fn goes_on_with(name: Name, typed: [Word]) -> Bool {
+  numbered = if name[0].0 == :count { name[1..] } else { name[..] }
+  text = numbered.map(((word, gap)) => word.plain + gap.written.trim()).join("")
+  text.trim_prefix(numbered[0].0.plain).starts_with(typed.map(word => word.plain).join(""))
+}
+
 fn expected(names: [Name], typed: [Word]) -> List<Text> {
   var places = names.filter(name => unicode.equals_no_case(text_of(name), spelled(typed)))
   unlabeled = if typed.first() == :count { typed[1..] } else { typed }
   if unlabeled.first() is some(number) and number.is_number {
-    places += best_guess(names.filter(name => own_number(name) == number), unlabeled[1..])
+    owners = best_guess(names.filter(name => own_number(name) == number), unlabeled[1..])
+    places += owners.filter(name => goes_on_with(name, unlabeled[1..])) + owners
   }
 
   places += best_guess(names, typed).filter(name => holds_in_a_row(name, typed))
