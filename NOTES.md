@@ -29,6 +29,7 @@ None.
 23. After g, nothing changes until y is pressed, and then just as many links are made as the question said.
 24. g removes no link, turns none round, and changes no count and no credit.
 25. g never lengthens the controlling term, or the term with nothing suspended.
+26. Of the counts that share a typed number, those whose names go on from it just as the search does come first, unless another's whole name was typed.
 
 ## Other rules
 - A name can't be blank, be made only of invisible characters, or hold a control character. It's kept as it was typed, apart from spaces at either end.
@@ -54,7 +55,7 @@ None.
 - A long name wraps. The picker has eight rows, so it shows about the first 400 characters of one.
 - Words are "in a row" if only spaces and punctuation come between them, so "possession schedule" is in "Possession, Schedule II".
 - Spaces in a label can be left out beside a full stop or "#", as in "Ct.No.2" and "Count#2". A search can also leave out the one after "count", as in "count2".
-- After a typed number, every word has to match the count's name, but the punctuation before the first needn't. So "2: rob" finds "Count 2 Robbery". Of the counts that share the number, those that have the punctuation too come first, so "2(a" offers Count 2(a) ahead of Count 2(b).
+- After a typed number, every word has to match the count's name, but the punctuation before the first needn't. So "2: rob" finds "Count 2 Robbery". Where README.md leaves the order of the counts that share the number to the best match, those that have the punctuation too come first.
 - A group that follows several others is drawn after the one that ends last. If chains tie for longest, only one is marked as controlling, and the controlling term has its words.
 - Of equal terms in a group, such as 1 year and 365 days, the one entered first is counted, so its words go into the total.
 - With no imposed sentence there's no controlling term, which isn't the same as one of 0 days.

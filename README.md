@@ -30,7 +30,7 @@ While you pick a count, those that can't be linked are flagged with ✗. Picking
 A name matches if it has the letters of each typed word, in order. Each count is offered once, in the first of these places that fits it, whether or not it can be linked.
 
 1. The count whose whole name is what you typed. As when a name is refused for being taken, case, invisible characters and extra spaces are ignored, but accents aren't.
-2. If you begin with a number, as a whole word, with or without a label: the counts that have it as their own number, and whose names match any words that you typed after it. With only the number typed, they come in the order they were entered. Otherwise the best match comes first.
+2. If you begin with a number, as a whole word, with or without a label: the counts that have it as their own number, and whose names match any words that you typed after it. With only the number typed, they come in the order they were entered. Otherwise those whose names go on from the number just as your search does come first, ignoring case, accents and spaces, so "2(a" offers Count 2(a) ahead of Count 2(b). Apart from that, the best match comes first.
 3. The matches whose names hold what you typed as whole words in a row, ignoring case and accents.
 4. The other matches.
 
@@ -50,9 +50,11 @@ A label is "Count" or "Ct", which "No" or "#" may follow, or else "#" alone. "Ct
 
 Type any label or none, in any case, whichever the name has. So "2", "ct 2" and "count no. 2 ars" all find "#2 Arson". Roman numerals and digits aren't converted into each other, so "4" doesn't find Count IV.
 
-### Two limits
+### Four limits
 - A count's own number ends at a full stop. Count 1.1 and Count 1.10 both have the number 1, so "1.1" may offer Count 1.10 first.
 - Characters that only look alike are different, so a straight apostrophe doesn't find a curly one. "o'brien" doesn't find "O’Brien", though "obrien" does, and the two spellings can be entered as two counts.
+- A docket number that begins a name is read as its own number, so put the count's number first. "2:26-cr-456 Count 1 Fraud" has the number 2, and "Count 2" may select it. "Count 1 Fraud, 2:26-cr-456" has the number 1.
+- A search for a number that no count has may select another count. If Count 2 hasn't been entered, "count 2" selects "Count 1 Robbery 2nd degree".
 
 ## An example
 1. Type `a`, `Robbery`, Tab, `5`, Enter.

@@ -3,8 +3,8 @@
 import unicode
 import ./words
 
-// A search that begins with a number, and all that was typed after it.
-pub data Search { number: Text, rest: Text }
+// The number that begins a name or a search, and all that comes after it.
+pub data Numbered { number: Text, rest: Text }
 
 // The ways to write each decimal place of a Roman numeral. None is the start of a later one.
 const roman_places: List<Text> = [
@@ -16,17 +16,19 @@ const roman_places: List<Text> = [
 
 // Returns the digits or Roman numeral after a label that begins the name, or else the digits that
 // begin it.
-pub fn of_name(name: Str) -> Text? {
+pub fn of_name(name: Str) -> Numbered? {
   key = unicode.name_key(name)
-  rest = after_label(key) else return parse_digits(words.split_first(key).0)
-  parse(words.split_first(rest).0)
+  labeled = after_label(key)
+  (word, rest) = words.split_first(labeled else key)
+  number = if labeled is none { parse_digits(word) } else { parse(word) }
+  Numbered { number: try number, rest }
 }
 
 // Returns the number that begins the search, with or without a label, or run on as in "count2".
-pub fn of_search(typed: Str) -> Search? {
+pub fn of_search(typed: Str) -> Numbered? {
   text = unicode.trim(typed).lower_ascii()
   (word, rest) = words.split_first(after_label(text) else text.trim_prefix("count"))
-  Search { number: try parse(word), rest }
+  Numbered { number: try parse(word), rest }
 }
 
 // A label is "count" or "ct", which "no" or "#" may follow, or else "#" alone.

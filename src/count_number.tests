@@ -1,4 +1,6 @@
-test of_name {
+fn own_number(name: Str) -> Text? { of_name(name)?.number }
+
+test own_number {
   "Count 2 Assault 1st degree" => "2"
   "COUNT  XIV: Arson"          => "xiv"
   "count 3"                    => "3"
@@ -29,16 +31,21 @@ test of_name {
   "Theft, Count 2"             => none
 }
 
+test of_name {
+  "Ct. IV"      => Numbered { number: "iv", rest: "" }
+  "02(A) Theft" => Numbered { number: "2", rest: "(a) theft" }
+}
+
 test of_search {
-  "2"             => Search { number: "2", rest: "" }
-  " Count  02 "   => Search { number: "2", rest: "" }
-  "count2"        => Search { number: "2", rest: "" }
-  "IV"            => Search { number: "iv", rest: "" }
-  "count v"       => Search { number: "v", rest: "" }
-  "count 2 ass"   => Search { number: "2", rest: " ass" }
-  "2(a) Straße"   => Search { number: "2", rest: "(a) straße" }
-  "Ct. No. 2 ass" => Search { number: "2", rest: " ass" }
-  "#2"            => Search { number: "2", rest: "" }
+  "2"             => Numbered { number: "2", rest: "" }
+  " Count  02 "   => Numbered { number: "2", rest: "" }
+  "count2"        => Numbered { number: "2", rest: "" }
+  "IV"            => Numbered { number: "iv", rest: "" }
+  "count v"       => Numbered { number: "v", rest: "" }
+  "count 2 ass"   => Numbered { number: "2", rest: " ass" }
+  "2(a) Straße"   => Numbered { number: "2", rest: "(a) straße" }
+  "Ct. No. 2 ass" => Numbered { number: "2", rest: " ass" }
+  "#2"            => Numbered { number: "2", rest: "" }
   ""              => none
   "ct. no."       => none
   "ctv"           => none
@@ -57,6 +64,6 @@ test "every Roman numeral is read" {
       left %= value
     }
 
-    expect of_name("Count {numeral.upper_ascii()} Theft") == numeral
+    expect own_number("Count {numeral.upper_ascii()} Theft") == numeral
   }
 }

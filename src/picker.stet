@@ -50,16 +50,24 @@ fn by_whole_name(names: [Text], typed: Str) -> List<Size> {
 // follows it. The label needn't match, since "count 2" has to find "2 Assault".
 fn by_own_number(names: [Text], typed: Str) -> List<Size> {
   search = count_number.of_search(typed) else return []
-  var owners = List<Size>()
+  var owners = List<Size>(), rests = List<Text>()
   for index, name in names {
-    if count_number.of_name(name) == search.number { owners.push(index) }
+    own = count_number.of_name(name) else continue
+    if own.number == search.number {
+      owners.push(index)
+      rests.push(words.unspaced(own.rest))
+    }
   }
 
-  // Punctuation after the number tells "2(a)" from "2(b)", but a name doesn't need to have it.
+  // A name doesn't need to have the punctuation that was typed after the number.
   owner_names = owners.map(index => names[index])
   with_punctuation = by_parts(owner_names, search.rest)
   without = by_parts(owner_names, words.skip_separators(search.rest))
-  Set.of(with_punctuation + without).map(index => owners[index])
+  ranked = Set.of(with_punctuation + without).into_list()
+
+  // By its letters alone, "2(a)" matches "Count 2(b) Theft (auto)" as well as it does "Count 2(a)".
+  start = words.unspaced(search.rest)
+  ranked.sorted_by(index => not rests[index].starts_with(start)).map(index => owners[index])
 }
 
 // Returns those of the matches that hold what's typed as whole words in a row.

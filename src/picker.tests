@@ -100,6 +100,16 @@ test "a straight apostrophe doesn't find a curly one" {
   expect offered(names, "o'brien") == [names[1]] and offered(names, "obrien").size == 2
 }
 
+test "a docket number that begins a name is its own number" {
+  names: List<Text> = ["Count 1 Theft, 2:26-cr-456", "2:26-cr-456 Count 3 Fraud"]
+  expect offered(names, "Count 2") == [names[1], names[0]]
+}
+
+test "a number that no count has may find another count" {
+  names: List<Text> = ["Count 1 Robbery 2nd degree", "Count 3 Arson"]
+  expect offered(names, "count 2") == [names[0]]
+}
+
 test "any label finds a count by its number, whichever label its name has" {
   label = each("Ct. ", "Count #", "Count No. ", "#")
   names: List<Text> = ["{label}1 Robbery 2nd degree", "{label}2 Assault 1st degree"]

@@ -45,4 +45,7 @@ pub fn plain(text: Str) -> Text {
   spaced
 }
 
+// Returns the text without case, accents or spaces.
+pub fn unspaced(text: Str) -> Text { unicode.words(text_search.fold(text)).join("") }
+
 fn is_separator(char: Char) -> Bool { char.is_space() or unicode.is_punctuation_or_symbol(char) }
