@@ -151,3 +151,42 @@ test "Ctrl-C and then Esc leave the screen and the focus as Esc alone would" {
   expect desk.screen == other.screen and desk.selection == other.selection
   expect desk.session.focused_name() == other.session.focused_name()
 }
+
+const escape = "\x1b"
+const go_back = "Press Esc to go back."
+const forgery = "aCount 1 Fraud\t5\raCount 2 Theft\t3\raCount 3 Forgery\t\t18\rs3\r1\r"
+
+test "a count that's typed without a changes nothing, and leaves its question open" {
+  (name, question) = each(
+    ("Forgery", "Remove Count 3 Forgery and its 1 link?"),
+    ("Burglary", "Remove Count 3 Forgery and its 1 link?"),
+    ("Bribery", "Remove Count 3 Forgery and its 1 link?"),
+    ("Aggravated battery", "Make the other counts concurrent with Count 3 Forgery?"),
+    ("perjury", "Print this summary?"),
+    ("Liquor delivery", "Quit without printing the summary?"),
+  )
+  var desk = Desk {}
+  desk.press(forgery)
+  before = summary.of(desk.app.judgment)
+  desk.press("{name}\t2\r")
+  expect summary.of(desk.app.judgment) == before and not desk.session.has_quit()
+  expect desk.screen.contains(question) and desk.screen.contains(go_back)
+  desk.press(escape)
+  desk.press("py")
+  expect desk.app.outcome is some(:print) and summary.of(desk.app.judgment) == before
+}
+
+test "a y that's meant for p removes nothing, if Esc and p arrive together" {
+  var desk = Desk {}
+  desk.press(forgery + "r{escape}py")
+  expect desk.app.judgment.order.size == 3 and desk.screen.contains(go_back)
+  desk.press(escape)
+  desk.press("ry")
+  expect desk.app.judgment.order.size == 2 and not desk.screen.contains("Forgery")
+}
+
+test "y prints after the summary has been scrolled" {
+  var desk = Desk {}
+  desk.press(forgery + "p\x1b[B\x1b[Ay")
+  expect desk.app.outcome is some(:print)
+}
