@@ -190,3 +190,69 @@ test "y prints after the summary has been scrolled" {
   desk.press(forgery + "p\x1b[B\x1b[Ay")
   expect desk.app.outcome is some(:print)
 }
+
+// The keys that ask each question, and how it offers y.
+const questions: List<(Text, Text)> = [
+  ("r", "y removes it"),
+  ("\tr", "y removes it"),
+  ("\x1b[Hg", "y links them"),
+  ("p", "y prints and quits"),
+  ("q", "y quits"),
+  ("\x03", "y quits"),
+]
+
+// True if a question has been answered since `before`.
+fn Desk.has_acted(self, before: Desk) -> Bool {
+  @session.has_quit() or summary.of(@app.judgment) != summary.of(before.app.judgment)
+}
+
+// Each of these reaches a question without being a character.
+const other_keys: List<Text> = [
+  "\x1b[A", "\x1b[B", "\x1b[5~", "\x1b[6~", "\x1b[H", "\x1b[F", "\x1b[<64;40;12M",
+  "\x1b[<65;40;12M", "\t", "\r", "\x7f", "\x0c",
+]
+
+type Stroke = other_key(u8) | ascii(u8) | any(Char) | with_alt(Char) | paste
+type Strokes = List<Stroke> where it.size <= 5
+
+test "y answers a question just if no other character has been typed there" (strokes: Strokes) {
+  for (keys, offer) in questions {
+    var desk = Desk {}, is_stray = false
+    desk.press(forgery + keys)
+    before = copy desk
+    for stroke in strokes {
+      match stroke {
+        :other_key(choice) => desk.session.send_keys(other_keys[choice % other_keys.size])
+        :ascii(choice) => desk.session.send_keys("{Char(' ' + choice % 95)}".replace("y", "Y"))
+        :any(char) =>
+          desk.session.send_event(:key(:char(if char == 'y' { 'ÿ' } else { char }), :plain))
+        :with_alt(char) => desk.session.send_event(:key(:char(char), :alt))
+        :paste => desk.session.send_event(:paste("Forgery"))
+      }
+
+      if stroke is not :other_key(_) { is_stray = true }
+      desk.press(if is_stray { "y" } else { "" })
+      expect not desk.has_acted(before)
+      expect desk.screen.contains(go_back) == is_stray
+      expect desk.screen.contains(offer) == not is_stray
+    }
+
+    // Asking again starts afresh. The focus is in the right panel already.
+    if is_stray { desk.press("\x1b[27u" + keys.trim_prefix("\t")) }
+    desk.press("y")
+    expect desk.has_acted(before)
+  }
+}
+
+test "after a stray character, Ctrl-C asks afresh or else quits" {
+  (keys, offer) = each(questions)
+  var desk = Desk {}
+  desk.press(forgery + keys + "x\x03")
+  if offer == "y quits" {
+    expect desk.app.outcome is some(:interrupt)
+  } else {
+    expect desk.screen.contains("y quits") and not desk.screen.contains(go_back)
+    desk.press("y")
+    expect desk.app.outcome is some(:discard)
+  }
+}
