@@ -1,7 +1,7 @@
 # Notes
 
 ## Open questions
-None.
+- Should a y that comes straight after the asking letter still answer? By the rule it does, since r, y is how a count is removed. So "Injury" or "Jury tampering", typed without the a, still removes the selected count, with no undo. README.md warns of it.
 
 ## Rules that must always hold
 1. No count runs consecutive to itself, directly or through other counts, concurrent ones included.
@@ -30,6 +30,7 @@ None.
 24. g removes no link, turns none round, and changes no count and no credit.
 25. g never lengthens the controlling term, or the term with nothing suspended.
 26. Of the counts that share a typed number, those whose names go on from it just as the search does come first, unless another's whole name was typed.
+27. Once another character has been typed at a question, no y answers it.
 
 ## Other rules
 - A name can't be blank, be made only of invisible characters, or hold a control character. It's kept as it was typed, apart from spaces at either end.
@@ -59,4 +60,5 @@ None.
 - A group that follows several others is drawn after the one that ends last. If chains tie for longest, only one is marked as controlling, and the controlling term has its words.
 - Of equal terms in a group, such as 1 year and 365 days, the one entered first is counted, so its words go into the total.
 - With no imposed sentence there's no controlling term, which isn't the same as one of 0 days.
+- At a question, a space, a capital Y, a paste and any character with Alt, even y or Ctrl-C, each count as another character. Tab, Enter, Backspace, clicks and a letter with only Ctrl don't.
 - Printing the summary ends the program. Quitting with q asks first if there are counts, and exits with 0. Ctrl-C exits with 130 at that question, or if there are no counts, even while the first is being typed. A signal doesn't ask. Ctrl-Z only suspends the program.

@@ -22,6 +22,10 @@ Nothing is saved but the summary that you print. If it can't be written, as on a
 | q | Quits without printing. If there are counts it asks first: y quits, and Esc goes back |
 | Ctrl-C | Closes any dialog as Esc would, and asks what q asks. At that question, or with no counts, it quits at once |
 
+At the questions of r, g, p, q and Ctrl-C, y answers only if no other character has been typed there, with or without Alt. After one, the question ignores y and says "Press Esc to go back." Scrolling doesn't count, and asking again starts afresh.
+
+**Letters on the main screen are still keys,** so press a before you type a name. Otherwise the e in "Robbery" opens the selected count, and the "ry" in "Injury" removes it.
+
 At each pick, no count is selected until you type a search, press Down or click a row, and until then Enter picks nothing. Typing selects the first match, and deleting the whole search leaves none selected again.
 
 While you pick a count, those that can't be linked are flagged with ✗. Picking one anyway gives the full reason.

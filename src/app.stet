@@ -11,11 +11,17 @@ pub type Dialog =
   | count_form(CountForm)
   | credit_form(CreditForm)
   | picker(Picker)
-  | group(Grouping)
-  | remove_count(CountId)
-  | remove_link(Link)
-  | print
-  | discard
+  | question(Question)
+
+// What y does at a question.
+pub type Action = group(Grouping) | remove_count(CountId) | remove_link(Link) | print | discard
+
+pub data Question {
+  action: Action,
+  // True once a character other than y has been typed. The clerk is then typing something else,
+  // such as a name, and a y in that is no answer.
+  is_spoiled: Bool = false,
+}
 
 // How the clerk chose to finish.
 pub type Outcome = print | discard | interrupt
@@ -49,62 +55,78 @@ pub fn App.start_linking(edit self, relation: Relation) {
   @dialog = :picker(Picker { relation })
 }
 
+pub fn App.ask(edit self, take action: Action) { @dialog = :question(Question { action }) }
+
+// True if nothing has changed since `before`, except that this has been asked afresh.
+spec fn App.has_asked(self, before: App, action: Action) -> Bool {
+  identical(self, App { ..before, dialog: :question(Question { action, is_spoiled: false }) })
+}
+
+fn App.is_asking_to_quit(self) -> Bool {
+  @dialog is some(:question(question)) and question.action is :discard
+}
+
 pub fn App.start_grouping(edit self) {
   claim if (old self).selected_count() is some(id) {
-    identical(self, App { ..old self, dialog: :group(grouping.preview(old @judgment, id)) })
+    @has_asked(old self, :group(grouping.preview(old @judgment, id)))
   } else {
     identical(self, old self)
   }
 
-  @dialog = :group(grouping.preview(@judgment, @selected_count() else return))
+  @ask(:group(grouping.preview(@judgment, @selected_count() else return)))
 }
 
 pub fn App.start_removing_count(edit self) {
   claim if (old self).selected_count() is some(id) {
-    identical(self, App { ..old self, dialog: :remove_count(id) })
+    @has_asked(old self, :remove_count(id))
   } else {
     identical(self, old self)
   }
 
-  @dialog = :remove_count(@selected_count() else return)
+  @ask(:remove_count(@selected_count() else return))
 }
 
 pub fn App.start_removing_link(edit self) {
   claim if (old self).selected_link() is some(link) {
-    identical(self, App { ..old self, dialog: :remove_link(link) })
+    @has_asked(old self, :remove_link(link))
   } else {
     identical(self, old self)
   }
 
-  @dialog = :remove_link(@selected_link() else return)
+  @ask(:remove_link(@selected_link() else return))
 }
 
 // Nothing is saved, so this asks first if there's anything to lose.
 pub fn App.quit(edit self) {
   claim if any id: CountId { (old @judgment).counts.has(id) } {
-    identical(self, App { ..old self, dialog: :discard })
+    @has_asked(old self, :discard)
   } else {
     identical(self, App { ..old self, outcome: :discard })
   }
 
-  if @judgment.order.is_empty() { @outcome = :discard } else { @dialog = :discard }
+  if @judgment.order.is_empty() { @outcome = :discard } else { @ask(:discard) }
 }
 
 // Answers Ctrl-C by asking what `quit` asks, in place of any open dialog. It ends the program only
 // if there's nothing to lose, or that question is already open.
 pub fn App.interrupt(edit self) {
   spec has_counts = any id: CountId { (old @judgment).counts.has(id) }
-  claim if has_counts and old @dialog is not some(:discard) {
-    identical(self, App { ..old self, dialog: :discard })
+  claim if has_counts and not (old self).is_asking_to_quit() {
+    @has_asked(old self, :discard)
   } else {
     identical(self, App { ..old self, outcome: :interrupt })
   }
 
-  if @judgment.order.is_empty() or @dialog is some(:discard) {
+  if @judgment.order.is_empty() or @is_asking_to_quit() {
     @outcome = :interrupt
   } else {
-    @dialog = :discard
+    @ask(:discard)
   }
+}
+
+spec fn App.action_at_y(self) -> Action? {
+  some(:question(question)) = @dialog else return none
+  if question.is_spoiled { none } else { question.action }
 }
 
 // Does what the open dialog is for. The dialog stays open if that's refused, or has more to ask.
@@ -146,27 +168,34 @@ pub fn App.confirm(edit self) {
     }
   }
 
+  // Once another character has been typed at a question, nothing answers it.
+  claim if old @dialog is some(:question(question)) and question.is_spoiled {
+    identical(self, old self)
+  }
+
+  spec answered = (old self).action_at_y()
+
   // The links that are made are the ones that `start_grouping` asked about.
-  claim if old @dialog is some(:group(asked)) {
+  claim if answered is some(:group(asked)) {
     @dialog is none
       and @count_row == old @count_row
       and grouping.preview(before, asked.target).was_made(before, @judgment)
       and grouping.is_complete(before, @judgment, asked.target)
   }
 
-  claim if old @dialog is some(:remove_count(id)) {
+  claim if answered is some(:remove_count(id)) {
     @dialog is none and @judgment.has_removed(before, id)
   }
 
-  claim if old @dialog is some(:remove_link(link)) {
+  claim if answered is some(:remove_link(link)) {
     @dialog is none and @judgment.has_unlinked(before, link)
   }
 
-  claim if old @dialog is none | some(:print | :discard) {
+  claim if old @dialog is none or answered is some(:print | :discard) {
     @dialog is none and identical(@judgment, before)
   }
 
-  claim @outcome == match old @dialog {
+  claim @outcome == match answered {
     some(:print) => some(Outcome.print)
     some(:discard) => some(Outcome.discard)
     else => old @outcome
@@ -183,11 +212,16 @@ pub fn App.confirm(edit self) {
       link = picker.pick(edit @judgment) else return
       @link_row = @judgment.link_list().find(link) else panic("the link was just made")
     }
-    :group(asked) => _ = grouping.group(edit @judgment, asked.target)
-    :remove_count(id) => @judgment.remove(id)
-    :remove_link(link) => @judgment.unlink(link)
-    :print => @outcome = :print
-    :discard => @outcome = :discard
+    :question(question) => {
+      if question.is_spoiled { return }
+      match question.action {
+        :group(asked) => _ = grouping.group(edit @judgment, asked.target)
+        :remove_count(id) => @judgment.remove(id)
+        :remove_link(link) => @judgment.unlink(link)
+        :print => @outcome = :print
+        :discard => @outcome = :discard
+      }
+    }
   }
 
   @dialog = none

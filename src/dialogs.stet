@@ -1,6 +1,7 @@
 // The dialogs that open over the main screen, and their keys.
 import extra/term_ui as ui
-import ./app { App }
+import extra/tui { Event }
+import ./app { App, Question }
 import ./count_form { CountForm }
 import ./credit_form { CreditForm }
 import ./grouping { Grouping }
@@ -12,6 +13,7 @@ import ./wording
 
 const match_rows = 8
 const left_out_rows = 8
+const quit_warning = "Quit without printing the summary? The counts and links will be lost."
 
 type Answer = undecided | confirmed | canceled | interrupted
 
@@ -21,14 +23,7 @@ pub fn show(edit app: App) {
     :count_form(form) => count_dialog(edit form)
     :credit_form(form) => credit_dialog(edit form)
     :picker(picker) => picker_dialog(edit picker, app.judgment)
-    :group(asked) => group_dialog(asked, app.judgment)
-    :remove_count(id) => ask("removes it", removal_question(app.judgment, id))
-    :remove_link(link) => {
-      ask("removes it", "Remove this link? {wording.link_sentence(app.judgment, link)}.")
-    }
-    :print => print_dialog(app.judgment)
-    :discard =>
-      ask("quits", "Quit without printing the summary? The counts and links will be lost.")
+    :question(question) => question_dialog(edit question, app.judgment)
   }
 
   match answer {
@@ -56,15 +51,53 @@ fn dialog_box(
     // An open dialog hides the main screen's Ctrl-C, and one that isn't handled ends the program.
     if ui.is_pressed(:char('c'), mods: :ctrl) { answer = :interrupted }
     ui.separator()
-    ui.label("{hint}   Esc cancels".trim_start(), style: ui.theme().muted)
+    ui.label("{hint.trim_end()}   Esc cancels".trim_start(), style: ui.theme().muted)
   })
 
   answer
 }
 
-fn ask(action: Str, question: Str) -> Answer {
-  dialog_box("Are you sure?", "y {action}", () => {
-    ui.text(question)
+fn question_dialog(edit question: Question, case: Judgment) -> Answer {
+  ui.intercept_keys(event => {
+    if not is_stray(event) { return false }
+    question.is_spoiled = true
+    true
+  })
+
+  match question.action {
+    :group(asked) => group_dialog(question, asked, case)
+    :remove_count(id) => ask(question, "removes it", removal_question(case, id))
+    :remove_link(link) => {
+      ask(question, "removes it", "Remove this link? {wording.link_sentence(case, link)}.")
+    }
+    :print => print_dialog(question, case)
+    :discard => ask(question, "quits", quit_warning)
+  }
+}
+
+// True for any character but y. A key that comes right after Esc arrives with Alt, so that counts
+// even for y or Ctrl-C.
+fn is_stray(event: Event) -> Bool {
+  match event {
+    :key(:char('y'), :plain) => false
+    :key(:char(_), mods) => mods.has_alt or not mods.has_ctrl
+    :paste(_) => true
+    else => false
+  }
+}
+
+fn y_hint(question: Question, effect: Str) -> Text {
+  if question.is_spoiled { "" } else { "y {effect}" }
+}
+
+fn go_back_notice(question: Question) {
+  if question.is_spoiled { ui.text("Press Esc to go back.", style: ui.theme().error) }
+}
+
+fn ask(question: Question, effect: Str, words: Str) -> Answer {
+  dialog_box("Are you sure?", y_hint(question, effect), () => {
+    ui.text(words)
+    go_back_notice(question)
     ui.is_pressed(:char('y'))
   })
 }
@@ -191,20 +224,22 @@ fn match_row(picker: Picker, case: Judgment, id: CountId) {
   })
 }
 
-fn group_dialog(asked: Grouping, case: Judgment) -> Answer {
+fn group_dialog(question: Question, asked: Grouping, case: Judgment) -> Answer {
   name = case.count(asked.target).name
   if asked.made.is_empty() {
     return dialog_box("Nothing to group", "", () => {
       ui.text("There's no link to make to {name}.")
       left_out_list(asked, case)
+      go_back_notice(question)
       false
     })
   }
 
-  dialog_box("Are you sure?", "y links them", () => {
+  dialog_box("Are you sure?", y_hint(question, "links them"), () => {
     ui.text("Make the other counts concurrent with {name}?")
     ui.text("This makes {asked.made.size.with_noun("link")}.")
     left_out_list(asked, case)
+    go_back_notice(question)
     ui.is_pressed(:char('y'))
   })
 }
@@ -225,11 +260,12 @@ fn left_out_list(asked: Grouping, case: Judgment) {
   })
 }
 
-fn print_dialog(case: Judgment) -> Answer {
-  hint = "Up and Down scroll   y prints and quits"
+fn print_dialog(question: Question, case: Judgment) -> Answer {
+  hint = "Up and Down scroll   {y_hint(question, "prints and quits")}"
   dialog_box("Print this summary?", hint, width: :percent(100), height: :percent(100), () => {
     lines = summary.of(case).lines().map(line => "{line}")
     ui.scroll_list("summary", lines.size, index => ui.text(lines[index]))
+    go_back_notice(question)
     ui.is_pressed(:char('y'))
   })
 }

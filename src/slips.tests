@@ -161,7 +161,7 @@ test "a count that's typed without a changes nothing, and leaves its question op
     ("Forgery", "Remove Count 3 Forgery and its 1 link?"),
     ("Burglary", "Remove Count 3 Forgery and its 1 link?"),
     ("Bribery", "Remove Count 3 Forgery and its 1 link?"),
-    ("Aggravated battery", "Make the other counts concurrent with Count 3 Forgery?"),
+    ("Aggravated battery", "There's no link to make to Count 3 Forgery."),
     ("perjury", "Print this summary?"),
     ("Liquor delivery", "Quit without printing the summary?"),
   )
