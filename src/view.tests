@@ -73,6 +73,12 @@ test "Tab passes over the part to serve until there's a term" {
   expect shows(screen_after([marked, "e\t \t\t5\t\t\t\t2\r"]), "Trespass 2y of 5y")
 }
 
+test "the cursor stays in the part to serve when it and the term have been cleared" {
+  back = "\x1b[Z".repeat(4)
+  keys = "aCount 1\t10\t\t\t\t3\r" + "e\t{clear_field}\t\t\t\t{backspace}4{back}12\r"
+  expect shows(screen_after([keys]), "│ Count 1 4y of 12y │")
+}
+
 test "a name stays in the list beside the longest term and part to serve" {
   most = "4294967295"
   screen = screen_after(["aZ\t{most}\t{most}\t{most}\t\t{most}\t{most}\t4294967294\r"])
