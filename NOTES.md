@@ -31,12 +31,13 @@
 25. g never lengthens the controlling term, or the term with nothing suspended.
 26. Of the counts that share a typed number, those whose names go on from it just as the search does come first, unless another's whole name was typed.
 27. Once another character has been typed at a question, no y answers it.
+28. What's typed in a form goes into the field that the clerk last moved to. Typing or deleting never moves the cursor to another field.
 
 ## Other rules
 - A name can't be blank, be made only of invisible characters, or hold a control character. It's kept as it was typed, apart from spaces at either end.
 - A part of a term that's left blank is 0, but a term that's all blank is refused. A term of 0 days can be typed, and counts as imposed.
 - Each of the years, months and days of a term or a part to serve is a whole number up to 4,294,967,295, and so is the credit. A larger one is refused.
-- The part to serve is dimmed, and can't be typed in, while both it and the term are blank. Otherwise Tab and Shift-Tab pass through it when they go round the end of the form.
+- The part to serve is dimmed, and can't be typed in, while both it and the term are blank and the cursor is outside it. Otherwise Tab and Shift-Tab pass through it when they go round the end of the form.
 - With "life" in Years, even a 0 in Months or Days is refused.
 - The picker shows a count's whole term, whatever part of it is served.
 - The summary explains life terms if any count has one, even if only a part of it is served.

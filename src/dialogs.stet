@@ -112,7 +112,7 @@ fn count_dialog(edit form: CountForm) -> Answer {
   title = if form.amending is none { "Add a count" } else { "Edit the count" }
   dialog_box(title, "Tab goes to the next field   Enter saves", () => {
     var is_submitted = field("Name", edit form.name, placeholder: "such as Count 1 Robbery")
-    if not form.is_not_imposed and term_inputs("term", edit form.term, "a number, or life") {
+    if not form.is_not_imposed and term_inputs(edit form.term, years_hint: "a number, or life") {
       is_submitted = true
     }
 
@@ -127,23 +127,22 @@ fn count_dialog(edit form: CountForm) -> Answer {
 // go straight between "Not imposed" and the name for a clerk who's marking or unmarking it.
 fn part_to_serve_inputs(edit form: CountForm) -> Bool {
   ui.label("Part to serve, if the rest is suspended")
-  if form.term.is_blank() and form.to_serve.is_blank() {
+
+  // Fields that were dimmed under the cursor would send it to another.
+  has_cursor = ["Years", "Months", "Days"].any(title => ui.has_focus("{title} to serve"))
+  if form.term.is_blank() and form.to_serve.is_blank() and not has_cursor {
     ui.text("Years\nMonths\nDays", style: ui.theme().muted)
     return false
   }
 
-  term_inputs("to serve", edit form.to_serve)
+  term_inputs(edit form.to_serve, suffix: " to serve")
 }
 
 // Returns true at Enter.
-fn term_inputs(name: Str, edit typed: TermFields, years_hint: Str = "") -> Bool {
-  var is_submitted = false
-  ui.component(name, () => {
-    if field("Years", edit typed.years, placeholder: years_hint) { is_submitted = true }
-    if field("Months", edit typed.months) { is_submitted = true }
-    if field("Days", edit typed.days) { is_submitted = true }
-  })
-
+fn term_inputs(edit typed: TermFields, suffix: Str = "", years_hint: Str = "") -> Bool {
+  var is_submitted = field("Years", edit typed.years, suffix, placeholder: years_hint)
+  if field("Months", edit typed.months, suffix) { is_submitted = true }
+  if field("Days", edit typed.days, suffix) { is_submitted = true }
   is_submitted
 }
 
@@ -270,12 +269,12 @@ fn print_dialog(question: Question, case: Judgment) -> Answer {
   })
 }
 
-// Returns true at Enter.
-fn field(title: Str, edit value: Text, placeholder: Str = "") -> Bool {
+// Returns true at Enter. The input's name is its title and then `suffix`, which isn't shown.
+fn field(title: Str, edit value: Text, suffix: Str = "", placeholder: Str = "") -> Bool {
   var is_submitted = false
   ui.row(() => {
     ui.label(title, width: :fixed(8))
-    is_submitted = ui.text_input(title, edit value, placeholder: placeholder)
+    is_submitted = ui.text_input("{title}{suffix}", edit value, placeholder: placeholder)
   })
 
   is_submitted
