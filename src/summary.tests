@@ -1,5 +1,6 @@
 import ./docket { Docket, Entry }
 import ./judgment { Count }
+import ./links { Link }
 import ./samples {
   days, from_model, imposed, judgment_of, life, link_of, linked, months, not_imposed, serving,
   years,
@@ -155,6 +156,27 @@ test "credit is explained at the end, and with life, why no days are given" {
   expect of(case).ends_with(
     "0 days.\nThe days that remain aren't given if the controlling term has a life term.\n"
   )
+}
+
+test "one long name has the other rows padded to 72 columns, and no further" {
+  name = "Count 4 Possession of a controlled substance with intent to distribute within "
+    + "1,000 feet of a school zone"
+  var case = judgment_of([
+    years("Count 1 Fraud", 5),
+    years("Count 2 Theft", 3),
+    months("Count 3 Forgery", 18),
+    years(name, 10),
+  ])
+  case.link(Link { count: case.order[2], relation: :consecutive, other: case.order[0] })
+  expect of(case).split_text("\n\n").get(2) == """
+    Chain 1 controls: 10 years (3,650 days)
+      ● {name}  10 years
+    Chain 2: 6 years, 6 months (2,372 days)
+      ● Count 1 Fraud                                                5 years
+      ● then Count 3 Forgery                                       18 months
+    Chain 3: 3 years (1,095 days)
+      ● Count 2 Theft                                                3 years
+    """
 }
 
 // Names of different widths, and some that a row of the summary could begin with.

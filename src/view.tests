@@ -275,6 +275,15 @@ test "p shows the summary before it's printed" {
   expect shows(screen, "SENTENCE SUMMARY") and shows(screen, "● Robbery 5 years │")
 }
 
+test "one long name leaves each other term beside its name in the preview" {
+  counts = "aCount 1 Fraud\t5\raCount 2 Theft\t3\raCount 3 Forgery\t\t18\rs3\r1\r"
+  name = "Count 4 Possession of a controlled substance with intent to distribute within "
+    + "1,000 feet of a school zone"
+  screen = screen_after([counts, "a{name}\t10\rp"])
+  expect shows(screen, "● Count 1 Fraud 5 years │") and shows(screen, "● Count 2 Theft 3 years │")
+  expect shows(screen, "● then Count 3 Forgery 18 months │")
+}
+
 test "q asks before the counts are lost" {
   expect shows(screen_after([three_counts, "q"]), "Quit without printing the summary?")
   expect shows(screen_after([three_counts, "q", escape, "e"]), "Edit the count")
