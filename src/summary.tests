@@ -228,14 +228,37 @@ test "the term with nothing suspended is worded as the headline would be" (
     == of(in_full).lines()[2].replace("Controlling term", "With nothing suspended")
 }
 
-test "the counts line up as a table's rows would, whatever their names" (entered: List<Count>) {
+// Expects the counts to line up as a table's rows would, if that fits in 72 columns. Otherwise each
+// row ends at column 72, or else is no wider than it has to be.
+fn check_columns(case: Judgment) {
+  lines = diagram.lines(case, Timeline.of(case)).filter(line => not line.is_heading())
+  columns = unicode.format_table(lines.map(line => [line.text, line.term]), [:left, :right])
+  summary = of(case)
+  if columns.lines().all(row => unicode.display_width(row) <= 72) {
+    for row in columns.lines() { expect summary.contains("\n{row}\n") }
+    return
+  }
+
+  for line in lines {
+    var gap = if line.term.is_empty() { "" } else { "  " }
+    while gap != "" and unicode.display_width(line.text + gap + line.term) < 72 { gap += " " }
+    expect summary.contains("\n{line.text}{gap}{line.term}\n")
+  }
+}
+
+test "the counts line up within 72 columns, whatever their names" (entered: List<Count>) {
   var case = linked([years("界 👩‍⚖️", 1), days("e\u{301}", 1000)], [])
   for count in entered {
     _ = case.add(count) catch _ { continue }
   }
 
-  lines = diagram.lines(case, Timeline.of(case)).filter(line => not line.is_heading())
-  columns = unicode.format_table(lines.map(line => [line.text, line.term]), [:left, :right])
-  summary = of(case)
-  for row in columns.lines() { expect summary.contains("\n{row}\n") }
+  check_columns(case)
+}
+
+test "a name of any length makes no other row wider than 72 columns" (sentences: [Drawn; 2]) {
+  other = from_model("Fraud", sentences[0].as_allowed())
+  for length in 0..80 {
+    long = from_model("界" + "x".repeat(length), sentences[1].as_allowed())
+    check_columns(judgment_of([other, long]))
+  }
 }
