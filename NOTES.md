@@ -58,6 +58,7 @@
 - Words are "in a row" if only spaces and punctuation come between them, so "possession schedule" is in "Possession, Schedule II".
 - Spaces in a label can be left out beside a full stop or "#", as in "Ct.No.2" and "Count#2". A search can also leave out the one after "count", as in "count2".
 - After a typed number, every word has to match the count's name, but the punctuation before the first needn't. So "2: rob" finds "Count 2 Robbery". Where README.md leaves the order of the counts that share the number to the best match, those that have the punctuation too come first.
+- The summary's rows for counts are padded to 72 columns at most, so that their terms line up. A row that needs more stays whole on one line, with two spaces before its term.
 - A group that follows several others is drawn after the one that ends last. If chains tie for longest, only one is marked as controlling, and the controlling term has its words.
 - Of equal terms in a group, such as 1 year and 365 days, the one entered first is counted, so its words go into the total.
 - With no imposed sentence there's no controlling term, which isn't the same as one of 0 days.

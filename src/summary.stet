@@ -9,6 +9,12 @@ import ./term { Total }
 import ./timeline { Timeline }
 import ./wording
 
+// No row is padded beyond this many columns.
+const padded_columns = 72
+
+// The fewest spaces between a row's text and its term.
+const least_gap = 2
+
 const method = """
   Terms are added and compared exactly, parts of a day included. In a total,
   every 12 months become a year, and days stay days. The days in parentheses
@@ -98,7 +104,8 @@ fn chain_section(lines: [Line]) -> Text {
   counts = lines.filter(line => not line.is_heading())
   text_width = counts.map(line => unicode.display_width(line.text)).max() else 0
   term_width = counts.map(line => unicode.display_width(line.term)).max() else 0
-  rows = lines.map(line => row_for(line, text_width + term_width))
+  width = min(text_width + least_gap + term_width, padded_columns)
+  rows = lines.map(line => row_for(line, width))
   if rows.is_empty() { "" } else { "\n{rows.join("\n")}\n" }
 }
 
@@ -109,12 +116,13 @@ spec fn is_row_for(row: [u8], line: Line) -> Bool {
   gap >= 2 and row == line.text + repeated_byte(' ', gap) + line.term
 }
 
+// A row that needs more than `width` stays whole.
 fn row_for(line: Line, width: Size) -> Text {
   claim is_row_for(result, line)
 
   if line.term.is_empty() { return line.text }
-  padding = width - unicode.display_width(line.text) - unicode.display_width(line.term)
-  "{line.text}  {" ".repeat(padding)}{line.term}"
+  room = width - unicode.display_width(line.text) - unicode.display_width(line.term)
+  "{line.text}{" ".repeat(max(room, least_gap))}{line.term}"
 }
 
 fn suspended_section(case: Judgment) -> Text {

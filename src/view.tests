@@ -280,8 +280,8 @@ test "one long name leaves each other term beside its name in the preview" {
   name = "Count 4 Possession of a controlled substance with intent to distribute within "
     + "1,000 feet of a school zone"
   screen = screen_after([counts, "a{name}\t10\rp"])
-  expect shows(screen, "● Count 1 Fraud 5 years │") and shows(screen, "● Count 2 Theft 3 years │")
-  expect shows(screen, "● then Count 3 Forgery 18 months │")
+  expect shows(screen, "● Count 1 Fraud 5 years ┃") and shows(screen, "● Count 2 Theft 3 years ┃")
+  expect shows(screen, "● then Count 3 Forgery 18 months ┃")
 }
 
 test "q asks before the counts are lost" {
