@@ -181,6 +181,7 @@ pub fn App.confirm(edit self) {
       and @count_row == old @count_row
       and grouping.preview(before, asked.target).was_made(before, @judgment)
       and grouping.is_complete(before, @judgment, asked.target)
+      and not grouping.adds_time(before, @judgment)
   }
 
   claim if answered is some(:remove_count(id)) {

@@ -4,7 +4,7 @@ must only panic explicitly
 import ./judgment { CountId, Judgment, LinkRefusal, is_imposed }
 import ./links { Link }
 import ./term { Total }
-import ./timeline { Group, Timeline, chain_length, is_chain }
+import ./timeline { Group, Timeline, chain_length, is_chain, is_longest, term_length, total_length }
 
 part proofs/grouping
 
@@ -38,14 +38,21 @@ pub fn group(edit case: Judgment, target: CountId) -> Grouping {
   }
 
   var done = Grouping { target }
-  (served, in_full) = (controlling(case), controlling(case.in_full()))
+  full = case.in_full()
+  (served, in_full) = (controlling(case), controlling(full))
+  proof no_link_adds_no_time(case)
   order = copy case.order
   for index, count in order {
     // So far, only the links in `made` are new.
     invariant done.target == target and done.was_made(old case, case)
 
+    invariant not adds_time(old case, case)
+
     // A new link never undoes a cycle or shortens a chain, so no count needs a second try.
     invariant every i in 0..index { is_settled(old case, case, link_to(target, order[i])) }
+    invariant if is_all_concurrent(old case) {
+      every i in 0..index { case.rules_out(link_to(target, order[i])) }
+    }
 
     link = link_to(target, count)
     var trial = copy case
@@ -57,7 +64,11 @@ pub fn group(edit case: Judgment, target: CountId) -> Grouping {
       continue
     }
 
-    if outlasts(trial, served) or outlasts(trial.in_full(), in_full) {
+    full_trial = trial.in_full()
+    proof totals_tell_if_time_is_added(old case, full, served, in_full, trial, full_trial)
+    if outlasts(trial, served) or outlasts(full_trial, in_full) {
+      proof more_links_still_add_time(old case, case, link, trial)
+      proof only_a_chain_adds_time(old case, trial)
       done.left_out.push((count, :adds_time))
       continue
     }
@@ -72,9 +83,18 @@ pub fn group(edit case: Judgment, target: CountId) -> Grouping {
 }
 
 // With no imposed sentence, there's no time to serve.
-fn controlling(case: Judgment) -> Total { Timeline.of(case).controlling else Total {} }
+fn controlling(case: Judgment) -> Total {
+  claim is_longest(case, result)
 
-fn outlasts(case: Judgment, limit: Total) -> Bool { controlling(case).rank() < limit.rank() }
+  prove is_chain(case, []) and chain_length(case, []) == 0
+  Timeline.of(case).controlling else Total {}
+}
+
+fn outlasts(case: Judgment, limit: Total) -> Bool {
+  claim result == has_chain_over(case, limit)
+
+  controlling(case).rank() < limit.rank()
+}
 
 fn link_to(target: CountId, count: CountId) -> Link {
   Link { count, relation: :concurrent, other: target }
