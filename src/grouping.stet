@@ -46,6 +46,7 @@ pub fn group(edit case: Judgment, target: CountId) -> Grouping {
     // So far, only the links in `made` are new.
     invariant done.target == target and done.was_made(old case, case)
 
+    // The totals from before the first link are still the ones to keep within.
     invariant not adds_time(old case, case)
 
     // A new link never undoes a cycle or shortens a chain, so no count needs a second try.
@@ -86,7 +87,6 @@ pub fn group(edit case: Judgment, target: CountId) -> Grouping {
 fn controlling(case: Judgment) -> Total {
   claim is_longest(case, result)
 
-  prove is_chain(case, []) and chain_length(case, []) == 0
   Timeline.of(case).controlling else Total {}
 }
 

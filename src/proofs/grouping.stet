@@ -36,13 +36,6 @@ spec fn have_same_terms(a: Judgment, b: Judgment) -> Bool {
   every id: CountId { term_length(a, id) == term_length(b, id) }
 }
 
-proof fn chain_is_as_long(a: Judgment, b: Judgment, chain: [Group]) {
-  require have_same_terms(a, b)
-  claim chain_length(a, chain) == chain_length(b, chain)
-
-  if chain.size > 0 { chain_is_as_long(a, b, chain[..chain.size - 1]) }
-}
-
 proof fn chains_are_kept(fewer: Judgment, more: Judgment) {
   require every id: CountId { is_imposed(fewer.counts, id) == is_imposed(more.counts, id) }
   require every link: Link {
@@ -57,9 +50,6 @@ proof fn chains_are_kept(fewer: Judgment, more: Judgment) {
 proof fn chains_are_the_same_in_full(case: Judgment, full: Judgment) {
   require full.is_in_full(case)
   claim every chain: List<Group> { is_chain(case, chain) == is_chain(full, chain) }
-
-  chains_are_kept(case, full)
-  chains_are_kept(full, case)
 }
 
 proof fn no_link_adds_no_time(case: Judgment) {
@@ -76,10 +66,6 @@ proof fn total_tells_if_longer(case: Judgment, total: Total, linked: Judgment, a
   require is_longest(case, total) and have_same_terms(case, after)
   require every chain: List<Group> { is_chain(linked, chain) == is_chain(after, chain) }
   claim has_longer_chain(linked, case) == has_chain_over(after, total)
-
-  prove every chain: List<Group> { chain_length(case, chain) == chain_length(after, chain) } by {
-    chain_is_as_long(case, after, chain)
-  }
 }
 
 proof fn longest_is_shared(given: Judgment, a: Judgment, b: Judgment, total: Total) {
@@ -89,9 +75,6 @@ proof fn longest_is_shared(given: Judgment, a: Judgment, b: Judgment, total: Tot
   chains_are_the_same_in_full(given, a)
   chains_are_the_same_in_full(given, b)
   prove have_same_terms(a, b)
-  prove every chain: List<Group> { chain_length(a, chain) == chain_length(b, chain) } by {
-    chain_is_as_long(a, b, chain)
-  }
 }
 
 proof fn totals_tell_if_time_is_added(
@@ -108,7 +91,6 @@ proof fn totals_tell_if_time_is_added(
   claim adds_time(before, after)
     == (has_chain_over(after, served) or has_chain_over(full_after, in_full))
 
-  total_tells_if_longer(before, served, after, after)
   chains_are_the_same_in_full(after, full_after)
   prove every full: Judgment {
     if full.is_in_full(before) {
@@ -142,13 +124,7 @@ proof fn group_is_no_longer(linked: Judgment, case: Judgment) {
       }
     }
   } by {
-    prove chain.size <= 1 by {
-      if chain.size > 1 { prove timeline.follows(linked, chain[1], chain[0]) }
-    }
-
-    if chain.size == 0 {
-      prove is_chain(case, chain)
-    } else {
+    if chain.size > 0 {
       prove chain_length(case, chain) == timeline.longest_term(case, chain[0])
       prove every id in chain[0] {
         is_chain(case, [[id]]) and chain_length(case, [[id]]) == term_length(case, id)
