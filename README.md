@@ -180,4 +180,4 @@ The proofs are about the counts and links as they were entered, and can't tell w
 - That a judgment with none of those three takes the keys and prints the summary that it did before they were added, except that Tab and Shift-Tab pass through the part to serve when they go round the end of the form.
 - The rest of the drawing: the headings of the other chains, including that none says it controls, their order, the rows where they branch off, the word "then", the order within a group, how ties are settled, also with nothing suspended, and how the columns line up. That a total's years, months and days are each the sum of those drawn in its chain, where the proof is about its length. src/docket.tests reads the summaries of random judgments row by row, and it and src/model.tests compare them with the slow model in src/slow_model.tests.
 - That e edits the selected count, that its form opens with that count's name, term and part to serve, that the credit's opens with the credit, and the wording of each refusal.
-- That the searches through the links finish, and that no key causes a panic. Random keys are tried on screens of many sizes, and test/run.py types chains and a group of 300 counts into the built program.
+- That the searches through the links finish, and that no key causes a panic. Random keys are tried on screens of many sizes, and test/run.py and test/grouping.py type chains and groups of 300 counts into the built program.
