@@ -62,10 +62,6 @@ spec fn App.has_asked(self, before: App, action: Action) -> Bool {
   identical(self, App { ..before, dialog: :question(Question { action, is_spoiled: false }) })
 }
 
-fn App.is_asking_to_quit(self) -> Bool {
-  @dialog is some(:question(question)) and question.action is :discard
-}
-
 pub fn App.start_grouping(edit self) {
   claim if (old self).selected_count() is some(id) {
     @has_asked(old self, :group(grouping.preview(old @judgment, id)))
@@ -111,13 +107,13 @@ pub fn App.quit(edit self) {
 // if there's nothing to lose, or that question is already open.
 pub fn App.interrupt(edit self) {
   spec has_counts = any id: CountId { (old @judgment).counts.has(id) }
-  claim if has_counts and not (old self).is_asking_to_quit() {
+  claim if has_counts and old @dialog is not some(:question(Question { action: :discard, .. })) {
     @has_asked(old self, :discard)
   } else {
     identical(self, App { ..old self, outcome: :interrupt })
   }
 
-  if @judgment.order.is_empty() or @is_asking_to_quit() {
+  if @judgment.order.is_empty() or @dialog is some(:question(Question { action: :discard, .. })) {
     @outcome = :interrupt
   } else {
     @ask(:discard)
