@@ -171,16 +171,16 @@ The proofs are about the counts and links as they were entered, and can't tell w
 - If there are counts, Ctrl-C opens that question in place of any other dialog, and changes nothing else. If there are none, or the question is already open, it quits without printing.
 
 ## What's only tested
-- The keys and all of the screen: which key does what, that what's typed reaches its field, that the highlighted row is the selected one, that a long name is shown whole, that each flag is drawn beside its count, that only the clerk's keys and clicks select a row, and that opening a form or a search, or pressing Esc, leaves the judgment as it was. src/session.tests draws whole sessions of keys, with edits, removals and refusals, and compares the screen and the printed summary with what was typed.
-- That g's question gives the right number of links and names the counts that are left out, each with its reason, that y does nothing when there's no link to make, and which link is made when two can't both be. That every key is offered with its word at 24 rows and 80 columns. src/group_key.tests has the cases, and the random sessions compare g with the slow model.
-- Which keys are stray characters at a question, what it says after one, and that p's question starts afresh too. src/slips.tests draws keys at each question.
-- That typing and deleting never move the cursor to another field. src/cursor.tests draws moves and keys in the form for a count.
-- That no single key ends the program once there's a count, and the exit codes after q and Ctrl-C. src/slips.tests presses each key on the main screen and in the dialogs for counts, links and credit.
+- The keys and all of the screen: which key does what, that what's typed reaches its field, that the highlighted row is the selected one, that a long name is shown whole, that each flag is drawn beside its count, that only the clerk's keys and clicks select a row, and that opening a form or a search, or pressing Esc, leaves the judgment as it was. src/screen/session.tests draws whole sessions of keys, with edits, removals and refusals, and compares the screen and the printed summary with what was typed.
+- That g's question gives the right number of links and names the counts that are left out, each with its reason, that y does nothing when there's no link to make, and which link is made when two can't both be. That every key is offered with its word at 24 rows and 80 columns. src/screen/group_key.tests has the cases, and the random sessions compare g with the slow model.
+- Which keys are stray characters at a question, what it says after one, and that p's question starts afresh too. src/screen/slips.tests draws keys at each question.
+- That typing and deleting never move the cursor to another field. src/screen/cursor.tests draws moves and keys in the form for a count.
+- That no single key ends the program once there's a count, and the exit codes after q and Ctrl-C. src/screen/slips.tests presses each key on the main screen and in the dialogs for counts, links and credit.
 - That the summary arrives on standard error, and only when printing fails. test/run.py tries a full disk, a closed pipe and a reader that leaves partway.
 - Which names are the same: that case, invisible characters and extra spaces are ignored, and nothing else is.
 - Reading a count's own number, and the rest of the order in which counts are offered. Random names and searches are compared with a slow model, in src/picker_model.tests.
 - The summary's closing words, which state the lengths of a year and a month, and explain suspended time, life and credit where they're used.
 - That a judgment with none of those three takes the keys and prints the summary that it did before they were added, except that Tab and Shift-Tab pass through the part to serve when they go round the end of the form.
-- The rest of the drawing: the headings of the other chains, including that none says it controls, their order, the rows where they branch off, the word "then", the order within a group, how ties are settled, also with nothing suspended, and how the columns line up, within 72 where they can. That a total's years, months and days are each the sum of those drawn in its chain, where the proof is about its length. src/docket.tests reads the summaries of random judgments row by row, and it and src/model.tests compare them with the slow model in src/slow_model.tests.
+- The rest of the drawing: the headings of the other chains, including that none says it controls, their order, the rows where they branch off, the word "then", the order within a group, how ties are settled, also with nothing suspended, and how the columns line up, within 72 where they can. That a total's years, months and days are each the sum of those drawn in its chain, where the proof is about its length. src/testing/docket.tests reads the summaries of random judgments row by row, and it and src/model.tests compare them with the slow model in src/testing/slow_model.tests.
 - That e edits the selected count, that its form opens with that count's name, term and part to serve, that the credit's opens with the credit, and the wording of each refusal.
 - That the searches through the links finish, and that no key causes a panic. Random keys are tried on screens of many sizes, and test/run.py and test/grouping.py type chains and groups of 300 counts into the built program.

@@ -1,5 +1,5 @@
 import ./judgment { Count }
-import ./samples { days, life, linked, months, not_imposed, serving, years }
+import ./testing/samples { days, life, linked, months, not_imposed, serving, years }
 
 fn with_credit(credit: Amount, counts: [Count], links: [Str] = []) -> List<Text> {
   var case = linked(counts, links)

@@ -1,4 +1,4 @@
-import ./samples { days, judgment_of, life, linked, months, not_imposed, serving, years }
+import ./testing/samples { days, judgment_of, life, linked, months, not_imposed, serving, years }
 
 fn drawn(case: Judgment) -> List<Text> {
   lines(case, Timeline.of(case)).map(line => "{line.text} {line.term}".trim())

@@ -1,4 +1,4 @@
-import ./samples { days, id_of, link_of, linked, months, names_of, not_imposed, years }
+import ./testing/samples { days, id_of, link_of, linked, months, names_of, not_imposed, years }
 
 fn four_counts() -> List<judgment.Count> {
   [years("A", 1), years("B", 2), years("C", 3), years("D", 4)]

@@ -1,4 +1,6 @@
-import ./samples { id_of, judgment_of, link_of, linked, names_of, not_imposed, pasted, years }
+import ./testing/samples {
+  id_of, judgment_of, link_of, linked, names_of, not_imposed, pasted, years,
+}
 
 test "counts stay in the order they were entered, even after a removal" {
   var case = judgment_of([years("A", 1), not_imposed("B"), years("C", 3), years("D", 4)])

@@ -3,9 +3,11 @@ import ./diagram
 import ./grouping
 import ./judgment { CountId, Judgment }
 import ./links { Link }
-import ./samples
-import ./slow_model { Drawn, Imposed, Length, Model, Slot, Tally, Terms, Tie, is_same, slots }
 import ./timeline { Timeline }
+import ./testing/samples
+import ./testing/slow_model {
+  Drawn, Imposed, Length, Model, Slot, Tally, Terms, Tie, is_same, slots,
+}
 
 type Step = enter(Slot, Drawn) | remove(Slot) | link(List<Tie>) | unlink(Tie) | group(Slot)
 

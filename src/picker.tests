@@ -1,4 +1,4 @@
-import ./samples { judgment_of, names_of, pasted, years }
+import ./testing/samples { judgment_of, names_of, pasted, years }
 
 // Returns the names that are offered for what's typed, with the best first.
 fn offered(names: [Text], typed: Str) -> List<Text> { offered_in(entered(names), typed) }

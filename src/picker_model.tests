@@ -3,7 +3,7 @@
 import unicode
 import extra/fuzzy
 import ./picker { Picker }
-import ./samples { judgment_of, names_of, years }
+import ./testing/samples { judgment_of, names_of, years }
 
 // With so few words, drawn names often share some.
 table Word | written: Str | plain: Str | digits: Str | is_number: Bool {

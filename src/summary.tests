@@ -1,12 +1,12 @@
-import ./docket { Docket, Entry }
 import ./judgment { Count }
 import ./links { Link }
-import ./samples {
+import ./term { Period }
+import ./testing/docket { Docket, Entry }
+import ./testing/samples {
   days, from_model, imposed, judgment_of, life, link_of, linked, months, not_imposed, serving,
   years,
 }
-import ./slow_model { Drawn, Imposed, Tie, slots }
-import ./term { Period }
+import ./testing/slow_model { Drawn, Imposed, Tie, slots }
 
 // Returns the summary's lines, without the spaces that line them up.
 fn printed(counts: [Count], links: [Str] = []) -> List<Text> {

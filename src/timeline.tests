@@ -1,5 +1,5 @@
-import ./samples { imposed, judgment_of, life, linked, not_imposed, years }
 import ./term { Amount, Period }
+import ./testing/samples { imposed, judgment_of, life, linked, not_imposed, years }
 
 fn controlling(case: Judgment) -> Total? { Timeline.of(case).controlling }
 

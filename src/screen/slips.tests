@@ -1,10 +1,10 @@
 // Tries keys that a clerk could press by mistake, and expects none of them to do harm.
 import extra/term_ui as ui
 import extra/tui { Key, Mods }
-import ./app { App }
-import ./summary
-import ./view
-import ./wording
+import ../app { App }
+import ../summary
+import ../view
+import ../wording
 
 const names: List<Text> = ["Count 1 Robbery", "Count 2 Assault", "Count 3 Firearm"]
 const three_counts = "aCount 1 Robbery\t5\raCount 2 Assault\t2\raCount 3 Firearm\t10\r"

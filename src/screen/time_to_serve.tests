@@ -1,10 +1,10 @@
 // Types judgments with suspended time, life terms and credit, on a screen of 24 rows and 80
 // columns.
 import extra/term_ui as ui
-import ./app { App }
-import ./docket { squeezed }
-import ./summary
-import ./view
+import ../app { App }
+import ../summary
+import ../view
+import ../testing/docket { squeezed }
 
 const up = "\x1b[A"
 const escape = "\x1b"

@@ -5,12 +5,12 @@ import system { FakeEnv, FakeLog, FakeStdin, FakeStdout }
 import unicode
 import unix { FakeTerminal }
 import extra/term_ui as ui
-import ./app { App }
-import ./docket { Docket, Entry, squeezed }
-import ./main as program
-import ./slow_model { Drawn, Length, Slot, Tie, counted, slots }
-import ./summary
-import ./view
+import ../app { App }
+import ../main as program
+import ../summary
+import ../view
+import ../testing/docket { Docket, Entry, squeezed }
+import ../testing/slow_model { Drawn, Length, Slot, Tie, counted, slots }
 
 with Env = FakeEnv.new(),
   Log = FakeLog.new(),

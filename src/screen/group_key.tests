@@ -1,9 +1,9 @@
 // Types g into judgments, on a screen of 24 rows and 80 columns.
 import extra/term_ui as ui
-import ./app { App }
-import ./docket { squeezed }
-import ./summary
-import ./view
+import ../app { App }
+import ../summary
+import ../view
+import ../testing/docket { squeezed }
 
 const down = "\x1b[B"
 const home = "\x1b[H"

@@ -1,8 +1,8 @@
 // Builds counts and judgments for the tests.
-import ./judgment { Count, CountId, Judgment }
-import ./links { Link }
+import ../judgment { Count, CountId, Judgment }
+import ../links { Link }
+import ../term { Amount, Penalty, Period }
 import ./slow_model { Imposed, Length }
-import ./term { Amount, Penalty, Period }
 
 pub fn imposed(name: Str, length: Period) -> Count {
   Count { name, sentence: :imposed(Penalty { term: :fixed(length) }) }

@@ -1,8 +1,8 @@
 // Moves about the form for a count, typing and deleting, and follows where the cursor should be.
 import extra/term_ui as ui
-import ./app { App }
-import ./term_fields { TermFields }
-import ./view
+import ../app { App }
+import ../term_fields { TermFields }
+import ../view
 
 // In the order that Tab goes through them.
 type Field =
