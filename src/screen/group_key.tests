@@ -1,45 +1,9 @@
 // Types g into judgments, on a screen of 24 rows and 80 columns.
-import extra/term_ui as ui
-import ../app { App }
-import ../summary
-import ../view
-import ../testing/docket { squeezed }
-
-const down = "\x1b[B"
-const home = "\x1b[H"
-const end = "\x1b[F"
-const escape = "\x1b"
-const clear_field = "\x15"
-const ctrl_c = "\x03"
-const to_serve = "\t\t\t\t"  // This goes from the term's years to the years to serve.
+import ../testing/desk { Desk, desk_after }
+import ../testing/keyboard { clear_field, ctrl_c, down, end, escape, home, shift_tab, to_serve }
 
 const three_counts = "aCount 1 Fraud\t5\raCount 2 Theft\t3\raCount 3 Forgery\t\t18\r"
 const no_link = "There's no link to make"
-
-type Desk {
-  app: App = App {},
-  session: ui.Session = ui.Session.new((80, 24)),
-  screen: Text = "",
-  selection: Text = "",
-}
-
-fn Desk.press(edit self, keys: Str) {
-  @session.send_keys(keys)
-  frame = @session.render((edit provider) => with ui.View = edit provider { view.show(edit @app) })
-  (@screen, @selection) = (frame.text(), squeezed(ui.highlighted_text(frame)))
-}
-
-fn desk_after(keys: Str) -> Desk {
-  var desk = Desk {}
-  desk.press(keys)
-  desk
-}
-
-fn Desk.printed(self) -> Text { summary.of(@app.judgment) }
-
-fn Desk.has_dialog(self) -> Bool { @screen.contains("Esc cancels") }
-
-fn Desk.shows(self, words: Str) -> Bool { squeezed(@screen).contains(words) }
 
 // Returns the summary's sentences under "Links".
 fn Desk.links(self) -> List<Text> {
@@ -82,7 +46,7 @@ const one_group = """
   """
 
 test "g and y make the other counts concurrent with the selected one" {
-  var desk = desk_after(three_counts + home)
+  var desk = desk_after([three_counts + home])
   desk.group("Count 1 Fraud", "2 links")
   expect desk.printed().starts_with(one_group)
   expect desk.links() == [
@@ -92,7 +56,7 @@ test "g and y make the other counts concurrent with the selected one" {
 }
 
 test "Esc and Ctrl-C make no link, and nor does g outside the Counts panel" {
-  var desk = desk_after(three_counts + "g")
+  var desk = desk_after([three_counts + "g"])
   desk.press(escape)
   desk.press("g" + ctrl_c)
   expect desk.shows("Quit without printing")
@@ -104,11 +68,11 @@ test "Esc and Ctrl-C make no link, and nor does g outside the Counts panel" {
   desk.press("c1\r2\r")
   while desk.session.focused_name() != "links" { desk.press("\t") }
   desk.press("gy")
-  expect not desk.has_dialog() and not desk.shows("g group") and desk.links().size == 1
+  expect not desk.has_dialog() and not desk.shows("group") and desk.links().size == 1
 }
 
 test "the selected count comes second in each link, and the longest still leads" {
-  var desk = desk_after(three_counts)
+  var desk = desk_after([three_counts])
   desk.group("Count 3 Forgery", "2 links")
   expect desk.printed().starts_with(one_group)
   expect desk.links() == [
@@ -118,7 +82,7 @@ test "the selected count comes second in each link, and the longest still leads"
 }
 
 test "a count that has the link keeps it as it was" {
-  var desk = desk_after(three_counts + "c1\r2\r" + home)
+  var desk = desk_after([three_counts + "c1\r2\r" + home])
   desk.group("Count 1 Fraud", "1 link")
   expect desk.links() == [
     "Count 1 Fraud is concurrent with Count 2 Theft.",
@@ -128,7 +92,7 @@ test "a count that has the link keeps it as it was" {
 }
 
 test "a later count isn't linked, and the links go with their count" {
-  var desk = desk_after(three_counts + home + "gyaCount 4 Firearm\t2\r")
+  var desk = desk_after([three_counts + home + "gyaCount 4 Firearm\t2\r"])
   expect desk.printed().contains("\nChain 2: 2 years (730 days)\n  ● Count 4 Firearm ")
   desk.press("s4\r3\r")
   expect desk.shows("Controlling term: 7 years (2,555 days)")
@@ -139,7 +103,7 @@ test "a later count isn't linked, and the links go with their count" {
 }
 
 test "life, suspended time and credit are kept" {
-  var desk = desk_after("aCount 1 Murder\tlife{to_serve}30\raCount 2 Robbery\t40\r")
+  var desk = desk_after(["aCount 1 Murder\tlife{to_serve}30\raCount 2 Robbery\t40\r"])
   desk.press("aCount 3 Assault\t2{to_serve}\t\t0\rt400\r" + home)
   desk.group("Count 1 Murder", "2 links")
   expect desk.links().size == 2 and desk.printed().count("\nChain ") == 1
@@ -160,8 +124,8 @@ const offers: List<Text> = [
 ]
 
 test "g does nothing with no counts, and with one it's offered but has no link to make" {
-  var desk = desk_after("g")
-  expect desk.screen == desk_after("").screen
+  var desk = desk_after(["g"])
+  expect desk.screen == desk_after([""]).screen
 
   // Suspended time and credit put the most lines above the keys.
   desk.press(each("aFraud\t5\r", "aFraud\t5{to_serve}1\rt9\r"))
@@ -172,8 +136,8 @@ test "g does nothing with no counts, and with one it's offered but has no link t
 
 test "g on 20 counts prints what 19 links by c do" {
   counts = List.filled_by(20, n => "aCount {n + 1} Fraud\t\t{n + 21}\r").join("")
-  by_hand = desk_after(counts + List.filled_by(19, n => "c{n + 2}\r1\r").join(""))
-  var desk = desk_after(counts + home)
+  by_hand = desk_after([counts + List.filled_by(19, n => "c{n + 2}\r1\r").join("")])
+  var desk = desk_after([counts + home])
   desk.group("Count 1 Fraud", "19 links")
   expect desk.shows("Controlling term: 3 years, 4 months (1,216 days)")
   expect desk.printed() == by_hand.printed()
@@ -181,15 +145,15 @@ test "g on 20 counts prints what 19 links by c do" {
 
 test "the selected count stays in view when the keys take a second line" {
   counts = List.filled_by(20, n => "aCount {n + 1} Fraud\t1\r").join("")
-  var desk = desk_after(counts + each("", "t9\r", "e\t{to_serve}0\r"))
+  var desk = desk_after([counts + each("", "t9\r", "e\t{to_serve}0\r")])
   desk.group("Count 20 Fraud", "19 links")
   desk.press("\t")
-  desk.press("\x1b[Z")
+  desk.press(shift_tab)
   expect desk.selection.starts_with("Count 20 Fraud ")
 }
 
 test "the question names the counts that can't be linked, and doesn't count their links" {
-  var desk = desk_after(three_counts + "aCount 4 Arson\t\t\t\t \rs3\r1\r" + home + "g")
+  var desk = desk_after([three_counts + "aCount 4 Arson\t\t\t\t \rs3\r1\r" + home + "g"])
   expect desk.shows("2 counts can't be linked")
   expect desk.shows("Count 3 Forgery ✗ makes a cycle") and desk.shows("Count 4 Arson ✗ not imposed")
   desk.press(escape)
@@ -205,7 +169,7 @@ test "the question names the counts that can't be linked, and doesn't count thei
 
 test "two links that would make a cycle together count as one" {
   // Count 1 is cut to 1 year, so that neither link would add time.
-  var desk = desk_after(three_counts + "s3\r2\r{home}e\t{clear_field}1\rg")
+  var desk = desk_after([three_counts + "s3\r2\r{home}e\t{clear_field}1\rg"])
   expect desk.shows("Count 3 Forgery ✗ makes a cycle")
   desk.press(escape)
   desk.group("Count 1 Fraud", "1 link")
@@ -217,7 +181,8 @@ test "two links that would make a cycle together count as one" {
 }
 
 test "the question and its keys stay in view while the counts that can't be linked scroll" {
-  var desk = desk_after(List.filled_by(30, n => "aX {n}\t\t\t\t \r").join("") + three_counts + "g")
+  var desk =
+    desk_after([List.filled_by(30, n => "aX {n}\t\t\t\t \r").join("") + three_counts + "g"])
   for (keys, row) in [("", "X 0 ✗"), (end, "X 29 ✗")] {
     desk.press(keys)
     expect desk.shows(row) and desk.shows("This makes 2 links.") and desk.has_dialog()
@@ -229,7 +194,7 @@ const firearm = "aCount 3 Firearm\t5\r"
 
 test "g leaves out the counts that would lengthen the term, but c still links them" {
   chain = each(robbery + firearm, firearm + robbery)
-  var desk = desk_after("aCount 1 Murder\t25\r{chain}aCount 4 Theft\t2\rs3\r2\r{home}g")
+  var desk = desk_after(["aCount 1 Murder\t25\r{chain}aCount 4 Theft\t2\rs3\r2\r{home}g"])
   expect desk.shows("Count 2 Robbery ✗ lengthens the term")
   expect desk.shows("Count 3 Firearm ✗ lengthens the term")
   desk.press(escape)
@@ -247,7 +212,7 @@ test "g leaves out the counts that would lengthen the term, but c still links th
 const seven_years = "aCount 1 Robbery\t5\raCount 2 Assault\t2\rs2\r1\r"
 
 test "a count joins the selected one's chain only where it adds no time" {
-  var desk = desk_after(seven_years + "aCount 3 Firearm\t10\r")
+  var desk = desk_after([seven_years + "aCount 3 Firearm\t10\r"])
   for row in 0..3 {
     desk.press(home + down.repeat(row))
     desk.expect_no_link("✗ lengthens the term")
@@ -261,7 +226,7 @@ test "a count joins the selected one's chain only where it adds no time" {
 }
 
 test "g doesn't lengthen the term with nothing suspended" {
-  var desk = desk_after(seven_years + "aCount 3 Firearm\t10{to_serve}1\r" + home)
+  var desk = desk_after([seven_years + "aCount 3 Firearm\t10{to_serve}1\r" + home])
   desk.expect_no_link("Count 3 Firearm ✗ lengthens the term")
   expect desk.shows("Controlling term: 7 years (2,555 days)")
   expect desk.shows("With nothing suspended: 10 years (3,650 days)")

@@ -1,35 +1,23 @@
 // Tries keys that a clerk could press by mistake, and expects none of them to do harm.
-import extra/term_ui as ui
 import extra/tui { Key, Mods }
-import ../app { App }
-import ../summary
-import ../view
 import ../wording
+import ../testing/desk { Desk }
+import ../testing/keyboard {
+  backspace, clear_field, ctrl_c, ctrl_l, down, end, escape, home, page_down, page_up, right,
+  spelled_escape, up, wheel_down, wheel_up,
+}
 
 const names: List<Text> = ["Count 1 Robbery", "Count 2 Assault", "Count 3 Firearm"]
 const three_counts = "aCount 1 Robbery\t5\raCount 2 Assault\t2\raCount 3 Firearm\t10\r"
 
-type Desk {
-  app: App = App {},
-  session: ui.Session = ui.Session.new((80, 24)),
-  screen: Text = "",
-  selection: Text = "",
-}
-
-fn Desk.press(edit self, keys: Str) {
-  @session.send_keys(keys)
-  frame = @session.render((edit provider) => with ui.View = edit provider { view.show(edit @app) })
-  (@screen, @selection) = (frame.text(), ui.highlighted_text(frame))
-}
-
 table Press | keys: Str {
   enter     | "\r"
-  down      | "\x1b[B"
-  up        | "\x1b[A"
+  down      | down
+  up        | up
   tab       | "\t"
-  right     | "\x1b[C"
-  backspace | "\x7f"
-  clear     | "\x15"
+  right     | right
+  backspace | backspace
+  clear     | clear_field
   space     | " "
   no_break  | "\u{a0}"
   invisible | "\u{200b}"
@@ -114,7 +102,7 @@ const openings: List<Text> = [
   "g", "gyg", "r", "\tr", "t", "tx\r",
 ]
 
-fn desk_after(opening: Str) -> Desk {
+fn desk_at(opening: Str) -> Desk {
   var desk = Desk {}
   desk.press(three_counts + "s2\r1\r" + opening)
   desk
@@ -122,37 +110,35 @@ fn desk_after(opening: Str) -> Desk {
 
 test "once there's a count, no single key ends the program" {
   set_time_limit(120s)
-  before = desk_after(each(openings))
+  before = desk_at(each(openings))
   for key in named_keys + List.filled_by(95, n => Key.char(Char(u8(' ' + n)))) {
     for mods in Mods.all {
       var desk = copy before
-      desk.session.send_event(:key(key, mods))
-      desk.press("")
+      desk.send(:key(key, mods))
       expect not desk.session.has_quit()
     }
   }
 }
 
 test "Ctrl-C changes nothing but the open dialog, and a second one always gets out" {
-  var desk = desk_after(each(openings + ["p"]))
-  before = summary.of(desk.app.judgment)
-  desk.press("\x03")
-  expect not desk.session.has_quit() and summary.of(desk.app.judgment) == before
+  var desk = desk_at(each(openings + ["p"]))
+  before = desk.printed()
+  desk.press(ctrl_c)
+  expect not desk.session.has_quit() and desk.printed() == before
   expect desk.screen.contains("Quit without printing") and desk.screen.count("Esc cancels") == 1
-  desk.press("\x03")
+  desk.press(ctrl_c)
   expect desk.session.has_quit() and desk.app.outcome is some(:interrupt)
 }
 
 test "Ctrl-C and then Esc leave the screen and the focus as Esc alone would" {
-  var desk = desk_after(each(openings + ["p", "\ta", "\ts1\r"])), other = copy desk
-  desk.press("\x03")
-  desk.press("\x1b")
-  other.press("\x1b")
+  var desk = desk_at(each(openings + ["p", "\ta", "\ts1\r"])), other = copy desk
+  desk.press(ctrl_c)
+  desk.press(escape)
+  other.press(escape)
   expect desk.screen == other.screen and desk.selection == other.selection
   expect desk.session.focused_name() == other.session.focused_name()
 }
 
-const escape = "\x1b"
 const go_back = "Press Esc to go back."
 const forgery = "aCount 1 Fraud\t5\raCount 2 Theft\t3\raCount 3 Forgery\t\t18\rs3\r1\r"
 
@@ -167,13 +153,13 @@ test "a count that's typed without a changes nothing, and leaves its question op
   )
   var desk = Desk {}
   desk.press(forgery)
-  before = summary.of(desk.app.judgment)
+  before = desk.printed()
   desk.press("{name}\t2\r")
-  expect summary.of(desk.app.judgment) == before and not desk.session.has_quit()
+  expect desk.printed() == before and not desk.session.has_quit()
   expect desk.screen.contains(question) and desk.screen.contains(go_back)
   desk.press(escape)
   desk.press("py")
-  expect desk.app.outcome is some(:print) and summary.of(desk.app.judgment) == before
+  expect desk.app.outcome is some(:print) and desk.printed() == before
 }
 
 test "a y that's meant for p removes nothing, if Esc and p arrive together" {
@@ -187,7 +173,7 @@ test "a y that's meant for p removes nothing, if Esc and p arrive together" {
 
 test "y prints after the summary has been scrolled" {
   var desk = Desk {}
-  desk.press(forgery + "p\x1b[B\x1b[Ay")
+  desk.press(forgery + "p{down}{up}y")
   expect desk.app.outcome is some(:print)
 }
 
@@ -195,21 +181,31 @@ test "y prints after the summary has been scrolled" {
 const questions: List<(Text, Text)> = [
   ("r", "y removes it"),
   ("\tr", "y removes it"),
-  ("\x1b[Hg", "y links them"),
+  ("{home}g", "y links them"),
   ("p", "y prints and quits"),
   ("q", "y quits"),
-  ("\x03", "y quits"),
+  (ctrl_c, "y quits"),
 ]
 
 // True if a question has been answered since `before`.
 fn Desk.has_acted(self, before: Desk) -> Bool {
-  @session.has_quit() or summary.of(@app.judgment) != summary.of(before.app.judgment)
+  @session.has_quit() or @printed() != before.printed()
 }
 
 // Each of these reaches a question without being a character.
 const other_keys: List<Text> = [
-  "\x1b[A", "\x1b[B", "\x1b[5~", "\x1b[6~", "\x1b[H", "\x1b[F", "\x1b[<64;40;12M",
-  "\x1b[<65;40;12M", "\t", "\r", "\x7f", "\x0c",
+  up,
+  down,
+  page_up,
+  page_down,
+  home,
+  end,
+  wheel_up,
+  wheel_down,
+  "\t",
+  "\r",
+  backspace,
+  ctrl_l,
 ]
 
 type Stroke = other_key(u8) | ascii(u8) | any(Char) | with_alt(Char) | paste
@@ -221,24 +217,23 @@ test "y answers a question just if no other character has been typed there" (str
     desk.press(forgery + keys)
     before = copy desk
     for stroke in strokes {
+      if stroke is not :other_key(_) { is_stray = true }
+      then = if is_stray { "y" } else { "" }
       match stroke {
-        :other_key(choice) => desk.session.send_keys(other_keys[choice % other_keys.size])
-        :ascii(choice) => desk.session.send_keys("{Char(' ' + choice % 95)}".replace("y", "Y"))
-        :any(char) =>
-          desk.session.send_event(:key(:char(if char == 'y' { 'ÿ' } else { char }), :plain))
-        :with_alt(char) => desk.session.send_event(:key(:char(char), :alt))
-        :paste => desk.session.send_event(:paste("Forgery"))
+        :other_key(choice) => desk.press(other_keys[choice % other_keys.size] + then)
+        :ascii(choice) => desk.press("{Char(' ' + choice % 95)}".replace("y", "Y") + then)
+        :any(char) => desk.send(:key(:char(if char == 'y' { 'ÿ' } else { char }), :plain), then)
+        :with_alt(char) => desk.send(:key(:char(char), :alt), then)
+        :paste => desk.send(:paste("Forgery"), then)
       }
 
-      if stroke is not :other_key(_) { is_stray = true }
-      desk.press(if is_stray { "y" } else { "" })
       expect not desk.has_acted(before)
       expect desk.screen.contains(go_back) == is_stray
       expect desk.screen.contains(offer) == not is_stray
     }
 
     // Asking again starts afresh. The focus is in the right panel already.
-    if is_stray { desk.press("\x1b[27u" + keys.trim_prefix("\t")) }
+    if is_stray { desk.press(spelled_escape + keys.trim_prefix("\t")) }
     desk.press("y")
     expect desk.has_acted(before)
   }
@@ -247,7 +242,7 @@ test "y answers a question just if no other character has been typed there" (str
 test "after a stray character, Ctrl-C asks afresh or else quits" {
   (keys, offer) = each(questions)
   var desk = Desk {}
-  desk.press(forgery + keys + "x\x03")
+  desk.press(forgery + keys + "x{ctrl_c}")
   if offer == "y quits" {
     expect desk.app.outcome is some(:interrupt)
   } else {

@@ -1,27 +1,8 @@
 // Types judgments with suspended time, life terms and credit, on a screen of 24 rows and 80
 // columns.
-import extra/term_ui as ui
-import ../app { App }
-import ../summary
-import ../view
+import ../testing/desk { Desk }
 import ../testing/docket { squeezed }
-
-const up = "\x1b[A"
-const escape = "\x1b"
-const clear_field = "\x15"
-const to_serve = "\t\t\t\t"  // This goes from the term's years to the years to serve.
-
-type Desk { app: App = App {}, session: ui.Session = ui.Session.new((80, 24)), screen: Text = "" }
-
-fn Desk.press(edit self, keys: Str) {
-  @session.send_keys(keys)
-  frame = @session.render((edit provider) => with ui.View = edit provider { view.show(edit @app) })
-  @screen = frame.text()
-}
-
-fn Desk.printed(self) -> Text { summary.of(@app.judgment) }
-
-fn Desk.has_dialog(self) -> Bool { @screen.contains("Esc cancels") }
+import ../testing/keyboard { clear_field, escape, to_serve, up }
 
 // Returns the headline and the lines under it, which the screen has to have too.
 fn Desk.headlines(self) -> List<Text> {
