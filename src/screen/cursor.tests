@@ -1,8 +1,7 @@
 // Moves about the form for a count, typing and deleting, and follows where the cursor should be.
-import extra/term_ui as ui
-import ../app { App }
 import ../term_fields { TermFields }
-import ../view
+import ../testing/desk { Desk }
+import ../testing/keyboard { backspace, clear_field, down, shift_tab, up }
 
 // In the order that Tab goes through them.
 type Field =
@@ -17,15 +16,15 @@ type Field =
 
 table Move  | keys: Str | step: Int {
   tab       | "\t"      | 1
-  shift_tab | "\x1b[Z"  | -1
-  down      | "\x1b[B"  | 1
-  up        | "\x1b[A"  | -1
+  shift_tab | shift_tab | -1
+  down      | down      | 1
+  up        | up        | -1
 }
 
 table Press | keys: Str {
-  clear     | "\x15"
+  clear     | clear_field
   digit     | "4"
-  backspace | "\x7f"
+  backspace | backspace
   space     | " "
 }
 
@@ -68,18 +67,20 @@ fn Sheet.follow(edit self, press: Press) {
 data Step { move: Move, press: Press, times: u8 }
 
 test "what's typed goes into the field that the clerk last moved to" (steps: [Step; 6]) {
-  var app = App {}, session = ui.Session.new(each((80, 24), (30, 6)))
+  (columns, rows) = each((80, 24), (30, 6))
+  var desk = Desk.sized(columns, rows)
   var sheet = Sheet { texts: ["A", "2", "", "", "", "1", "", ""] }
-  session.send_keys("aA\t2\t\t\t\t1\re")
+  var keys = "aA\t2\t\t\t\t1\re"
   for step in steps {
     for _ in 0..=step.times % 8 {
-      session.send_keys(step.move.keys + step.press.keys)
+      keys += step.move.keys + step.press.keys
       sheet.move(step.move.step)
       sheet.follow(step.press)
     }
 
-    _ = session.render((edit provider) => with ui.View = edit provider { view.show(edit app) })
-    some(:count_form(form)) = app.dialog else panic("the form was closed")
+    desk.press(keys)
+    keys.clear()
+    some(:count_form(form)) = desk.app.dialog else panic("the form was closed")
     expect form.is_not_imposed == sheet.is_not_imposed
     expect sheet.texts == [form.name] + texts_of(form.term) + [""] + texts_of(form.to_serve)
   }

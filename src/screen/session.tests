@@ -4,12 +4,10 @@ import sockets { FakeSignals }
 import system { FakeEnv, FakeLog, FakeStdin, FakeStdout }
 import unicode
 import unix { FakeTerminal }
-import extra/term_ui as ui
-import ../app { App }
 import ../main as program
-import ../summary
-import ../view
+import ../testing/desk { Desk }
 import ../testing/docket { Docket, Entry, squeezed }
+import ../testing/keyboard { clear_field, down, home, spelled_escape }
 import ../testing/slow_model { Drawn, Length, Slot, Tie, counted, slots }
 
 with Env = FakeEnv.new(),
@@ -18,11 +16,6 @@ with Env = FakeEnv.new(),
   Stdin = FakeStdin { input: [], stays_open: true },
   Stdout, Console = FakeStdout.new(),
   Terminal = FakeTerminal.new()
-
-const down = "\x1b[B"
-const home = "\x1b[H"
-const clear_field = "\x15"
-const escape = "\x1b[27u"  // This form can't be taken for Alt with the next key.
 
 // A search could mix these up. The last is blank, and the one before it is another's in capitals.
 const names: List<Text> = [
@@ -59,42 +52,29 @@ type Ending = confirm | cancel
 
 // Types into the view, and keeps a docket of what that should have entered.
 type Clerk {
-  app: App = App {},
   // The screen is large enough that nothing wraps or scrolls.
-  session: ui.Session = ui.Session.new((160, 44)),
-  keys: Text = "",
-  screen: Text = "",
-  selection: Text = "",
+  desk: Desk = Desk.sized(160, 44),
   docket: Docket = Docket {},
 }
-
-fn Clerk.press(edit self, keys: Str) {
-  @keys += keys
-  @session.send_keys(keys)
-  frame = @session.render((edit provider) => with ui.View = edit provider { view.show(edit @app) })
-  (@screen, @selection) = (frame.text(), squeezed(ui.highlighted_text(frame)))
-}
-
-fn Clerk.has_dialog(self) -> Bool { @screen.contains("Esc cancels") }
 
 // Presses the key that confirms a dialog, or else Esc, and returns whether that made the change.
 fn Clerk.finish(edit self, ending: Ending, key: Str, is_allowed: Bool = true) -> Bool {
   if ending is :confirm {
-    @press(key)
-    expect @has_dialog() == not is_allowed
+    @desk.press(key)
+    expect @desk.has_dialog() == not is_allowed
     if is_allowed { return true }
   }
 
-  @press(escape)
+  @desk.press(spelled_escape)
   false
 }
 
 fn Clerk.select(edit self, list: Str, row: Int) {
   for _ in 0..2 {
-    if @session.focused_name() != list { @press("\t") }
+    if @desk.session.focused_name() != list { @desk.press("\t") }
   }
 
-  @press(home + down.repeat(row))
+  @desk.press(home + down.repeat(row))
 }
 
 // Goes through the next three fields, and leaves them blank if there's no length.
@@ -122,7 +102,7 @@ fn Clerk.fill_in(edit self, slot: Slot, form: Form, has_term: Bool, has_part: Bo
     keys += "\t\t\t\t "
   }
 
-  @press(keys)
+  @desk.press(keys)
   Entry { slot, name, sentence }
 }
 
@@ -139,7 +119,7 @@ fn touches(tie: Tie, slot: Slot) -> Bool { tie.count == slot or tie.other == slo
 fn Clerk.add(edit self, form: Form, ending: Ending) {
   all_slots = List.filled_by(slots, slot => Slot(slot))
   slot = all_slots.first_where(free => not @docket.entries.any(it => it.slot == free)) else return
-  @press("a")
+  @desk.press("a")
   entry = @fill_in(slot, form, has_term: true, has_part: false)
   if @finish(ending, "\r", @may_save(entry)) { @docket.entries.push(entry) }
 }
@@ -147,7 +127,7 @@ fn Clerk.add(edit self, form: Form, ending: Ending) {
 fn Clerk.amend(edit self, row: Int, form: Form, ending: Ending) {
   before = @docket.entries[row]
   @select("counts", row)
-  @press("e")
+  @desk.press("e")
   has_part = before.sentence is some(given) and given.to_serve is not none
   entry = @fill_in(before.slot, form, has_term: before.sentence is not none, has_part: has_part)
   if @finish(ending, "\r", @may_save(entry)) { @docket.entries[row] = entry }
@@ -157,19 +137,19 @@ fn Clerk.amend(edit self, row: Int, form: Form, ending: Ending) {
 fn Clerk.find(edit self, pick: Pick, is_allowed: Bool) {
   row = pick.row % @docket.entries.size
   name = @docket.entries[row].name
-  @press(if pick.is_by_name { unicode.lower(name) } else { down.repeat(row + 1) })
-  expect @selection.starts_with("{name} ")
-  expect @selection.contains("✗") == not is_allowed
+  @desk.press(if pick.is_by_name { unicode.lower(name) } else { down.repeat(row + 1) })
+  expect @desk.selection.starts_with("{name} ")
+  expect @desk.selection.contains("✗") == not is_allowed
 }
 
 fn Clerk.link(edit self, picks: Picks, ending: Ending) {
   first = @docket.entries[picks.first.row % @docket.entries.size]
   second = @docket.entries[picks.second.row % @docket.entries.size]
-  @press(if picks.is_consecutive { "s" } else { "c" })
+  @desk.press(if picks.is_consecutive { "s" } else { "c" })
   @find(picks.first, is_allowed: first.sentence is not none)
-  @press("\r")
-  expect @screen.contains("Refused.") == (first.sentence is none)
-  if first.sentence is none { return @press(escape) }
+  @desk.press("\r")
+  expect @desk.screen.contains("Refused.") == (first.sentence is none)
+  if first.sentence is none { return @desk.press(spelled_escape) }
 
   tie = Tie { count: first.slot, is_consecutive: picks.is_consecutive, other: second.slot }
   is_allowed = @docket.model().allows(tie)
@@ -182,8 +162,8 @@ fn Clerk.group(edit self, row: Int, ending: Ending) {
   order = @docket.entries.map(entry => entry.slot)
   ties = @docket.model().group_ties(target.slot, order, @docket.model_in_full().terms)
   @select("counts", row)
-  @press("g")
-  expect @screen.contains(
+  @desk.press("g")
+  expect @desk.screen.contains(
     if ties.is_empty() {
       "There's no link to make to {target.name}."
     } else {
@@ -194,20 +174,20 @@ fn Clerk.group(edit self, row: Int, ending: Ending) {
   // Each other count is either linked by then, or flagged.
   linked = (@docket.ties + ties).count(tie => not tie.is_consecutive and touches(tie, target.slot))
   if target.sentence is not none {
-    expect @screen.count("✗") == @docket.entries.size - 1 - linked
+    expect @desk.screen.count("✗") == @docket.entries.size - 1 - linked
   }
 
   if @finish(ending, "y", is_allowed: not ties.is_empty()) { @docket.ties += ties }
-  expect @selection.starts_with("{target.name} ")
+  expect @desk.selection.starts_with("{target.name} ")
 }
 
 fn Clerk.remove_count(edit self, row: Int, ending: Ending) {
   entry = @docket.entries[row]
   links = @docket.ties.count(tie => touches(tie, entry.slot))
   @select("counts", row)
-  expect @selection.starts_with("{entry.name} ")
-  @press("r")
-  expect @screen.contains(
+  expect @desk.selection.starts_with("{entry.name} ")
+  @desk.press("r")
+  expect @desk.screen.contains(
     if links == 0 { "Remove {entry.name}?" } else { "Remove {entry.name} and its {links} link" }
   )
   if @finish(ending, "y") {
@@ -219,14 +199,14 @@ fn Clerk.remove_count(edit self, row: Int, ending: Ending) {
 // No rule gives the order of the links, so the clerk reads which one is selected.
 fn Clerk.remove_link(edit self, row: Int, ending: Ending) {
   @select("links", row)
-  selected = @docket.ties.filter(tie => @selection == "• {@docket.sentence(tie)}")
+  selected = @docket.ties.filter(tie => @desk.selection == "• {@docket.sentence(tie)}")
   expect selected.size == 1
-  @press("r")
+  @desk.press("r")
   if @finish(ending, "y") { @docket.ties.retain(tie => tie != selected[0]) }
 }
 
 fn Clerk.credit(edit self, days: u16?, ending: Ending) {
-  @press("t{clear_field}{days.map(it => "{it}") else ""}")
+  @desk.press("t{clear_field}{days.map(it => "{it}") else ""}")
   if @finish(ending, "\r") { @docket.credit = days else 0 }
 }
 
@@ -240,28 +220,28 @@ fn Clerk.act(edit self, action: Action, ending: Ending) {
     :remove_count(row) => if counts > 0 { @remove_count(row % counts, ending) }
     :remove_link(row) => if links > 0 { @remove_link(row % links, ending) }
     :credit(days) => @credit(days, ending)
-    :look_at_summary => @press("p" + escape)
-    :nearly_quit => if counts > 0 { @press("q" + escape) }
+    :look_at_summary => @desk.press("p" + spelled_escape)
+    :nearly_quit => if counts > 0 { @desk.press("q" + spelled_escape) }
   }
 
-  printed = summary.of(@app.judgment)
+  printed = @desk.printed()
   @docket.check_summary(printed)
-  expect not @has_dialog() and not @session.has_quit()
+  expect not @desk.has_dialog() and not @desk.session.has_quit()
   @check_screen(printed)
 }
 
 // Expects the screen to have the summary's headlines, its chains in order, and each link once.
 fn Clerk.check_screen(self, printed: Str) {
-  rows = @screen.lines().map(row => squeezed(row))
+  rows = @desk.screen.lines().map(row => squeezed(row))
   sections = printed.split_text("\n\n").list()
   expect rows.join("\n").contains("\n{sections[1]}\nA year is")
   if not @docket.entries.is_empty() {
     chains = sections[2].lines().map(row => "│{squeezed(row)}│".replace(" ", ""))
-    expect @screen.replace(" ", "").contains(chains.join("\n"))
+    expect @desk.screen.replace(" ", "").contains(chains.join("\n"))
   }
 
-  expect @screen.count("•") == @docket.ties.size
-  for tie in @docket.ties { expect @screen.contains("• {@docket.sentence(tie)} ") }
+  expect @desk.screen.count("•") == @docket.ties.size
+  for tie in @docket.ties { expect @desk.screen.contains("• {@docket.sentence(tie)} ") }
 }
 
 type Steps = List<(Action, u8)> where it.size <= 16
@@ -281,7 +261,7 @@ test "the summary that's printed has just what was typed" (
   }
 
   // The real program gets the same keys, all at once.
-  Stdin.after(1s, clerk.keys + "py")
+  Stdin.after(1s, clerk.desk.typed + "py")
   expect program.main() == 0
-  expect Stdout.out.ends_with(summary.of(clerk.app.judgment))
+  expect Stdout.out.ends_with(clerk.desk.printed())
 }
