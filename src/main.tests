@@ -2,6 +2,7 @@
 import sockets { FakeSignals }
 import system { FakeEnv, FakeLog, FakeStdin, FakeStdout }
 import unix { FakeTerminal }
+import ./testing/keyboard { ctrl_c, escape }
 
 with Env = FakeEnv.new(),
   Log = FakeLog.new(),
@@ -11,7 +12,6 @@ with Env = FakeEnv.new(),
   Terminal = FakeTerminal.new()
 
 const three_counts = "aCount 1 Robbery\t5\raCount 2 Assault\t2\raCount 3 Firearm\t10\r"
-const ctrl_c = "\x03"
 
 test "q quits, and the terminal is put back" {
   // If the q were lost, the program would rightly keep running.
@@ -59,7 +59,7 @@ test "a count that's linked by its number and letter gives the right summary" {
 test "nothing is printed if the clerk only looks at the summary" {
   run_as_written()
   Stdin.after(1s, "aRobbery\t5\rp")
-  Stdin.after(2s, "\x1b")
+  Stdin.after(2s, escape)
   Stdin.after(3s, "qy")
   expect main() == 0 and not Stdout.out.contains("SENTENCE SUMMARY\n")
 }
@@ -73,7 +73,7 @@ test "Ctrl-C isn't a success" {
 test "Ctrl-C closes the form and asks, and Esc goes back to the counts" {
   run_as_written()
   Stdin.after(1s, three_counts + "aCount 4 Theft" + ctrl_c)
-  Stdin.after(2s, "\x1b")
+  Stdin.after(2s, escape)
   Stdin.after(3s, "py")
   expect main() == 0 and Stdout.out.contains("Quit without printing the summary?")
 

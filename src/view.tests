@@ -1,292 +1,272 @@
-// A Session runs the view with no terminal.
-
-const up = "\x1b[A"
-const down = "\x1b[B"
-const escape = "\x1b"
-const clear_field = "\x15"
-const backspace = "\x7f"
+import ./testing/desk { Desk, desk_after }
+import ./testing/docket { squeezed }
+import ./testing/keyboard { backspace, clear_field, click, ctrl_c, down, escape, shift_tab, up }
 
 const three_counts = "aRobbery\t5\raAssault\t2\t6\raFirearm\t3\r"
 const numbered_counts = "aCount 1 Robbery\t5\raCount 2 Assault\t2\raCount 3 Firearm\t10\r"
 
 const prompt = "Type part of a name, or press Down."
 
-// Returns the text on the screen after each group of keys has been typed in turn.
-fn screen_after(groups: [Str]) -> Text {
-  var app = App {}, session = ui.Session.new((80, 24)), screen = ""
-  for keys in groups {
-    session.send_keys(keys)
-    screen =
-      session.render((edit provider) => with ui.View = edit provider { show(edit app) }).text()
-  }
-
-  screen
-}
-
-// True if some line has these words one after another, however they're spaced.
-fn shows(screen: Str, words: Str) -> Bool {
-  screen.replace("│", " │ ").lines().any(line => line.words().list().join(" ").contains(words))
-}
-
 test "the screen states the lengths of a year and a month" {
-  expect shows(
-    screen_after([""]),
-    "A year is 365 days and a month is exactly one twelfth of a year.",
-  )
+  expect desk_after([""]).shows("A year is 365 days and a month is exactly one twelfth of a year.")
 }
 
 test "counts are entered with a term, or as not imposed" {
-  screen = screen_after([three_counts, "aTrespass\t\t\t\t \r"])
-  expect shows(screen, "Robbery 5 years") and shows(screen, "Assault 2 years, 6 months")
-  expect shows(screen, "Trespass not imposed")
+  desk = desk_after([three_counts, "aTrespass\t\t\t\t \r"])
+  expect desk.shows("Robbery 5 years") and desk.shows("Assault 2 years, 6 months")
+  expect desk.shows("Trespass not imposed")
 }
 
 test "a count that's refused stays in the form, to be corrected" {
-  expect shows(screen_after(["aTheft\tx\r"]), "Years must be a whole number")
-  expect shows(screen_after(["aTheft\tx\r", clear_field, "4\r"]), "Theft 4 years")
+  expect desk_after(["aTheft\tx\r"]).shows("Years must be a whole number")
+  expect desk_after(["aTheft\tx\r", clear_field, "4\r"]).shows("Theft 4 years")
 }
 
 test "e edits the selected count, and Esc leaves it as it was" {
-  expect shows(
-    screen_after([three_counts, up, "e\t\t\t15\r"]),
-    "Assault 2 years, 6 months, 15 days",
-  )
-  expect shows(screen_after([three_counts, "e II", escape]), "Firearm 3 years")
+  expect desk_after([three_counts, up, "e\t\t\t15\r"]).shows("Assault 2 years, 6 months, 15 days")
+  expect desk_after([three_counts, "e II", escape]).shows("Firearm 3 years")
 }
 
 test "the part to serve comes after Not imposed, which hides it" {
   keys = "aBurglary\t10\t\t\t\t3"
-  expect shows(screen_after([keys]), "Part to serve")
-  expect shows(screen_after([keys, "\r"]), "Burglary 3y of 10y")
-  expect shows(screen_after([keys, "\r"]), "With nothing suspended: 10 years (3,650 days)")
-  expect shows(screen_after([keys, "\t2\t1\r"]), "Burglary 3y 2m 1d of 10y")
+  expect desk_after([keys]).shows("Part to serve")
+  expect desk_after([keys, "\r"]).shows("Burglary 3y of 10y")
+  expect desk_after([keys, "\r"]).shows("With nothing suspended: 10 years (3,650 days)")
+  expect desk_after([keys, "\t2\t1\r"]).shows("Burglary 3y 2m 1d of 10y")
 
-  hidden = screen_after([keys, "\x1b[Z "])
-  expect not shows(hidden, "Part to serve") and not shows(hidden, "Years")
-  expect shows(screen_after([keys, "0\x1b[Z \r"]), "Burglary not imposed")
+  hidden = desk_after([keys, "{shift_tab} "])
+  expect not hidden.shows("Part to serve") and not hidden.shows("Years")
+  expect desk_after([keys, "0{shift_tab} \r"]).shows("Burglary not imposed")
 }
 
 test "Tab passes over the part to serve until there's a term" {
-  marked = "aTrespass\x1b[Z \r"
-  expect shows(screen_after([marked]), "Trespass not imposed")
-  expect shows(screen_after([marked, "e\t \t\t5\r"]), "Trespass 5y")
-  expect shows(screen_after([marked, "e\t \t\t5\t\t\t\t2\r"]), "Trespass 2y of 5y")
+  marked = "aTrespass{shift_tab} \r"
+  expect desk_after([marked]).shows("Trespass not imposed")
+  expect desk_after([marked, "e\t \t\t5\r"]).shows("Trespass 5y")
+  expect desk_after([marked, "e\t \t\t5\t\t\t\t2\r"]).shows("Trespass 2y of 5y")
 }
 
 test "the cursor stays in the part to serve when it and the term have been cleared" {
-  back = "\x1b[Z".repeat(4)
+  back = shift_tab.repeat(4)
   keys = "aCount 1\t10\t\t\t\t3\r" + "e\t{clear_field}\t\t\t\t{backspace}4{back}12\r"
-  expect shows(screen_after([keys]), "│ Count 1 4y of 12y │")
+  expect desk_after([keys]).shows("│ Count 1 4y of 12y │")
 }
 
 test "a name stays in the list beside the longest term and part to serve" {
   most = "4294967295"
-  screen = screen_after(["aZ\t{most}\t{most}\t{most}\t\t{most}\t{most}\t4294967294\r"])
-  expect shows(screen, "│ Z {most}y {most}m 4294967294d") and shows(screen, "of {most}y {most}m")
+  desk = desk_after(["aZ\t{most}\t{most}\t{most}\t\t{most}\t{most}\t4294967294\r"])
+  expect desk.shows("│ Z {most}y {most}m 4294967294d") and desk.shows("of {most}y {most}m")
 }
 
 test "r removes the selected count, but only after y" {
-  expect not shows(screen_after([three_counts, "ry"]), "Firearm")
-  expect shows(screen_after([three_counts, "r", escape, "y"]), "Firearm")
-  expect shows(screen_after([three_counts, "ryryry"]), "No counts yet")
+  expect not desk_after([three_counts, "ry"]).shows("Firearm")
+  expect desk_after([three_counts, "r", escape, "y"]).shows("Firearm")
+  expect desk_after([three_counts, "ryryry"]).shows("No counts yet")
 }
 
 test "counts are linked by parts of their names, in either case" {
-  screen = screen_after([three_counts, "sfrm\rROB\r", "cault\rrby\r"])
-  expect shows(screen, "Firearm is consecutive to Robbery")
-  expect shows(screen, "Assault is concurrent with Robbery")
+  desk = desk_after([three_counts, "sfrm\rROB\r", "cault\rrby\r"])
+  expect desk.shows("Firearm is consecutive to Robbery")
+  expect desk.shows("Assault is concurrent with Robbery")
 }
 
 test "the arrows choose among the matches, and typing goes back to the best" {
   keys = three_counts + "s" + down.repeat(3)
-  expect shows(screen_after([keys, "\r"]), "Firearm is consecutive to which")
-  expect shows(screen_after([keys, "a\r"]), "Assault is consecutive to which")
+  expect desk_after([keys, "\r"]).shows("Firearm is consecutive to which")
+  expect desk_after([keys, "a\r"]).shows("Assault is consecutive to which")
 }
 
 test "a doubled Enter doesn't pick the second count" {
   keys = numbered_counts + "s3\r\r" + each("", " \r")
-  screen = screen_after([keys])
-  expect shows(screen, "Count 3 Firearm is consecutive to which count?") and shows(screen, prompt)
+  desk = desk_after([keys])
+  expect desk.shows("Count 3 Firearm is consecutive to which count?") and desk.shows(prompt)
 
-  preview = screen_after([keys, escape, "p"])
-  expect shows(preview, "Controlling term: 10 years (3,650 days)") and not shows(preview, "Links")
+  preview = desk_after([keys, escape, "p"])
+  expect preview.shows("Controlling term: 10 years (3,650 days)") and not preview.shows("Links")
 }
 
 test "Enter doesn't pick the first count until Down has selected it" {
   keys = numbered_counts + "c\r"
-  expect shows(screen_after([keys]), "Which count is concurrent with another?")
+  expect desk_after([keys]).shows("Which count is concurrent with another?")
 
-  preview = screen_after([keys, "{down}\r{down}{down}\r", "p"])
-  expect shows(preview, "Count 1 Robbery is concurrent with Count 2 Assault.")
-  expect preview.count(" is concurrent with ") == 1
+  preview = desk_after([keys, "{down}\r{down}{down}\r", "p"])
+  expect preview.shows("Count 1 Robbery is concurrent with Count 2 Assault.")
+  expect preview.screen.count(" is concurrent with ") == 1
 }
 
 test "deleting the whole search leaves no count selected" {
   keys = numbered_counts + "s3\r2{backspace}\r"
-  expect shows(screen_after([keys, escape]), "No links yet")
+  expect desk_after([keys, escape]).shows("No links yet")
 
-  preview = screen_after([keys, "1\r", "p"])
-  expect shows(preview, "Count 3 Firearm is consecutive to Count 1 Robbery.")
-  expect shows(preview, "Controlling term: 15 years (5,475 days)")
+  preview = desk_after([keys, "1\r", "p"])
+  expect preview.shows("Count 3 Firearm is consecutive to Count 1 Robbery.")
+  expect preview.shows("Controlling term: 15 years (5,475 days)")
+}
+
+// Returns the screen's rows from the picker's search on, which leaves out the list of counts above.
+fn picker_rows(desk: Desk) -> List<Text> {
+  (desk.screen.cut_text("Find").1 else "").replace("│", " │ ").lines().map(row => "{row}")
 }
 
 test "the counts are listed from the top while none is selected" {
   counts = List.filled_by(20, n => "aTheft {n}\t1\r").join("")
-  screen = screen_after([counts, "s" + down.repeat(20), each("\r", "t" + backspace)])
-  expect shows(screen, prompt) and shows(screen.cut_text("Find").1 else "", "│ Theft 0 1 year")
+  desk = desk_after([counts, "s" + down.repeat(20), each("\r", "t" + backspace)])
+  expect desk.shows(prompt)
+    and picker_rows(desk).any(row => squeezed(row).contains("│ Theft 0 1 year"))
 }
 
 test "a click selects a count, even the first" {
   (row, name) = each((8, "Count 1 Robbery"), (9, "Count 2 Assault"))
-  screen = screen_after([numbered_counts, "s", "\x1b[<0;10;{row}M\x1b[<0;10;{row}m", "\r"])
-  expect shows(screen, "{name} is consecutive to which count?")
+  desk = desk_after([numbered_counts, "s", click(10, row), "\r"])
+  expect desk.shows("{name} is consecutive to which count?")
 }
 
 test "a whole name picks that count, and not a longer one that begins the same" {
-  screen = screen_after(["aCount 10\t1\raCount 1\t1\raCount 11\t1\r", "scount 1\r"])
-  expect shows(screen, "Count 1 is consecutive to which")
+  desk = desk_after(["aCount 10\t1\raCount 1\t1\raCount 11\t1\r", "scount 1\r"])
+  expect desk.shows("Count 1 is consecutive to which")
 }
 
 test "a number picks the count that has it, ahead of one whose number only contains it" {
   counts = "aCount 10 Theft\t1\raCount 1: Armed robbery\t1\raCount 21 Arson\t1\r"
-  screen = screen_after([counts, each("s1\r", "scount 1\r", "sc1\r")])
-  expect shows(screen, "Count 1: Armed robbery is consecutive to which")
+  desk = desk_after([counts, each("s1\r", "scount 1\r", "sc1\r")])
+  expect desk.shows("Count 1: Armed robbery is consecutive to which")
 }
 
 test "a count that's found by its number but can't be linked is refused, and no other is picked" {
   counts = "aCount 1 Robbery 2nd degree\t10\raCount 2 Assault 1st degree\t\t\t\t \raCount 3\t5\r"
   keys = counts + each("s", "scount 3\r") + "count 2"
-  expect shows(screen_after([keys]), "Count 2 Assault 1st degree ✗ not imposed")
-  expect shows(screen_after([keys, "\r"]), "Refused. Count 2 Assault 1st degree has no imposed")
+  expect desk_after([keys]).shows("Count 2 Assault 1st degree ✗ not imposed")
+  expect desk_after([keys, "\r"]).shows("Refused. Count 2 Assault 1st degree has no imposed")
 }
 
 test "a count that's found by its number and a word but can't be linked is refused" {
   counts = "aCount 1 Robbery 2nd degree\t10\raCount 2 Robbery 2nd degree\t\t\t\t \r"
   keys = counts + "aCount 3 Firearm\t5\r" + "s3\r2 rob"
-  expect shows(screen_after([keys]), "Count 2 Robbery 2nd degree ✗ not imposed")
-  expect shows(screen_after([keys, "\r"]), "Refused. Count 2 Robbery 2nd degree has no imposed")
-  expect shows(screen_after([keys, "\r", escape]), "No links yet")
+  expect desk_after([keys]).shows("Count 2 Robbery 2nd degree ✗ not imposed")
+  expect desk_after([keys, "\r"]).shows("Refused. Count 2 Robbery 2nd degree has no imposed")
+  expect desk_after([keys, "\r", escape]).shows("No links yet")
 }
 
 test "counts whose names differ only at the end can be told apart in the picker" {
   offense = "Aggravated assault with a deadly weapon on a peace officer"
-  screen = screen_after(["a{offense} (Smith)\t10\ra{offense} (Jones)\t3\r", "sagg"])
-  dialog = screen.cut_text("Find").1 else ""
+  desk = desk_after(["a{offense} (Smith)\t10\ra{offense} (Jones)\t3\r", "sagg"])
+  dialog = desk.screen.cut_text("Find").1 else ""
   matches = dialog.cut_text("Enter picks").0
   expect matches.contains("(Smith)") and matches.contains("(Jones)")
 }
 
 test "Enter picks nothing when no count matches" {
-  screen = screen_after([each("", three_counts), "szzz\r"])
-  expect shows(screen, "No count matches.") and shows(screen, "Which count is consecutive")
+  desk = desk_after([each("", three_counts), "szzz\r"])
+  expect desk.shows("No count matches.") and desk.shows("Which count is consecutive")
 }
 
 test "a link that would make a cycle is flagged, and then refused with the reason" {
   keys = three_counts + "sfire\rass\rcass\rrob\rsrob\r"
-  flagged = screen_after([keys])
-  expect shows(flagged, "Firearm ✗ makes a cycle") and shows(flagged, "Robbery ✗ the same count")
+  flagged = desk_after([keys])
+  expect flagged.shows("Firearm ✗ makes a cycle") and flagged.shows("Robbery ✗ the same count")
 
-  refused = screen_after([keys, "fire\r"])
-  expect shows(refused, "Refused. Robbery would run consecutive to itself.")
-  expect shows(refused, "consecutive to Firearm, which is consecutive to Assault, which is")
-  expect not shows(screen_after([keys, "fire\r", escape]), "Robbery is consecutive")
+  refused = desk_after([keys, "fire\r"])
+  expect refused.shows("Refused. Robbery would run consecutive to itself.")
+  expect refused.shows("consecutive to Firearm, which is consecutive to Assault, which is")
+  expect not desk_after([keys, "fire\r", escape]).shows("Robbery is consecutive")
 }
 
 // Returns the reason that the picker shows, on one line. The dialog's text is in columns 6 to 73.
-fn refusal_on(screen: Str) -> Text {
-  rows =
-    screen.lines().map(row => row.pad_end(80).char_list()[6..74].map(char => "{char}").join(""))
+fn refusal_on(desk: Desk) -> Text {
+  rows = desk.screen.lines().map(row => {
+    row.pad_end(80).char_list()[6..74].map(char => "{char}").join("")
+  })
+
   dialog = rows.map(row => row.trim()).join(" ")
   (dialog.cut_text("Refused. ").1 else "").cut_text(" ──").0
 }
 
 test "a concurrent link that would make a cycle is refused with advice" {
   keys = numbered_counts + "s2\r1\rc3\r2\r"
-  expect shows(screen_after([keys]), "Controlling term: 15 years (5,475 days)")
-  expect refusal_on(screen_after([keys, "c3\r1\r"]))
+  expect desk_after([keys]).shows("Controlling term: 15 years (5,475 days)")
+  expect refusal_on(desk_after([keys, "c3\r1\r"]))
     == "Count 3 Firearm would run consecutive to itself. It would be concurrent with "
       + "Count 2 Assault, which is consecutive to Count 1 Robbery, which is concurrent with "
       + "Count 3 Firearm. If a count runs alongside a whole chain, leave it with no links."
 
-  unlinked = screen_after([keys, "c3\r1\r", escape, "\try"])
-  expect shows(unlinked, "Controlling term: 10 years (3,650 days)")
+  unlinked = desk_after([keys, "c3\r1\r", escape, "\try"])
+  expect unlinked.shows("Controlling term: 10 years (3,650 days)")
 }
 
 test "the advice is in view after a long chain" {
   counts = List.filled_by(9, n => "aCount {n + 1} Aggravated assault with a deadly weapon\t1\r")
   links = List.filled_by(8, n => "s{n + 2}\r{n + 1}\r")
-  screen = screen_after([counts.join(""), links.join(""), "c9\r1\r"])
-  expect refusal_on(screen).ends_with("leave it with no links.")
+  desk = desk_after([counts.join(""), links.join(""), "c9\r1\r"])
+  expect refusal_on(desk).ends_with("leave it with no links.")
 }
 
 test "no other refusal has that advice" {
   keys = numbered_counts + "s2\r1\rc3\r2\r"
-  expect refusal_on(screen_after([numbered_counts, "s2\r1\rs1\r2\r"]))
+  expect refusal_on(desk_after([numbered_counts, "s2\r1\rs1\r2\r"]))
     == "Count 1 Robbery would run consecutive to itself. It would be consecutive to "
       + "Count 2 Assault, which is consecutive to Count 1 Robbery."
 
-  expect refusal_on(screen_after([keys, "s3\r2\r"])).ends_with("concurrent with Count 3 Firearm.")
-  expect refusal_on(screen_after([keys, "c3\r2\r"])) == "That link has already been made."
-  expect refusal_on(screen_after([keys, "c3\r3\r"])) == "A count can't be linked to itself."
+  expect refusal_on(desk_after([keys, "s3\r2\r"])).ends_with("concurrent with Count 3 Firearm.")
+  expect refusal_on(desk_after([keys, "c3\r2\r"])) == "That link has already been made."
+  expect refusal_on(desk_after([keys, "c3\r3\r"])) == "A count can't be linked to itself."
 }
 
 test "a count that isn't imposed is flagged and refused, at either end of a link" {
   keys = three_counts + "aTrespass\t\t\t\t \r" + each("s", "c", "srob\r", "crob\r")
-  expect shows(screen_after([keys]), "Trespass ✗ not imposed")
-  expect shows(screen_after([keys, "tres\r"]), "Refused. Trespass has no imposed sentence.")
-  expect not shows(screen_after([keys, "tres\r", clear_field]), "Refused")
+  expect desk_after([keys]).shows("Trespass ✗ not imposed")
+  expect desk_after([keys, "tres\r"]).shows("Refused. Trespass has no imposed sentence.")
+  expect not desk_after([keys, "tres\r", clear_field]).shows("Refused")
 }
 
 test "a linked count can't be marked as not imposed" {
-  screen = screen_after([three_counts, "sfire\rrob\r", "e\t\t\t\t \r"])
-  expect shows(screen, "Remove its links first")
+  desk = desk_after([three_counts, "sfire\rrob\r", "e\t\t\t\t \r"])
+  expect desk.shows("Remove its links first")
 }
 
 test "a link is removed by itself, or along with its count" {
   keys = three_counts + "sfire\rrob\r"
-  unlinked = screen_after([keys, "\try"])
-  expect shows(unlinked, "No links yet") and shows(unlinked, "Firearm 3y")
-  expect shows(screen_after([keys, "r"]), "Remove Firearm and its 1 link?")
-  expect shows(screen_after([keys, "ry"]), "No links yet")
+  unlinked = desk_after([keys, "\try"])
+  expect unlinked.shows("No links yet") and unlinked.shows("Firearm 3y")
+  expect desk_after([keys, "r"]).shows("Remove Firearm and its 1 link?")
+  expect desk_after([keys, "ry"]).shows("No links yet")
 }
 
 test "the chains and the controlling term follow each change" {
   keys = three_counts + "sfire\rass\r"
-  expect shows(screen_after([three_counts]), "Controlling term: 5 years (1,825 days)")
-  expect shows(screen_after([keys]), "Controlling term: 5 years, 6 months (2,007 days)")
-  expect shows(screen_after([keys]), "● then Firearm 3 years")
-  expect shows(screen_after([keys, "cass\rrob\r"]), "Controlling term: 8 years (2,920 days)")
-  expect shows(screen_after([keys, "e\t0\r"]), "Controlling term: 32 years, 6 months (11,862 days)")
-  expect shows(screen_after([keys, "ry"]), "Controlling term: 5 years (1,825 days)")
+  expect desk_after([three_counts]).shows("Controlling term: 5 years (1,825 days)")
+  expect desk_after([keys]).shows("Controlling term: 5 years, 6 months (2,007 days)")
+  expect desk_after([keys]).shows("● then Firearm 3 years")
+  expect desk_after([keys, "cass\rrob\r"]).shows("Controlling term: 8 years (2,920 days)")
+  expect desk_after([keys, "e\t0\r"]).shows("Controlling term: 32 years, 6 months (11,862 days)")
+  expect desk_after([keys, "ry"]).shows("Controlling term: 5 years (1,825 days)")
 }
 
 test "t is offered with all the other keys, and saves a credit" {
-  expect screen_after([three_counts]).lines().last_items(2) == [
+  expect desk_after([three_counts]).screen.lines().last_items(2) == [
     "e edit  r remove  g group  a add  c concurrent  s consecutive  t credit  p print",
     "q quit",
   ]
-  screen = screen_after([three_counts, "t 025 \r"])
-  expect shows(screen, "Credit for time served: 25 days")
-    and shows(screen, "Left to serve: 1,800 days")
+  desk = desk_after([three_counts, "t 025 \r"])
+  expect desk.shows("Credit for time served: 25 days") and desk.shows("Left to serve: 1,800 days")
 }
 
 test "p shows the summary before it's printed" {
-  screen = screen_after([three_counts, "p"])
-  expect shows(screen, "SENTENCE SUMMARY") and shows(screen, "● Robbery 5 years │")
+  desk = desk_after([three_counts, "p"])
+  expect desk.shows("SENTENCE SUMMARY") and desk.shows("● Robbery 5 years │")
 }
 
 test "one long name leaves each other term beside its name in the preview" {
   counts = "aCount 1 Fraud\t5\raCount 2 Theft\t3\raCount 3 Forgery\t\t18\rs3\r1\r"
   name = "Count 4 Possession of a controlled substance with intent to distribute within "
     + "1,000 feet of a school zone"
-  screen = screen_after([counts, "a{name}\t10\rp"])
-  expect shows(screen, "● Count 1 Fraud 5 years ┃") and shows(screen, "● Count 2 Theft 3 years ┃")
-  expect shows(screen, "● then Count 3 Forgery 18 months ┃")
+  desk = desk_after([counts, "a{name}\t10\rp"])
+  expect desk.shows("● Count 1 Fraud 5 years ┃") and desk.shows("● Count 2 Theft 3 years ┃")
+  expect desk.shows("● then Count 3 Forgery 18 months ┃")
 }
 
 test "q asks before the counts are lost" {
-  expect shows(screen_after([three_counts, "q"]), "Quit without printing the summary?")
-  expect shows(screen_after([three_counts, "q", escape, "e"]), "Edit the count")
+  expect desk_after([three_counts, "q"]).shows("Quit without printing the summary?")
+  expect desk_after([three_counts, "q", escape, "e"]).shows("Edit the count")
 }
 
 const long_words: List<Text> = ["of", "with", "deadly", "officer", "§1343(a)", "界界界"]
@@ -302,7 +282,7 @@ fn without_spaces(text: Str) -> Text { text.words().list().join("") }
 
 test "a name is shown whole wherever it's selected" (first: LongName, second: LongName, extra: u8) {
   (smith, jones) = (long_name(first, "Smith"), long_name(second, "Jones"))
-  var app = App {}, session = ui.Session.new((80 + extra % 60, 30))
+  var desk = Desk.sized(80 + extra % 60, 30)
 
   // Each step has its keys, the words that are then selected, and what's drawn beside those.
   steps: List<(Text, Text, Text)> = [
@@ -315,9 +295,8 @@ test "a name is shown whole wherever it's selected" (first: LongName, second: Lo
     ("\r\t", "{jones} is consecutive to {smith}", "•"),
   ]
   for (keys, words, beside) in steps {
-    session.send_keys(keys)
-    frame = session.render((edit provider) => with ui.View = edit provider { show(edit app) })
-    expect without_spaces(ui.highlighted_text(frame).replace(beside, "")) == without_spaces(words)
+    desk.press(keys)
+    expect without_spaces(desk.selection.replace(beside, "")) == without_spaces(words)
   }
 }
 
@@ -353,15 +332,14 @@ const moves: List<Text> = [
   down,
   escape,
   clear_field,
-  "\x03",
+  ctrl_c,
 ]
 
 test "no keys cause a panic, on a screen of any size" (choices: List<u8>, columns: u8, rows: u8) {
-  var app = App {}, session = ui.Session.new((columns % 100 + 1, rows % 30 + 1))
-  session.send_keys(three_counts)
+  var desk = Desk.sized(columns % 100 + 1, rows % 30 + 1)
+  desk.press(three_counts)
   for choice in choices.first_items(40) {
-    session.send_keys(moves[choice % moves.size])
-    _ = session.render((edit provider) => with ui.View = edit provider { show(edit app) })
-    if session.has_quit() { return }
+    desk.press(moves[choice % moves.size])
+    if desk.session.has_quit() { return }
   }
 }
