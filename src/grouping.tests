@@ -1,7 +1,5 @@
-import ./testing/samples { days, id_of, link_of, linked, months, names_of, not_imposed, years }
-
-fn four_counts() -> List<judgment.Count> {
-  [years("A", 1), years("B", 2), years("C", 3), years("D", 4)]
+import ./testing/samples {
+  days, four_counts, id_of, link_of, linked, months, names_of, not_imposed, years,
 }
 
 // Groups the counts with A, and expects these links to be added to those that were there.

@@ -1,5 +1,5 @@
 import ./testing/samples {
-  id_of, judgment_of, link_of, linked, names_of, not_imposed, pasted, years,
+  four_counts, id_of, judgment_of, link_of, linked, names_of, not_imposed, pasted, years,
 }
 
 test "counts stay in the order they were entered, even after a removal" {
@@ -51,8 +51,6 @@ test "an amended count may keep its own name, but not take another's" {
   expect case.count(theft) == not_imposed("theft")
   expect case.amend(theft, years("Arson", 1)) fails :name_taken
 }
-
-fn four_counts() -> List<Count> { [years("A", 1), years("B", 2), years("C", 3), years("D", 4)] }
 
 test "a link is refused if either of its counts isn't imposed" {
   var case = judgment_of([years("A", 1), not_imposed("B")])

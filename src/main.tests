@@ -3,6 +3,7 @@ import sockets { FakeSignals }
 import system { FakeEnv, FakeLog, FakeStdin, FakeStdout }
 import unix { FakeTerminal }
 import ./testing/keyboard { ctrl_c, escape }
+import ./testing/typed_counts { robbery_counts }
 
 with Env = FakeEnv.new(),
   Log = FakeLog.new(),
@@ -10,8 +11,6 @@ with Env = FakeEnv.new(),
   Stdin = FakeStdin { input: [], stays_open: true },
   Stdout, Console = FakeStdout.new(),
   Terminal = FakeTerminal.new()
-
-const three_counts = "aCount 1 Robbery\t5\raCount 2 Assault\t2\raCount 3 Firearm\t10\r"
 
 test "q quits, and the terminal is put back" {
   // If the q were lost, the program would rightly keep running.
@@ -72,7 +71,7 @@ test "Ctrl-C isn't a success" {
 
 test "Ctrl-C closes the form and asks, and Esc goes back to the counts" {
   run_as_written()
-  Stdin.after(1s, three_counts + "aCount 4 Theft" + ctrl_c)
+  Stdin.after(1s, robbery_counts + "aCount 4 Theft" + ctrl_c)
   Stdin.after(2s, escape)
   Stdin.after(3s, "py")
   expect main() == 0 and Stdout.out.contains("Quit without printing the summary?")
@@ -85,7 +84,7 @@ test "Ctrl-C closes the form and asks, and Esc goes back to the counts" {
 test "at the question, y quits with 0 and Ctrl-C with 130, and neither prints" {
   run_as_written()
   (answer, code) = each(("y", 0), (ctrl_c, 130))
-  Stdin.after(1s, three_counts + each("q", ctrl_c, "p" + ctrl_c))
+  Stdin.after(1s, robbery_counts + each("q", ctrl_c, "p" + ctrl_c))
   Stdin.after(2s, answer)
   expect main() == code and Terminal.mode is :normal
   expect Stdin.scheduled.is_empty() and not Stdout.out.contains("SENTENCE SUMMARY\n")

@@ -7,10 +7,11 @@ import ./testing/samples {
   years,
 }
 import ./testing/slow_model { Drawn, Imposed, Tie, slots }
+import ./testing/spacing { squeezed }
 
 // Returns the summary's lines, without the spaces that line them up.
 fn printed(counts: [Count], links: [Str] = []) -> List<Text> {
-  of(linked(counts, links)).lines().map(line => line.words().list().join(" "))
+  of(linked(counts, links)).lines().map(line => squeezed(line))
 }
 
 test "the summary gives the term, the chains, the links and how they were added" {

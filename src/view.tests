@@ -1,9 +1,7 @@
 import ./testing/desk { Desk, desk_after }
-import ./testing/docket { squeezed }
 import ./testing/keyboard { backspace, clear_field, click, ctrl_c, down, escape, shift_tab, up }
-
-const three_counts = "aRobbery\t5\raAssault\t2\t6\raFirearm\t3\r"
-const numbered_counts = "aCount 1 Robbery\t5\raCount 2 Assault\t2\raCount 3 Firearm\t10\r"
+import ./testing/spacing { squeezed, without_spaces }
+import ./testing/typed_counts { linked_fraud_counts, robbery_counts, unnumbered_counts }
 
 const prompt = "Type part of a name, or press Down."
 
@@ -12,7 +10,7 @@ test "the screen states the lengths of a year and a month" {
 }
 
 test "counts are entered with a term, or as not imposed" {
-  desk = desk_after([three_counts, "aTrespass\t\t\t\t \r"])
+  desk = desk_after([unnumbered_counts, "aTrespass\t\t\t\t \r"])
   expect desk.shows("Robbery 5 years") and desk.shows("Assault 2 years, 6 months")
   expect desk.shows("Trespass not imposed")
 }
@@ -23,8 +21,9 @@ test "a count that's refused stays in the form, to be corrected" {
 }
 
 test "e edits the selected count, and Esc leaves it as it was" {
-  expect desk_after([three_counts, up, "e\t\t\t15\r"]).shows("Assault 2 years, 6 months, 15 days")
-  expect desk_after([three_counts, "e II", escape]).shows("Firearm 3 years")
+  expect desk_after([unnumbered_counts, up, "e\t\t\t15\r"])
+    .shows("Assault 2 years, 6 months, 15 days")
+  expect desk_after([unnumbered_counts, "e II", escape]).shows("Firearm 3 years")
 }
 
 test "the part to serve comes after Not imposed, which hides it" {
@@ -59,25 +58,25 @@ test "a name stays in the list beside the longest term and part to serve" {
 }
 
 test "r removes the selected count, but only after y" {
-  expect not desk_after([three_counts, "ry"]).shows("Firearm")
-  expect desk_after([three_counts, "r", escape, "y"]).shows("Firearm")
-  expect desk_after([three_counts, "ryryry"]).shows("No counts yet")
+  expect not desk_after([unnumbered_counts, "ry"]).shows("Firearm")
+  expect desk_after([unnumbered_counts, "r", escape, "y"]).shows("Firearm")
+  expect desk_after([unnumbered_counts, "ryryry"]).shows("No counts yet")
 }
 
 test "counts are linked by parts of their names, in either case" {
-  desk = desk_after([three_counts, "sfrm\rROB\r", "cault\rrby\r"])
+  desk = desk_after([unnumbered_counts, "sfrm\rROB\r", "cault\rrby\r"])
   expect desk.shows("Firearm is consecutive to Robbery")
   expect desk.shows("Assault is concurrent with Robbery")
 }
 
 test "the arrows choose among the matches, and typing goes back to the best" {
-  keys = three_counts + "s" + down.repeat(3)
+  keys = unnumbered_counts + "s" + down.repeat(3)
   expect desk_after([keys, "\r"]).shows("Firearm is consecutive to which")
   expect desk_after([keys, "a\r"]).shows("Assault is consecutive to which")
 }
 
 test "a doubled Enter doesn't pick the second count" {
-  keys = numbered_counts + "s3\r\r" + each("", " \r")
+  keys = robbery_counts + "s3\r\r" + each("", " \r")
   desk = desk_after([keys])
   expect desk.shows("Count 3 Firearm is consecutive to which count?") and desk.shows(prompt)
 
@@ -86,7 +85,7 @@ test "a doubled Enter doesn't pick the second count" {
 }
 
 test "Enter doesn't pick the first count until Down has selected it" {
-  keys = numbered_counts + "c\r"
+  keys = robbery_counts + "c\r"
   expect desk_after([keys]).shows("Which count is concurrent with another?")
 
   preview = desk_after([keys, "{down}\r{down}{down}\r", "p"])
@@ -95,7 +94,7 @@ test "Enter doesn't pick the first count until Down has selected it" {
 }
 
 test "deleting the whole search leaves no count selected" {
-  keys = numbered_counts + "s3\r2{backspace}\r"
+  keys = robbery_counts + "s3\r2{backspace}\r"
   expect desk_after([keys, escape]).shows("No links yet")
 
   preview = desk_after([keys, "1\r", "p"])
@@ -117,7 +116,7 @@ test "the counts are listed from the top while none is selected" {
 
 test "a click selects a count, even the first" {
   (row, name) = each((8, "Count 1 Robbery"), (9, "Count 2 Assault"))
-  desk = desk_after([numbered_counts, "s", click(10, row), "\r"])
+  desk = desk_after([robbery_counts, "s", click(10, row), "\r"])
   expect desk.shows("{name} is consecutive to which count?")
 }
 
@@ -156,12 +155,12 @@ test "counts whose names differ only at the end can be told apart in the picker"
 }
 
 test "Enter picks nothing when no count matches" {
-  desk = desk_after([each("", three_counts), "szzz\r"])
+  desk = desk_after([each("", unnumbered_counts), "szzz\r"])
   expect desk.shows("No count matches.") and desk.shows("Which count is consecutive")
 }
 
 test "a link that would make a cycle is flagged, and then refused with the reason" {
-  keys = three_counts + "sfire\rass\rcass\rrob\rsrob\r"
+  keys = unnumbered_counts + "sfire\rass\rcass\rrob\rsrob\r"
   flagged = desk_after([keys])
   expect flagged.shows("Firearm ✗ makes a cycle") and flagged.shows("Robbery ✗ the same count")
 
@@ -182,7 +181,7 @@ fn refusal_on(desk: Desk) -> Text {
 }
 
 test "a concurrent link that would make a cycle is refused with advice" {
-  keys = numbered_counts + "s2\r1\rc3\r2\r"
+  keys = robbery_counts + "s2\r1\rc3\r2\r"
   expect desk_after([keys]).shows("Controlling term: 15 years (5,475 days)")
   expect refusal_on(desk_after([keys, "c3\r1\r"]))
     == "Count 3 Firearm would run consecutive to itself. It would be concurrent with "
@@ -201,8 +200,8 @@ test "the advice is in view after a long chain" {
 }
 
 test "no other refusal has that advice" {
-  keys = numbered_counts + "s2\r1\rc3\r2\r"
-  expect refusal_on(desk_after([numbered_counts, "s2\r1\rs1\r2\r"]))
+  keys = robbery_counts + "s2\r1\rc3\r2\r"
+  expect refusal_on(desk_after([robbery_counts, "s2\r1\rs1\r2\r"]))
     == "Count 1 Robbery would run consecutive to itself. It would be consecutive to "
       + "Count 2 Assault, which is consecutive to Count 1 Robbery."
 
@@ -212,19 +211,19 @@ test "no other refusal has that advice" {
 }
 
 test "a count that isn't imposed is flagged and refused, at either end of a link" {
-  keys = three_counts + "aTrespass\t\t\t\t \r" + each("s", "c", "srob\r", "crob\r")
+  keys = unnumbered_counts + "aTrespass\t\t\t\t \r" + each("s", "c", "srob\r", "crob\r")
   expect desk_after([keys]).shows("Trespass ✗ not imposed")
   expect desk_after([keys, "tres\r"]).shows("Refused. Trespass has no imposed sentence.")
   expect not desk_after([keys, "tres\r", clear_field]).shows("Refused")
 }
 
 test "a linked count can't be marked as not imposed" {
-  desk = desk_after([three_counts, "sfire\rrob\r", "e\t\t\t\t \r"])
+  desk = desk_after([unnumbered_counts, "sfire\rrob\r", "e\t\t\t\t \r"])
   expect desk.shows("Remove its links first")
 }
 
 test "a link is removed by itself, or along with its count" {
-  keys = three_counts + "sfire\rrob\r"
+  keys = unnumbered_counts + "sfire\rrob\r"
   unlinked = desk_after([keys, "\try"])
   expect unlinked.shows("No links yet") and unlinked.shows("Firearm 3y")
   expect desk_after([keys, "r"]).shows("Remove Firearm and its 1 link?")
@@ -232,8 +231,8 @@ test "a link is removed by itself, or along with its count" {
 }
 
 test "the chains and the controlling term follow each change" {
-  keys = three_counts + "sfire\rass\r"
-  expect desk_after([three_counts]).shows("Controlling term: 5 years (1,825 days)")
+  keys = unnumbered_counts + "sfire\rass\r"
+  expect desk_after([unnumbered_counts]).shows("Controlling term: 5 years (1,825 days)")
   expect desk_after([keys]).shows("Controlling term: 5 years, 6 months (2,007 days)")
   expect desk_after([keys]).shows("● then Firearm 3 years")
   expect desk_after([keys, "cass\rrob\r"]).shows("Controlling term: 8 years (2,920 days)")
@@ -242,31 +241,30 @@ test "the chains and the controlling term follow each change" {
 }
 
 test "t is offered with all the other keys, and saves a credit" {
-  expect desk_after([three_counts]).screen.lines().last_items(2) == [
+  expect desk_after([unnumbered_counts]).screen.lines().last_items(2) == [
     "e edit  r remove  g group  a add  c concurrent  s consecutive  t credit  p print",
     "q quit",
   ]
-  desk = desk_after([three_counts, "t 025 \r"])
+  desk = desk_after([unnumbered_counts, "t 025 \r"])
   expect desk.shows("Credit for time served: 25 days") and desk.shows("Left to serve: 1,800 days")
 }
 
 test "p shows the summary before it's printed" {
-  desk = desk_after([three_counts, "p"])
+  desk = desk_after([unnumbered_counts, "p"])
   expect desk.shows("SENTENCE SUMMARY") and desk.shows("● Robbery 5 years │")
 }
 
 test "one long name leaves each other term beside its name in the preview" {
-  counts = "aCount 1 Fraud\t5\raCount 2 Theft\t3\raCount 3 Forgery\t\t18\rs3\r1\r"
   name = "Count 4 Possession of a controlled substance with intent to distribute within "
     + "1,000 feet of a school zone"
-  desk = desk_after([counts, "a{name}\t10\rp"])
+  desk = desk_after([linked_fraud_counts, "a{name}\t10\rp"])
   expect desk.shows("● Count 1 Fraud 5 years ┃") and desk.shows("● Count 2 Theft 3 years ┃")
   expect desk.shows("● then Count 3 Forgery 18 months ┃")
 }
 
 test "q asks before the counts are lost" {
-  expect desk_after([three_counts, "q"]).shows("Quit without printing the summary?")
-  expect desk_after([three_counts, "q", escape, "e"]).shows("Edit the count")
+  expect desk_after([unnumbered_counts, "q"]).shows("Quit without printing the summary?")
+  expect desk_after([unnumbered_counts, "q", escape, "e"]).shows("Edit the count")
 }
 
 const long_words: List<Text> = ["of", "with", "deadly", "officer", "§1343(a)", "界界界"]
@@ -277,8 +275,6 @@ type LongName = [u8; 11]
 fn long_name(words: LongName, last: Str) -> Text {
   words[..].map(choice => long_words[choice % long_words.size]).join(" ") + " {last}"
 }
-
-fn without_spaces(text: Str) -> Text { text.words().list().join("") }
 
 test "a name is shown whole wherever it's selected" (first: LongName, second: LongName, extra: u8) {
   (smith, jones) = (long_name(first, "Smith"), long_name(second, "Jones"))
@@ -337,7 +333,7 @@ const moves: List<Text> = [
 
 test "no keys cause a panic, on a screen of any size" (choices: List<u8>, columns: u8, rows: u8) {
   var desk = Desk.sized(columns % 100 + 1, rows % 30 + 1)
-  desk.press(three_counts)
+  desk.press(unnumbered_counts)
   for choice in choices.first_items(40) {
     desk.press(moves[choice % moves.size])
     if desk.session.has_quit() { return }

@@ -1,10 +1,8 @@
 #!/usr/bin/env python3
 """Presses g on many counts in the built program."""
 import os
-import sys
 
-sys.dont_write_bytecode = True
-from run import summary_after
+from driver import summary_after
 
 
 def test_grouping_many_counts():

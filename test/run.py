@@ -1,66 +1,10 @@
 #!/usr/bin/env python3
-"""Types into the built program on a pseudo-terminal, with its standard output sent to a file."""
-import fcntl
+"""Tries the built program's exit codes, a summary that can't be written, and long chains."""
 import os
-import pty
-import select
 import socket
-import struct
 import subprocess
-import termios
-import time
 
-
-def run(keys, destination, errors=None, awaited=()):
-    """Returns the exit code and what was written to the terminal.
-
-    Standard output goes to a path or a descriptor, and standard error to a file or the terminal.
-    Each of `awaited` is some words, the seconds in which they're due, and the keys that follow them.
-    """
-    ours, theirs = pty.openpty()
-    fcntl.ioctl(theirs, termios.TIOCSWINSZ, struct.pack("HHHH", 24, 80, 0, 0))
-    with open(destination, "wb") as output:
-        program = subprocess.Popen(
-            [os.environ["PROGRAM"]],
-            stdin=theirs,
-            stdout=output,
-            stderr=errors or theirs,
-            start_new_session=True,
-            preexec_fn=lambda: fcntl.ioctl(0, termios.TIOCSCTTY, 0),
-        )
-    os.set_blocking(ours, False)
-
-    unsent, drawn, deadline = keys.encode(), bytearray(), time.monotonic() + 300
-    awaited, since = list(awaited), time.monotonic()
-    try:
-        while True:
-            assert time.monotonic() < deadline, "the program didn't finish"
-            if awaited:
-                words, seconds, reply = awaited[0]
-                assert time.monotonic() < since + seconds, f"{words} took over {seconds} s"
-                if words.encode() in drawn:
-                    unsent, awaited, since = unsent + reply.encode(), awaited[1:], time.monotonic()
-            has_ended = program.poll() is not None
-            # Keys that came before the first screen would be read in line mode.
-            may_type = unsent and b"Counts" in drawn and not has_ended
-            readable, writable, _ = select.select([ours], [ours] if may_type else [], [], 0.1)
-            if readable:
-                drawn += os.read(ours, 1 << 16)
-            elif has_ended:
-                return program.returncode, drawn.decode()
-            if writable:
-                unsent = unsent[os.write(ours, unsent[:256]) :]
-    finally:
-        program.kill()
-        os.close(ours)
-        os.close(theirs)
-
-
-def summary_after(keys, awaited=()):
-    code, _ = run(keys, "summary.txt", awaited=awaited)
-    assert code == 0, code
-    with open("summary.txt", encoding="utf-8") as summary:
-        return summary.read()
+from driver import SPELLED_ESCAPE, run, summary_after
 
 
 def test_the_readme_example():
@@ -80,7 +24,7 @@ def test_quitting_prints_nothing():
 def test_no_control_key_ends_the_program():
     # A terminal could turn these into signals, or the end of the input. Esc follows each. Ctrl-Z
     # is left out, as it suspends the program until a shell resumes it.
-    keys = "".join(chr(code) + "\x1b[27u" for code in range(32) if chr(code) not in "\x1a\x1b")
+    keys = "".join(chr(code) + SPELLED_ESCAPE for code in range(32) if chr(code) not in "\x1a\x1b")
     assert "Controlling term: 5 years" in summary_after("aRobbery\t5\r" + keys + "py")
 
 
@@ -131,8 +75,8 @@ def test_a_long_chain_of_the_longest_terms():
     counts, most = int(os.environ.get("COUNTS", 300)), 2**32 - 1
     keys = "".join(f"aCount {n}\t{most}\t{most}\t{most}\r" for n in range(1, counts + 1))
     keys += "".join(f"s{n}\r{n - 1}\r" for n in range(2, counts + 1))
-    # This link would close the chain into a ring. Esc is sent in a form that can't be taken for Alt.
-    keys += f"s1\r{counts}\r" "\x1b[27u"
+    # This link would close the chain into a ring.
+    keys += f"s1\r{counts}\r" + SPELLED_ESCAPE
     summary = summary_after(keys + "py")
     each = counts * most
     parts = [(each + each // 12, "years"), (each % 12, "months"), (each, "days")]
@@ -157,11 +101,10 @@ def test_a_long_chain_of_life_terms_with_the_longest_parts_to_serve():
     assert summary.count(f": life imposed; {most:,} years to serve.") == counts
 
 
-if __name__ == "__main__":
-    test_the_readme_example()
-    test_quitting_prints_nothing()
-    test_no_control_key_ends_the_program()
-    test_a_summary_that_cannot_be_written_goes_to_standard_error()
-    test_a_summary_that_is_cut_short_goes_whole_to_standard_error()
-    test_a_long_chain_of_the_longest_terms()
-    test_a_long_chain_of_life_terms_with_the_longest_parts_to_serve()
+test_the_readme_example()
+test_quitting_prints_nothing()
+test_no_control_key_ends_the_program()
+test_a_summary_that_cannot_be_written_goes_to_standard_error()
+test_a_summary_that_is_cut_short_goes_whole_to_standard_error()
+test_a_long_chain_of_the_longest_terms()
+test_a_long_chain_of_life_terms_with_the_longest_parts_to_serve()

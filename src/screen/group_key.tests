@@ -1,8 +1,8 @@
 // Types g into judgments, on a screen of 24 rows and 80 columns.
 import ../testing/desk { Desk, desk_after }
 import ../testing/keyboard { clear_field, ctrl_c, down, end, escape, home, shift_tab, to_serve }
+import ../testing/typed_counts { fraud_counts }
 
-const three_counts = "aCount 1 Fraud\t5\raCount 2 Theft\t3\raCount 3 Forgery\t\t18\r"
 const no_link = "There's no link to make"
 
 // Returns the summary's sentences under "Links".
@@ -46,7 +46,7 @@ const one_group = """
   """
 
 test "g and y make the other counts concurrent with the selected one" {
-  var desk = desk_after([three_counts + home])
+  var desk = desk_after([fraud_counts + home])
   desk.group("Count 1 Fraud", "2 links")
   expect desk.printed().starts_with(one_group)
   expect desk.links() == [
@@ -56,7 +56,7 @@ test "g and y make the other counts concurrent with the selected one" {
 }
 
 test "Esc and Ctrl-C make no link, and nor does g outside the Counts panel" {
-  var desk = desk_after([three_counts + "g"])
+  var desk = desk_after([fraud_counts + "g"])
   desk.press(escape)
   desk.press("g" + ctrl_c)
   expect desk.shows("Quit without printing")
@@ -72,7 +72,7 @@ test "Esc and Ctrl-C make no link, and nor does g outside the Counts panel" {
 }
 
 test "the selected count comes second in each link, and the longest still leads" {
-  var desk = desk_after([three_counts])
+  var desk = desk_after([fraud_counts])
   desk.group("Count 3 Forgery", "2 links")
   expect desk.printed().starts_with(one_group)
   expect desk.links() == [
@@ -82,7 +82,7 @@ test "the selected count comes second in each link, and the longest still leads"
 }
 
 test "a count that has the link keeps it as it was" {
-  var desk = desk_after([three_counts + "c1\r2\r" + home])
+  var desk = desk_after([fraud_counts + "c1\r2\r" + home])
   desk.group("Count 1 Fraud", "1 link")
   expect desk.links() == [
     "Count 1 Fraud is concurrent with Count 2 Theft.",
@@ -92,7 +92,7 @@ test "a count that has the link keeps it as it was" {
 }
 
 test "a later count isn't linked, and the links go with their count" {
-  var desk = desk_after([three_counts + home + "gyaCount 4 Firearm\t2\r"])
+  var desk = desk_after([fraud_counts + home + "gyaCount 4 Firearm\t2\r"])
   expect desk.printed().contains("\nChain 2: 2 years (730 days)\n  ● Count 4 Firearm ")
   desk.press("s4\r3\r")
   expect desk.shows("Controlling term: 7 years (2,555 days)")
@@ -153,7 +153,7 @@ test "the selected count stays in view when the keys take a second line" {
 }
 
 test "the question names the counts that can't be linked, and doesn't count their links" {
-  var desk = desk_after([three_counts + "aCount 4 Arson\t\t\t\t \rs3\r1\r" + home + "g"])
+  var desk = desk_after([fraud_counts + "aCount 4 Arson\t\t\t\t \rs3\r1\r" + home + "g"])
   expect desk.shows("2 counts can't be linked")
   expect desk.shows("Count 3 Forgery ✗ makes a cycle") and desk.shows("Count 4 Arson ✗ not imposed")
   desk.press(escape)
@@ -169,7 +169,7 @@ test "the question names the counts that can't be linked, and doesn't count thei
 
 test "two links that would make a cycle together count as one" {
   // Count 1 is cut to 1 year, so that neither link would add time.
-  var desk = desk_after([three_counts + "s3\r2\r{home}e\t{clear_field}1\rg"])
+  var desk = desk_after([fraud_counts + "s3\r2\r{home}e\t{clear_field}1\rg"])
   expect desk.shows("Count 3 Forgery ✗ makes a cycle")
   desk.press(escape)
   desk.group("Count 1 Fraud", "1 link")
@@ -182,7 +182,7 @@ test "two links that would make a cycle together count as one" {
 
 test "the question and its keys stay in view while the counts that can't be linked scroll" {
   var desk =
-    desk_after([List.filled_by(30, n => "aX {n}\t\t\t\t \r").join("") + three_counts + "g"])
+    desk_after([List.filled_by(30, n => "aX {n}\t\t\t\t \r").join("") + fraud_counts + "g"])
   for (keys, row) in [("", "X 0 ✗"), (end, "X 29 ✗")] {
     desk.press(keys)
     expect desk.shows(row) and desk.shows("This makes 2 links.") and desk.has_dialog()

@@ -6,9 +6,10 @@ import unicode
 import unix { FakeTerminal }
 import ../main as program
 import ../testing/desk { Desk }
-import ../testing/docket { Docket, Entry, squeezed }
+import ../testing/docket { Docket, Entry }
 import ../testing/keyboard { clear_field, down, home, spelled_escape }
 import ../testing/slow_model { Drawn, Length, Slot, Tie, counted, slots }
+import ../testing/spacing { squeezed }
 
 with Env = FakeEnv.new(),
   Log = FakeLog.new(),

@@ -6,9 +6,9 @@ import ../testing/keyboard {
   backspace, clear_field, ctrl_c, ctrl_l, down, end, escape, home, page_down, page_up, right,
   spelled_escape, up, wheel_down, wheel_up,
 }
+import ../testing/typed_counts { linked_fraud_counts, robbery_counts }
 
 const names: List<Text> = ["Count 1 Robbery", "Count 2 Assault", "Count 3 Firearm"]
-const three_counts = "aCount 1 Robbery\t5\raCount 2 Assault\t2\raCount 3 Firearm\t10\r"
 
 table Press | keys: Str {
   enter     | "\r"
@@ -48,7 +48,7 @@ fn Choice.is_made(self) -> Bool {
 test "a link joins only counts that were searched for or selected" (presses: List<Press>) {
   (key, phrase) = each(("c", "concurrent with"), ("s", "consecutive to"))
   var desk = Desk {}, choice = Choice {}, picked = List<Text>()
-  desk.press(three_counts + key)
+  desk.press(robbery_counts + key)
   for press in presses {
     selected = names.first_where(name => desk.selection.contains(name))
     expect (selected is not none)
@@ -104,7 +104,7 @@ const openings: List<Text> = [
 
 fn desk_at(opening: Str) -> Desk {
   var desk = Desk {}
-  desk.press(three_counts + "s2\r1\r" + opening)
+  desk.press(robbery_counts + "s2\r1\r" + opening)
   desk
 }
 
@@ -140,7 +140,6 @@ test "Ctrl-C and then Esc leave the screen and the focus as Esc alone would" {
 }
 
 const go_back = "Press Esc to go back."
-const forgery = "aCount 1 Fraud\t5\raCount 2 Theft\t3\raCount 3 Forgery\t\t18\rs3\r1\r"
 
 test "a count that's typed without a changes nothing, and leaves its question open" {
   (name, question) = each(
@@ -152,7 +151,7 @@ test "a count that's typed without a changes nothing, and leaves its question op
     ("Liquor delivery", "Quit without printing the summary?"),
   )
   var desk = Desk {}
-  desk.press(forgery)
+  desk.press(linked_fraud_counts)
   before = desk.printed()
   desk.press("{name}\t2\r")
   expect desk.printed() == before and not desk.session.has_quit()
@@ -164,7 +163,7 @@ test "a count that's typed without a changes nothing, and leaves its question op
 
 test "a y that's meant for p removes nothing, if Esc and p arrive together" {
   var desk = Desk {}
-  desk.press(forgery + "r{escape}py")
+  desk.press(linked_fraud_counts + "r{escape}py")
   expect desk.app.judgment.order.size == 3 and desk.screen.contains(go_back)
   desk.press(escape)
   desk.press("ry")
@@ -173,7 +172,7 @@ test "a y that's meant for p removes nothing, if Esc and p arrive together" {
 
 test "y prints after the summary has been scrolled" {
   var desk = Desk {}
-  desk.press(forgery + "p{down}{up}y")
+  desk.press(linked_fraud_counts + "p{down}{up}y")
   expect desk.app.outcome is some(:print)
 }
 
@@ -214,7 +213,7 @@ type Strokes = List<Stroke> where it.size <= 5
 test "y answers a question just if no other character has been typed there" (strokes: Strokes) {
   for (keys, offer) in questions {
     var desk = Desk {}, is_stray = false
-    desk.press(forgery + keys)
+    desk.press(linked_fraud_counts + keys)
     before = copy desk
     for stroke in strokes {
       if stroke is not :other_key(_) { is_stray = true }
@@ -242,7 +241,7 @@ test "y answers a question just if no other character has been typed there" (str
 test "after a stray character, Ctrl-C asks afresh or else quits" {
   (keys, offer) = each(questions)
   var desk = Desk {}
-  desk.press(forgery + keys + "x{ctrl_c}")
+  desk.press(linked_fraud_counts + keys + "x{ctrl_c}")
   if offer == "y quits" {
     expect desk.app.outcome is some(:interrupt)
   } else {

@@ -1,8 +1,9 @@
 // Types judgments with suspended time, life terms and credit, on a screen of 24 rows and 80
 // columns.
 import ../testing/desk { Desk }
-import ../testing/docket { squeezed }
 import ../testing/keyboard { clear_field, escape, to_serve, up }
+import ../testing/spacing { squeezed }
+import ../testing/typed_counts { unnumbered_counts }
 
 // Returns the headline and the lines under it, which the screen has to have too.
 fn Desk.headlines(self) -> List<Text> {
@@ -164,7 +165,7 @@ test "the credit is a whole number of days, which outlasts the sentence" {
 
 test "a judgment that uses none of this has the summary that it always had" {
   var desk = Desk {}
-  desk.press("aRobbery\t5\raAssault\t2\t6\raFirearm\t3\rcass\rrob\rsfire\rass\r")
+  desk.press(unnumbered_counts + "cass\rrob\rsfire\rass\r")
   desk.press(each("", "t30\rt{clear_field}\r"))
   expect desk.printed() == """
     SENTENCE SUMMARY

@@ -4,7 +4,7 @@ import extra/tui { Event }
 import ../app { App }
 import ../summary
 import ../view
-import ./docket { squeezed }
+import ./spacing { squeezed }
 
 pub data Desk {
   app: App = App {},

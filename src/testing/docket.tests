@@ -1,6 +1,7 @@
 // What a clerk has entered, and a reader who checks a printed summary against it line by line.
 // Like the slow model, it calls none of the program's code.
 import ./slow_model { Imposed, Model, Slot, Span, Tally, Tie, counted, longer, sum }
+import ./spacing { squeezed }
 
 pub data Entry { slot: Slot, name: Text, sentence: Imposed? }
 
@@ -69,8 +70,6 @@ data Reader {
   // The row by which a later chain would branch off at each group that's been read.
   forks: Map<Text, Progress> = Map(),
 }
-
-pub fn squeezed(row: Str) -> Text { row.words().list().join(" ") }
 
 fn Reader.expect_row(edit self, row: Str) { expect @rows.pop_front() == squeezed(row) }
 

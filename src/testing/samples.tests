@@ -27,6 +27,8 @@ pub fn days(name: Str, amount: Amount) -> Count { imposed(name, Period { days: a
 
 pub fn not_imposed(name: Str) -> Count { Count { name, sentence: :not_imposed } }
 
+pub fn four_counts() -> List<Count> { [years("A", 1), years("B", 2), years("C", 3), years("D", 4)] }
+
 fn period_of(length: Length) -> Period {
   Period { years: length.years, months: length.months, days: length.days }
 }
