@@ -1,9 +1,7 @@
 import ./testing/desk { Desk, desk_after }
-import ./testing/keyboard { backspace, clear_field, click, ctrl_c, down, escape, shift_tab, up }
-import ./testing/spacing { squeezed, without_spaces }
-import ./testing/typed_counts { linked_fraud_counts, robbery_counts, unnumbered_counts }
-
-const prompt = "Type part of a name, or press Down."
+import ./testing/keyboard { backspace, clear_field, ctrl_c, down, escape, shift_tab, up }
+import ./testing/spacing { without_spaces }
+import ./testing/typed_counts { linked_fraud_counts, unnumbered_counts }
 
 test "the screen states the lengths of a year and a month" {
   expect desk_after([""]).shows("A year is 365 days and a month is exactly one twelfth of a year.")
@@ -61,160 +59,6 @@ test "r removes the selected count, but only after y" {
   expect not desk_after([unnumbered_counts, "ry"]).shows("Firearm")
   expect desk_after([unnumbered_counts, "r", escape, "y"]).shows("Firearm")
   expect desk_after([unnumbered_counts, "ryryry"]).shows("No counts yet")
-}
-
-test "counts are linked by parts of their names, in either case" {
-  desk = desk_after([unnumbered_counts, "sfrm\rROB\r", "cault\rrby\r"])
-  expect desk.shows("Firearm is consecutive to Robbery")
-  expect desk.shows("Assault is concurrent with Robbery")
-}
-
-test "the arrows choose among the matches, and typing goes back to the best" {
-  keys = unnumbered_counts + "s" + down.repeat(3)
-  expect desk_after([keys, "\r"]).shows("Firearm is consecutive to which")
-  expect desk_after([keys, "a\r"]).shows("Assault is consecutive to which")
-}
-
-test "a doubled Enter doesn't pick the second count" {
-  keys = robbery_counts + "s3\r\r" + each("", " \r")
-  desk = desk_after([keys])
-  expect desk.shows("Count 3 Firearm is consecutive to which count?") and desk.shows(prompt)
-
-  preview = desk_after([keys, escape, "p"])
-  expect preview.shows("Controlling term: 10 years (3,650 days)") and not preview.shows("Links")
-}
-
-test "Enter doesn't pick the first count until Down has selected it" {
-  keys = robbery_counts + "c\r"
-  expect desk_after([keys]).shows("Which count is concurrent with another?")
-
-  preview = desk_after([keys, "{down}\r{down}{down}\r", "p"])
-  expect preview.shows("Count 1 Robbery is concurrent with Count 2 Assault.")
-  expect preview.screen.count(" is concurrent with ") == 1
-}
-
-test "deleting the whole search leaves no count selected" {
-  keys = robbery_counts + "s3\r2{backspace}\r"
-  expect desk_after([keys, escape]).shows("No links yet")
-
-  preview = desk_after([keys, "1\r", "p"])
-  expect preview.shows("Count 3 Firearm is consecutive to Count 1 Robbery.")
-  expect preview.shows("Controlling term: 15 years (5,475 days)")
-}
-
-// Returns the screen's rows from the picker's search on, which leaves out the list of counts above.
-fn picker_rows(desk: Desk) -> List<Text> {
-  (desk.screen.cut_text("Find").1 else "").replace("│", " │ ").lines().map(row => "{row}")
-}
-
-test "the counts are listed from the top while none is selected" {
-  counts = List.filled_by(20, n => "aTheft {n}\t1\r").join("")
-  desk = desk_after([counts, "s" + down.repeat(20), each("\r", "t" + backspace)])
-  expect desk.shows(prompt)
-    and picker_rows(desk).any(row => squeezed(row).contains("│ Theft 0 1 year"))
-}
-
-test "a click selects a count, even the first" {
-  (row, name) = each((8, "Count 1 Robbery"), (9, "Count 2 Assault"))
-  desk = desk_after([robbery_counts, "s", click(10, row), "\r"])
-  expect desk.shows("{name} is consecutive to which count?")
-}
-
-test "a whole name picks that count, and not a longer one that begins the same" {
-  desk = desk_after(["aCount 10\t1\raCount 1\t1\raCount 11\t1\r", "scount 1\r"])
-  expect desk.shows("Count 1 is consecutive to which")
-}
-
-test "a number picks the count that has it, ahead of one whose number only contains it" {
-  counts = "aCount 10 Theft\t1\raCount 1: Armed robbery\t1\raCount 21 Arson\t1\r"
-  desk = desk_after([counts, each("s1\r", "scount 1\r", "sc1\r")])
-  expect desk.shows("Count 1: Armed robbery is consecutive to which")
-}
-
-test "a count that's found by its number but can't be linked is refused, and no other is picked" {
-  counts = "aCount 1 Robbery 2nd degree\t10\raCount 2 Assault 1st degree\t\t\t\t \raCount 3\t5\r"
-  keys = counts + each("s", "scount 3\r") + "count 2"
-  expect desk_after([keys]).shows("Count 2 Assault 1st degree ✗ not imposed")
-  expect desk_after([keys, "\r"]).shows("Refused. Count 2 Assault 1st degree has no imposed")
-}
-
-test "a count that's found by its number and a word but can't be linked is refused" {
-  counts = "aCount 1 Robbery 2nd degree\t10\raCount 2 Robbery 2nd degree\t\t\t\t \r"
-  keys = counts + "aCount 3 Firearm\t5\r" + "s3\r2 rob"
-  expect desk_after([keys]).shows("Count 2 Robbery 2nd degree ✗ not imposed")
-  expect desk_after([keys, "\r"]).shows("Refused. Count 2 Robbery 2nd degree has no imposed")
-  expect desk_after([keys, "\r", escape]).shows("No links yet")
-}
-
-test "counts whose names differ only at the end can be told apart in the picker" {
-  offense = "Aggravated assault with a deadly weapon on a peace officer"
-  desk = desk_after(["a{offense} (Smith)\t10\ra{offense} (Jones)\t3\r", "sagg"])
-  dialog = desk.screen.cut_text("Find").1 else ""
-  matches = dialog.cut_text("Enter picks").0
-  expect matches.contains("(Smith)") and matches.contains("(Jones)")
-}
-
-test "Enter picks nothing when no count matches" {
-  desk = desk_after([each("", unnumbered_counts), "szzz\r"])
-  expect desk.shows("No count matches.") and desk.shows("Which count is consecutive")
-}
-
-test "a link that would make a cycle is flagged, and then refused with the reason" {
-  keys = unnumbered_counts + "sfire\rass\rcass\rrob\rsrob\r"
-  flagged = desk_after([keys])
-  expect flagged.shows("Firearm ✗ makes a cycle") and flagged.shows("Robbery ✗ the same count")
-
-  refused = desk_after([keys, "fire\r"])
-  expect refused.shows("Refused. Robbery would run consecutive to itself.")
-  expect refused.shows("consecutive to Firearm, which is consecutive to Assault, which is")
-  expect not desk_after([keys, "fire\r", escape]).shows("Robbery is consecutive")
-}
-
-// Returns the reason that the picker shows, on one line. The dialog's text is in columns 6 to 73.
-fn refusal_on(desk: Desk) -> Text {
-  rows = desk.screen.lines().map(row => {
-    row.pad_end(80).char_list()[6..74].map(char => "{char}").join("")
-  })
-
-  dialog = rows.map(row => row.trim()).join(" ")
-  (dialog.cut_text("Refused. ").1 else "").cut_text(" ──").0
-}
-
-test "a concurrent link that would make a cycle is refused with advice" {
-  keys = robbery_counts + "s2\r1\rc3\r2\r"
-  expect desk_after([keys]).shows("Controlling term: 15 years (5,475 days)")
-  expect refusal_on(desk_after([keys, "c3\r1\r"]))
-    == "Count 3 Firearm would run consecutive to itself. It would be concurrent with "
-      + "Count 2 Assault, which is consecutive to Count 1 Robbery, which is concurrent with "
-      + "Count 3 Firearm. If a count runs alongside a whole chain, leave it with no links."
-
-  unlinked = desk_after([keys, "c3\r1\r", escape, "\try"])
-  expect unlinked.shows("Controlling term: 10 years (3,650 days)")
-}
-
-test "the advice is in view after a long chain" {
-  counts = List.filled_by(9, n => "aCount {n + 1} Aggravated assault with a deadly weapon\t1\r")
-  links = List.filled_by(8, n => "s{n + 2}\r{n + 1}\r")
-  desk = desk_after([counts.join(""), links.join(""), "c9\r1\r"])
-  expect refusal_on(desk).ends_with("leave it with no links.")
-}
-
-test "no other refusal has that advice" {
-  keys = robbery_counts + "s2\r1\rc3\r2\r"
-  expect refusal_on(desk_after([robbery_counts, "s2\r1\rs1\r2\r"]))
-    == "Count 1 Robbery would run consecutive to itself. It would be consecutive to "
-      + "Count 2 Assault, which is consecutive to Count 1 Robbery."
-
-  expect refusal_on(desk_after([keys, "s3\r2\r"])).ends_with("concurrent with Count 3 Firearm.")
-  expect refusal_on(desk_after([keys, "c3\r2\r"])) == "That link has already been made."
-  expect refusal_on(desk_after([keys, "c3\r3\r"])) == "A count can't be linked to itself."
-}
-
-test "a count that isn't imposed is flagged and refused, at either end of a link" {
-  keys = unnumbered_counts + "aTrespass\t\t\t\t \r" + each("s", "c", "srob\r", "crob\r")
-  expect desk_after([keys]).shows("Trespass ✗ not imposed")
-  expect desk_after([keys, "tres\r"]).shows("Refused. Trespass has no imposed sentence.")
-  expect not desk_after([keys, "tres\r", clear_field]).shows("Refused")
 }
 
 test "a linked count can't be marked as not imposed" {

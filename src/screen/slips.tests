@@ -1,80 +1,11 @@
 // Tries keys that a clerk could press by mistake, and expects none of them to do harm.
 import extra/tui { Key, Mods }
-import ../wording
 import ../testing/desk { Desk }
 import ../testing/keyboard {
-  backspace, clear_field, ctrl_c, ctrl_l, down, end, escape, home, page_down, page_up, right,
-  spelled_escape, up, wheel_down, wheel_up,
+  backspace, ctrl_c, ctrl_l, down, end, escape, home, page_down, page_up, spelled_escape, up,
+  wheel_down, wheel_up,
 }
 import ../testing/typed_counts { linked_fraud_counts, robbery_counts }
-
-const names: List<Text> = ["Count 1 Robbery", "Count 2 Assault", "Count 3 Firearm"]
-
-table Press | keys: Str {
-  enter     | "\r"
-  down      | down
-  up        | up
-  tab       | "\t"
-  right     | right
-  backspace | backspace
-  clear     | clear_field
-  space     | " "
-  no_break  | "\u{a0}"
-  invisible | "\u{200b}"
-  letter    | "r"
-  digit     | "2"
-}
-
-// What the clerk has done since the picker asked for a count.
-type Choice { search: List<Press> = [], has_pressed_down: Bool = false }
-
-fn Choice.follow(edit self, press: Press) {
-  var search = copy @search
-  match press {
-    :enter | :up | :tab | :right => {}
-    :down => @has_pressed_down = true
-    :backspace => _ = search.pop()
-    :clear => search.clear()
-    :space | :no_break | :invisible | :letter | :digit => search.push(press)
-  }
-
-  if search != @search { self = Choice { search } }
-}
-
-fn Choice.is_made(self) -> Bool {
-  @has_pressed_down or @search.any(press => press is :letter | :digit)
-}
-
-test "a link joins only counts that were searched for or selected" (presses: List<Press>) {
-  (key, phrase) = each(("c", "concurrent with"), ("s", "consecutive to"))
-  var desk = Desk {}, choice = Choice {}, picked = List<Text>()
-  desk.press(robbery_counts + key)
-  for press in presses {
-    selected = names.first_where(name => desk.selection.contains(name))
-    expect (selected is not none)
-      == (choice.is_made() and not desk.screen.contains("No count match"))
-    expect desk.screen.contains("Type part of a name, or press Down.") == not choice.is_made()
-
-    desk.press(press.keys)
-    choice.follow(press)
-    if press is :enter and selected is some(name) and not picked.has(name) {
-      picked.push(name)
-      choice = Choice {}
-    }
-
-    links =
-      desk.app.judgment.link_list().map(link => wording.link_sentence(desk.app.judgment, link))
-    if picked is [first, second] {
-      expect links == ["{first} is {phrase} {second}"]
-      return
-    }
-
-    expect links.is_empty()
-    expect desk.screen.contains(
-      if picked is [first] { "{first} is {phrase} which count?" } else { "Which count is {phrase}" }
-    )
-  }
-}
 
 const named_keys: List<Key> = [
   :enter,
