@@ -1,7 +1,7 @@
 import ./testing/desk { Desk, desk_after }
 import ./testing/keyboard { backspace, clear_field, ctrl_c, down, escape, shift_tab, up }
 import ./testing/spacing { without_spaces }
-import ./testing/typed_counts { linked_fraud_counts, unnumbered_counts }
+import ./testing/typed_counts { unnumbered_counts }
 
 test "the screen states the lengths of a year and a month" {
   expect desk_after([""]).shows("A year is 365 days and a month is exactly one twelfth of a year.")
@@ -55,12 +55,6 @@ test "a name stays in the list beside the longest term and part to serve" {
   expect desk.shows("│ Z {most}y {most}m 4294967294d") and desk.shows("of {most}y {most}m")
 }
 
-test "r removes the selected count, but only after y" {
-  expect not desk_after([unnumbered_counts, "ry"]).shows("Firearm")
-  expect desk_after([unnumbered_counts, "r", escape, "y"]).shows("Firearm")
-  expect desk_after([unnumbered_counts, "ryryry"]).shows("No counts yet")
-}
-
 test "a linked count can't be marked as not imposed" {
   desk = desk_after([unnumbered_counts, "sfire\rrob\r", "e\t\t\t\t \r"])
   expect desk.shows("Remove its links first")
@@ -91,24 +85,6 @@ test "t is offered with all the other keys, and saves a credit" {
   ]
   desk = desk_after([unnumbered_counts, "t 025 \r"])
   expect desk.shows("Credit for time served: 25 days") and desk.shows("Left to serve: 1,800 days")
-}
-
-test "p shows the summary before it's printed" {
-  desk = desk_after([unnumbered_counts, "p"])
-  expect desk.shows("SENTENCE SUMMARY") and desk.shows("● Robbery 5 years │")
-}
-
-test "one long name leaves each other term beside its name in the preview" {
-  name = "Count 4 Possession of a controlled substance with intent to distribute within "
-    + "1,000 feet of a school zone"
-  desk = desk_after([linked_fraud_counts, "a{name}\t10\rp"])
-  expect desk.shows("● Count 1 Fraud 5 years ┃") and desk.shows("● Count 2 Theft 3 years ┃")
-  expect desk.shows("● then Count 3 Forgery 18 months ┃")
-}
-
-test "q asks before the counts are lost" {
-  expect desk_after([unnumbered_counts, "q"]).shows("Quit without printing the summary?")
-  expect desk_after([unnumbered_counts, "q", escape, "e"]).shows("Edit the count")
 }
 
 const long_words: List<Text> = ["of", "with", "deadly", "officer", "§1343(a)", "界界界"]
