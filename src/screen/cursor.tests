@@ -1,7 +1,13 @@
 // Moves about the form for a count, typing and deleting, and follows where the cursor should be.
 import ../term_fields { TermFields }
-import ../testing/desk { Desk }
+import ../testing/desk { Desk, desk_after }
 import ../testing/keyboard { backspace, clear_field, down, shift_tab, up }
+
+test "the cursor stays in the part to serve when it and the term have been cleared" {
+  back = shift_tab.repeat(4)
+  keys = "aCount 1\t10\t\t\t\t3\r" + "e\t{clear_field}\t\t\t\t{backspace}4{back}12\r"
+  expect desk_after([keys]).shows("│ Count 1 4y of 12y │")
+}
 
 // In the order that Tab goes through them.
 type Field =

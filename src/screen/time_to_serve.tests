@@ -163,7 +163,7 @@ test "the credit is a whole number of days, which outlasts the sentence" {
   expect desk.headlines() == ["No controlling term: no sentence is imposed."]
 }
 
-test "a judgment that uses none of this has the summary that it always had" {
+test "a summary says nothing of suspended time, life or credit if the judgment has none" {
   var desk = Desk {}
   desk.press(unnumbered_counts + "cass\rrob\rsfire\rass\r")
   desk.press(each("", "t30\rt{clear_field}\r"))

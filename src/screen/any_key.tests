@@ -1,8 +1,8 @@
-// Tries keys that a clerk could press by mistake, and expects none of them to do harm.
+// Presses any key on any screen, and expects none to end the program by itself or to cause a panic.
 import extra/tui { Key, Mods }
 import ../testing/desk { Desk }
-import ../testing/keyboard { ctrl_c, escape }
-import ../testing/typed_counts { robbery_counts }
+import ../testing/keyboard { clear_field, ctrl_c, down, escape, up }
+import ../testing/typed_counts { robbery_counts, unnumbered_counts }
 
 const named_keys: List<Key> = [
   :enter,
@@ -65,4 +65,48 @@ test "Ctrl-C and then Esc leave the screen and the focus as Esc alone would" {
   other.press(escape)
   expect desk.screen == other.screen and desk.selection == other.selection
   expect desk.session.focused_name() == other.session.focused_name()
+}
+
+// Whole actions are mixed with single keys, since random keys alone would rarely make a link.
+const moves: List<Text> = [
+  "aA\t1\r",
+  "aB\t\t2\r",
+  "aÇ 界\t\t\t3\r",
+  "aD\t\t\t\t \r",
+  "sa\rb\r",
+  "sb\rc\r",
+  "ca\rc\r",
+  "aE\tlife\r",
+  "aF\t9\t\t\t\t2\r",
+  "t400\r",
+  "ry",
+  "gy",
+  "g",
+  "t",
+  "a",
+  "c",
+  "s",
+  "e",
+  "r",
+  "p",
+  "q",
+  "y",
+  "1",
+  " ",
+  "\t",
+  "\r",
+  up,
+  down,
+  escape,
+  clear_field,
+  ctrl_c,
+]
+
+test "no keys cause a panic, on a screen of any size" (choices: List<u8>, columns: u8, rows: u8) {
+  var desk = Desk.sized(columns % 100 + 1, rows % 30 + 1)
+  desk.press(unnumbered_counts)
+  for choice in choices.first_items(40) {
+    desk.press(moves[choice % moves.size])
+    if desk.session.has_quit() { return }
+  }
 }
