@@ -20,6 +20,13 @@ test "q quits, and the terminal is put back" {
   expect Stdout.out.contains("Counts")
 }
 
+test "q doesn't ask before a credit is lost, if there are no counts" {
+  run_as_written()
+  Stdin.after(1s, "t30\rq")
+  expect main() == 0
+  expect not Stdout.out.contains("Quit without printing") and not Stdout.out.contains("SUMMARY")
+}
+
 test "the summary is printed once it's confirmed" {
   run_as_written()
   Stdin.after(1s, "aRobbery\t5\raFirearm\t3\rsfire\rrob\rpy")

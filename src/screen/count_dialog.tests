@@ -14,6 +14,17 @@ test "a count that's refused stays in the form, to be corrected" {
   expect desk_after(["aTheft\tx\r", clear_field, "4\r"]).shows("Theft 4 years")
 }
 
+test "the form says what's missing, the term first" {
+  expect desk_after(["a\r"]).shows("Enter the term, or mark the count as not imposed.")
+  expect desk_after(["a\r", "\t5\r"]).shows("Enter the count's name.")
+}
+
+test "the form refuses a name that differs from another only in case and spaces" {
+  desk = desk_after(["aCount 1 Theft\t1\r", "aCOUNT 1  theft\t2\r"])
+  expect desk.shows("Another count has that name. Add the count's number to tell them")
+  expect desk.shows("│ apart. │") and desk.app.judgment.order.size == 1
+}
+
 test "e edits the selected count, and Esc leaves it as it was" {
   expect desk_after([unnumbered_counts, up, "e\t\t\t15\r"])
     .shows("Assault 2 years, 6 months, 15 days")

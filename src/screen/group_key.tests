@@ -209,6 +209,24 @@ test "g leaves out the counts that would lengthen the term, but c still links th
   expect desk.shows("Controlling term: 30 years (10,950 days)")
 }
 
+test "one question gives both reasons for leaving a count out" {
+  var desk = desk_after([
+    "aCount 1 Fraud\t1\raCount 2 Theft\t2\raCount 3 Arson\t4\raCount 4 Murder\t10\r",
+    "s2\r1\r{home}g",
+  ])
+  expect desk.shows("This makes 1 link.") and desk.shows("Count 2 Theft ✗ makes a cycle")
+  expect desk.shows("Count 4 Murder ✗ lengthens the term")
+  desk.press("y")
+  expect desk.printed().split_text("\n\n").get(2) == """
+    Chain 1 controls: 10 years (3,650 days)
+      ● Count 4 Murder        10 years
+    Chain 2: 6 years (2,190 days)
+      ● Count 3 Arson          4 years
+      │   with Count 1 Fraud  (1 year)
+      ● then Count 2 Theft     2 years
+    """
+}
+
 const seven_years = "aCount 1 Robbery\t5\raCount 2 Assault\t2\rs2\r1\r"
 
 test "a count joins the selected one's chain only where it adds no time" {

@@ -20,6 +20,33 @@ test "q asks before the counts are lost" {
   expect desk_after([unnumbered_counts, "q", escape, "e"]).shows("Edit the count")
 }
 
+test "a stray character takes y from a question's keys, until it's asked again" {
+  var desk = desk_after(["aCount 1 Fraud\t5\raCount 2 Theft\t3\rs2\r1\r", "\tr"])
+  expect desk.shows("Remove this link? Count 2 Theft is consecutive to Count 1 Fraud.")
+  expect desk.hints() == "y removes it   Esc cancels"
+  desk.press("Yy")
+  expect desk.app.judgment.link_list().size == 1
+  expect desk.shows(go_back) and desk.hints() == "Esc cancels"
+
+  desk.press(escape)
+  desk.press("r\r\t{backspace}y")
+  expect desk.shows("No links yet") and desk.shows("Controlling term: 5 years (1,825 days)")
+  desk.press("p")
+  expect desk.hints() == "Up and Down scroll   y prints and quits   Esc cancels"
+  desk.press("x")
+  expect desk.hints() == "Up and Down scroll   Esc cancels"
+}
+
+test "with nothing to group, y isn't offered and isn't stray" {
+  var desk = desk_after(["aCount 1 Fraud\t5\r", "g"])
+  expect desk.shows("Nothing to group") and desk.hints() == "Esc cancels"
+  before = copy desk.screen
+  desk.press("y")
+  expect desk.screen == before and not desk.shows(go_back)
+  desk.press("x")
+  expect desk.shows(go_back)
+}
+
 test "a count that's typed without a changes nothing, and leaves its question open" {
   (name, question) = each(
     ("Forgery", "Remove Count 3 Forgery and its 1 link?"),

@@ -1,6 +1,6 @@
 // Types judgments with suspended time, life terms and credit, on a screen of 24 rows and 80
 // columns.
-import ../testing/desk { Desk }
+import ../testing/desk { Desk, desk_after }
 import ../testing/keyboard { clear_field, escape, to_serve, up }
 import ../testing/spacing { squeezed }
 import ../testing/typed_counts { unnumbered_counts }
@@ -161,6 +161,29 @@ test "the credit is a whole number of days, which outlasts the sentence" {
     == ["No controlling term: no sentence is imposed.", "Credit for time served: 1 day"]
   desk.save_credit("0")
   expect desk.headlines() == ["No controlling term: no sentence is imposed."]
+}
+
+test "a credit can come before any count, and stays when the last is removed" {
+  desk = desk_after(["t30\r", "aCount 1 Theft\t1\r", "ry"])
+  expect desk.headlines()
+    == ["No controlling term: no sentence is imposed.", "Credit for time served: 30 days"]
+  expect not desk.printed().contains("Left to serve")
+}
+
+test "the picker shows a whole life term, and the summary goes by its part to serve" {
+  var desk = desk_after(["aCount 1 Murder\tlife{to_serve}30\r", "t400\r", "s"])
+  expect desk.shows("│ Count 1 Murder life │")
+  desk.press(escape)
+  expect desk.headlines() == [
+    "Controlling term: 30 years (10,950 days)",
+    "With nothing suspended: life",
+    "Credit for time served: 400 days",
+    "Left to serve: 10,550 days",
+  ]
+
+  printed = desk.printed()
+  explained = printed.split_text("\n\n").list().last_items(3).map(it => it.cut_text(" is ").0)
+  expect explained == ["Where a term", "Life", "Credit"]
 }
 
 test "a summary says nothing of suspended time, life or credit if the judgment has none" {

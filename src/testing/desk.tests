@@ -48,5 +48,12 @@ pub fn Desk.shows(self, words: Str) -> Bool {
 
 pub fn Desk.has_dialog(self) -> Bool { @screen.contains("Esc cancels") }
 
+// Returns the last row of the open dialog, which offers its keys. Any spaces that begin it are
+// kept.
+pub fn Desk.hints(self) -> Text {
+  row = @screen.split_text("│").first_where(it => it.contains("Esc cancels"))
+  (row else panic("no dialog is open")).trim_prefix(" ").trim_end()
+}
+
 // Returns the summary that would be printed now.
 pub fn Desk.printed(self) -> Text { summary.of(@app.judgment) }
