@@ -6,10 +6,10 @@ import ./links { Link }
 import ./timeline { Timeline }
 import ./testing/samples
 import ./testing/slow_model {
-  Drawn, Imposed, Length, Model, Slot, Tally, Terms, Tie, is_same, slots,
+  DrawnSentence, Imposed, Length, Model, Slot, Tally, Terms, Tie, is_same, slots,
 }
 
-type Step = enter(Slot, Drawn) | remove(Slot) | link(List<Tie>) | unlink(Tie) | group(Slot)
+type Step = enter(Slot, DrawnSentence) | remove(Slot) | link(List<Tie>) | unlink(Tie) | group(Slot)
 
 // The model and the real judgment, which take each step together.
 data Both {
@@ -143,7 +143,7 @@ test "any entries, links and removals agree with the model" (
 
 test "chains that tie, or nearly do, agree with the model" (choices: [u8; slots], ties: List<Tie>) {
   var both = Both {}
-  for slot, choice in choices { both.enter(slot, Drawn.close(choice).as_allowed()) }
+  for slot, choice in choices { both.enter(slot, DrawnSentence.close(choice).as_allowed()) }
   for tie in ties {
     both.link(tie)
     check_chains(both)
@@ -151,7 +151,7 @@ test "chains that tie, or nearly do, agree with the model" (choices: [u8; slots]
 }
 
 test "grouping with any count agrees with the model, and changes neither total's length" (
-  drawn: [Drawn; slots],
+  drawn: [DrawnSentence; slots],
   ties: [Tie; 4],
 ) {
   var before = Both {}

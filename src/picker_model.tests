@@ -2,8 +2,7 @@
 // are built from words, so the model never has to read them.
 import unicode
 import extra/fuzzy
-import ./picker { Picker }
-import ./testing/samples { judgment_of, names_of, years }
+import ./testing/searches { entered, offered_in }
 
 // With so few words, drawn names often share some.
 table Word | written: Str | plain: Str | digits: Str | is_number: Bool {
@@ -95,12 +94,11 @@ test "each count is offered once, in the first place that fits it" (drawn: Names
     names.push_unique(name.reversed())
   }
 
-  case = judgment_of(names.map(name => years(text_of(name), 1)))
+  case = entered(names.map(text_of))
   for words in names.map(words_of) {
     for end in 0..=words.size {
       for typed in [words[..end], words[end..]] {
-        found = Picker { relation: :consecutive, typed: spelled(typed) }.matches(case)
-        expect names_of(case, found) == expected(names, typed)
+        expect offered_in(case, spelled(typed)) == expected(names, typed)
       }
     }
   }

@@ -6,7 +6,7 @@ import ./testing/samples {
   days, from_model, imposed, judgment_of, life, link_of, linked, months, not_imposed, serving,
   years,
 }
-import ./testing/slow_model { Drawn, Imposed, Tie, slots }
+import ./testing/slow_model { DrawnSentence, Imposed, Tie, slots }
 import ./testing/spacing { squeezed }
 
 // Returns the summary's lines, without the spaces that line them up.
@@ -188,7 +188,7 @@ fn words_for(tie: Tie) -> Text {
 }
 
 test "a reader finds each count and link once, in real chains" (
-  drawn: [Drawn; slots],
+  drawn: [DrawnSentence; slots],
   ties: List<Tie>,
   credit: u16?,
 ) {
@@ -210,7 +210,7 @@ test "a reader finds each count and link once, in real chains" (
 
 // Chains that tie may be worded differently, so the length alone isn't enough.
 test "the term with nothing suspended is worded as the headline would be" (
-  drawn: [Drawn; slots],
+  drawn: [DrawnSentence; slots],
   ties: List<Tie>,
 ) {
   var case = judgment_of([serving(months("Z", 12), 0)]), in_full = judgment_of([months("Z", 12)])
@@ -256,7 +256,9 @@ test "the counts line up within 72 columns, whatever their names" (entered: List
   check_columns(case)
 }
 
-test "a name of any length makes no other row wider than 72 columns" (sentences: [Drawn; 2]) {
+test "a name of any length makes no other row wider than 72 columns" (
+  sentences: [DrawnSentence; 2],
+) {
   other = from_model("Fraud", sentences[0].as_allowed())
   for length in 0..80 {
     long = from_model("界" + "x".repeat(length), sentences[1].as_allowed())

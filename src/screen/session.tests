@@ -8,7 +8,7 @@ import ../main as program
 import ../testing/desk { Desk }
 import ../testing/docket { Docket, Entry }
 import ../testing/keyboard { clear_field, down, home, spelled_escape }
-import ../testing/slow_model { Drawn, Length, Slot, Tie, counted, slots }
+import ../testing/slow_model { DrawnSentence, Length, Slot, Tie, counted, slots }
 import ../testing/spacing { squeezed }
 
 with Env = FakeEnv.new(),
@@ -31,7 +31,7 @@ const names: List<Text> = [
   " ",
 ]
 
-data Form { name: u8, sentence: Drawn }
+data Form { name: u8, sentence: DrawnSentence }
 
 // A count is found by typing its whole name, or by going down the list of all the counts.
 data Pick { row: u8, is_by_name: Bool }
@@ -249,7 +249,7 @@ type Steps = List<(Action, u8)> where it.size <= 16
 
 // The session begins with some counts and links, so that the steps have something to change.
 test "the summary that's printed has just what was typed" (
-  sentences: [Drawn; 5],
+  sentences: [DrawnSentence; 5],
   links: [Picks; 6],
   steps: Steps,
 ) {

@@ -172,7 +172,7 @@ fn DrawnLength.length(self) -> Length {
 }
 
 // A random sentence. A suspended one with no length is for life.
-pub type Drawn =
+pub type DrawnSentence =
   | close(u8)
   | other(Length)
   | life
@@ -180,7 +180,7 @@ pub type Drawn =
   | not_imposed
 
 // The part to serve may be too long.
-pub fn Drawn.as_typed(self) -> Imposed? {
+pub fn DrawnSentence.as_typed(self) -> Imposed? {
   match self {
     :close(index) => Imposed { length: DrawnLength.close(index).length() }
     :other(length) => Imposed { length }
@@ -194,6 +194,6 @@ pub fn Drawn.as_typed(self) -> Imposed? {
 }
 
 // A part to serve that's too long is left out.
-pub fn Drawn.as_allowed(self) -> Imposed? {
+pub fn DrawnSentence.as_allowed(self) -> Imposed? {
   @as_typed().map(it => if it.is_allowed() { it } else { Imposed { length: it.length } })
 }
