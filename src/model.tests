@@ -4,20 +4,17 @@ import ./grouping
 import ./judgment { CountId, Judgment }
 import ./links { Link }
 import ./timeline { Timeline }
+import ./testing/docket { Docket, Entry }
 import ./testing/samples
-import ./testing/slow_model {
-  DrawnSentence, Imposed, Length, Model, Slot, Tally, Terms, Tie, is_same, slots,
-}
+import ./testing/slow_model { DrawnSentence, Imposed, Length, Slot, Tally, Tie, is_same, slots }
 
 type Step = enter(Slot, DrawnSentence) | remove(Slot) | link(List<Tie>) | unlink(Tie) | group(Slot)
 
-// The model and the real judgment, which take each step together.
+// The docket and the real judgment, which take each step together.
 data Both {
-  model: Model = Model {},
-  in_full: Terms = Map(),
+  docket: Docket = Docket {},
   case: Judgment = Judgment.new(),
   ids: Map<Slot, CountId> = Map(),
-  order: List<Slot> = [],
 }
 
 fn Both.link_for(self, tie: Tie) -> Link? {
@@ -31,7 +28,7 @@ fn Both.link_for(self, tie: Tie) -> Link? {
 fn Both.enter(edit self, slot: Slot, sentence: Imposed?) {
   count = samples.from_model("Count {slot}", sentence)
   if @ids.get(slot) is some(id) {
-    if sentence is none and @model.ties.any(tie => tie.count == slot or tie.other == slot) {
+    if sentence is none and not @docket.ties_of(slot).is_empty() {
       expect @case.amend(id, count) fails :still_linked
       return
     }
@@ -39,18 +36,16 @@ fn Both.enter(edit self, slot: Slot, sentence: Imposed?) {
     @case.amend(id, count)
   } else {
     @ids[slot] = @case.add(count)
-    @order.push(slot)
   }
 
-  @model.terms[slot] = sentence.map(it => it.served().span())
-  @in_full[slot] = sentence.map(it => it.whole().span())
+  @docket.enter(Entry { slot, name: count.name, sentence })
 }
 
 fn Both.link(edit self, tie: Tie) {
   link = @link_for(tie) else return
-  if @model.allows(tie) {
+  if @docket.model().allows(tie) {
     @case.link(link)
-    @model.ties.push(tie)
+    @docket.ties.push(tie)
   } else {
     expect @case.link(link) fails _
   }
@@ -61,21 +56,18 @@ fn Both.apply(edit self, step: Step) {
     :enter(slot, drawn) => @enter(slot, drawn.as_allowed())
     :remove(slot) => {
       @case.remove(@ids.swap_remove(slot) else return)
-      _ = @model.terms.swap_remove(slot)
-      _ = @in_full.swap_remove(slot)
-      @order.retain(other => other != slot)
-      @model.ties.retain(tie => tie.count != slot and tie.other != slot)
+      @docket.remove(slot)
     }
     :link(ties) => for tie in ties.first_items(6) { @link(tie) }
     :unlink(tie) => {
       @case.unlink(@link_for(tie) else return)
-      @model.ties.retain(each => not is_same(each, tie))
+      @docket.ties.retain(each => not is_same(each, tie))
     }
     :group(slot) => {
       done = grouping.group(edit @case, @ids.get(slot) else return)
-      ties = @model.group_ties(slot, @order, @in_full)
+      ties = @docket.group_ties(slot)
       expect done.made == ties.filter_map(tie => @link_for(tie))
-      @model.ties += ties
+      @docket.ties += ties
     }
   }
 }
@@ -105,9 +97,8 @@ fn add_up_chains(lines: [diagram.Line]) -> List<(Text, Tally)> {
 fn check_chains(both: Both) {
   times = Timeline.of(both.case)
   lines = diagram.lines(both.case, times)
-  for slot, _ in both.model.terms {
-    expect lines.count(line => line.text.ends_with("Count {slot}") and not line.text.contains("○"))
-      == 1
+  for entry in both.docket.entries {
+    expect lines.count(line => line.text.ends_with(entry.name) and not line.text.contains("○")) == 1
   }
 
   chains = add_up_chains(lines)
@@ -116,9 +107,9 @@ fn check_chains(both: Both) {
     expect heading == "{title}: {total.words_and_days()}"
   }
 
-  if both.model.terms.any((_, length) => length is not none) {
+  if both.docket.entries.any(entry => entry.sentence is not none) {
     expect lines[0].kind is :controlling_heading
-    expect chains[0].1.span() == both.model.controlling()
+    expect chains[0].1.span() == both.docket.model().controlling()
     expect diagram.headline(times) == "Controlling term: {chains[0].1.words_and_days()}"
   } else {
     expect times.controlling is none and chains.is_empty()
@@ -135,8 +126,8 @@ test "any entries, links and removals agree with the model" (
     both.apply(step)
 
     listed = both.case.link_list()
-    expect listed.size == both.model.ties.size
-    expect both.model.ties.all(tie => both.link_for(tie) is some(link) and listed.has(link))
+    expect listed.size == both.docket.ties.size
+    expect both.docket.ties.all(tie => both.link_for(tie) is some(link) and listed.has(link))
     check_chains(both)
   }
 }

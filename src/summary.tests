@@ -8,6 +8,7 @@ import ./testing/samples {
 }
 import ./testing/slow_model { DrawnSentence, Imposed, Tie, slots }
 import ./testing/spacing { squeezed }
+import ./testing/summary_reader { check_summary }
 
 // Returns the summary's lines, without the spaces that line them up.
 fn printed(counts: [Count], links: [Str] = []) -> List<Text> {
@@ -204,7 +205,7 @@ test "a reader finds each count and link once, in real chains" (
     links.push(words_for(tie))
     var case = linked(counts, links.map(link => link[..]))
     case.set_credit(credit else 0)
-    entered.check_summary(of(case))
+    check_summary(entered, of(case))
   }
 }
 

@@ -10,6 +10,7 @@ import ../testing/docket { Docket, Entry }
 import ../testing/keyboard { clear_field, down, home, spelled_escape }
 import ../testing/slow_model { DrawnSentence, Length, Slot, Tie, counted, slots }
 import ../testing/spacing { squeezed }
+import ../testing/summary_reader { check_summary }
 
 with Env = FakeEnv.new(),
   Log = FakeLog.new(),
@@ -112,17 +113,15 @@ fn Clerk.may_save(self, entry: Entry) -> Bool {
   not entry.name.is_blank()
     and not others.any(other => unicode.equals_no_case(other.name, entry.name))
     and (entry.sentence?.is_allowed() else true)
-    and (entry.sentence is not none or not @docket.ties.any(tie => touches(tie, entry.slot)))
+    and (entry.sentence is not none or @docket.ties_of(entry.slot).is_empty())
 }
-
-fn touches(tie: Tie, slot: Slot) -> Bool { tie.count == slot or tie.other == slot }
 
 fn Clerk.add(edit self, form: Form, ending: Ending) {
   all_slots = List.filled_by(slots, slot => Slot(slot))
   slot = all_slots.first_where(free => not @docket.entries.any(it => it.slot == free)) else return
   @desk.press("a")
   entry = @fill_in(slot, form, has_term: true, has_part: false)
-  if @finish(ending, "\r", @may_save(entry)) { @docket.entries.push(entry) }
+  if @finish(ending, "\r", @may_save(entry)) { @docket.enter(entry) }
 }
 
 fn Clerk.amend(edit self, row: Int, form: Form, ending: Ending) {
@@ -131,7 +130,7 @@ fn Clerk.amend(edit self, row: Int, form: Form, ending: Ending) {
   @desk.press("e")
   has_part = before.sentence is some(given) and given.to_serve is not none
   entry = @fill_in(before.slot, form, has_term: before.sentence is not none, has_part: has_part)
-  if @finish(ending, "\r", @may_save(entry)) { @docket.entries[row] = entry }
+  if @finish(ending, "\r", @may_save(entry)) { @docket.enter(entry) }
 }
 
 // Selects a count in the picker, and expects a flag on it just if it can't be picked.
@@ -160,8 +159,7 @@ fn Clerk.link(edit self, picks: Picks, ending: Ending) {
 
 fn Clerk.group(edit self, row: Int, ending: Ending) {
   target = @docket.entries[row]
-  order = @docket.entries.map(entry => entry.slot)
-  ties = @docket.model().group_ties(target.slot, order, @docket.model_in_full().terms)
+  ties = @docket.group_ties(target.slot)
   @select("counts", row)
   @desk.press("g")
   expect @desk.screen.contains(
@@ -173,7 +171,7 @@ fn Clerk.group(edit self, row: Int, ending: Ending) {
   )
 
   // Each other count is either linked by then, or flagged.
-  linked = (@docket.ties + ties).count(tie => not tie.is_consecutive and touches(tie, target.slot))
+  linked = @docket.ties_of(target.slot).count(tie => not tie.is_consecutive) + ties.size
   if target.sentence is not none {
     expect @desk.screen.count("✗") == @docket.entries.size - 1 - linked
   }
@@ -184,17 +182,14 @@ fn Clerk.group(edit self, row: Int, ending: Ending) {
 
 fn Clerk.remove_count(edit self, row: Int, ending: Ending) {
   entry = @docket.entries[row]
-  links = @docket.ties.count(tie => touches(tie, entry.slot))
+  links = @docket.ties_of(entry.slot).size
   @select("counts", row)
   expect @desk.selection.starts_with("{entry.name} ")
   @desk.press("r")
   expect @desk.screen.contains(
     if links == 0 { "Remove {entry.name}?" } else { "Remove {entry.name} and its {links} link" }
   )
-  if @finish(ending, "y") {
-    _ = @docket.entries.remove(row)
-    @docket.ties.retain(tie => not touches(tie, entry.slot))
-  }
+  if @finish(ending, "y") { @docket.remove(entry.slot) }
 }
 
 // No rule gives the order of the links, so the clerk reads which one is selected.
@@ -226,7 +221,7 @@ fn Clerk.act(edit self, action: Action, ending: Ending) {
   }
 
   printed = @desk.printed()
-  @docket.check_summary(printed)
+  check_summary(@docket, printed)
   expect not @desk.has_dialog() and not @desk.session.has_quit()
   @check_screen(printed)
 }
