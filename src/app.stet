@@ -18,9 +18,9 @@ pub type Action = group(Grouping) | remove_count(CountId) | remove_link(Link) | 
 
 pub data Question {
   action: Action,
-  // True once a character other than y has been typed. The clerk is then typing something else,
-  // such as a name, and a y in that is no answer.
-  is_spoiled: Bool = false,
+  // A stray character is any but y. After one the clerk is typing something else, such as a name,
+  // and a y in that is no answer.
+  has_stray_character: Bool = false,
 }
 
 // How the clerk chose to finish.
@@ -55,11 +55,16 @@ pub fn App.start_linking(edit self, relation: Relation) {
   @dialog = :picker(Picker { relation })
 }
 
-pub fn App.ask(edit self, take action: Action) { @dialog = :question(Question { action }) }
+pub fn App.open_question(edit self, take action: Action) {
+  @dialog = :question(Question { action })
+}
 
 // True if nothing has changed since `before`, except that this has been asked afresh.
 spec fn App.has_asked(self, before: App, action: Action) -> Bool {
-  identical(self, App { ..before, dialog: :question(Question { action, is_spoiled: false }) })
+  identical(self, App {
+    ..before,
+    dialog: :question(Question { action, has_stray_character: false }),
+  })
 }
 
 pub fn App.start_grouping(edit self) {
@@ -69,7 +74,7 @@ pub fn App.start_grouping(edit self) {
     identical(self, old self)
   }
 
-  @ask(:group(grouping.preview(@judgment, @selected_count() else return)))
+  @open_question(:group(grouping.preview(@judgment, @selected_count() else return)))
 }
 
 pub fn App.start_removing_count(edit self) {
@@ -79,7 +84,7 @@ pub fn App.start_removing_count(edit self) {
     identical(self, old self)
   }
 
-  @ask(:remove_count(@selected_count() else return))
+  @open_question(:remove_count(@selected_count() else return))
 }
 
 pub fn App.start_removing_link(edit self) {
@@ -89,7 +94,7 @@ pub fn App.start_removing_link(edit self) {
     identical(self, old self)
   }
 
-  @ask(:remove_link(@selected_link() else return))
+  @open_question(:remove_link(@selected_link() else return))
 }
 
 // Nothing is saved, so this asks first if there's anything to lose.
@@ -100,7 +105,7 @@ pub fn App.quit(edit self) {
     identical(self, App { ..old self, outcome: :discard })
   }
 
-  if @judgment.order.is_empty() { @outcome = :discard } else { @ask(:discard) }
+  if @judgment.order.is_empty() { @outcome = :discard } else { @open_question(:discard) }
 }
 
 // Answers Ctrl-C by asking what `quit` asks, in place of any open dialog. It ends the program only
@@ -116,13 +121,13 @@ pub fn App.interrupt(edit self) {
   if @judgment.order.is_empty() or @dialog is some(:question(Question { action: :discard, .. })) {
     @outcome = :interrupt
   } else {
-    @ask(:discard)
+    @open_question(:discard)
   }
 }
 
 spec fn App.action_at_y(self) -> Action? {
   some(:question(question)) = @dialog else return none
-  if question.is_spoiled { none } else { question.action }
+  if question.has_stray_character { none } else { question.action }
 }
 
 // Does what the open dialog is for. The dialog stays open if that's refused, or has more to ask.
@@ -164,8 +169,8 @@ pub fn App.confirm(edit self) {
     }
   }
 
-  // Once another character has been typed at a question, nothing answers it.
-  claim if old @dialog is some(:question(question)) and question.is_spoiled {
+  // Once a stray character has been typed at a question, nothing answers it.
+  claim if old @dialog is some(:question(question)) and question.has_stray_character {
     identical(self, old self)
   }
 
@@ -210,7 +215,7 @@ pub fn App.confirm(edit self) {
       @link_row = @judgment.link_list().find(link) else panic("the link was just made")
     }
     :question(question) => {
-      if question.is_spoiled { return }
+      if question.has_stray_character { return }
       match question.action {
         :group(asked) => _ = grouping.group(edit @judgment, asked.target)
         :remove_count(id) => @judgment.remove(id)

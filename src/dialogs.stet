@@ -1,21 +1,16 @@
-// The dialogs that open over the main screen, and their keys.
+// The dialogs that open over the main screen, and their keys. The questions are in questions.stet.
 import extra/term_ui as ui
-import extra/tui { Event }
-import ./app { App, Question }
+import ./app { App }
 import ./count_form { CountForm }
 import ./credit_form { CreditForm }
-import ./grouping { Grouping }
+import ./dialog_box { Answer }
 import ./judgment { CountId, Judgment }
 import ./picker { Picker }
-import ./summary
+import ./questions
 import ./term_fields { TermFields }
 import ./wording
 
 const match_rows = 8
-const left_out_rows = 8
-const quit_warning = "Quit without printing the summary? The counts and links will be lost."
-
-type Answer = undecided | confirmed | canceled | interrupted
 
 pub fn show(edit app: App) {
   edit dialog = app.dialog else return
@@ -23,7 +18,7 @@ pub fn show(edit app: App) {
     :count_form(form) => count_dialog(edit form)
     :credit_form(form) => credit_dialog(edit form)
     :picker(picker) => picker_dialog(edit picker, app.judgment)
-    :question(question) => question_dialog(edit question, app.judgment)
+    :question(question) => questions.show(edit question, app.judgment)
   }
 
   match answer {
@@ -34,83 +29,9 @@ pub fn show(edit app: App) {
   }
 }
 
-// Draws a dialog that Esc cancels. `content` returns true when the clerk confirms it.
-// The keys are spelled out in `hint`, since `key_help` leaves out those that an input takes.
-fn dialog_box(
-  title: Str,
-  hint: Str,
-  width: ui.Length = :fixed(72),
-  height: ui.Length = :fit,
-  content: fn() -> Bool,
-) -> Answer {
-  var answer = Answer.undecided
-  ui.dialog(title, title, width: width, height: height, () => {
-    if content() { answer = :confirmed }
-    if ui.is_pressed(:escape) { answer = :canceled }
-
-    // An open dialog hides the main screen's Ctrl-C, and one that isn't handled ends the program.
-    if ui.is_pressed(:char('c'), mods: :ctrl) { answer = :interrupted }
-    ui.separator()
-    ui.label("{hint.trim_end()}   Esc cancels".trim_start(), style: ui.theme().muted)
-  })
-
-  answer
-}
-
-fn question_dialog(edit question: Question, case: Judgment) -> Answer {
-  ui.intercept_keys(event => {
-    if not is_stray(event) { return false }
-    question.is_spoiled = true
-    true
-  })
-
-  match question.action {
-    :group(asked) => group_dialog(question, asked, case)
-    :remove_count(id) => ask(question, "removes it", removal_question(case, id))
-    :remove_link(link) => {
-      ask(question, "removes it", "Remove this link? {wording.link_sentence(case, link)}.")
-    }
-    :print => print_dialog(question, case)
-    :discard => ask(question, "quits", quit_warning)
-  }
-}
-
-// True for any character but y. A key that comes right after Esc arrives with Alt, so that counts
-// even for y or Ctrl-C.
-fn is_stray(event: Event) -> Bool {
-  match event {
-    :key(:char('y'), :plain) => false
-    :key(:char(_), mods) => mods.has_alt or not mods.has_ctrl
-    :paste(_) => true
-    else => false
-  }
-}
-
-fn y_hint(question: Question, effect: Str) -> Text {
-  if question.is_spoiled { "" } else { "y {effect}" }
-}
-
-fn go_back_notice(question: Question) {
-  if question.is_spoiled { ui.text("Press Esc to go back.", style: ui.theme().error) }
-}
-
-fn ask(question: Question, effect: Str, words: Str) -> Answer {
-  dialog_box("Are you sure?", y_hint(question, effect), () => {
-    ui.text(words)
-    go_back_notice(question)
-    ui.is_pressed(:char('y'))
-  })
-}
-
-fn removal_question(case: Judgment, id: CountId) -> Text {
-  name = case.count(id).name
-  links = case.links.neighbors(id).size
-  if links == 0 { "Remove {name}?" } else { "Remove {name} and its {links.with_noun("link")}?" }
-}
-
 fn count_dialog(edit form: CountForm) -> Answer {
   title = if form.amending is none { "Add a count" } else { "Edit the count" }
-  dialog_box(title, "Tab goes to the next field   Enter saves", () => {
+  dialog_box.show(title, ["Tab goes to the next field", "Enter saves"], () => {
     var is_submitted = field("Name", edit form.name, placeholder: "such as Count 1 Robbery")
     if not form.is_not_imposed and term_inputs(edit form.term, years_hint: "a number, or life") {
       is_submitted = true
@@ -147,7 +68,7 @@ fn term_inputs(edit typed: TermFields, suffix: Str = "", years_hint: Str = "") -
 }
 
 fn credit_dialog(edit form: CreditForm) -> Answer {
-  dialog_box("Credit for time served", "Enter saves", () => {
+  dialog_box.show("Credit for time served", ["Enter saves"], () => {
     ui.text("This is for the whole judgment. Blank or 0 means none.")
     is_submitted = field("Days", edit form.days)
     if form.problem is some(problem) { ui.text(problem, style: ui.theme().error) }
@@ -156,7 +77,8 @@ fn credit_dialog(edit form: CreditForm) -> Answer {
 }
 
 fn picker_dialog(edit picker: Picker, case: Judgment) -> Answer {
-  dialog_box("Make a {picker.relation.name} link", "Up and Down select   Enter picks", () => {
+  title = "Make a {picker.relation.name} link"
+  dialog_box.show(title, ["Up and Down select", "Enter picks"], () => {
     ui.text(
       if picker.first is some(id) {
         "{case.count(id).name} is {picker.relation.phrase} which count?"
@@ -220,52 +142,6 @@ fn match_row(picker: Picker, case: Judgment, id: CountId) {
     } else {
       ui.label(count.sentence.describe())
     }
-  })
-}
-
-fn group_dialog(question: Question, asked: Grouping, case: Judgment) -> Answer {
-  name = case.count(asked.target).name
-  if asked.made.is_empty() {
-    return dialog_box("Nothing to group", "", () => {
-      ui.text("There's no link to make to {name}.")
-      left_out_list(asked, case)
-      go_back_notice(question)
-      false
-    })
-  }
-
-  dialog_box("Are you sure?", y_hint(question, "links them"), () => {
-    ui.text("Make the other counts concurrent with {name}?")
-    ui.text("This makes {asked.made.size.with_noun("link")}.")
-    left_out_list(asked, case)
-    go_back_notice(question)
-    ui.is_pressed(:char('y'))
-  })
-}
-
-fn left_out_list(asked: Grouping, case: Judgment) {
-  if case.count(asked.target).sentence is :not_imposed {
-    return ui.text("It has no imposed sentence.", style: ui.theme().error)
-  }
-
-  if asked.left_out.is_empty() { return }
-  ui.text("{asked.left_out.size.with_noun("count")} can't be linked:", style: ui.theme().error)
-  ui.scroll_list("left out", asked.left_out.size, height: :at_most(left_out_rows), index => {
-    (id, obstacle) = asked.left_out[index]
-    ui.row(gap: 1, () => {
-      ui.text(case.count(id).name, width: :fill)
-      ui.label("✗ {wording.left_out_reason(obstacle)}", style: ui.theme().error)
-    })
-  })
-}
-
-fn print_dialog(question: Question, case: Judgment) -> Answer {
-  hint = "Up and Down scroll   {y_hint(question, "prints and quits")}"
-  dialog_box("Print this summary?", hint, width: :percent(100), height: :percent(100), () => {
-    lines = summary.of(case).lines().map(line => "{line}")
-    ui.scroll_list("summary", lines.size, index => ui.text(lines[index]))
-    go_back_notice(question)
-    ui.is_pressed(:char('y'))
   })
 }
 

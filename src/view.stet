@@ -29,7 +29,7 @@ pub fn show(edit app: App) {
   if ui.is_pressed(:char('c'), help: "concurrent") { app.start_linking(:concurrent) }
   if ui.is_pressed(:char('s'), help: "consecutive") { app.start_linking(:consecutive) }
   if ui.is_pressed(:char('t'), help: "credit") { app.start_crediting() }
-  if ui.is_pressed(:char('p'), help: "print") { app.ask(:print) }
+  if ui.is_pressed(:char('p'), help: "print") { app.open_question(:print) }
   if ui.is_pressed(:char('q'), help: "quit") { app.quit() }
   if ui.is_pressed(:char('c'), mods: :ctrl) { app.interrupt() }
   if app.dialog is none { ui.key_help() } else { ui.label("") }
