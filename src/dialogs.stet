@@ -12,6 +12,13 @@ import ./wording
 
 const match_rows = 8
 
+// The three fields of a term, which the part to serve has too.
+table TermField | title: Str {
+  years         | "Years"
+  months        | "Months"
+  days          | "Days"
+}
+
 pub fn show(edit app: App) {
   edit dialog = app.dialog else return
   answer = match edit dialog {
@@ -49,21 +56,23 @@ fn count_dialog(edit form: CountForm) -> Answer {
 fn part_to_serve_inputs(edit form: CountForm) -> Bool {
   ui.label("Part to serve, if the rest is suspended")
 
+  suffix = " to serve"
+
   // Fields that were dimmed under the cursor would send it to another.
-  has_cursor = ["Years", "Months", "Days"].any(title => ui.has_focus("{title} to serve"))
+  has_cursor = TermField.all.any(it => ui.has_focus(input_name(it.title, suffix)))
   if form.term.is_blank() and form.to_serve.is_blank() and not has_cursor {
-    ui.text("Years\nMonths\nDays", style: ui.theme().muted)
+    ui.text(TermField.all.map(it => it.title).join("\n"), style: ui.theme().muted)
     return false
   }
 
-  term_inputs(edit form.to_serve, suffix: " to serve")
+  term_inputs(edit form.to_serve, suffix)
 }
 
 // Returns true at Enter.
 fn term_inputs(edit typed: TermFields, suffix: Str = "", years_hint: Str = "") -> Bool {
-  var is_submitted = field("Years", edit typed.years, suffix, placeholder: years_hint)
-  if field("Months", edit typed.months, suffix) { is_submitted = true }
-  if field("Days", edit typed.days, suffix) { is_submitted = true }
+  var is_submitted = field(TermField.years.title, edit typed.years, suffix, placeholder: years_hint)
+  if field(TermField.months.title, edit typed.months, suffix) { is_submitted = true }
+  if field(TermField.days.title, edit typed.days, suffix) { is_submitted = true }
   is_submitted
 }
 
@@ -145,13 +154,16 @@ fn match_row(picker: Picker, case: Judgment, id: CountId) {
   })
 }
 
-// Returns true at Enter. The input's name is its title and then `suffix`, which isn't shown.
+// Returns true at Enter.
 fn field(title: Str, edit value: Text, suffix: Str = "", placeholder: Str = "") -> Bool {
   var is_submitted = false
   ui.row(() => {
     ui.label(title, width: :fixed(8))
-    is_submitted = ui.text_input("{title}{suffix}", edit value, placeholder: placeholder)
+    is_submitted = ui.text_input(input_name(title, suffix), edit value, placeholder: placeholder)
   })
 
   is_submitted
 }
+
+// The focus goes by this name. The suffix isn't shown, and tells apart two fields with one title.
+fn input_name(title: Str, suffix: Str) -> Text { "{title}{suffix}" }
