@@ -125,83 +125,18 @@ pub fn App.interrupt(edit self) {
   }
 }
 
-spec fn App.action_at_y(self) -> Action? {
-  some(:question(question)) = @dialog else return none
-  if question.has_stray_character { none } else { question.action }
-}
-
 // Does what the open dialog is for. The dialog stays open if that's refused, or has more to ask.
 pub fn App.confirm(edit self) {
-  spec before = old @judgment
-
-  // A count that's saved, or a link that's made, becomes the selected one.
-  claim if old @dialog is some(:count_form(form)) {
-    if form.can_save(before) {
-      @dialog is none and @selected_count() is some(id) and form.was_saved(before, @judgment, id)
-    } else {
-      identical(@judgment, before)
-        and @dialog is some(:count_form(kept))
-        and kept.problem is not none
-        and kept == CountForm { ..form, problem: kept.problem }
-    }
+  claim match old @dialog {
+    some(:count_form(form)) => @has_confirmed_count(old self, form)
+    some(:credit_form(form)) => @has_confirmed_credit(old self, form)
+    some(:picker(picker)) => @has_confirmed_pick(old self, picker)
+    some(:question(question)) => @has_answered(old self, question)
+    none => identical(self, old self)
   }
 
-  claim if old @dialog is some(:credit_form(form)) {
-    if term_fields.is_amount(form.days) {
-      @dialog is none and form.was_saved(before, @judgment)
-    } else {
-      identical(@judgment, before)
-        and @dialog is some(:credit_form(kept))
-        and kept.problem is not none
-        and kept.days == form.days
-    }
-  }
-
-  claim if old @dialog is some(:picker(picker)) {
-    picked = picker.selected(before)
-    if picker.link_made_by(before, picked) is some(link) {
-      @dialog is none and @selected_link() == link and @judgment.has_linked(before, link)
-    } else {
-      identical(@judgment, before)
-        and @dialog is some(:picker(next))
-        and next.is_after_pick(picker, before, picked)
-        and if picked is some(id) { next.refused == picker.flag(before, id) }
-    }
-  }
-
-  // Once a stray character has been typed at a question, nothing answers it.
-  claim if old @dialog is some(:question(question)) and question.has_stray_character {
-    identical(self, old self)
-  }
-
-  spec answered = (old self).action_at_y()
-
-  // The links that are made are the ones that `start_grouping` asked about.
-  claim if answered is some(:group(asked)) {
-    @dialog is none
-      and @count_row == old @count_row
-      and grouping.preview(before, asked.target).was_made(before, @judgment)
-      and grouping.is_complete(before, @judgment, asked.target)
-      and not grouping.adds_time(before, @judgment)
-  }
-
-  claim if answered is some(:remove_count(id)) {
-    @dialog is none and @judgment.has_removed(before, id)
-  }
-
-  claim if answered is some(:remove_link(link)) {
-    @dialog is none and @judgment.has_unlinked(before, link)
-  }
-
-  claim if old @dialog is none or answered is some(:print | :discard) {
-    @dialog is none and identical(@judgment, before)
-  }
-
-  claim @outcome == match answered {
-    some(:print) => some(Outcome.print)
-    some(:discard) => some(Outcome.discard)
-    else => old @outcome
-  }
+  // Only a question can end the program.
+  claim old @dialog is some(:question(_)) or @outcome == old @outcome
 
   edit dialog = @dialog else return
   match edit dialog {
@@ -227,4 +162,62 @@ pub fn App.confirm(edit self) {
   }
 
   @dialog = none
+}
+
+// True if the count has been saved and selected, or else the form is kept with a reason.
+spec fn App.has_confirmed_count(self, before: App, form: CountForm) -> Bool {
+  if form.can_save(before.judgment) {
+    @dialog is none
+      and @selected_count() is some(id)
+      and form.was_saved(before.judgment, @judgment, id)
+  } else {
+    identical(@judgment, before.judgment)
+      and @dialog is some(:count_form(kept))
+      and kept.problem is not none
+      and kept == CountForm { ..form, problem: kept.problem }
+  }
+}
+
+// True if the credit has been saved, or else the form is kept with a reason.
+spec fn App.has_confirmed_credit(self, before: App, form: CreditForm) -> Bool {
+  if term_fields.is_amount(form.days) {
+    @dialog is none and form.was_saved(before.judgment, @judgment)
+  } else {
+    identical(@judgment, before.judgment)
+      and @dialog is some(:credit_form(kept))
+      and kept.problem is not none
+      and kept.days == form.days
+  }
+}
+
+// True if the link has been made and selected, or else the picker has gone on or given a reason.
+spec fn App.has_confirmed_pick(self, before: App, picker: Picker) -> Bool {
+  case = before.judgment
+  picked = picker.selected(case)
+  if picker.link_made_by(case, picked) is some(link) {
+    @dialog is none and @selected_link() == link and @judgment.has_linked(case, link)
+  } else {
+    identical(@judgment, case)
+      and @dialog is some(:picker(next))
+      and next.is_after_pick(picker, case, picked)
+      and if picked is some(id) { next.refused == picker.flag(case, id) }
+  }
+}
+
+// True if just what was asked has been done. After a stray character, nothing answers a question.
+spec fn App.has_answered(self, before: App, question: Question) -> Bool {
+  if question.has_stray_character { return identical(self, before) }
+  case = before.judgment
+  @dialog is none and match question.action {
+    // The links that are made are the ones that `start_grouping` asked about.
+    :group(asked) => @outcome == before.outcome
+      and @count_row == before.count_row
+      and grouping.preview(case, asked.target).was_made(case, @judgment)
+      and grouping.is_complete(case, @judgment, asked.target)
+      and not grouping.adds_time(case, @judgment)
+    :remove_count(id) => @outcome == before.outcome and @judgment.has_removed(case, id)
+    :remove_link(link) => @outcome == before.outcome and @judgment.has_unlinked(case, link)
+    :print => @outcome == Outcome.print and identical(@judgment, case)
+    :discard => @outcome == Outcome.discard and identical(@judgment, case)
+  }
 }
