@@ -3,7 +3,7 @@ must only panic explicitly
 
 import ./judgment { CountId, Judgment }
 import ./term { Total }
-import ./timeline { Group, Stage, Timeline, term_length, total_length }
+import ./timeline { Group, Stage, Timeline, served_length, total_length }
 
 part proofs/chains
 
@@ -44,7 +44,7 @@ pub spec fn Chain.is_real(self, case: Judgment) -> Bool {
     and (every i in 1..@blocks.size {
       timeline.follows(case, @blocks[i].counts(), @blocks[i - 1].counts())
     })
-    and total_length(@total) == start + @blocks.sum(block => term_length(case, block.lead))
+    and total_length(@total) == start + @blocks.sum(block => served_length(case, block.lead))
 }
 
 pub fn of(case: Judgment, times: Timeline) -> List<Chain> {

@@ -4,7 +4,9 @@ must only panic explicitly
 import ./judgment { CountId, Judgment, LinkRefusal, is_imposed }
 import ./links { Link }
 import ./term { Total }
-import ./timeline { Group, Timeline, chain_length, is_chain, is_longest, term_length, total_length }
+import ./timeline {
+  Group, Timeline, chain_length, is_chain, is_longest, served_length, total_length,
+}
 
 part proofs/grouping
 

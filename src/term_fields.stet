@@ -81,7 +81,11 @@ pub spec fn TermFields.fits_in(self, whole: TermFields) -> Bool {
 spec fn TermFields.has_period(self) -> Bool { not @says_life() and @has_amounts() }
 
 spec fn TermFields.typed_length(self) -> Int {
-  timeline.length_of(amount_in(@years) else 0, amount_in(@months) else 0, amount_in(@days) else 0)
+  timeline.period_length(
+    amount_in(@years) else 0,
+    amount_in(@months) else 0,
+    amount_in(@days) else 0,
+  )
 }
 
 spec fn TermFields.has_amounts(self) -> Bool {

@@ -61,7 +61,7 @@ pub spec fn is_chain(case: Judgment, chain: [Group]) -> Bool {
 }
 
 // Lengths are in twelfths of a day, at 365 days to the year and a twelfth of a year to the month.
-pub spec fn length_of(years: Int, months: Int, days: Int) -> Int {
+pub spec fn period_length(years: Int, months: Int, days: Int) -> Int {
   12 * 365 * years + 365 * months + 12 * days
 }
 
@@ -69,7 +69,9 @@ pub spec fn length_of(years: Int, months: Int, days: Int) -> Int {
 // the greater has more life terms, or else as many and a longer rest. The code never uses this.
 pub spec fn life_length() -> Int { 1 << 128 }
 
-pub spec fn rest_length(total: Total) -> Int { length_of(total.years, total.months, total.days) }
+pub spec fn rest_length(total: Total) -> Int {
+  period_length(total.years, total.months, total.days)
+}
 
 pub spec fn total_length(total: Total) -> Int { total.lives * life_length() + rest_length(total) }
 
@@ -78,35 +80,33 @@ pub proof fn life_outlasts_any_years(a: Total, b: Total) {
     == (a.lives < b.lives or a.lives == b.lives and rest_length(a) < rest_length(b))
 }
 
-pub spec fn length_of_term(given: Term) -> Int {
+pub spec fn term_length(given: Term) -> Int {
   :fixed(length) = given else return life_length()
-  length_of(length.years, length.months, length.days)
+  period_length(length.years, length.months, length.days)
 }
 
-pub spec fn term_length(case: Judgment, id: CountId) -> Int {
+pub spec fn served_length(case: Judgment, id: CountId) -> Int {
   if case.counts.get(id) is some(count) and count.sentence is :imposed(penalty) {
-    length_of_term(
-      if penalty.part_to_serve is some(served) { :fixed(served) } else { penalty.term }
-    )
+    term_length(if penalty.part_to_serve is some(served) { :fixed(served) } else { penalty.term })
   } else {
     0
   }
 }
 
-pub spec fn longest_term(case: Judgment, group: [CountId]) -> Int {
-  claim every id in group { term_length(case, id) <= result }
+pub spec fn group_length(case: Judgment, group: [CountId]) -> Int {
+  claim every id in group { served_length(case, id) <= result }
   claim if group.is_empty() {
     result == 0
   } else {
-    any id in group { term_length(case, id) == result }
+    any id in group { served_length(case, id) == result }
   }
 
   last = group.last() else return 0
-  max(longest_term(case, group[..group.size - 1]), term_length(case, last))
+  max(group_length(case, group[..group.size - 1]), served_length(case, last))
 }
 
 pub spec fn chain_length(case: Judgment, chain: [Group]) -> Int {
-  chain.sum(group => longest_term(case, group))
+  chain.sum(group => group_length(case, group))
 }
 
 // True if the total is the length of a chain, and no chain is longer.
@@ -155,7 +155,7 @@ pub fn Timeline.of(case: Judgment) -> Timeline {
   // Nobody is let off a sentence, or given a term when none was imposed.
   claim every id: CountId {
     if judgment.is_imposed(case.counts, id) {
-      result.controlling is some(total) and term_length(case, id) <= total_length(total)
+      result.controlling is some(total) and served_length(case, id) <= total_length(total)
     }
   }
 

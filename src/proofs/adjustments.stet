@@ -6,7 +6,7 @@ proof fn chain_is_no_shorter(case: Judgment, full: Judgment, chain: [Group]) {
   claim chain_length(case, chain) <= chain_length(full, chain)
 
   prove every id: CountId {
-    timeline.term_length(case, id) <= timeline.term_length(full, id)
+    timeline.served_length(case, id) <= timeline.served_length(full, id)
   }
 
   if chain.size > 0 { chain_is_no_shorter(case, full, chain[..chain.size - 1]) }

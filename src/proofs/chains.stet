@@ -112,7 +112,7 @@ proof fn path_adds_up(
   require times.has_stages_of(case) and is_path(times.stages, start, path)
   require blocks.size == path.size and every i, block in blocks { draws(times, path[i], block) }
   claim length_to(times.stages, end_of(start, path))
-    == length_to(times.stages, start) + blocks.sum(block => term_length(case, block.lead))
+    == length_to(times.stages, start) + blocks.sum(block => served_length(case, block.lead))
   claim every stage in path { stage <= path[path.size - 1] }
   claim every id: CountId {
     blocks.sum(block => block.times_drawn(id))

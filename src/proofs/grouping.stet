@@ -33,7 +33,7 @@ spec fn is_all_concurrent(case: Judgment) -> Bool {
 }
 
 spec fn have_same_terms(a: Judgment, b: Judgment) -> Bool {
-  every id: CountId { term_length(a, id) == term_length(b, id) }
+  every id: CountId { served_length(a, id) == served_length(b, id) }
 }
 
 proof fn chains_are_kept(fewer: Judgment, more: Judgment) {
@@ -125,9 +125,9 @@ proof fn group_is_no_longer(linked: Judgment, case: Judgment) {
     }
   } by {
     if chain.size > 0 {
-      prove chain_length(case, chain) == timeline.longest_term(case, chain[0])
+      prove chain_length(case, chain) == timeline.group_length(case, chain[0])
       prove every id in chain[0] {
-        is_chain(case, [[id]]) and chain_length(case, [[id]]) == term_length(case, id)
+        is_chain(case, [[id]]) and chain_length(case, [[id]]) == served_length(case, id)
       }
     }
   }

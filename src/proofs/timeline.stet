@@ -28,7 +28,7 @@ spec fn are_served_before(case: Judgment, group: [CountId], earlier: [CountId]) 
 }
 
 pub spec fn leads(case: Judgment, lead: CountId, group: [CountId]) -> Bool {
-  group.has(lead) and term_length(case, lead) == longest_term(case, group)
+  group.has(lead) and served_length(case, lead) == group_length(case, group)
 }
 
 // The stage is a group, and begins as soon as the stage before it ends.
@@ -43,9 +43,9 @@ spec fn stage_is_sound(case: Judgment, stages: [Stage], index: Int) -> Bool {
       previous < index
         and follows(case, stage.members, stages[previous].members)
         and total_length(stage.end)
-          == total_length(stages[previous].end) + term_length(case, stage.lead)
+          == total_length(stages[previous].end) + served_length(case, stage.lead)
     } else {
-      total_length(stage.end) == term_length(case, stage.lead)
+      total_length(stage.end) == served_length(case, stage.lead)
     }
 }
 
@@ -57,7 +57,7 @@ spec fn count_is_placed(case: Judgment, timeline: Timeline, count: CountId) -> B
     if case.links.has(Link { count, relation: :consecutive, other }) {
       timeline.stage_of.get(other) is some(earlier)
         and earlier < index
-        and total_length(timeline.stages[earlier].end) + term_length(case, stage.lead)
+        and total_length(timeline.stages[earlier].end) + served_length(case, stage.lead)
           <= total_length(stage.end)
     }
   }
@@ -138,7 +138,7 @@ proof fn chain_fits(case: Judgment, timeline: Timeline, chain: [Group]) {
   spec index = timeline.stage_of[last[0]]
   spec stage = timeline.stages[index]
   prove every id in last { stage.members.has(id) }
-  prove longest_term(case, last) <= term_length(case, stage.lead)
+  prove group_length(case, last) <= served_length(case, stage.lead)
   if chain.size > 1 {
     chain_fits(case, timeline, before)
     prove follows(case, last, chain[chain.size - 2])
@@ -153,7 +153,7 @@ proof fn no_chain_is_longer(case: Judgment, timeline: Timeline, limit: Int) {
   }
 
   claim every id: CountId {
-    if judgment.is_imposed(case.counts, id) { term_length(case, id) <= limit }
+    if judgment.is_imposed(case.counts, id) { served_length(case, id) <= limit }
   }
 
   prove every chain: List<Group> {
