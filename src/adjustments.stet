@@ -2,8 +2,10 @@
 must only panic explicitly
 
 import ./judgment { CountId, Judgment }
+import ./lengths { total_length }
+import ./longest_chain { Group, chain_length, is_chain, is_longest, served_length }
 import ./term { Amount, Total, number_of, with_unit }
-import ./timeline { Group, Timeline, chain_length, is_chain, is_longest, total_length }
+import ./timeline { Timeline }
 
 part proofs/adjustments
 

@@ -2,8 +2,10 @@
 must only panic explicitly
 
 import ./judgment { CountId, Judgment }
+import ./lengths { total_length }
+import ./longest_chain { Group, follows, is_group, is_whole, leads, served_length }
 import ./term { Total }
-import ./timeline { Group, Stage, Timeline, served_length, total_length }
+import ./timeline { Stage, Timeline }
 
 part proofs/chains
 
@@ -30,9 +32,9 @@ pub spec fn Chain.times_drawn(self, id: CountId) -> Int {
 // True if the block has just the counts of one whole concurrent group, led by its longest term.
 pub spec fn Block.is_real(self, case: Judgment) -> Bool {
   any group: Group {
-    timeline.is_group(case, group)
-      and timeline.is_whole(case, group)
-      and timeline.leads(case, @lead, group)
+    is_group(case, group)
+      and is_whole(case, group)
+      and leads(case, @lead, group)
       and every id: CountId { group.has(id) == @counts().has(id) }
   }
 }
@@ -41,9 +43,7 @@ pub spec fn Block.is_real(self, case: Judgment) -> Bool {
 pub spec fn Chain.is_real(self, case: Judgment) -> Bool {
   start = if @fork is some(fork) { total_length(fork.total) } else { 0 }
   (every block in @blocks { block.is_real(case) })
-    and (every i in 1..@blocks.size {
-      timeline.follows(case, @blocks[i].counts(), @blocks[i - 1].counts())
-    })
+    and (every i in 1..@blocks.size { follows(case, @blocks[i].counts(), @blocks[i - 1].counts()) })
     and total_length(@total) == start + @blocks.sum(block => served_length(case, block.lead))
 }
 

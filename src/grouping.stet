@@ -2,11 +2,11 @@
 must only panic explicitly
 
 import ./judgment { CountId, Judgment, LinkRefusal, is_imposed }
+import ./lengths { total_length }
 import ./links { Link }
+import ./longest_chain { Group, chain_length, group_length, is_chain, is_longest, served_length }
 import ./term { Total }
-import ./timeline {
-  Group, Timeline, chain_length, is_chain, is_longest, served_length, total_length,
-}
+import ./timeline { Timeline }
 
 part proofs/grouping
 

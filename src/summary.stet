@@ -5,6 +5,7 @@ import unicode
 import ./adjustments
 import ./diagram { Line }
 import ./judgment { CountId, Judgment }
+import ./longest_chain
 import ./term { Total }
 import ./timeline { Timeline }
 import ./wording
@@ -49,7 +50,7 @@ pub fn of(case: Judgment) -> Text {
   // The headline gives the length of the longest chain.
   claim if any id: CountId { judgment.is_imposed(case.counts, id) } {
     any total: Total {
-      timeline.is_longest(case, total)
+      longest_chain.is_longest(case, total)
         and result.starts_with(
           "SENTENCE SUMMARY\n\nControlling term: " + total.words_and_days() + "\n"
         )

@@ -1,7 +1,7 @@
 // Reads a term, or the part of it to serve, from the years, months and days that the clerk has
 // typed.
+import ./lengths { period_length }
 import ./term { Amount, Penalty, Period, Term }
-import ./timeline
 
 pub data TermFields { years: Text = "", months: Text = "", days: Text = "" }
 
@@ -81,11 +81,7 @@ pub spec fn TermFields.fits_in(self, whole: TermFields) -> Bool {
 spec fn TermFields.has_period(self) -> Bool { not @says_life() and @has_amounts() }
 
 spec fn TermFields.typed_length(self) -> Int {
-  timeline.period_length(
-    amount_in(@years) else 0,
-    amount_in(@months) else 0,
-    amount_in(@days) else 0,
-  )
+  period_length(amount_in(@years) else 0, amount_in(@months) else 0, amount_in(@days) else 0)
 }
 
 spec fn TermFields.has_amounts(self) -> Bool {

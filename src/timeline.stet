@@ -1,15 +1,17 @@
 // Works out when each group of concurrent counts ends, and so the controlling term. A count's term
-// here is the time that's served on it, without any that's suspended.
+// here is the time that's served on it. longest_chain.stet says what the answer has to be.
 must only panic explicitly
 
 import ./judgment { CountId, Judgment }
+import ./lengths { rest_length, total_length }
 import ./links { Link }
-import ./term { Term, Total }
+import ./longest_chain {
+  Group, chain_length, follows, group_length, has_partners, is_chain, is_group, is_longest,
+  is_whole, leads, served_length,
+}
+import ./term { Total }
 
 part proofs/timeline
-
-// Counts that concurrent links join, directly or through others. A count alone is a group too.
-pub type Group = List<CountId>
 
 // A group's place in time.
 pub data Stage {
@@ -35,89 +37,6 @@ pub data Timeline {
 
 // Each count's position in the order they were entered.
 type Positions = Map<CountId, Size>
-
-// True if these are imposed counts, and each after the first is concurrent with an earlier one.
-pub spec fn is_group(case: Judgment, group: [CountId]) -> Bool {
-  group.size > 0
-    and (every id in group { judgment.is_imposed(case.counts, id) })
-    and every i in 1..group.size {
-      any j in 0..i {
-        case.links.has(Link { count: group[j], relation: :concurrent, other: group[i] })
-      }
-    }
-}
-
-pub spec fn follows(case: Judgment, later: [CountId], earlier: [CountId]) -> Bool {
-  any count in later {
-    any other in earlier {
-      case.links.has(Link { count, relation: :consecutive, other })
-    }
-  }
-}
-
-pub spec fn is_chain(case: Judgment, chain: [Group]) -> Bool {
-  (every group in chain { is_group(case, group) })
-    and every i in 1..chain.size { follows(case, chain[i], chain[i - 1]) }
-}
-
-// Lengths are in twelfths of a day, at 365 days to the year and a twelfth of a year to the month.
-pub spec fn period_length(years: Int, months: Int, days: Int) -> Int {
-  12 * 365 * years + 365 * months + 12 * days
-}
-
-// Life counts as more than the years, months and days of any total can come to. So of two lengths,
-// the greater has more life terms, or else as many and a longer rest. The code never uses this.
-pub spec fn life_length() -> Int { 1 << 128 }
-
-pub spec fn rest_length(total: Total) -> Int {
-  period_length(total.years, total.months, total.days)
-}
-
-pub spec fn total_length(total: Total) -> Int { total.lives * life_length() + rest_length(total) }
-
-pub proof fn life_outlasts_any_years(a: Total, b: Total) {
-  claim (total_length(a) < total_length(b))
-    == (a.lives < b.lives or a.lives == b.lives and rest_length(a) < rest_length(b))
-}
-
-pub spec fn term_length(given: Term) -> Int {
-  :fixed(length) = given else return life_length()
-  period_length(length.years, length.months, length.days)
-}
-
-pub spec fn served_length(case: Judgment, id: CountId) -> Int {
-  if case.counts.get(id) is some(count) and count.sentence is :imposed(penalty) {
-    term_length(if penalty.part_to_serve is some(served) { :fixed(served) } else { penalty.term })
-  } else {
-    0
-  }
-}
-
-pub spec fn group_length(case: Judgment, group: [CountId]) -> Int {
-  claim every id in group { served_length(case, id) <= result }
-  claim if group.is_empty() {
-    result == 0
-  } else {
-    any id in group { served_length(case, id) == result }
-  }
-
-  last = group.last() else return 0
-  max(group_length(case, group[..group.size - 1]), served_length(case, last))
-}
-
-pub spec fn chain_length(case: Judgment, chain: [Group]) -> Int {
-  chain.sum(group => group_length(case, group))
-}
-
-// True if the total is the length of a chain, and no chain is longer.
-pub spec fn is_longest(case: Judgment, total: Total) -> Bool {
-  (any chain: List<Group> {
-    is_chain(case, chain) and chain_length(case, chain) == total_length(total)
-  })
-    and every chain: List<Group> {
-      if is_chain(case, chain) { chain_length(case, chain) <= total_length(total) }
-    }
-}
 
 // True if each imposed count is in just one stage, and the stages are whole groups in real chains.
 pub spec fn Timeline.has_stages_of(self, case: Judgment) -> Bool {

@@ -5,9 +5,7 @@ proof fn chain_is_no_shorter(case: Judgment, full: Judgment, chain: [Group]) {
   require full.is_in_full(case)
   claim chain_length(case, chain) <= chain_length(full, chain)
 
-  prove every id: CountId {
-    timeline.served_length(case, id) <= timeline.served_length(full, id)
-  }
+  prove every id: CountId { served_length(case, id) <= served_length(full, id) }
 
   if chain.size > 0 { chain_is_no_shorter(case, full, chain[..chain.size - 1]) }
 }

@@ -57,7 +57,7 @@ proof fn block_follows(
     and draws(times, stage, block)
     and draws(times, previous, earlier)
   require times.stages[stage].previous == previous
-  claim timeline.follows(case, block.counts(), earlier.counts())
+  claim follows(case, block.counts(), earlier.counts())
 
   // The proof is unsteady without this.
   follows_by_the_same_counts(
@@ -76,10 +76,10 @@ proof fn follows_by_the_same_counts(
   earlier: [CountId],
   same_earlier: [CountId],
 ) {
-  require timeline.follows(case, later, earlier)
+  require follows(case, later, earlier)
   require every id in later { same_later.has(id) }
   require every id in earlier { same_earlier.has(id) }
-  claim timeline.follows(case, same_later, same_earlier)
+  claim follows(case, same_later, same_earlier)
 }
 
 proof fn path_is_a_chain(
@@ -95,9 +95,7 @@ proof fn path_is_a_chain(
     block_is_real(case, times, path[i], block)
   }
 
-  claim every i in 1..blocks.size {
-    timeline.follows(case, blocks[i].counts(), blocks[i - 1].counts())
-  } by {
+  claim every i in 1..blocks.size { follows(case, blocks[i].counts(), blocks[i - 1].counts()) } by {
     block_follows(case, times, path[i], blocks[i], path[i - 1], blocks[i - 1])
   }
 }
@@ -151,6 +149,6 @@ proof fn is_staged_if_imposed(case: Judgment, times: Timeline, id: CountId) {
   // The proof is unsteady without this.
   if times.stage_of.get(id) is some(stage) {
     prove times.stages[stage].members.has(id)
-    prove timeline.is_group(case, times.stages[stage].members)
+    prove is_group(case, times.stages[stage].members)
   }
 }

@@ -125,7 +125,7 @@ proof fn group_is_no_longer(linked: Judgment, case: Judgment) {
     }
   } by {
     if chain.size > 0 {
-      prove chain_length(case, chain) == timeline.group_length(case, chain[0])
+      prove chain_length(case, chain) == group_length(case, chain[0])
       prove every id in chain[0] {
         is_chain(case, [[id]]) and chain_length(case, [[id]]) == served_length(case, id)
       }

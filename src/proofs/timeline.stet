@@ -4,16 +4,6 @@ part of timeline
 // No count's term but life is longer than this, which is why no sum overflows.
 const greatest_length = 1 << 45
 
-spec fn has_partners(case: Judgment, group: [CountId], count: CountId) -> Bool {
-  every other: CountId {
-    if case.links.has(Link { count, relation: :concurrent, other }) { group.has(other) }
-  }
-}
-
-pub spec fn is_whole(case: Judgment, group: [CountId]) -> Bool {
-  every id in group { has_partners(case, group, id) }
-}
-
 spec fn are_served_before(case: Judgment, group: [CountId], earlier: [CountId]) -> Bool {
   (every other in earlier {
     any count in group {
@@ -25,10 +15,6 @@ spec fn are_served_before(case: Judgment, group: [CountId], earlier: [CountId]) 
         if case.links.has(Link { count, relation: :consecutive, other }) { earlier.has(other) }
       }
     }
-}
-
-pub spec fn leads(case: Judgment, lead: CountId, group: [CountId]) -> Bool {
-  group.has(lead) and served_length(case, lead) == group_length(case, group)
 }
 
 // The stage is a group, and begins as soon as the stage before it ends.
