@@ -3,11 +3,10 @@ must only panic explicitly
 
 import ./judgment { CountId, Judgment }
 import ./lengths { total_length }
-import ./longest_chain { Group, chain_length, is_chain, is_longest, served_length }
+import ./longest_chain { is_longest_in_full }
 import ./term { Amount, Total, number_of, with_unit }
 import ./timeline { Timeline }
-
-part proofs/adjustments
+import ./totals
 
 pub fn lines(case: Judgment, times: Timeline) -> List<Text> {
   spec has_suspended = any id: CountId { judgment.is_suspended(case.counts, id) }
@@ -43,30 +42,10 @@ spec fn give_credit(all: [Text], credit: Amount, controlling: Total?) -> Bool {
   all.size == 2 and all[1] == "Left to serve: " + number_of(left, "day")
 }
 
-// True if the total is the length of the longest chain when every term is served in full.
-spec fn is_longest_in_full(case: Judgment, total: Total) -> Bool {
-  any full: Judgment { full.is_in_full(case) and is_longest(full, total) }
-}
-
 fn term_in_full_line(case: Judgment) -> Text {
-  proved require any id: CountId { judgment.is_imposed(case.counts, id) }
   claim gives_term_in_full(result, case)
 
-  "With nothing suspended: {with_nothing_suspended(case).describe_with_days()}"
-}
-
-fn with_nothing_suspended(case: Judgment) -> Total {
-  proved require any id: CountId { judgment.is_imposed(case.counts, id) }
-  claim is_longest_in_full(case, result)
-
-  // Suspending time never lengthens a sentence.
-  claim every served: Total {
-    if is_longest(case, served) { total_length(served) <= total_length(result) }
-  }
-
-  full = case.in_full()
-  proof no_chain_is_shorter_in_full(case, full)
-  Timeline.of(full).controlling else panic("a sentence is imposed")
+  "With nothing suspended: {totals.with_nothing_suspended(case).describe_with_days()}"
 }
 
 fn credit_lines(credit: Amount, controlling: Total?) -> List<Text> {

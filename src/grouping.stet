@@ -4,9 +4,12 @@ must only panic explicitly
 import ./judgment { CountId, Judgment, LinkRefusal, is_imposed }
 import ./lengths { total_length }
 import ./links { Link }
-import ./longest_chain { Group, chain_length, group_length, is_chain, is_longest, served_length }
+import ./longest_chain {
+  Group, chain_length, group_length, is_chain, is_longest, is_longest_in_full, served_length,
+}
+import ./loops
 import ./term { Total }
-import ./timeline { Timeline }
+import ./totals
 
 part proofs/grouping
 
@@ -21,6 +24,9 @@ pub data Grouping {
   left_out: List<(CountId, Obstacle)> = [],
 }
 
+// A judgment's totals from before the first link, which no link may lengthen.
+data Limits { controlling: Total, with_nothing_suspended: Total }
+
 // Two links that could each be made alone may make a cycle or add time together. So they're made
 // one at a time, in the order that the counts were entered.
 pub fn group(edit case: Judgment, target: CountId) -> Grouping {
@@ -31,7 +37,7 @@ pub fn group(edit case: Judgment, target: CountId) -> Grouping {
   claim not adds_time(old case, case)
 
   // Where nothing is consecutive, no imposed count is missed.
-  claim if every link: Link { link.relation is :concurrent or not case.links.has(link) } {
+  claim if is_all_concurrent(case) {
     every count: CountId {
       if count != target and is_imposed(case.counts, count) and is_imposed(case.counts, target) {
         case.links.has(link_to(target, count))
@@ -40,15 +46,14 @@ pub fn group(edit case: Judgment, target: CountId) -> Grouping {
   }
 
   var done = Grouping { target }
-  full = case.in_full()
-  (served, in_full) = (controlling(case), controlling(full))
+  limits = Limits.of(case)
   proof no_link_adds_no_time(case)
   order = copy case.order
   for index, count in order {
     // So far, only the links in `made` are new.
     invariant done.target == target and done.was_made(old case, case)
 
-    // The totals from before the first link are still the ones to keep within.
+    // The links so far keep within the limits.
     invariant not adds_time(old case, case)
 
     // A new link never undoes a cycle or shortens a chain, so no count needs a second try.
@@ -67,9 +72,7 @@ pub fn group(edit case: Judgment, target: CountId) -> Grouping {
       continue
     }
 
-    full_trial = trial.in_full()
-    proof totals_tell_if_time_is_added(old case, full, served, in_full, trial, full_trial)
-    if outlasts(trial, served) or outlasts(full_trial, in_full) {
+    if limits.are_exceeded_by(trial) {
       proof more_links_still_add_time(old case, case, link, trial)
       proof only_a_chain_adds_time(old case, trial)
       done.left_out.push((count, :adds_time))
@@ -82,20 +85,33 @@ pub fn group(edit case: Judgment, target: CountId) -> Grouping {
     case = trial
   }
 
+  proof only_a_chain_makes_a_cycle(old case, case, done)
   done
 }
 
-// With no imposed sentence, there's no time to serve.
-fn controlling(case: Judgment) -> Total {
-  claim is_longest(case, result)
+fn Limits.of(case: Judgment) -> Limits {
+  claim result.are_of(case)
 
-  Timeline.of(case).controlling else Total {}
+  Limits {
+    controlling: totals.controlling(case),
+    with_nothing_suspended: totals.with_nothing_suspended(case),
+  }
 }
 
-fn outlasts(case: Judgment, limit: Total) -> Bool {
-  claim result == has_chain_over(case, limit)
+fn Limits.are_exceeded_by(self, trial: Judgment) -> Bool {
+  claim every before: Judgment {
+    if @are_of(before) and identical(trial.counts, before.counts) {
+      result == adds_time(before, trial)
+    }
+  }
 
-  controlling(case).rank() < limit.rank()
+  controlling = totals.controlling(trial)
+  proof controlling_term_tells(self, trial, controlling)
+  if controlling.is_longer_than(@controlling) { return true }
+
+  with_nothing_suspended = totals.with_nothing_suspended(trial)
+  proof term_with_nothing_suspended_tells(self, trial, with_nothing_suspended)
+  with_nothing_suspended.is_longer_than(@with_nothing_suspended)
 }
 
 fn link_to(target: CountId, count: CountId) -> Link {
@@ -125,11 +141,15 @@ pub spec fn Grouping.was_made(self, before: Judgment, after: Judgment) -> Bool {
     }
 }
 
+// True if no link is consecutive.
+spec fn is_all_concurrent(case: Judgment) -> Bool {
+  every link: Link { link.relation is :concurrent or not case.links.has(link) }
+}
+
 // True if the links of `after` lengthen the controlling term of `before`, or its term with nothing
 // suspended.
 pub spec fn adds_time(before: Judgment, after: Judgment) -> Bool {
-  has_longer_chain(after, before)
-    or any full: Judgment { full.is_in_full(before) and has_longer_chain(after, full) }
+  has_longer_chain(after, before) or has_longer_chain_in_full(after, before)
 }
 
 // True if the links of `linked` make a chain of `case`'s terms that's longer than any it has.
@@ -138,6 +158,13 @@ spec fn has_longer_chain(linked: Judgment, case: Judgment) -> Bool {
     is_chain(linked, chain) and every other: List<Group> {
       if is_chain(case, other) { chain_length(case, other) < chain_length(case, chain) }
     }
+  }
+}
+
+// The same, with each of `case`'s terms served in full.
+spec fn has_longer_chain_in_full(linked: Judgment, case: Judgment) -> Bool {
+  any in_full: Judgment {
+    in_full.is_in_full(case) and has_longer_chain(linked, in_full)
   }
 }
 

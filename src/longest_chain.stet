@@ -88,3 +88,8 @@ pub spec fn is_longest(case: Judgment, total: Total) -> Bool {
       if is_chain(case, chain) { chain_length(case, chain) <= total_length(total) }
     }
 }
+
+// True if the total is the length of the longest chain when every term is served in full.
+pub spec fn is_longest_in_full(case: Judgment, total: Total) -> Bool {
+  any in_full: Judgment { in_full.is_in_full(case) and is_longest(in_full, total) }
+}

@@ -44,9 +44,11 @@ pub fn Total.whole_days(self) -> i128? {
   if @lives > 0 { none } else { @twelfths() / 12 }
 }
 
-// The longer of two totals ranks first. That's the one with more life terms, or else the longer
-// rest.
+// A key for sorting with the longest first, so the longer total has the lesser rank. That's the one
+// with more life terms, or else the longer rest.
 pub fn Total.rank(self) -> (i128, i128) { (-@lives, -@twelfths()) }
+
+pub fn Total.is_longer_than(self, other: Total) -> Bool { @rank() < other.rank() }
 
 pub fn Term.rank(self) -> (i128, i128) { Total {}.plus(self).rank() }
 

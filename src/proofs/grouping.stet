@@ -22,14 +22,8 @@ proof fn one_more_is_made(
   prove not so_far.made.has(link)
 }
 
-spec fn has_chain_over(case: Judgment, limit: Total) -> Bool {
-  any chain: List<Group> {
-    is_chain(case, chain) and chain_length(case, chain) > total_length(limit)
-  }
-}
-
-spec fn is_all_concurrent(case: Judgment) -> Bool {
-  every link: Link { link.relation is :concurrent or not case.links.has(link) }
+spec fn Limits.are_of(self, case: Judgment) -> Bool {
+  is_longest(case, @controlling) and is_longest_in_full(case, @with_nothing_suspended)
 }
 
 spec fn have_same_terms(a: Judgment, b: Judgment) -> Bool {
@@ -47,58 +41,76 @@ proof fn chains_are_kept(fewer: Judgment, more: Judgment) {
   }
 }
 
-proof fn chains_are_the_same_in_full(case: Judgment, full: Judgment) {
-  require full.is_in_full(case)
-  claim every chain: List<Group> { is_chain(case, chain) == is_chain(full, chain) }
+proof fn chains_are_the_same_in_full(case: Judgment, in_full: Judgment) {
+  require in_full.is_in_full(case)
+  claim every chain: List<Group> { is_chain(case, chain) == is_chain(in_full, chain) }
 }
 
 proof fn no_link_adds_no_time(case: Judgment) {
   claim not adds_time(case, case)
 
-  prove every full: Judgment {
-    if full.is_in_full(case) { not has_longer_chain(case, full) }
+  prove every in_full: Judgment {
+    if in_full.is_in_full(case) { not has_longer_chain(case, in_full) }
   } by {
-    chains_are_the_same_in_full(case, full)
+    chains_are_the_same_in_full(case, in_full)
   }
 }
 
-proof fn total_tells_if_longer(case: Judgment, total: Total, linked: Judgment, after: Judgment) {
-  require is_longest(case, total) and have_same_terms(case, after)
-  require every chain: List<Group> { is_chain(linked, chain) == is_chain(after, chain) }
-  claim has_longer_chain(linked, case) == has_chain_over(after, total)
+proof fn longest_is_shared(case: Judgment, in_full: Judgment, total: Total) {
+  require in_full.is_in_full(case) and is_longest_in_full(case, total)
+  claim is_longest(in_full, total)
+
+  prove every other: Judgment {
+    if other.is_in_full(case) and is_longest(other, total) { is_longest(in_full, total) }
+  } by {
+    chains_are_the_same_in_full(case, in_full)
+    chains_are_the_same_in_full(case, other)
+    prove have_same_terms(other, in_full)
+  }
 }
 
-proof fn longest_is_shared(given: Judgment, a: Judgment, b: Judgment, total: Total) {
-  require a.is_in_full(given) and b.is_in_full(given) and is_longest(a, total)
-  claim is_longest(b, total)
-
-  chains_are_the_same_in_full(given, a)
-  chains_are_the_same_in_full(given, b)
-  prove have_same_terms(a, b)
+proof fn controlling_term_tells(limits: Limits, after: Judgment, total: Total) {
+  require is_longest(after, total)
+  claim every before: Judgment {
+    if limits.are_of(before) and identical(after.counts, before.counts) {
+      has_longer_chain(after, before) == total.is_longer_than(limits.controlling)
+    }
+  }
 }
 
-proof fn totals_tell_if_time_is_added(
-  before: Judgment,
-  full_before: Judgment,
-  served: Total,
-  in_full: Total,
-  after: Judgment,
-  full_after: Judgment,
-) {
-  require identical(after.counts, before.counts)
-  require full_before.is_in_full(before) and full_after.is_in_full(after)
-  require is_longest(before, served) and is_longest(full_before, in_full)
-  claim adds_time(before, after)
-    == (has_chain_over(after, served) or has_chain_over(full_after, in_full))
+proof fn total_in_full_tells(before: Judgment, limit: Total, after: Judgment, total: Total) {
+  require is_longest(before, limit) and is_longest_in_full(after, total)
+  require every in_full: Judgment {
+    if in_full.is_in_full(after) { have_same_terms(before, in_full) }
+  }
 
-  chains_are_the_same_in_full(after, full_after)
-  prove every full: Judgment {
-    if full.is_in_full(before) {
-      has_longer_chain(after, full) == has_chain_over(full_after, in_full)
+  claim has_longer_chain(after, before) == total.is_longer_than(limit)
+
+  prove every in_full: Judgment {
+    if in_full.is_in_full(after) and is_longest(in_full, total) {
+      has_longer_chain(after, before) == total.is_longer_than(limit)
     }
   } by {
-    longest_is_shared(before, full_before, full, in_full)
-    total_tells_if_longer(full, in_full, after, full_after)
+    chains_are_the_same_in_full(after, in_full)
+  }
+}
+
+proof fn term_with_nothing_suspended_tells(limits: Limits, after: Judgment, total: Total) {
+  require is_longest_in_full(after, total)
+  claim every before: Judgment {
+    if limits.are_of(before) and identical(after.counts, before.counts) {
+      has_longer_chain_in_full(after, before) == total.is_longer_than(limits.with_nothing_suspended)
+    }
+  } by {
+    spec limit = limits.with_nothing_suspended
+    prove every in_full: Judgment {
+      if in_full.is_in_full(before) {
+        has_longer_chain(after, in_full) == total.is_longer_than(limit)
+      }
+    } by {
+      longest_is_shared(before, in_full, limit)
+      total_in_full_tells(in_full, limit, after, total)
+    }
   }
 }
 
@@ -139,10 +151,25 @@ proof fn only_a_chain_adds_time(before: Judgment, after: Judgment) {
 
   if is_all_concurrent(after) {
     group_is_no_longer(after, before)
-    prove every full: Judgment {
-      if full.is_in_full(before) { not has_longer_chain(after, full) }
+    prove every in_full: Judgment {
+      if in_full.is_in_full(before) { not has_longer_chain(after, in_full) }
     } by {
-      group_is_no_longer(after, full)
+      group_is_no_longer(after, in_full)
     }
+  }
+}
+
+// With nothing consecutive, two imposed counts can only be ruled out by having their link already.
+proof fn only_a_chain_makes_a_cycle(before: Judgment, after: Judgment, done: Grouping) {
+  require done.was_made(before, after)
+  claim if is_all_concurrent(after) { is_all_concurrent(before) }
+  claim every link: Link {
+    if is_all_concurrent(after) and link.relation is :concurrent {
+      every steps: List<Link> { not loops.would_be_loop(after.links, link, steps) }
+    }
+  }
+
+  prove every link: Link {
+    if before.links.has(link) and link.relation is :consecutive { after.links.was_entered(link) }
   }
 }
