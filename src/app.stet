@@ -213,7 +213,7 @@ spec fn App.has_answered(self, before: App, question: Question) -> Bool {
     :group(asked) => @outcome == before.outcome
       and @count_row == before.count_row
       and grouping.preview(case, asked.target).was_made(case, @judgment)
-      and grouping.is_complete(case, @judgment, asked.target)
+      and grouping.misses_no_link(case, @judgment, asked.target)
       and not grouping.adds_time(case, @judgment)
     :remove_count(id) => @outcome == before.outcome and @judgment.has_removed(case, id)
     :remove_link(link) => @outcome == before.outcome and @judgment.has_unlinked(case, link)

@@ -31,7 +31,7 @@ data Limits { controlling: Total, with_nothing_suspended: Total }
 // one at a time, in the order that the counts were entered.
 pub fn group(edit case: Judgment, target: CountId) -> Grouping {
   claim result.target == target and result.was_made(old case, case)
-  claim is_complete(old case, case, target)
+  claim misses_no_link(old case, case, target)
 
   // A judge who makes the other counts concurrent adds no time.
   claim not adds_time(old case, case)
@@ -170,7 +170,7 @@ spec fn has_longer_chain_in_full(linked: Judgment, case: Judgment) -> Bool {
 
 // True if no count is left that could be made concurrent with the target, and add no time to what
 // there was `before`.
-pub spec fn is_complete(before: Judgment, after: Judgment, target: CountId) -> Bool {
+pub spec fn misses_no_link(before: Judgment, after: Judgment, target: CountId) -> Bool {
   every count: CountId {
     is_settled(before, after, Link { count, relation: :concurrent, other: target })
   }

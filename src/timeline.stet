@@ -132,7 +132,7 @@ fn not_continued(stages: [Stage]) -> List<Size> {
 }
 
 fn place_all(case: Judgment) -> Timeline {
-  claim is_sound(case, result) and is_complete(case, result) and result.controlling is none
+  claim is_sound(case, result) and places_every_count(case, result) and result.controlling is none
 
   var positions: Positions = Map()
   for index, id in case.order { positions[id] = index }

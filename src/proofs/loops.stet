@@ -20,14 +20,14 @@ spec fn is_explored(all: Links, routes: Routes, next: Lead) -> Bool {
   }
 }
 
-spec fn is_complete(all: Links, goal: CountId, routes: Routes) -> Bool {
+spec fn is_fully_explored(all: Links, goal: CountId, routes: Routes) -> Bool {
   routes.has(Lead { count: goal, is_later: false }) and every lead: Lead {
     if routes.has(lead) { is_explored(all, routes, lead) }
   }
 }
 
 proof fn route_is_found(all: Links, goal: CountId, routes: Routes, steps: [Link]) {
-  require is_complete(all, goal, routes)
+  require is_fully_explored(all, goal, routes)
   require is_route(all, steps) and steps.size > 0 and steps[steps.size - 1].other == goal
   claim routes.has(Lead { count: steps[0].count, is_later: has_consecutive(steps) })
 
@@ -35,7 +35,8 @@ proof fn route_is_found(all: Links, goal: CountId, routes: Routes, steps: [Link]
 }
 
 proof fn no_route_is_missed(all: Links, goal: CountId, routes: Routes) {
-  require is_complete(all, goal, routes) and not routes.has(Lead { count: goal, is_later: true })
+  require is_fully_explored(all, goal, routes)
+    and not routes.has(Lead { count: goal, is_later: true })
   claim every steps: List<Link> { not (is_loop(all, steps) and steps[0].count == goal) }
 
   prove every steps: List<Link> {

@@ -105,14 +105,14 @@ proof fn chain_is_real(case: Judgment, timeline: Timeline, index: Size) {
   }
 }
 
-spec fn is_complete(case: Judgment, timeline: Timeline) -> Bool {
+spec fn places_every_count(case: Judgment, timeline: Timeline) -> Bool {
   every id: CountId {
     if judgment.is_imposed(case.counts, id) { timeline.stage_of.has(id) }
   }
 }
 
 proof fn chain_fits(case: Judgment, timeline: Timeline, chain: [Group]) {
-  require is_sound(case, timeline) and is_complete(case, timeline)
+  require is_sound(case, timeline) and places_every_count(case, timeline)
   require is_chain(case, chain) and chain.size > 0
   claim every id in chain[chain.size - 1] {
     chain_length(case, chain) <= total_length(timeline.stages[timeline.stage_of[id]].end)
@@ -132,7 +132,7 @@ proof fn chain_fits(case: Judgment, timeline: Timeline, chain: [Group]) {
 }
 
 proof fn no_chain_is_longer(case: Judgment, timeline: Timeline, limit: Int) {
-  require is_sound(case, timeline) and is_complete(case, timeline)
+  require is_sound(case, timeline) and places_every_count(case, timeline)
   require limit >= 0 and every stage in timeline.stages { total_length(stage.end) <= limit }
   claim every chain: List<Group> {
     if is_chain(case, chain) { chain_length(case, chain) <= limit }
