@@ -1,13 +1,13 @@
 // Makes the other counts concurrent with one, as far as the links can stand and add no time.
 must only panic explicitly
 
+import ./cycles
 import ./judgment { CountId, Judgment, LinkRefusal, is_imposed }
 import ./lengths { total_length }
 import ./links { Link }
 import ./longest_chain {
   Group, chain_length, group_length, is_chain, is_longest, is_longest_in_full, served_length,
 }
-import ./loops
 import ./term { Total }
 import ./totals
 
@@ -65,7 +65,7 @@ pub fn group(edit case: Judgment, target: CountId) -> Grouping {
     link = link_to(target, count)
     var trial = copy case
     trial.link(link) catch refusal {
-      if refusal is :not_imposed(_) | :loops_back(_) {
+      if refusal is :not_imposed(_) | :makes_cycle(_) {
         done.left_out.push((count, :refused(refusal)))
       }
 

@@ -4,8 +4,8 @@ must only panic explicitly
 
 import idmap { Id, IdMap }
 import unicode
+import ./cycles
 import ./links { Link, Links }
-import ./loops
 import ./term { Amount, Penalty, Term }
 import ./words
 
@@ -19,7 +19,7 @@ pub type CountId = Id<Count>
 pub type CountRefusal = blank_name | unprintable_name | name_taken | still_linked
 
 // Why a link can't stand.
-pub type LinkRefusal = same_count | not_imposed(CountId) | already_linked | loops_back(List<Link>)
+pub type LinkRefusal = same_count | not_imposed(CountId) | already_linked | makes_cycle(List<Link>)
 
 pub type Judgment {
   pub readonly counts: IdMap<Count> = IdMap.new(),
@@ -48,7 +48,7 @@ pub type Judgment {
   }
 
   // No count runs consecutive to itself, directly or through others.
-  claim loops.has_no_loop(@links)
+  claim cycles.has_no_cycle(@links)
 
 pub spec fn is_imposed(counts: IdMap<Count>, id: CountId) -> Bool {
   counts.get(id) is some(count) and count.sentence is :imposed(_)
@@ -222,15 +222,15 @@ pub spec fn Judgment.has_removed(self, before: Judgment, id: CountId) -> Bool {
 pub fn Judgment.refusal(self, link: Link) -> LinkRefusal? {
   claim (result is none) == @can_stand(link)
   claim result is none or @rules_out(link)
-  claim if result is some(:loops_back(steps)) { loops.is_loop(@links.plus(link), steps) }
+  claim if result is some(:makes_cycle(steps)) { cycles.is_cycle(@links.plus(link), steps) }
 
   if link.count == link.other { return :same_count }
   if @count(link.count).sentence is :not_imposed { return :not_imposed(link.count) }
   if @count(link.other).sentence is :not_imposed { return :not_imposed(link.other) }
   if @links.has(link) { return :already_linked }
   proposed = @links.plus(link)
-  if loops.loop_through(proposed, link.count) is some(steps) { return :loops_back(steps) }
-  proof loops.only_the_new_link_matters(@links, link, proposed)
+  if cycles.cycle_through(proposed, link.count) is some(steps) { return :makes_cycle(steps) }
+  proof cycles.only_the_new_link_matters(@links, link, proposed)
   none
 }
 
@@ -239,7 +239,7 @@ pub spec fn Judgment.can_stand(self, link: Link) -> Bool {
     and is_imposed(@counts, link.count)
     and is_imposed(@counts, link.other)
     and not @links.has(link)
-    and loops.has_no_loop(@links.plus(link))
+    and cycles.has_no_cycle(@links.plus(link))
 }
 
 // The opposite of `can_stand`, for proofs about links that no code is trying. They can't assume
@@ -249,7 +249,7 @@ pub spec fn Judgment.rules_out(self, link: Link) -> Bool {
     or not is_imposed(@counts, link.count)
     or not is_imposed(@counts, link.other)
     or @links.has(link)
-    or any steps: List<Link> { loops.would_be_loop(@links, link, steps) }
+    or any steps: List<Link> { cycles.would_be_cycle(@links, link, steps) }
 }
 
 pub fn Judgment.link(edit self, link: Link) {

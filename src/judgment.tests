@@ -82,35 +82,35 @@ test "removing a count removes its links, and a new count doesn't inherit them" 
   expect case.link_list() == [link_of(case, "D with C")]
 }
 
-test "a link that closes a loop is refused, with the links that make the loop" {
+test "a link that closes a cycle is refused, with the links that make the cycle" {
   var case = linked(four_counts(), ["B after A", "C with B", "D after C"])
   steps = ["A after D", "D after C", "C with B", "B after A"].map(words => link_of(case, words))
-  expect case.refusal(steps[0]) == :loops_back(steps)
-  expect case.link(steps[0]) fails :loops_back(_)
+  expect case.refusal(steps[0]) == :makes_cycle(steps)
+  expect case.link(steps[0]) fails :makes_cycle(_)
   expect case.link_list().size == 3
 }
 
 test "two counts can't be both concurrent and consecutive, even through others" {
   var chain = linked(four_counts(), ["B after A", "C after B"])
-  expect chain.link(link_of(chain, each("A with B", "A with C", "C with A"))) fails :loops_back(_)
+  expect chain.link(link_of(chain, each("A with B", "A with C", "C with A"))) fails :makes_cycle(_)
 
   var group = linked(four_counts(), ["B with A", "C with B"])
-  expect group.link(link_of(group, each("A after B", "A after C", "C after A"))) fails :loops_back(
+  expect group.link(link_of(group, each("A after B", "A after C", "C after A"))) fails :makes_cycle(
     _
   )
 }
 
 test "two groups can't each wait for the other" {
   var case = linked(four_counts(), ["B after A", "D after C", "A with D"])
-  expect case.link(link_of(case, "B with C")) fails :loops_back(_)
+  expect case.link(link_of(case, "B with C")) fails :makes_cycle(_)
 }
 
-test "terms of 0 days can't make a loop either" {
+test "terms of 0 days can't make a cycle either" {
   var case = linked([years("A", 0), years("B", 0)], ["B after A"])
-  expect case.link(link_of(case, "A after B")) fails :loops_back(_)
+  expect case.link(link_of(case, "A after B")) fails :makes_cycle(_)
 }
 
-test "a ring of concurrent links is no loop, and nor are two chains that meet again" {
+test "a ring of concurrent links is no cycle, and nor are two chains that meet again" {
   expect linked(four_counts(), ["A with B", "B with C", "C with A"]).link_list().size == 3
   expect linked(four_counts(), ["B after A", "C after A", "D after B", "D after C", "B with C"])
       .link_list().size

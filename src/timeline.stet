@@ -150,7 +150,7 @@ fn place_all(case: Judgment) -> Timeline {
 }
 
 // Places a count's group, after placing every group that it waits for. It keeps a stack of its own
-// so that a chain can be any length, and it ends because a judgment has no loops.
+// so that a chain can be any length, and it ends because a judgment has no cycles.
 fn Timeline.place_with_earlier(edit self, case: Judgment, positions: Positions, first: CountId) {
   proved require is_sound(case, self) and judgment.is_imposed(case.counts, first)
   claim is_sound(case, self) and @stage_of.has(first)

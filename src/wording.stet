@@ -38,7 +38,7 @@ pub table short_reason(refusal: LinkRefusal) -> Str {
   :same_count     => "the same count"
   :not_imposed(_) => "not imposed"
   :already_linked => "already linked"
-  :loops_back(_)  => "makes a cycle"
+  :makes_cycle(_) => "makes a cycle"
 }
 
 pub fn left_out_reason(obstacle: Obstacle) -> Str {
@@ -54,7 +54,7 @@ pub fn full_reason(case: Judgment, relation: Relation, refusal: LinkRefusal) -> 
     :same_count => "A count can't be linked to itself."
     :not_imposed(id) => "{case.count(id).name} has no imposed sentence."
     :already_linked => "That link has already been made."
-    :loops_back(steps) => {
+    :makes_cycle(steps) => {
       name = case.count(steps[0].count).name
       route = steps.map(step => "{step.relation.phrase} {case.count(step.other).name}")
       reason = "{name} would run consecutive to itself. It would be {route.join(", which is ")}."

@@ -165,7 +165,7 @@ proof fn only_a_chain_makes_a_cycle(before: Judgment, after: Judgment, done: Gro
   claim if is_all_concurrent(after) { is_all_concurrent(before) }
   claim every link: Link {
     if is_all_concurrent(after) and link.relation is :concurrent {
-      every steps: List<Link> { not loops.would_be_loop(after.links, link, steps) }
+      every steps: List<Link> { not cycles.would_be_cycle(after.links, link, steps) }
     }
   }
 

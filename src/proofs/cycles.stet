@@ -1,5 +1,5 @@
-// Why the search finds a loop whenever there is one.
-part of loops
+// Why the search finds a cycle whenever there is one.
+part of cycles
 
 spec fn are_sound(all: Links, goal: CountId, routes: Routes) -> Bool {
   every lead, route in routes {
@@ -37,32 +37,35 @@ proof fn route_is_found(all: Links, goal: CountId, routes: Routes, steps: [Link]
 proof fn no_route_is_missed(all: Links, goal: CountId, routes: Routes) {
   require is_fully_explored(all, goal, routes)
     and not routes.has(Lead { count: goal, is_later: true })
-  claim every steps: List<Link> { not (is_loop(all, steps) and steps[0].count == goal) }
+  claim every steps: List<Link> { not (is_cycle(all, steps) and steps[0].count == goal) }
 
   prove every steps: List<Link> {
-    if is_loop(all, steps) { steps[0].count != goal }
+    if is_cycle(all, steps) { steps[0].count != goal }
   } by {
     if steps[0].count == goal { route_is_found(all, goal, routes, steps) }
   }
 }
 
-// A loop that a new link closes can be begun at that link's first count.
+// A cycle that a new link closes can be begun at that link's first count.
 pub proof fn only_the_new_link_matters(before: Links, link: Link, after: Links) {
-  require has_no_loop(before)
+  require has_no_cycle(before)
   require every each: Link { after.has(each) == (before.has(each) or link.means(each)) }
-  require every steps: List<Link> { not (is_loop(after, steps) and steps[0].count == link.count) }
-  claim has_no_loop(after)
+  require every steps: List<Link> {
+    not (is_cycle(after, steps) and steps[0].count == link.count)
+  }
+
+  claim has_no_cycle(after)
 
   prove every steps: List<Link> {
-    if is_loop(after, steps) { is_loop(before, steps) }
+    if is_cycle(after, steps) { is_cycle(before, steps) }
   } by {
     prove every i in 0..steps.size { steps[i].count != link.count } by {
-      loop_may_begin_anywhere(after, steps, i)
+      cycle_may_begin_anywhere(after, steps, i)
     }
   }
 }
 
-proof fn loop_may_begin_anywhere(all: Links, steps: List<Link>, at: Size) {
-  require is_loop(all, steps) and at < steps.size
-  claim is_loop(all, steps[at..] + steps[..at])
+proof fn cycle_may_begin_anywhere(all: Links, steps: List<Link>, at: Size) {
+  require is_cycle(all, steps) and at < steps.size
+  claim is_cycle(all, steps[at..] + steps[..at])
 }

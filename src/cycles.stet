@@ -4,7 +4,7 @@ must only panic explicitly
 import ./judgment { CountId }
 import ./links { Link, Links }
 
-part proofs/loops
+part proofs/cycles
 
 // True if these are all links, and each begins at the count where the one before it ends.
 pub spec fn is_route(all: Links, steps: [Link]) -> Bool {
@@ -18,30 +18,30 @@ pub spec fn has_consecutive(steps: [Link]) -> Bool {
 
 // True if these links make a count run consecutive to itself. A ring of links that are all
 // concurrent is just a group.
-pub spec fn is_loop(all: Links, steps: [Link]) -> Bool {
+pub spec fn is_cycle(all: Links, steps: [Link]) -> Bool {
   is_route(all, steps) and has_consecutive(steps) and steps[0].count == steps[steps.size - 1].other
 }
 
-// True if these would be a loop once `link` was made.
-pub spec fn would_be_loop(all: Links, link: Link, steps: [Link]) -> Bool {
+// True if these would be a cycle once `link` was made.
+pub spec fn would_be_cycle(all: Links, link: Link, steps: [Link]) -> Bool {
   (every step in steps { all.has(step) or link.means(step) })
     and (every i in 1..steps.size { steps[i - 1].other == steps[i].count })
     and has_consecutive(steps)
     and steps[0].count == steps[steps.size - 1].other
 }
 
-pub spec fn has_no_loop(all: Links) -> Bool {
-  every steps: List<Link> { not is_loop(all, steps) }
+pub spec fn has_no_cycle(all: Links) -> Bool {
+  every steps: List<Link> { not is_cycle(all, steps) }
 }
 
 // A count that has a route to the search's goal, and whether that route has a consecutive link.
 data Lead { count: CountId, is_later: Bool }
 
-// Returns one of the shortest loops that begin and end at `goal`, if there are any.
-pub fn loop_through(all: Links, goal: CountId) -> List<Link>? {
-  claim if result is some(steps) { is_loop(all, steps) and steps[0].count == goal }
+// Returns one of the shortest cycles that begin and end at `goal`, if there are any.
+pub fn cycle_through(all: Links, goal: CountId) -> List<Link>? {
+  claim if result is some(steps) { is_cycle(all, steps) and steps[0].count == goal }
   claim if result is none {
-    every steps: List<Link> { not (is_loop(all, steps) and steps[0].count == goal) }
+    every steps: List<Link> { not (is_cycle(all, steps) and steps[0].count == goal) }
   }
 
   routes = routes_to(all, goal)
