@@ -18,7 +18,7 @@ pub fn Line.is_heading(self) -> Bool { @kind is :controlling_heading | :heading 
 
 pub fn headline(times: Timeline) -> Text {
   claim if times.controlling is some(total) {
-    result == "Controlling term: " + total.words_and_days()
+    result == "Controlling term: " + total.describe_with_days_spec()
   } else {
     result == "No controlling term: no sentence is imposed."
   }
@@ -34,9 +34,9 @@ pub spec fn Line.shows_its_count(self, case: Judgment) -> Bool {
   count = case.counts.get(id) else return false
   :imposed(penalty) = count.sentence else return @text == "  - " + count.name and @term == ""
   words = if penalty.part_to_serve is some(served) {
-    term.words_for(served.years, served.months, served.days)
+    term.in_words_spec(served.years, served.months, served.days)
   } else {
-    penalty.term.words()
+    penalty.term.describe_spec()
   }
 
   if @kind is :counted {
@@ -69,7 +69,7 @@ pub spec fn begins_with_chain_of(case: Judgment, all: [Line], total: Total) -> B
       and chain.fork is none
       and chain.total == total
       and any end in 1..=all.size {
-        all[0].text == "Chain 1 controls: " + total.words_and_days()
+        all[0].text == "Chain 1 controls: " + total.describe_with_days_spec()
           and marks(all[1..end]) == chain.blocks.flat_map(block => marks_for(block))
           and (end == all.size or all[end].is_heading())
       }

@@ -52,7 +52,7 @@ pub fn of(case: Judgment) -> Text {
     any total: Total {
       longest_chain.is_longest(case, total)
         and result.starts_with(
-          "SENTENCE SUMMARY\n\nControlling term: " + total.words_and_days() + "\n"
+          "SENTENCE SUMMARY\n\nControlling term: " + total.describe_with_days_spec() + "\n"
         )
     }
   } else {
@@ -132,7 +132,8 @@ fn suspended_section(case: Judgment) -> Text {
     result == ""
   } else {
     result
-      == "\nSuspended\n" + listed.flat_map(id => "  " + wording.suspension_of(case, id) + ".\n")
+      == "\nSuspended\n"
+        + listed.flat_map(id => "  " + wording.suspension_sentence_spec(case, id) + ".\n")
   }
 
   ids = case.suspended()
@@ -147,7 +148,9 @@ fn link_section(case: Judgment) -> Text {
   claim if listed.size == 0 {
     result == ""
   } else {
-    result == "\nLinks\n" + listed.flat_map(link => "  " + wording.words_for(case, link) + ".\n")
+    result
+      == "\nLinks\n"
+        + listed.flat_map(link => "  " + wording.link_sentence_spec(case, link) + ".\n")
   }
 
   links = case.link_list()

@@ -184,7 +184,7 @@ test "one long name has the other rows padded to 72 columns, and no further" {
 // Names of different widths, and some that a row of the summary could begin with.
 const names: List<Text> = ["A", "Théft", "界界", "Links", "with", "Chain"]
 
-fn words_for(tie: Tie) -> Text {
+fn link_words(tie: Tie) -> Text {
   "{names[tie.count]} {if tie.is_consecutive { "after" } else { "with" }} {names[tie.other]}"
 }
 
@@ -202,7 +202,7 @@ test "a reader finds each count and link once, in real chains" (
   for tie in ties.first_items(20) {
     if not entered.model().allows(tie) { continue }
     entered.ties.push(tie)
-    links.push(words_for(tie))
+    links.push(link_words(tie))
     var case = linked(counts, links.map(link => link[..]))
     case.set_credit(credit else 0)
     check_summary(entered, of(case))
@@ -222,8 +222,8 @@ test "the term with nothing suspended is worded as the headline would be" (
   }
 
   for tie in ties.first_items(20) {
-    case.link(link_of(case, words_for(tie))) catch _ { continue }
-    in_full.link(link_of(in_full, words_for(tie)))
+    case.link(link_of(case, link_words(tie))) catch _ { continue }
+    in_full.link(link_of(in_full, link_words(tie)))
   }
 
   expect of(case).lines()[3]

@@ -83,7 +83,7 @@ pub fn Total.plus(self, added: Term) -> Total {
 }
 
 pub fn Period.describe(self) -> Text {
-  claim result == words_for(@years, @months, @days)
+  claim result == in_words_spec(@years, @months, @days)
 
   in_words(@years, @months, @days)
 }
@@ -93,8 +93,13 @@ pub fn Period.abbreviate(self) -> Text {
   if parts.is_empty() { "0d" } else { parts.map(((amount, unit)) => "{amount}{unit}").join(" ") }
 }
 
+pub spec fn Term.describe_spec(self) -> [u8] {
+  :fixed(length) = self else return "life"
+  in_words_spec(length.years, length.months, length.days)
+}
+
 pub fn Term.describe(self) -> Text {
-  claim result == @words()
+  claim result == @describe_spec()
 
   if self is :fixed(length) { length.describe() } else { "life" }
 }
@@ -108,8 +113,15 @@ pub fn Penalty.abbreviate(self) -> Text {
   "{served.abbreviate()} of {@term.abbreviate()}"
 }
 
+pub spec fn Total.describe_spec(self) -> [u8] {
+  if @lives == 0 { return in_words_spec(@years, @months, @days) }
+  lives = if @lives == 1 { "life".bytes } else { decimal_with_commas(@lives) + " life terms" }
+  if @years == 0 and @months == 0 and @days == 0 { return lives }
+  lives + " plus " + in_words_spec(@years, @months, @days)
+}
+
 pub fn Total.describe(self) -> Text {
-  claim result == @words()
+  claim result == @describe_spec()
 
   rest = in_words(@years, @months, @days)
   if @lives == 0 { return rest }
@@ -117,9 +129,14 @@ pub fn Total.describe(self) -> Text {
   if @twelfths() == 0 { lives } else { "{lives} plus {rest}" }
 }
 
+pub spec fn Total.describe_with_days_spec(self) -> [u8] {
+  if @lives > 0 or @years == 0 and @months == 0 { return @describe_spec() }
+  @describe_spec() + " (" + with_unit_spec(365 * @years + 365 * @months / 12 + @days, "day") + ")"
+}
+
 // Adds the length in whole days, as in "2 years, 1 month (760 days)". Life has no such length.
 pub fn Total.describe_with_days(self) -> Text {
-  claim result == @words_and_days()
+  claim result == @describe_with_days_spec()
 
   if @lives > 0 or @years == 0 and @months == 0 { return @describe() }
   "{@describe()} ({with_unit(@twelfths() / 12, "day")})"
@@ -130,37 +147,16 @@ pub fn describe_lengths() -> Text {
 }
 
 // Each amount that isn't 0 is written out with its own unit.
-pub spec fn words_for(years: Int, months: Int, days: Int) -> [u8] {
-  if years == 0 and months == 0 { return number_of(days, "day") }
-  last = if days == 0 { "".bytes } else { ", " + number_of(days, "day") }
-  if months == 0 { return number_of(years, "year") + last }
-  if years == 0 { return number_of(months, "month") + last }
-  number_of(years, "year") + ", " + number_of(months, "month") + last
-}
-
-pub spec fn Term.words(self) -> [u8] {
-  :fixed(length) = self else return "life"
-  words_for(length.years, length.months, length.days)
-}
-
-pub spec fn Total.words(self) -> [u8] {
-  if @lives == 0 { return words_for(@years, @months, @days) }
-  lives = if @lives == 1 { "life".bytes } else { decimal_with_commas(@lives) + " life terms" }
-  if @years == 0 and @months == 0 and @days == 0 { return lives }
-  lives + " plus " + words_for(@years, @months, @days)
-}
-
-pub spec fn Total.words_and_days(self) -> [u8] {
-  if @lives > 0 or @years == 0 and @months == 0 { return @words() }
-  @words() + " (" + number_of(365 * @years + 365 * @months / 12 + @days, "day") + ")"
-}
-
-pub spec fn number_of(number: Int, unit: [u8]) -> [u8] {
-  decimal_with_commas(number) + " " + unit + if number == 1 { "" } else { "s" }
+pub spec fn in_words_spec(years: Int, months: Int, days: Int) -> [u8] {
+  if years == 0 and months == 0 { return with_unit_spec(days, "day") }
+  last = if days == 0 { "".bytes } else { ", " + with_unit_spec(days, "day") }
+  if months == 0 { return with_unit_spec(years, "year") + last }
+  if years == 0 { return with_unit_spec(months, "month") + last }
+  with_unit_spec(years, "year") + ", " + with_unit_spec(months, "month") + last
 }
 
 fn in_words(years: Sum, months: Sum, days: Sum) -> Text {
-  claim result == words_for(years, months, days)
+  claim result == in_words_spec(years, months, days)
 
   var parts = List<Text>()
   if years > 0 { parts.push(with_unit(years, "year")) }
@@ -169,9 +165,13 @@ fn in_words(years: Sum, months: Sum, days: Sum) -> Text {
   parts.join(", ")
 }
 
+pub spec fn with_unit_spec(number: Int, unit: [u8]) -> [u8] {
+  decimal_with_commas(number) + " " + unit + if number == 1 { "" } else { "s" }
+}
+
 pub fn with_unit(number: i128, unit: Str) -> Text {
   proved require number >= 0
-  claim result == number_of(number, unit)
+  claim result == with_unit_spec(number, unit)
 
   if number == 1 { "1 {unit}" } else { "{number.text().with_commas()} {unit}s" }
 }

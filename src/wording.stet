@@ -4,22 +4,27 @@ import ./judgment { CountId, Judgment, LinkRefusal }
 import ./links { Link, Relation }
 import ./term { Term }
 
-pub spec fn suspension_of(case: Judgment, id: CountId) -> [u8] {
+pub spec fn suspension_sentence_spec(case: Judgment, id: CountId) -> [u8] {
   count = case.counts.get(id) else return []
   :imposed(penalty) = count.sentence else return []
   served = if penalty.part_to_serve is some(length) { Term.fixed(length) } else { penalty.term }
-  count.name + ": " + penalty.term.words() + " imposed; " + served.words() + " to serve"
+  count.name
+    + ": "
+    + penalty.term.describe_spec()
+    + " imposed; "
+    + served.describe_spec()
+    + " to serve"
 }
 
 pub fn suspension_sentence(case: Judgment, id: CountId) -> Text {
-  claim result == suspension_of(case, id)
+  claim result == suspension_sentence_spec(case, id)
 
   count = case.count(id)
   "{count.name}: {count.sentence.describe()} imposed; {case.served_term(id).describe()} to serve"
 }
 
 // The count that's served later is named first.
-pub spec fn words_for(case: Judgment, link: Link) -> [u8] {
+pub spec fn link_sentence_spec(case: Judgment, link: Link) -> [u8] {
   count = case.counts.get(link.count) else return []
   other = case.counts.get(link.other) else return []
   match link.relation {
@@ -29,7 +34,7 @@ pub spec fn words_for(case: Judgment, link: Link) -> [u8] {
 }
 
 pub fn link_sentence(case: Judgment, link: Link) -> Text {
-  claim result == words_for(case, link)
+  claim result == link_sentence_spec(case, link)
 
   "{case.count(link.count).name} is {link.relation.phrase} {case.count(link.other).name}"
 }

@@ -22,7 +22,7 @@ spec fn draws_blocks(case: Judgment, all: [Line], blocks: [Block]) -> Bool {
 // The lines before `end` are this chain's, under the heading that says that it controls.
 spec fn begins_with(all: [Line], chain: Chain, end: Int) -> Bool {
   1 <= end <= all.size
-    and all[0].text == "Chain 1 controls: " + chain.total.words_and_days()
+    and all[0].text == "Chain 1 controls: " + chain.total.describe_with_days_spec()
     and marks(all[1..end]) == chain.blocks.flat_map(block => marks_for(block))
     and (end == all.size or all[end].is_heading())
 }
