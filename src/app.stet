@@ -1,11 +1,11 @@
 // The state of the interface, and what the clerk can do to it. It knows nothing about the screen.
+import ./amount_field
 import ./count_form { CountForm }
 import ./credit_form { CreditForm }
 import ./grouping { Grouping }
 import ./judgment { CountId, Judgment }
 import ./links { Link, Relation }
 import ./picker { Picker }
-import ./term_fields
 
 pub type Dialog =
   | count_form(CountForm)
@@ -180,7 +180,7 @@ spec fn App.has_confirmed_count(self, before: App, form: CountForm) -> Bool {
 
 // True if the credit has been saved, or else the form is kept with a reason.
 spec fn App.has_confirmed_credit(self, before: App, form: CreditForm) -> Bool {
-  if term_fields.is_amount(form.days) {
+  if amount_field.is_amount(form.days) {
     @dialog is none and form.was_saved(before.judgment, @judgment)
   } else {
     identical(@judgment, before.judgment)

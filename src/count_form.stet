@@ -1,7 +1,8 @@
 // The form in which the clerk enters a count or amends one.
 import unicode
+import ./amount_field { AmountProblem }
 import ./judgment { Count, CountId, CountRefusal, Judgment, Sentence }
-import ./term_fields { AmountProblem, TermFields, TermProblem }
+import ./term_fields { TermFields, TermProblem }
 
 pub data CountForm {
   amending: CountId? = none,

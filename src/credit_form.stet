@@ -1,6 +1,6 @@
 // The form in which the clerk enters the credit for time served.
+import ./amount_field { amount_in, blank_if_zero, is_amount, parse_amount }
 import ./judgment { Judgment }
-import ./term_fields { amount_in, blank_if_zero, is_amount, parse_amount }
 
 pub data CreditForm { days: Text = "", problem: Text? = none }
 

@@ -1,11 +1,11 @@
 // Reads a term, or the part of it to serve, from the years, months and days that the clerk has
 // typed.
+import ./amount_field { amount_in, blank_if_zero, is_amount, parse_amount }
 import ./lengths { period_length }
-import ./term { Amount, Penalty, Period, Term }
+import ./term { Penalty, Period, Term }
 
 pub data TermFields { years: Text = "", months: Text = "", days: Text = "" }
 
-pub type AmountProblem = not_a_number(title: Text) | too_large(title: Text)
 pub type TermProblem = missing | life_and_more | life_to_serve | nothing_suspended
 
 pub fn TermFields.of(given: Term) -> TermFields {
@@ -102,38 +102,6 @@ spec fn TermFields.gives_period(self, length: Period) -> Bool {
   amount_in(@years) == Int(length.years)
     and amount_in(@months) == Int(length.months)
     and amount_in(@days) == Int(length.days)
-}
-
-pub spec fn is_amount(typed: Str) -> Bool {
-  (every byte in typed.trim() { '0' <= byte <= '9' })
-    and amount_in(typed) is some(amount)
-    and amount <= 4_294_967_295
-}
-
-pub spec fn amount_in(typed: Str) -> Int? {
-  if typed.trim().size == 0 { 0 } else { parsed_int(typed.trim()) }
-}
-
-pub fn parse_amount(typed: Str, title: Str) -> Amount {
-  claim succeeds == is_amount(typed)
-  claim if succeeds { amount_in(typed) == Int(result) }
-
-  digits = typed.trim()
-  if digits.is_empty() { return 0 }
-  if not digits.bytes.all(byte => byte.is_digit()) { fail AmountProblem.not_a_number(title) }
-  number = digits.to_int() else fail AmountProblem.too_large(title)
-  Amount.of(number) else fail AmountProblem.too_large(title)
-}
-
-pub fn blank_if_zero(amount: Amount) -> Text {
-  if amount == 0 { "" } else { "{amount}" }
-}
-
-pub fn AmountProblem.explain(self) -> Text {
-  match self {
-    :not_a_number(title) => "{title} must be a whole number, in digits alone."
-    :too_large(title) => "{title} can't be more than {Int(Amount.max_value()).with_commas()}."
-  }
 }
 
 pub fn TermProblem.explain(self) -> Text {
