@@ -17,6 +17,7 @@ const roman_places: List<Text> = [
 // Returns the digits or Roman numeral after a label that begins the name, or else the digits that
 // begin it.
 pub fn of_name(name: Str) -> Numbered? {
+  // A name is read by its key, so that all spellings of it have the same number and rest.
   key = unicode.name_key(name)
   labeled = after_label(key)
   (word, rest) = words.split_first(labeled else key)
@@ -26,6 +27,9 @@ pub fn of_name(name: Str) -> Numbered? {
 
 // Returns the number that begins the search, with or without a label, or run on as in "count2".
 pub fn of_search(typed: Str) -> Numbered? {
+  // Labels and numerals are ASCII, and the picker ignores case and accents when it matches the
+  // rest, so a search needs no key. A key would also join Korean letters that are typed apart,
+  // which changes the order of some matches.
   text = unicode.trim(typed).lower_ascii()
   (word, rest) = words.split_first(after_label(text) else text.trim_prefix("count"))
   Numbered { number: try parse(word), rest }
