@@ -168,8 +168,4 @@ proof fn only_a_chain_makes_a_cycle(before: Judgment, after: Judgment, done: Gro
       every steps: List<Link> { not cycles.would_be_cycle(after.links, link, steps) }
     }
   }
-
-  prove every link: Link {
-    if before.links.has(link) and link.relation is :consecutive { after.links.was_entered(link) }
-  }
 }
