@@ -4,7 +4,7 @@ must only panic explicitly
 import ./judgment { CountId, Judgment }
 import ./lengths { total_length }
 import ./longest_chain { is_longest_in_full }
-import ./term { Amount, Total, with_unit_spec, with_unit }
+import ./term { Amount, Total, with_unit, with_unit_spec }
 import ./timeline { Timeline }
 import ./totals
 
@@ -12,7 +12,7 @@ pub fn lines(case: Judgment, times: Timeline) -> List<Text> {
   spec has_suspended = any id: CountId { judgment.is_suspended(case.counts, id) }
   claim if has_suspended {
     result.size > 0
-      and is_term_in_full_line(result[0], case)
+      and is_nothing_suspended_line(result[0], case)
       and are_credit_lines(result[1..], case.credit, times.controlling)
   } else {
     are_credit_lines(result, case.credit, times.controlling)
@@ -20,10 +20,10 @@ pub fn lines(case: Judgment, times: Timeline) -> List<Text> {
 
   credit = credit_lines(case.credit, times.controlling)
   if case.suspended().is_empty() { return credit }
-  [term_in_full_line(case)] + credit
+  [nothing_suspended_line(case)] + credit
 }
 
-spec fn is_term_in_full_line(line: [u8], case: Judgment) -> Bool {
+spec fn is_nothing_suspended_line(line: [u8], case: Judgment) -> Bool {
   any total: Total {
     is_longest_in_full(case, total)
       and line == "With nothing suspended: " + total.describe_with_days_spec()
@@ -43,8 +43,8 @@ spec fn are_credit_lines(all: [Text], credit: Amount, controlling: Total?) -> Bo
   all.size == 2 and all[1] == "Left to serve: " + with_unit_spec(left, "day")
 }
 
-fn term_in_full_line(case: Judgment) -> Text {
-  claim is_term_in_full_line(result, case)
+fn nothing_suspended_line(case: Judgment) -> Text {
+  claim is_nothing_suspended_line(result, case)
 
   "With nothing suspended: {totals.with_nothing_suspended(case).describe_with_days()}"
 }
