@@ -11,7 +11,17 @@ def test_the_readme_example():
     summary = summary_after(
         "aRobbery\t5\r" "aAssault\t2\t6\r" "aFirearm\t3\r" "cass\rrob\r" "sfire\rass\r" "py"
     )
-    assert summary.startswith("SENTENCE SUMMARY\n\nControlling term: 8 years (2,920 days)\n"), summary
+    assert summary.startswith(
+        "SENTENCE SUMMARY\n\n"
+        "Controlling term: 8 years (2,920 days)\n\n"
+        "Chain 1 controls: 8 years (2,920 days)\n"
+        "  ● Robbery                     5 years\n"
+        "  │   with Assault  (2 years, 6 months)\n"
+        "  ● then Firearm                3 years\n\n"
+        "Links\n"
+        "  Assault is concurrent with Robbery.\n"
+        "  Firearm is consecutive to Assault.\n"
+    ), summary
     assert "\x1b" not in summary, summary
 
 
