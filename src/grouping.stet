@@ -3,7 +3,6 @@ must only panic explicitly
 
 import ./cycles
 import ./judgment { CountId, Judgment, LinkRefusal, is_imposed }
-import ./lengths { total_length }
 import ./links { Link }
 import ./longest_chain {
   Group, chain_length, group_length, is_chain, is_longest, is_longest_in_full, served_length,

@@ -1,6 +1,6 @@
 // Presses any key on any screen, and expects none to end the program by itself or to cause a panic.
 import extra/tui { Key, Mods }
-import ../testing/desk { Desk }
+import ../testing/desk { Desk, desk_after }
 import ../testing/keyboard { clear_field, ctrl_c, down, escape, up }
 import ../testing/typed_counts { robbery_counts, unnumbered_counts }
 
@@ -30,11 +30,7 @@ const openings: List<Text> = [
   "g", "gyg", "r", "\tr", "t", "tx\r",
 ]
 
-fn desk_at(opening: Str) -> Desk {
-  var desk = Desk {}
-  desk.press(robbery_counts + "s2\r1\r" + opening)
-  desk
-}
+fn desk_at(opening: Str) -> Desk { desk_after([robbery_counts + "s2\r1\r" + opening]) }
 
 test "once there's a count, no single key ends the program" {
   set_time_limit(120s)

@@ -1,5 +1,5 @@
 // Presses p, and reads the summary on the screen before it's printed.
-import ../testing/desk { Desk, desk_after }
+import ../testing/desk { desk_after }
 import ../testing/keyboard { down, up }
 import ../testing/typed_counts { linked_fraud_counts, unnumbered_counts }
 
@@ -17,7 +17,6 @@ test "one long name leaves each other term beside its name in the preview" {
 }
 
 test "y prints after the summary has been scrolled" {
-  var desk = Desk {}
-  desk.press(linked_fraud_counts + "p{down}{up}y")
+  desk = desk_after([linked_fraud_counts + "p{down}{up}y"])
   expect desk.app.outcome is some(:print)
 }

@@ -56,8 +56,7 @@ test "a count that's typed without a changes nothing, and leaves its question op
     ("perjury", "Print this summary?"),
     ("Liquor delivery", "Quit without printing the summary?"),
   )
-  var desk = Desk {}
-  desk.press(linked_fraud_counts)
+  var desk = desk_after([linked_fraud_counts])
   before = desk.printed()
   desk.press("{name}\t2\r")
   expect desk.printed() == before and not desk.session.has_quit()
@@ -68,8 +67,7 @@ test "a count that's typed without a changes nothing, and leaves its question op
 }
 
 test "a y that's meant for p removes nothing, if Esc and p arrive together" {
-  var desk = Desk {}
-  desk.press(linked_fraud_counts + "r{escape}py")
+  var desk = desk_after([linked_fraud_counts + "r{escape}py"])
   expect desk.app.judgment.order.size == 3 and desk.screen.contains(go_back)
   desk.press(escape)
   desk.press("ry")
@@ -140,8 +138,7 @@ test "y answers a question just if no other character has been typed there" (str
 
 test "after a stray character, Ctrl-C asks afresh or else quits" {
   (keys, offer) = each(questions)
-  var desk = Desk {}
-  desk.press(linked_fraud_counts + keys + "x{ctrl_c}")
+  var desk = desk_after([linked_fraud_counts + keys + "x{ctrl_c}"])
   if offer == "y quits" {
     expect desk.app.outcome is some(:interrupt)
   } else {

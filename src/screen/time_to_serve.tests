@@ -31,8 +31,8 @@ fn Desk.mentions_suspension(self) -> Bool {
 }
 
 test "a count with less to serve gives up the lead of its group" {
-  var desk = Desk {}
-  desk.press("aCount 1 Burglary\t10{to_serve}3\raCount 2 Theft\t5\raCount 3 Firearm\t2\r")
+  var desk =
+    desk_after(["aCount 1 Burglary\t10{to_serve}3\raCount 2 Theft\t5\raCount 3 Firearm\t2\r"])
   desk.press("c2\r1\rs3\r1\rt143\r")
   expect desk.headlines().size == 4
   expect desk.screen.contains("3y of 10y") and desk.screen.contains("t credit  p print\nq quit")
@@ -60,8 +60,9 @@ test "a count with less to serve gives up the lead of its group" {
 }
 
 test "another chain controls, and credit can cover all of it" {
-  var desk = Desk {}
-  desk.press("aCount 1 Fraud\t10{to_serve}1\raCount 2 Theft\t2\raCount 3 Forgery\t\t18\rs3\r2\r")
+  var desk = desk_after([
+    "aCount 1 Fraud\t10{to_serve}1\raCount 2 Theft\t2\raCount 3 Forgery\t\t18\rs3\r2\r",
+  ])
   expect desk.headlines() == [
     "Controlling term: 3 years, 6 months (1,277 days)",
     "With nothing suspended: 10 years (3,650 days)",
@@ -75,8 +76,8 @@ test "another chain controls, and credit can cover all of it" {
 }
 
 test "a wholly suspended count is imposed, and can be linked" {
-  var desk = Desk {}
-  desk.press("aCount 1 Robbery\t5\raCount 2 Assault\t2{to_serve}\t\t0\raCount 3 Firearm\t3\r")
+  var desk =
+    desk_after(["aCount 1 Robbery\t5\raCount 2 Assault\t2{to_serve}\t\t0\raCount 3 Firearm\t3\r"])
   desk.press("s2\r1\rs3\r2\r")
   expect desk.headlines()
     == ["Controlling term: 8 years (2,920 days)", "With nothing suspended: 10 years (3,650 days)"]
@@ -102,8 +103,7 @@ test "a part to serve that isn't less than the term is refused" {
 }
 
 test "the form opens with the part to serve, which can be blanked but not outgrow the term" {
-  var desk = Desk {}
-  desk.press("aBurglary\t10{to_serve}3\re")
+  var desk = desk_after(["aBurglary\t10{to_serve}3\re"])
   expect desk.screen.contains("Years   10 ") and desk.screen.contains("Years   3 ")
   desk.expect_refusal("\t{clear_field}3\r", too_long)
 
@@ -113,8 +113,8 @@ test "the form opens with the part to serve, which can be blanked but not outgro
 }
 
 test "life outlasts any years, and concurrent life terms count as one" {
-  var desk = Desk {}
-  desk.press("aCount 1 Murder\tLife\raCount 2 Robbery\t4294967295\raCount 3 Firearm\t10\r")
+  var desk =
+    desk_after(["aCount 1 Murder\tLife\raCount 2 Robbery\t4294967295\raCount 3 Firearm\t10\r"])
   expect desk.headlines() == ["Controlling term: life"]
   desk.press("c2\r1\rs3\r2\r")
   expect desk.headlines() == ["Controlling term: life plus 10 years"]
@@ -128,8 +128,7 @@ test "life outlasts any years, and concurrent life terms count as one" {
 }
 
 test "a life term can have a part to serve" {
-  var desk = Desk {}
-  desk.press("aCount 1 Murder\tlife{to_serve}30\raCount 2 Firearm\t5\rs2\r1\rt400\r")
+  var desk = desk_after(["aCount 1 Murder\tlife{to_serve}30\raCount 2 Firearm\t5\rs2\r1\rt400\r"])
   expect desk.headlines() == [
     "Controlling term: 35 years (12,775 days)",
     "With nothing suspended: life plus 5 years",
@@ -144,8 +143,7 @@ test "a life term can have a part to serve" {
 }
 
 test "the credit is a whole number of days, which outlasts the sentence" {
-  var desk = Desk {}
-  desk.press("aTheft\t\t\t90\rt1\r")
+  var desk = desk_after(["aTheft\t\t\t90\rt1\r"])
   expect desk.headlines()
     == ["Controlling term: 90 days", "Credit for time served: 1 day", "Left to serve: 89 days"]
 
@@ -187,8 +185,7 @@ test "the picker shows a whole life term, and the summary goes by its part to se
 }
 
 test "a summary says nothing of suspended time, life or credit if the judgment has none" {
-  var desk = Desk {}
-  desk.press(unnumbered_counts + "cass\rrob\rsfire\rass\r")
+  var desk = desk_after([unnumbered_counts + "cass\rrob\rsfire\rass\r"])
   desk.press(each("", "t30\rt{clear_field}\r"))
   expect desk.printed() == """
     SENTENCE SUMMARY
